@@ -1,0 +1,43 @@
+// Time is counted in whole microseconds from the first reading.
+
+pub const millisecond = 1000
+pub const second = 1000 * millisecond
+pub const minute = 60 * second
+pub const hour = 60 * minute
+pub const day = 24 * hour
+
+// A span includes its start and leaves out its end.
+pub data Span { from: Int, to: Int } where from <= to
+
+// The span from the earlier of two times to the later.
+pub fn between(one: Int, other: Int) -> Span { Span { from: min(one, other), to: max(one, other) } }
+
+pub fn Span.length(self) -> Int { @to - @from }
+
+pub fn Span.middle(self) -> Int { @from + @length() / 2 }
+
+pub fn Span.has(self, time: Int) -> Bool { @from <= time < @to }
+
+pub fn Span.overlaps(self, other: Span) -> Bool {
+  claim result == any time: Int { @has(time) and other.has(time) }
+
+  start = max(@from, other.from)
+  prove if start < min(@to, other.to) { @has(start) and other.has(start) }
+  start < min(@to, other.to)
+}
+
+// The nearest time that isn't before the start or after the end.
+pub fn Span.nearest(self, time: Int) -> Int { time.clamp(@from, @to) }
+
+// The part of this span that's inside `bounds`, which is empty if there's none.
+pub fn Span.within(self, bounds: Span) -> Span {
+  claim every time: Int { result.has(time) == (@has(time) and bounds.has(time)) }
+
+  Span { from: bounds.nearest(@from), to: bounds.nearest(@to) }
+}
+
+pub fn Span.shifted(self, offset: Int) -> Span { Span { from: @from + offset, to: @to + offset } }
+
+expect between(9, 2) == Span { from: 2, to: 9 }
+expect not between(0, 5).overlaps(between(5, 9))
+expect between(0, 6).within(between(5, 9)) == between(5, 6)

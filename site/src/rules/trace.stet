@@ -1,0 +1,86 @@
+// The measured current, and the charge that it adds up to.
+//
+// Current is in whole microamperes, so charge is in whole picocoulombs, and no sum is ever rounded.
+import ./span { Span, day }
+
+// Ten amperes for a week is as much charge as an Int can hold.
+pub const highest_current = 10_000_000
+pub const longest_trace = 7 * day
+
+pub type Current = Int where 0 <= it <= highest_current
+
+// A reading holds until the next one, so the readings needn't be evenly spaced.
+pub data Reading { span: Span, current: Current }
+
+spec fn Reading.drawn(self) -> Int { @current * (@span.to - @span.from) }
+
+spec fn Reading.drawn_before(self, time: Int) -> Int {
+  @current * (time.clamp(@span.from, @span.to) - @span.from)
+}
+
+// `totals` has the charge before each reading, and then the charge of them all.
+pub type Trace { pub readonly readings: List<Reading>, pub readonly end: Int, totals: List<Int> }
+  claim 0 <= @end
+    and every reading in @readings { 0 <= reading.span.from and reading.span.to <= @end }
+  claim every later in 0..@readings.size {
+    every earlier in 0..later { @readings[earlier].span.to <= @readings[later].span.from }
+  }
+  claim @totals.size == @readings.size + 1
+  claim every i in 0..@totals.size { @totals[i] == @readings[..i].sum(reading => reading.drawn()) }
+
+pub fn Trace.new() -> Trace { Trace { readings: [], end: 0, totals: [0] } }
+
+// Adds a reading that lasts from the end of the trace until `until`.
+pub fn Trace.extend(edit self, until: Int, current: Current) {
+  require until >= @end
+  claim @end == until
+  claim @readings == old @readings + [Reading { span: Span { from: old @end, to: until }, current }]
+
+  reading = Reading { span: Span { from: @end, to: until }, current }
+  @totals.push(@totals[@readings.size] + current * reading.span.length())
+  @readings.push(reading)
+  @end = until
+}
+
+pub fn Trace.span(self) -> Span { Span { from: 0, to: @end } }
+
+// The position of the first reading that ends after `time`.
+pub fn Trace.position_at(self, time: Int) -> Int {
+  @readings.partition_point(reading => reading.span.to <= time)
+}
+
+// What "the measured charge" means in every claim: each reading's current, times how long it had
+// held by this time.
+pub spec fn Trace.drawn_before(self, time: Int) -> Int {
+  @readings.sum(reading => reading.drawn_before(time))
+}
+
+pub spec fn Trace.drawn(self, span: Span) -> Int {
+  claim result >= 0
+
+  @drawn_before(span.to) - @drawn_before(span.from)
+}
+
+fn Trace.charge_before(self, time: Int) -> Int {
+  claim result == @drawn_before(time)
+
+  at = @position_at(time)
+  reading = @readings.get(at) else return @totals[at]
+  @totals[at] + reading.current * (reading.span.nearest(time) - reading.span.from)
+}
+
+pub fn Trace.charge(self, span: Span) -> Int {
+  claim result == @drawn(span)
+
+  @charge_before(span.to) - @charge_before(span.from)
+}
+
+// The same trace with `level` taken off each reading, down to zero.
+pub fn Trace.above(self, level: Current) -> Trace {
+  var excess = Trace()
+  for reading in @readings {
+    excess.extend(reading.span.to, max(reading.current - level, 0))
+  }
+
+  excess
+}
