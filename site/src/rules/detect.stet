@@ -1,0 +1,54 @@
+// Finds the sleeping level and the wake-ups, from the current alone.
+import ./span { Span }
+import ./trace { Current, Reading, Trace, highest_current }
+
+// A rise that's smaller than this is never taken for a wake-up, however quiet the phone is.
+const least_rise = 500
+
+pub data Levels { sleeping: Current, threshold: Current }
+
+// The sleeping level is the median, by time, of the lowest cluster of readings. The median of them
+// all would be wrong for a phone that's held awake for most of the night.
+pub fn levels(trace: Trace) -> Levels {
+  sorted = trace.readings.sorted_by(reading => reading.current)
+
+  // This starts near the bottom, but above any brief dropout, and climbs to the cluster's middle.
+  var sleeping = percentile(sorted, 2)
+  for _ in 0..4 { sleeping = percentile(cluster_around(sorted, sleeping), 50) }
+
+  noise = sleeping - percentile(cluster_around(sorted, sleeping), 10)
+  rise = max(max(sleeping, least_rise), 6 * noise)
+  Levels { sleeping, threshold: min(sleeping + rise, highest_current) }
+}
+
+fn cluster_around(sorted: [Reading], level: Int) -> [Reading] {
+  sorted[..sorted.partition_point(reading => reading.current <= 2 * level + least_rise)]
+}
+
+// The least current that the readings are at or below for this much of their time.
+fn percentile(sorted: [Reading], percent: Int) -> Current {
+  whole = sorted.sum(reading => reading.span.length())
+  var passed = 0
+  for reading in sorted {
+    passed += reading.span.length()
+    if passed * 100 >= whole * percent { return reading.current }
+  }
+
+  0
+}
+
+// The stretches when the current is above the threshold. A radio naps between the pulses of its
+// tail, so a dip that's no longer than `longest_dip` doesn't end one.
+pub fn wake_ups(trace: Trace, threshold: Current, longest_dip: Int) -> List<Span> {
+  var found = List<Span>()
+  for reading in trace.readings {
+    if reading.current <= threshold { continue }
+    if found.last() is some(last) and reading.span.from - last.to <= longest_dip {
+      found[found.size - 1] = Span { from: last.from, to: reading.span.to }
+    } else {
+      found.push(reading.span)
+    }
+  }
+
+  found
+}

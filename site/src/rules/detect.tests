@@ -1,0 +1,44 @@
+import random
+import ./examples { ms, trace_of }
+import ./span { millisecond }
+
+test "the sleeping level goes by time, and not by the number of readings" {
+  trace = trace_of([(9000, 4), (1, 200), (1, 210), (1, 220), (1, 230)])
+  expect levels(trace) == Levels { sleeping: 4000, threshold: 8000 }
+}
+
+test "the sleeping level is found on a phone that's nearly always awake" {
+  expect levels(trace_of([(500, 4), (9500, 45)])).sleeping == 4000
+}
+
+test "a dropout isn't taken for the sleeping level" {
+  expect levels(trace_of([(5000, 4), (50, 0), (5000, 4)])).sleeping == 4000
+}
+
+test "a noisy meter doesn't make wake-ups" {
+  var rng = random.new(1), trace = Trace()
+  for _ in 0..5000 {
+    trace.extend(trace.end + millisecond, (4000.0 + 1200.0 * rng.normal()).to_int_clamped(0, 9000))
+  }
+
+  found = levels(trace)
+  expect 3900 < found.sleeping < 4100
+  expect wake_ups(trace, found.threshold, 0).is_empty()
+}
+
+test "a short dip doesn't end a wake-up, and a long one does" {
+  trace = trace_of([(10, 90), (500, 4), (10, 90), (501, 8), (10, 9)])
+  expect wake_ups(trace, 8000, 500 * millisecond) == [ms(0, 520), ms(1021, 1031)]
+}
+
+test "a moment is awake if it's high, or in a short dip" (is_high: List<Bool>, dip: u8) {
+  longest_dip = Int(dip % 4)
+  trace = trace_of(is_high.map(high => (1, if high { 90 } else { 4 })))
+  found = wake_ups(trace, 8000, longest_dip * millisecond)
+  for at in 0..is_high.size {
+    before = is_high[..at + 1].reversed().find(true)
+    after = is_high[at..].find(true)
+    is_awake = before is some(back) and after is some(on) and back + on - 1 <= longest_dip
+    expect found.count(span => span.has(at * millisecond)) == if is_awake { 1 } else { 0 }
+  }
+}
