@@ -1,4 +1,5 @@
-// Small traces for tests, written in milliseconds and milliamperes.
+// Small traces and runs for tests, written in milliseconds and milliamperes.
+import ./activity { Run }
 import ./span { Span, millisecond }
 import ./trace { Trace }
 
@@ -12,4 +13,12 @@ pub fn trace_of(steps: [(Int, Int)]) -> Trace {
   }
 
   trace
+}
+
+pub fn radio(task: Str, from: Int, to: Int) -> Run {
+  Run { task, span: ms(from, to), uses_radio: true }
+}
+
+pub fn local(task: Str, from: Int, to: Int) -> Run {
+  Run { task, span: ms(from, to), uses_radio: false }
 }

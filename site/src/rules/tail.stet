@@ -1,0 +1,25 @@
+// How long the radio stays on after its work has ended.
+import ./activity { Run }
+import ./span { Span, minute, second }
+
+// The most that a phone takes to wake up, or to go back to sleep.
+pub const settling_time = 1 * second
+
+// No radio's timer is longer than this, so past it something else is keeping the phone awake.
+const longest_tail = 1 * minute
+
+// LTE's usual timer, for a night in which no tail can be measured.
+const assumed_tail = 10 * second
+
+// The time from the end of a wake-up's last radio work to its own end. It's none if there was no
+// radio work, or if other work ran to the end and so hid the moment when the radio went off.
+pub fn measure(wake_up: Span, runs: [Run]) -> Int? {
+  radio_end = try runs.filter(run => run.uses_radio).map(run => run.span.to).max()
+  work_end = try runs.map(run => run.span.to).max()
+  if work_end > radio_end and wake_up.to - work_end <= settling_time { return none }
+  length = wake_up.to - radio_end
+  if 0 <= length <= longest_tail { length } else { none }
+}
+
+// The median of the tails that could be measured.
+pub fn usual(measured: [Int]) -> Int { measured.sorted().get(measured.size / 2) else assumed_tail }
