@@ -1,7 +1,7 @@
 // The task log: when each task ran, and whether it used the radio.
 import ./span { Span }
 
-pub data Run { task: Text, span: Span, uses_radio: Bool }
+pub data Run { task: Text, span: Span, uses_radio: Bool } where span.from < span.to
 
 // The runs are in the order that they began. `latest_ends` has the latest end of each run and those
 // before it, which lets a search skip all that had finished.
