@@ -40,8 +40,23 @@ fn percentile(sorted: [Reading], percent: Int) -> Current {
 // The stretches when the current is above the threshold. A radio naps between the pulses of its
 // tail, so a dip that's no longer than `longest_dip` doesn't end one.
 pub fn wake_ups(trace: Trace, threshold: Current, longest_dip: Int) -> List<Span> {
+  claim are_in_order(result)
+  claim every reading in trace.readings {
+    if reading.current > threshold {
+      any span in result { covers(span, reading.span) }
+    }
+  }
+
   var found = List<Span>()
-  for reading in trace.readings {
+  for i, reading in trace.readings {
+    invariant are_in_order(found)
+    invariant every span in found { i > 0 and span.to <= trace.readings[i - 1].span.to }
+    invariant every earlier in trace.readings[..i] {
+      if earlier.current > threshold {
+        any span in found { covers(span, earlier.span) }
+      }
+    }
+
     if reading.current <= threshold { continue }
     if found.last() is some(last) and reading.span.from - last.to <= longest_dip {
       found[found.size - 1] = Span { from: last.from, to: reading.span.to }
@@ -51,4 +66,15 @@ pub fn wake_ups(trace: Trace, threshold: Current, longest_dip: Int) -> List<Span
   }
 
   found
+}
+
+spec fn covers(outer: Span, inner: Span) -> Bool {
+  outer.from <= inner.from and inner.to <= outer.to
+}
+
+spec fn are_in_order(spans: [Span]) -> Bool {
+  every later in 0..spans.size {
+    spans[later].from < spans[later].to
+      and every earlier in 0..later { spans[earlier].to <= spans[later].from }
+  }
 }

@@ -13,7 +13,7 @@ const assumed_tail = 10 * second
 
 // The time from the end of a wake-up's last radio work to its own end. It's none if there was no
 // radio work, or if other work ran to the end and so hid the moment when the radio went off.
-pub fn measure(wake_up: Span, runs: [Run]) -> Int? {
+pub fn measure(wake_up: Span, runs: [Run]) -> Size? {
   radio_end = try runs.filter(run => run.uses_radio).map(run => run.span.to).max()
   work_end = try runs.map(run => run.span.to).max()
   if work_end > radio_end and wake_up.to - work_end <= settling_time { return none }
@@ -22,4 +22,6 @@ pub fn measure(wake_up: Span, runs: [Run]) -> Int? {
 }
 
 // The median of the tails that could be measured.
-pub fn usual(measured: [Int]) -> Int { measured.sorted().get(measured.size / 2) else assumed_tail }
+pub fn usual(measured: [Size]) -> Size {
+  measured.sorted().get(measured.size / 2) else assumed_tail
+}

@@ -10,7 +10,7 @@ pub const longest_trace = 7 * day
 pub type Current = Int where 0 <= it <= highest_current
 
 // A reading holds until the next one, so the readings needn't be evenly spaced.
-pub data Reading { span: Span, current: Current }
+pub data Reading { span: Span, current: Current } where span.from < span.to
 
 spec fn Reading.drawn(self) -> Int { @current * (@span.to - @span.from) }
 
@@ -25,6 +25,10 @@ pub type Trace { pub readonly readings: List<Reading>, pub readonly end: Int, to
   claim every later in 0..@readings.size {
     every earlier in 0..later { @readings[earlier].span.to <= @readings[later].span.from }
   }
+  claim every i in 0..@readings.size {
+    @readings[i].span.from == (if i == 0 { 0 } else { @readings[i - 1].span.to })
+  }
+  claim @end == (@readings.last()?.span.to else 0)
   claim @totals.size == @readings.size + 1
   claim every i in 0..@totals.size { @totals[i] == @readings[..i].sum(reading => reading.drawn()) }
 
@@ -32,7 +36,7 @@ pub fn Trace.new() -> Trace { Trace { readings: [], end: 0, totals: [0] } }
 
 // Adds a reading that lasts from the end of the trace until `until`.
 pub fn Trace.extend(edit self, until: Int, current: Current) {
-  require until >= @end
+  require until > @end
   claim @end == until
   claim @readings == old @readings + [Reading { span: Span { from: old @end, to: until }, current }]
 
@@ -65,6 +69,8 @@ fn Trace.charge_before(self, time: Int) -> Int {
   claim result == @drawn_before(time)
 
   at = @position_at(time)
+  prove every reading in @readings[..at] { reading.drawn_before(time) == reading.drawn() }
+  prove every i in at + 1..@readings.size { @readings[i].drawn_before(time) == 0 }
   reading = @readings.get(at) else return @totals[at]
   @totals[at] + reading.current * (reading.span.nearest(time) - reading.span.from)
 }
@@ -75,12 +81,35 @@ pub fn Trace.charge(self, span: Span) -> Int {
   @charge_before(span.to) - @charge_before(span.from)
 }
 
+pub spec fn Trace.is_above(self, whole: Trace, level: Current) -> Bool {
+  @readings == whole.readings.map(reading => reading.less(level))
+}
+
+pub proof fn excess_is_part(excess: Trace, whole: Trace, level: Current, span: Span) {
+  require excess.is_above(whole, level)
+  claim excess.drawn(span) <= whole.drawn(span)
+
+  sum_le(
+    whole.readings,
+    it => it.less(level).drawn_before(span.to) - it.less(level).drawn_before(span.from),
+    it => it.drawn_before(span.to) - it.drawn_before(span.from),
+  )
+}
+
 // The same trace with `level` taken off each reading, down to zero.
 pub fn Trace.above(self, level: Current) -> Trace {
+  claim result.is_above(self, level)
+
   var excess = Trace()
-  for reading in @readings {
-    excess.extend(reading.span.to, max(reading.current - level, 0))
+  for i, reading in @readings {
+    invariant excess.readings == @readings[..i].map(it => it.less(level))
+
+    excess.extend(reading.span.to, reading.less(level).current)
   }
 
   excess
+}
+
+fn Reading.less(self, level: Current) -> Reading {
+  Reading { span: @span, current: max(@current - level, 0) }
 }

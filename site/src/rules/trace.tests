@@ -1,6 +1,6 @@
 import ./span { between }
 
-type Step { length: u8, current: u16 }
+type Step { length: u8, current: u16 } where length > 0
 
 fn trace_of(steps: [Step]) -> Trace {
   var trace = Trace()

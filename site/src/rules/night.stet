@@ -1,0 +1,76 @@
+// A trace and its task log, lined up with each other.
+import ./activity { Activity, Run }
+import ./detect { Levels }
+import ./span { Span, millisecond }
+import ./tail
+import ./trace { Current, Trace, highest_current }
+import ./wake { Wake }
+
+// What's none is found from the trace.
+pub data Settings {
+  sleeping: Current? = none,
+  threshold: Current? = none,
+  usual_tail: Size? = none,
+  longest_dip: Size = 500 * millisecond,
+  // Added to the task log's times, since the phone's clock isn't the meter's.
+  log_shift: Int = 0,
+}
+
+// `excess` is the current above the sleeping level, which is all that a task can be charged for.
+pub type Night {
+  pub readonly trace: Trace,
+  pub readonly excess: Trace,
+  pub readonly activity: Activity,
+  pub readonly levels: Levels,
+  pub readonly usual_tail: Size,
+  pub readonly wakes: List<Wake>,
+}
+  claim @excess.is_above(@trace, @levels.sleeping)
+  claim every later in 0..@wakes.size {
+    every earlier in 0..later { @wakes[earlier].span.to <= @wakes[later].span.from }
+  }
+  // No wake-up overlooks a run.
+  claim every wake in @wakes {
+    every run in @activity.runs {
+      if run.span.overlaps(wake.span) { wake.runs.has(run) }
+    }
+  }
+
+pub fn Night.new(take trace: Trace, runs: [Run], settings: Settings = Settings {}) -> Night {
+  claim result.trace == old trace
+
+  levels = choose_levels(trace, settings)
+  activity = Activity(runs.map(run => Run { ..run, span: run.span.shifted(settings.log_shift) }))
+  spans = detect.wake_ups(trace, levels.threshold, settings.longest_dip)
+  usual_tail = settings.usual_tail
+    else tail.usual(spans.filter_map(span => tail.measure(span, activity.during(span))))
+  wakes = spans.map(span => wake_at(span, activity, usual_tail))
+  excess = trace.above(levels.sleeping)
+  Night { trace, excess, activity, levels, usual_tail, wakes }
+}
+
+// The threshold follows the sleeping level, unless it has been set too.
+fn choose_levels(trace: Trace, settings: Settings) -> Levels {
+  found = detect.levels(trace)
+  sleeping = settings.sleeping else found.sleeping
+  following = (sleeping + found.threshold - found.sleeping).clamp(0, highest_current)
+  Levels { sleeping, threshold: settings.threshold else following }
+}
+
+// A tail is at least the usual one, and the end of the wake-up cuts short one that's too long.
+fn wake_at(span: Span, activity: Activity, usual_tail: Size) -> Wake {
+  runs = activity.during(span)
+  Wake(span, runs, max(usual_tail, tail.measure(span, runs) else 0))
+}
+
+// The wake-ups that overlap a span.
+pub fn Night.wakes_in(self, span: Span) -> [Wake] {
+  first = @wakes.partition_point(wake => wake.span.to <= span.from)
+  past_last = max(first, @wakes.partition_point(wake => wake.span.from < span.to))
+  @wakes[first..past_last]
+}
+
+// The runs that fall outside every wake-up. Many of them suggest that the two clocks disagree.
+pub fn Night.stray_run_count(self) -> Int {
+  @activity.runs.count(run => @wakes_in(run.span).is_empty())
+}
