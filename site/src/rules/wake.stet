@@ -17,7 +17,7 @@ pub type Wake {
   pub readonly slices: List<Slice>,
 }
   claim @span.from < @span.to and tiles(@slices, @span)
-  claim every slice in @slices { slice.span.from < slice.span.to }
+  claim every slice in @slices { @span.from <= slice.span.from < slice.span.to <= @span.to }
   claim every slice in @slices { is_fair(slice, @span, @runs, @tail) }
 
 // The slices follow each other from one end of the span to the other, with no gap or overlap.
@@ -151,6 +151,8 @@ fn payers_among(holding: [Run], span: Span) -> Map<Text, Cause> {
 
 // The time that the phone could have slept through without these tasks.
 pub fn Wake.freed_by(self, removed: Set<Text>) -> List<Span> {
+  claim every span in result { @span.from <= span.from and span.to <= @span.to }
+
   // No moment is freed that a remaining task needs.
   claim every span in result {
     every run in @runs { removed.has(run.task) or not needs(run, span, @span, @tail) }

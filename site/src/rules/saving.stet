@@ -1,0 +1,62 @@
+// What would be saved without some of the tasks, and what that does for standby time.
+import ./night { Night }
+import ./span { Span }
+import ./wake { Wake, needs }
+
+pub type Capacity = Int where 1 <= it <= 100_000, "Give a capacity from 1 to 100,000 mAh."
+
+// The time in a span that the phone could have slept through without these tasks.
+pub fn freed(night: Night, span: Span, removed: Set<Text>) -> List<Span> {
+  claim every part in result { spares_the_rest(night, removed, part) }
+
+  var parts = List<Span>()
+  for wake in night.wakes_in(span) {
+    invariant every part in parts { spares_the_rest(night, removed, part) }
+
+    for whole in wake.freed_by(removed) {
+      invariant every part in parts { spares_the_rest(night, removed, part) }
+
+      if not whole.overlaps(span) { continue }
+      prove spares_the_rest_of(wake, night, removed, whole.within(span))
+      parts.push(whole.within(span))
+    }
+  }
+
+  parts
+}
+
+// No task that remains, and that ran in the same wake-up, needs any of this part of it.
+spec fn spares_the_rest(night: Night, removed: Set<Text>, part: Span) -> Bool {
+  any wake in night.wakes { spares_the_rest_of(wake, night, removed, part) }
+}
+
+spec fn spares_the_rest_of(wake: Wake, night: Night, removed: Set<Text>, part: Span) -> Bool {
+  wake.span.from <= part.from and part.to <= wake.span.to and every run in night.activity.runs {
+    if run.span.overlaps(wake.span) and not removed.has(run.task) {
+      not needs(run, part, wake.span, wake.tail)
+    }
+  }
+}
+
+// The charge above the sleeping level in the time that's freed.
+pub fn charge(night: Night, span: Span, removed: Set<Text>) -> Int {
+  claim result >= 0
+
+  freed(night, span, removed).sum(part => night.excess.charge(part))
+}
+
+// How many of the wake-ups that touch a span wouldn't have happened at all.
+pub fn avoided_count(night: Night, span: Span, removed: Set<Text>) -> Int {
+  night.wakes_in(span).count(wake => wake.is_avoided_by(removed))
+}
+
+// How long a full battery would last if the phone kept drawing this charge in each such span. It's
+// none if nothing is drawn.
+pub fn standby_hours(capacity: Capacity, drawn: Int, span: Span) -> F64? {
+  if drawn <= 0 { return none }
+  milliamperes = F64(drawn) / F64(span.length()) / 1000.0
+  F64(capacity) / milliamperes
+}
+
+expect standby_hours(4000, 8000 * 60, Span { from: 10, to: 70 }) == 500.0
+expect standby_hours(4000, 0, Span { from: 10, to: 10 }) is none

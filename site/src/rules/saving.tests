@@ -1,0 +1,104 @@
+// Compares bills and savings with a slow model, which decides each tick of a night by itself.
+import ./activity { Run }
+import ./bill
+import ./night { Settings }
+import ./span { between, millisecond }
+import ./trace { Trace }
+
+const tick = 250 * millisecond
+const settling_ticks = 4
+const sleeping = 4000
+const tasks: List<Text> = ["a", "b", "c"]
+
+type Ticks = Int where 1 <= it <= 14
+type Moment = Int where 0 <= it <= 60
+type Level = dim | asleep | tail | busy
+type Stretch { ticks: Ticks, level: Level }
+type Name = a | b | c
+type Job { name: Name, start: Moment, ticks: Ticks, uses_radio: Bool }
+
+table current(level: Level) -> Int {
+  :dim    => 3000
+  :asleep => 4500
+  :tail   => 40_000
+  :busy   => 301_000
+}
+
+fn night_of(stretches: [Stretch], jobs: [Job], tail_ticks: Ticks) -> Night {
+  var trace = Trace()
+  for it in stretches { trace.extend(trace.end + it.ticks * tick, current(it.level)) }
+  runs = jobs.map(job => Run {
+    task: job.name.name,
+    span: between(job.start * tick, (job.start + job.ticks) * tick),
+    uses_radio: job.uses_radio,
+  })
+
+  Night(trace, runs, settings: Settings {
+    sleeping,
+    threshold: 8000,
+    usual_tail: tail_ticks * tick,
+  })
+}
+
+// Who pays for a tick of a wake-up from `first` to `past`, and who needs it.
+fn verdict(at: Int, first: Int, past: Int, tail: Int, all: [Job]) -> (List<Text>, List<Text>) {
+  jobs = all.filter(job => job.start < past and job.start + job.ticks > first)
+  ends = jobs.map(job => (job, job.start + job.ticks + (if job.uses_radio { tail } else { 0 })))
+  working = jobs.filter(job => job.start <= at < job.start + job.ticks)
+  holding = ends.filter(((job, end)) => job.start <= at < end).map(it => it.0)
+  (is_opening, is_closing) = (at < first + settling_ticks, at >= past - settling_ticks)
+  is_waking = (is_opening and jobs.any(job => job.start < first + settling_ticks))
+    or (is_closing and ends.any(((_, end)) => end > past - settling_ticks))
+
+  var payers = if working.any(job => job.uses_radio) { working } else { holding }
+  if payers.is_empty() and is_waking { payers = jobs }
+  (names(payers), names(if is_opening or is_closing { jobs } else { holding }))
+}
+
+fn names(jobs: [Job]) -> List<Text> { tasks.filter(task => jobs.any(job => job.name.name == task)) }
+
+test "bills and savings agree with a tick-by-tick model" (
+  stretches: List<Stretch>,
+  jobs: List<Job>,
+  tail_ticks: Ticks,
+  ends: (Moment, Moment),
+  dropped: List<Name>,
+) {
+  night = night_of(stretches, jobs, tail_ticks)
+  removed = Set.of(dropped.map(name => Text(name.name)))
+  selected = between(ends.0, ends.1)
+  currents = stretches.flat_map(it => List.filled(it.ticks, current(it.level)))
+
+  var sleep = 0, saved = 0, owed = Map<Text, Int>()
+  for at in selected.from..min(selected.to, currents.size) {
+    sleep += currents[at] * tick
+    wake = night.wakes.first_where(wake => wake.span.has(at * tick)) else continue
+    excess = max(currents[at] - sleeping, 0) * tick
+    sleep -= excess
+    (first, past) = (wake.span.from / tick, wake.span.to / tick)
+    (payers, needers) = verdict(at, first, past, wake.tail / tick, jobs)
+    for task in payers { owed.get_or_insert(task, 0) += excess / payers.size }
+    if not payers.is_empty() and needers.all(task => removed.has(task)) { saved += excess }
+  }
+
+  span = between(selected.from * tick, selected.to * tick)
+  found = bill.of(night, span)
+  expect found.sleep == sleep and charge(night, span, removed) == saved
+  for task in tasks {
+    // The model divides each tick, and the bill each slice, so they drop different remainders.
+    share = found.shares.get(task)?.total() else 0
+    expect 0 <= share - (owed.get(task) else 0) <= selected.length()
+    expect charge(night, span, Set.of([task])) <= share
+  }
+}
+
+test "a task that only ever runs beside another saves nothing" (
+  stretches: List<Stretch>,
+  jobs: List<Job>,
+  tail_ticks: Ticks,
+) {
+  twins = jobs.flat_map(job => [Job { ..job, name: :a }, Job { ..job, name: :b }])
+  night = night_of(stretches, twins, tail_ticks)
+  expect charge(night, night.trace.span(), Set.of(["a"])) == 0
+  expect avoided_count(night, night.trace.span(), Set.of(["a"])) == 0
+}
