@@ -1,0 +1,6 @@
+import ../rules/activity { Run }
+import ../rules/trace { Trace }
+
+// A night as it was generated or pasted, before any analysis. `clock` is the time of day of the
+// first reading, if the logs gave one.
+pub data Recording { trace: Trace, runs: List<Run>, clock: Int? }
