@@ -1,0 +1,87 @@
+// The chart of the current.
+import page
+import ../chart/axes { Scale }
+import ../chart/plot { Layer }
+import ../chart/viewport
+import ../rules/span { Span, minute }
+import ../session
+import ../words
+
+// The chart's width in pixels, once it has been measured.
+var width = 800
+
+live shown = session.whole
+
+// From far off, a wake-up is narrower than a pixel, so the columns are widened to make it show.
+live is_distant = @shown.length() > 20 * minute
+live column_count = if @is_distant { @width / 2 } else { @width }
+live columns = plot.columns(session.night, @shown, @column_count)
+live night_peak = plot.peak_in(session.night.trace, session.whole)
+live scale = axes.logarithmic(session.night.levels.sleeping, @night_peak)
+
+pub view Scope() {
+  task measure {
+    await page.watch_rect("#stage", rect => {
+      if rect is some(box) { @width = box.width.to_int_clamped(100, 4000) }
+    })
+  }
+
+  <section class="scope panel" aria-label="Current over time">
+    <div class="charts">
+      <div class="gutter"><CurrentLabels/></div>
+      <div id="stage" class="stage">
+        <Current/>
+        <TimeLabels shown={@shown} most={@width / 110}/>
+      </div>
+    </div>
+  </section>
+}
+
+view Current() {
+  live layers = plot.layers(@columns, @scale, session.night.levels.sleeping, session.palette)
+
+  <svg
+    class="current"
+    viewBox="0 0 {@column_count} {plot.height}"
+    preserveAspectRatio="none"
+    role="img"
+    aria-label="The measured current, colored by who pays for it"
+  >
+    for tick in @scale.ticks() {
+      y = F64(plot.height) * (1.0 - @scale.height_of(tick))
+      <line class="grid" x2={@column_count} y1={y} y2={y}/>
+    }
+    <Layers layers={@layers}/>
+    if not @is_distant { <path class="outline" d={plot.outline(@columns, @scale)}/> }
+  </svg>
+}
+
+pub view Layers(layers: [Layer]) {
+  for layer in layers {
+    match layer.paint {
+      :sleep => <path class="paint sleep" d={layer.path}/>
+      :unexplained => <path class="paint unexplained" d={layer.path}/>
+      :task(hue, cause) => <path class="paint task-{hue} {cause.name}" d={layer.path}/>
+    }
+  }
+}
+
+view CurrentLabels() {
+  <div class="current-labels" aria-hidden="true">
+    for tick in @scale.ticks() {
+      <span style.bottom="{100.0 * @scale.height_of(tick)}%">{words.current(tick)}</span>
+    }
+  </div>
+}
+
+pub view TimeLabels(shown: Span, most: Int) {
+  live step = axes.time_step(shown, max(most, 2))
+
+  <div class="time-labels">
+    for tick in axes.time_ticks(shown, session.clock, @step) {
+      <span style.left="{100.0 * viewport.fraction_at(shown, tick)}%">
+        {words.time(tick, session.clock, @step)}
+      </span>
+    }
+  </div>
+}
