@@ -1,0 +1,152 @@
+// Reads a pasted current log and task log.
+import ../rules/activity { Run }
+import ../rules/span { Span, day, millisecond, second }
+import ../rules/trace { Current, Trace, longest_trace }
+import ./sheet { Problem, Row }
+
+// `origin` is the log's own time for the first reading, and `unit` is microseconds in its unit.
+pub data CurrentLog { trace: Trace, origin: Int, unit: F64, is_clock: Bool }
+
+// A reading as it's written, before the log's origin and sign are known.
+data Sample { line: Int, time: Int, current: Int }
+
+// Reads rows of a time and a current. The last row only marks the end of the one before it.
+pub fn read_current(pasted: Str) -> CurrentLog {
+  (header, rows) = split_header(sheet.rows(pasted), 0)
+  if rows.size < 2 { fail Problem { message: "It needs at least two readings." } }
+  time_column = header.column_named(["time", "timestamp"]) else 0
+  current_column = header.column_named(["current"])
+    else header.cells.find_where(heading => sheet.current_unit(heading) is not none)
+    else 1
+  unit = sheet.time_unit(header.cells.get(time_column) else "") else F64(second)
+  current_unit = sheet.current_unit(header.cells.get(current_column) else "") else 1e3
+  is_clock = rows[0].cell(time_column, "time").has(':')
+
+  var samples = List<Sample>()
+  for row in rows {
+    time = read_time(row, time_column, unit, is_clock, samples.last()?.time else (day / 2))
+    current = sheet.scaled(row.cell(current_column, "current"), current_unit)
+      else fail row.refusal(current_column, "a current")
+    samples.push(Sample { line: row.line, time, current })
+  }
+
+  trace = trace_of(samples)
+  if is_clock and trace.end > day {
+    fail Problem { message: "Times of day can cover 24 hours at most. Use seconds for more." }
+  }
+
+  CurrentLog { trace, origin: samples[0].time, unit, is_clock }
+}
+
+fn trace_of(samples: [Sample]) -> Trace {
+  // Android's fuel gauge counts what leaves the battery as negative.
+  sign = if samples.all(sample => sample.current <= 0) { -1 } else { 1 }
+  var trace = Trace()
+  for i in 1..samples.size {
+    (held, next) = (samples[i - 1], samples[i])
+    current = Current.of(sign * held.current) else fail out_of_range(held)
+    until = next.time - samples[0].time
+    if until < trace.end {
+      fail Problem { message: "Line {next.line}: the time goes backward." }
+    }
+
+    if until > longest_trace {
+      fail Problem { message: "Line {next.line}: that's over a week in. Check the time's unit." }
+    }
+
+    if until > trace.end { trace.extend(until, current) }
+  }
+
+  if trace.end < 10 * millisecond {
+    fail Problem { message: "It needs to cover at least 10 ms." }
+  }
+
+  trace
+}
+
+fn out_of_range(sample: Sample) -> Problem {
+  reason = if sample.current < 0 {
+    "the current is negative. Was the phone charging?"
+  } else {
+    "that's over 10 A. Name the unit in a heading, such as current_uA."
+  }
+
+  Problem { message: "Line {sample.line}: {reason}" }
+}
+
+// Where a task log keeps each thing. `end` holds a length if `is_length`.
+data Layout { task: Int, start: Int, end: Int, is_length: Bool, radio: Int? }
+
+fn layout_of(header: Row, rows: [Row]) -> Layout {
+  end = header.column_named(["end", "stop", "to"])
+  length = header.column_named(["duration", "length"])
+  has_unnamed_radio = header.cells.is_empty() and rows.any(row => row.cells.size > 3)
+  Layout {
+    task: header.cells.find_where(heading => is_task_heading(heading)) else 0,
+    start: header.column_named(["start", "begin", "from"])
+      else header.column_named(["time"])
+      else 1,
+    end: end else length else 2,
+    is_length: end is none and length is not none,
+    radio: if has_unnamed_radio { 3 } else { header.column_named(["radio", "network", "modem"]) },
+  }
+}
+
+// Reads rows of a task, a start, an end and whether it used the radio. Its times are on the current
+// log's clock, and in the same unit unless their headings name another.
+pub fn read_runs(pasted: Str, log: CurrentLog) -> List<Run> {
+  (header, rows) = split_header(sheet.rows(pasted), 1)
+  layout = layout_of(header, rows)
+  start_unit = sheet.time_unit(header.cells.get(layout.start) else "") else log.unit
+  end_unit = sheet.time_unit(header.cells.get(layout.end) else "") else start_unit
+
+  rows.map(row => {
+    task = row.cell(layout.task, "task's name")
+    from = read_time(row, layout.start, start_unit, log.is_clock, log.origin + log.trace.end / 2)
+    to = if layout.is_length {
+      from + read_time(row, layout.end, end_unit, false, 0)
+    } else {
+      read_time(row, layout.end, end_unit, log.is_clock, from)
+    }
+
+    if to < from { fail row.problem("it ends before it starts.") }
+
+    // An event that's logged with no length still has to overlap its wake-up.
+    span = Span { from, to: if to == from { from + millisecond } else { to } }
+    Run { task, span: span.shifted(-log.origin), uses_radio: read_radio(row, layout.radio) }
+  })
+}
+
+fn is_task_heading(heading: Str) -> Bool {
+  sheet.words_of(heading).last() is some("task" | "name" | "app" | "job" | "process")
+}
+
+// With no such column, any task may have used the radio. A blank in one means that it didn't.
+fn read_radio(row: Row, column: Int?) -> Bool {
+  at = column else return true
+  match (row.cells.get(at) else "").lower_ascii() {
+    "yes" | "y" | "true" | "1" | "radio" => true
+    "no" | "n" | "false" | "0" | "" => false
+    else => fail row.refusal(at, "yes or no")
+  }
+}
+
+// The first row is a header if it has letters where a time would begin. If not, the header is
+// empty.
+fn split_header(take rows: List<Row>, time_column: Int) -> (Row, List<Row>) {
+  is_header = rows.first()?.cells.get(time_column)?.bytes.first() is some(byte)
+    and not (byte.is_digit() or byte is '-' | '+' | '.')
+  header = if is_header { rows.remove(0) } else { Row { line: 0, cells: [] } }
+  (header, rows)
+}
+
+// A time of day is taken to be on the day that's closest to `near`.
+fn read_time(row: Row, column: Int, unit: F64, is_clock: Bool, near: Int) -> Int {
+  cell = row.cell(column, "time")
+  if not is_clock {
+    return sheet.scaled(cell, unit) else fail row.refusal(column, "a time such as 12.5")
+  }
+
+  time = sheet.clock_time(cell) else fail row.refusal(column, "a time of day such as 23:41:07.250")
+  sheet.on_nearest_day(time, near)
+}

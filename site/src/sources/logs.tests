@@ -1,0 +1,68 @@
+import ../rules/examples { local, ms, radio }
+import ../rules/span { hour }
+
+fn refusal(current: Str, tasks: Str = "") -> Text {
+  _ = read_runs(tasks, read_current(current)) catch problem { return problem.message }
+  "accepted"
+}
+
+test "the same readings are read from each common layout" {
+  layouts: List<Text> = [
+    "0,4\n1.5,90\n2,4",
+    "# exported\r\ntime_s, current_mA\r\n100, 4\r\n\r\n101.5, 90\r\n102, 4\r\n",
+    "Timestamp(ms),Current(µA),D0-D7\n0,4000,0\n1500,9e4,0\n2000,4000,0",
+    "Time (s)\tVoltage (V)\tMain Current (A)\n0\t3.8\t0.004\n1.5\t3.8\t0.09\n2\t3.8\t0",
+    "Zeit;Strom (mA)\n0;4,0\n1,5;90\n2;4",
+    "1799430000   -4\n1799430001.5  -90\n1799430002 -4",
+    "23:59:59,4\n00:00:00.500,90\n00:00:01,4",
+    "0,7\n0,4\n1.5,90\n2,4",
+  ]
+  for pasted in layouts {
+    expect read_current(pasted).trace == examples.trace_of([(1500, 4), (500, 90)])
+  }
+}
+
+test "runs are put on the trace's clock, whatever their columns and units" {
+  log = read_current("time_ms,mA\n100000,4\n160000,4")
+  expected: List<Run> = [radio("a b", 1000, 2500), local("c", 7000, 7001)]
+  expect read_runs("a b,101000,102500,yes\nc,107000,107000", log) == expected
+  expect read_runs("radio,start_s,duration_ms,task\n1,101,1500,a b\n0,107,0,c", log) == expected
+}
+
+test "with no radio column, every run may leave a tail" {
+  log = read_current("0,4\n60,4")
+  expect read_runs("task,start,end\na,1,2", log) == [radio("a", 1000, 2000)]
+  expect read_runs("a,1,2", log) == [radio("a", 1000, 2000)]
+}
+
+test "times of day carry on past midnight" {
+  log = read_current("23:00,4\n03:00,4\n07:00,4")
+  expect log.origin == 23 * hour and log.trace.end == 8 * hour
+  expect read_runs("a,23:59:59,00:00:01\nb,06:00,06:01", log).map(run => run.span)
+    == [ms(3_599_000, 3_601_000), ms(25_200_000, 25_260_000)]
+}
+
+test "a mistake in the current log is reported with its line" {
+  expect refusal("") == "It needs at least two readings."
+  expect refusal("time,mA\n0,4\n\n# note\n1,lots\n2,4") == "Line 5: “lots” isn't a current."
+  expect refusal("0,4\n1,nan\n2,4") == "Line 2: “nan” isn't a current."
+  expect refusal("0,4\n1\n2,4") == "Line 2: the current is missing."
+  expect refusal("0,4\n2,4\n1,4") == "Line 3: the time goes backward."
+  expect refusal("0,4\n1,-3\n2,4") == "Line 2: the current is negative. Was the phone charging?"
+  expect refusal("0,45000\n1,4").starts_with("Line 1: that's over 10 A.")
+  expect refusal("0,4\n28800000,4").starts_with("Line 2: that's over a week in.")
+  expect refusal("5,4\n5,4") == "It needs to cover at least 10 ms."
+  expect refusal("00:00,4\n10:00,4\n20:00,4\n06:00,4").starts_with("Times of day can cover 24")
+}
+
+test "a mistake in the task log is reported with its line" {
+  expect refusal("0,4\n9,4", tasks: "a,2,1") == "Line 1: it ends before it starts."
+  expect refusal("0,4\n9,4", tasks: "a,1,2,maybe") == "Line 1: “maybe” isn't yes or no."
+  expect refusal("0,4\n9,4", tasks: "a,1,2\n,1,2") == "Line 2: the task's name is missing."
+  expect refusal("0,4\n9,4", tasks: "a,23:00,23:01") == "Line 1: “23:00” isn't a time such as 12.5."
+}
+
+test "any text is read or refused, and never panics" (current: Text, tasks: Text) {
+  _ = refusal(current, tasks: tasks)
+  _ = refusal("0,4\n9,4", tasks: tasks)
+}

@@ -1,0 +1,117 @@
+// Reads pasted text as rows of cells, and cells as times and other quantities.
+import csv
+import ../rules/span { day, hour, millisecond, minute, second }
+
+pub data Problem { message: Text }
+
+pub data Row { line: Int, cells: List<Text> }
+
+// Cells may be separated by commas, semicolons, tabs or spaces. A line that begins with # is a
+// comment.
+pub fn rows(pasted: Str) -> List<Row> {
+  lines = pasted.lines().map(line => if line.trim().starts_with("#") { "" } else { line.trim() })
+  last = lines.last_where(line => not line.is_empty()) else return []
+  separator = [u8(';'), '\t', ','].first_where(it => last.has(it)) else return spaced_rows(lines)
+
+  var reader = csv.reader(lines.join("\n"), separator), found = List<Row>()
+  while (reader.next() catch e {
+    fail Problem { message: "Line {e.line}: {e.kind.message()}." }
+  }) {
+    // A spreadsheet uses semicolons where the decimal mark is a comma.
+    cells = reader.row.map(cell => if separator == ';' {
+      cell.trim().replace(",", ".")
+    } else {
+      Text(cell.trim())
+    })
+
+    found.push(Row { line: reader.line, cells })
+  }
+
+  found
+}
+
+fn spaced_rows(lines: [Str]) -> List<Row> {
+  var found = List<Row>()
+  for i, line in lines {
+    cells = line.split(' ').list().filter(cell => not cell.is_empty()).map(cell => Text(cell))
+    if not cells.is_empty() { found.push(Row { line: i + 1, cells }) }
+  }
+
+  found
+}
+
+pub fn Row.problem(self, message: Str) -> Problem { Problem { message: "Line {@line}: {message}" } }
+
+pub fn Row.cell(self, column: Int, meaning: Str) -> Str {
+  cell = @cells.get(column) else fail @problem("the {meaning} is missing.")
+  if cell.is_empty() { fail @problem("the {meaning} is missing.") }
+  cell
+}
+
+pub fn Row.refusal(self, column: Int, meaning: Str) -> Problem {
+  @problem("“{@cells[column].first_bytes(40)}” isn't {meaning}.")
+}
+
+// The words of a heading, so that "Time (ms)", "time_ms" and "Timestamp[ms]" all have "ms".
+pub fn words_of(heading: Str) -> List<Text> {
+  var words: List<Text> = [""]
+  for byte in heading.replace("µ", "u").replace("μ", "u").lower_ascii().bytes {
+    if byte is 'a'..='z' { words[words.size - 1].push(byte) } else { words.push("") }
+  }
+
+  words.filter(word => not word.is_empty())
+}
+
+// The first column whose heading has one of these words.
+pub fn Row.column_named(self, names: [Text]) -> Int? {
+  @cells.find_where(heading => words_of(heading).any(word => names.has(word)))
+}
+
+// Microseconds in the unit that a heading names.
+pub fn time_unit(heading: Str) -> F64? {
+  words_of(heading).filter_map(word => microseconds_in(word)).last()
+}
+
+table microseconds_in(word: Str) -> F64? {
+  "ns" or "nanoseconds"               => 0.001
+  "us" or "microseconds"              => 1.0
+  "ms" or "milliseconds"              => F64(millisecond)
+  "s" or "sec" or "secs" or "seconds" => F64(second)
+  "min" or "minutes"                  => F64(minute)
+  "h" or "hours"                      => F64(hour)
+  else                                => none
+}
+
+// Microamperes in the unit that a heading names.
+pub fn current_unit(heading: Str) -> F64? {
+  words_of(heading).filter_map(word => microamperes_in(word)).last()
+}
+
+table microamperes_in(word: Str) -> F64? {
+  "na"                       => 0.001
+  "ua" or "microamps"        => 1.0
+  "ma" or "milliamps"        => 1e3
+  "a" or "amps" or "amperes" => 1e6
+  else                       => none
+}
+
+// A number times its unit, to the nearest whole one. It's none past where a float is exact.
+pub fn scaled(cell: Str, unit: F64) -> Int? {
+  number = (try cell.to_float()) * unit
+  if number.abs() < 9e15 { number.round().to_int() } else { none }
+}
+
+// Reads hours and minutes, with or without seconds, such as 23:41:07.250.
+pub fn clock_time(cell: Str) -> Int? {
+  (hours, some(rest)) = cell.cut(':') else return none
+  (minutes, seconds) = rest.cut(':')
+  (whole_hours, whole_minutes) = (try hours.parse_digits(10), try minutes.parse_digits(10))
+  fraction = try scaled(seconds else "0", F64(second))
+  if whole_hours > 999 or whole_minutes > 59 or not (0 <= fraction <= minute) { return none }
+  whole_hours * hour + whole_minutes * minute + fraction
+}
+
+// The same time of day, on whichever day puts it closest to `near`.
+pub fn on_nearest_day(time: Int, near: Int) -> Int {
+  near + (time - near + day / 2).floor_mod(day) - day / 2
+}
