@@ -60,3 +60,14 @@ body { background: var(--night) }
 .current-labels span { right: 0.6rem; translate: 0 50% }
 .time-labels { height: 1.4rem; overflow: hidden }
 .time-labels span { top: 0; padding: 0.5rem 0 0 0.3rem; border-left: 1px solid #46546f }
+
+/* The paste dialog */
+dialog.paste { width: min(56rem, 100vw - 2rem); max-width: none }
+.paste form { max-width: none }
+.paste footer .ghost { margin-right: auto }
+.logs { display: grid; gap: 1rem; grid-template-columns: repeat(auto-fit, minmax(min(18rem, 100%), 1fr)) }
+.log { display: flex; flex-direction: column; gap: 0.6rem; padding: 0; border: 0; text-align: left }
+.log > button { align-self: start; margin-top: auto }
+.log.dropping { outline: 2px dashed var(--primary); outline-offset: 4px }
+.log textarea, .long-log { field-sizing: fixed; width: 100%; height: 14rem; font: 12px/1.5 var(--mono) }
+.long-log { display: grid; place-content: center; justify-items: center; gap: 0.6rem; border: 1px solid var(--line); border-radius: var(--radius) }

@@ -1,11 +1,9 @@
-import icons { Icon }
 import ./views/scope { Scope }
+import ./views/top_bar { TopBar }
 
 view Page() {
   <div class="app dark">
-    <header class="bar">
-      <h1><Icon name={icons.battery_low}/>"Standby Drain Trace"</h1>
-    </header>
+    <TopBar/>
     <main>
       <Scope/>
     </main>

@@ -1,0 +1,41 @@
+import test_tabs { css, open_tab, role }
+import ./steps { open_example, paste_logs, time_labels }
+
+with test_tabs
+
+test "the example opens in place of the generated night" {
+  tab = open_example()
+  expect not tab.is_visible(css("dialog")) and tab.texts(css("#nights")) == ["Your logs"]
+  expect time_labels(tab).first() == "00:00:00" and time_labels(tab).last() == "00:02:00"
+}
+
+test "a mistake is shown by its field, and leaves the open night alone" {
+  tab = open_tab("/")
+  paste_logs(tab, "0,4\n60,4", "a,1,2\nb,9,3")
+  expect tab.texts(role(:alert)) == ["Line 2: it ends before it starts."]
+  expect tab.texts(css(".log:last-child [role=alert]")).size == 1
+  tab.click("Cancel")
+  expect tab.texts(css("#nights")) == ["A chatty messenger"]
+
+  tab.click("Paste logs")
+  expect tab.value("Task activity") == "a,1,2\nb,9,3" and not tab.is_visible("Fill in an example")
+  tab.type("Task activity", "")
+  tab.click("Analyze")
+  expect tab.texts(css("#nights")) == ["Your logs"]
+}
+
+test "an empty form says what's missing" {
+  tab = open_tab("/")
+  paste_logs(tab, "", "")
+  expect tab.texts(role(:alert)) == ["It needs at least two readings."]
+}
+
+test "a long file is summed up, and can be analyzed" {
+  tab = open_tab("/")
+  tab.add_file("night.csv", "text/csv", List.filled_by(30_001, i => "{i},4.25").join("\n").bytes)
+  tab.click("Paste logs")
+  tab.drop_files(css(".log:first-child"), ["night.csv"])
+  expect tab.is_visible("30,001 lines, which is too many to show.")
+  tab.click("Analyze")
+  expect time_labels(tab).last() == "08:00"
+}

@@ -1,0 +1,25 @@
+// Steps that the page tests share.
+import test_tabs { BrowserTab, css, open_tab }
+
+// The example is two minutes of a phone that sleeps at 4 mA, in which:
+// - mail-sync works from 20 s to 23 s and weather from 22 s to 25 s, and their tail ends at 35 s
+// - mail-sync works alone from 60 s to 62 s, and its tail ends at 72 s
+// - wifi-scan works from 90 s to 94 s, without the radio
+// - something that isn't logged wakes the phone from 105 s to 106 s
+pub fn open_example() -> BrowserTab {
+  tab = open_tab("/")
+  tab.resize(1440, 1000)
+  tab.click("Paste logs")
+  tab.click("Fill in an example")
+  tab.click("Analyze")
+  tab
+}
+
+pub fn paste_logs(tab: BrowserTab, current: Str, tasks: Str) {
+  tab.click("Paste logs")
+  tab.type("Measured current", current)
+  tab.type("Task activity", tasks)
+  tab.click("Analyze")
+}
+
+pub fn time_labels(tab: BrowserTab) -> List<Text> { tab.texts(css(".scope .time-labels span")) }
