@@ -15,6 +15,17 @@
   --mono: ui-monospace, "SF Mono", Menlo, Consolas, "Liberation Mono", monospace;
 }
 
+:root, .dark {
+  --background: var(--panel);
+  --card: var(--panel);
+  --popover: #172032;
+  --border: var(--line);
+  --muted: #1a2438;
+  --secondary: #1d283e;
+  --accent: #22304a;
+  --muted-foreground: var(--quiet);
+}
+
 body { background: var(--night) }
 
 .app { background: var(--night); min-height: 100dvh; font-variant-numeric: tabular-nums }
@@ -71,3 +82,44 @@ dialog.paste { width: min(56rem, 100vw - 2rem); max-width: none }
 .log.dropping { outline: 2px dashed var(--primary); outline-offset: 4px }
 .log textarea, .long-log { field-sizing: fixed; width: 100%; height: 14rem; font: 12px/1.5 var(--mono) }
 .long-log { display: grid; place-content: center; justify-items: center; gap: 0.6rem; border: 1px solid var(--line); border-radius: var(--radius) }
+
+/* The summary, and the layout below it */
+.summary { display: flex; flex-wrap: wrap; align-items: center; gap: 0.75rem 2rem; padding: 0.4rem 0 1rem }
+.finding { flex: 1 1 24rem; display: block; margin: 0; font-size: 1.35rem; line-height: 1.25; overflow-wrap: anywhere }
+.finding b { color: var(--paint) }
+.figures { display: flex; flex-wrap: wrap; gap: 0.5rem 1.75rem; margin: 0 }
+.figures > div { display: block }
+.figures dt { color: var(--quiet); font-size: 0.85rem }
+.figures dd { margin: 0; font-size: 1.25rem; font-weight: 600; white-space: nowrap }
+
+.workbench { display: grid; gap: 1rem; grid-template-columns: minmax(0, 1fr); align-items: start }
+.workbench > aside { display: grid; gap: 1rem; grid-template-columns: minmax(0, 1fr) }
+@media (min-width: 72rem) {
+  .workbench { grid-template-columns: minmax(0, 1fr) 31rem }
+  .workbench > aside { grid-area: 1 / 2 / 3 }
+}
+
+/* The bill */
+.sum-bar, .meter { display: flex }
+.sum-bar { height: 0.9rem; margin: 0.75rem 0; border-radius: 4px; overflow: hidden; background: var(--screen) }
+.sum-bar > span, .meter > span, .swatch { background: var(--paint) }
+.meter .tail, .swatch.tail { opacity: 0.45 }
+.meter .waking { opacity: 0.72 }
+.swatch { display: inline-block; flex: none; width: 0.7rem; height: 0.7rem; border-radius: 2px }
+.ranking .rows { margin: 0; padding: 0 }
+.ranking table { width: 100%; min-width: 0; margin: 0; table-layout: fixed }
+.ranking :is(th, td) { padding: 0.3rem 0.5rem }
+.ranking th { width: 4.6rem }
+.ranking th:first-child { width: auto }
+.ranking th:nth-child(3) { width: 7.4rem }
+.payer .name { display: block; overflow: hidden; text-overflow: ellipsis }
+.payer .meter { height: 4px; min-width: 2px; margin-top: 3px }
+.gain { color: var(--good) }
+.gain.nothing { color: var(--quiet) }
+
+.remainder { display: block; margin: 0 }
+.remainder > div { display: flex; justify-content: space-between; gap: 1rem; padding: 0.45rem 0.5rem; border-top: 1px solid var(--line) }
+.remainder dt { display: flex; align-items: center; gap: 0.6rem; color: inherit }
+.remainder small { color: var(--quiet) }
+.remainder dd { margin: 0; font-weight: 600 }
+.remainder .total { border-top: 3px double #46546f; font-weight: 600; font-size: 1.05rem }

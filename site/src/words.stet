@@ -40,6 +40,10 @@ pub fn amount(figure: Amount) -> Text {
 
 pub fn hours(count: F64) -> Text { "{figures(count)} h" }
 
+pub fn standby(count: F64?) -> Text { hours(count else return "no limit") }
+
+pub fn gain(count: F64?) -> Text { "+{hours(count else return "no limit")}" }
+
 pub fn percent(part: Int, whole: Int) -> Text {
   "{(if whole == 0 { 0.0 } else { 100.0 * F64(part) / F64(whole) }).to_fixed(0)}%"
 }

@@ -50,6 +50,14 @@ pub fn avoided_count(night: Night, span: Span, removed: Set<Text>) -> Int {
   night.wakes_in(span).count(wake => wake.is_avoided_by(removed))
 }
 
+// How many of them had one of these tasks, and would still have happened for another.
+pub fn still_needed_count(night: Night, span: Span, removed: Set<Text>) -> Int {
+  night.wakes_in(span).count(
+    wake => wake.runs.any(run => removed.has(run.task))
+      and wake.runs.any(run => not removed.has(run.task))
+  )
+}
+
 // How long a full battery would last if the phone kept drawing this charge in each such span. It's
 // none if nothing is drawn.
 pub fn standby_hours(capacity: Capacity, drawn: Int, span: Span) -> F64? {
@@ -57,6 +65,22 @@ pub fn standby_hours(capacity: Capacity, drawn: Int, span: Span) -> F64? {
   milliamperes = F64(drawn) / F64(span.length()) / 1000.0
   F64(capacity) / milliamperes
 }
+
+// Standby time as measured, and as it would be without some tasks.
+pub data Outlook { saved: Int, before: F64?, after: F64? }
+
+pub fn outlook(night: Night, span: Span, removed: Set<Text>, capacity: Capacity) -> Outlook {
+  measured = night.trace.charge(span)
+  saved = charge(night, span, removed)
+  Outlook {
+    saved,
+    before: standby_hours(capacity, measured, span),
+    after: standby_hours(capacity, measured - saved, span),
+  }
+}
+
+// It's none if nothing would be left to drain the battery.
+pub fn Outlook.hours_gained(self) -> F64? { (try @after) - (try @before) }
 
 expect standby_hours(4000, 8000 * 60, Span { from: 10, to: 70 }) == 500.0
 expect standby_hours(4000, 0, Span { from: 10, to: 10 }) is none

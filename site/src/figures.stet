@@ -1,0 +1,15 @@
+// The figures for the part of the night that's being looked into.
+import ./rules/bill
+import ./rules/saving { Capacity, Outlook }
+import ./rules/statement { Statement }
+import ./session
+
+pub var capacity: Capacity = 4000
+
+pub live span = session.whole
+pub live charged = bill.of(session.night, @span)
+pub live rounded = Statement(@charged)
+
+pub fn outlook_without(tasks: Set<Text>) -> Outlook {
+  saving.outlook(session.night, @span, tasks, @capacity)
+}

@@ -1,0 +1,48 @@
+import test_tabs { css, open_tab }
+import ./steps { bill_lines, open_example, paste_logs }
+
+with test_tabs
+
+// In milliampere-seconds, of which 3.6 make a microampere-hour:
+// - mail-sync: 2.5 waking, 550 work and 160 tail, and then 5, 400 and 400 alone, which is 1,517.5
+// - weather: 2.5 waking, 350 work and 240 tail, which is 592.5
+// - wifi-scan: 360. Sleep: 480. Unexplained: 70. In all 3,020, or 25.17 mA for 120 s.
+// Removing mail-sync saves 805 and, in the shared wake-up, 220 from 20.9 s to 22 s. Removing
+// weather saves 40, from 33 s to 34 s. Standby is 480,000 hours divided by what's left.
+test "the example's bill matches one that's worked out by hand" {
+  tab = open_example()
+  expect bill_lines(tab) == [
+    "mail-sync | 37% | +81.7 h | 421.53",
+    "weather | 41% | +2.13 h | 164.58",
+    "wifi-scan | – | +21.5 h | 100.00",
+    "133.33",
+    "19.45",
+    "838.89",
+  ]
+  expect tab.is_visible("Measured, in µAh")
+  expect tab.texts(css(".figures dd")) == ["25.2 mA", "4 mA", "4", "32.2 s", "159 h"]
+  expect tab.texts(css(".finding")) == ["mail-sync used 50% of the charge."]
+}
+
+test "the figures on a generated night add up to the last digit" {
+  tab = open_tab("/")
+  amounts = tab.texts(css(".ranking td:last-child, .remainder dd"))
+  hundredths = amounts.map(text => text.replace(".", "").to_int() else panic("not a number"))
+  expect hundredths.size == 9 and hundredths[..8].sum() == hundredths[8]
+  expect tab.has_text(css(".finding"), "of the charge, mostly by leaving the radio on.")
+}
+
+test "with no task log, every wake-up is unexplained" {
+  tab = open_tab("/")
+  paste_logs(tab, "0,4\n50,44\n60,4\n100,4", "")
+  expect tab.is_visible("No task used any charge here.")
+  expect tab.texts(css(".remainder dd")) == ["111.11", "111.11", "222.22"]
+  expect tab.has_text(css(".finding"), "50% of the charge is unexplained")
+}
+
+test "a phone that draws nothing has no limit to its standby" {
+  tab = open_tab("/")
+  paste_logs(tab, "0,0\n100,0", "a,1,2")
+  expect tab.texts(css(".figures dd")) == ["0 µA", "0 µA", "0", "none", "no limit"]
+  expect tab.is_visible("The phone drew only its sleeping current.")
+}
