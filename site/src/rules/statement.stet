@@ -43,16 +43,31 @@ pub fn Statement.new(bill: Bill) -> Statement {
   unit = unit_for(bill.measured)
   measured = unit.round(bill.measured)
   ranking = bill.ranking()
-  weights = [bill.sleep, bill.unexplained] + ranking.map(((_, share)) => share.total())
-  amounts = measured.split_by_weights(weights) else {
-    // Nothing at all was drawn.
-    return Statement { unit, measured, sleep: measured, unexplained: 0, lines: [] }
-  }
+  charges = [bill.sleep, bill.unexplained] + ranking.map(((_, share)) => share.total())
+  counts = round_together(charges, unit.picocoulombs / 100, measured.units)
 
   var lines = List<Line>()
-  for i, amount in amounts[2..] {
-    lines.push(Line { task: ranking[i].0, share: ranking[i].1, amount })
+  for i, count in counts[2..] {
+    lines.push(Line { task: ranking[i].0, share: ranking[i].1, amount: Amount.units(count) })
   }
 
-  Statement { unit, measured, sleep: amounts[0], unexplained: amounts[1], lines }
+  (sleep, unexplained) = (Amount.units(counts[0]), Amount.units(counts[1]))
+  Statement { unit, measured, sleep, unexplained, lines }
+}
+
+// Rounds each charge down to whole steps, and then rounds up those that lost the most, until they
+// come to `total`. So none is a whole step out, as it could be if the total were shared out.
+fn round_together(charges: [Int], step: Int, total: Int) -> List<Int> {
+  claim result.size == charges.size and result.sum() == total
+
+  var counts = charges.map(charge => charge / step)
+  neediest = List.filled_by(charges.size, i => i).sorted_by(i => -(charges[i] % step))
+  spare = total - counts.sum()
+  for given, i in neediest[..spare] {
+    invariant counts.size == charges.size and counts.sum() == total - spare + given
+
+    counts[i] += 1
+  }
+
+  counts
 }

@@ -21,3 +21,10 @@ test "nothing drawn is all zeros" {
   statement = Statement(bill.of(Night(trace_of([(9000, 0)]), []), ms(0, 9000)))
   expect statement.measured == 0 and statement.sleep == 0 and statement.lines.is_empty()
 }
+
+test "every figure is its own charge, rounded up or down" (charges: List<u16>) {
+  exact = charges.map(charge => Int(charge))
+  for i, count in round_together(exact, 100, (exact.sum() + 50) / 100) {
+    expect (count * 100 - exact[i]).abs() < 100
+  }
+}
