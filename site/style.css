@@ -15,7 +15,7 @@
   --mono: ui-monospace, "SF Mono", Menlo, Consolas, "Liberation Mono", monospace;
 }
 
-:root, .dark {
+.app {
   --background: var(--panel);
   --card: var(--panel);
   --popover: #172032;
@@ -59,7 +59,15 @@ body { background: var(--night) }
 /* The chart */
 .charts { --current-height: clamp(12rem, 30vh, 26rem); display: grid; grid-template-columns: 7.5rem minmax(0, 1fr) }
 .charts svg { display: block; width: 100% }
-.stage { position: relative }
+.stage { position: relative; overflow: hidden; outline: none; cursor: crosshair; touch-action: pan-y; user-select: none }
+.stage.tool-pan { cursor: grab }
+.marker { position: absolute; inset-block: 0; min-width: 2px; pointer-events: none; border-inline: 1px solid var(--bright); box-shadow: 0 0 0 200vw rgb(16 23 37 / 0.6) }
+
+.controls { display: flex; flex-wrap: wrap; align-items: center; gap: 0.5rem; margin-bottom: 0.75rem }
+.controls .group { display: flex; align-items: center; padding: 1px; border: 1px solid var(--line); border-radius: var(--radius) }
+.controls .group + .segmented { margin-left: auto }
+.controls .width { min-width: 5.4rem; text-align: center; font-weight: 600 }
+
 .current { height: var(--current-height); background: var(--screen); border-radius: 4px }
 .grid, .outline { fill: none; vector-effect: non-scaling-stroke }
 .grid { stroke: var(--line); shape-rendering: crispEdges }
@@ -100,6 +108,10 @@ dialog.paste { width: min(56rem, 100vw - 2rem); max-width: none }
 }
 
 /* The bill */
+.selection { display: flex; flex-wrap: wrap; align-items: center; gap: 0.4rem 0.5rem; min-height: 2.1rem; margin-top: 0.5rem; color: var(--quiet) }
+.selection label { display: flex; align-items: center; gap: 0.4rem; font-weight: normal; color: inherit }
+.selection input { width: 7.8rem; min-height: 0; height: 1.9rem; padding: 0 0.45rem; font: 13px var(--mono); color: var(--bright) }
+.selection .extent { margin-left: auto }
 .sum-bar, .meter { display: flex }
 .sum-bar { height: 0.9rem; margin: 0.75rem 0; border-radius: 4px; overflow: hidden; background: var(--screen) }
 .sum-bar > span, .meter > span, .swatch { background: var(--paint) }

@@ -1,10 +1,22 @@
+import widgets/shortcuts
+import widgets/toasts
+import widgets/tooltips
+import ./commands
 import ./views/ranking { Ranking }
 import ./views/scope { Scope }
 import ./views/summary { Summary }
 import ./views/top_bar { TopBar }
 
+live available =
+  (commands.keyed + commands.aliases).filter(command => commands.is_available(command.id))
+
 view Page() {
-  <div class="app dark">
+  var listener = shortcuts.Listener()
+
+  <div
+    class="app dark"
+    on.keydown={if @listener.press(event, @available) is some(command) { commands.run(command) }}
+  >
     <TopBar/>
     <main>
       <Summary/>
@@ -13,5 +25,7 @@ view Page() {
         <aside><Ranking/></aside>
       </div>
     </main>
+    <toasts.ToastList/>
+    <tooltips.Tooltips/>
   </div>
 }

@@ -1,4 +1,5 @@
-// The figures for the part of the night that's being looked into.
+// The figures for the selection, or for the whole night if there's none.
+import ./navigation
 import ./rules/bill
 import ./rules/saving { Capacity, Outlook }
 import ./rules/statement { Statement }
@@ -6,7 +7,7 @@ import ./session
 
 pub var capacity: Capacity = 4000
 
-pub live span = session.whole
+pub live span = navigation.marked else session.whole
 pub live charged = bill.of(session.night, @span)
 pub live rounded = Statement(@charged)
 

@@ -1,5 +1,6 @@
 // The night that's open, and the analysis of it.
 import ./chart/palette { Palette }
+import ./navigation
 import ./rules/night { Night }
 import ./sources/recording { Recording }
 import ./sources/stories { Story }
@@ -25,4 +26,5 @@ pub fn open_story(chosen: Story) {
 pub fn open(take opened: Recording) {
   @recording = Frozen.of(opened)
   @story = none
+  navigation.reset()
 }

@@ -1,5 +1,5 @@
 // Steps that the page tests share.
-import test_tabs { BrowserTab, css, open_tab }
+import test_tabs { BrowserTab, css, open_tab, wait }
 
 // The example is two minutes of a phone that sleeps at 4 mA, in which:
 // - mail-sync works from 20 s to 23 s and weather from 22 s to 25 s, and their tail ends at 35 s
@@ -28,4 +28,24 @@ pub fn time_labels(tab: BrowserTab) -> List<Text> { tab.texts(css(".scope .time-
 pub fn bill_lines(tab: BrowserTab) -> List<Text> {
   rows = tab.texts(css(".ranking tbody td")).chunks(4).map(cells => cells.join(" | "))
   rows + tab.texts(css(".remainder dd"))
+}
+
+// Points at a fraction of the way across the chart.
+pub fn point(tab: BrowserTab, fraction: F64) {
+  tab.point_at(css("#stage"), fraction * tab.bounding_box(css("#stage")).width, 60.0)
+}
+
+pub fn selection(tab: BrowserTab) -> Text { "{tab.value("From")} to {tab.value("to")}" }
+
+pub fn select(tab: BrowserTab, from: Str, to: Str) {
+  tab.type("From", from)
+  tab.press("enter")
+  tab.type("to", to)
+  tab.press("enter")
+}
+
+// How much time is in view, once any flight has landed.
+pub fn view_width(tab: BrowserTab) -> Text {
+  wait(600ms)
+  tab.texts(css(".controls .width"))[0]
 }

@@ -59,3 +59,8 @@ pub fn time(at: Int, clock: Int?, precision: Int) -> Text {
   fraction = (shown % second).zero_pad(6)
   "{seconds}.{fraction.first_bytes(if precision >= millisecond { 3 } else { 6 })}"
 }
+
+// A time to the millisecond, or to the microsecond if it needs that.
+pub fn exact_time(at: Int, clock: Int?) -> Text {
+  time(at, clock, if (at + (clock else 0)) % millisecond == 0 { millisecond } else { 1 })
+}

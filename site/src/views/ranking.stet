@@ -6,6 +6,7 @@ import ../rules/bill { Share }
 import ../rules/statement { Amount, Line }
 import ../session
 import ../words
+import ./controls { SelectionFields }
 
 // `gain` is in hours of standby, and is none if there would be no limit to them.
 data Row { task: Text, tail: F64, gain: F64?, amount: Amount }
@@ -32,6 +33,7 @@ pub view Ranking() {
 
   <section class="ranking panel">
     <h2>"Where the charge went"</h2>
+    <SelectionFields/>
     <SumBar/>
     <data_table.Table
       table={@table}

@@ -3,23 +3,33 @@ import page
 import ../chart/axes { Scale }
 import ../chart/plot { Layer }
 import ../chart/viewport
+import ../navigation
 import ../rules/span { Span, minute }
 import ../session
 import ../words
+import ./controls { Controls }
+import ./stage { Stage, Tool }
 
 // The chart's width in pixels, once it has been measured.
 var width = 800
 
-live shown = session.whole
+var is_linear = false
 
 // From far off, a wake-up is narrower than a pixel, so the columns are widened to make it show.
-live is_distant = @shown.length() > 20 * minute
+live is_distant = navigation.shown.length() > 20 * minute
 live column_count = if @is_distant { @width / 2 } else { @width }
-live columns = plot.columns(session.night, @shown, @column_count)
+live columns = plot.columns(session.night, navigation.shown, @column_count)
 live night_peak = plot.peak_in(session.night.trace, session.whole)
-live scale = axes.logarithmic(session.night.levels.sleeping, @night_peak)
+
+live scale = if @is_linear {
+  axes.linear(@columns.map(column => column.peak).max() else 0)
+} else {
+  axes.logarithmic(session.night.levels.sleeping, @night_peak)
+}
 
 pub view Scope() {
+  var tool = Tool.select
+
   task measure {
     await page.watch_rect("#stage", rect => {
       if rect is some(box) { @width = box.width.to_int_clamped(100, 4000) }
@@ -27,12 +37,13 @@ pub view Scope() {
   }
 
   <section class="scope panel" aria-label="Current over time">
+    <Controls tool={edit @tool} is_linear={edit @is_linear}/>
     <div class="charts">
       <div class="gutter"><CurrentLabels/></div>
-      <div id="stage" class="stage">
+      <Stage tool={@tool}>
         <Current/>
-        <TimeLabels shown={@shown} most={@width / 110}/>
-      </div>
+        <TimeLabels shown={navigation.shown} most={@width / 110}/>
+      </Stage>
     </div>
   </section>
 }
