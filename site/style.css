@@ -49,7 +49,7 @@ body { background: var(--night) }
 .task-6 { --paint: #ff7a5c }
 .task-7 { --paint: #4fe0d8 }
 .task-8 { --paint: #c2a98b }
-.sleep { --paint: #2c4272 }
+.sleep { --paint: #34386b }
 .unexplained { --paint: #9aa3b2 }
 
 .paint { fill: var(--paint); shape-rendering: crispEdges }
@@ -69,9 +69,27 @@ body { background: var(--night) }
 .controls .width { min-width: 5.4rem; text-align: center; font-weight: 600 }
 
 .current { height: var(--current-height); background: var(--screen); border-radius: 4px }
-.grid, .outline { fill: none; vector-effect: non-scaling-stroke }
+.grid, .outline, .threshold { fill: none; vector-effect: non-scaling-stroke }
 .grid { stroke: var(--line); shape-rendering: crispEdges }
 .outline { stroke: var(--bright); stroke-opacity: 0.75 }
+
+.threshold { stroke: var(--quiet); stroke-dasharray: 3 4; shape-rendering: crispEdges }
+
+.lanes, .lane-names { display: grid; grid-template-columns: minmax(0, 1fr); grid-auto-rows: 14px; gap: 4px; margin: 8px 0 6px; padding: 0 }
+.lane { height: 14px; background: var(--screen) }
+.awake { --paint: #8394b5 }
+.lane-names li { display: block; margin: 0; padding-right: 0.6rem; overflow: hidden; color: var(--paint); font-size: 12px; line-height: 14px; text-align: right; text-overflow: ellipsis; white-space: nowrap }
+
+.cursor { position: absolute; inset-block: 0; border-left: 1px solid rgb(238 243 251 / 0.5); pointer-events: none }
+.readout { position: absolute; width: max-content; top: 0.5rem; left: 0.6rem; padding: 0.45rem 0.65rem; border: 1px solid #33415c; border-radius: 6px; background: rgb(9 13 22 / 0.92); font-size: 12px; white-space: nowrap }
+.readout.flipped { left: auto; right: 0.6rem }
+.readout p { margin: 0 }
+.readout .swatch { margin-right: 0.4rem }
+
+.legend { display: flex; flex-wrap: wrap; gap: 0.3rem 1rem; margin: 0.75rem 0 0; padding: 0; color: var(--quiet); font-size: 12px }
+.legend li { display: flex; align-items: center; gap: 0.35rem; margin: 0 }
+.legend .dashes { width: 1rem; border-top: 1px dashed }
+.legend .hint { margin-left: auto }
 
 .current-labels, .time-labels { position: relative; color: var(--quiet); font: 11px/1 var(--mono) }
 .current-labels span, .time-labels span { position: absolute; white-space: nowrap }
@@ -118,6 +136,7 @@ dialog.paste { width: min(56rem, 100vw - 2rem); max-width: none }
 .meter .tail, .swatch.tail { opacity: 0.45 }
 .meter .waking { opacity: 0.72 }
 .swatch { display: inline-block; flex: none; width: 0.7rem; height: 0.7rem; border-radius: 2px }
+.rows :is(tr, th, td) { --row-background: var(--panel); background: var(--panel) }
 .ranking .rows { margin: 0; padding: 0 }
 .ranking table { width: 100%; min-width: 0; margin: 0; table-layout: fixed }
 .ranking :is(th, td) { padding: 0.3rem 0.5rem }

@@ -6,7 +6,7 @@ with test_tabs
 test "the example opens in place of the generated night" {
   tab = open_example()
   expect not tab.is_visible(css("dialog")) and tab.texts(css("#nights")) == ["Your logs"]
-  expect time_labels(tab).first() == "00:00:00" and time_labels(tab).last() == "00:02:00"
+  expect time_labels(tab) == ["00:00:00", "00:00:30", "00:01:00", "00:01:30"]
 }
 
 test "a mistake is shown by its field, and leaves the open night alone" {
@@ -37,5 +37,5 @@ test "a long file is summed up, and can be analyzed" {
   tab.drop_files(css(".log:first-child"), ["night.csv"])
   expect tab.is_visible("30,001 lines, which is too many to show.")
   tab.click("Analyze")
-  expect time_labels(tab).last() == "08:00"
+  expect tab.value("to") == "08:20:00.000"
 }

@@ -5,7 +5,7 @@ import ../rules/bill
 import ../rules/night { Night }
 
 // The style sheet has this many colors, and one more that all the lesser tasks share.
-pub const hue_count = 8
+const hue_count = 8
 
 pub type Palette { pub readonly tasks: List<Text> }
 
@@ -17,4 +17,11 @@ pub fn Palette.new(night: Night) -> Palette {
 
 pub fn Palette.hue(self, task: Str) -> Int {
   @tasks[..min(@tasks.size, hue_count)].find_where(it => it == task) else hue_count
+}
+
+pub fn Palette.used_hues(self) -> Int { min(@tasks.size, hue_count + 1) }
+
+pub fn Palette.label(self, hue: Int) -> Text {
+  if hue < hue_count or @tasks.size == hue_count + 1 { return @tasks[hue] }
+  "{@tasks.size - hue_count} others"
 }

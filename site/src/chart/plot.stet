@@ -6,6 +6,7 @@ import ../rules/trace { Trace }
 import ../rules/wake { Cause }
 import ./axes { Scale }
 import ./palette { Palette }
+import ./viewport
 
 // Paths are drawn in a box that's one unit wide for each column, and this high.
 pub const height = 1000
@@ -14,14 +15,12 @@ pub data Column { span: Span, peak: Int, mean: Int, bill: Bill }
 
 pub fn columns(night: Night, shown: Span, count: Int) -> List<Column> {
   List.filled_by(count, x => {
-    span = Span { from: edge(shown, x, count), to: edge(shown, x + 1, count) }
+    span = viewport.column(shown, x, count)
     charged = bill.of(night, span)
     mean = charged.measured / max(span.length(), 1)
     Column { span, peak: peak_in(night.trace, span), mean, bill: charged }
   })
 }
-
-fn edge(shown: Span, x: Int, count: Int) -> Int { shown.from + shown.length() * x / count }
 
 // Every reading is looked at, so that no spike is lost between two columns.
 pub fn peak_in(trace: Trace, span: Span) -> Int {
@@ -34,7 +33,7 @@ pub fn peak_in(trace: Trace, span: Span) -> Int {
   peak
 }
 
-fn y_of(scale: Scale, current: Int) -> F64 { F64(height) * (1.0 - scale.height_of(current)) }
+pub fn y_of(scale: Scale, current: Int) -> F64 { F64(height) * (1.0 - scale.height_of(current)) }
 
 fn bar(x: Int, top: F64, bottom: F64) -> Text {
   "M{x} {top.to_fixed(0)}h1V{bottom.to_fixed(0)}h-1z"

@@ -61,3 +61,16 @@ fn zooming(start: Span, end: Span, progress: F64) -> Span {
     start.to + rounded(part * F64(end.to - start.to)),
   )
 }
+
+// The time that one of a view's columns stands for.
+pub fn column(shown: Span, x: Int, columns: Int) -> Span {
+  length = shown.length()
+  between(
+    shown.from + (length * x).ceil_div(columns),
+    shown.from + (length * (x + 1)).ceil_div(columns),
+  )
+}
+
+pub fn column_at(shown: Span, time: Int, columns: Int) -> Int {
+  (time - shown.from) * columns / shown.length()
+}

@@ -24,3 +24,8 @@ test "a flight begins and ends in the right places, and stays in the night" (per
   partway = in_flight(start, end, F64(percent) / 255.0)
   expect partway.within(night) == partway and partway.length() >= second
 }
+
+test "a time is in the column that it's said to be in" (offset: u8, extra: u8) {
+  (shown, columns) = (between(1000, 1256), Int(extra) + 1)
+  expect column(shown, column_at(shown, 1000 + offset, columns), columns).has(1000 + offset)
+}

@@ -2,13 +2,15 @@
 import page
 import ../chart/axes { Scale }
 import ../chart/plot { Layer }
-import ../chart/viewport
 import ../navigation
-import ../rules/span { Span, minute }
+import ../rules/span { minute }
 import ../session
 import ../words
 import ./controls { Controls }
+import ./readout { Legend, Readout }
 import ./stage { Stage, Tool }
+import ./task_lanes { LaneNames, TaskLanes }
+import ./time_labels { TimeLabels }
 
 // The chart's width in pixels, once it has been measured.
 var width = 800
@@ -39,12 +41,19 @@ pub view Scope() {
   <section class="scope panel" aria-label="Current over time">
     <Controls tool={edit @tool} is_linear={edit @is_linear}/>
     <div class="charts">
-      <div class="gutter"><CurrentLabels/></div>
+      <div class="gutter"><CurrentLabels/><LaneNames/></div>
       <Stage tool={@tool}>
+        view readout(fraction) {
+          column =
+            @columns.get((fraction * F64(@column_count)).floor().to_int() else -1) else return
+          <Readout column={column} fraction={fraction}/>
+        }
         <Current/>
-        <TimeLabels shown={navigation.shown} most={@width / 110}/>
+        <TaskLanes columns={@column_count}/>
+        <TimeLabels shown={navigation.shown} width={@width}/>
       </Stage>
     </div>
+    <Legend/>
   </section>
 }
 
@@ -59,11 +68,13 @@ view Current() {
     aria-label="The measured current, colored by who pays for it"
   >
     for tick in @scale.ticks() {
-      y = F64(plot.height) * (1.0 - @scale.height_of(tick))
+      y = plot.y_of(@scale, tick)
       <line class="grid" x2={@column_count} y1={y} y2={y}/>
     }
     <Layers layers={@layers}/>
     if not @is_distant { <path class="outline" d={plot.outline(@columns, @scale)}/> }
+    threshold = plot.y_of(@scale, session.night.levels.threshold)
+    <line class="threshold" x2={@column_count} y1={threshold} y2={threshold}/>
   </svg>
 }
 
@@ -81,18 +92,6 @@ view CurrentLabels() {
   <div class="current-labels" aria-hidden="true">
     for tick in @scale.ticks() {
       <span style.bottom="{100.0 * @scale.height_of(tick)}%">{words.current(tick)}</span>
-    }
-  </div>
-}
-
-pub view TimeLabels(shown: Span, most: Int) {
-  live step = axes.time_step(shown, max(most, 2))
-
-  <div class="time-labels">
-    for tick in axes.time_ticks(shown, session.clock, @step) {
-      <span style.left="{100.0 * viewport.fraction_at(shown, tick)}%">
-        {words.time(tick, session.clock, @step)}
-      </span>
     }
   </div>
 }

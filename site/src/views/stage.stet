@@ -11,9 +11,12 @@ const reach = 6.0
 // What a plain drag does.
 pub type Tool = select | pan
 
-pub view Stage(tool: Tool, children: view()) {
+pub view Stage(tool: Tool, readout: view(F64), children: view()) {
   var pointers = gestures.Pointers.new()
   var drag: Drag? = none
+
+  // How far across the chart the pointer is resting.
+  var hover: F64? = none
 
   fn press(event: PointerEvent) {
     if event.button == 2 { return }
@@ -26,6 +29,7 @@ pub view Stage(tool: Tool, children: view()) {
   }
 
   fn move(event: PointerEvent) {
+    @hover = event.x / event.width
     motion = @pointers.move(event) else return
     match @drag else return {
       :panning => follow(motion, event.width)
@@ -50,6 +54,7 @@ pub view Stage(tool: Tool, children: view()) {
     tabindex="-1"
     on.pointerdown={press(event)}
     on.pointermove={move(event)}
+    on.pointerleave={@hover = none}
     on.pointerup={lift(event)}
     on.pointercancel={
       @pointers.cancel(event)
@@ -63,6 +68,7 @@ pub view Stage(tool: Tool, children: view()) {
   >
     children()
     if navigation.marked is some(span) { <Marker span={span}/> }
+    if @drag is none and @hover is some(fraction) { readout(fraction) }
   </div>
 }
 

@@ -1,0 +1,48 @@
+// The rows under the chart, which show when each task ran and how long its tails lasted.
+import ../rules/night { Night }
+import ../rules/span { Span }
+import ./palette { Palette }
+import ./viewport
+
+// `work` and `tails` are SVG paths, in a box that's one unit high.
+pub data Lane { key hue: Int, work: Text, tails: Text }
+
+// Each task with a color of its own has a lane, and the rest share one.
+pub fn of(night: Night, palette: Palette, shown: Span, columns: Int) -> List<Lane> {
+  count = palette.used_hues()
+  var work = List.filled(count, List<Span>()), tails = List.filled(count, List<Span>())
+  for run in night.activity.during(shown) { work[palette.hue(run.task)].push(run.span) }
+  for wake in night.wakes_in(shown) {
+    for run in wake.runs {
+      if not run.uses_radio { continue }
+      tail = Span { from: run.span.to, to: run.span.to + wake.tail }
+      tails[palette.hue(run.task)].push(tail.within(wake.span))
+    }
+  }
+
+  List.filled_by(count, hue => Lane {
+    hue,
+    work: marks(work[hue], shown, columns),
+    tails: marks(tails[hue], shown, columns),
+  })
+}
+
+// A bar over the columns that the spans touch, however briefly. Bars that meet are joined.
+pub fn marks(spans: [Span], shown: Span, columns: Int) -> Text {
+  var is_marked = List.filled(columns + 1, false)
+  for span in spans {
+    if not span.overlaps(shown) { continue }
+    visible = span.within(shown)
+    last = viewport.column_at(shown, visible.to - 1, columns)
+    for x in viewport.column_at(shown, visible.from, columns)..=last { is_marked[x] = true }
+  }
+
+  var path = ""
+  for x in 0..columns {
+    if not is_marked[x] { continue }
+    if x == 0 or not is_marked[x - 1] { path.add("M{x} 0v1") }
+    if not is_marked[x + 1] { path.add("H{x + 1}V0z") }
+  }
+
+  path
+}

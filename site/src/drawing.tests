@@ -1,0 +1,48 @@
+import test_tabs { BrowserTab, css }
+import ./steps { open_example, point }
+
+with test_tabs
+
+// The stretches that a lane's path covers, to the nearest second of the example's two minutes.
+fn seconds_marked(tab: BrowserTab, path: Str) -> List<Int> {
+  width = tab.bounding_box(css("#stage")).width.floor()
+  outline = tab.attribute(css(path), "d") else panic("there's no such path")
+  columns =
+    outline.replace(" 0v1H", " ").replace("V0z", " ").replace("M", "").trim().split(' ').list()
+  columns.map(
+    x => ((x.to_float() else panic("not a number")) * 120.0 / width).round().to_int_clamped(0, 120)
+  )
+}
+
+test "the lanes show each wake-up, run and tail where it happened" {
+  tab = open_example()
+  expect tab.texts(css(".lane-names li")) == ["wake-ups", "mail-sync", "weather", "wifi-scan"]
+  expect seconds_marked(tab, ".lane.awake path") == [20, 35, 60, 72, 90, 94, 105, 106]
+  expect seconds_marked(tab, ".lane.task-0 .work") == [20, 23, 60, 62]
+  expect seconds_marked(tab, ".lane.task-0 .tail") == [23, 33, 62, 72]
+  expect seconds_marked(tab, ".lane.task-1 .tail") == [25, 35]
+}
+
+test "the readout says what's under the pointer" {
+  tab = open_example()
+  readouts = [22.5, 30.0, 45.0, 105.5].map(seconds => {
+    point(tab, seconds / 120.0)
+    tab.texts(css(".readout p"))[1..].join(", ")
+  })
+
+  expect readouts == [
+    "304 mA, mail-sync: work, weather: work",
+    "44 mA, mail-sync: radio tail, weather: radio tail",
+    "4 mA, sleeping drain",
+    "74 mA, unexplained",
+  ]
+  tab.hover("Paste logs")
+  expect tab.count(css(".readout")) == 0
+}
+
+test "the linear scale fits what's in view" {
+  tab = open_example()
+  expect tab.texts(css(".current-labels span")) == ["3 mA", "10 mA", "30 mA", "100 mA", "300 mA"]
+  tab.click("Linear")
+  expect tab.texts(css(".current-labels span")) == ["100 mA", "200 mA", "300 mA"]
+}

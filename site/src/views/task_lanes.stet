@@ -1,0 +1,29 @@
+// The wake-ups and the task log, lined up under the current.
+import ../chart/lanes
+import ../navigation
+import ../session
+
+pub view TaskLanes(columns: Int) {
+  live wake_ups = session.night.wakes_in(navigation.shown).map(wake => wake.span)
+
+  <div class="lanes" role="img" aria-label="When the phone was awake, and when each task ran">
+    <svg class="lane awake" viewBox="0 0 {columns} 1" preserveAspectRatio="none">
+      <path class="paint" d={lanes.marks(@wake_ups, navigation.shown, columns)}/>
+    </svg>
+    for lane in lanes.of(session.night, session.palette, navigation.shown, columns) {
+      <svg class="lane task-{lane.hue}" viewBox="0 0 {columns} 1" preserveAspectRatio="none">
+        <path class="paint tail" transform="translate(0 0.25) scale(1 0.5)" d={lane.tails}/>
+        <path class="paint work" d={lane.work}/>
+      </svg>
+    }
+  </div>
+}
+
+pub view LaneNames() {
+  <ul class="lane-names">
+    <li class="awake">"wake-ups"</li>
+    for hue in 0..session.palette.used_hues() {
+      <li class="task-{hue}">{session.palette.label(hue)}</li>
+    }
+  </ul>
+}
