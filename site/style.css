@@ -73,6 +73,8 @@ body { background: var(--night) }
 .grid { stroke: var(--line); shape-rendering: crispEdges }
 .outline { stroke: var(--bright); stroke-opacity: 0.75 }
 
+.saved { fill: #0d1f1c; fill-opacity: 0.9; shape-rendering: crispEdges }
+.swatch.saved { background: #0d1f1c; outline: 1px solid var(--quiet) }
 .threshold { stroke: var(--quiet); stroke-dasharray: 3 4; shape-rendering: crispEdges }
 
 .lanes, .lane-names { display: grid; grid-template-columns: minmax(0, 1fr); grid-auto-rows: 14px; gap: 4px; margin: 8px 0 6px; padding: 0 }
@@ -143,8 +145,11 @@ dialog.paste { width: min(56rem, 100vw - 2rem); max-width: none }
 .ranking th { width: 4.6rem }
 .ranking th:first-child { width: auto }
 .ranking th:nth-child(3) { width: 7.4rem }
+.payer { display: grid; grid-template-columns: auto minmax(0, 1fr); gap: 0 0.55rem; align-items: center; font: inherit; cursor: pointer }
+.payer input { grid-row: 1 / 3; margin: 0 }
+.payer:has(:checked) .name { text-decoration: line-through; color: var(--quiet) }
 .payer .name { display: block; overflow: hidden; text-overflow: ellipsis }
-.payer .meter { height: 4px; min-width: 2px; margin-top: 3px }
+.payer .meter { grid-column: 2; height: 4px; min-width: 2px; margin-top: 3px }
 .gain { color: var(--good) }
 .gain.nothing { color: var(--quiet) }
 
@@ -154,3 +159,16 @@ dialog.paste { width: min(56rem, 100vw - 2rem); max-width: none }
 .remainder small { color: var(--quiet) }
 .remainder dd { margin: 0; font-weight: 600 }
 .remainder .total { border-top: 3px double #46546f; font-weight: 600; font-size: 1.05rem }
+
+/* The estimate */
+.panel > header { display: flex; flex-wrap: wrap; align-items: center; justify-content: space-between; gap: 0.5rem }
+.what-if p { margin: 0.6rem 0 0 }
+.what-if label { display: flex; align-items: center; gap: 0.4rem; color: var(--quiet); font-weight: normal }
+.what-if input { width: 4.4rem; min-height: 0; height: 1.9rem; padding: 0 0.45rem; color: var(--bright); text-align: right }
+.what-if > button { margin-top: 0.75rem }
+.estimate { overflow-wrap: anywhere }
+.estimate .change { font-size: 1.6rem; font-weight: 600 }
+.estimate .gain { margin-left: 0.4rem }
+.estimate .sum-bar { height: 0.4rem; margin: 0.4rem 0 }
+.estimate .gained { --paint: var(--good); flex: 1 }
+.caution { color: #e5c07b; font-size: 0.9rem }

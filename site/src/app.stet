@@ -6,6 +6,7 @@ import ./views/ranking { Ranking }
 import ./views/scope { Scope }
 import ./views/summary { Summary }
 import ./views/top_bar { TopBar }
+import ./views/what_if { WhatIf }
 
 live available =
   (commands.keyed + commands.aliases).filter(command => commands.is_available(command.id))
@@ -22,7 +23,7 @@ view Page() {
       <Summary/>
       <div class="workbench">
         <Scope/>
-        <aside><Ranking/></aside>
+        <aside><Ranking/><WhatIf/></aside>
       </div>
     </main>
     <toasts.ToastList/>

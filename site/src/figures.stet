@@ -1,11 +1,18 @@
 // The figures for the selection, or for the whole night if there's none.
+import storage
 import ./navigation
 import ./rules/bill
 import ./rules/saving { Capacity, Outlook }
 import ./rules/statement { Statement }
 import ./session
 
-pub var capacity: Capacity = 4000
+const usual_capacity: Capacity = 4000
+
+// The tasks that have been ticked, to see how the phone would do without them.
+pub var removed = Set<Text>()
+
+live saved_capacity = storage.slot<Capacity>("battery-capacity", usual_capacity)
+pub live capacity = @saved_capacity.value
 
 pub live span = navigation.marked else session.whole
 pub live charged = bill.of(session.night, @span)
@@ -14,3 +21,11 @@ pub live rounded = Statement(@charged)
 pub fn outlook_without(tasks: Set<Text>) -> Outlook {
   saving.outlook(session.night, @span, tasks, @capacity)
 }
+
+pub fn set_capacity(milliampere_hours: Capacity) { @saved_capacity.set(milliampere_hours) }
+
+pub fn toggle(task: Str) {
+  if not @removed.swap_remove(task) { @removed.add(task) }
+}
+
+pub fn put_back() { @removed.clear() }

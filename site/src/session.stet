@@ -1,5 +1,6 @@
 // The night that's open, and the analysis of it.
 import ./chart/palette { Palette }
+import ./figures
 import ./navigation
 import ./rules/night { Night }
 import ./sources/recording { Recording }
@@ -27,4 +28,5 @@ pub fn open(take opened: Recording) {
   @recording = Frozen.of(opened)
   @story = none
   navigation.reset()
+  figures.put_back()
 }

@@ -64,3 +64,9 @@ pub fn time(at: Int, clock: Int?, precision: Int) -> Text {
 pub fn exact_time(at: Int, clock: Int?) -> Text {
   time(at, clock, if (at + (clock else 0)) % millisecond == 0 { millisecond } else { 1 })
 }
+
+pub fn list(names: [Text]) -> Text {
+  if names.size > 4 { return "{names.size} tasks" }
+  last = names.last() else return ""
+  if names.size == 1 { last } else { "{names[..names.size - 1].join(", ")} and {last}" }
+}

@@ -13,6 +13,8 @@ pub const height = 1000
 
 pub data Column { span: Span, peak: Int, mean: Int, bill: Bill }
 
+fn Column.excess(self) -> Int { @bill.measured - @bill.sleep }
+
 pub fn columns(night: Night, shown: Span, count: Int) -> List<Column> {
   List.filled_by(count, x => {
     span = viewport.column(shown, x, count)
@@ -59,7 +61,7 @@ pub data Layer { key paint: Paint, path: Text }
 pub fn layers(all: [Column], scale: Scale, sleeping: Int, palette: Palette) -> List<Layer> {
   var paths = Map<Paint, Text>()
   for x, column in all {
-    excess = column.bill.measured - column.bill.sleep
+    excess = column.excess()
     top = y_of(scale, column.peak)
     base = if excess == 0 { top } else { y_of(scale, sleeping) }
     paths.get_or_insert(:sleep, "").add(bar(x, base, F64(height)))
@@ -83,4 +85,24 @@ fn bands(charged: Bill, palette: Palette) -> List<(Paint, Int)> {
   for (hue, share) in shares { found.push((:task(hue, :waking), share.waking)) }
   for (hue, share) in shares { found.push((:task(hue, :work), share.work)) }
   found.filter(((_, charge)) => charge > 0)
+}
+
+// The part of each column that would go, if the phone slept through the spans that are `freed`.
+pub fn savings(night: Night, freed: [Span], all: [Column], scale: Scale) -> Text {
+  var saved = List.filled(all.size, 0)
+  for part in freed {
+    first = all.partition_point(column => column.span.to <= part.from)
+    for x in first..all.partition_point(column => column.span.from < part.to) {
+      saved[x] += night.excess.charge(part.within(all[x].span))
+    }
+  }
+
+  var path = ""
+  for x, column in all {
+    if saved[x] == 0 { continue }
+    (top, base) = (y_of(scale, column.peak), y_of(scale, night.levels.sleeping))
+    path.add(bar(x, top, top + (base - top) * F64(saved[x]) / F64(column.excess())))
+  }
+
+  path
 }

@@ -18,3 +18,10 @@ test "shared work is drawn in equal bands above the sleeping level, and a tail a
     Layer { paint: :task(0, :tail), path: "M2 500h1V900h-1z" },
   ]
 }
+
+test "a column is shaded from the top, by as much of its excess as would be saved" {
+  night = Night(trace_of([(2000, 10), (2000, 90), (2000, 10)]), [])
+  all = columns(night, ms(0, 6000), 3)
+  expect savings(night, [ms(2000, 2250), ms(3750, 4000)], all, Scale.linear(100_000))
+    == "M1 100h1V300h-1z"
+}

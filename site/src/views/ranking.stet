@@ -59,12 +59,18 @@ pub view Ranking() {
 view TaskCell(task: Str, share: Share) {
   live largest = figures.rounded.lines.first()?.share.total() else share.total()
 
-  <div class="payer task-{session.palette.hue(task)}">
+  <label class="payer task-{session.palette.hue(task)}">
+    <input
+      type="checkbox"
+      aria-label="Remove {task}"
+      checked={figures.removed.has(task)}
+      on.change={figures.toggle(task)}
+    />
     <span class="name">{task}</span>
     <div class="meter" style.width="{100.0 * F64(share.total()) / F64(@largest)}%">
       <ShareParts share={share}/>
     </div>
-  </div>
+  </label>
 }
 
 view ShareParts(share: Share) {

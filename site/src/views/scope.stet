@@ -2,7 +2,9 @@
 import page
 import ../chart/axes { Scale }
 import ../chart/plot { Layer }
+import ../figures
 import ../navigation
+import ../rules/saving
 import ../rules/span { minute }
 import ../session
 import ../words
@@ -59,6 +61,7 @@ pub view Scope() {
 
 view Current() {
   live layers = plot.layers(@columns, @scale, session.night.levels.sleeping, session.palette)
+  live freed = saving.freed(session.night, navigation.shown, figures.removed)
 
   <svg
     class="current"
@@ -72,6 +75,7 @@ view Current() {
       <line class="grid" x2={@column_count} y1={y} y2={y}/>
     }
     <Layers layers={@layers}/>
+    <path class="saved" d={plot.savings(session.night, @freed, @columns, @scale)}/>
     if not @is_distant { <path class="outline" d={plot.outline(@columns, @scale)}/> }
     threshold = plot.y_of(@scale, session.night.levels.threshold)
     <line class="threshold" x2={@column_count} y1={threshold} y2={threshold}/>
