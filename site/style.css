@@ -63,6 +63,12 @@ body { background: var(--night) }
 .stage.tool-pan { cursor: grab }
 .marker { position: absolute; inset-block: 0; min-width: 2px; pointer-events: none; border-inline: 1px solid var(--bright); box-shadow: 0 0 0 200vw rgb(16 23 37 / 0.6) }
 
+.overview { position: relative; margin-bottom: 0.6rem; overflow: hidden; border-radius: 4px; background: var(--screen); cursor: ew-resize; touch-action: pan-y }
+.overview svg { height: 4.25rem }
+.overview .paint { shape-rendering: auto }
+.overview-label { align-self: center; margin: 0 0.6rem 0.6rem 0; color: var(--quiet); font-size: 12px; text-align: right }
+.overview-label b { display: block; color: var(--bright); font-size: 1rem }
+
 .controls { display: flex; flex-wrap: wrap; align-items: center; gap: 0.5rem; margin-bottom: 0.75rem }
 .controls .group { display: flex; align-items: center; padding: 1px; border: 1px solid var(--line); border-radius: var(--radius) }
 .controls .group + .segmented { margin-left: auto }

@@ -115,3 +115,17 @@ test "opening another night in the middle of a flight shows all of it" {
   steps.paste_logs(tab, "0,4\n120,4", "")
   expect view_width(tab) == "2 min" and selection(tab) == everything
 }
+
+test "dragging along the overview moves the view, until it's let go" {
+  tab = open_example()
+  width = tab.bounding_box(css(".overview")).width
+  expect tab.texts(css(".overview-label b")) == ["839 µAh"]
+  tab.point_at(css(".overview"), width / 2.0, 20.0)
+  tab.pointer_down()
+  expect view_width(tab) == "15 s" and time_labels(tab).has("00:01:00")
+  tab.point_at(css(".overview"), width - 1.0, 20.0)
+  tab.pointer_up()
+  tab.point_at(css(".overview"), 5.0, 20.0)
+  tab.press("s")
+  expect selection(tab) == "00:01:45.000 to 00:02:00.000"
+}

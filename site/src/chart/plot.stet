@@ -78,7 +78,7 @@ pub fn layers(all: [Column], scale: Scale, sleeping: Int, palette: Palette) -> L
 }
 
 // From the bottom up. Work goes on top, since it's what makes the peaks.
-fn bands(charged: Bill, palette: Palette) -> List<(Paint, Int)> {
+pub fn bands(charged: Bill, palette: Palette) -> List<(Paint, Int)> {
   shares = charged.shares.map((task, share) => (palette.hue(task), share)).sorted_by(it => it.0)
   var found: List<(Paint, Int)> = [(:unexplained, charged.unexplained)]
   for (hue, share) in shares { found.push((:task(hue, :tail), share.tail)) }

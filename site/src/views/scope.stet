@@ -1,7 +1,7 @@
 // The chart of the current.
 import page
 import ../chart/axes { Scale }
-import ../chart/plot { Layer }
+import ../chart/plot
 import ../figures
 import ../navigation
 import ../rules/saving
@@ -9,6 +9,8 @@ import ../rules/span { minute }
 import ../session
 import ../words
 import ./controls { Controls }
+import ./layers { Layers }
+import ./overview { Overview }
 import ./readout { Legend, Readout }
 import ./stage { Stage, Tool }
 import ./task_lanes { LaneNames, TaskLanes }
@@ -43,6 +45,7 @@ pub view Scope() {
   <section class="scope panel" aria-label="Current over time">
     <Controls tool={edit @tool} is_linear={edit @is_linear}/>
     <div class="charts">
+      <Overview/>
       <div class="gutter"><CurrentLabels/><LaneNames/></div>
       <Stage tool={@tool}>
         view readout(fraction) {
@@ -80,16 +83,6 @@ view Current() {
     threshold = plot.y_of(@scale, session.night.levels.threshold)
     <line class="threshold" x2={@column_count} y1={threshold} y2={threshold}/>
   </svg>
-}
-
-pub view Layers(layers: [Layer]) {
-  for layer in layers {
-    match layer.paint {
-      :sleep => <path class="paint sleep" d={layer.path}/>
-      :unexplained => <path class="paint unexplained" d={layer.path}/>
-      :task(hue, cause) => <path class="paint task-{hue} {cause.name}" d={layer.path}/>
-    }
-  }
 }
 
 view CurrentLabels() {

@@ -59,7 +59,11 @@ view Estimate() {
     </div>
     <p>
       "Removing {words.list(figures.removed.keys())} saves {words.charge(@outlook.saved)} and "
-      if @avoided == 0 { "avoids no wake-ups." } else { "avoids {@avoided.with_noun("wake-up", "wake-ups")}." }
+      if @avoided == 0 {
+        "avoids no wake-ups."
+      } else {
+        "avoids {@avoided.with_noun("wake-up", "wake-ups")}."
+      }
       if @still_needed > 0 {
         " Other tasks still need {@still_needed.with_noun("shared wake-up", "shared wake-ups")}."
       }
