@@ -178,3 +178,20 @@ dialog.paste { width: min(56rem, 100vw - 2rem); max-width: none }
 .estimate .sum-bar { height: 0.4rem; margin: 0.4rem 0 }
 .estimate .gained { --paint: var(--good); flex: 1 }
 .caution { color: #e5c07b; font-size: 0.9rem }
+
+/* The list of wake-ups */
+.wake-ups h2 small { margin-left: 0.3rem; color: var(--quiet); font-weight: normal }
+.wake-ups .rows { max-height: 17rem; margin: 0.4rem 0 0; padding: 0 }
+.wake-ups table { width: 100%; min-width: 36rem; margin: 0; table-layout: fixed }
+.wake-ups th { width: 7.5rem }
+.wake-ups th:first-child { width: 6rem }
+.wake-ups th:first-child button { flex-direction: row; justify-content: start }
+.wake-ups th:nth-child(2) { width: auto }
+.wake-ups :is(th, td) { padding: 0.3rem 0.5rem }
+.wake-ups :is(th, td):first-child { text-align: left }
+.wake-ups tbody tr { position: relative }
+.wake-ups tbody tr:is(:hover, :has([aria-current="true"])) td { background: var(--muted) }
+.wake-ups .row-link { color: var(--bright); font: 13px var(--mono); text-decoration: none }
+.wake-ups .row-link::after { content: ""; position: absolute; inset: 0 }
+.task-names { display: flex; flex-wrap: wrap; gap: 0 0.75rem }
+.task-names span { color: var(--paint) }

@@ -6,6 +6,7 @@ import ./views/ranking { Ranking }
 import ./views/scope { Scope }
 import ./views/summary { Summary }
 import ./views/top_bar { TopBar }
+import ./views/wake_ups { WakeUps }
 import ./views/what_if { WhatIf }
 
 live available =
@@ -24,6 +25,7 @@ view Page() {
       <div class="workbench">
         <Scope/>
         <aside><Ranking/><WhatIf/></aside>
+        <WakeUps/>
       </div>
     </main>
     <toasts.ToastList/>

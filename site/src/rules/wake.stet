@@ -149,6 +149,12 @@ fn payers_among(holding: [Run], span: Span) -> Map<Text, Cause> {
   payers
 }
 
+// How long the radio was on with nothing to send.
+pub fn Wake.time_in_tail(self) -> Int {
+  trailing = @slices.filter(slice => slice.payers.any((_, cause) => cause == :tail))
+  trailing.sum(slice => slice.span.length())
+}
+
 // The time that the phone could have slept through without these tasks.
 pub fn Wake.freed_by(self, removed: Set<Text>) -> List<Span> {
   claim every span in result { @span.from <= span.from and span.to <= @span.to }

@@ -38,8 +38,8 @@ fn chore(task: Str, period: Int, length: Int, milliamperes: F64) -> Job {
 
 fn jobs(story: Story) -> List<Job> {
   always: List<Job> = [
-    chore("wifi-scan", 12 * minute, 3500 * millisecond, 75.0),
-    chore("step-counter", 10 * minute, 250 * millisecond, 20.0),
+    chore("wifi-scan", 20 * minute, 3500 * millisecond, 75.0),
+    chore("step-counter", 30 * minute, 250 * millisecond, 20.0),
     chore(unlogged, 95 * minute, 40 * second, 14.0),
   ]
   always + match story {
