@@ -195,3 +195,10 @@ dialog.paste { width: min(56rem, 100vw - 2rem); max-width: none }
 .wake-ups .row-link::after { content: ""; position: absolute; inset: 0 }
 .task-names { display: flex; flex-wrap: wrap; gap: 0 0.75rem }
 .task-names span { color: var(--paint) }
+
+/* The settings */
+.detection header { min-height: 2rem }
+.fields { display: grid; grid-template-columns: repeat(auto-fit, minmax(8.5rem, 1fr)); gap: 0.6rem 0.75rem; align-items: end; margin-top: 0.4rem }
+.fields label { gap: 0.2rem; color: var(--quiet); font-size: 0.85rem; font-weight: normal }
+.fields input { width: 100%; color: var(--bright); font-size: 1rem }
+.clocks { display: flex; flex-wrap: wrap; align-items: center; justify-content: space-between; gap: 0.5rem; margin-bottom: 1rem }

@@ -2,6 +2,7 @@ import widgets/shortcuts
 import widgets/toasts
 import widgets/tooltips
 import ./commands
+import ./views/detection { ClockWarning, Detection }
 import ./views/ranking { Ranking }
 import ./views/scope { Scope }
 import ./views/summary { Summary }
@@ -22,9 +23,10 @@ view Page() {
     <TopBar/>
     <main>
       <Summary/>
+      <ClockWarning/>
       <div class="workbench">
         <Scope/>
-        <aside><Ranking/><WhatIf/></aside>
+        <aside><Ranking/><WhatIf/><Detection/></aside>
         <WakeUps/>
       </div>
     </main>

@@ -1,18 +1,21 @@
 // The night that's open, and the analysis of it.
+import widgets/toasts
 import ./chart/palette { Palette }
 import ./figures
 import ./navigation
-import ./rules/night { Night }
+import ./rules/align
+import ./rules/night { Night, Settings }
 import ./sources/recording { Recording }
 import ./sources/stories { Story }
 
 // This is none once someone has opened logs of their own.
 pub var story: Story? = Story.messenger
+pub var settings = Settings {}
 
 var seed = 1
 var recording = Frozen.of(stories.generate(:messenger, 1))
 
-pub live night = Frozen.of(Night(@recording.trace, @recording.runs))
+pub live night = Frozen.of(Night(@recording.trace, @recording.runs, settings: @settings))
 pub live whole = @night.trace.span()
 pub live clock = @recording.clock
 pub live palette = Palette(@night)
@@ -27,6 +30,19 @@ pub fn open_story(chosen: Story) {
 pub fn open(take opened: Recording) {
   @recording = Frozen.of(opened)
   @story = none
+  @settings = Settings {}
   navigation.reset()
   figures.put_back()
+}
+
+pub fn adjust(chosen: Settings) { @settings = chosen }
+
+pub fn line_up() {
+  shift = align.best_shift(@recording.runs, @night.wakes.map(wake => wake.span))
+  if shift == @settings.log_shift {
+    toasts.show("No other shift fits the task log better.")
+  } else {
+    @settings.log_shift = shift
+    toasts.show("The task log has been shifted to fit the wake-ups.", kind: :success)
+  }
 }

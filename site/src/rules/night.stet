@@ -6,12 +6,15 @@ import ./tail
 import ./trace { Current, Trace, highest_current }
 import ./wake { Wake }
 
-// What's none is found from the trace.
+// A connected radio listens a few times a second, and may nap in between.
+pub const usual_dip = 500 * millisecond
+
+// What's none is found from the trace, or has its usual value.
 pub data Settings {
   sleeping: Current? = none,
   threshold: Current? = none,
   usual_tail: Size? = none,
-  longest_dip: Size = 500 * millisecond,
+  longest_dip: Size? = none,
   // Added to the task log's times, since the phone's clock isn't the meter's.
   log_shift: Int = 0,
 }
@@ -41,7 +44,7 @@ pub fn Night.new(take trace: Trace, runs: [Run], settings: Settings = Settings {
 
   levels = choose_levels(trace, settings)
   activity = Activity(runs.map(run => Run { ..run, span: run.span.shifted(settings.log_shift) }))
-  spans = detect.wake_ups(trace, levels.threshold, settings.longest_dip)
+  spans = detect.wake_ups(trace, levels.threshold, settings.longest_dip else usual_dip)
   usual_tail = settings.usual_tail
     else tail.usual(spans.filter_map(span => tail.measure(span, activity.during(span))))
   wakes = spans.map(span => wake_at(span, activity, usual_tail))

@@ -1,0 +1,55 @@
+import test_tabs { BrowserTab, css, open_tab }
+import ./steps { bill_lines, open_example, paste_logs }
+
+with test_tabs
+
+fn set(tab: BrowserTab, label: Str, value: Str) {
+  tab.type(label, value)
+  tab.press("enter")
+}
+
+fn wake_up_count(tab: BrowserTab) -> Text { tab.texts(css(".figures dd"))[2] }
+
+test "each setting changes the analysis, and never the measured total" {
+  tab = open_example()
+  expect tab.attribute("Usual radio tail, s", "placeholder") == "10.000 (auto)"
+
+  // The unexplained wake-up draws 74 mA, and comes 11 s after the one before it.
+  set(tab, "Ignore dips up to, s", "11")
+  expect wake_up_count(tab) == "3"
+  set(tab, "Ignore dips up to, s", "")
+  expect wake_up_count(tab) == "4"
+  set(tab, "Awake above, mA", "80")
+  expect bill_lines(tab)[4..] == ["0.00", "838.89"]
+  tab.click("Reset")
+
+  // With a longer tail, mail-sync shares the last two seconds too, which moves 40 mAs to it.
+  set(tab, "Usual radio tail, s", "12")
+  expect tab.texts(css(".ranking td:last-child"))[..2] == ["432.64", "153.47"]
+
+  // Each of the 32.2 s awake has 1 mA more to explain.
+  set(tab, "Sleeping level, mA", "3")
+  expect bill_lines(tab)[3] == "124.39" and bill_lines(tab).last() == "838.89"
+}
+
+test "a setting that makes no sense is turned down, and a new night starts afresh" {
+  tab = open_example()
+  set(tab, "Sleeping level, mA", "-3")
+  expect tab.texts(css(".figures dd"))[1] == "4 mA"
+  set(tab, "Sleeping level, mA", "2")
+  paste_logs(tab, "0,7\n60,7", "")
+  expect tab.texts(css(".figures dd"))[1] == "7 mA" and tab.value("Sleeping level, mA") == ""
+}
+
+test "a log on another clock is noticed, and can be lined up" {
+  tab = open_tab("/")
+  paste_logs(tab, "0,4\n10,94\n14,4\n40,94\n42,4\n60,4", "a,5010,5014,no\nb,5040,5042,no")
+  expect tab.has_text(css(".clocks"), "no wake-up for 2 of 2 logged runs")
+  tab.click("Line them up")
+  expect tab.count(css(".clocks")) == 0 and tab.value("Shift task log by, s") == "-5000.000"
+  expect tab.texts(css(".ranking td:last-child")) == ["100.00", "50.00"]
+  tab.click("Line up the log")
+  expect tab.is_visible("No other shift fits the task log better.")
+  set(tab, "Shift task log by, s", "0")
+  expect tab.is_visible("No task used any charge here.")
+}

@@ -1,0 +1,39 @@
+// Finds how far the task log's clock is from the meter's.
+import ./activity { Run }
+import ./span { Span, millisecond }
+import ./tail { settling_time }
+
+// These keep the search quick on a long log.
+const runs_tried = 8
+const runs_scored = 200
+const wake_ups_tried = 2000
+
+// Tries putting each of a few runs at the start of each wake-up, and keeps whichever shift suits
+// the rest best. Tasks repeat, so several may suit equally, and then the smallest wins.
+pub fn best_shift(runs: [Run], wake_ups: [Span]) -> Int {
+  starts = runs.map(run => run.span.from).sorted()
+  longest = wake_ups.sorted_by(span => -span.length())
+
+  var shifts: List<Int> = [0]
+  for start in spread(starts, runs_tried) {
+    for span in longest[..min(longest.size, wake_ups_tried)] {
+      shifts.push((span.from - start).ceil_div(millisecond) * millisecond)
+    }
+  }
+
+  scored = spread(starts, runs_scored)
+  shifts.min_by(shift => (-scored.sum(start => fit(start + shift, wake_ups)), shift.abs())) else 0
+}
+
+// A run fits best at the start of a wake-up, and less well later in one.
+fn fit(start: Int, wake_ups: [Span]) -> Int {
+  span = wake_ups.get(wake_ups.partition_point(it => it.to <= start)) else return 0
+  if start < span.from { return 0 }
+  if start < span.from + settling_time { 2 } else { 1 }
+}
+
+// No more than `most` of the times, evenly spaced through the list.
+fn spread(times: [Int], most: Int) -> List<Int> {
+  count = min(times.size, most)
+  List.filled_by(count, i => times[i * times.size / count])
+}

@@ -1,0 +1,19 @@
+import ../sources/stories { Story }
+import ./examples { local, ms }
+import ./night { Night }
+import ./span { second }
+
+test "a generated night is lined up again after its log has been moved" (story: Story) {
+  recording = stories.generate(story, 3)
+  wake_ups = Night(recording.trace, []).wakes.map(wake => wake.span)
+  expect best_shift(recording.runs, wake_ups) == 0
+  for error in [-2 * second, 47 * second, 86_000 * second] {
+    moved = recording.runs.map(run => Run { ..run, span: run.span.shifted(error) })
+
+    // The time that the phone takes to wake up can't be told from a difference between clocks.
+    expect -120 * millisecond <= error + best_shift(moved, wake_ups) <= 0
+  }
+}
+
+expect best_shift([], [ms(0, 10)]) == 0
+expect best_shift([local("a", 0, 10)], []) == 0
