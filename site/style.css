@@ -202,3 +202,27 @@ dialog.paste { width: min(56rem, 100vw - 2rem); max-width: none }
 .fields label { gap: 0.2rem; color: var(--quiet); font-size: 0.85rem; font-weight: normal }
 .fields input { width: 100%; color: var(--bright); font-size: 1rem }
 .clocks { display: flex; flex-wrap: wrap; align-items: center; justify-content: space-between; gap: 0.5rem; margin-bottom: 1rem }
+
+/* The help dialog */
+dialog.help { width: min(52rem, 100vw - 2rem); max-width: none }
+.help-columns { display: flex; flex-wrap: wrap; gap: 1.5rem 2.5rem }
+.help-columns section { flex: 1 1 14rem }
+.help-columns section:first-child { flex: 2 1 20rem }
+.help h2 { margin: 0 0 0.75rem }
+.help p { margin: 0.75rem 0 0 }
+
+@media (max-width: 40rem) {
+  .app > main { padding: 0 0.6rem 1rem }
+  .bar { padding: 0.6rem }
+  .bar h1 { flex-basis: 75% }
+  .bar #nights { flex: 1 }
+  .panel { padding: 0.7rem }
+  .finding { font-size: 1.15rem }
+  .figures dd { font-size: 1.05rem }
+  .charts { grid-template-columns: 4.8rem minmax(0, 1fr) }
+  .controls .group + .segmented { margin-left: 0 }
+  .overview-label b { font-size: 12px }
+  .lane-names li { padding-right: 0.3rem; font-size: 10px }
+  .legend .hint, .remainder small { display: none }
+  .ranking :is(th, td):nth-child(2) { display: none }
+}

@@ -8,3 +8,29 @@ test "the page opens on a whole generated night" {
   expect times.has("00:00") and times.has("06:00")
   expect tab.count(css(".current .task-0.tail")) == 1
 }
+
+test "the help lists the keys, which do nothing behind it" {
+  tab = open_tab("/")
+  tab.click("How it works")
+  expect tab.has_text(css("dialog"), "Next wake-up")
+  tab.press("n")
+  tab.click("Close")
+  expect tab.is_visible("whole night") and not tab.is_visible(css("dialog"))
+}
+
+test "choosing a story again gives another night of it" {
+  tab = open_tab("/")
+  totals = List.filled_by(2, _ => {
+    tab.click(css("#nights"))
+    tab.click("Generate a stuck wakelock")
+    tab.texts(css(".total dd"))
+  })
+
+  expect totals[0] != totals[1] and tab.texts(css(".finding b")) == ["media-scanner"]
+}
+
+test "the page fits a phone" {
+  tab = open_tab("/")
+  tab.resize(360, 740)
+  expect not tab.overflows_horizontally(css("html"))
+}

@@ -1,6 +1,7 @@
 // The figures for the selection, or for the whole night if there's none.
 import storage
 import ./navigation
+import ./report
 import ./rules/bill
 import ./rules/saving { Capacity, Outlook }
 import ./rules/statement { Statement }
@@ -18,6 +19,9 @@ pub live span = navigation.marked else session.whole
 pub live charged = bill.of(session.night, @span)
 pub live rounded = Statement(@charged)
 
+// The standby hours gained without each line's task.
+pub live gains = @rounded.lines.map(line => outlook_without(Set.of([line.task])).hours_gained())
+
 pub fn outlook_without(tasks: Set<Text>) -> Outlook {
   saving.outlook(session.night, @span, tasks, @capacity)
 }
@@ -29,3 +33,7 @@ pub fn toggle(task: Str) {
 }
 
 pub fn put_back() { @removed.clear() }
+
+pub fn download_bill() {
+  Files.download(Files.from_bytes("standby-drain.csv", "text/csv", report.as_csv(@rounded, @gains)))
+}

@@ -46,3 +46,17 @@ test "a phone that draws nothing has no limit to its standby" {
   expect tab.texts(css(".figures dd")) == ["0 µA", "0 µA", "0", "none", "no limit"]
   expect tab.is_visible("The phone drew only its sleeping current.")
 }
+
+test "the download has the figures that are on the page" {
+  tab = open_example()
+  tab.click("Download as CSV")
+  expect tab.downloads()[0].text().lines() == [
+    "payer,charge_uAh,standby_hours_gained",
+    "mail-sync,421.53,81.66",
+    "weather,164.58,2.13",
+    "wifi-scan,100.00,21.51",
+    "sleeping drain,133.33,",
+    "unexplained,19.45,",
+    "measured,838.89,",
+  ]
+}

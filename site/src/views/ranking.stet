@@ -1,5 +1,6 @@
 // The bill: the tasks in order of the charge that they used, and then the rest of the sum.
 import fields
+import icons { Icon }
 import extra/data_table
 import ../figures
 import ../rules/bill { Share }
@@ -12,17 +13,18 @@ import ./controls { SelectionFields }
 data Row { task: Text, tail: F64, gain: F64?, amount: Amount }
 Row is fields.Fields
 
-fn row_for(line: Line) -> Row {
+fn row_for(line: Line, gain: F64?) -> Row {
   Row {
     task: line.task,
     tail: F64(line.share.tail) / F64(line.share.total()),
-    gain: figures.outlook_without(Set.of([line.task])).hours_gained(),
+    gain,
     amount: line.amount,
   }
 }
 
 pub view Ranking() {
-  live rows = figures.rounded.lines.map(line => row_for(line))
+  live rows =
+    List.filled_by(figures.gains.size, i => row_for(figures.rounded.lines[i], figures.gains[i]))
   live columns = [
     data_table.column("task", "Task"),
     data_table.column("tail", "In tail"),
@@ -32,7 +34,13 @@ pub view Ranking() {
   live table = data_table.table(@rows, row => row.task, @columns, is_paged: false)
 
   <section class="ranking panel">
-    <h2>"Where the charge went"</h2>
+    <header>
+      <h2>"Where the charge went"</h2>
+      <button class="small ghost" aria-label="Download as CSV" on.click={figures.download_bill()}>
+        <Icon name={icons.download}/>
+        "CSV"
+      </button>
+    </header>
     <SelectionFields/>
     <SumBar/>
     <data_table.Table

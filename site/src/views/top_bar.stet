@@ -3,13 +3,19 @@ import icons { Icon }
 import widgets/menus
 import ../session
 import ../sources/stories { Story }
+import ./help { HelpDialog }
 import ./paste { PasteDialog }
 
 pub view TopBar() {
   var is_pasting = false
+  var is_helping = false
 
   <header class="bar">
     <h1><Icon name={icons.battery_low}/>"Standby Drain Trace"</h1>
+    <button class="ghost" aria-label="How it works" on.click={@is_helping = true}>
+      <Icon name={icons.info}/>
+      <span class="wide-only">"How it works"</span>
+    </button>
     <menus.Menu id="nights" popup_label="Generated nights">
       view label() {
         <Icon name={icons.moon}/>
@@ -28,4 +34,5 @@ pub view TopBar() {
     </button>
   </header>
   if @is_pasting { <PasteDialog on.close={@is_pasting = false}/> }
+  if @is_helping { <HelpDialog on.close={@is_helping = false}/> }
 }

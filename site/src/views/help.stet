@@ -1,0 +1,41 @@
+// How the charge is shared out, and the keys.
+import widgets/dialog
+import widgets/shortcuts
+import ../commands
+
+pub view HelpDialog(on.close) {
+  <dialog.Dialog class="help" aria-label="How it works" on.close={on.close()}>
+    <div class="help-columns">
+      <section>
+        <h2>"How the charge is shared out"</h2>
+        <p>
+          <b>"Sleeping drain"</b>
+          " is all that's drawn between wake-ups, and the sleeping level during them. Tasks pay "
+          "only for what's above it."
+        </p>
+        <p>
+          <b>"Tasks that overlap"</b>
+          " split the time they share equally. A task that used the radio also pays for its tail, "
+          "until the radio goes off or back to work."
+        </p>
+        <p>
+          <b>"Unexplained"</b>
+          " charge is drawn while the phone is awake with no work or tail to account for it. Up to "
+          "a second at each end of a wake-up goes to its tasks, as waking and settling."
+        </p>
+        <p>
+          <b>"Gain without"</b>
+          " is the standby that removing a task would add. It counts only moments that no other "
+          "task needed, and every task in a wake-up needs its first and last second. So a task "
+          "that rides along with another can use a lot, and gain nothing."
+        </p>
+      </section>
+      <section>
+        <h2>"Keys"</h2>
+        <shortcuts.Sheet commands={commands.keyed}/>
+        <p class="muted">"Hold Shift while you drag, to pan."</p>
+      </section>
+    </div>
+    <footer><button on.click={on.close()}>"Close"</button></footer>
+  </dialog.Dialog>
+}
