@@ -119,7 +119,9 @@ dialog.paste { width: min(56rem, 100vw - 2rem); max-width: none }
 
 /* The summary, and the layout below it */
 .summary { display: flex; flex-wrap: wrap; align-items: center; gap: 0.75rem 2rem; padding: 0.4rem 0 1rem }
-.finding { flex: 1 1 24rem; display: block; margin: 0; font-size: 1.35rem; line-height: 1.25; overflow-wrap: anywhere }
+.verdict { flex: 1 1 24rem; min-width: 0 }
+.advice { margin: 0.15rem 0 0; color: var(--quiet); overflow-wrap: anywhere }
+.finding { margin: 0; font-size: 1.35rem; line-height: 1.25; overflow-wrap: anywhere }
 .finding b { color: var(--paint) }
 .figures { display: flex; flex-wrap: wrap; gap: 0.5rem 1.75rem; margin: 0 }
 .figures > div { display: block }

@@ -21,7 +21,8 @@ test "the example's bill matches one that's worked out by hand" {
   ]
   expect tab.is_visible("Measured, in µAh")
   expect tab.texts(css(".figures dd")) == ["25.2 mA", "4 mA", "4", "32.2 s", "159 h"]
-  expect tab.texts(css(".finding")) == ["mail-sync used 50% of the charge."]
+  expect tab.texts(css(".finding")) == ["mail-sync used 50% of the night's charge."]
+  expect tab.texts(css(".advice")) == ["Without it, standby would go from 159 h to 241 h."]
 }
 
 test "the figures on a generated night add up to the last digit" {
@@ -29,7 +30,7 @@ test "the figures on a generated night add up to the last digit" {
   amounts = tab.texts(css(".ranking td:last-child, .remainder dd"))
   hundredths = amounts.map(text => text.replace(".", "").to_int() else panic("not a number"))
   expect hundredths.size == 9 and hundredths[..8].sum() == hundredths[8]
-  expect tab.has_text(css(".finding"), "of the charge, mostly by leaving the radio on.")
+  expect tab.has_text(css(".finding"), "of the night's charge, mostly in radio tails.")
 }
 
 test "with no task log, every wake-up is unexplained" {
@@ -37,7 +38,7 @@ test "with no task log, every wake-up is unexplained" {
   paste_logs(tab, "0,4\n50,44\n60,4\n100,4", "")
   expect tab.is_visible("No task used any charge here.")
   expect tab.texts(css(".remainder dd")) == ["111.11", "111.11", "222.22"]
-  expect tab.has_text(css(".finding"), "50% of the charge is unexplained")
+  expect tab.has_text(css(".finding"), "50% of the night's charge is unexplained")
 }
 
 test "a phone that draws nothing has no limit to its standby" {
@@ -58,5 +59,14 @@ test "the download has the figures that are on the page" {
     "sleeping drain,133.33,",
     "unexplained,19.45,",
     "measured,838.89,",
+  ]
+}
+
+test "the summary says when removing the costliest task wouldn't help much, and why" {
+  tab = open_example()
+  steps.select(tab, "00:00:10", "00:00:40")
+  expect tab.texts(css(".verdict p")) == [
+    "mail-sync used 50% of the selection's charge.",
+    "Removing it alone saves less than half of that, since it shares its time awake with weather.",
   ]
 }

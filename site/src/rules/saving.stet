@@ -1,4 +1,5 @@
 // What would be saved without some of the tasks, and what that does for standby time.
+import ./activity { tasks_of }
 import ./night { Night }
 import ./span { Span }
 import ./wake { Wake, needs }
@@ -56,6 +57,20 @@ pub fn still_needed_count(night: Night, span: Span, removed: Set<Text>) -> Int {
     wake => wake.runs.any(run => removed.has(run.task))
       and wake.runs.any(run => not removed.has(run.task))
   )
+}
+
+// The task that's in the most of this one's wake-ups, if any is.
+pub fn closest_companion(night: Night, span: Span, task: Str) -> Text? {
+  var shared = Map<Text, Int>()
+  for wake in night.wakes_in(span) {
+    tasks = tasks_of(wake.runs)
+    if not tasks.has(task) { continue }
+    for other in tasks {
+      if other != task { shared.get_or_insert(other, 0) += 1 }
+    }
+  }
+
+  shared.map((other, count) => (other, count)).max_by(((_, count)) => count)?.0
 }
 
 // How long a full battery would last if the phone kept drawing this charge in each such span. It's

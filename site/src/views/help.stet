@@ -25,7 +25,7 @@ pub view HelpDialog(on.close) {
         </p>
         <p>
           <b>"Gain without"</b>
-          " is the standby that removing a task would add. It counts only moments that no other "
+          " is a cautious estimate of the standby added by removing a task. It counts only moments that no other "
           "task needed, and every task in a wake-up needs its first and last second. So a task "
           "that rides along with another can use a lot, and gain nothing."
         </p>

@@ -55,7 +55,9 @@ pub view Ranking() {
         match field {
           "task" => <TaskCell task={row.task} share={share}/>
           "tail" => if share.tail == 0 { "–" } else { {words.percent(share.tail, share.total())} }
-          "gain" => <span class="gain" class.nothing={row.gain == 0.0}>{words.gain(row.gain)}</span>
+          "gain" => <span class="gain" class.nothing={words.gain(row.gain) == words.gain(0.0)}>
+            {words.gain(row.gain)}
+          </span>
           else => <b>{words.amount(row.amount)}</b>
         }
       }

@@ -1,6 +1,8 @@
 // The finding in a sentence, and the figures behind it.
 import ../figures
+import ../navigation
 import ../rules/saving
+import ../rules/statement { Line }
 import ../session
 import ../words
 
@@ -10,7 +12,7 @@ pub view Summary() {
   live standby = saving.standby_hours(figures.capacity, figures.charged.measured, figures.span)
 
   <section class="summary" aria-label="Summary">
-    <p class="finding"><Finding/></p>
+    <div class="verdict"><Finding/></div>
     <dl class="figures">
       <div>
         <dt>"Average current"</dt>
@@ -29,21 +31,44 @@ pub view Summary() {
   </section>
 }
 
-view Finding() {
-  live measured = figures.charged.measured
-  live unexplained = figures.charged.unexplained
-  live first = figures.rounded.lines.first()
+// How much of the charge this is, in words.
+fn portion(charge: Int) -> Text {
+  whose = if navigation.marked is none { "night's" } else { "selection's" }
+  "{words.percent(charge, figures.charged.measured)} of the {whose} charge"
+}
 
-  if @first is some(line) and line.share.total() >= @unexplained {
-    used = line.share.total()
-    <b class="task-{session.palette.hue(line.task)}">{line.task}</b>
-    " used {words.percent(used, @measured)} of the charge"
-    if line.share.tail * 2 > used { ", mostly by leaving the radio on." } else { "." }
+view Finding() {
+  live unexplained = figures.charged.unexplained
+
+  if figures.rounded.lines.first() is some(line) and line.share.total() >= @unexplained {
+    <Culprit line={line}/>
   } else if @unexplained > 0 {
-    "{words.percent(@unexplained, @measured)} of the charge is "
-    <b class="unexplained">"unexplained"</b>
-    ": the phone was awake with no task logged."
+    <p class="finding">
+      "{portion(@unexplained)} is " <b class="unexplained">"unexplained"</b> "."
+    </p>
+    <p class="advice">"The phone was awake with no task logged."</p>
   } else {
-    "The phone drew only its sleeping current."
+    <p class="finding">"The phone drew only its sleeping current."</p>
+    <p class="advice">"There's nothing here to charge to a task."</p>
   }
+}
+
+view Culprit(line: Line) {
+  live used = line.share.total()
+  live outlook = figures.outlook_without(Set.of([line.task]))
+  live companion = saving.closest_companion(session.night, figures.span, line.task)
+
+  <p class="finding">
+    <b class="task-{session.palette.hue(line.task)}">{line.task}</b>
+    " used {portion(@used)}"
+    if line.share.tail * 2 > @used { ", mostly in radio tails." } else { "." }
+  </p>
+  <p class="advice">
+    if @outlook.saved * 2 < @used and @companion is some(other) {
+      "Removing it alone saves less than half of that, since it shares its time awake with {other}."
+    } else {
+      "Without it, standby would go from {words.standby(@outlook.before)} to "
+      "{words.standby(@outlook.after)}."
+    }
+  </p>
 }
