@@ -131,7 +131,7 @@ dialog.paste { width: min(56rem, 100vw - 2rem); max-width: none }
 .workbench { display: grid; gap: 1rem; grid-template-columns: minmax(0, 1fr); align-items: start }
 .workbench > aside { display: grid; gap: 1rem; grid-template-columns: minmax(0, 1fr) }
 @media (min-width: 72rem) {
-  .workbench { grid-template-columns: minmax(0, 1fr) 31rem }
+  .workbench { grid-template-columns: minmax(0, 1fr) 31rem; grid-template-rows: auto 1fr }
   .workbench > aside { grid-area: 1 / 2 / 3 }
 }
 
@@ -147,7 +147,7 @@ dialog.paste { width: min(56rem, 100vw - 2rem); max-width: none }
 .meter .waking { opacity: 0.72 }
 .swatch { display: inline-block; flex: none; width: 0.7rem; height: 0.7rem; border-radius: 2px }
 .rows :is(tr, th, td) { --row-background: var(--panel); background: var(--panel) }
-.ranking .rows { margin: 0; padding: 0 }
+.ranking .rows { max-height: 24rem; margin: 0; padding: 0 }
 .ranking table { width: 100%; min-width: 0; margin: 0; table-layout: fixed }
 .ranking :is(th, td) { padding: 0.3rem 0.5rem }
 .ranking th { width: 4.6rem }

@@ -1,30 +1,30 @@
 // The task log: when each task ran, and whether it used the radio.
-import ./span { Span }
+import ./span { Span, second }
 
 pub data Run { task: Text, span: Span, uses_radio: Bool } where span.from < span.to
 
-// The runs are in the order that they began. `latest_ends` has the latest end of each run and those
-// before it, which lets a search skip all that had finished.
-pub type Activity { pub readonly runs: List<Run>, latest_ends: List<Int> }
-  claim @latest_ends.size == @runs.size
-  claim every later in 0..@runs.size {
-    every earlier in 0..=later {
-      @runs[earlier].span.from <= @runs[later].span.from
-        and @runs[earlier].span.to <= @latest_ends[later]
-    }
+const longest_short_run = 30 * second
+
+// A short run that overlaps a span began just before it at the earliest, so it can be found by
+// bisection. The long ones are few, and are kept apart to be looked through one by one.
+pub type Activity { pub readonly runs: List<Run>, short: List<Run>, long: List<Run> }
+  claim every run in @runs { @short.has(run) or @long.has(run) }
+  claim every run in @long { @runs.has(run) }
+  claim every run in @short {
+    @runs.has(run) and run.span.to - run.span.from <= longest_short_run
+  }
+  claim every later in 0..@short.size {
+    every earlier in 0..later { @short[earlier].span.from <= @short[later].span.from }
   }
 
 pub fn Activity.new(runs: [Run]) -> Activity {
-  claim is_permutation(result.runs, runs)
+  claim result.runs == runs
 
-  sorted = runs.sorted_by(run => run.span.from)
-  var latest_ends = List<Int>()
-  for run in sorted {
-    latest_ends.push(max(latest_ends.last() else run.span.to, run.span.to))
-  }
-
-  Activity { runs: sorted, latest_ends }
+  short = runs.filter(run => run.is_short()).sorted_by(run => run.span.from)
+  Activity { runs: runs.list(), short, long: runs.filter(run => not run.is_short()) }
 }
+
+fn Run.is_short(self) -> Bool { @span.length() <= longest_short_run }
 
 // The runs that overlap a span.
 pub fn Activity.during(self, span: Span) -> List<Run> {
@@ -34,9 +34,11 @@ pub fn Activity.during(self, span: Span) -> List<Run> {
 
   claim every run in result { @runs.has(run) and run.span.overlaps(span) }
 
-  first = @latest_ends.partition_point(end => end <= span.from)
-  past_last = max(first, @runs.partition_point(run => run.span.from < span.to))
-  @runs[first..past_last].filter(run => run.span.overlaps(span))
+  earliest = span.from - longest_short_run
+  first = @short.partition_point(run => run.span.from < earliest)
+  past_last = max(first, @short.partition_point(run => run.span.from < span.to))
+  long = @long.filter(run => run.span.overlaps(span))
+  long + @short[first..past_last].filter(run => run.span.overlaps(span))
 }
 
 pub fn tasks_of(runs: [Run]) -> Set<Text> {

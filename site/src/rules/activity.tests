@@ -6,3 +6,8 @@ test "a long run is found behind the short ones that began after it" {
   expect activity.during(ms(19, 51)).map(run => run.task) == ["a", "b", "c"]
   expect activity.during(ms(100, 200)).is_empty()
 }
+
+test "a run is found at its very end, whether it counts as short or long" {
+  activity = Activity([local("short", 0, 30_000), local("long", -1, 30_000)])
+  expect activity.during(ms(29_999, 30_000)).map(run => run.task) == ["long", "short"]
+}

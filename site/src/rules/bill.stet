@@ -65,7 +65,9 @@ fn Bill.add_sleep(edit self, charge: Int) {
 fn Bill.add_wake(edit self, night: Night, wake: Wake, span: Span) {
   claim @measured == old @measured + night.trace.drawn(wake.span.within(span))
 
-  for i, slice in wake.slices {
+  // A phone that's held awake all night has one wake-up of many thousands of slices.
+  first = wake.slices.partition_point(slice => slice.span.to <= span.from)
+  for i in first..wake.slices.size {
     spec billed_to = if i == 0 { wake.span.from } else { wake.slices[i - 1].span.to }
 
     invariant @measured
@@ -73,7 +75,8 @@ fn Bill.add_wake(edit self, night: Night, wake: Wake, span: Span) {
         + night.trace.drawn_before(span.nearest(billed_to))
         - night.trace.drawn_before(span.nearest(wake.span.from))
 
-    @add_slice(night, slice, span)
+    if wake.slices[i].span.from >= span.to { break }
+    @add_slice(night, wake.slices[i], span)
   }
 }
 

@@ -5,9 +5,12 @@ import ../rules/bill { Share }
 import ../session
 import ../words
 
+const most_tasks = 6
+
 // `fraction` is how far across the chart the column is.
 pub view Readout(column: Column, fraction: F64) {
   live charged = column.bill
+  live ranking = @charged.ranking()
 
   <div class="cursor" style.left="{100.0 * fraction}%">
     <div class="readout" class.flipped={fraction > 0.55}>
@@ -16,12 +19,13 @@ pub view Readout(column: Column, fraction: F64) {
         <b>{words.current(column.mean)}</b>
         if column.peak > column.mean { " average, {words.current(column.peak)} peak" }
       </p>
-      for (task, share) in @charged.ranking() key task {
+      for (task, share) in @ranking[..min(@ranking.size, most_tasks)] key task {
         <p class="task-{session.palette.hue(task)}">
           <i class="swatch" class.tail={share.tail == share.total()}></i>
           "{task}: {doing(share)}"
         </p>
       }
+      if @ranking.size > most_tasks { <p class="muted">"and {@ranking.size - most_tasks} more"</p> }
       if @charged.sleep == @charged.measured {
         <p class="sleep"><i class="swatch"></i>"sleeping drain"</p>
       } else if @charged.unexplained * 1000 > @charged.measured {

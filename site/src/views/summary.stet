@@ -7,8 +7,8 @@ import ../session
 import ../words
 
 pub view Summary() {
-  live wakes = session.night.wakes_in(figures.span)
-  live awake = @wakes.sum(wake => wake.span.within(figures.span).length())
+  live wakes = session.night.wakes_in(figures.span).map(wake => wake.span)
+  live awake = @wakes.sum(span => span.within(figures.span).length())
   live standby = saving.standby_hours(figures.capacity, figures.charged.measured, figures.span)
 
   <section class="summary" aria-label="Summary">
