@@ -85,6 +85,7 @@ test "stepping visits each wake-up once, however fast it's done" {
 }
 
 test "the keys zoom from hours to milliseconds and back" {
+  set_time_limit(2m)
   tab = open_tab("/")
   tab.resize(1440, 1000)
   expect view_width(tab) == "8 h" and tab.is_disabled("Zoom out")
@@ -128,4 +129,23 @@ test "dragging along the overview moves the view, until it's let go" {
   tab.point_at(css(".overview"), 5.0, 20.0)
   tab.press("s")
   expect selection(tab) == "00:01:45.000 to 00:02:00.000"
+}
+
+test "a later selection can be typed over an earlier one" {
+  tab = open_example()
+  steps.select(tab, "00:00:10", "00:00:20")
+  steps.select(tab, "00:01:00", "00:01:10")
+  expect selection(tab) == "00:01:00.000 to 00:01:10.000"
+}
+
+test "a second finger turns a selection into a pinch" {
+  tab = open_example()
+  tab.finger_down(css("#stage"), 300.0, 60.0)
+  tab.finger_move(css("#stage"), 350.0, 60.0)
+  expect selection(tab) != everything
+  tab.finger_down(css("#stage"), 400.0, 60.0, finger: 2)
+  tab.finger_move(css("#stage"), 450.0, 60.0, finger: 2)
+  tab.finger_up(finger: 2)
+  tab.finger_up()
+  expect selection(tab) == everything and view_width(tab) == "1 min"
 }

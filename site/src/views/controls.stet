@@ -53,8 +53,8 @@ view CommandButton(command: Command, children: view()) {
 
 pub view SelectionFields() {
   <div class="selection">
-    <TimeField label="From" time={figures.span.from} other_end={figures.span.to}/>
-    <TimeField label="to" time={figures.span.to} other_end={figures.span.from}/>
+    <TimeField label="From" time={figures.span.from} on.time={select_from(value)}/>
+    <TimeField label="to" time={figures.span.to} on.time={select_until(value)}/>
     <span class="extent">
       if navigation.marked is some(span) { {words.duration(span.length())} } else { "whole night" }
     </span>
@@ -64,31 +64,39 @@ pub view SelectionFields() {
   </div>
 }
 
-view TimeField(label: Str, time: Int, other_end: Int) {
+view TimeField(label: Str, time: Int, on.time: Int) {
+  fn enter(typed: Str) {
+    written = sheet.clock_time(typed.trim()) else {
+      toasts.show("Write a time as hours, minutes and seconds, such as 01:30:05.250.", kind: :error)
+      return
+    }
+
+    on.time(match session.clock {
+      some(start) => sheet.on_nearest_day(written - start, session.whole.middle())
+      none => written
+    })
+  }
+
   <label>
     {label}
-    <input
-      value={words.exact_time(time, session.clock)}
-      on.change={select_up_to(value, other_end)}
-    />
+    <input value={words.exact_time(time, session.clock)} on.change={enter(value)}/>
   </label>
 }
 
-fn select_up_to(typed: Str, other_end: Int) {
-  written = sheet.clock_time(typed.trim()) else {
-    toasts.show("Write a time as hours, minutes and seconds, such as 01:30:05.250.", kind: :error)
-    return
-  }
+// An end that's been passed goes back to the night's own, so that the two can be typed in either
+// order.
+fn select_from(time: Int) {
+  select_between(time, if time < figures.span.to { figures.span.to } else { session.whole.to })
+}
 
-  time = match session.clock {
-    some(start) => sheet.on_nearest_day(written - start, session.whole.middle())
-    none => written
-  }
+fn select_until(time: Int) {
+  select_between(if time > figures.span.from { figures.span.from } else { 0 }, time)
+}
 
-  span = between(time, other_end).within(session.whole)
-  if span.length() == 0 {
-    toasts.show("That would leave nothing selected.", kind: :error)
+fn select_between(from: Int, to: Int) {
+  if between(from, to).overlaps(session.whole) {
+    navigation.select(between(from, to))
   } else {
-    navigation.select(span)
+    toasts.show("That would leave nothing selected.", kind: :error)
   }
 }
