@@ -16,17 +16,30 @@ test "the analysis finds the model's sleeping level and radio timer, and every r
   expect night.stray_run_count() == 0
 }
 
-test "a task is credited with no more than the phone really saves without it" (story: Story) {
-  set_time_limit(2m)
-  night = analyze(story, 1)
+// Takes each task out of the schedule in turn, and measures the phone again.
+fn expect_cautious_savings(planned: [Work], seed: Int) {
+  runs = planned.map(work => work.run).filter(run => run.task != unlogged)
+  night = Night(phone.measure(planned, night_length, seed), runs)
   whole = night.trace.span()
   measured = night.trace.charge(whole)
-  for task in tasks_of(night.activity.runs) {
-    without = phone.measure(schedule(story, 1).filter(it => it.run.task != task), night_length, 1)
+  for task in tasks_of(runs) {
+    without = phone.measure(planned.filter(work => work.run.task != task), night_length, seed)
     truly_saved = measured - without.charge(whole)
 
-    // The two nights have different noise, which comes to about a thousandth of the charge.
+    // The two nights have different noise, which comes to as much as a quarter of a percent.
     expect saving.charge(night, whole, Set.of([task])) <= truly_saved + measured / 300
+  }
+}
+
+test "on the night that opens first, no task is credited with more than it saves" (story: Story) {
+  expect_cautious_savings(schedule(story, 1), 1)
+}
+
+// Work that isn't logged can't be told from a longer tail, if it comes at the end of one.
+test "if all work is logged, no task is credited with more than it saves" (story: Story) {
+  set_time_limit(2m)
+  for seed in 0..12 {
+    expect_cautious_savings(schedule(story, seed).filter(work => work.run.task != unlogged), seed)
   }
 }
 
