@@ -1,4 +1,5 @@
 import test_tabs { css, open_tab }
+import ./steps
 
 with test_tabs
 
@@ -33,4 +34,11 @@ test "the page fits a phone" {
   tab = open_tab("/")
   tab.resize(360, 740)
   expect not tab.overflows_horizontally(css("html"))
+}
+
+test "random use never makes the page panic" {
+  set_time_limit(4m)
+  tab = steps.open_example()
+  tab.run_random_steps(60)
+  expect tab.is_visible(css("h1"))
 }

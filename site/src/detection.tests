@@ -45,7 +45,9 @@ test "a log on another clock is noticed, and can be lined up" {
   tab = open_tab("/")
   paste_logs(tab, "0,4\n10,94\n14,4\n40,94\n42,4\n60,4", "a,5010,5014,no\nb,5040,5042,no")
   expect tab.has_text(css(".clocks"), "no wake-up for 2 of 2 logged runs")
+  expect tab.is_visible("Logged runs that fall in a wake-up: 0 of 2.")
   tab.click("Line them up")
+  expect tab.is_visible("Logged runs that fall in a wake-up: 2 of 2.")
   expect tab.count(css(".clocks")) == 0 and tab.value("Shift task log by, s") == "-5000.000"
   expect tab.texts(css(".ranking td:last-child")) == ["100.00", "50.00"]
   tab.click("Line up the log")

@@ -29,6 +29,11 @@ test "runs are put on the trace's clock, whatever their columns and units" {
   expect read_runs("radio,start_s,duration_ms,task\n1,101,1500,a b\n0,107,0,c", log) == expected
 }
 
+test "a separator in a task's name doesn't split it" {
+  runs = read_runs("task,start,end\n\"a, b\",1,2\nc;d,3,4", read_current("0,4\n60,4"))
+  expect runs.map(run => run.task) == ["a, b", "c;d"]
+}
+
 test "with no radio column, every run may leave a tail" {
   log = read_current("0,4\n60,4")
   expect read_runs("task,start,end\na,1,2", log) == [radio("a", 1000, 2000)]

@@ -11,9 +11,11 @@ pub data Row { line: Int, cells: List<Text> }
 pub fn rows(pasted: Str) -> List<Row> {
   lines = pasted.lines().map(line => if line.trim().starts_with("#") { "" } else { line.trim() })
   last = lines.last_where(line => not line.is_empty()) else return []
-  separator = [u8(';'), '\t', ','].first_where(it => last.has(it)) else return spaced_rows(lines)
+  if not last.bytes.any(byte => byte is ',' | ';' | '\t') { return spaced_rows(lines) }
 
-  var reader = csv.reader(lines.join("\n"), separator), found = List<Row>()
+  text = lines.join("\n")
+  separator = csv.guess_separator(text)
+  var reader = csv.reader(text, separator), found = List<Row>()
   while (reader.next() catch e {
     fail Problem { message: "Line {e.line}: {e.kind.message()}." }
   }) {

@@ -8,6 +8,9 @@ type Thousandths = Decimal(3)
 type Setting = Thousandths where 0 <= it <= 10_000, "Give a number from 0 to 10,000."
 type Shift = Thousandths where -20_000_000_000 <= it <= 20_000_000_000, "That's too far."
 
+live run_count = session.night.activity.runs.size
+live stray_count = session.night.stray_run_count()
+
 pub view Detection() {
   live settings = session.settings
 
@@ -46,6 +49,10 @@ pub view Detection() {
       <ShiftField/>
       <button on.click={session.line_up()}>"Line up the log"</button>
     </div>
+    <p class="fit">
+      "Logged runs that fall in a wake-up: {(@run_count - @stray_count).with_commas()} of "
+      "{@run_count.with_commas()}."
+    </p>
   </section>
 }
 
@@ -83,14 +90,11 @@ view ShiftField() {
 
 // A log on another clock would charge the wrong tasks, so it's worth a warning.
 pub view ClockWarning() {
-  live strays = session.night.stray_run_count()
-  live total = session.night.activity.runs.size
-
-  if @strays * 4 > @total {
+  if @stray_count * 4 > @run_count {
     <div class="alert warning clocks" role="status">
       <span>
-        "The current shows no wake-up for {@strays.with_commas()} of "
-        "{@total.with_noun("logged run", "logged runs")}. The two logs may be on different clocks."
+        "The current shows no wake-up for {@stray_count.with_commas()} of "
+        "{@run_count.with_noun("logged run", "logged runs")}. The two logs may be on different clocks."
       </span>
       <button class="small" on.click={session.line_up()}>"Line them up"</button>
     </div>
