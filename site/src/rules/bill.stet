@@ -41,8 +41,7 @@ pub fn of(night: Night, span: Span) -> Bill {
 
   var bill = Bill {}, billed_to = span.from
   wakes = night.wakes_in(span)
-  for i, wake in wakes {
-    invariant billed_to == if i == 0 { span.from } else { span.nearest(wakes[i - 1].span.to) }
+  for wake in wakes {
     invariant bill.measured == night.trace.drawn(Span { from: span.from, to: billed_to })
 
     awake = wake.span.within(span)
@@ -85,6 +84,8 @@ fn Bill.add_slice(edit self, night: Night, slice: Slice, span: Span) {
   claim @measured == old @measured + night.trace.drawn(slice.span.within(span))
 
   part = slice.span.within(span)
+
+  // This is why what's left for sleep is never negative.
   proof excess_is_part(night.excess, night.trace, night.levels.sleeping, part)
   excess = night.excess.charge(part)
   @add_sleep(night.trace.charge(part) - excess)

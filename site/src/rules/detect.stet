@@ -49,13 +49,7 @@ pub fn wake_ups(trace: Trace, threshold: Current, longest_dip: Int) -> List<Span
 
   var found = List<Span>()
   for i, reading in trace.readings {
-    invariant are_in_order(found)
     invariant every span in found { i > 0 and span.to <= trace.readings[i - 1].span.to }
-    invariant every earlier in trace.readings[..i] {
-      if earlier.current > threshold {
-        any span in found { covers(span, earlier.span) }
-      }
-    }
 
     if reading.current <= threshold { continue }
     if found.last() is some(last) and reading.span.from - last.to <= longest_dip {

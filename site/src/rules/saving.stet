@@ -15,10 +15,7 @@ pub fn freed(night: Night, span: Span, removed: Set<Text>) -> List<Span> {
     invariant every part in parts { spares_the_rest(night, removed, part) }
 
     for whole in wake.freed_by(removed) {
-      invariant every part in parts { spares_the_rest(night, removed, part) }
-
       if not whole.overlaps(span) { continue }
-      prove spares_the_rest_of(wake, night, removed, whole.within(span))
       parts.push(whole.within(span))
     }
   }

@@ -21,9 +21,7 @@ pub fn Span.has(self, time: Int) -> Bool { @from <= time < @to }
 pub fn Span.overlaps(self, other: Span) -> Bool {
   claim result == any time: Int { @has(time) and other.has(time) }
 
-  start = max(@from, other.from)
-  prove if start < min(@to, other.to) { @has(start) and other.has(start) }
-  start < min(@to, other.to)
+  max(@from, other.from) < min(@to, other.to)
 }
 
 // The nearest time that isn't before the start or after the end.

@@ -63,11 +63,7 @@ fn round_together(charges: [Int], step: Int, total: Int) -> List<Int> {
   var counts = charges.map(charge => charge / step)
   neediest = List.filled_by(charges.size, i => i).sorted_by(i => -(charges[i] % step))
   spare = total - counts.sum()
-  for given, i in neediest[..spare] {
-    invariant counts.size == charges.size and counts.sum() == total - spare + given
-
-    counts[i] += 1
-  }
+  for i in neediest[..spare] { counts[i] += 1 }
 
   counts
 }

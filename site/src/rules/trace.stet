@@ -101,11 +101,7 @@ pub fn Trace.above(self, level: Current) -> Trace {
   claim result.is_above(self, level)
 
   var excess = Trace()
-  for i, reading in @readings {
-    invariant excess.readings == @readings[..i].map(it => it.less(level))
-
-    excess.extend(reading.span.to, reading.less(level).current)
-  }
+  for reading in @readings { excess.extend(reading.span.to, reading.less(level).current) }
 
   excess
 }

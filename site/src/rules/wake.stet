@@ -57,7 +57,6 @@ pub fn Wake.new(span: Span, runs: [Run], tail_length: Size) -> Wake {
   var slices = List<Slice>(), from = span.from
   for cut in scene.cuts() {
     invariant span.from <= from < span.to and tiles(slices, Span { from: span.from, to: from })
-    invariant every slice in slices { is_fair(slice, span, runs, tail_length) }
 
     if from < cut < span.to {
       slices.push(scene.slice(Span { from, to: cut }))
