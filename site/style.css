@@ -118,10 +118,11 @@ dialog.paste { width: min(56rem, 100vw - 2rem); max-width: none }
 .long-log { display: grid; place-content: center; justify-items: center; gap: 0.6rem; border: 1px solid var(--line); border-radius: var(--radius) }
 
 /* The summary, and the layout below it */
-.summary { display: flex; flex-wrap: wrap; align-items: center; gap: 0.75rem 2rem; padding: 0.4rem 0 1rem }
-.verdict { flex: 1 1 24rem; min-width: 0 }
-.advice { margin: 0.15rem 0 0; color: var(--quiet); overflow-wrap: anywhere }
-.finding { margin: 0; font-size: 1.35rem; line-height: 1.25; overflow-wrap: anywhere }
+/* Its height mustn't follow its words, or the chart would jump in the middle of a drag. */
+.summary { display: grid; grid-template-columns: minmax(0, 1fr); align-items: center; gap: 0.75rem 2rem; padding: 0.4rem 0 1rem }
+.verdict p { overflow: hidden; text-overflow: ellipsis; white-space: nowrap }
+.advice { margin: 0.15rem 0 0; color: var(--quiet) }
+.finding { margin: 0; font-size: clamp(1.15rem, 1.42vw, 1.4rem); line-height: 1.3 }
 .finding b { color: var(--paint) }
 .figures { display: flex; flex-wrap: wrap; gap: 0.5rem 1.75rem; margin: 0 }
 .figures > div { display: block }
@@ -130,6 +131,9 @@ dialog.paste { width: min(56rem, 100vw - 2rem); max-width: none }
 
 .workbench { display: grid; gap: 1rem; grid-template-columns: minmax(0, 1fr); align-items: start }
 .workbench > aside { display: grid; gap: 1rem; grid-template-columns: minmax(0, 1fr) }
+@media (min-width: 79rem) {
+  .summary { grid-template-columns: minmax(0, 1fr) auto }
+}
 @media (min-width: 72rem) {
   .workbench { grid-template-columns: minmax(0, 1fr) 31rem; grid-template-rows: auto 1fr }
   .workbench > aside { grid-area: 1 / 2 / 3 }
@@ -220,7 +224,9 @@ dialog.help { width: min(52rem, 100vw - 2rem); max-width: none }
   .bar h1 { flex-basis: 75% }
   .bar #nights { flex: 1 }
   .panel { padding: 0.7rem }
-  .finding { font-size: 1.15rem }
+  .verdict p { height: 2lh; white-space: normal }
+  .figures { display: grid; grid-template-columns: 1fr 1fr 1fr; gap: 0.5rem }
+  .figures dt { font-size: 0.75rem; white-space: nowrap }
   .figures dd { font-size: 1.05rem }
   .charts { grid-template-columns: 4.8rem minmax(0, 1fr) }
   .controls .group + .segmented { margin-left: 0 }

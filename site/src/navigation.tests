@@ -149,3 +149,16 @@ test "a second finger turns a selection into a pinch" {
   tab.finger_up()
   expect selection(tab) == everything and view_width(tab) == "1 min"
 }
+
+test "the chart stays where it is as the summary changes" {
+  set_time_limit(2m)
+  tab = open_tab("/")
+  for width in [390, 1280] {
+    tab.resize(width, 800)
+    top = tab.bounding_box(css("#stage")).y - tab.bounding_box(css(".bar")).y
+    steps.select(tab, "23:00:00", "23:00:10")
+    expect tab.is_visible("The phone drew only its sleeping current.")
+    expect tab.bounding_box(css("#stage")).y - tab.bounding_box(css(".bar")).y == top
+    tab.reload()
+  }
+}
