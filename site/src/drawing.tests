@@ -46,3 +46,35 @@ test "the linear scale fits what's in view" {
   tab.click("Linear")
   expect tab.texts(css(".current-labels span")) == ["100 mA", "200 mA", "300 mA"]
 }
+
+// How wide one element is, as a percentage of another.
+fn percent_wide(tab: BrowserTab, part: Str, whole: Str) -> F64 {
+  (100.0 * tab.bounding_box(css(part)).width / tab.bounding_box(css(whole)).width).round()
+}
+
+// The sums are in figures.tests.
+test "the bill's bars are in proportion to the charges" {
+  tab = open_example()
+  parts = [".task-0", ".task-1", ".task-2", ".sleep", ".unexplained"]
+  expect parts.map(part => percent_wide(tab, ".sum-bar {part}", ".sum-bar"))
+    == [50.0, 20.0, 12.0, 16.0, 2.0]
+  expect percent_wide(tab, ".payer.task-1 .meter", ".payer.task-0 .meter") == 39.0
+  expect percent_wide(tab, ".payer.task-0 .tail", ".payer.task-0 .meter") == 37.0
+  tab.click("Remove mail-sync")
+  expect percent_wide(tab, ".estimate .gained", ".estimate .sum-bar") == 34.0
+}
+
+test "the selection, the view and the threshold are marked in the right places" {
+  tab = open_example()
+  tab.click("Linear")
+  threshold = tab.attribute(css(".threshold"), "y1")?.to_float() else panic("it has a height")
+  expect (threshold - 1000.0 * (1.0 - 8.0 / 334.4)).abs() < 0.01
+
+  steps.select(tab, "00:00:30", "00:01:18")
+  (stage, marker) = (tab.bounding_box(css("#stage")), tab.bounding_box(css("#stage .marker")))
+  expect ((marker.x - stage.x) / stage.width - 0.25).abs() < 0.01
+  expect percent_wide(tab, "#stage .marker", "#stage") == 40.0
+  tab.click("Zoom to the selection")
+  expect steps.view_width(tab) == "1 min"
+  expect percent_wide(tab, ".overview .marker", ".overview") == 50.0
+}
