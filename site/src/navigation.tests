@@ -22,6 +22,7 @@ test "a selection has its own bill, down to a shared tail" {
     "0.00",
     "24.44",
   ]
+  expect tab.texts(css(".figures dd")) == ["44 mA", "4 mA", "1", "2 s", "90.9 h"]
   tab.click("Clear the selection")
   expect selection(tab) == everything and bill_lines(tab).last() == "838.89"
 }
@@ -161,4 +162,10 @@ test "the chart stays where it is as the summary changes" {
     expect tab.bounding_box(css("#stage")).y - tab.bounding_box(css(".bar")).y == top
     tab.reload()
   }
+}
+
+test "the arrow keys pan by a quarter of the view" {
+  tab = open_example()
+  for key in ["=", "left", "left", "right", "s"] { tab.press(key) }
+  expect selection(tab) == "00:00:30.000 to 00:01:10.000"
 }

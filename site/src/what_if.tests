@@ -31,6 +31,7 @@ test "ticks outlast a selection, and not a new night" {
   steps.select(tab, "00:01:20", "00:01:40")
   expect estimate(tab)[1] == "Removing weather saves 0 nAh and avoids no wake-ups."
   expect tab.has_text(css(".caution"), "repeats this 20 s")
+  expect tab.attribute(css("path.saved"), "d") != ""
   paste_logs(tab, "0,4\n3000,90\n3001,4\n3600,4", "weather,3000,3001")
   expect estimate(tab).is_empty() and tab.count(css(".caution")) == 0
 }
