@@ -163,7 +163,12 @@ pub fn Wake.freed_by(self, removed: Set<Text>) -> List<Span> {
     every run in @runs { removed.has(run.task) or not needs(run, span, @span, @tail) }
   }
 
-  @slices.filter(slice => slice.is_freed_by(removed)).map(slice => slice.span)
+  var freed = List<Span>()
+  for slice in @slices {
+    if slice.is_freed_by(removed) { freed.push(slice.span) }
+  }
+
+  freed
 }
 
 pub fn Slice.is_freed_by(self, removed: Set<Text>) -> Bool {
