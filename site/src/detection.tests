@@ -55,3 +55,18 @@ test "a log on another clock is noticed, and can be lined up" {
   set(tab, "Shift task log by, s", "0")
   expect tab.is_visible("No task used any charge here.")
 }
+
+test "a wakelock that sticks after five minutes isn't taken for sleep" {
+  tab = open_tab("/")
+  paste_logs(tab, "0,4\n300,60\n28800,60", "gps-lock,300,28800,no")
+  expect tab.texts(css(".figures dd"))[1..3] == ["4 mA", "1"] and tab.count(css(".warning")) == 0
+  expect bill_lines(tab) == ["gps-lock | – | +933 h | 443.33", "32.00", "0.00", "475.33"]
+}
+
+test "a phone that's busy whenever no task is logged keeps the lower sleeping level" {
+  tab = open_tab("/")
+  paste_logs(tab, "0,300\n120,4\n28800,4", "service,120,28800,no")
+  expect tab.texts(css(".figures dd"))[1] == "4 mA"
+  expect tab.is_visible("No task used any charge here.")
+  expect tab.texts(css(".remainder dd")) == ["32.00", "9.87", "41.87"]
+}
