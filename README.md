@@ -54,9 +54,17 @@ needs its own work, its own tail, and the first and last second of any wake-up t
   generated nights with all their work logged, the credit is checked against what the model phone
   really saves.
 
-It's also proved that every reading above the threshold is in a wake-up. Finding the sleeping level,
-the threshold and the length of a tail is only tested, as are reading logs and all that the page
-draws and does. The proofs say nothing about a call that panics.
+**The sleeping level that's found is never higher than the current alone would give.** It's the
+middle of the lowest cluster of readings. If the log has a minute or more, in all, with no logged
+task working, a level is found from that time too, going by the task log as it's shifted. That one
+is used if it's lower, with the threshold that goes with it.
+
+- Proved: no task log raises the level that's found.
+- Only tested: finding the level and the threshold, and the time that's free of tasks.
+
+It's also proved that every reading above the threshold is in a wake-up. Finding the length of a
+tail is only tested, as are reading logs and all that the page draws and does. The proofs say
+nothing about a call that panics.
 
 ## Where the brief left it open
 

@@ -41,6 +41,18 @@ pub fn Activity.during(self, span: Span) -> List<Run> {
   long + @short[first..past_last].filter(run => run.span.overlaps(span))
 }
 
+// The parts of a span in which no task is working, in order.
+pub fn Activity.gaps(self, span: Span) -> List<Span> {
+  var gaps = List<Span>(), from = span.from
+  for busy in @during(span).map(run => run.span).sorted_by(it => it.from) {
+    if from < busy.from { gaps.push(Span { from, to: busy.from }) }
+    from = max(from, busy.to)
+  }
+
+  if from < span.to { gaps.push(Span { from, to: span.to }) }
+  gaps
+}
+
 pub fn tasks_of(runs: [Run]) -> Set<Text> {
   claim every run in runs { result.has(run.task) }
   claim every task in result {

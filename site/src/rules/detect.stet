@@ -1,16 +1,31 @@
-// Finds the sleeping level and the wake-ups, from the current alone.
-import ./span { Span }
+// Finds the sleeping level and the wake-ups. An idle reading is one from a time when no logged task
+// was working.
+import ./span { Span, minute }
 import ./trace { Current, Reading, Trace, highest_current }
 
 // A rise that's smaller than this is never taken for a wake-up, however quiet the phone is.
 const least_rise = 500
 
+// Less idle time than this, in all, is too little to find a sleeping level from.
+const least_idle_time = 1 * minute
+
 pub data Levels { sleeping: Current, threshold: Current }
+
+// A wakelock can leave too little sleep to show among all the readings, so the idle ones are tried
+// too. They only ever lower the level, since work that wasn't logged may fill them.
+pub fn levels(trace: Trace, idle: [Reading] = []) -> Levels {
+  of_whole = levels_among(trace.readings)
+  if duration(idle) < least_idle_time { return of_whole }
+  of_idle = levels_among(idle)
+  if of_idle.sleeping < of_whole.sleeping { of_idle } else { of_whole }
+}
+
+fn duration(readings: [Reading]) -> Int { readings.sum(reading => reading.span.length()) }
 
 // The sleeping level is the median, by time, of the lowest cluster of readings. The median of them
 // all would be wrong for a phone that's held awake for most of the night.
-pub fn levels(trace: Trace) -> Levels {
-  sorted = trace.readings.sorted_by(reading => reading.current)
+fn levels_among(readings: [Reading]) -> Levels {
+  sorted = readings.sorted_by(reading => reading.current)
 
   // This starts near the bottom, but above any brief dropout, and climbs to the cluster's middle.
   var sleeping = percentile(sorted, 2)
@@ -27,7 +42,7 @@ fn cluster_around(sorted: [Reading], level: Int) -> [Reading] {
 
 // The least current that the readings are at or below for this much of their time.
 fn percentile(sorted: [Reading], percent: Int) -> Current {
-  whole = sorted.sum(reading => reading.span.length())
+  whole = duration(sorted)
   var passed = 0
   for reading in sorted {
     passed += reading.span.length()

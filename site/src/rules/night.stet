@@ -3,7 +3,7 @@ import ./activity { Activity, Run }
 import ./detect { Levels }
 import ./span { Span, millisecond }
 import ./tail
-import ./trace { Current, Trace, highest_current }
+import ./trace { Current, Reading, Trace, highest_current }
 import ./wake { Wake }
 
 // A connected radio listens a few times a second, and may nap in between.
@@ -42,8 +42,14 @@ pub type Night {
 pub fn Night.new(take trace: Trace, runs: [Run], settings: Settings = Settings {}) -> Night {
   claim result.trace == old trace
 
-  levels = choose_levels(trace, settings)
+  // No task log can make the sleeping level higher than the current alone would give.
+  claim if detect.levels(old trace) returns alone {
+    if settings.sleeping is none { result.levels.sleeping <= alone.sleeping }
+  }
+
   activity = Activity(runs.map(run => Run { ..run, span: run.span.shifted(settings.log_shift) }))
+  idle = activity.gaps(trace.span()).flat_map(gap => trace.readings_in(gap))
+  levels = choose_levels(trace, idle, settings)
   spans = detect.wake_ups(trace, levels.threshold, settings.longest_dip else usual_dip)
   usual_tail = settings.usual_tail
     else tail.usual(spans.filter_map(span => tail.measure(span, activity.during(span))))
@@ -53,8 +59,8 @@ pub fn Night.new(take trace: Trace, runs: [Run], settings: Settings = Settings {
 }
 
 // The threshold follows the sleeping level, unless it has been set too.
-fn choose_levels(trace: Trace, settings: Settings) -> Levels {
-  found = detect.levels(trace)
+fn choose_levels(trace: Trace, idle: [Reading], settings: Settings) -> Levels {
+  found = detect.levels(trace, idle: idle)
   sleeping = settings.sleeping else found.sleeping
   following = (sleeping + found.threshold - found.sleeping).clamp(0, highest_current)
   Levels { sleeping, threshold: settings.threshold else following }

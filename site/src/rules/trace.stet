@@ -53,6 +53,17 @@ pub fn Trace.position_at(self, time: Int) -> Int {
   @readings.partition_point(reading => reading.span.to <= time)
 }
 
+// The readings in a span, with the first and last cut to fit it.
+pub fn Trace.readings_in(self, span: Span) -> List<Reading> {
+  var found = List<Reading>()
+  for reading in @readings[@position_at(span.from)..] {
+    if not reading.span.overlaps(span) { break }
+    found.push(Reading { ..reading, span: reading.span.within(span) })
+  }
+
+  found
+}
+
 // What "the measured charge" means in every claim: each reading's current, times how long it had
 // held by this time.
 pub spec fn Trace.drawn_before(self, time: Int) -> Int {

@@ -14,6 +14,11 @@ pub view HelpDialog(on.close) {
           "only for what's above it."
         </p>
         <p>
+          <b>"The sleeping level"</b>
+          " is found from the whole log, and also from the time when no task was working, if that "
+          "comes to a minute or more. The lower is used."
+        </p>
+        <p>
           <b>"Tasks that overlap"</b>
           " split the time they share equally. A task that used the radio also pays for its tail, "
           "until the radio goes off or back to work."
