@@ -70,3 +70,12 @@ test "a phone that's busy whenever no task is logged keeps the lower sleeping le
   expect tab.is_visible("No task used any charge here.")
   expect tab.texts(css(".remainder dd")) == ["32.00", "9.87", "41.87"]
 }
+
+test "typing the sleeping level uncovers a wakelock that lasted all night" {
+  tab = open_tab("/")
+  paste_logs(tab, "0,60\n28800,60", "gps-lock,0,28800,no")
+  set(tab, "Sleeping level, mA", "4")
+  expect tab.attribute("Awake above, mA", "placeholder") == "8.000 (auto)"
+  expect wake_up_count(tab) == "1" and tab.count(css(".warning")) == 0
+  expect bill_lines(tab) == ["gps-lock | – | +933 h | 448.00", "32.00", "0.00", "480.00"]
+}

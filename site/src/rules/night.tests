@@ -24,5 +24,5 @@ test "shifting the task log brings a stray run into its wake-up" {
 
 test "the threshold follows a sleeping level that's set by hand" {
   night = Night(trace_of([(9000, 4)]), [], settings: Settings { sleeping: 5000 })
-  expect night.levels == Levels { sleeping: 5000, threshold: 9000 }
+  expect night.levels == Levels { sleeping: 5000, threshold: 10_000 }
 }
