@@ -1,10 +1,11 @@
 // The sleeping level of a night whose truth is known, or that's worked out a second at a time.
 import ./activity { Run }
 import ./bill
-import ./detect
+import ./detect { Levels }
 import ./examples { local, trace_of }
 import ./night { Night, Settings }
 import ./span { second }
+import ./trace { Trace }
 
 type Asleep = Int where 1 <= it <= 9
 type Awake = Int where 20 <= it <= 300
@@ -70,4 +71,49 @@ test "exactly a minute free of tasks is enough, and time outside the log doesn't
 
   outside = [local("b", -9000, -8000), local("b", 8_000_000, 8_001_000)]
   expect Night(trace, outside + [local("a", 30_000, 7_230_001)]).levels.sleeping == 60_000
+}
+
+fn levels_with(trace: Trace, runs: [Run], settings: Settings) -> Levels {
+  Night(trace, runs, settings: settings).levels
+}
+
+test "with no noise, a typed level gets the threshold of a phone that sleeps at it" (
+  asleep: Asleep,
+  hold: Hold,
+  typed: u16,
+) {
+  var quiet = Trace()
+  quiet.extend(second, typed)
+  held = (hold.minutes * 60_000, hold.current)
+  for trace in [trace_of([held]), trace_of([(hold.minutes * 20_000, asleep), held])] {
+    expect levels_with(trace, [], Settings { sleeping: typed }) == detect.levels(quiet)
+    expect levels_with(trace, [], Settings { sleeping: typed, threshold: 70 }).threshold == 70
+  }
+}
+
+test "typing the level that was found changes nothing" (stretches: List<Stretch>, jobs: List<Job>) {
+  trace = trace_of(stretches.map(it => (it.seconds * 1000, Int(it.current))))
+  runs = jobs.map(job => local("a", job.start * 1000, (job.start + job.seconds) * 1000))
+  found = levels_with(trace, runs, Settings {})
+  expect levels_with(trace, runs, Settings { sleeping: found.sleeping }) == found
+}
+
+test "however a wakelock's current varies, typing the true level uncovers it" (
+  asleep: Asleep,
+  first: Hold,
+  rest: List<Hold>,
+) {
+  trace = trace_of(([first] + rest).map(hold => (hold.nap_after * 1000, hold.current)))
+  night = Night(trace, [], settings: Settings { sleeping: asleep * 1000 })
+  expect night.wakes.map(wake => wake.span) == [trace.span()]
+}
+
+// The readings in sleep are 1 mA either side of 4 mA, so the threshold is 6 mA above the level.
+test "a typed level allows for the noise of sleep, even if too little was logged to find it" {
+  noisy: List<(Int, Int)> = [(5000, 3), (5000, 4), (5000, 5)]
+  expect levels_with(trace_of(noisy), [], Settings { sleeping: 5000 }).threshold == 11_000
+
+  held = trace_of(noisy + [(3_600_000, 60)])
+  expect levels_with(held, [], Settings {}).sleeping == 60_000
+  expect levels_with(held, [], Settings { sleeping: 4000 }).threshold == 10_000
 }
