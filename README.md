@@ -59,6 +59,10 @@ middle of the lowest cluster of readings. If the log has a minute or more, in al
 task working, a level is found from that time too, going by the task log as it's shifted. That one
 is used if it's lower, with the threshold that goes with it.
 
+A typed level gets the threshold that it would have had if it had been found, unless a threshold is
+typed too. That's above the level by the level itself, by 0.5 mA or by six times the noise of sleep,
+whichever is most. So with no noise, 4 mA gets 8 mA.
+
 - Proved: no task log raises the level that's found.
 - Only tested: finding the level and the threshold, and the time that's free of tasks.
 

@@ -11,34 +11,53 @@ const least_idle_time = 1 * minute
 
 pub data Levels { sleeping: Current, threshold: Current }
 
-// A wakelock can leave too little sleep to show among all the readings, so the idle ones are tried
-// too. They only ever lower the level, since work that wasn't logged may fill them.
-pub fn levels(trace: Trace, idle: [Reading] = []) -> Levels {
-  of_whole = levels_among(trace.readings)
-  if duration(idle) < least_idle_time { return of_whole }
-  of_idle = levels_among(idle)
-  if of_idle.sleeping < of_whole.sleeping { of_idle } else { of_whole }
-}
+// The readings of a sleeping phone, and how far they stray below their middle.
+data Cluster { middle: Current, noise: Int }
 
-fn duration(readings: [Reading]) -> Int { readings.sum(reading => reading.span.length()) }
+// A `typed` sleeping level gets the threshold that it would have had if it had been found.
+pub fn levels(trace: Trace, idle: [Reading] = [], typed: Current? = none) -> Levels {
+  found = find_sleep(trace, idle)
+  sleeping = typed else found.middle
 
-// The sleeping level is the median, by time, of the lowest cluster of readings. The median of them
-// all would be wrong for a phone that's held awake for most of the night.
-fn levels_among(readings: [Reading]) -> Levels {
-  sorted = readings.sorted_by(reading => reading.current)
+  // If what was found is far above a typed level, its noise is that of a phone that's awake.
+  noise = if is_around(found.middle, sleeping) {
+    found.noise
+  } else {
+    lowest_cluster(trace.readings.filter(reading => is_around(reading.current, sleeping))).noise
+  }
 
-  // This starts near the bottom, but above any brief dropout, and climbs to the cluster's middle.
-  var sleeping = percentile(sorted, 2)
-  for _ in 0..4 { sleeping = percentile(cluster_around(sorted, sleeping), 50) }
-
-  noise = sleeping - percentile(cluster_around(sorted, sleeping), 10)
   rise = max(max(sleeping, least_rise), 6 * noise)
   Levels { sleeping, threshold: min(sleeping + rise, highest_current) }
 }
 
-fn cluster_around(sorted: [Reading], level: Int) -> [Reading] {
-  sorted[..sorted.partition_point(reading => reading.current <= 2 * level + least_rise)]
+// A wakelock can leave too little sleep to show among all the readings, so the idle ones are tried
+// too. They only ever lower the level, since work that wasn't logged may fill them.
+fn find_sleep(trace: Trace, idle: [Reading]) -> Cluster {
+  of_whole = lowest_cluster(trace.readings)
+  if duration(idle) < least_idle_time { return of_whole }
+  of_idle = lowest_cluster(idle)
+  if of_idle.middle < of_whole.middle { of_idle } else { of_whole }
 }
+
+// The sleeping level is the median, by time, of the lowest cluster of readings. The median of them
+// all would be wrong for a phone that's held awake for most of the night.
+fn lowest_cluster(readings: [Reading]) -> Cluster {
+  sorted = readings.sorted_by(reading => reading.current)
+
+  // This starts near the bottom, but above any brief dropout, and climbs to the cluster's middle.
+  var middle = percentile(sorted, 2)
+  for _ in 0..4 { middle = percentile(cluster_around(sorted, middle), 50) }
+
+  Cluster { middle, noise: middle - percentile(cluster_around(sorted, middle), 10) }
+}
+
+fn cluster_around(sorted: [Reading], level: Int) -> [Reading] {
+  sorted[..sorted.partition_point(reading => is_around(reading.current, level))]
+}
+
+fn is_around(current: Int, level: Int) -> Bool { current <= 2 * level + least_rise }
+
+fn duration(readings: [Reading]) -> Int { readings.sum(reading => reading.span.length()) }
 
 // The least current that the readings are at or below for this much of their time.
 fn percentile(sorted: [Reading], percent: Int) -> Current {

@@ -3,7 +3,7 @@ import ./activity { Activity, Run }
 import ./detect { Levels }
 import ./span { Span, millisecond }
 import ./tail
-import ./trace { Current, Reading, Trace, highest_current }
+import ./trace { Current, Reading, Trace }
 import ./wake { Wake }
 
 // A connected radio listens a few times a second, and may nap in between.
@@ -60,10 +60,8 @@ pub fn Night.new(take trace: Trace, runs: [Run], settings: Settings = Settings {
 
 // The threshold follows the sleeping level, unless it has been set too.
 fn choose_levels(trace: Trace, idle: [Reading], settings: Settings) -> Levels {
-  found = detect.levels(trace, idle: idle)
-  sleeping = settings.sleeping else found.sleeping
-  following = (sleeping + found.threshold - found.sleeping).clamp(0, highest_current)
-  Levels { sleeping, threshold: settings.threshold else following }
+  levels = detect.levels(trace, idle: idle, typed: settings.sleeping)
+  Levels { ..levels, threshold: settings.threshold else levels.threshold }
 }
 
 // A tail is at least the usual one, and the end of the wake-up cuts short one that's too long.

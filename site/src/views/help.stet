@@ -16,7 +16,8 @@ pub view HelpDialog(on.close) {
         <p>
           <b>"The sleeping level"</b>
           " is found from the whole log, and also from the time when no task was working, if that "
-          "comes to a minute or more. The lower is used."
+          "comes to a minute or more. The lower is used. A level that you type gets the threshold "
+          "that it would have had if it had been found, unless you type that too."
         </p>
         <p>
           <b>"Tasks that overlap"</b>
