@@ -79,3 +79,22 @@ test "typing the sleeping level uncovers a wakelock that lasted all night" {
   expect wake_up_count(tab) == "1" and tab.count(css(".warning")) == 0
   expect bill_lines(tab) == ["gps-lock | – | +933 h | 448.00", "32.00", "0.00", "480.00"]
 }
+
+test "if a task ran all night, the page doubts its sleeping level until one is typed" {
+  tab = open_tab("/")
+  paste_logs(tab, "0,60\n28800,60", "gps-lock,0,28800,no")
+  expect tab.texts(css(".figures dd"))[1] == "60 mA"
+  expect tab.texts(css(".remainder dd")) == ["480.00", "0.00", "480.00"]
+  expect tab.texts(css(".warning")) == [
+    "Tasks ran throughout this log, so the sleeping level may be too high. You can type one under Detection.",
+  ]
+  expect not tab.screen().contains("clock") and not tab.screen().contains("only its sleeping")
+
+  set(tab, "Awake above, mA", "200")
+  expect tab.has_text(css(".warning"), "may be too high")
+  tab.click("Reset")
+  set(tab, "Sleeping level, mA", "4")
+  expect not tab.screen().contains("may be too high")
+  tab.click("Reset")
+  expect tab.has_text(css(".warning"), "may be too high")
+}
