@@ -98,3 +98,26 @@ test "if a task ran all night, the page doubts its sleeping level until one is t
   tab.click("Reset")
   expect tab.has_text(css(".warning"), "may be too high")
 }
+
+// The lock is held for all but `free` milliseconds. The pings have no wake-up, which would suggest
+// another clock, and the phone may wake for a second of the lock.
+test "the page clears the tasks, or blames the clocks, only if the logs can settle the level" {
+  set_time_limit(2m)
+  tab = open_tab("/")
+  for length in [599_999, 600_000, 28_800_000] {
+    for free in [0, 59_999, 60_000] {
+      for peak in [60, 300] {
+        paste_logs(
+          tab,
+          "time_ms,mA\n0,60\n100000,{peak}\n101000,60\n{length},60",
+          "lock,{free},{length},no\nping,200000,201000,no\nping,300000,301000,no",
+        )
+
+        (screen, is_in_doubt) = (tab.screen(), length >= 600_000 and free < 60_000)
+        expect screen.contains("may be too high") == is_in_doubt
+        expect screen.contains("only its sleeping current") == (peak == 60 and not is_in_doubt)
+        expect screen.contains("different clocks") == (peak == 300 or not is_in_doubt)
+      }
+    }
+  }
+}
