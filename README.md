@@ -59,6 +59,11 @@ middle of the lowest cluster of readings. If the log has a minute or more, in al
 task working, a level is found from that time too, going by the task log as it's shifted. That one
 is used if it's lower, with the threshold that goes with it.
 
+If a log of ten minutes or more has under a minute free of tasks, the logs can't settle the level.
+The page keeps the one from the whole log, and says that it may be too high. It then doesn't say that
+the phone drew only its sleeping current, or, if there's no wake-up, blame the clocks. All of that
+lasts until a level is typed.
+
 A typed level gets the threshold that it would have had if it had been found, unless a threshold is
 typed too. That's above the level by the level itself, by 0.5 mA or by six times the noise of sleep,
 whichever is most. So with no noise, 4 mA gets 8 mA.
@@ -79,6 +84,11 @@ nothing about a call that panics.
   unlogged work at the end of a tail is charged and credited as more tail. Where other work hides a
   tail's end, it has the night's median length.
 - A run that overlaps no wake-up pays nothing and needs nothing. The page says how many there are.
+
+## Limits
+
+- On a night with no time free of tasks, a wakelock can't be told from a phone that sleeps badly.
+  Its drain may count as sleep until you type the level. A log under ten minutes gets no notice.
 
 ## The code
 

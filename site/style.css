@@ -208,6 +208,7 @@ dialog.paste { width: min(56rem, 100vw - 2rem); max-width: none }
 .fields label { gap: 0.2rem; color: var(--quiet); font-size: 0.85rem; font-weight: normal }
 .fields input { width: 100%; color: var(--bright); font-size: 1rem }
 .fit { margin: 0.6rem 0 0; color: var(--quiet); font-size: 0.85rem }
+.level { margin-bottom: 1rem }
 .clocks { display: flex; flex-wrap: wrap; align-items: center; justify-content: space-between; gap: 0.5rem; margin-bottom: 1rem }
 
 /* The help dialog */

@@ -2,7 +2,7 @@ import widgets/shortcuts
 import widgets/toasts
 import widgets/tooltips
 import ./commands
-import ./views/detection { ClockWarning, Detection }
+import ./views/detection { ClockWarning, Detection, LevelWarning }
 import ./views/ranking { Ranking }
 import ./views/scope { Scope }
 import ./views/summary { Summary }
@@ -23,6 +23,7 @@ view Page() {
     <TopBar/>
     <main>
       <Summary/>
+      <LevelWarning/>
       <ClockWarning/>
       <div class="workbench">
         <Scope/>

@@ -9,6 +9,9 @@ const least_rise = 500
 // Less idle time than this, in all, is too little to find a sleeping level from.
 const least_idle_time = 1 * minute
 
+// In a log that's shorter than this, it's no surprise if tasks ran throughout.
+const shortest_doubted_log = 10 * minute
+
 pub data Levels { sleeping: Current, threshold: Current }
 
 // The readings of a sleeping phone, and how far they stray below their middle.
@@ -37,6 +40,11 @@ fn find_sleep(trace: Trace, idle: [Reading]) -> Cluster {
   if duration(idle) < least_idle_time { return of_whole }
   of_idle = lowest_cluster(idle)
   if of_idle.middle < of_whole.middle { of_idle } else { of_whole }
+}
+
+// Whether the phone may never have slept, so that the level that's found may be a wakelock's.
+pub fn is_level_in_doubt(trace: Trace, idle: [Reading]) -> Bool {
+  trace.end >= shortest_doubted_log and duration(idle) < least_idle_time
 }
 
 // The sleeping level is the median, by time, of the lowest cluster of readings. The median of them

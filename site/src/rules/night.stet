@@ -25,6 +25,7 @@ pub type Night {
   pub readonly excess: Trace,
   pub readonly activity: Activity,
   pub readonly levels: Levels,
+  pub readonly is_level_in_doubt: Bool,
   pub readonly usual_tail: Size,
   pub readonly wakes: List<Wake>,
 }
@@ -50,12 +51,13 @@ pub fn Night.new(take trace: Trace, runs: [Run], settings: Settings = Settings {
   activity = Activity(runs.map(run => Run { ..run, span: run.span.shifted(settings.log_shift) }))
   idle = activity.gaps(trace.span()).flat_map(gap => trace.readings_in(gap))
   levels = choose_levels(trace, idle, settings)
+  is_level_in_doubt = settings.sleeping is none and detect.is_level_in_doubt(trace, idle)
   spans = detect.wake_ups(trace, levels.threshold, settings.longest_dip else usual_dip)
   usual_tail = settings.usual_tail
     else tail.usual(spans.filter_map(span => tail.measure(span, activity.during(span))))
   wakes = spans.map(span => wake_at(span, activity, usual_tail))
   excess = trace.above(levels.sleeping)
-  Night { trace, excess, activity, levels, usual_tail, wakes }
+  Night { trace, excess, activity, levels, is_level_in_doubt, usual_tail, wakes }
 }
 
 // The threshold follows the sleeping level, unless it has been set too.

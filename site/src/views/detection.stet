@@ -88,9 +88,21 @@ view ShiftField() {
   </label>
 }
 
-// A log on another clock would charge the wrong tasks, so it's worth a warning.
+pub view LevelWarning() {
+  if session.night.is_level_in_doubt {
+    <div class="alert warning level" role="status">
+      "Tasks ran throughout this log, so the sleeping level may be too high. You can type one "
+      "under Detection."
+    </div>
+  }
+}
+
+// A log on another clock would charge the wrong tasks, so it's worth a warning. But a sleeping level
+// that's too high is a likelier reason for finding no wake-up at all.
 pub view ClockWarning() {
-  if @stray_count * 4 > @run_count {
+  live may_hide_wake_ups = session.night.is_level_in_doubt and session.night.wakes.is_empty()
+
+  if @stray_count * 4 > @run_count and not @may_hide_wake_ups {
     <div class="alert warning clocks" role="status">
       <span>
         "The current shows no wake-up for {@stray_count.with_commas()} of "

@@ -16,8 +16,9 @@ pub view HelpDialog(on.close) {
         <p>
           <b>"The sleeping level"</b>
           " is found from the whole log, and also from the time when no task was working, if that "
-          "comes to a minute or more. The lower is used. A level that you type gets the threshold "
-          "that it would have had if it had been found, unless you type that too."
+          "comes to a minute or more. The lower is used. If a log of ten minutes or more has "
+          "less such time, the level may be too high, and the page says so. A level that you type "
+          "gets the threshold that it would have had if it had been found, unless you type that too."
         </p>
         <p>
           <b>"Tasks that overlap"</b>

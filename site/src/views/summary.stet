@@ -47,6 +47,9 @@ view Finding() {
       "{portion(@unexplained)} is " <b class="unexplained">"unexplained"</b> "."
     </p>
     <p class="advice">"The phone was awake with no task logged."</p>
+  } else if session.night.is_level_in_doubt {
+    <p class="finding">"The logs can't settle the sleeping level."</p>
+    <p class="advice">"Some of what's counted as sleeping drain may be a task's."</p>
   } else {
     <p class="finding">"The phone drew only its sleeping current."</p>
     <p class="advice">"There's nothing here to charge to a task."</p>
