@@ -1,18 +1,7 @@
 import test_tabs { BrowserTab, css }
-import ./steps { open_example, point }
+import ./steps { open_example, point, seconds_marked }
 
 with test_tabs
-
-// The stretches that a lane's path covers, to the nearest second of the example's two minutes.
-fn seconds_marked(tab: BrowserTab, path: Str) -> List<Int> {
-  width = tab.bounding_box(css("#stage")).width.floor()
-  outline = tab.attribute(css(path), "d") else panic("there's no such path")
-  columns =
-    outline.replace(" 0v1H", " ").replace("V0z", " ").replace("M", "").trim().split(' ').list()
-  columns.map(
-    x => ((x.to_float() else panic("not a number")) * 120.0 / width).round().to_int_clamped(0, 120)
-  )
-}
 
 test "the lanes show each wake-up, run and tail where it happened" {
   tab = open_example()

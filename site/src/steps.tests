@@ -49,3 +49,14 @@ pub fn view_width(tab: BrowserTab) -> Text {
   wait(600ms)
   tab.texts(css(".controls .width"))[0]
 }
+
+// The stretches that a lane's path covers, to the nearest second of a log of two minutes.
+pub fn seconds_marked(tab: BrowserTab, path: Str) -> List<Int> {
+  width = tab.bounding_box(css("#stage")).width.floor()
+  outline = tab.attribute(css(path), "d") else panic("there's no such path")
+  columns =
+    outline.replace(" 0v1H", " ").replace("V0z", " ").replace("M", "").trim().split(' ').list()
+  columns.map(
+    x => ((x.to_float() else panic("not a number")) * 120.0 / width).round().to_int_clamped(0, 120)
+  )
+}
