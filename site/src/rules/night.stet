@@ -1,7 +1,7 @@
 // A trace and its task log, lined up with each other.
 import ./activity { Activity, Run }
 import ./detect { Levels }
-import ./span { Span, millisecond }
+import ./span { Span, millisecond, second }
 import ./tail
 import ./trace { Current, Reading, Trace }
 import ./wake { Wake }
@@ -33,12 +33,19 @@ pub type Night {
   claim every later in 0..@wakes.size {
     every earlier in 0..later { @wakes[earlier].span.to <= @wakes[later].span.from }
   }
-  // No wake-up overlooks a run.
+  // No wake-up overlooks a run, or takes one that isn't its own.
   claim every wake in @wakes {
-    every run in @activity.runs {
-      if run.span.overlaps(wake.span) { wake.runs.has(run) }
-    }
+    every run in @activity.runs { wake.runs.has(run) == belongs(run, wake.span, @wakes) }
   }
+
+// A run belongs to each wake-up that it overlaps. If it overlaps none and used the radio, it
+// belongs to the next, so long as that begins within a second of its end.
+pub spec fn belongs(run: Run, wake_up: Span, wakes: [Wake]) -> Bool {
+  run.span.overlaps(wake_up)
+    or (run.uses_radio and 0 <= wake_up.from - run.span.to <= second and every other in wakes {
+      other.span.to <= run.span.from or wake_up.from <= other.span.from
+    })
+}
 
 pub fn Night.new(take trace: Trace, runs: [Run], settings: Settings = Settings {}) -> Night {
   claim result.trace == old trace

@@ -1,6 +1,6 @@
 // What would be saved without some of the tasks, and what that does for standby time.
 import ./activity { tasks_of }
-import ./night { Night }
+import ./night { Night, belongs }
 import ./span { Span }
 import ./wake { Wake, needs }
 
@@ -23,14 +23,14 @@ pub fn freed(night: Night, span: Span, removed: Set<Text>) -> List<Span> {
   parts
 }
 
-// No task that remains, and that ran in the same wake-up, needs any of this part of it.
+// No task that remains, and that belongs to the same wake-up, needs any of this part of it.
 spec fn spares_the_rest(night: Night, removed: Set<Text>, part: Span) -> Bool {
   any wake in night.wakes { spares_the_rest_of(wake, night, removed, part) }
 }
 
 spec fn spares_the_rest_of(wake: Wake, night: Night, removed: Set<Text>, part: Span) -> Bool {
   wake.span.from <= part.from and part.to <= wake.span.to and every run in night.activity.runs {
-    if run.span.overlaps(wake.span) and not removed.has(run.task) {
+    if belongs(run, wake.span, night.wakes) and not removed.has(run.task) {
       not needs(run, part, wake.span, wake.tail)
     }
   }
@@ -45,7 +45,15 @@ pub fn charge(night: Night, span: Span, removed: Set<Text>) -> Int {
 
 // How many of the wake-ups that touch a span wouldn't have happened at all.
 pub fn avoided_count(night: Night, span: Span, removed: Set<Text>) -> Int {
+  claim result <= night.wakes.count(wake => has_only(removed, wake, night))
+
   night.wakes_in(span).count(wake => wake.is_avoided_by(removed))
+}
+
+spec fn has_only(tasks: Set<Text>, wake: Wake, night: Night) -> Bool {
+  every run in night.activity.runs {
+    if belongs(run, wake.span, night.wakes) { tasks.has(run.task) }
+  }
 }
 
 // How many of them had one of these tasks, and would still have happened for another.

@@ -40,14 +40,23 @@ fn night_of(stretches: [Stretch], jobs: [Job], tail_ticks: Ticks) -> Night {
   })
 }
 
-// Who pays for a tick of a wake-up from `first` to `past`, and who needs it.
-fn verdict(at: Int, first: Int, past: Int, tail: Int, all: [Job]) -> (List<Text>, List<Text>) {
-  jobs = all.filter(job => job.start < past and job.start + job.ticks > first)
+// The wake-ups that a job overlaps, or failing that, the first that its radio could have caused.
+fn wake_ups_of(job: Job, night: Night) -> List<Span> {
+  (all, end) = (night.wakes.map(wake => wake.span), job.start + job.ticks)
+  overlapped = all.filter(span => job.start * tick < span.to and end * tick > span.from)
+  if not overlapped.is_empty() or not job.uses_radio { return overlapped }
+  next = all.first_where(span => span.from >= end * tick) else return []
+  if next.from - end * tick <= 1000 * millisecond { [next] } else { [] }
+}
+
+// Who pays for a tick of a wake-up from `first` to `past`, and who needs it, among its jobs.
+fn verdict(at: Int, first: Int, past: Int, tail: Int, jobs: [Job]) -> (List<Text>, List<Text>) {
   ends = jobs.map(job => (job, job.start + job.ticks + (if job.uses_radio { tail } else { 0 })))
   working = jobs.filter(job => job.start <= at < job.start + job.ticks)
   holding = ends.filter(((job, end)) => job.start <= at < end).map(it => it.0)
   (is_opening, is_closing) = (at < first + settling_ticks, at >= past - settling_ticks)
-  is_waking = (is_opening and jobs.any(job => job.start < first + settling_ticks))
+  is_waking = (is_opening
+      and ends.any(((job, end)) => job.start < first + settling_ticks and end > first))
     or (is_closing and ends.any(((_, end)) => end > past - settling_ticks))
 
   var payers = if working.any(job => job.uses_radio) { working } else { holding }
@@ -76,7 +85,8 @@ test "bills and savings agree with a tick-by-tick model" (
     excess = max(currents[at] - sleeping, 0) * tick
     sleep -= excess
     (first, past) = (wake.span.from / tick, wake.span.to / tick)
-    (payers, needers) = verdict(at, first, past, wake.tail / tick, jobs)
+    its_jobs = jobs.filter(job => wake_ups_of(job, night).has(wake.span))
+    (payers, needers) = verdict(at, first, past, wake.tail / tick, its_jobs)
     for task in payers { owed.get_or_insert(task, 0) += excess / payers.size }
     if not payers.is_empty() and needers.all(task => removed.has(task)) { saved += excess }
   }
@@ -84,6 +94,7 @@ test "bills and savings agree with a tick-by-tick model" (
   span = between(selected.from * tick, selected.to * tick)
   found = bill.of(night, span)
   expect found.sleep == sleep and charge(night, span, removed) == saved
+  expect night.stray_run_count() == jobs.count(job => wake_ups_of(job, night).is_empty())
   for task in tasks {
     // The model divides each tick, and the bill each slice, so they drop different remainders.
     share = found.shares.get(task)?.total() else 0

@@ -3,6 +3,7 @@ import ../rules/activity { tasks_of }
 import ../rules/bill
 import ../rules/night { Night }
 import ../rules/saving
+import ../rules/trace { Trace }
 
 fn analyze(story: Story, seed: Int) -> Night {
   recording = generate(story, seed)
@@ -40,6 +41,29 @@ test "if all work is logged, no task is credited with more than it saves" (story
   set_time_limit(2m)
   for seed in 0..12 {
     expect_cautious_savings(schedule(story, seed).filter(work => work.run.task != unlogged), seed)
+  }
+}
+
+// What a meter would log if it took the current once a second.
+fn read_each_second(trace: Trace) -> Trace {
+  var slow = Trace()
+  while slow.end < trace.end {
+    slow.extend(slow.end + second, trace.readings[trace.position_at(slow.end)].current)
+  }
+
+  slow
+}
+
+test "a meter that reads once a second still finds every radio run, and its charge" (story: Story) {
+  recording = generate(story, 1)
+  (fast, slow) = (analyze(story, 1), Night(read_each_second(recording.trace), recording.runs))
+  radio_runs = recording.runs.filter(run => run.uses_radio)
+  expect radio_runs.all(run => slow.wakes.any(wake => wake.runs.has(run)))
+
+  (truth, charged) = (bill.of(fast, fast.trace.span()), bill.of(slow, slow.trace.span()))
+  for task in tasks_of(radio_runs) {
+    (used, paid) = (truth.shares[task].total(), charged.shares[task].total())
+    expect (paid - used).abs() < used / 10
   }
 }
 

@@ -97,8 +97,8 @@ pub view LevelWarning() {
   }
 }
 
-// A log on another clock would charge the wrong tasks, so it's worth a warning. But a sleeping level
-// that's too high is a likelier reason for finding no wake-up at all.
+// A log on another clock would charge the wrong tasks, so it's worth a warning. But a sleeping
+// level that's too high is a likelier reason for finding no wake-up at all.
 pub view ClockWarning() {
   live may_hide_wake_ups = session.night.is_level_in_doubt and session.night.wakes.is_empty()
 
