@@ -46,10 +46,17 @@ does one whose tail is running, unless the radio is back at work.
 - Only tested: who pays for a tail, and that nobody else pays.
 
 **Removing a task is never credited with saving a wake-up that another task also needed.** A task
-needs its own work, its own tail, and the first and last second of any wake-up that it ran in.
+needs its own work, its own tail, and the first and last second of any wake-up that one of its runs
+belongs to.
 
-- Proved: no moment counts as freed if a remaining task needs it, and no wake-up counts as avoided
-  if a remaining task ran in it.
+A run belongs to each wake-up that it overlaps. One that used the radio, overlaps none, and ended at
+most a second before one begins belongs to the next, since the meter may have missed it. It's then
+treated as any other run of that wake-up, with a tail from its logged end. The wake-up's start and
+end don't move, and the charge before it is still sleeping drain.
+
+- Proved: each wake-up has just the runs that belong to it. None of its moments counts as freed if a
+  remaining task's run among them needs it. No more wake-ups count as avoided than the night has
+  with only removed tasks in them.
 - Only tested: that the other moments are freed, and the charge and hours that they come to. On
   generated nights with all their work logged, the credit is checked against what the model phone
   really saves.
@@ -83,12 +90,15 @@ nothing about a call that panics.
 - A tail runs from the last radio work to the end of the wake-up, if that's within a minute. So
   unlogged work at the end of a tail is charged and credited as more tail. Where other work hides a
   tail's end, it has the night's median length.
-- A run that overlaps no wake-up pays nothing and needs nothing. The page says how many there are.
+- A run that belongs to no wake-up pays nothing and needs nothing. The page says how many there are.
 
 ## Limits
 
 - On a night with no time free of tasks, a wakelock can't be told from a phone that sleeps badly.
   Its drain may count as sleep until you type the level. A log under ten minutes gets no notice.
+- On a meter slower than one reading a second, a short radio run may end over a second before the
+  current is seen to rise. It then pays nothing, and its tail is unexplained, or is charged and
+  credited to another task that ran in it. The page may blame the clocks.
 
 ## The code
 

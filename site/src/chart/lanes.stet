@@ -1,5 +1,5 @@
 // The rows under the chart, which show when each task ran and how long its tails lasted.
-import ../rules/night { Night }
+import ../rules/night { Night, longest_lag }
 import ../rules/span { Span }
 import ./palette { Palette }
 import ./viewport
@@ -12,11 +12,13 @@ pub fn of(night: Night, palette: Palette, shown: Span, columns: Int) -> List<Lan
   count = palette.used_hues()
   var work = List.filled(count, List<Span>()), tails = List.filled(count, List<Span>())
   for run in night.activity.during(shown) { work[palette.hue(run.task)].push(run.span) }
-  for wake in night.wakes_in(shown) {
+
+  // A tail runs from its run's logged end, which may be just before its wake-up.
+  for wake in night.wakes_in(Span { from: shown.from, to: shown.to + longest_lag }) {
     for run in wake.runs {
-      if not run.uses_radio { continue }
-      tail = Span { from: run.span.to, to: run.span.to + wake.tail }
-      tails[palette.hue(run.task)].push(tail.within(wake.span))
+      if not run.uses_radio or run.span.to >= wake.span.to { continue }
+      tail = Span { from: run.span.to, to: min(run.span.to + wake.tail, wake.span.to) }
+      tails[palette.hue(run.task)].push(tail)
     }
   }
 

@@ -9,6 +9,12 @@ test "a lane has a task's work, and its tail as far as the end of the wake-up" {
   ]
 }
 
+test "a tail is drawn from its run's end, even if its wake-up isn't in view yet" {
+  night = Night(trace_of([(3000, 4), (5000, 90), (2000, 4)]), [radio("a", 1700, 2000)])
+  expect of(night, Palette(night), ms(0, 10_000), 10)[0].tails == "M2 0v1H8V0z"
+  expect of(night, Palette(night), ms(1500, 2500), 10)[0].tails == "M5 0v1H10V0z"
+}
+
 test "the tasks that have no color of their own share the last lane" {
   night =
     Night(trace_of([(20_000, 4)]), List.filled_by(11, i => local("t{i}", i * 1000, i * 1000 + 1)))

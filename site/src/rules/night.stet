@@ -9,6 +9,10 @@ import ./wake { Wake }
 // A connected radio listens a few times a second, and may nap in between.
 pub const usual_dip = 500 * millisecond
 
+// A meter that reads once a second can miss a short radio run, and first see its tail this long
+// after it has ended.
+pub const longest_lag = 1 * second
+
 // What's none is found from the trace, or has its usual value.
 pub data Settings {
   sleeping: Current? = none,
@@ -61,8 +65,8 @@ pub fn Night.new(take trace: Trace, runs: [Run], settings: Settings = Settings {
   is_level_in_doubt = settings.sleeping is none and detect.is_level_in_doubt(trace, idle)
   spans = detect.wake_ups(trace, levels.threshold, settings.longest_dip else usual_dip)
   usual_tail = settings.usual_tail
-    else tail.usual(spans.filter_map(span => tail.measure(span, activity.during(span))))
-  wakes = spans.map(span => wake_at(span, activity, usual_tail))
+    else tail.usual(spans.filter_map(span => tail.measure(span, runs_of(span, spans, activity))))
+  wakes = spans.map(span => wake_at(span, runs_of(span, spans, activity), usual_tail))
   excess = trace.above(levels.sleeping)
   Night { trace, excess, activity, levels, is_level_in_doubt, usual_tail, wakes }
 }
@@ -73,9 +77,22 @@ fn choose_levels(trace: Trace, idle: [Reading], settings: Settings) -> Levels {
   Levels { ..levels, threshold: settings.threshold else levels.threshold }
 }
 
+// The runs that belong to one of the night's wake-ups.
+fn runs_of(wake_up: Span, all: [Span], activity: Activity) -> List<Run> {
+  earlier = all[..all.partition_point(span => span.from < wake_up.from)]
+  nearby = activity.during(Span { from: wake_up.from - longest_lag - 1, to: wake_up.to })
+  nearby.filter(
+    run => run.span.overlaps(wake_up)
+      or (leads_to(run, wake_up) and (earlier.last()?.to else run.span.from) <= run.span.from)
+  )
+}
+
+fn leads_to(run: Run, wake_up: Span) -> Bool {
+  run.uses_radio and wake_up.from - longest_lag <= run.span.to <= wake_up.from
+}
+
 // A tail is at least the usual one, and the end of the wake-up cuts short one that's too long.
-fn wake_at(span: Span, activity: Activity, usual_tail: Size) -> Wake {
-  runs = activity.during(span)
+fn wake_at(span: Span, runs: [Run], usual_tail: Size) -> Wake {
   Wake(span, runs, max(usual_tail, tail.measure(span, runs) else 0))
 }
 
@@ -86,7 +103,11 @@ pub fn Night.wakes_in(self, span: Span) -> [Wake] {
   @wakes[first..past_last]
 }
 
-// The runs that fall outside every wake-up. Many of them suggest that the two clocks disagree.
+// The runs that belong to no wake-up. Many of them suggest that the two clocks disagree.
 pub fn Night.stray_run_count(self) -> Int {
-  @activity.runs.count(run => @wakes_in(run.span).is_empty())
+  @activity.runs.count(run => {
+    next =
+      @wakes.get(@wakes.partition_point(wake => wake.span.to <= run.span.from)) else return true
+    not run.span.overlaps(next.span) and not leads_to(run, next.span)
+  })
 }

@@ -48,7 +48,7 @@ spec fn is_fair(slice: Slice, wake_up: Span, runs: [Run], tail_length: Int) -> B
     and every task, _ in slice.payers { slice.needed_by.has(task) }
 }
 
-// `runs` are those that overlap the wake-up.
+// `runs` are those that belong to the wake-up, and may have ended just before it.
 pub fn Wake.new(span: Span, runs: [Run], tail_length: Size) -> Wake {
   require span.from < span.to
   claim result.span == span and result.runs == runs and result.tail == tail_length

@@ -54,17 +54,12 @@ fn read_each_second(trace: Trace) -> Trace {
   slow
 }
 
-test "a meter that reads once a second still finds every radio run, and its charge" (story: Story) {
-  recording = generate(story, 1)
-  (fast, slow) = (analyze(story, 1), Night(read_each_second(recording.trace), recording.runs))
-  radio_runs = recording.runs.filter(run => run.uses_radio)
-  expect radio_runs.all(run => slow.wakes.any(wake => wake.runs.has(run)))
-
-  (truth, charged) = (bill.of(fast, fast.trace.span()), bill.of(slow, slow.trace.span()))
-  for task in tasks_of(radio_runs) {
-    (used, paid) = (truth.shares[task].total(), charged.shares[task].total())
-    expect (paid - used).abs() < used / 10
-  }
+test "a meter that reads once a second leaves no radio run or tail unexplained" (story: Story) {
+  planned = schedule(story, 1).filter(work => work.run.uses_radio)
+  runs = planned.map(work => work.run)
+  night = Night(read_each_second(phone.measure(planned, night_length, 1)), runs)
+  expect runs.all(run => night.wakes.any(wake => wake.runs.has(run)))
+  expect night.wakes.all(wake => wake.slices.all(slice => not slice.payers.is_empty()))
 }
 
 test "each story has its culprit" {

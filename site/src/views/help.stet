@@ -26,6 +26,12 @@ pub view HelpDialog(on.close) {
           "until the radio goes off or back to work."
         </p>
         <p>
+          <b>"A short radio run"</b>
+          " can fall between two readings. If it overlaps no wake-up, and ended at most a second "
+          "before one begins, it's treated as any other run of that wake-up, with a tail from its "
+          "logged end. Any other run outside a wake-up pays nothing and needs nothing."
+        </p>
+        <p>
           <b>"Unexplained"</b>
           " charge is drawn while the phone is awake with no work or tail to account for it. Up to "
           "a second at each end of a wake-up goes to its tasks, as waking and settling."
