@@ -54,9 +54,8 @@ most a second before one begins belongs to the next, since the meter may have mi
 treated as any other run of that wake-up, with a tail from its logged end. The wake-up's start and
 end don't move, and the charge before it is still sleeping drain.
 
-- Proved: each wake-up has just the runs that belong to it. None of its moments counts as freed if a
-  remaining task's run among them needs it. No more wake-ups count as avoided than the night has
-  with only removed tasks in them.
+- Proved: each wake-up has just the logged runs that belong to it. If one of those is a remaining
+  task's, the wake-up doesn't count as avoided, and no moment that the run needs counts as freed.
 - Only tested: that the other moments are freed, and the charge and hours that they come to. On
   generated nights with all their work logged, the credit is checked against what the model phone
   really saves.
@@ -67,13 +66,14 @@ task working, a level is found from that time too, going by the task log as it's
 is used if it's lower, with the threshold that goes with it.
 
 If a log of ten minutes or more has under a minute free of tasks, the logs can't settle the level.
-The page keeps the one from the whole log, and says that it may be too high. It then doesn't say that
-the phone drew only its sleeping current, or, if there's no wake-up, blame the clocks. All of that
-lasts until a level is typed.
+The page keeps the one from the whole log, and says that it may be too high. It then doesn't say
+that the phone drew only its sleeping current, or, if there's no wake-up, blame the clocks. All of
+that lasts until a level is typed.
 
 A typed level gets the threshold that it would have had if it had been found, unless a threshold is
 typed too. That's above the level by the level itself, by 0.5 mA or by six times the noise of sleep,
-whichever is most. So with no noise, 4 mA gets 8 mA.
+whichever is most. So with no noise, 4 mA gets 8 mA. If what was found is over about twice the typed
+level, the noise is taken only from the readings near the typed one.
 
 - Proved: no task log raises the level that's found.
 - Only tested: finding the level and the threshold, and the time that's free of tasks.
@@ -99,6 +99,7 @@ nothing about a call that panics.
 - On a meter slower than one reading a second, a short radio run may end over a second before the
   current is seen to rise. It then pays nothing, and its tail is unexplained, or is charged and
   credited to another task that ran in it. The page may blame the clocks.
+- A radio run that overlaps one wake-up, and ends just before another, belongs only to the first.
 
 ## The code
 

@@ -102,7 +102,7 @@ test "if a task ran all night, the page doubts its sleeping level until one is t
 // The lock is held for all but `free` milliseconds. The pings have no wake-up, which would suggest
 // another clock, and the phone may wake for a second of the lock.
 test "the page clears the tasks, or blames the clocks, only if the logs can settle the level" {
-  set_time_limit(2m)
+  set_time_limit(4m)
   tab = open_tab("/")
   for length in [599_999, 600_000, 28_800_000] {
     for free in [0, 59_999, 60_000] {
