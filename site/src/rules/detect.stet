@@ -85,9 +85,13 @@ pub fn wake_ups(trace: Trace, threshold: Current, longest_dip: Int) -> List<Span
   claim are_in_order(result)
   claim every reading in trace.readings {
     if reading.current > threshold {
-      any span in result { covers(span, reading.span) }
+      any span in result { span.covers(reading.span) }
     }
   }
+
+  // Nor is sleep taken for a wake-up, or one wake-up for two.
+  claim every span in result { is_awake_throughout(span, trace, threshold, longest_dip) }
+  claim every i in 1..result.size { result[i].from - result[i - 1].to > longest_dip }
 
   var found = List<Span>()
   for i, reading in trace.readings {
@@ -104,13 +108,29 @@ pub fn wake_ups(trace: Trace, threshold: Current, longest_dip: Int) -> List<Span
   found
 }
 
-spec fn covers(outer: Span, inner: Span) -> Bool {
-  outer.from <= inner.from and inner.to <= outer.to
-}
-
 spec fn are_in_order(spans: [Span]) -> Bool {
   every later in 0..spans.size {
     spans[later].from < spans[later].to
       and every earlier in 0..later { spans[earlier].to <= spans[later].from }
   }
+}
+
+// The span begins and ends above the threshold, and has no longer dip than is allowed.
+pub spec fn is_awake_throughout(
+  span: Span,
+  trace: Trace,
+  threshold: Current,
+  longest_dip: Int,
+) -> Bool {
+  opaque
+
+  (any first in trace.readings { first.current > threshold and first.span.from == span.from })
+    and (any last in trace.readings { last.current > threshold and last.span.to == span.to })
+    and every reading in trace.readings {
+      if reading.current > threshold and span.from < reading.span.from < span.to {
+        any earlier in trace.readings {
+          earlier.current > threshold and 0 <= reading.span.from - earlier.span.to <= longest_dip
+        }
+      }
+    }
 }

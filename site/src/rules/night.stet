@@ -37,9 +37,18 @@ pub type Night {
   claim every later in 0..@wakes.size {
     every earlier in 0..later { @wakes[earlier].span.to <= @wakes[later].span.from }
   }
+  // No reading above the threshold is passed off as sleep.
+  claim every reading in @trace.readings {
+    if reading.current > @levels.threshold {
+      any wake in @wakes { wake.span.covers(reading.span) }
+    }
+  }
   // No wake-up overlooks a run, or takes one that isn't its own.
   claim every wake in @wakes {
     every run in @activity.runs { wake.runs.has(run) == belongs(run, wake.span, @wakes) }
+  }
+  claim every wake in @wakes {
+    every run in wake.runs { @activity.runs.has(run) }
   }
 
 // A run belongs to each wake-up that it overlaps. If it overlaps none and used the radio, it
@@ -53,6 +62,25 @@ pub spec fn belongs(run: Run, wake_up: Span, wakes: [Wake]) -> Bool {
 
 pub fn Night.new(take trace: Trace, runs: [Run], settings: Settings = Settings {}) -> Night {
   claim result.trace == old trace
+
+  // Its runs are the log's, each moved by the shift and otherwise as it was logged.
+  claim result.activity.runs.size == runs.size
+  claim every i, run in runs { is_shifted(result.activity.runs[i], run, settings.log_shift) }
+
+  // Each wake-up is one whole stretch of high current, with only short dips in it.
+  spec longest_dip = settings.longest_dip else usual_dip
+  claim every wake in result.wakes {
+    detect.is_awake_throughout(wake.span, result.trace, result.levels.threshold, longest_dip)
+  }
+
+  claim every i in 1..result.wakes.size {
+    result.wakes[i].span.from - result.wakes[i - 1].span.to > longest_dip
+  }
+
+  // What's typed is what's used.
+  claim if settings.sleeping is some(typed) { result.levels.sleeping == typed }
+  claim if settings.threshold is some(typed) { result.levels.threshold == typed }
+  claim if settings.usual_tail is some(typed) { result.usual_tail == typed }
 
   // No task log can make the sleeping level higher than the current alone would give.
   claim if detect.levels(old trace) returns alone {
@@ -69,6 +97,13 @@ pub fn Night.new(take trace: Trace, runs: [Run], settings: Settings = Settings {
   wakes = spans.map(span => wake_at(span, runs_of(span, spans, activity), usual_tail))
   excess = trace.above(levels.sleeping)
   Night { trace, excess, activity, levels, is_level_in_doubt, usual_tail, wakes }
+}
+
+spec fn is_shifted(run: Run, logged: Run, shift: Int) -> Bool {
+  run.task == logged.task
+    and run.uses_radio == logged.uses_radio
+    and run.span.from == logged.span.from + shift
+    and run.span.to == logged.span.to + shift
 }
 
 // The threshold follows the sleeping level, unless it has been set too.

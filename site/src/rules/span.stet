@@ -24,6 +24,8 @@ pub fn Span.overlaps(self, other: Span) -> Bool {
   max(@from, other.from) < min(@to, other.to)
 }
 
+pub spec fn Span.covers(self, inner: Span) -> Bool { @from <= inner.from and inner.to <= @to }
+
 // The nearest time that isn't before the start or after the end.
 pub fn Span.nearest(self, time: Int) -> Int { time.clamp(@from, @to) }
 
