@@ -133,13 +133,23 @@ fn wake_at(span: Span, runs: [Run], usual_tail: Size) -> Wake {
 
 // The wake-ups that overlap a span.
 pub fn Night.wakes_in(self, span: Span) -> [Wake] {
+  claim identical(result, @wakes.filter(wake => wake.span.overlaps(span)))
+
+  if span.from == span.to { return [] }
   first = @wakes.partition_point(wake => wake.span.to <= span.from)
   past_last = max(first, @wakes.partition_point(wake => wake.span.from < span.to))
+  prove every wake in @wakes[..first] { not wake.span.overlaps(span) }
+  prove every wake in @wakes[first..past_last] { wake.span.overlaps(span) }
+  prove every wake in @wakes[past_last..] { not wake.span.overlaps(span) }
+  prove identical(@wakes[..], @wakes[..first] + @wakes[first..past_last] + @wakes[past_last..])
   @wakes[first..past_last]
 }
 
 // The runs that belong to no wake-up. Many of them suggest that the two clocks disagree.
 pub fn Night.stray_run_count(self) -> Int {
+  claim result
+    == @activity.runs.count(run => every wake in @wakes { not belongs(run, wake.span, @wakes) })
+
   @activity.runs.count(run => {
     next =
       @wakes.get(@wakes.partition_point(wake => wake.span.to <= run.span.from)) else return true

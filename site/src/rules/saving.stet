@@ -45,23 +45,50 @@ pub fn charge(night: Night, span: Span, removed: Set<Text>) -> Int {
 
 // How many of the wake-ups that touch a span wouldn't have happened at all.
 pub fn avoided_count(night: Night, span: Span, removed: Set<Text>) -> Int {
-  claim result <= night.wakes.count(wake => has_only(removed, wake, night))
+  claim result
+    == night.wakes.count(wake => wake.span.overlaps(span) and wake.is_avoided_by(removed))
+
+  // None is counted that's outside the span, or that a remaining task had a run in.
+  claim result
+    <= night.wakes.count(wake => wake.span.overlaps(span) and not has_kept(removed, wake, night))
+
+  prove every wake in night.wakes {
+    if wake.is_avoided_by(removed) { not has_kept(removed, wake, night) }
+  }
 
   night.wakes_in(span).count(wake => wake.is_avoided_by(removed))
 }
 
-spec fn has_only(tasks: Set<Text>, wake: Wake, night: Night) -> Bool {
-  every run in night.activity.runs {
-    if belongs(run, wake.span, night.wakes) { tasks.has(run.task) }
+// How many of them had one of these tasks, and would still have happened for another.
+pub fn still_needed_count(night: Night, span: Span, removed: Set<Text>) -> Int {
+  claim result == night.wakes.count(
+    wake => wake.span.overlaps(span)
+      and has_removed(removed, wake, night)
+      and has_kept(removed, wake, night)
+  )
+
+  prove every wake in night.wakes {
+    is_still_needed(wake, removed)
+      == (has_removed(removed, wake, night) and has_kept(removed, wake, night))
+  }
+
+  night.wakes_in(span).count(wake => is_still_needed(wake, removed))
+}
+
+fn is_still_needed(wake: Wake, removed: Set<Text>) -> Bool {
+  wake.runs.any(run => removed.has(run.task)) and wake.runs.any(run => not removed.has(run.task))
+}
+
+spec fn has_removed(removed: Set<Text>, wake: Wake, night: Night) -> Bool {
+  any run in night.activity.runs {
+    belongs(run, wake.span, night.wakes) and removed.has(run.task)
   }
 }
 
-// How many of them had one of these tasks, and would still have happened for another.
-pub fn still_needed_count(night: Night, span: Span, removed: Set<Text>) -> Int {
-  night.wakes_in(span).count(
-    wake => wake.runs.any(run => removed.has(run.task))
-      and wake.runs.any(run => not removed.has(run.task))
-  )
+spec fn has_kept(removed: Set<Text>, wake: Wake, night: Night) -> Bool {
+  any run in night.activity.runs {
+    belongs(run, wake.span, night.wakes) and not removed.has(run.task)
+  }
 }
 
 // The task that's in the most of this one's wake-ups, if any is.
