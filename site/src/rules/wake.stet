@@ -19,6 +19,8 @@ pub type Wake {
   claim @span.from < @span.to and tiles(@slices, @span)
   claim every slice in @slices { @span.from <= slice.span.from < slice.span.to <= @span.to }
   claim every slice in @slices { is_fair(slice, @span, @runs, @tail) }
+  // At every moment, a slice names just the tasks that pay for it, and just those that need it.
+  claim every slice in @slices { is_exact(slice, @span, @runs, @tail) }
 
 // The slices follow each other from one end of the span to the other, with no gap or overlap.
 pub spec fn tiles(slices: [Slice], span: Span) -> Bool {
@@ -48,6 +50,65 @@ spec fn is_fair(slice: Slice, wake_up: Span, runs: [Run], tail_length: Int) -> B
     and every task, _ in slice.payers { slice.needed_by.has(task) }
 }
 
+spec fn is_exact(slice: Slice, wake_up: Span, runs: [Run], tail_length: Int) -> Bool {
+  opaque
+
+  every time in slice.span.from..slice.span.to {
+    (every task: Text {
+      slice.payers.get(task) == pays_for(task, time, wake_up, runs, tail_length)
+    })
+      and every task: Text {
+        slice.needed_by.has(task) == any run in runs {
+          run.task == task and needs_moment(run, time, wake_up, tail_length)
+        }
+      }
+  }
+}
+
+// What a task pays for at one moment of a wake-up, if it pays at all.
+pub spec fn pays_for(
+  task: Text,
+  time: Int,
+  wake_up: Span,
+  runs: [Run],
+  tail_length: Int,
+) -> Cause? {
+  if any run in runs { run.task == task and run.span.has(time) } { return :work }
+  if any run in runs { run.uses_radio and run.span.has(time) } { return none }
+  if any run in runs { run.task == task and holds(run, time, tail_length) } { return :tail }
+  if any run in runs { holds(run, time, tail_length) } { return none }
+  if is_waking(time, wake_up, runs, tail_length) and any run in runs { run.task == task } {
+    return :waking
+  }
+
+  none
+}
+
+pub spec fn needs_moment(run: Run, time: Int, wake_up: Span, tail_length: Int) -> Bool {
+  holds(run, time, tail_length)
+    or time < wake_up.from + settling_time
+    or wake_up.to - settling_time <= time
+}
+
+// Whether a run is working at this time, or its tail is running.
+spec fn holds(run: Run, time: Int, tail_length: Int) -> Bool {
+  run.span.from <= time < tail_end(run, tail_length)
+}
+
+spec fn tail_end(run: Run, tail_length: Int) -> Int {
+  run.span.to + (if run.uses_radio { tail_length } else { 0 })
+}
+
+// Whether a time is in the first or last second of a wake-up, and some work or tail is in it too.
+spec fn is_waking(time: Int, wake_up: Span, runs: [Run], tail_length: Int) -> Bool {
+  is_in_held(time, wake_up.from, wake_up.from + settling_time, runs, tail_length)
+    or is_in_held(time, wake_up.to - settling_time, wake_up.to, runs, tail_length)
+}
+
+spec fn is_in_held(time: Int, from: Int, to: Int, runs: [Run], tail_length: Int) -> Bool {
+  from <= time < to and any run in runs { run.span.from < to and from < tail_end(run, tail_length) }
+}
+
 // `runs` are those that belong to the wake-up, and may have ended just before it.
 pub fn Wake.new(span: Span, runs: [Run], tail_length: Size) -> Wake {
   require span.from < span.to
@@ -55,8 +116,10 @@ pub fn Wake.new(span: Span, runs: [Run], tail_length: Size) -> Wake {
 
   scene = Scene(span, runs, tail_length)
   var slices = List<Slice>(), from = span.from
-  for cut in scene.cuts() {
+  cuts = scene.cuts()
+  for i, cut in cuts {
     invariant span.from <= from < span.to and tiles(slices, Span { from: span.from, to: from })
+    invariant every passed in cuts[..i] { passed <= from or span.to <= passed }
 
     if from < cut < span.to {
       slices.push(scene.slice(Span { from, to: cut }))
@@ -70,11 +133,13 @@ pub fn Wake.new(span: Span, runs: [Run], tail_length: Size) -> Wake {
 
 // What's needed to work out any slice of one wake-up.
 type Scene { span: Span, activity: Activity, tasks: Set<Text>, tail: Size }
-  claim every run in @activity.runs { @tasks.has(run.task) }
+  claim every task: Text {
+    @tasks.has(task) == any run in @activity.runs { run.task == task }
+  }
 
 fn Scene.new(span: Span, runs: [Run], tail_length: Size) -> Scene {
   claim result.span == span and result.tail == tail_length
-  claim every run in runs { result.activity.runs.has(run) }
+  claim result.activity.runs == runs
 
   Scene { span, activity: Activity(runs), tasks: tasks_of(runs), tail: tail_length }
 }
@@ -90,18 +155,40 @@ fn Scene.reach(self, run: Run) -> Span {
 
 // Every time at which the answer may change, in order.
 fn Scene.cuts(self) -> List<Int> {
+  claim every later in 0..result.size {
+    every earlier in 0..later { result[earlier] <= result[later] }
+  }
+
+  claim every span: Span {
+    if every cut in result { not splits(cut, span) } { @is_uniform(span) }
+  }
+
   var cuts: List<Int> = [@opening().to, @closing().from]
   for run in @activity.runs { cuts.extend([run.span.from, run.span.to, @reach(run).to]) }
   cuts.sorted()
 }
 
+// Nothing begins or ends inside the span.
+spec fn Scene.is_uniform(self, span: Span) -> Bool {
+  not splits(@span.from + settling_time, span)
+    and not splits(@span.to - settling_time, span)
+    and every run in @activity.runs {
+      not splits(run.span.from, span)
+        and not splits(run.span.to, span)
+        and not splits(tail_end(run, @tail), span)
+    }
+}
+
+spec fn splits(time: Int, span: Span) -> Bool { span.from < time < span.to }
+
 // The runs that are working, or whose tails are running, in some part of a span.
 fn Scene.holding(self, span: Span) -> List<Run> {
-  claim every run in result { @activity.runs.has(run) }
+  claim every run in result {
+    @activity.runs.has(run) and meets(span, run.span.from, tail_end(run, @tail))
+  }
+
   claim every run in @activity.runs {
-    if meets(span, run.span.from, run.span.to + (if run.uses_radio { @tail } else { 0 })) {
-      result.has(run)
-    }
+    if meets(span, run.span.from, tail_end(run, @tail)) { result.has(run) }
   }
 
   nearby = @activity.during(Span { from: span.from - @tail, to: span.to })
@@ -109,19 +196,49 @@ fn Scene.holding(self, span: Span) -> List<Run> {
 }
 
 fn Scene.slice(self, span: Span) -> Slice {
+  proved require @span.covers(span) and @is_uniform(span)
   claim result.span == span and is_fair(result, @span, @activity.runs, @tail)
+  claim is_exact(result, @span, @activity.runs, @tail)
 
   holding = @holding(span)
-  edges = [@opening(), @closing()].filter(edge => edge.overlaps(span))
-  needed_by = if edges.is_empty() { tasks_of(holding) } else { @tasks }
+  is_at_edge = @opening().overlaps(span) or @closing().overlaps(span)
+  needed_by = if is_at_edge { @tasks } else { tasks_of(holding) }
+  is_waking_only = holding.is_empty() and (@is_held(@opening(), span) or @is_held(@closing(), span))
+  payers = if is_waking_only { all_waking(@tasks) } else { payers_among(holding, span) }
 
-  // If no task comes near an edge, then something that wasn't logged woke the phone or kept it up.
-  var payers = payers_among(holding, span)
-  if payers.is_empty() and edges.any(edge => not @holding(edge).is_empty()) {
-    for task in @tasks { payers[task] = :waking }
+  // What's true of a uniform span is true of each moment in it.
+  prove every time in span.from..span.to {
+    every task: Text {
+      payers.get(task) == pays_for(task, time, @span, @activity.runs, @tail)
+    }
+  } by {
+    prove every run in @activity.runs { run.span.has(time) == run.span.overlaps(span) }
+    prove every run in @activity.runs { holds(run, time, @tail) == holding.has(run) }
+    prove is_waking_only == (holding.is_empty() and is_waking(time, @span, @activity.runs, @tail))
   }
 
   Slice { span, payers, needed_by }
+}
+
+// If no task comes near an edge, then something that wasn't logged woke the phone or kept it up.
+fn Scene.is_held(self, edge: Span, span: Span) -> Bool {
+  proved require edge.from < edge.to
+  claim result
+    == (edge.overlaps(span) and any run in @activity.runs {
+      run.span.from < edge.to and edge.from < tail_end(run, @tail)
+    })
+
+  edge.overlaps(span) and not @holding(edge).is_empty()
+}
+
+fn all_waking(tasks: Set<Text>) -> Map<Text, Cause> {
+  claim every task: Text {
+    result.get(task) == if tasks.has(task) { some(Cause.waking) } else { none }
+  }
+
+  var payers = Map<Text, Cause>()
+  for task in tasks { payers[task] = :waking }
+  payers
 }
 
 // Every task that's working pays. So does one whose tail is running, unless the radio is at work
@@ -135,9 +252,24 @@ fn payers_among(holding: [Run], span: Span) -> Map<Text, Cause> {
     any run in holding { run.task == task }
   }
 
+  claim every task: Text { result.get(task) == cause_among(holding, span, task) }
+
   is_radio_busy = holding.any(run => run.uses_radio and run.span.overlaps(span))
   var payers = Map<Text, Cause>()
-  for run in holding {
+  for i, run in holding {
+    invariant every task: Text {
+      (payers.get(task) == some(:work))
+        == any done in holding[..i] { done.task == task and done.span.overlaps(span) }
+    }
+
+    invariant every _, cause in payers { cause == :work or (cause == :tail and not is_radio_busy) }
+
+    invariant every task: Text {
+      if not is_radio_busy {
+        payers.has(task) == any done in holding[..i] { done.task == task }
+      }
+    }
+
     if run.span.overlaps(span) {
       payers[run.task] = :work
     } else if not is_radio_busy and not payers.has(run.task) {
@@ -146,6 +278,12 @@ fn payers_among(holding: [Run], span: Span) -> Map<Text, Cause> {
   }
 
   payers
+}
+
+spec fn cause_among(holding: [Run], span: Span, task: Text) -> Cause? {
+  if any run in holding { run.task == task and run.span.overlaps(span) } { return :work }
+  if any run in holding { run.uses_radio and run.span.overlaps(span) } { return none }
+  if any run in holding { run.task == task } { :tail } else { none }
 }
 
 // How long the radio was on with nothing to send.
