@@ -1,6 +1,6 @@
 // Finds the sleeping level and the wake-ups. An idle reading is one from a time when no logged task
 // was working.
-import ./span { Span, minute }
+import ./span { Span, are_in_order, minute }
 import ./trace { Current, Reading, Trace, highest_current }
 
 // A rise that's smaller than this is never taken for a wake-up, however quiet the phone is.
@@ -106,13 +106,6 @@ pub fn wake_ups(trace: Trace, threshold: Current, longest_dip: Int) -> List<Span
   }
 
   found
-}
-
-spec fn are_in_order(spans: [Span]) -> Bool {
-  every later in 0..spans.size {
-    spans[later].from < spans[later].to
-      and every earlier in 0..later { spans[earlier].to <= spans[later].from }
-  }
 }
 
 // The span begins and ends above the threshold, and has no longer dip than is allowed.

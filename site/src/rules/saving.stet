@@ -1,26 +1,45 @@
 // What would be saved without some of the tasks, and what that does for standby time.
 import ./activity { tasks_of }
 import ./night { Night, belongs }
-import ./span { Span }
+import ./span { Span, are_in_order }
 import ./wake { Wake, needs }
 
 pub type Capacity = Int where 1 <= it <= 100_000, "Give a capacity from 1 to 100,000 mAh."
 
 // The time in a span that the phone could have slept through without these tasks.
 pub fn freed(night: Night, span: Span, removed: Set<Text>) -> List<Span> {
+  // Each such moment is in one part, and the parts have no other moments.
+  claim are_in_order(result)
+  claim every part in result { span.covers(part) }
+  claim every time in span.from..span.to {
+    is_spare(night, time, removed) == any part in result { part.has(time) }
+  }
+
   claim every part in result { spares_the_rest(night, removed, part) }
 
   var parts = List<Span>()
-  for wake in night.wakes_in(span) {
+  wakes = night.wakes_in(span)
+  for i, wake in wakes {
+    invariant are_in_order(parts)
+    invariant every part in parts {
+      span.covers(part) and i > 0 and part.to <= wakes[i - 1].span.to
+    }
+
+    invariant every time in span.from..span.to {
+      (any done in wakes[..i] { done.is_spare(time, removed) })
+        == any part in parts { part.has(time) }
+    }
+
     invariant every part in parts { spares_the_rest(night, removed, part) }
 
-    for whole in wake.freed_by(removed) {
-      if not whole.overlaps(span) { continue }
-      parts.push(whole.within(span))
-    }
+    parts.append(span.parts_of(wake.freed_by(removed)))
   }
 
   parts
+}
+
+spec fn is_spare(night: Night, time: Int, removed: Set<Text>) -> Bool {
+  any wake in night.wakes { wake.is_spare(time, removed) }
 }
 
 // No task that remains, and that belongs to the same wake-up, needs any of this part of it.

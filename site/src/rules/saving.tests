@@ -125,3 +125,11 @@ test "a selection is credited with the wake-ups that it touches, and no others" 
   expect spans.map(span => avoided_count(night, span, removed)) == [2, 1, 0, 1, 0]
   expect spans.map(span => still_needed_count(night, span, removed)) == [1, 1, 0, 0, 0]
 }
+
+test "the time that's freed is cut to the selection, and no moment of it comes twice" {
+  trace = trace_of([(9000, 4), (5000, 90), (9000, 4), (1000, 90), (9000, 4)])
+  runs = [local("a", 9000, 14_000), local("a", 9000, 14_000), local("b", 11_000, 12_000)]
+  night = Night(trace, runs + [local("a", 23_000, 24_000)])
+  expect freed(night, ms(10_500, 23_250), Set.of(["a"]))
+    == [ms(10_500, 11_000), ms(12_000, 13_000), ms(23_000, 23_250)]
+}

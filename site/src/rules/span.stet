@@ -38,6 +38,36 @@ pub fn Span.within(self, bounds: Span) -> Span {
 
 pub fn Span.shifted(self, offset: Int) -> Span { Span { from: @from + offset, to: @to + offset } }
 
+// The parts of some spans that are inside this one.
+pub fn Span.parts_of(self, spans: [Span]) -> List<Span> {
+  proved require are_in_order(spans)
+  claim are_in_order(result)
+  claim every part in result {
+    @covers(part) and any whole in spans { whole.covers(part) }
+  }
+
+  claim every time in @from..@to {
+    (any part in result { part.has(time) }) == any whole in spans { whole.has(time) }
+  }
+
+  var parts = List<Span>()
+  for i, whole in spans {
+    invariant every part in parts { i > 0 and part.to <= spans[i - 1].to }
+
+    if whole.overlaps(self) { parts.push(whole.within(self)) }
+  }
+
+  parts
+}
+
+// None is empty, and each ends before the next begins, so no moment is in two of them.
+pub spec fn are_in_order(spans: [Span]) -> Bool {
+  every later in 0..spans.size {
+    spans[later].from < spans[later].to
+      and every earlier in 0..later { spans[earlier].to <= spans[later].from }
+  }
+}
+
 expect between(9, 2) == Span { from: 2, to: 9 }
 expect not between(0, 5).overlaps(between(5, 9))
 expect between(0, 6).within(between(5, 9)) == between(5, 6)

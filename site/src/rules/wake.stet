@@ -1,7 +1,7 @@
 // One wake-up, cut into slices in each of which the same tasks pay and the same tasks are waiting
 // on the phone to be awake.
 import ./activity { Activity, Run, tasks_of }
-import ./span { Span }
+import ./span { Span, are_in_order }
 import ./tail { settling_time }
 
 // `waking` is the time just before the first work or after the last, which no one task causes.
@@ -19,6 +19,9 @@ pub type Wake {
   claim @span.from < @span.to and tiles(@slices, @span)
   claim every slice in @slices { @span.from <= slice.span.from < slice.span.to <= @span.to }
   claim every slice in @slices { is_fair(slice, @span, @runs, @tail) }
+  claim every later in 0..@slices.size {
+    every earlier in 0..later { @slices[earlier].span.to <= @slices[later].span.from }
+  }
   // At every moment, a slice names just the tasks that pay for it, and just those that need it.
   claim every slice in @slices { is_exact(slice, @span, @runs, @tail) }
 
@@ -27,6 +30,15 @@ pub spec fn tiles(slices: [Slice], span: Span) -> Bool {
   (every i in 0..slices.size {
     slices[i].span.from == (if i == 0 { span.from } else { slices[i - 1].span.to })
   }) and (slices.last()?.span.to else span.from) == span.to
+}
+
+proof fn tiles_cover(slices: [Slice], span: Span, time: Int) {
+  require tiles(slices, span) and span.has(time)
+  claim any slice in slices { slice.span.has(time) }
+
+  if slices.last() is some(last) and time < last.span.from {
+    tiles_cover(slices[..slices.size - 1], Span { from: span.from, to: last.span.from }, time)
+  }
 }
 
 // Whether a run needs any of a span. It needs the phone to wake up, to do its work, to wait out its
@@ -292,8 +304,33 @@ pub fn Wake.time_in_tail(self) -> Int {
   trailing.sum(slice => slice.span.length())
 }
 
+// Whether the phone could have slept through a moment without these tasks. Some task pays for it,
+// so it isn't unexplained, and no task that remains needs it.
+pub spec fn Wake.is_spare(self, time: Int, removed: Set<Text>) -> Bool {
+  opaque
+
+  @span.has(time)
+    and (any task: Text { pays_for(task, time, @span, @runs, @tail) is not none })
+    and every run in @runs {
+      removed.has(run.task) or not needs_moment(run, time, @span, @tail)
+    }
+}
+
+// A slice is freed whole, or not at all.
+proof fn slice_is_spare(wake: Wake, slice: Slice, removed: Set<Text>) {
+  require wake.slices.has(slice)
+  claim every time in slice.span.from..slice.span.to {
+    wake.is_spare(time, removed) == slice.is_freed_by(removed)
+  }
+}
+
 // The time that the phone could have slept through without these tasks.
 pub fn Wake.freed_by(self, removed: Set<Text>) -> List<Span> {
+  claim are_in_order(result)
+  claim every time: Int {
+    @is_spare(time, removed) == any span in result { span.has(time) }
+  }
+
   claim every span in result { @span.from <= span.from and span.to <= @span.to }
 
   // No moment is freed that a remaining task needs.
@@ -302,7 +339,15 @@ pub fn Wake.freed_by(self, removed: Set<Text>) -> List<Span> {
   }
 
   var freed = List<Span>()
-  for slice in @slices {
+  for i, slice in @slices {
+    spec done = if i == 0 { @span.from } else { @slices[i - 1].span.to }
+
+    invariant every span in freed { span.to <= done }
+    invariant every time: Int {
+      (time < done and @is_spare(time, removed)) == any span in freed { span.has(time) }
+    }
+
+    proof slice_is_spare(self, slice, removed)
     if slice.is_freed_by(removed) { freed.push(slice.span) }
   }
 
@@ -315,8 +360,23 @@ pub fn Slice.is_freed_by(self, removed: Set<Text>) -> Bool {
 
 // Whether the phone wouldn't have woken at all without these tasks.
 pub fn Wake.is_avoided_by(self, removed: Set<Text>) -> Bool {
+  claim result == every time in @span.from..@span.to { @is_spare(time, removed) }
   claim if result {
     every run in @runs { removed.has(run.task) }
+  }
+
+  prove every slice in @slices {
+    every time in slice.span.from..slice.span.to {
+      @is_spare(time, removed) == slice.is_freed_by(removed)
+    }
+  } by {
+    slice_is_spare(self, slice, removed)
+  }
+
+  prove every time in @span.from..@span.to {
+    any slice in @slices { slice.span.has(time) }
+  } by {
+    tiles_cover(@slices, @span, time)
   }
 
   @slices.all(slice => slice.is_freed_by(removed))
