@@ -2,6 +2,7 @@
 import ./activity { tasks_of }
 import ./night { Night, belongs }
 import ./span { Span, are_in_order }
+import ./trace { all_count, excess_is_part, parts_add_up }
 import ./wake { Wake, needs }
 
 pub type Capacity = Int where 1 <= it <= 100_000, "Give a capacity from 1 to 100,000 mAh."
@@ -57,9 +58,48 @@ spec fn spares_the_rest_of(wake: Wake, night: Night, removed: Set<Text>, part: S
 
 // The charge above the sleeping level in the time that's freed.
 pub fn charge(night: Night, span: Span, removed: Set<Text>) -> Int {
+  claim result == spare_charge(night, span, removed)
   claim result >= 0
 
-  freed(night, span, removed).sum(part => night.excess.charge(part))
+  parts = freed(night, span, removed)
+  proof parts_add_up(night.excess, parts, span, time => is_spare(night, time, removed))
+  parts.sum(part => night.excess.charge(part))
+}
+
+// What "saved" means in every claim. It goes a microsecond at a time, so none is credited twice.
+spec fn spare_charge(night: Night, span: Span, removed: Set<Text>) -> Int {
+  night.excess.drawn_when(span, time => is_spare(night, time, removed))
+}
+
+// Tasks that are removed one at a time are never credited with more, between them, than removing
+// them together saves. So no charge is credited to two of them.
+pub proof fn none_is_credited_to_both(
+  night: Night,
+  span: Span,
+  one: Set<Text>,
+  other: Set<Text>,
+  both: Set<Text>,
+) {
+  require every task in one { both.has(task) and not other.has(task) }
+  require every task in other { both.has(task) }
+  claim spare_charge(night, span, one) + spare_charge(night, span, other)
+    <= spare_charge(night, span, both)
+
+  prove every time in span.from..span.to {
+    Int(is_spare(night, time, one)) + Int(is_spare(night, time, other))
+      <= Int(is_spare(night, time, both))
+  } by {
+    spare_for_one(night, time, one, other, both)
+  }
+}
+
+proof fn spare_for_one(night: Night, time: Int, one: Set<Text>, other: Set<Text>, both: Set<Text>) {
+  require every task in one { both.has(task) and not other.has(task) }
+  require every task in other { both.has(task) }
+  claim not (is_spare(night, time, one) and is_spare(night, time, other))
+  claim if is_spare(night, time, one) or is_spare(night, time, other) {
+    is_spare(night, time, both)
+  }
 }
 
 // How many of the wake-ups that touch a span wouldn't have happened at all.
@@ -127,6 +167,8 @@ pub fn closest_companion(night: Night, span: Span, task: Str) -> Text? {
 // How long a full battery would last if the phone kept drawing this charge in each such span. It's
 // none if nothing is drawn.
 pub fn standby_hours(capacity: Capacity, drawn: Int, span: Span) -> F64? {
+  claim (result is none) == (drawn <= 0)
+
   if drawn <= 0 { return none }
   milliamperes = F64(drawn) / F64(span.length()) / 1000.0
   F64(capacity) / milliamperes
@@ -136,6 +178,20 @@ pub fn standby_hours(capacity: Capacity, drawn: Int, span: Span) -> F64? {
 pub data Outlook { saved: Int, before: F64?, after: F64? }
 
 pub fn outlook(night: Night, span: Span, removed: Set<Text>, capacity: Capacity) -> Outlook {
+  claim result.saved == spare_charge(night, span, removed)
+
+  // No removal saves any of the sleeping level, or leaves the phone drawing less than nothing.
+  claim 0 <= result.saved <= night.excess.drawn(span) <= night.trace.drawn(span)
+
+  spec drawn = night.trace.drawn(span)
+  claim identical(result.before, standby_hours(capacity, drawn, span))
+  claim identical(result.after, standby_hours(capacity, drawn - result.saved, span))
+
+  // Saving nothing gains no hours.
+  claim if result.saved == 0 { identical(result.after, result.before) }
+
+  proof all_count(night.excess, span, _ => true)
+  proof excess_is_part(night.excess, night.trace, night.levels.sleeping, span)
   measured = night.trace.charge(span)
   saved = charge(night, span, removed)
   Outlook {

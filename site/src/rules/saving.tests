@@ -95,6 +95,10 @@ test "bills and savings agree with a tick-by-tick model" (
   span = between(selected.from * tick, selected.to * tick)
   found = bill.of(night, span)
   expect found.sleep == sleep and charge(night, span, removed) == saved
+  if outlook(night, span, removed, 4000).hours_gained() is some(hours) {
+    expect hours >= 0.0 and (hours > 0.0) == (saved > 0)
+  }
+
   expect night.stray_run_count() == jobs.count(job => wake_ups_of(job, night).is_empty())
   for task in tasks {
     // The model divides each tick, and the bill each slice, so they drop different remainders.
@@ -132,4 +136,24 @@ test "the time that's freed is cut to the selection, and no moment of it comes t
   night = Night(trace, runs + [local("a", 23_000, 24_000)])
   expect freed(night, ms(10_500, 23_250), Set.of(["a"]))
     == [ms(10_500, 11_000), ms(12_000, 13_000), ms(23_000, 23_250)]
+}
+
+// 4 mA for 20 s, and 36 mA more for 10 s of it, is 22 mA on average.
+test "standby is the battery over the average current, with and without what's saved" {
+  night = Night(trace_of([(10_000, 4), (10_000, 40)]), [local("a", 10_000, 20_000)])
+  without = outlook(night, ms(0, 20_000), Set.of(["a"]), 2200)
+  expect without.before == 100.0 and without.after == 550.0 and without.hours_gained() == 450.0
+  expect outlook(night, ms(0, 10_000), Set.of(["a"]), 2200).hours_gained() == 0.0
+}
+
+type Microamperes = Int where 1 <= it <= 10_000_000
+type Microseconds = Int where 1 <= it <= 604_800_000_000
+
+test "a steady current empties the battery in its standby time" (
+  capacity: Capacity,
+  steady: Microamperes,
+  length: Microseconds,
+) {
+  hours = standby_hours(capacity, steady * length, between(0, length)) else panic("it's drawn on")
+  expect (hours * F64(steady) / 1000.0 - F64(capacity)).abs() <= 1e-6
 }
