@@ -1,8 +1,9 @@
 // Where the charge of any span of a night went.
+import ./activity { Run }
 import ./night { Night }
 import ./span { Span }
 import ./trace { excess_is_part }
-import ./wake { Cause, Slice, Wake }
+import ./wake { Cause, Slice, Wake, pays_for }
 
 pub data Share { work: Int = 0, tail: Int = 0, waking: Int = 0 }
   where work >= 0 and tail >= 0 and waking >= 0
@@ -30,19 +31,59 @@ spec fn sum_of(shares: Map<Text, Share>) -> Int {
   shares.values().sum(share => share.work + share.tail + share.waking)
 }
 
-spec fn owed(shares: Map<Text, Share>, task: Text) -> Int {
+spec fn owed(shares: Map<Text, Share>, task: Text, cause: Cause) -> Int {
   share = shares.get(task) else return 0
-  share.work + share.tail + share.waking
+  match cause {
+    :work => share.work
+    :tail => share.tail
+    :waking => share.waking
+  }
+}
+
+// What a task owes for one cause in a span. In each slice where it pays for that, it's an equal
+// part of the charge above the sleeping level.
+spec fn due(night: Night, span: Span, task: Text, cause: Cause) -> Int {
+  night.wakes.sum(wake => due_in(wake.slices, night, span, task, cause))
+}
+
+spec fn due_in(slices: [Slice], night: Night, span: Span, task: Text, cause: Cause) -> Int {
+  slices.sum(slice => portion(excess_in(slice.span, night, span), slice.payers, task, cause))
+}
+
+spec fn portion(charge: Int, payers: Map<Text, Cause>, task: Text, cause: Cause) -> Int {
+  if payers.get(task) == some(cause) { charge / payers.size } else { 0 }
+}
+
+// The charge above the sleeping level in as much of `part` as is inside `span`.
+spec fn excess_in(part: Span, night: Night, span: Span) -> Int {
+  night.excess.drawn_before(span.nearest(part.to))
+    - night.excess.drawn_before(span.nearest(part.from))
 }
 
 // The bill is added up a piece at a time, and nothing is left over to be explained away.
 pub fn of(night: Night, span: Span) -> Bill {
   claim result.measured == night.trace.drawn(span)
 
+  // Sleeping drain is everything but what's above the sleeping level in a wake-up.
+  claim result.sleep == result.measured - night.wakes.sum(wake => excess_in(wake.span, night, span))
+  claim every task: Text {
+    every cause: Cause {
+      owed(result.shares, task, cause) == due(night, span, task, cause)
+    }
+  }
+
   var bill = Bill {}, billed_to = span.from
   wakes = night.wakes_in(span)
-  for wake in wakes {
+  for i, wake in wakes {
     invariant bill.measured == night.trace.drawn(Span { from: span.from, to: billed_to })
+    invariant bill.sleep
+      == bill.measured - wakes[..i].sum(done => excess_in(done.span, night, span))
+    invariant every task: Text {
+      every cause: Cause {
+        owed(bill.shares, task, cause)
+          == wakes[..i].sum(done => due_in(done.slices, night, span, task, cause))
+      }
+    }
 
     awake = wake.span.within(span)
     bill.add_sleep(night.trace.charge(Span { from: billed_to, to: awake.from }))
@@ -51,7 +92,90 @@ pub fn of(night: Night, span: Span) -> Bill {
   }
 
   bill.add_sleep(night.trace.charge(Span { from: billed_to, to: span.to }))
+  proof only_overlapping_wakes_count(night, span)
   bill
+}
+
+// A task is never charged for a span unless it has a run in one of that span's wake-ups.
+pub proof fn bystanders_pay_nothing(night: Night, span: Span, task: Text, cause: Cause) {
+  require every wake in night.wakes {
+    every run in wake.runs { run.task != task or not wake.span.overlaps(span) }
+  }
+
+  claim due(night, span, task, cause) == 0
+
+  prove every wake in night.wakes { due_in(wake.slices, night, span, task, cause) == 0 } by {
+    if wake.span.overlaps(span) {
+      prove every slice in wake.slices { not slice.payers.has(task) } by {
+        payers_are_as_ruled(wake, slice, task)
+      }
+    } else {
+      nothing_is_due(wake.slices, night, span)
+    }
+  }
+}
+
+// Two tasks that always run together pay exactly the same, whatever their names or order.
+pub proof fn twins_pay_alike(night: Night, span: Span, one: Text, other: Text, cause: Cause) {
+  require has_twins(night.activity.runs, one, other) and has_twins(night.activity.runs, other, one)
+  claim due(night, span, one, cause) == due(night, span, other, cause)
+
+  prove every wake in night.wakes {
+    due_in(wake.slices, night, span, one, cause) == due_in(wake.slices, night, span, other, cause)
+  } by {
+    prove has_twins(wake.runs, one, other) and has_twins(wake.runs, other, one)
+    prove every slice in wake.slices { slice.payers.get(one) == slice.payers.get(other) } by {
+      payers_are_as_ruled(wake, slice, one)
+      payers_are_as_ruled(wake, slice, other)
+    }
+  }
+}
+
+// Each run of `task` has one just like it of `twin`.
+spec fn has_twins(runs: [Run], task: Text, twin: Text) -> Bool {
+  every run in runs {
+    if run.task == task {
+      any like in runs {
+        like.task == twin and like.span == run.span and like.uses_radio == run.uses_radio
+      }
+    }
+  }
+}
+
+proof fn payers_are_as_ruled(wake: Wake, slice: Slice, task: Text) {
+  require wake.slices.has(slice)
+  claim slice.payers.get(task) == pays_for(task, slice.span.from, wake.span, wake.runs, wake.tail)
+}
+
+proof fn only_overlapping_wakes_count(night: Night, span: Span) {
+  spec inside = night.wakes.filter(wake => wake.span.overlaps(span))
+  claim inside.sum(wake => excess_in(wake.span, night, span))
+    == night.wakes.sum(wake => excess_in(wake.span, night, span))
+  claim every task: Text {
+    every cause: Cause {
+      inside.sum(wake => due_in(wake.slices, night, span, task, cause))
+        == due(night, span, task, cause)
+    }
+  } by {
+    prove every wake in night.wakes {
+      wake.span.overlaps(span) or due_in(wake.slices, night, span, task, cause) == 0
+    } by {
+      if not wake.span.overlaps(span) { nothing_is_due(wake.slices, night, span) }
+    }
+
+    filter_sum(
+      night.wakes,
+      wake => wake.span.overlaps(span),
+      wake => due_in(wake.slices, night, span, task, cause),
+    )
+  }
+}
+
+proof fn nothing_is_due(slices: [Slice], night: Night, span: Span) {
+  require every slice in slices { span.nearest(slice.span.from) == span.nearest(slice.span.to) }
+  claim every task: Text {
+    every cause: Cause { due_in(slices, night, span, task, cause) == 0 }
+  }
 }
 
 fn Bill.add_sleep(edit self, charge: Int) {
@@ -63,9 +187,17 @@ fn Bill.add_sleep(edit self, charge: Int) {
 
 fn Bill.add_wake(edit self, night: Night, wake: Wake, span: Span) {
   claim @measured == old @measured + night.trace.drawn(wake.span.within(span))
+  claim @measured - @sleep == old (@measured - @sleep) + excess_in(wake.span, night, span)
+  claim every task: Text {
+    every cause: Cause {
+      owed(@shares, task, cause)
+        == owed(old @shares, task, cause) + due_in(wake.slices, night, span, task, cause)
+    }
+  }
 
   // A phone that's held awake all night has one wake-up of many thousands of slices.
   first = wake.slices.partition_point(slice => slice.span.to <= span.from)
+  proof nothing_is_due(wake.slices[..first], night, span)
   for i in first..wake.slices.size {
     spec billed_to = if i == 0 { wake.span.from } else { wake.slices[i - 1].span.to }
 
@@ -73,8 +205,21 @@ fn Bill.add_wake(edit self, night: Night, wake: Wake, span: Span) {
       == old @measured
         + night.trace.drawn_before(span.nearest(billed_to))
         - night.trace.drawn_before(span.nearest(wake.span.from))
+    invariant @measured - @sleep
+      == old (@measured - @sleep)
+        + excess_in(Span { from: wake.span.from, to: billed_to }, night, span)
+    invariant every task: Text {
+      every cause: Cause {
+        owed(@shares, task, cause)
+          == owed(old @shares, task, cause) + due_in(wake.slices[..i], night, span, task, cause)
+      }
+    }
 
-    if wake.slices[i].span.from >= span.to { break }
+    if wake.slices[i].span.from >= span.to {
+      proof nothing_is_due(wake.slices[i..], night, span)
+      break
+    }
+
     @add_slice(night, wake.slices[i], span)
   }
 }
@@ -82,6 +227,14 @@ fn Bill.add_wake(edit self, night: Night, wake: Wake, span: Span) {
 // The phone would have drawn its sleeping current anyway, so tasks pay only for what's above it.
 fn Bill.add_slice(edit self, night: Night, slice: Slice, span: Span) {
   claim @measured == old @measured + night.trace.drawn(slice.span.within(span))
+  claim @measured - @sleep == old (@measured - @sleep) + excess_in(slice.span, night, span)
+  claim every task: Text {
+    every cause: Cause {
+      owed(@shares, task, cause)
+        == owed(old @shares, task, cause)
+          + portion(excess_in(slice.span, night, span), slice.payers, task, cause)
+    }
+  }
 
   part = slice.span.within(span)
 
@@ -97,16 +250,20 @@ fn Bill.split(edit self, charge: Int, payers: Map<Text, Cause>) {
   require charge >= 0
   claim @measured == old @measured + charge and @sleep == old @sleep
   claim every task: Text {
-    owed(@shares, task) - owed(old @shares, task)
-      == if payers.has(task) { charge / payers.size } else { 0 }
+    every cause: Cause {
+      owed(@shares, task, cause)
+        == owed(old @shares, task, cause) + portion(charge, payers, task, cause)
+    }
   }
 
   each = if payers.is_empty() { 0 } else { charge / payers.size }
   for task, cause in payers {
     invariant sum_of(@shares) == sum_of(old @shares) + each * (payers.size - _rest.size())
     invariant every other: Text {
-      owed(@shares, other) - owed(old @shares, other)
-        == if payers.has(other) and not _rest.has(other) { each } else { 0 }
+      every reason: Cause {
+        owed(@shares, other, reason) - owed(old @shares, other, reason)
+          == if payers.get(other) == some(reason) and not _rest.has(other) { each } else { 0 }
+      }
     }
 
     @shares[task] = (@shares.get(task) else Share {}).plus(cause, each)
