@@ -275,7 +275,15 @@ fn Bill.split(edit self, charge: Int, payers: Map<Text, Cause>) {
 
 // The tasks that used any charge, with the costliest first. A tie goes by name.
 pub fn Bill.ranking(self) -> List<(Text, Share)> {
-  claim every i in 1..result.size { result[i - 1].1.total() >= result[i].1.total() }
+  claim every (task, share) in result { @shares.get(task) == share and share.total() > 0 }
+  claim every task, share in @shares { share.total() == 0 or result.has((task, share)) }
+  claim every later in 0..result.size {
+    every earlier in 0..later {
+      result[earlier].0 != result[later].0 and result[earlier].1.total() >= result[later].1.total()
+    }
+  }
+
+  claim result.sum(((_, share)) => share.total()) == @measured - @sleep - @unexplained
 
   var ranked = @shares.map((task, share) => (task, share)).filter(((_, share)) => share.total() > 0)
   ranked.sort_by(((task, share)) => (-share.total(), task[..]))

@@ -18,6 +18,11 @@ spec fn Unit.is_nearest(self, amount: Amount, charge: Int) -> Bool {
   -@picocoulombs <= 2 * (amount.units * @picocoulombs - charge * 100) <= @picocoulombs
 }
 
+// It's less than 0.01 out, so a charge that needs no rounding, such as none at all, gets none.
+spec fn Unit.is_near(self, amount: Amount, charge: Int) -> Bool {
+  -@picocoulombs < amount.units * @picocoulombs - charge * 100 < @picocoulombs
+}
+
 pub fn Unit.round(self, charge: Int) -> Amount {
   require charge >= 0
   claim @is_nearest(result, charge)
@@ -39,15 +44,40 @@ pub type Statement {
 
 pub fn Statement.new(bill: Bill) -> Statement {
   claim result.unit.is_nearest(result.measured, bill.measured)
+  claim result.unit.is_near(result.sleep, bill.sleep)
+  claim result.unit.is_near(result.unexplained, bill.unexplained)
+
+  // Each task that was charged has one line, with its own share, and the costliest comes first.
+  claim every line in result.lines {
+    bill.shares.get(line.task) == line.share
+      and line.share.total() > 0
+      and result.unit.is_near(line.amount, line.share.total())
+  }
+
+  claim every task, share in bill.shares {
+    share.total() == 0 or any line in result.lines { line.task == task }
+  }
+
+  claim every later in 0..result.lines.size {
+    every earlier in 0..later { is_ranked_above(result.lines[earlier], result.lines[later]) }
+  }
 
   unit = unit_for(bill.measured)
   measured = unit.round(bill.measured)
   ranking = bill.ranking()
   charges = [bill.sleep, bill.unexplained] + ranking.map(((_, share)) => share.total())
+  prove charges.sum() == bill.measured
   counts = round_together(charges, unit.picocoulombs / 100, measured.units)
 
   var lines = List<Line>()
   for i, count in counts[2..] {
+    invariant lines.size == i
+    invariant every at, line in lines {
+      line.task == ranking[at].0
+        and line.share == ranking[at].1
+        and line.amount.units == counts[at + 2]
+    }
+
     lines.push(Line { task: ranking[i].0, share: ranking[i].1, amount: Amount.units(count) })
   }
 
@@ -55,15 +85,55 @@ pub fn Statement.new(bill: Bill) -> Statement {
   Statement { unit, measured, sleep, unexplained, lines }
 }
 
+spec fn is_ranked_above(line: Line, below: Line) -> Bool {
+  line.task != below.task and line.share.total() >= below.share.total()
+}
+
 // Rounds each charge down to whole steps, and then rounds up those that lost the most, until they
 // come to `total`. So none is a whole step out, as it could be if the total were shared out.
 fn round_together(charges: [Int], step: Int, total: Int) -> List<Int> {
+  proved require step > 0 and every charge in charges { charge >= 0 }
+  proved require total * step - charges.sum() < step
   claim result.size == charges.size and result.sum() == total
+  claim every i, charge in charges { -step < result[i] * step - charge < step }
 
   var counts = charges.map(charge => charge / step)
   neediest = List.filled_by(charges.size, i => i).sorted_by(i => -(charges[i] % step))
   spare = total - counts.sum()
-  for i in neediest[..spare] { counts[i] += 1 }
+  proof floors_and_remainders(charges, step)
+  prove neediest.sum(i => charges[i] % step) == charges.sum(charge => charge % step)
+  proof only_inexact_are_raised(neediest.map(i => charges[i] % step), step, spare)
+  for at, i in neediest[..spare] {
+    invariant counts.size == charges.size
+    invariant every j, charge in charges { counts[j] == charge / step + Int(neediest[..at].has(j)) }
+
+    counts[i] += 1
+  }
 
   counts
+}
+
+proof fn floors_and_remainders(charges: [Int], step: Int) {
+  require step > 0
+  claim charges.sum()
+    == step * charges.sum(charge => charge / step) + charges.sum(charge => charge % step)
+}
+
+// If the remainders come to about `spare` steps, then at least that many of them aren't zero.
+proof fn only_inexact_are_raised(remainders: [Int], step: Int, spare: Int) {
+  require every remainder in remainders { 0 <= remainder < step }
+  require every later in 0..remainders.size {
+    every earlier in 0..later { remainders[earlier] >= remainders[later] }
+  }
+
+  require step > 0 and spare * step - remainders.sum() < step
+  claim every at, remainder in remainders {
+    if at < spare { remainder > 0 }
+  } by {
+    if at < spare and remainder == 0 {
+      sum_bounds(remainders[..at], it => it, 0, step)
+      sum_bounds(remainders[at..], it => it, 0, 0)
+      prove remainders.sum() == remainders[..at].sum() + remainders[at..].sum()
+    }
+  }
 }
