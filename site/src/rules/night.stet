@@ -1,7 +1,7 @@
 // A trace and its task log, lined up with each other.
 import ./activity { Activity, Run }
 import ./detect { Levels }
-import ./span { Span, millisecond, second }
+import ./span { Span, are_in_order, millisecond, second }
 import ./tail
 import ./trace { Current, Reading, Trace }
 import ./wake { Wake }
@@ -43,13 +43,14 @@ pub type Night {
       any wake in @wakes { wake.span.covers(reading.span) }
     }
   }
+  claim every wake in @wakes { has_its_tail(wake, @usual_tail) }
   // No wake-up overlooks a run, or takes one that isn't its own.
-  claim every wake in @wakes {
-    every run in @activity.runs { wake.runs.has(run) == belongs(run, wake.span, @wakes) }
-  }
-  claim every wake in @wakes {
-    every run in wake.runs { @activity.runs.has(run) }
-  }
+  claim every wake in @wakes { has_its_runs(wake, @activity.runs, @wakes) }
+
+spec fn has_its_runs(wake: Wake, logged: [Run], wakes: [Wake]) -> Bool {
+  (every run in logged { wake.runs.has(run) == belongs(run, wake.span, wakes) })
+    and every run in wake.runs { logged.has(run) }
+}
 
 // A run belongs to each wake-up that it overlaps. If it overlaps none and used the radio, it
 // belongs to the next, so long as that begins within a second of its end.
@@ -58,6 +59,17 @@ pub spec fn belongs(run: Run, wake_up: Span, wakes: [Wake]) -> Bool {
     or (run.uses_radio and 0 <= wake_up.from - run.span.to <= second and every other in wakes {
       other.span.to <= run.span.from or wake_up.from <= other.span.from
     })
+}
+
+// A wake-up's tail is the one that it shows, if that's longer than the usual one.
+spec fn has_its_tail(wake: Wake, usual_tail: Size) -> Bool {
+  opaque
+
+  (wake.tail == usual_tail or tail.is_measured(wake.tail, wake.span, wake.runs))
+    and wake.tail >= usual_tail
+    and every length: Size {
+      if tail.is_measured(length, wake.span, wake.runs) { wake.tail >= length }
+    }
 }
 
 pub fn Night.new(take trace: Trace, runs: [Run], settings: Settings = Settings {}) -> Night {
@@ -94,7 +106,7 @@ pub fn Night.new(take trace: Trace, runs: [Run], settings: Settings = Settings {
   spans = detect.wake_ups(trace, levels.threshold, settings.longest_dip else usual_dip)
   usual_tail = settings.usual_tail
     else tail.usual(spans.filter_map(span => tail.measure(span, runs_of(span, spans, activity))))
-  wakes = spans.map(span => wake_at(span, runs_of(span, spans, activity), usual_tail))
+  wakes = wakes_at(spans, activity, usual_tail)
   excess = trace.above(levels.sleeping)
   Night { trace, excess, activity, levels, is_level_in_doubt, usual_tail, wakes }
 }
@@ -110,6 +122,15 @@ spec fn is_shifted(run: Run, logged: Run, shift: Int) -> Bool {
 fn choose_levels(trace: Trace, idle: [Reading], settings: Settings) -> Levels {
   levels = detect.levels(trace, idle: idle, typed: settings.sleeping)
   Levels { ..levels, threshold: settings.threshold else levels.threshold }
+}
+
+fn wakes_at(spans: [Span], activity: Activity, usual_tail: Size) -> List<Wake> {
+  proved require are_in_order(spans)
+  claim result.size == spans.size and every i, wake in result { wake.span == spans[i] }
+  claim every wake in result { has_its_tail(wake, usual_tail) }
+  claim every wake in result { has_its_runs(wake, activity.runs, result) }
+
+  spans.map(span => wake_at(span, runs_of(span, spans, activity), usual_tail))
 }
 
 // The runs that belong to one of the night's wake-ups.
@@ -128,6 +149,8 @@ fn leads_to(run: Run, wake_up: Span) -> Bool {
 
 // A tail is at least the usual one, and the end of the wake-up cuts short one that's too long.
 fn wake_at(span: Span, runs: [Run], usual_tail: Size) -> Wake {
+  claim result.span == span and result.runs == runs and has_its_tail(result, usual_tail)
+
   Wake(span, runs, max(usual_tail, tail.measure(span, runs) else 0))
 }
 

@@ -9,6 +9,15 @@ test "a tail that's hidden under other work is given the night's usual length" {
   expect night.wakes.map(wake => wake.tail) == [6 * second, 6 * second]
 }
 
+// The tails that show are of 9 s, 2 s and 5 s, and the last wake-up has no radio work.
+test "the usual tail is the median of those that show, and a longer one keeps its own length" {
+  steps = [10_000, 3000, 6000, 20_000].flat_map(awake => [(30_000 - awake, 4), (awake, 90)])
+  runs = [radio("a", 20_000, 21_000), radio("a", 57_000, 58_000), radio("a", 84_000, 85_000)]
+  night = Night(trace_of(steps), runs + [local("b", 100_000, 101_000)])
+  expect night.usual_tail == 5 * second
+  expect night.wakes[..3].map(wake => wake.tail / second) == [9, 5, 5]
+}
+
 test "a radio that sticks on for longer than usual is still a tail" {
   trace = trace_of([(9000, 4), (31_000, 90), (9000, 4)])
   night = Night(trace, [radio("a", 9000, 10_000)], settings: Settings { usual_tail: 5 * second })

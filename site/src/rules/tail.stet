@@ -14,11 +14,26 @@ const assumed_tail = 10 * second
 // The time from the end of a wake-up's last radio work to its own end. It's none if there was no
 // radio work, or if other work ran to the end and so hid the moment when the radio went off.
 pub fn measure(wake_up: Span, runs: [Run]) -> Size? {
+  claim every length: Size {
+    (result == some(length)) == is_measured(length, wake_up, runs)
+  }
+
   radio_end = try runs.filter(run => run.uses_radio).map(run => run.span.to).max()
   work_end = try runs.map(run => run.span.to).max()
   if work_end > radio_end and wake_up.to - work_end <= settling_time { return none }
   length = wake_up.to - radio_end
   if 0 <= length <= longest_tail { length } else { none }
+}
+
+// Whether a wake-up shows a tail of this length. The last radio work ended that long before it did,
+// and no later work came within a second of its end.
+pub spec fn is_measured(length: Int, wake_up: Span, runs: [Run]) -> Bool {
+  radio_end = wake_up.to - length
+  0 <= length <= minute
+    and (any run in runs { run.uses_radio and run.span.to == radio_end })
+    and every run in runs {
+      run.span.to <= radio_end or (not run.uses_radio and run.span.to < wake_up.to - second)
+    }
 }
 
 // The median of the tails that could be measured.
