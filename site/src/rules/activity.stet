@@ -1,5 +1,5 @@
 // The task log: when each task ran, and whether it used the radio.
-import ./span { Span, second }
+import ./span { Span, are_in_order, second }
 
 pub data Run { task: Text, span: Span, uses_radio: Bool } where span.from < span.to
 
@@ -43,8 +43,28 @@ pub fn Activity.during(self, span: Span) -> List<Run> {
 
 // The parts of a span in which no task is working, in order.
 pub fn Activity.gaps(self, span: Span) -> List<Span> {
+  claim are_in_order(result) and every gap in result { span.covers(gap) }
+  claim every time in span.from..span.to {
+    (any gap in result { gap.has(time) }) == every run in @runs { not run.span.has(time) }
+  }
+
   var gaps = List<Span>(), from = span.from
-  for busy in @during(span).map(run => run.span).sorted_by(it => it.from) {
+  working = @during(span).map(run => run.span).sorted_by(it => it.from)
+  prove every time in span.from..span.to {
+    (any busy in working { busy.has(time) }) == any run in @runs { run.span.has(time) }
+  }
+
+  for i, busy in working {
+    invariant span.from <= from and are_in_order(gaps)
+    invariant every gap in gaps {
+      span.covers(gap) and gap.to <= from and i > 0 and gap.to <= working[i - 1].from
+    }
+
+    invariant every done in working[..i] { done.to <= from }
+    invariant every time in span.from..from {
+      (any gap in gaps { gap.has(time) }) == every other in working { not other.has(time) }
+    }
+
     if from < busy.from { gaps.push(Span { from, to: busy.from }) }
     from = max(from, busy.to)
   }

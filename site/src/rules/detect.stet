@@ -19,6 +19,12 @@ data Cluster { middle: Current, noise: Int }
 
 // A `typed` sleeping level gets the threshold that it would have had if it had been found.
 pub fn levels(trace: Trace, idle: [Reading] = [], typed: Current? = none) -> Levels {
+  claim if typed is some(level) { result.sleeping == level }
+
+  // A phone that stays within 0.5 mA of its level, or under twice it, is never called awake.
+  claim result.threshold == highest_current
+    or (result.threshold >= 2 * result.sleeping and result.threshold >= result.sleeping + 500)
+
   found = find_sleep(trace, idle)
   sleeping = typed else found.middle
 

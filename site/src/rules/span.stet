@@ -27,7 +27,11 @@ pub fn Span.overlaps(self, other: Span) -> Bool {
 pub spec fn Span.covers(self, inner: Span) -> Bool { @from <= inner.from and inner.to <= @to }
 
 // The nearest time that isn't before the start or after the end.
-pub fn Span.nearest(self, time: Int) -> Int { time.clamp(@from, @to) }
+pub fn Span.nearest(self, time: Int) -> Int {
+  claim result == if time < @from { @from } else if time > @to { @to } else { time }
+
+  time.clamp(@from, @to)
+}
 
 // The part of this span that's inside `bounds`, which is empty if there's none.
 pub fn Span.within(self, bounds: Span) -> Span {

@@ -158,5 +158,8 @@ pub fn Trace.above(self, level: Current) -> Trace {
 }
 
 fn Reading.less(self, level: Current) -> Reading {
+  claim result.span == @span
+  claim result.current == if @current > level { @current - level } else { 0 }
+
   Reading { span: @span, current: max(@current - level, 0) }
 }
