@@ -1,7 +1,17 @@
-import test_tabs { css, open_tab }
+import test_tabs { BrowserTab, css, open_tab }
 import ./steps
 
 with test_tabs
+
+// Long logs are dropped in as files, since typing them is slow.
+fn open_files(tab: BrowserTab, current: Str, tasks: Str) {
+  tab.add_file("current.csv", "text/csv", current.bytes)
+  tab.add_file("tasks.csv", "text/csv", tasks.bytes)
+  tab.click("Paste logs")
+  tab.drop_files(css(".log:first-child"), ["current.csv"])
+  tab.drop_files(css(".log:last-child"), ["tasks.csv"])
+  tab.click("Analyze")
+}
 
 // The phone sleeps at 4 mA for 1,000 s, and is then held awake at 40 mA for 4,000 s. Twenty tasks
 // take turns to share a quarter of that with the lock, so each pays for 25 s of 36 mA.
@@ -11,16 +21,45 @@ test "a long wakelock with thousands of runs in it can be analyzed and explored"
   runs = List.filled_by(4000, i => "task{i % 20},{1_000_000 + i * 1000},{1_000_250 + i * 1000},no")
   tab = open_tab("/")
   tab.resize(1440, 1000)
-  tab.add_file("current.csv", "text/csv", "time_ms,mA\n{readings.join("\n")}".bytes)
-  tab.add_file("tasks.csv", "text/csv", "lock,1000000,5000000,no\n{runs.join("\n")}".bytes)
-  tab.click("Paste logs")
-  tab.drop_files(css(".log:first-child"), ["current.csv"])
-  tab.drop_files(css(".log:last-child"), ["tasks.csv"])
-  tab.click("Analyze")
+  open_files(tab, "time_ms,mA\n{readings.join("\n")}", "lock,1000000,5000000,no\n{runs.join("\n")}")
 
   expect tab.texts(css(".ranking td:last-child"))[..3] == ["35.00", "0.25", "0.25"]
   expect tab.texts(css(".remainder dd")) == ["5.56", "0.00", "45.56"]
   expect tab.texts(css(".lane-names li")).last() == "13 others"
   steps.point(tab, 0.5)
   expect tab.count(css(".readout .swatch")) == 6
+}
+
+// After ten hours at nothing, the phone draws 10 A for the rest of a week, which is 1,580,000 mAh.
+// That's over half of what an Int can hold, so no view may multiply a charge.
+const heaviest_log = "0,0\n36000,10000\n604800,10000"
+
+test "the most current for the longest time is billed, and its saving is shown" {
+  tab = open_tab("/")
+  steps.paste_logs(tab, heaviest_log, "heater,36000,604800,no")
+  expect steps.bill_lines(tab)
+    == ["heater | – | no limit | 1,580,000.00", "0.00", "0.00", "1,580,000.00"]
+  expect tab.texts(css(".verdict p")) == [
+    "heater used 100% of the night's charge.",
+    "Without it, standby would go from 0.43 h to no limit.",
+  ]
+}
+
+test "the most current for the longest time can be pointed at, if it's unexplained" {
+  tab = open_tab("/")
+  tab.resize(1440, 1000)
+  steps.paste_logs(tab, heaviest_log, "")
+  steps.point(tab, 0.5)
+  expect tab.texts(css(".readout p"))[1..] == ["10 A", "unexplained"]
+}
+
+test "the most current for the longest time can be nearly all in radio tails" {
+  tab = open_tab("/")
+  tab.resize(1440, 1000)
+  pings = List.filled_by(57, i => "ping,{36_000 + i * 10_000},{36_001 + i * 10_000},yes")
+  open_files(tab, heaviest_log, pings.join("\n"))
+  tab.type("Usual radio tail, s", "10000")
+  tab.press("enter")
+  expect tab.texts(css(".finding"))
+    == ["ping used 100% of the night's charge, mostly in radio tails."]
 }

@@ -28,7 +28,7 @@ pub view Readout(column: Column, fraction: F64) {
       if @ranking.size > most_tasks { <p class="muted">"and {@ranking.size - most_tasks} more"</p> }
       if @charged.sleep == @charged.measured {
         <p class="sleep"><i class="swatch"></i>"sleeping drain"</p>
-      } else if @charged.unexplained * 1000 > @charged.measured {
+      } else if @charged.unexplained > @charged.measured / 1000 {
         // The dust that's left when a charge won't divide evenly isn't worth a line.
         <p class="unexplained"><i class="swatch"></i>"unexplained"</p>
       }

@@ -64,10 +64,10 @@ view Culprit(line: Line) {
   <p class="finding">
     <b class="task-{session.palette.hue(line.task)}">{line.task}</b>
     " used {portion(@used)}"
-    if line.share.tail * 2 > @used { ", mostly in radio tails." } else { "." }
+    if line.share.tail > @used / 2 { ", mostly in radio tails." } else { "." }
   </p>
   <p class="advice">
-    if @outlook.saved * 2 < @used and @companion is some(other) {
+    if @outlook.saved < @used.ceil_div(2) and @companion is some(other) {
       "Removing it alone saves less than half of that, since it shares its time awake with {other}."
     } else {
       "Without it, standby would go from {words.standby(@outlook.before)} to "
