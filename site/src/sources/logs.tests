@@ -60,6 +60,12 @@ test "a mistake in the current log is reported with its line" {
   expect refusal("00:00,4\n10:00,4\n20:00,4\n06:00,4").starts_with("Times of day can cover 24")
 }
 
+test "a log may cover just a week, and reach just 10 A" {
+  expect refusal("0,10000\n604800,4") == "accepted"
+  expect refusal("0,10000\n604800.000001,4").starts_with("Line 2: that's over a week in.")
+  expect refusal("0,10000.001\n604800,4").starts_with("Line 1: that's over 10 A.")
+}
+
 test "a mistake in the task log is reported with its line" {
   expect refusal("0,4\n9,4", tasks: "a,2,1") == "Line 1: it ends before it starts."
   expect refusal("0,4\n9,4", tasks: "a,1,2,maybe") == "Line 1: “maybe” isn't yes or no."

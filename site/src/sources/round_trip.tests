@@ -1,0 +1,131 @@
+// Writes generated logs in each unit and layout, and reads them back. No claim covers reading, and
+// every figure on the page rests on it.
+import ../rules/activity { Run }
+import ../rules/span { Span }
+import ../rules/trace { Trace }
+import ./logs
+
+// `per_millisecond` and `per_milliampere` say how many of the unit make one.
+table TimeUnit | heading: Str | per_millisecond: F64 {
+  nanoseconds  | "ns"         | 1e6
+  microseconds | "us"         | 1e3
+  milliseconds | "ms"         | 1.0
+  seconds      | "s"          | 1e-3
+  minutes      | "min"        | 1.0 / 60_000.0
+  hours        | "h"          | 1.0 / 3_600_000.0
+}
+
+table CurrentUnit | heading: Str | per_milliampere: F64 {
+  nanoamperes     | "nA"         | 1e6
+  microamperes    | "µA"         | 1e3
+  milliamperes    | "mA"         | 1.0
+  amperes         | "A"          | 1e-3
+}
+
+table Separator | text: Str | decimal_mark: Str {
+  comma         | ","       | "."
+  semicolon     | ";"       | ","
+  tab           | "\t"      | "."
+  space         | " "       | "."
+}
+
+table Answer | word: Str | uses_radio: Bool {
+  yes        | "yes"     | true
+  y          | "Y"       | true
+  is_true    | "TRUE"    | true
+  one        | "1"       | true
+  no         | "No"      | false
+  n          | "n"       | false
+  is_false   | "false"   | false
+  zero       | "0"       | false
+}
+
+type Milliseconds = Int where 10 <= it <= 3_600_000
+type Microamperes = Int where 0 <= it <= 10_000_000
+type Step { length: Milliseconds, current: Microamperes }
+type Steps = List<Step> where 1 <= it.size <= 20
+type Job { start: i32, length: Milliseconds, answer: Answer }
+
+fn TimeUnit.write(self, milliseconds: Int) -> Text {
+  (F64(milliseconds) * @per_millisecond).to_fixed(12)
+}
+
+fn Separator.row(self, cells: [Text]) -> Text {
+  "{cells.map(cell => cell.replace(".", @decimal_mark)).join(@text)}\n"
+}
+
+test "readings are read back in any unit, with any separator, origin or sign" (
+  steps: Steps,
+  origin: i32,
+  time_unit: TimeUnit,
+  current_unit: CurrentUnit,
+  separator: Separator,
+  is_negative: Bool,
+) {
+  var pasted = separator.row(["time_{time_unit.heading}", "current_{current_unit.heading}"])
+  var expected = Trace(), time = Int(origin)
+  for step in steps {
+    current = F64(if is_negative { -step.current } else { step.current }) / 1000.0
+    pasted.add(separator.row([
+      time_unit.write(time),
+      (current * current_unit.per_milliampere).to_fixed(6),
+    ]))
+    time += step.length
+    expected.extend(expected.end + step.length * 1000, step.current)
+  }
+
+  pasted.add(separator.row([time_unit.write(time), "0"]))
+  log = logs.read_current(pasted)
+  expect log.trace == expected and log.origin == Int(origin) * 1000
+}
+
+// A start with no unit is in the current log's, and an end with none is in the start's.
+test "runs are read back in any unit, with an end or a length" (
+  jobs: List<Job>,
+  origin: i32,
+  units: (TimeUnit, TimeUnit?, TimeUnit?),
+  separator: Separator,
+  is_length: Bool,
+) {
+  (log_unit, named_start, named_end) = units
+  start_unit = named_start else log_unit
+  end_unit = named_end else start_unit
+  times = [log_unit.write(origin), log_unit.write(Int(origin) + 1000)]
+  log = logs.read_current("time_{log_unit.heading},mA\n{times[0]},4\n{times[1]},4")
+
+  start = "start_{named_start?.heading else ""}"
+  end = "{if is_length { "duration" } else { "end" }}_{named_end?.heading else ""}"
+  var pasted = separator.row([start, end, "radio", "task"]), expected = List<Run>()
+  for i, job in jobs {
+    last = if is_length { job.length } else { Int(job.start) + job.length }
+    pasted.add(separator.row([
+      start_unit.write(job.start),
+      end_unit.write(last),
+      job.answer.word,
+      "job{i}",
+    ]))
+    from = (Int(job.start) - origin) * 1000
+    span = Span { from, to: from + job.length * 1000 }
+    expected.push(Run { task: "job{i}", span, uses_radio: job.answer.uses_radio })
+  }
+
+  expect logs.read_runs(pasted, log) == expected
+}
+
+type Minute = Int where 0 <= it < 24 * 60
+
+fn time_of_day(minutes: Int) -> Text {
+  "{(minutes / 60 % 24).zero_pad(2)}:{(minutes % 60).zero_pad(2)}"
+}
+
+test "a run is put in the right place in a whole day's log, whenever that begins" (
+  origin: Minute,
+  start: Minute,
+) {
+  readings = [0, 8, 16, 24].map(hours => "{time_of_day(origin + hours * 60)},4")
+  log = logs.read_current(readings.join("\n"))
+  runs = logs.read_runs("a,{time_of_day(origin + start)},{time_of_day(origin + start + 1)}", log)
+  expect log.trace.end == 86_400_000_000
+  expect runs.map(run => run.span)
+    == [Span { from: start * 60_000_000, to: (start + 1) * 60_000_000 }]
+}
