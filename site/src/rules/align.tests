@@ -15,5 +15,9 @@ test "a generated night is lined up again after its log has been moved" (story: 
   }
 }
 
+test "a run is put at the start of a wake-up, though it already falls later in one" {
+  expect best_shift([local("a", 5000, 6000)], [ms(2000, 9000)]) == -3 * second
+}
+
 expect best_shift([], [ms(0, 10)]) == 0
 expect best_shift([local("a", 0, 10)], []) == 0

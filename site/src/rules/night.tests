@@ -24,6 +24,12 @@ test "a radio that sticks on for longer than usual is still a tail" {
   expect night.wakes[0].tail == 30 * second
 }
 
+test "a dip of half a second doesn't end a wake-up, unless a shorter one is typed" {
+  trace = trace_of([(9000, 4), (10, 90), (500, 4), (10, 90), (501, 4), (10, 90)])
+  expect Night(trace, []).wakes.map(wake => wake.span) == [ms(9000, 9520), ms(10_021, 10_031)]
+  expect Night(trace, [], settings: Settings { longest_dip: 499_999 }).wakes.size == 3
+}
+
 test "shifting the task log brings a stray run into its wake-up" {
   trace = trace_of([(9000, 4), (1000, 90), (9000, 4)])
   runs = [local("a", 8000, 9000)]

@@ -157,3 +157,17 @@ test "a steady current empties the battery in its standby time" (
   hours = standby_hours(capacity, steady * length, between(0, length)) else panic("it's drawn on")
   expect (hours * F64(steady) / 1000.0 - F64(capacity)).abs() <= 1e-6
 }
+
+// "a" shares its first two wake-ups with "b" and its third with "c". "d" has three others with "c".
+test "a task's companion is the one that's in the most of its wake-ups in the selection" {
+  groups: List<Text> = ["a b", "b a", "a c", "c d", "c d", "c d"]
+  var runs = List<Run>()
+  for i, group in groups {
+    for task in group.split(' ') { runs.push(local(task, i * 10_000, i * 10_000 + 1000)) }
+  }
+
+  night = Night(trace_of(groups.flat_map(_ => [(1000, 90), (9000, 4)])), runs)
+  expect closest_companion(night, ms(0, 60_000), "a") == "b"
+  expect closest_companion(night, ms(15_000, 60_000), "a") == "c"
+  expect closest_companion(night, ms(25_000, 60_000), "a") is none
+}

@@ -17,6 +17,11 @@ test "a millisecond of sleep is given in nanoampere-hours" {
   expect statement.unit == :nano and statement.sleep == 2.50 and statement.measured == 2.50
 }
 
+test "a unit is the charge of its current in an hour" {
+  hour = 3_600_000_000
+  expect Unit.all.map(unit => unit.picocoulombs) == [1000 * hour, hour, hour / 1000]
+}
+
 test "nothing drawn is all zeros" {
   statement = Statement(bill.of(Night(trace_of([(9000, 0)]), []), ms(0, 9000)))
   expect statement.measured == 0 and statement.sleep == 0 and statement.lines.is_empty()

@@ -17,3 +17,4 @@ test "a tail can't be measured under other work, without radio work, or past a m
 
 expect usual([70, 1, 9]) == 9
 expect usual([]) == 10 * second
+expect usual([70, 1, 9, 5]) == 9

@@ -45,7 +45,7 @@ test "work that doesn't use the radio shares with a tail, and leaves none of its
   wake = Wake(ms(0, 11_000), [radio("a", 0, 1000), local("b", 4000, 5000)], 10 * second)
   expect payments(wake)
     == [(1000, "a work"), (4000, "a tail"), (5000, "a tail, b work"), (11_000, "a tail")]
-  expect freed_ms(wake, ["b"]) == 0
+  expect freed_ms(wake, ["b"]) == 0 and wake.time_in_tail() == 10 * second
 }
 
 test "a task that overlaps itself takes one share" {
