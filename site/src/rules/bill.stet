@@ -109,8 +109,6 @@ pub proof fn bystanders_pay_nothing(night: Night, span: Span, task: Text, cause:
       prove every slice in wake.slices { not slice.payers.has(task) } by {
         payers_are_as_ruled(wake, slice, task)
       }
-    } else {
-      nothing_is_due(wake.slices, night, span)
     }
   }
 }
@@ -162,12 +160,6 @@ proof fn only_overlapping_wakes_count(night: Night, span: Span) {
     } by {
       if not wake.span.overlaps(span) { nothing_is_due(wake.slices, night, span) }
     }
-
-    filter_sum(
-      night.wakes,
-      wake => wake.span.overlaps(span),
-      wake => due_in(wake.slices, night, span, task, cause),
-    )
   }
 }
 

@@ -161,9 +161,10 @@ pub fn Night.wakes_in(self, span: Span) -> [Wake] {
   if span.from == span.to { return [] }
   first = @wakes.partition_point(wake => wake.span.to <= span.from)
   past_last = max(first, @wakes.partition_point(wake => wake.span.from < span.to))
+
+  // Those that overlap are all together, between those that are earlier and those that are later.
   prove every wake in @wakes[..first] { not wake.span.overlaps(span) }
   prove every wake in @wakes[first..past_last] { wake.span.overlaps(span) }
-  prove every wake in @wakes[past_last..] { not wake.span.overlaps(span) }
   prove identical(@wakes[..], @wakes[..first] + @wakes[first..past_last] + @wakes[past_last..])
   @wakes[first..past_last]
 }

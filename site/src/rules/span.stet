@@ -55,9 +55,7 @@ pub fn Span.parts_of(self, spans: [Span]) -> List<Span> {
   }
 
   var parts = List<Span>()
-  for i, whole in spans {
-    invariant every part in parts { i > 0 and part.to <= spans[i - 1].to }
-
+  for whole in spans {
     if whole.overlaps(self) { parts.push(whole.within(self)) }
   }
 

@@ -66,7 +66,6 @@ pub fn Statement.new(bill: Bill) -> Statement {
   measured = unit.round(bill.measured)
   ranking = bill.ranking()
   charges = [bill.sleep, bill.unexplained] + ranking.map(((_, share)) => share.total())
-  prove charges.sum() == bill.measured
   counts = round_together(charges, unit.picocoulombs / 100, measured.units)
 
   var lines = List<Line>()
@@ -130,10 +129,7 @@ proof fn only_inexact_are_raised(remainders: [Int], step: Int, spare: Int) {
   claim every at, remainder in remainders {
     if at < spare { remainder > 0 }
   } by {
-    if at < spare and remainder == 0 {
-      sum_bounds(remainders[..at], it => it, 0, step)
-      sum_bounds(remainders[at..], it => it, 0, 0)
-      prove remainders.sum() == remainders[..at].sum() + remainders[at..].sum()
-    }
+    // If this one is zero then so are all the later ones, and the earlier ones come to too little.
+    if at < spare and remainder == 0 { sum_bounds(remainders[..at], it => it, 0, step) }
   }
 }

@@ -111,7 +111,6 @@ pub proof fn parts_add_up(trace: Trace, parts: [Span], span: Span, counts: fn(In
     parts_add_up(trace, parts[..parts.size - 1], Span { from: span.from, to: last.from }, counts)
     all_count(trace, last, counts)
     range_list_join(span.from, last.from, last.to)
-    range_list_join(span.from, last.to, span.to)
     prove trace.drawn_when(Span { from: last.to, to: span.to }, counts) == 0
   }
 }
