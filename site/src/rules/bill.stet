@@ -5,6 +5,8 @@ import ./span { Span }
 import ./trace { excess_is_part }
 import ./wake { Cause, Slice, Wake, pays_for }
 
+part proofs/bill
+
 pub data Share { work: Int = 0, tail: Int = 0, waking: Int = 0 }
   where work >= 0 and tail >= 0 and waking >= 0
 
@@ -137,36 +139,6 @@ spec fn has_twins(runs: [Run], task: Text, twin: Text) -> Bool {
         like.task == twin and like.span == run.span and like.uses_radio == run.uses_radio
       }
     }
-  }
-}
-
-proof fn payers_are_as_ruled(wake: Wake, slice: Slice, task: Text) {
-  require wake.slices.has(slice)
-  claim slice.payers.get(task) == pays_for(task, slice.span.from, wake.span, wake.runs, wake.tail)
-}
-
-proof fn only_overlapping_wakes_count(night: Night, span: Span) {
-  spec inside = night.wakes.filter(wake => wake.span.overlaps(span))
-  claim inside.sum(wake => excess_in(wake.span, night, span))
-    == night.wakes.sum(wake => excess_in(wake.span, night, span))
-  claim every task: Text {
-    every cause: Cause {
-      inside.sum(wake => due_in(wake.slices, night, span, task, cause))
-        == due(night, span, task, cause)
-    }
-  } by {
-    prove every wake in night.wakes {
-      wake.span.overlaps(span) or due_in(wake.slices, night, span, task, cause) == 0
-    } by {
-      if not wake.span.overlaps(span) { nothing_is_due(wake.slices, night, span) }
-    }
-  }
-}
-
-proof fn nothing_is_due(slices: [Slice], night: Night, span: Span) {
-  require every slice in slices { span.nearest(slice.span.from) == span.nearest(slice.span.to) }
-  claim every task: Text {
-    every cause: Cause { due_in(slices, night, span, task, cause) == 0 }
   }
 }
 

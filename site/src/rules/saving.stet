@@ -5,6 +5,8 @@ import ./span { Span, are_in_order }
 import ./trace { all_count, excess_is_part, parts_add_up }
 import ./wake { Wake, needs }
 
+part proofs/saving
+
 pub type Capacity = Int where 1 <= it <= 100_000, "Give a capacity from 1 to 100,000 mAh."
 
 // The time in a span that the phone could have slept through without these tasks.
@@ -90,15 +92,6 @@ pub proof fn none_is_credited_to_both(
       <= Int(is_spare(night, time, both))
   } by {
     spare_for_one(night, time, one, other, both)
-  }
-}
-
-proof fn spare_for_one(night: Night, time: Int, one: Set<Text>, other: Set<Text>, both: Set<Text>) {
-  require every task in one { both.has(task) and not other.has(task) }
-  require every task in other { both.has(task) }
-  claim not (is_spare(night, time, one) and is_spare(night, time, other))
-  claim if is_spare(night, time, one) or is_spare(night, time, other) {
-    is_spare(night, time, both)
   }
 }
 

@@ -1,6 +1,8 @@
 // A bill in round figures. They're rounded together, so that those on the page add up too.
 import ./bill { Bill, Share }
 
+part proofs/statement
+
 pub type Amount = Decimal(2)
 
 pub table Unit | symbol: Str | picocoulombs: Int {
@@ -110,26 +112,4 @@ fn round_together(charges: [Int], step: Int, total: Int) -> List<Int> {
   }
 
   counts
-}
-
-proof fn floors_and_remainders(charges: [Int], step: Int) {
-  require step > 0
-  claim charges.sum()
-    == step * charges.sum(charge => charge / step) + charges.sum(charge => charge % step)
-}
-
-// If the remainders come to about `spare` steps, then at least that many of them aren't zero.
-proof fn only_inexact_are_raised(remainders: [Int], step: Int, spare: Int) {
-  require every remainder in remainders { 0 <= remainder < step }
-  require every later in 0..remainders.size {
-    every earlier in 0..later { remainders[earlier] >= remainders[later] }
-  }
-
-  require step > 0 and spare * step - remainders.sum() < step
-  claim every at, remainder in remainders {
-    if at < spare { remainder > 0 }
-  } by {
-    // If this one is zero then so are all the later ones, and the earlier ones come to too little.
-    if at < spare and remainder == 0 { sum_bounds(remainders[..at], it => it, 0, step) }
-  }
 }

@@ -4,6 +4,8 @@ import ./activity { Activity, Run, tasks_of }
 import ./span { Span, are_in_order }
 import ./tail { settling_time }
 
+part proofs/wake
+
 // `waking` is the time just before the first work or after the last, which no one task causes.
 pub type Cause = work | tail | waking
 
@@ -30,15 +32,6 @@ pub spec fn tiles(slices: [Slice], span: Span) -> Bool {
   (every i in 0..slices.size {
     slices[i].span.from == (if i == 0 { span.from } else { slices[i - 1].span.to })
   }) and (slices.last()?.span.to else span.from) == span.to
-}
-
-proof fn tiles_cover(slices: [Slice], span: Span, time: Int) {
-  require tiles(slices, span) and span.has(time)
-  claim any slice in slices { slice.span.has(time) }
-
-  if slices.last() is some(last) and time < last.span.from {
-    tiles_cover(slices[..slices.size - 1], Span { from: span.from, to: last.span.from }, time)
-  }
 }
 
 // Whether a run needs any of a span. It needs the phone to wake up, to do its work, to wait out its
@@ -314,14 +307,6 @@ pub spec fn Wake.is_spare(self, time: Int, removed: Set<Text>) -> Bool {
     and every run in @runs {
       removed.has(run.task) or not needs_moment(run, time, @span, @tail)
     }
-}
-
-// A slice is freed whole, or not at all.
-proof fn slice_is_spare(wake: Wake, slice: Slice, removed: Set<Text>) {
-  require wake.slices.has(slice)
-  claim every time in slice.span.from..slice.span.to {
-    wake.is_spare(time, removed) == slice.is_freed_by(removed)
-  }
 }
 
 // The time that the phone could have slept through without these tasks.

@@ -1,0 +1,18 @@
+part of wake
+
+proof fn tiles_cover(slices: [Slice], span: Span, time: Int) {
+  require tiles(slices, span) and span.has(time)
+  claim any slice in slices { slice.span.has(time) }
+
+  if slices.last() is some(last) and time < last.span.from {
+    tiles_cover(slices[..slices.size - 1], Span { from: span.from, to: last.span.from }, time)
+  }
+}
+
+// A slice is freed whole, or not at all.
+proof fn slice_is_spare(wake: Wake, slice: Slice, removed: Set<Text>) {
+  require wake.slices.has(slice)
+  claim every time in slice.span.from..slice.span.to {
+    wake.is_spare(time, removed) == slice.is_freed_by(removed)
+  }
+}
