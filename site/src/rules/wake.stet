@@ -1,7 +1,7 @@
 // One wake-up, cut into slices in each of which the same tasks pay and the same tasks are waiting
 // on the phone to be awake.
 import ./activity { Activity, Run, tasks_of }
-import ./span { Span, are_in_order }
+import ./span { Span, are_in_order, second }
 import ./tail { settling_time }
 
 part proofs/wake
@@ -37,10 +37,10 @@ pub spec fn tiles(slices: [Slice], span: Span) -> Bool {
 // Whether a run needs any of a span. It needs the phone to wake up, to do its work, to wait out its
 // radio's tail, and to go back to sleep.
 pub spec fn needs(run: Run, span: Span, wake_up: Span, tail_length: Int) -> Bool {
-  meets(span, wake_up.from, wake_up.from + settling_time)
+  meets(span, wake_up.from, wake_up.from + second)
     or meets(span, run.span.from, run.span.to)
     or (run.uses_radio and meets(span, run.span.to, run.span.to + tail_length))
-    or meets(span, wake_up.to - settling_time, wake_up.to)
+    or meets(span, wake_up.to - second, wake_up.to)
 }
 
 spec fn meets(span: Span, from: Int, to: Int) -> Bool { max(span.from, from) < min(span.to, to) }
@@ -90,9 +90,7 @@ pub spec fn pays_for(
 }
 
 pub spec fn needs_moment(run: Run, time: Int, wake_up: Span, tail_length: Int) -> Bool {
-  holds(run, time, tail_length)
-    or time < wake_up.from + settling_time
-    or wake_up.to - settling_time <= time
+  holds(run, time, tail_length) or time < wake_up.from + second or wake_up.to - second <= time
 }
 
 // Whether a run is working at this time, or its tail is running.
@@ -106,8 +104,8 @@ spec fn tail_end(run: Run, tail_length: Int) -> Int {
 
 // Whether a time is in the first or last second of a wake-up, and some work or tail is in it too.
 spec fn is_waking(time: Int, wake_up: Span, runs: [Run], tail_length: Int) -> Bool {
-  is_in_held(time, wake_up.from, wake_up.from + settling_time, runs, tail_length)
-    or is_in_held(time, wake_up.to - settling_time, wake_up.to, runs, tail_length)
+  is_in_held(time, wake_up.from, wake_up.from + second, runs, tail_length)
+    or is_in_held(time, wake_up.to - second, wake_up.to, runs, tail_length)
 }
 
 spec fn is_in_held(time: Int, from: Int, to: Int, runs: [Run], tail_length: Int) -> Bool {
