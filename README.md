@@ -34,16 +34,21 @@ Charge is counted in whole picocoulombs. Sleeping drain is all of it between wak
 sleeping level during them.
 
 - Proved, for any selection: the parts add up to each reading's current times its time in the
-  selection. The rounded figures add up to the rounded total too.
-- Only tested: that each piece of charge goes to the right part, and that each rounded figure is
-  within 0.01 of its own charge.
+  selection, and sleeping drain is just what's said above. Each task that was charged has one line,
+  with its own share, and the costliest is first. The rounded figures add up to the rounded total,
+  and each is less than 0.01 from its own charge.
+- Only tested: the choice of unit and its size, and the order of tasks that tie.
 
 **Overlapping tasks split the cost of time they share.** Every task that's working pays equally. So
-does one whose tail is running, unless the radio is back at work.
+does one whose tail is running, unless the radio is back at work. If nobody else pays for a moment
+in a wake-up's first or last second, and some work or tail falls in that second, all of the
+wake-up's tasks do.
 
-- Proved: a task is among the payers for every moment that it works in a wake-up, and splitting a
-  charge gives each payer exactly the same. The few picocoulombs that won't divide are unexplained.
-- Only tested: who pays for a tail, and that nobody else pays.
+- Proved, for any selection: just those tasks pay for each moment, as work, tail or waking. Each
+  owes an equal part of the charge above the sleeping level in each stretch that it pays for, and
+  nothing else. The few picocoulombs of a stretch that won't divide are unexplained.
+- Proved too: a task with no run in the selection's wake-ups pays nothing, and two tasks that always
+  run together pay exactly the same.
 
 **Removing a task is never credited with saving a wake-up that another task also needed.** A task
 needs its own work, its own tail, and the first and last second of any wake-up that one of its runs
@@ -54,11 +59,17 @@ most a second before one begins belongs to the next, since the meter may have mi
 treated as any other run of that wake-up, with a tail from its logged end. The wake-up's start and
 end don't move, and the charge before it is still sleeping drain.
 
-- Proved: each wake-up has just the logged runs that belong to it. If one of those is a remaining
-  task's, the wake-up doesn't count as avoided, and no moment that the run needs counts as freed.
-- Only tested: that the other moments are freed, and the charge and hours that they come to. On
-  generated nights with all their work logged, the credit is checked against what the model phone
-  really saves.
+- Proved: the runs are the log's, as shifted, and each wake-up has just those that belong to it.
+- Proved, for any selection and any tasks: the saving is the charge above the sleeping level in just
+  those moments of the selection that some task pays for and no remaining task needs, each taken
+  once. So it never includes sleeping drain, and the savings of two tasks, or two separate groups,
+  never add up to more than removing both saves.
+- Proved: the wake-ups that count as avoided are just those that touch the selection and have every
+  moment freed, so none has a remaining task's run. The count of those still shared is exact too.
+- Only tested: turning charge into hours, which is done in floats. It's proved that the hours are
+  worked out from the measured charge, with and without that saving.
+- Only tested: that these rules are cautious. On generated nights with all their work logged, the
+  credit is checked against what the model phone really saves.
 
 **The sleeping level that's found is never higher than the current alone would give.** It's the
 middle of the lowest cluster of readings. If the log has a minute or more, in all, with no logged
@@ -75,12 +86,24 @@ typed too. That's above the level by the level itself, by 0.5 mA or by six times
 whichever is most. So with no noise, 4 mA gets 8 mA. If what was found is over about twice the typed
 level, the noise is taken only from the readings near the typed one.
 
-- Proved: no task log raises the level that's found.
-- Only tested: finding the level and the threshold, and the time that's free of tasks.
+- Proved: no task log raises the level that's found, and a typed level or threshold is the one
+  that's used. Unless it's typed, the threshold is at least twice the level and 0.5 mA above it, or
+  else is 10 A.
+- Only tested: finding the level, the noise and the exact threshold, and when the level is in doubt.
+  The time that's free of tasks is proved, but taking the readings from it is only tested.
 
-It's also proved that every reading above the threshold is in a wake-up. Finding the length of a
-tail is only tested, as are reading logs and all that the page draws and does. The proofs say
-nothing about a call that panics.
+**Every reading above the threshold is in a wake-up.** A wake-up begins and ends with such a
+reading, and goes on through dips of up to half a second, or the length that's typed.
+
+- Proved: that, of the night that the page uses. Each wake-up's tail is the one that it shows, or
+  the usual one if that's longer or none shows. The count of runs in no wake-up is exact.
+- Only tested: the half second, and that the usual tail is the night's median.
+
+**Where the proofs stop.** They begin with the readings and runs once they've been read, and end
+with the figures in `rules/`. Reading logs, lining them up and naming a task's companion are only
+tested. So is all that the page draws and does, including which selection it passes to the rules.
+The proofs say nothing about a call that panics. Overflow is checked at run time, and the page is
+tested with 10 A for most of a week.
 
 ## Where the brief left it open
 
@@ -89,7 +112,7 @@ nothing about a call that panics.
 - Standby assumes that the phone repeats the selection until it's flat.
 - A tail runs from the last radio work to the end of the wake-up, if that's within a minute. So
   unlogged work at the end of a tail is charged and credited as more tail. Where other work hides a
-  tail's end, it has the night's median length.
+  tail's end, or it seems shorter than usual, it has the night's median length.
 - A run that belongs to no wake-up pays nothing and needs nothing. The page says how many there are.
 
 ## Limits
@@ -103,9 +126,9 @@ nothing about a call that panics.
 
 ## The code
 
-In site/src, `rules/` has the analysis and its claims, `sources/` generates and reads nights,
-`chart/` makes the drawings, and `views/` has the markup. The page's state is in `session`,
-`navigation` and `figures`.
+In site/src, `rules/` has the analysis and its claims, with helper lemmas in `rules/proofs/`.
+`sources/` generates and reads nights, `chart/` makes the drawings, and `views/` has the markup. The
+page's state is in `session`, `navigation` and `figures`.
 
 It uses Stet's look, data tables, gestures, dialogs, menus, toasts, tooltips, shortcuts, uploads and
 icons. Three parts that might have fitted were left. extra/zoomable magnifies a finished picture
