@@ -14,16 +14,18 @@ const shortest_doubted_log = 10 * minute
 
 pub data Levels { sleeping: Current, threshold: Current }
 
+// A phone that stays within 0.5 mA of its level, or under twice it, is never called awake.
+pub spec fn Levels.has_margin(self) -> Bool {
+  @threshold == highest_current or (@threshold >= 2 * @sleeping and @threshold >= @sleeping + 500)
+}
+
 // The readings of a sleeping phone, and how far they stray below their middle.
 data Cluster { middle: Current, noise: Int }
 
 // A `typed` sleeping level gets the threshold that it would have had if it had been found.
 pub fn levels(trace: Trace, idle: [Reading] = [], typed: Current? = none) -> Levels {
   claim if typed is some(level) { result.sleeping == level }
-
-  // A phone that stays within 0.5 mA of its level, or under twice it, is never called awake.
-  claim result.threshold == highest_current
-    or (result.threshold >= 2 * result.sleeping and result.threshold >= result.sleeping + 500)
+  claim result.has_margin()
 
   found = find_sleep(trace, idle)
   sleeping = typed else found.middle

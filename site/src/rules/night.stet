@@ -94,6 +94,9 @@ pub fn Night.new(take trace: Trace, runs: [Run], settings: Settings = Settings {
   claim if settings.threshold is some(typed) { result.levels.threshold == typed }
   claim if settings.usual_tail is some(typed) { result.usual_tail == typed }
 
+  // A threshold that isn't typed is well clear of the sleeping level.
+  claim settings.threshold is not none or result.levels.has_margin()
+
   // No task log can make the sleeping level higher than the current alone would give.
   claim if detect.levels(old trace) returns alone {
     if settings.sleeping is none { result.levels.sleeping <= alone.sleeping }
