@@ -45,3 +45,12 @@ test "a run that ended any earlier, or didn't use the radio, pays nothing" {
     expect tab.is_visible("Logged runs that fall in a wake-up: 0 of 1.")
   }
 }
+
+// The keepalive's request is seen at 10 s. Its reply falls between two readings, and leaves a tail.
+test "a run that began in an earlier wake-up still needs the one that it ends just before" {
+  tab = open_tab("/")
+  paste_logs(tab, "0,4\n10,44\n11,4\n21,44\n31,4\n120,4", "keepalive,10,20.5\nweather,21,22")
+  tab.click("Remove weather")
+  expect tab.texts(css(".estimate p"))[1]
+    == "Removing weather saves 5.56 µAh and avoids no wake-ups. Other tasks still need 1 shared wake-up."
+}
