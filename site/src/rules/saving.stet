@@ -1,7 +1,7 @@
 // What would be saved without some of the tasks, and what that does for standby time.
-import ./activity { tasks_of }
+import ./activity { Run, tasks_of }
 import ./night { Night, belongs }
-import ./span { Span, are_in_order }
+import ./span { Span, are_in_order, second }
 import ./trace { all_count, excess_is_part, parts_add_up }
 import ./wake { Wake, needs }
 
@@ -109,6 +109,15 @@ pub fn avoided_count(night: Night, span: Span, removed: Set<Text>) -> Int {
   }
 
   night.wakes_in(span).count(wake => wake.is_avoided_by(removed))
+}
+
+// The first wake-up to begin within a second of a radio run's end may be that run's tail. So it's
+// never called avoided while the task remains, whatever else the run overlaps.
+pub proof fn tail_is_not_avoided(night: Night, removed: Set<Text>, run: Run, at: Int) {
+  require night.activity.runs.has(run) and run.uses_radio and not removed.has(run.task)
+  require 0 <= at < night.wakes.size and 0 <= night.wakes[at].span.from - run.span.to <= second
+  require every earlier in 0..at { night.wakes[earlier].span.from < run.span.to }
+  claim not night.wakes[at].is_avoided_by(removed)
 }
 
 // How many of them had one of these tasks, and would still have happened for another.
