@@ -54,8 +54,8 @@ wake-up's tasks do.
 needs its own work, its own tail, and the first and last second of any wake-up that one of its runs
 belongs to.
 
-A run belongs to each wake-up that it overlaps. One that used the radio, overlaps none, and ended at
-most a second before one begins belongs to the next, since the meter may have missed it. It's then
+A run belongs to each wake-up that it overlaps. One that used the radio also belongs to the next, if
+that begins at most a second after its end, since the meter may have missed its last work. It's then
 treated as any other run of that wake-up, with a tail from its logged end. The wake-up's start and
 end don't move, and the charge before it is still sleeping drain.
 
@@ -122,7 +122,6 @@ tested with 10 A for most of a week.
 - On a meter slower than one reading a second, a short radio run may end over a second before the
   current is seen to rise. It then pays nothing, and its tail is unexplained, or is charged and
   credited to another task that ran in it. The page may blame the clocks.
-- A radio run that overlaps one wake-up, and ends just before another, belongs only to the first.
 
 ## The code
 

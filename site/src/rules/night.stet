@@ -52,12 +52,12 @@ spec fn has_its_runs(wake: Wake, logged: [Run], wakes: [Wake]) -> Bool {
     and every run in wake.runs { logged.has(run) }
 }
 
-// A run belongs to each wake-up that it overlaps. If it overlaps none and used the radio, it
-// belongs to the next, so long as that begins within a second of its end.
+// A run belongs to each wake-up that it overlaps. If it used the radio, it also belongs to the next
+// after its end, so long as that begins within a second.
 pub spec fn belongs(run: Run, wake_up: Span, wakes: [Wake]) -> Bool {
   run.span.overlaps(wake_up)
     or (run.uses_radio and 0 <= wake_up.from - run.span.to <= second and every other in wakes {
-      other.span.to <= run.span.from or wake_up.from <= other.span.from
+      other.span.from < run.span.to or wake_up.from <= other.span.from
     })
 }
 
@@ -142,7 +142,7 @@ fn runs_of(wake_up: Span, all: [Span], activity: Activity) -> List<Run> {
   nearby = activity.during(Span { from: wake_up.from - longest_lag - 1, to: wake_up.to })
   nearby.filter(
     run => run.span.overlaps(wake_up)
-      or (leads_to(run, wake_up) and (earlier.last()?.to else run.span.from) <= run.span.from)
+      or (leads_to(run, wake_up) and (earlier.last()?.from else run.span.from) < run.span.to)
   )
 }
 

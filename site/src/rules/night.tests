@@ -37,11 +37,11 @@ test "shifting the task log brings a stray run into its wake-up" {
   expect Night(trace, runs, settings: Settings { log_shift: second }).stray_run_count() == 0
 }
 
-test "a radio run belongs to the next wake-up alone, and only if it overlaps none" {
+test "a radio run belongs to the wake-ups that it overlaps, and to the next alone" {
   trace = trace_of([(9000, 4), (100, 90), (600, 4), (100, 90), (9000, 4)])
   runs = [radio("before", 8700, 8900), radio("in", 9050, 9300), radio("between", 9100, 9700)]
   night = Night(trace, runs)
-  expect night.wakes.map(wake => wake.runs) == [[runs[0], runs[1]], [runs[2]]]
+  expect night.wakes.map(wake => wake.runs) == [[runs[0], runs[1]], [runs[1], runs[2]]]
 }
 
 test "the threshold follows a sleeping level that's set by hand" {

@@ -41,13 +41,13 @@ fn night_of(stretches: [Stretch], jobs: [Job], tail_ticks: Ticks) -> Night {
   })
 }
 
-// The wake-ups that a job overlaps, or failing that, the first that its radio could have caused.
+// The wake-ups that a job overlaps, and the first after them if its radio could have caused that.
 fn wake_ups_of(job: Job, night: Night) -> List<Span> {
   (all, end) = (night.wakes.map(wake => wake.span), job.start + job.ticks)
   overlapped = all.filter(span => job.start * tick < span.to and end * tick > span.from)
-  if not overlapped.is_empty() or not job.uses_radio { return overlapped }
-  next = all.first_where(span => span.from >= end * tick) else return []
-  if next.from - end * tick <= 1000 * millisecond { [next] } else { [] }
+  if not job.uses_radio { return overlapped }
+  next = all.first_where(span => span.from >= end * tick) else return overlapped
+  if next.from - end * tick <= 1000 * millisecond { overlapped + [next] } else { overlapped }
 }
 
 // Who pays for a tick of a wake-up from `first` to `past`, and who needs it, among its jobs.

@@ -27,9 +27,9 @@ pub view HelpDialog(on.close) {
         </p>
         <p>
           <b>"A short radio run"</b>
-          " can fall between two readings. If it overlaps no wake-up, and ended at most a second "
-          "before one begins, it's treated as any other run of that wake-up, with a tail from its "
-          "logged end. Any other run outside a wake-up pays nothing and needs nothing."
+          " can fall between two readings. If it ended at most a second before the next wake-up "
+          "begins, it's treated as any other run of that wake-up, with a tail from its logged end. "
+          "Any other run outside a wake-up pays nothing and needs nothing."
         </p>
         <p>
           <b>"Unexplained"</b>
