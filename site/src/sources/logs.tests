@@ -77,3 +77,14 @@ test "any text is read or refused, and never panics" (current: Text, tasks: Text
   _ = refusal(current, tasks: tasks)
   _ = refusal("0,4\n9,4", tasks: tasks)
 }
+
+test "between semicolons, a comma is a decimal mark in a number and not in a name" {
+  expect read_runs("task;start;end\na,b;1,5;2\na.b;3;4", read_current("0,4\n60,4"))
+    == [radio("a,b", 1500, 2000), radio("a.b", 3000, 4000)]
+}
+
+test "between tabs, a blank first cell keeps its column" {
+  pasted = "id\ttask\tstart\tend\tpid\n1\ta\t1\t2\t50\n\tb\t3\t4\t51"
+  expect read_runs(pasted, read_current("0,4\n60,4"))
+    == [radio("a", 1000, 2000), radio("b", 3000, 4000)]
+}
