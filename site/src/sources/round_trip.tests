@@ -4,6 +4,7 @@ import ../rules/activity { Run }
 import ../rules/span { Span }
 import ../rules/trace { Trace }
 import ./logs
+import ./sheet
 
 // `per_millisecond` and `per_milliampere` say how many of the unit make one.
 table TimeUnit | heading: Str | per_millisecond: F64 {
@@ -128,4 +129,28 @@ test "a run is put in the right place in a whole day's log, whenever that begins
   expect log.trace.end == 86_400_000_000
   expect runs.map(run => run.span)
     == [Span { from: start * 60_000_000, to: (start + 1) * 60_000_000 }]
+}
+
+table Cell  | written: Str | meant: Str {
+  blank     | ""           | ""
+  word      | "sync"       | "sync"
+  dotted    | "com.mail"   | "com.mail"
+  padded    | " a b "      | "a b"
+  comma     | "\"a,b\""    | "a,b"
+  semicolon | "\"a;b\""    | "a;b"
+  fraction  | "\"1,5\""    | "1,5"
+}
+
+test "each cell is read as it was written, and in its own column" (
+  cells: List<(Cell, Cell, Cell)>,
+) {
+  separator = each(",", ";", "\t")
+  indent = each("", "\t")
+  var pasted = "{indent}{["a", "b", "c", "d"].join(separator)}"
+  for (a, b, c) in cells {
+    pasted.add("\n{indent}{[a.written, b.written, "7", c.written].join(separator)}")
+  }
+
+  expect sheet.rows(pasted)[1..].map(row => List.filled_by(4, i => Text(row.cells.get(i) else "")))
+    == cells.map(((a, b, c)) => [a.meant, b.meant, "7", c.meant].map(cell => Text(cell)))
 }
