@@ -25,7 +25,7 @@ pub fn read_current(pasted: Str) -> CurrentLog {
   var samples = List<Sample>()
   for row in rows {
     time = read_time(row, time_column, unit, is_clock, samples.last()?.time else (day / 2))
-    current = sheet.scaled(row.cell(current_column, "current"), current_unit)
+    current = sheet.scaled(row.number_cell(current_column, "current"), current_unit)
       else fail row.refusal(current_column, "a current")
     samples.push(Sample { line: row.line, time, current })
   }
@@ -142,7 +142,7 @@ fn split_header(take rows: List<Row>, time_column: Int) -> (Row, List<Row>) {
 
 // A time of day is taken to be on the day that's closest to `near`.
 fn read_time(row: Row, column: Int, unit: F64, is_clock: Bool, near: Int) -> Int {
-  cell = row.cell(column, "time")
+  cell = row.number_cell(column, "time")
   if not is_clock {
     return sheet.scaled(cell, unit) else fail row.refusal(column, "a time such as 12.5")
   }

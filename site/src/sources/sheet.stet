@@ -4,38 +4,42 @@ import ../rules/span { day, hour, millisecond, minute, second }
 
 pub data Problem { message: Text }
 
-pub data Row { line: Int, cells: List<Text> }
+pub data Row { line: Int, cells: List<Text>, separator: u8 = ' ' }
 
 // Cells may be separated by commas, semicolons, tabs or spaces. A line that begins with # is a
 // comment.
 pub fn rows(pasted: Str) -> List<Row> {
-  lines = pasted.lines().map(line => if line.trim().starts_with("#") { "" } else { line.trim() })
+  lines = trimmed(pasted.lines().map(line => if line.trim().starts_with("#") { "" } else { line }))
   last = lines.last_where(line => not line.is_empty()) else return []
   if not last.bytes.any(byte => byte is ',' | ';' | '\t') { return spaced_rows(lines) }
 
-  text = lines.join("\n")
-  separator = csv.guess_separator(text)
+  separator = csv.guess_separator(lines.join("\n"))
+  text = lines.map(line => if separator == '\t' { line[..] } else { line.trim() }).join("\n")
   var reader = csv.reader(text, separator), found = List<Row>()
   while (reader.next() catch e {
     fail Problem { message: "Line {e.line}: {e.kind.message()}." }
   }) {
-    // A spreadsheet uses semicolons where the decimal mark is a comma.
-    cells = reader.row.map(cell => if separator == ';' {
-      cell.trim().replace(",", ".")
-    } else {
-      Text(cell.trim())
-    })
-
-    found.push(Row { line: reader.line, cells })
+    found.push(Row { line: reader.line, cells: reader.row.map(cell => Text(cell.trim())), separator })
   }
 
   found
 }
 
-fn spaced_rows(lines: [Str]) -> List<Row> {
+// A tab at the start of a line is kept, since it follows a blank cell, unless every line has it.
+fn trimmed(lines: [Str]) -> List<Text> {
+  indent = lines.filter(line => not line.is_blank()).map(line => leading_tabs(line)).min() else 0
+  lines.map(line => {
+    blank_cells = if line.is_blank() { 0 } else { leading_tabs(line) - indent }
+    "\t".repeat(blank_cells) + line.trim()
+  })
+}
+
+fn leading_tabs(line: Str) -> Int { line.bytes.find_where(byte => byte != '\t') else line.size }
+
+fn spaced_rows(lines: [Text]) -> List<Row> {
   var found = List<Row>()
   for i, line in lines {
-    cells = line.split(' ').list().filter(cell => not cell.is_empty()).map(cell => Text(cell))
+    cells = line.trim().split(' ').list().filter(cell => not cell.is_empty()).map(cell => Text(cell))
     if not cells.is_empty() { found.push(Row { line: i + 1, cells }) }
   }
 
@@ -48,6 +52,12 @@ pub fn Row.cell(self, column: Int, meaning: Str) -> Str {
   cell = @cells.get(column) else fail @problem("the {meaning} is missing.")
   if cell.is_empty() { fail @problem("the {meaning} is missing.") }
   cell
+}
+
+// A spreadsheet uses semicolons where the decimal mark is a comma.
+pub fn Row.number_cell(self, column: Int, meaning: Str) -> Text {
+  cell = @cell(column, meaning)
+  if @separator == ';' { cell.replace(",", ".") } else { Text(cell) }
 }
 
 pub fn Row.refusal(self, column: Int, meaning: Str) -> Problem {
