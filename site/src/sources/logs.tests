@@ -88,3 +88,32 @@ test "between tabs, a blank first cell keeps its column" {
   expect read_runs(pasted, read_current("0,4\n60,4"))
     == [radio("a", 1000, 2000), radio("b", 3000, 4000)]
 }
+
+test "between spaces, a unit in brackets belongs to the heading before it" {
+  pasted = "Time (ms)  Current (uA)  Voltage (V)\n0 4000 3.8\n1500 90000 3.8\n2000 4000 3.8"
+  expect read_current(pasted).trace == examples.trace_of([(1500, 4), (500, 90)])
+}
+
+test "a log whose cells don't line up with its headings is refused" {
+  expect refusal("time,mA\n0,4\n20,1,200\n60,4") == "Line 3: it has more cells than headings."
+  expect refusal("  time  mA\n0  0  4\n1  20  90") == "Line 2: it has more cells than headings."
+  expect refusal("Time Main Current Voltage\n0 4 3.8\n20 90 3.8")
+    == "Line 1: it has more headings than columns. Write each as one word, such as time_ms."
+}
+
+test "a mistake on the first line isn't taken for headings" {
+  expect refusal("NaN,4\n20,90\n60,4") == "Line 1: “NaN” isn't a time such as 12.5."
+  expect refusal("0,4\n60,4", tasks: "mail sync 20 23\nb 30 40")
+    == "Line 1: “sync” isn't a time such as 12.5."
+}
+
+test "headings may be blank or numbers, and a title may stand in for them" {
+  layouts: List<Text> = [
+    ",time_s,current_mA\n0,0,4\n1,1.5,90\n2,2,4",
+    "time,current,0,1\n0,4,0,0\n1.5,90,1,0\n2,4,0,0",
+    "Night 3\n0,4\n1.5,90\n2,4",
+    "time,mA\n0,4,\n1.5,90,\n2,4,",
+    "time,mA,note\n0,4\n1.5,90\n2,4",
+  ]
+  expect read_current(each(layouts)).trace == examples.trace_of([(1500, 4), (500, 90)])
+}
