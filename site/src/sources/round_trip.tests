@@ -154,3 +154,24 @@ test "each cell is read as it was written, and in its own column" (
   expect sheet.rows(pasted)[1..].map(row => List.filled_by(4, i => Text(row.cells.get(i) else "")))
     == cells.map(((a, b, c)) => [a.meant, b.meant, "7", c.meant].map(cell => Text(cell)))
 }
+
+test "a stray word among a run's cells is refused on any line, with headings or without" (
+  separator: Separator,
+  has_headings: Bool,
+) {
+  var rows = List.filled_by(3, i => [Text("job"), "{i}", "{i + 1}"].list())
+  rows[each(0..3)].insert(each(1..3), "word")
+  headings = if has_headings { separator.row(["task", "start", "end"]) } else { "" }
+  pasted = headings + rows.map(row => separator.row(row)).join("")
+  expect logs.read_runs(pasted, logs.read_current("0,4\n60,4")) fails _
+}
+
+test "a stray number among a reading's cells is refused, if there are headings" (
+  separator: Separator,
+) {
+  line = each(0..3)
+  var rows = List.filled_by(3, i => [Text("{i}"), "4"].list())
+  rows[line].insert(each(0..3), "{line}")
+  pasted = separator.row(["time", "mA"]) + rows.map(row => separator.row(row)).join("")
+  expect logs.read_current(pasted) fails _
+}
