@@ -4,6 +4,8 @@ import ../rules/span { Span, day, millisecond, second }
 import ../rules/trace { Current, Trace, longest_trace }
 import ./sheet { Problem, Row }
 
+const time_names: List<Text> = ["time", "timestamp"]
+
 // `origin` is the log's own time for the first reading, and `unit` is microseconds in its unit.
 pub data CurrentLog { trace: Trace, origin: Int, unit: F64, is_clock: Bool }
 
@@ -14,7 +16,7 @@ data Sample { line: Int, time: Int, current: Int }
 pub fn read_current(pasted: Str) -> CurrentLog {
   (header, rows) = split_header(sheet.rows(pasted), 0)
   if rows.size < 2 { fail Problem { message: "It needs at least two readings." } }
-  time_column = header.column_named(["time", "timestamp"]) else 0
+  time_column = header.column_named(time_names) else 0
   current_column = header.column_named(["current"])
     else header.cells.find_where(heading => sheet.current_unit(heading) is not none)
     else 1
@@ -131,13 +133,41 @@ fn read_radio(row: Row, column: Int?) -> Bool {
   }
 }
 
-// The first row is a header if it has letters where a time would begin. If not, the header is
-// empty.
+// The header is empty if the log has none.
 fn split_header(take rows: List<Row>, time_column: Int) -> (Row, List<Row>) {
-  is_header = rows.first()?.cells.get(time_column)?.bytes.first() is some(byte)
-    and not (byte.is_digit() or byte is '-' | '+' | '.')
-  header = if is_header { rows.remove(0) } else { Row { line: 0, cells: [] } }
+  has_header = rows.first() is some(first) and is_header(first, time_column)
+  header = if has_header { rows.remove(0) } else { Row { line: 0, cells: [] } }
+
+  // A single heading is a title, and says nothing of the columns.
+  if header.cells.size > 1 { check_widths(header, rows) }
   (header, rows)
+}
+
+// A header has letters where a time would begin. A row that has numbers too is taken for one with a
+// mistake in it, unless it names a time and a current, since a meter may number its other channels.
+fn is_header(row: Row, time_column: Int) -> Bool {
+  from_time = row.cells[min(time_column, row.cells.size)..]
+  byte = from_time.first_where(cell => not cell.is_empty())?.bytes.first() else return false
+  if byte.is_digit() or byte is '-' | '+' | '.' { return false }
+  not row.cells.any(cell => sheet.is_number(cell))
+    or (row.column_named(time_names) is not none and row.column_named(["current"]) is not none)
+}
+
+// A row with a cell too many, or a heading with a space in it, would put cells under the wrong
+// headings.
+fn check_widths(header: Row, rows: [Row]) {
+  width = header.cells.size
+  for row in rows {
+    if row.cells[min(width, row.cells.size)..].any(cell => not cell.is_empty()) {
+      fail row.problem("it has more cells than headings.")
+    }
+  }
+
+  if header.separator == ' ' and not rows.is_empty() and rows.all(row => row.cells.size < width) {
+    fail header.problem(
+      "it has more headings than columns. Write each as one word, such as time_ms."
+    )
+  }
 }
 
 // A time of day is taken to be on the day that's closest to `near`.

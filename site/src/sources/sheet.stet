@@ -39,7 +39,17 @@ fn leading_tabs(line: Str) -> Int { line.bytes.find_where(byte => byte != '\t') 
 fn spaced_rows(lines: [Text]) -> List<Row> {
   var found = List<Row>()
   for i, line in lines {
-    cells = line.trim().split(' ').list().filter(cell => not cell.is_empty()).map(cell => Text(cell))
+    var cells = List<Text>()
+    for word in line.trim().split(' ') {
+      // A heading's unit may follow it in brackets, as in "Time (ms)".
+      is_unit = found.is_empty() and word.bytes.first() is some('(' | '[')
+      if is_unit and cells.last() is some(heading) and not is_number(heading) {
+        cells[cells.size - 1].add(" {word}")
+      } else if not word.is_empty() {
+        cells.push(word)
+      }
+    }
+
     if not cells.is_empty() { found.push(Row { line: i + 1, cells }) }
   }
 
@@ -105,6 +115,12 @@ table microamperes_in(word: Str) -> F64? {
   "ma" or "milliamps"        => 1e3
   "a" or "amps" or "amperes" => 1e6
   else                       => none
+}
+
+// Whether a cell holds a quantity or a time of day.
+pub fn is_number(cell: Str) -> Bool {
+  number = cell.replace(",", ".")
+  number.to_float() is not none or clock_time(number) is not none
 }
 
 // A number times its unit, to the nearest whole one. It's none past where a float is exact.
