@@ -117,3 +117,31 @@ test "headings may be blank or numbers, and a title may stand in for them" {
   ]
   expect read_current(each(layouts)).trace == examples.trace_of([(1500, 4), (500, 90)])
 }
+
+test "a current log's headings are understood in other common spellings" {
+  layouts: List<Text> = [
+    "timeMs,currentUa\n0,4000\n1500,9000\n2000,4000",
+    "time_msec,current_microamperes\n0,4000\n1500,9000\n2000,4000",
+    "sample,millis,mA\n0,0,4\n1,1500,9\n2,2000,4",
+    "current_time,mA\n0,4\n1.5,9\n2,4",
+    "time,Current (mA) channel A\n0,4\n1.5,9\n2,4",
+  ]
+  expect read_current(each(layouts)).trace == examples.trace_of([(1500, 4), (500, 9)])
+}
+
+test "a task log's headings are understood in other common spellings" {
+  layouts: List<Text> = [
+    "taskName,startTime,durationMs,usesRadio\na,2,3000,no",
+    "name,ts,dur,radio\na,2,3,no",
+    "task,start,elapsed,radio\na,2,3,no",
+    "host_name,task,start,end,network_bytes,radio\npixel,a,2,5,1,no",
+  ]
+  expect read_runs(each(layouts), read_current("0,4\n60,4")) == [local("a", 2000, 5000)]
+}
+
+test "a column isn't read as one thing if its heading names another" {
+  expect refusal("Time (s),{each("Power (mW)", "Voltage (V)", "mAh")}\n0,4\n60,4")
+    == "Line 1: name the columns, as in time_s,current_mA."
+  expect refusal("0,4\n60,4", tasks: each("start,end,wakelock\n2,5,a", "task,end,duration\na,5,3"))
+    == "Line 1: name the columns, as in task,start,end,radio."
+}
