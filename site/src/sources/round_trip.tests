@@ -1,6 +1,8 @@
 // Writes generated logs in each unit and layout, and reads them back. No claim covers reading, and
 // every figure on the page rests on it.
+import random
 import ../rules/activity { Run }
+import ../rules/examples
 import ../rules/span { Span }
 import ../rules/trace { Trace }
 import ./logs
@@ -174,4 +176,53 @@ test "a stray number among a reading's cells is refused, if there are headings" 
   rows[line].insert(each(0..3), "{line}")
   pasted = separator.row(["time", "mA"]) + rows.map(row => separator.row(row)).join("")
   expect logs.read_current(pasted) fails _
+}
+
+type Spelling = snake | camel | pascal | shouted | spaced
+
+fn Spelling.heading(self, words: Str) -> Text {
+  parts = words.split(' ').list()
+  capitalized = parts.map(part => part.first_bytes(1).upper_ascii() + part[1..])
+  match self {
+    :snake => parts.join("_")
+    :camel => parts[0] + capitalized[1..].join("")
+    :pascal => capitalized.join("")
+    :shouted => parts.join("_").upper_ascii()
+    :spaced => capitalized.join(" ")
+  }
+}
+
+// Each column is a heading and its cells. They're shuffled by the seed.
+fn Spelling.log(self, take columns: List<(Text, List<Text>)>, seed: Int) -> Text {
+  var rng = random.new(seed)
+  rng.shuffle(edit columns)
+  rows = List.filled_by(columns[0].1.size, i => columns.map(it => it.1[i]).join(","))
+  "{columns.map(it => @heading(it.0)).join(",")}\n{rows.join("\n")}"
+}
+
+test "readings are the same however their headings are spelled and ordered" (
+  spelling: Spelling,
+  seed: u8,
+) {
+  time = "{each("time", "current time", "elapsed")} {each("ms", "msec", "millis", "millisecond")}"
+  current = "{each("current", "battery")} {each("ua", "microamp", "microamperes")}"
+  pasted =
+    spelling.log([(time, ["0", "1500"]), (current, ["4000", "0"]), ("sample", ["1", "2"])], seed)
+  expect logs.read_current(pasted).trace == examples.trace_of([(1500, 4)])
+}
+
+test "a run is the same however its headings are spelled and ordered, and needs all three" (
+  spelling: Spelling,
+  seed: u8,
+) {
+  log = logs.read_current("0,4\n60,4")
+  var columns: List<(Text, List<Text>)> = [
+    (each("task", "app name"), ["1"]),
+    ("start time ms", ["1"]),
+    ("{each("duration", "dur", "elapsed")} ms", ["1"]),
+    ("uses radio", ["0"]),
+  ]
+  expect logs.read_runs(spelling.log(columns, seed), log) == [examples.local("1", 1, 2)]
+  _ = columns.remove(each(0..3))
+  expect logs.read_runs(spelling.log(columns, seed), log) fails _
 }
