@@ -6,6 +6,9 @@ import ./sheet { Problem, Row }
 
 const time_names: List<Text> = ["time", "timestamp"]
 
+// What else a meter logs.
+const other_quantities: List<Text> = ["voltage", "v", "mv", "power", "w", "mw", "uw", "mah", "uah"]
+
 // `origin` is the log's own time for the first reading, and `unit` is microseconds in its unit.
 pub data CurrentLog { trace: Trace, origin: Int, unit: F64, is_clock: Bool }
 
@@ -16,10 +19,7 @@ data Sample { line: Int, time: Int, current: Int }
 pub fn read_current(pasted: Str) -> CurrentLog {
   (header, rows) = split_header(sheet.rows(pasted), 0)
   if rows.size < 2 { fail Problem { message: "It needs at least two readings." } }
-  time_column = header.column_named(time_names) else 0
-  current_column = header.column_named(["current"])
-    else header.cells.find_where(heading => sheet.current_unit(heading) is not none)
-    else 1
+  (time_column, current_column) = time_and_current_columns(header)
   unit = sheet.time_unit(header.cells.get(time_column) else "") else F64(second)
   current_unit = sheet.current_unit(header.cells.get(current_column) else "") else 1e3
   is_clock = rows[0].cell(time_column, "time").has(':')
@@ -38,6 +38,34 @@ pub fn read_current(pasted: Str) -> CurrentLog {
   }
 
   CurrentLog { trace, origin: samples[0].time, unit, is_clock }
+}
+
+// A column that no heading names is taken by its position, unless it's named as something else.
+fn time_and_current_columns(header: Row) -> (Int, Int) {
+  // A unit alone may name the time, but "min" is likelier to be a minimum.
+  time = header.column_named(time_names)
+    else header.cells.find_where(
+      heading => sheet.time_unit(heading) is some(unit) and unit <= F64(second)
+    )
+    else 0
+
+  // The time's heading may be "current time".
+  others = Row {
+    ..header,
+    cells: List.filled_by(header.cells.size, i => if i == time { "" } else { header.cells[i] }),
+  }
+
+  current = others.column_named(["current"])
+    else others.cells.find_where(heading => sheet.current_unit(heading) is not none)
+    else 1
+  named = header.cells.get(current) else ""
+  is_other_quantity = sheet.current_unit(named) is none
+    and sheet.words_of(named).any(word => other_quantities.has(word))
+  if current == time or is_other_quantity {
+    fail header.problem("name the columns, as in time_s,current_mA.")
+  }
+
+  (time, current)
 }
 
 fn trace_of(samples: [Sample]) -> Trace {
@@ -79,19 +107,36 @@ fn out_of_range(sample: Sample) -> Problem {
 // Where a task log keeps each thing. `end` holds a length if `is_length`.
 data Layout { task: Int, start: Int, end: Int, is_length: Bool, radio: Int? }
 
+// A column that no heading names is taken by its position, unless that's another's.
 fn layout_of(header: Row, rows: [Row]) -> Layout {
-  end = header.column_named(["end", "stop", "to"])
-  length = header.column_named(["duration", "length"])
+  end = column_for(header, ["end", "stop", "to"])
+  length = column_for(header, ["duration", "dur", "elapsed", "length"])
   has_unnamed_radio = header.cells.is_empty() and rows.any(row => row.cells.size > 3)
-  Layout {
-    task: header.cells.find_where(heading => is_task_heading(heading)) else 0,
-    start: header.column_named(["start", "begin", "from"])
-      else header.column_named(["time"])
-      else 1,
+  layout = Layout {
+    task: column_called(header, "task")
+      else header.cells.find_where(heading => is_task_heading(heading))
+      else 0,
+    start: column_for(header, ["start", "begin", "from"]) else header.column_named(["time"]) else 1,
     end: end else length else 2,
     is_length: end is none and length is not none,
-    radio: if has_unnamed_radio { 3 } else { header.column_named(["radio", "network", "modem"]) },
+    radio: if has_unnamed_radio { 3 } else { column_for(header, ["radio", "network", "modem"]) },
   }
+
+  needed = Set.of([layout.task, layout.start, layout.end])
+  if needed.size < 3 or (layout.radio is some(radio) and needed.has(radio)) {
+    fail header.problem("name the columns, as in task,start,end,radio.")
+  }
+
+  layout
+}
+
+// A heading that's just the first of the names wins over one that only has a name among its words.
+fn column_for(header: Row, names: [Text]) -> Int? {
+  column_called(header, names[0]) else header.column_named(names)
+}
+
+fn column_called(header: Row, name: Str) -> Int? {
+  header.cells.find_where(heading => heading.equals_no_case_ascii(name))
 }
 
 // Reads rows of a task, a start, an end and whether it used the radio. Its times are on the current

@@ -123,6 +123,7 @@ test "a current log's headings are understood in other common spellings" {
     "timeMs,currentUa\n0,4000\n1500,9000\n2000,4000",
     "time_msec,current_microamperes\n0,4000\n1500,9000\n2000,4000",
     "sample,millis,mA\n0,0,4\n1,1500,9\n2,2000,4",
+    "t,mA,min,max\n0,4,3,5\n1.5,9,8,10\n2,4,3,5",
     "current_time,mA\n0,4\n1.5,9\n2,4",
     "time,Current (mA) channel A\n0,4\n1.5,9\n2,4",
   ]

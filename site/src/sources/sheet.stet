@@ -74,14 +74,27 @@ pub fn Row.refusal(self, column: Int, meaning: Str) -> Problem {
   @problem("“{@cells[column].first_bytes(40)}” isn't {meaning}.")
 }
 
-// The words of a heading, so that "Time (ms)", "time_ms" and "Timestamp[ms]" all have "ms".
+// The words of a heading, so that "Time (ms)", "time_ms" and "timeMs" all have "ms".
 pub fn words_of(heading: Str) -> List<Text> {
+  spelled = heading.replace("µ", "u").replace("μ", "u")
   var words: List<Text> = [""]
-  for byte in heading.replace("µ", "u").replace("μ", "u").lower_ascii().bytes {
+  for i, byte in spelled.lower_ascii().bytes {
+    if is_hump(spelled, i) and not prefixes.has(words[words.size - 1]) { words.push("") }
     if byte is 'a'..='z' { words[words.size - 1].push(byte) } else { words.push("") }
   }
 
   words.filter(word => not word.is_empty())
+}
+
+// These belong to the unit after them, as in "mSec" and "MilliAmps".
+const prefixes: List<Text> = ["m", "u", "n", "milli", "micro", "nano"]
+
+// Whether a capital after a small letter begins a word. One that's alone, as in "mA", doesn't.
+fn is_hump(heading: [u8], at: Int) -> Bool {
+  at > 0
+    and heading[at - 1] is 'a'..='z'
+    and heading[at] is 'A'..='Z'
+    and heading.get(at + 1) is some('a'..='z' | 'A'..='Z')
 }
 
 // The first column whose heading has one of these words.
@@ -95,26 +108,27 @@ pub fn time_unit(heading: Str) -> F64? {
 }
 
 table microseconds_in(word: Str) -> F64? {
-  "ns" or "nanoseconds"               => 0.001
-  "us" or "microseconds"              => 1.0
-  "ms" or "milliseconds"              => F64(millisecond)
-  "s" or "sec" or "secs" or "seconds" => F64(second)
-  "min" or "minutes"                  => F64(minute)
-  "h" or "hours"                      => F64(hour)
-  else                                => none
+  "ns" or "nsec" or "nanos" or "nanosecond" or "nanoseconds" => 0.001
+  "us" or "usec" or "micros" or "microsecond" or "microseconds" => 1.0
+  "ms" or "msec" or "millis" or "millisecond" or "milliseconds" => F64(millisecond)
+  "s" or "sec" or "secs" or "second" or "seconds" => F64(second)
+  "min" or "mins" or "minute" or "minutes" => F64(minute)
+  "h" or "hr" or "hrs" or "hour" or "hours" => F64(hour)
+  else => none
 }
 
-// Microamperes in the unit that a heading names.
+// Microamperes in the unit that a heading names. Beside a smaller unit, "A" is a channel's name.
 pub fn current_unit(heading: Str) -> F64? {
-  words_of(heading).filter_map(word => microamperes_in(word)).last()
+  units = words_of(heading).filter_map(word => microamperes_in(word))
+  units.last_where(unit => unit < 1e6) else units.last()
 }
 
 table microamperes_in(word: Str) -> F64? {
-  "na"                       => 0.001
-  "ua" or "microamps"        => 1.0
-  "ma" or "milliamps"        => 1e3
-  "a" or "amps" or "amperes" => 1e6
-  else                       => none
+  "na" or "nanoamp" or "nanoamps" or "nanoampere" or "nanoamperes" => 0.001
+  "ua" or "microamp" or "microamps" or "microampere" or "microamperes" => 1.0
+  "ma" or "milliamp" or "milliamps" or "milliampere" or "milliamperes" => 1e3
+  "a" or "amp" or "amps" or "ampere" or "amperes" => 1e6
+  else => none
 }
 
 // Whether a cell holds a quantity or a time of day.
