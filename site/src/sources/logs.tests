@@ -146,3 +146,15 @@ test "a column isn't read as one thing if its heading names another" {
   expect refusal("0,4\n60,4", tasks: each("start,end,wakelock\n2,5,a", "task,end,duration\na,5,3"))
     == "Line 1: name the columns, as in task,start,end,radio."
 }
+
+test "a run may last over twelve hours of a log that's in times of day" {
+  log = "19:00,4\n01:00,4\n08:00,4"
+  expect read_runs("lock,19:05,08:00", read_current(log)) == [radio("lock", 300_000, 46_800_000)]
+  expect refusal(log, tasks: "a,23:10,23:05") == "Line 1: it ends before it starts."
+}
+
+test "a run that began long before such a log still reaches into it" {
+  log = read_current("23:00,4\n07:00,4")
+  pasted = each("lock,14:00,01:00", "task,start,duration_h\nlock,14:00,11")
+  expect read_runs(pasted, log) == [radio("lock", -32_400_000, 7_200_000)]
+}
