@@ -226,3 +226,23 @@ test "a run is the same however its headings are spelled and ordered, and needs 
   _ = columns.remove(each(0..3))
   expect logs.read_runs(spelling.log(columns, seed), log) fails _
 }
+
+// Times are in hours from the first reading. With no dates, a run can only be placed if it meets
+// the log on just one day. An end can be told from a mistake if it's soon, or both are in the log.
+test "a run in times of day is put on the day when it meets the log" {
+  origin = each(0, 19 * 60, 23 * 60 + 30)
+  log_length = each(2, 8, 14, 22)
+  readings = [0, log_length / 2, log_length].map(at => "{time_of_day(origin + at * 60)},4")
+  log = logs.read_current(readings.join("\n"))
+  for from in -23..log_length {
+    for to in max(from, 0) + 1..from + 24 {
+      if from + 24 < log_length or to > 24 { continue }
+      (start, end) = (time_of_day(origin + (from + 24) * 60), time_of_day(origin + to * 60))
+      expected = examples.radio("a", from * 3_600_000, to * 3_600_000)
+      expect logs.read_runs("task,start,duration_h\na,{start},{to - from}", log) == [expected]
+      if to - from < 12 or (0 <= from and to <= log_length) {
+        expect logs.read_runs("a,{start},{end}", log) == [expected]
+      }
+    }
+  }
+}
