@@ -153,15 +153,27 @@ pub fn read_runs(pasted: Str, log: CurrentLog) -> List<Run> {
     to = if layout.is_length {
       from + read_time(row, layout.end, end_unit, false, 0)
     } else {
-      read_time(row, layout.end, end_unit, log.is_clock, from)
+      log.end_of_run(from, read_time(row, layout.end, end_unit, log.is_clock, from))
     }
 
     if to < from { fail row.problem("it ends before it starts.") }
 
     // An event that's logged with no length still has to overlap its wake-up.
     span = Span { from, to: if to == from { from + millisecond } else { to } }
-    Run { task, span: span.shifted(-log.origin), uses_radio: read_radio(row, layout.radio) }
+    Run { task, span: log.on_trace(span), uses_radio: read_radio(row, layout.radio) }
   })
+}
+
+// A time of day that seems to be before a run's start is the next day's, if the log covers both.
+fn CurrentLog.end_of_run(self, from: Int, end: Int) -> Int {
+  is_next_day = @is_clock and end < from and @origin <= from and end + day <= @origin + @trace.end
+  if is_next_day { end + day } else { end }
+}
+
+// A run in times of day that misses the log is the day before's, if it then reaches into the log.
+fn CurrentLog.on_trace(self, logged: Span) -> Span {
+  span = logged.shifted(-@origin)
+  if @is_clock and span.from >= @trace.end and span.to > day { span.shifted(-day) } else { span }
 }
 
 fn is_task_heading(heading: Str) -> Bool {
