@@ -158,3 +158,8 @@ test "a run that began long before such a log still reaches into it" {
   pasted = each("lock,14:00,01:00", "task,start,duration_h\nlock,14:00,11")
   expect read_runs(pasted, log) == [radio("lock", -32_400_000, 7_200_000)]
 }
+
+test "a negative log in microamperes is asked for its unit, and isn't said to be charging" {
+  expect refusal("0,-4000\n20,-90000\n60,-4000")
+    == "Line 2: that's over 10 A. Name the unit in a heading, such as current_uA."
+}
