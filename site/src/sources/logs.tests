@@ -163,3 +163,8 @@ test "a negative log in microamperes is asked for its unit, and isn't said to be
   expect refusal("0,-4000\n20,-90000\n60,-4000")
     == "Line 2: that's over 10 A. Name the unit in a heading, such as current_uA."
 }
+
+test "a log is accepted or refused alike with either sign" (currents: List<u16>) {
+  logs = ["", "-"].map(sign => List.filled_by(currents.size, i => "{i},{sign}{currents[i]}"))
+  expect refusal(logs[1].join("\n")) == refusal(logs[0].join("\n"))
+}
