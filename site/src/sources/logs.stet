@@ -74,7 +74,7 @@ fn trace_of(samples: [Sample]) -> Trace {
   var trace = Trace()
   for i in 1..samples.size {
     (held, next) = (samples[i - 1], samples[i])
-    current = Current.of(sign * held.current) else fail out_of_range(held)
+    current = Current.of(sign * held.current) else fail out_of_range(held, sign)
     until = next.time - samples[0].time
     if until < trace.end {
       fail Problem { message: "Line {next.line}: the time goes backward." }
@@ -94,8 +94,8 @@ fn trace_of(samples: [Sample]) -> Trace {
   trace
 }
 
-fn out_of_range(sample: Sample) -> Problem {
-  reason = if sample.current < 0 {
+fn out_of_range(sample: Sample, sign: Int) -> Problem {
+  reason = if sign * sample.current < 0 {
     "the current is negative. Was the phone charging?"
   } else {
     "that's over 10 A. Name the unit in a heading, such as current_uA."
