@@ -70,3 +70,15 @@ test "the summary says when removing the costliest task wouldn't help much, and 
     "Removing it alone saves less than half of that, since it shares its time awake with weather.",
   ]
 }
+
+// "a" and "b" hold the phone awake together for an hour. "c" meets "a" twice, for a second.
+test "the summary names the task that stands in the way of the saving" {
+  tab = open_tab("/")
+  paste_logs(
+    tab,
+    "0,4\n100,100\n3700,4\n4000,100\n4001,4\n5000,100\n5001,4\n9000,4",
+    "a,100,3700,no\nb,100,3700,no\na,4000,4001,no\nc,4000,4001,no\na,5000,5001,no\nc,5000,5001,no",
+  )
+  expect tab.texts(css(".advice"))
+    == ["Removing it alone saves less than half of that, since it shares its time awake with b."]
+}
