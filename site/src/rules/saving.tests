@@ -171,3 +171,29 @@ test "a task's companion is the one that's in the most of its wake-ups in the se
   expect closest_companion(night, ms(15_000, 60_000), "a") == "c"
   expect closest_companion(night, ms(25_000, 60_000), "a") is none
 }
+
+test "a task's companion needs the most of the charge that it pays for" (
+  stretches: List<Stretch>,
+  jobs: List<Job>,
+  tail_ticks: Ticks,
+  ends: (Moment, Moment),
+) {
+  night = night_of(stretches, jobs, tail_ticks)
+  selected = between(ends.0, ends.1)
+  currents = stretches.flat_map(it => List.filled(it.ticks, current(it.level)))
+
+  var needed = Map<Text, Int>()
+  for at in selected.from..min(selected.to, currents.size) {
+    wake = night.wakes.first_where(wake => wake.span.has(at * tick)) else continue
+    (first, past) = (wake.span.from / tick, wake.span.to / tick)
+    its_jobs = jobs.filter(job => wake_ups_of(job, night).has(wake.span))
+    (payers, needers) = verdict(at, first, past, wake.tail / tick, its_jobs)
+    if not payers.has("a") or currents[at] <= sleeping { continue }
+    for other in needers {
+      if other != "a" { needed.get_or_insert(other, 0) += currents[at] - sleeping }
+    }
+  }
+
+  named = closest_companion(night, between(selected.from * tick, selected.to * tick), "a")
+  expect named.map(other => needed.get(other) else 0) == needed.values().max()
+}
