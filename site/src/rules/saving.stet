@@ -152,18 +152,20 @@ spec fn has_kept(removed: Set<Text>, wake: Wake, night: Night) -> Bool {
   }
 }
 
-// The task that's in the most of this one's wake-ups, if any is.
+// The other task that needs the most of the charge that this one pays for, if any needs some.
 pub fn closest_companion(night: Night, span: Span, task: Str) -> Text? {
   var shared = Map<Text, Int>()
   for wake in night.wakes_in(span) {
-    tasks = tasks_of(wake.runs)
-    if not tasks.has(task) { continue }
-    for other in tasks {
-      if other != task { shared.get_or_insert(other, 0) += 1 }
+    for slice in wake.slices {
+      if not slice.span.overlaps(span) or not slice.payers.has(task) { continue }
+      excess = night.excess.charge(slice.span.within(span))
+      for other in slice.needed_by {
+        if other != task and excess > 0 { shared.get_or_insert(other, 0) += excess }
+      }
     }
   }
 
-  shared.map((other, count) => (other, count)).max_by(((_, count)) => count)?.0
+  shared.map((other, needed) => (other, needed)).max_by(((_, needed)) => needed)?.0
 }
 
 // How long a full battery would last if the phone kept drawing this charge in each such span. It's

@@ -159,7 +159,7 @@ test "a steady current empties the battery in its standby time" (
 }
 
 // "a" shares its first two wake-ups with "b" and its third with "c". "d" has three others with "c".
-test "a task's companion is the one that's in the most of its wake-ups in the selection" {
+test "a task's companion is the one that shares the most with it in the selection" {
   groups: List<Text> = ["a b", "b a", "a c", "c d", "c d", "c d"]
   var runs = List<Run>()
   for i, group in groups {
