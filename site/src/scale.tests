@@ -63,3 +63,17 @@ test "the most current for the longest time can be nearly all in radio tails" {
   expect tab.texts(css(".finding"))
     == ["ping used 100% of the night's charge, mostly in radio tails."]
 }
+
+// The task log goes on for a day after the meter's two minutes, and they're on the same clock.
+test "lining up doesn't spoil a log that already fits" {
+  later = List.filled_by(1000, i => "ping,{1000 + i * 90},{1001 + i * 90},no")
+  tab = open_tab("/")
+  open_files(
+    tab,
+    "0,4\n10,94\n14,4\n40,94\n42,4\n77,94\n78,4\n120,4",
+    "boot,-500,-499,no\na,10,14,no\nb,40,42,no\nc,77,78,no\n{later.join("\n")}",
+  )
+  tab.click("Line up the log")
+  expect tab.texts(css(".fit")) == ["Logged runs that fall in a wake-up: 3 of 1,004."]
+  expect tab.value("Shift task log by, s") == "0.000"
+}
