@@ -19,7 +19,11 @@ pub fn rows(pasted: Str) -> List<Row> {
   while (reader.next() catch e {
     fail Problem { message: "Line {e.line}: {e.kind.message()}." }
   }) {
-    found.push(Row { line: reader.line, cells: reader.row.map(cell => Text(cell.trim())), separator })
+    found.push(Row {
+      line: reader.line,
+      cells: reader.row.map(cell => Text(cell.trim())),
+      separator,
+    })
   }
 
   found
@@ -112,9 +116,9 @@ table microseconds_in(word: Str) -> F64? {
   "us" or "usec" or "micros" or "microsecond" or "microseconds" => 1.0
   "ms" or "msec" or "millis" or "millisecond" or "milliseconds" => F64(millisecond)
   "s" or "sec" or "secs" or "second" or "seconds" => F64(second)
-  "min" or "mins" or "minute" or "minutes" => F64(minute)
+  "min" or "mins" or "minute" or "minutes"  => F64(minute)
   "h" or "hr" or "hrs" or "hour" or "hours" => F64(hour)
-  else => none
+  else                                      => none
 }
 
 // Microamperes in the unit that a heading names. Beside a smaller unit, "A" is a channel's name.
