@@ -11,6 +11,9 @@ const wake_ups_tried = 2000
 // Tries putting each of a few runs at the start of each wake-up, and keeps whichever shift suits
 // the rest best. Tasks repeat, so several may suit equally, and then the smallest wins.
 pub fn best_shift(runs: [Run], wake_ups: [Span]) -> Int {
+  // The log as a whole never fits worse for being lined up.
+  claim total_fit(runs, result, wake_ups) >= total_fit(runs, 0, wake_ups)
+
   starts = runs.map(run => run.span.from).sorted()
   longest = wake_ups.sorted_by(span => -span.length())
 
@@ -23,6 +26,10 @@ pub fn best_shift(runs: [Run], wake_ups: [Span]) -> Int {
 
   scored = spread(starts, runs_scored)
   shifts.min_by(shift => (-scored.sum(start => fit(start + shift, wake_ups)), shift.abs())) else 0
+}
+
+fn total_fit(runs: [Run], shift: Int, wake_ups: [Span]) -> Int {
+  runs.sum(run => fit(run.span.from + shift, wake_ups))
 }
 
 // A run fits best at the start of a wake-up, and less well later in one.
