@@ -38,7 +38,8 @@ pub fn open(take opened: Recording) {
 pub fn adjust(chosen: Settings) { @settings = chosen }
 
 pub fn line_up() {
-  shift = align.best_shift(@recording.runs, @night.wakes.map(wake => wake.span))
+  wake_ups = @night.wakes.map(wake => wake.span)
+  shift = align.best_shift(@recording.runs, wake_ups, in_use: @settings.log_shift)
   if shift == @settings.log_shift {
     toasts.show("No other shift fits the task log better.")
   } else {

@@ -10,9 +10,10 @@ const wake_ups_tried = 2000
 
 // Tries putting each of a few runs at the start of each wake-up, and keeps whichever shift suits
 // the rest best. Tasks repeat, so several may suit equally, and then the smallest wins.
-pub fn best_shift(runs: [Run], wake_ups: [Span]) -> Int {
+pub fn best_shift(runs: [Run], wake_ups: [Span], in_use: Int = 0) -> Int {
   // The log as a whole never fits worse for being lined up.
   claim total_fit(runs, result, wake_ups) >= total_fit(runs, 0, wake_ups)
+  claim result == in_use or total_fit(runs, result, wake_ups) > total_fit(runs, in_use, wake_ups)
 
   starts = runs.map(run => run.span.from).sorted()
   longest = wake_ups.sorted_by(span => -span.length())
@@ -25,7 +26,17 @@ pub fn best_shift(runs: [Run], wake_ups: [Span]) -> Int {
   }
 
   scored = spread(starts, runs_scored)
-  shifts.min_by(shift => (-scored.sum(start => fit(start + shift, wake_ups)), shift.abs())) else 0
+  proposed =
+    shifts.min_by(shift => (-scored.sum(start => fit(start + shift, wake_ups)), shift.abs())) else 0
+
+  // The few runs that were scored may all be from outside the trace, so the whole log decides.
+  best = better_of(0, proposed, runs, wake_ups)
+  better_of(in_use, best, runs, wake_ups)
+}
+
+// A tie goes to the first shift.
+fn better_of(first: Int, other: Int, runs: [Run], wake_ups: [Span]) -> Int {
+  if total_fit(runs, other, wake_ups) > total_fit(runs, first, wake_ups) { other } else { first }
 }
 
 fn total_fit(runs: [Run], shift: Int, wake_ups: [Span]) -> Int {

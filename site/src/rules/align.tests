@@ -19,5 +19,11 @@ test "a run is put at the start of a wake-up, though it already falls later in o
   expect best_shift([local("a", 5000, 6000)], [ms(2000, 9000)]) == -3 * second
 }
 
+test "a shift that's in use is kept, unless another fits better" {
+  (runs, wake_ups) = ([local("a", 5000, 6000)], [ms(2000, 9000)])
+  expect best_shift(runs, wake_ups, in_use: -2_880_000) == -2_880_000
+  expect best_shift(runs, wake_ups, in_use: -second) == -3 * second
+}
+
 expect best_shift([], [ms(0, 10)]) == 0
 expect best_shift([local("a", 0, 10)], []) == 0
