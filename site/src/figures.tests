@@ -82,3 +82,13 @@ test "the summary names the task that stands in the way of the saving" {
   expect tab.texts(css(".advice"))
     == ["Removing it alone saves less than half of that, since it shares its time awake with b."]
 }
+
+// A sensor adds 3.9 mA for seven hours, which is 27.3 of the night's 59.3 mAh.
+test "a steady drain just under the threshold isn't called the sleeping current" {
+  tab = open_tab("/")
+  paste_logs(tab, "0,4\n3600,7.9\n28800,4", "sensor,3600,28800,no")
+  expect tab.texts(css(".verdict p")) == [
+    "46% of the night's charge is above the sleeping level.",
+    "It counts as sleep unless you lower the threshold under Detection.",
+  ]
+}
