@@ -92,3 +92,16 @@ test "a steady drain just under the threshold isn't called the sleeping current"
     "It counts as sleep unless you lower the threshold under Detection.",
   ]
 }
+
+test "whatever hides a rise, the summary clears only a selection that's near the sleeping level" {
+  set_time_limit(2m)
+  currents: List<Text> = ["4", "3.9", "4.4", "4.5", "7.9", "90"]
+  tab = open_tab("/")
+  paste_logs(tab, List.filled_by(7, i => "{i * 60},{currents[i % 6]}").join("\n"), "")
+  tab.type("Sleeping level, mA", "4")
+  tab.type("Awake above, mA", "100")
+  for i in 0..6 {
+    steps.select(tab, "00:0{i}", "00:0{i + 1}")
+    expect tab.is_visible("The phone drew only its sleeping current.") == (i < 3)
+  }
+}
