@@ -39,6 +39,8 @@ fn portion(charge: Int) -> Text {
 
 view Finding() {
   live unexplained = figures.charged.unexplained
+  live above_level =
+    figures.charged.measured - session.night.levels.sleeping * figures.span.length()
 
   if figures.rounded.lines.first() is some(line) and line.share.total() >= @unexplained {
     <Culprit line={line}/>
@@ -50,6 +52,10 @@ view Finding() {
   } else if session.night.is_level_in_doubt {
     <p class="finding">"The logs can't settle the sleeping level."</p>
     <p class="advice">"Some of what's counted as sleeping drain may be a task's."</p>
+  } else if @above_level > figures.charged.measured / 10 {
+    // Any less than that may be the meter's noise.
+    <p class="finding">"{portion(@above_level)} is above the sleeping level."</p>
+    <p class="advice">"It counts as sleep unless you lower the threshold under Detection."</p>
   } else {
     <p class="finding">"The phone drew only its sleeping current."</p>
     <p class="advice">"There's nothing here to charge to a task."</p>
