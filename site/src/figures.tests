@@ -105,3 +105,10 @@ test "whatever hides a rise, the summary clears only a selection that's near the
     expect tab.is_visible("The phone drew only its sleeping current.") == (i < 3)
   }
 }
+
+test "the ranking shows the whole of a long name" {
+  tab = open_tab("/")
+  tab.resize(1440, 1000)
+  paste_logs(tab, "0,4\n20,90\n30,4\n60,4", "com.google.android.gms/.gcm.HeartbeatAlarm,20,30")
+  expect not tab.overflows_horizontally(css(".payer .name"))
+}
