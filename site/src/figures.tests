@@ -112,3 +112,14 @@ test "the ranking shows the whole of a long name" {
   paste_logs(tab, "0,4\n20,90\n30,4\n60,4", "com.google.android.gms/.gcm.HeartbeatAlarm,20,30")
   expect not tab.overflows_horizontally(css(".payer .name"))
 }
+
+test "neither table cuts off a long name, on any size of screen" {
+  set_time_limit(2m)
+  names = ["x", "word ", "com.app/"].map(piece => piece.repeat(100 / piece.size))
+  tab = open_tab("/")
+  paste_logs(tab, "0,4\n20,90\n30,4\n60,4", names.map(name => "{name},20,30").join("\n"))
+  for width in [360, 800, 1440] {
+    tab.resize(width, 1000)
+    expect not tab.overflows_horizontally(css("html, .payer .name, .task-names"))
+  }
+}
