@@ -160,7 +160,7 @@ dialog.paste { width: min(56rem, 100vw - 2rem); max-width: none }
 .payer { display: grid; grid-template-columns: auto minmax(0, 1fr); gap: 0 0.55rem; align-items: center; font: inherit; cursor: pointer }
 .payer input { grid-row: 1 / 3; margin: 0 }
 .payer:has(:checked) .name { text-decoration: line-through; color: var(--quiet) }
-.payer .name { display: block; overflow: hidden; text-overflow: ellipsis }
+.payer .name { display: block; white-space: normal; overflow-wrap: anywhere }
 .payer .meter { grid-column: 2; height: 4px; min-width: 2px; margin-top: 3px }
 .gain { color: var(--good) }
 .gain.nothing { color: var(--quiet) }
@@ -200,7 +200,7 @@ dialog.paste { width: min(56rem, 100vw - 2rem); max-width: none }
 .wake-ups .row-link { color: var(--bright); font: 13px var(--mono); text-decoration: none }
 .wake-ups .row-link::after { content: ""; position: absolute; inset: 0 }
 .task-names { display: flex; flex-wrap: wrap; gap: 0 0.75rem }
-.task-names span { color: var(--paint) }
+.task-names span { color: var(--paint); overflow-wrap: anywhere }
 
 /* The settings */
 .detection header { min-height: 2rem }
