@@ -109,14 +109,17 @@ data Layout { task: Int, start: Int, end: Int, is_length: Bool, radio: Int? }
 
 // A column that no heading names is taken by its position, unless that's another's.
 fn layout_of(header: Row, rows: [Row]) -> Layout {
-  end = column_for(header, ["end", "stop", "to"])
+  end = column_for(header, ["end", "stop"]) else column_called(header, "to")
   length = column_for(header, ["duration", "dur", "elapsed", "length"])
   has_unnamed_radio = header.cells.is_empty() and rows.any(row => row.cells.size > 3)
   layout = Layout {
     task: column_called(header, "task")
       else header.cells.find_where(heading => is_task_heading(heading))
       else 0,
-    start: column_for(header, ["start", "begin", "from"]) else header.column_named(["time"]) else 1,
+    start: column_for(header, ["start", "begin"])
+      else column_called(header, "from")
+      else header.column_named(["time"])
+      else 1,
     end: end else length else 2,
     is_length: end is none and length is not none,
     radio: if has_unnamed_radio { 3 } else { column_for(header, ["radio", "network", "modem"]) },
@@ -135,8 +138,12 @@ fn column_for(header: Row, names: [Text]) -> Int? {
   column_called(header, names[0]) else header.column_named(names)
 }
 
+// The column whose heading is just this name, apart from "time" or a unit.
 fn column_called(header: Row, name: Str) -> Int? {
-  header.cells.find_where(heading => heading.equals_no_case_ascii(name))
+  header.cells.find_where(heading => {
+    words = sheet.words_of(heading).filter(word => word != "time" and sheet.time_unit(word) is none)
+    words.size == 1 and words[0] == name
+  })
 }
 
 // Reads rows of a task, a start, an end and whether it used the radio. Its times are on the current

@@ -133,6 +133,8 @@ test "a current log's headings are understood in other common spellings" {
 test "a task log's headings are understood in other common spellings" {
   layouts: List<Text> = [
     "taskName,startTime,durationMs,usesRadio\na,2,3000,no",
+    "task,start,duration,radio,timeToReply,sent_to\na,2,3,no,9,9",
+    "time_to,from_s,radio,task\n5,2,no,a",
     "name,ts,dur,radio\na,2,3,no",
     "task,start,elapsed,radio\na,2,3,no",
     "host_name,task,start,end,network_bytes,radio\npixel,a,2,5,1,no",
