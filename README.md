@@ -8,6 +8,28 @@ pages are experimental.
     stet test
     stet prove
 
+## Questions for the owner
+
+The claims permit each of these, and each was seen on the page. Logs are in seconds and mA, with a
+slash between rows.
+
+1. **Should a radio run need a wake-up that begins anywhere in its usual tail?** Today it has to end
+   within a second. With `0,4 / 22,44 / 30,4 / 120,4` and `keepalive,20.2,20.5 / weather,22,23`,
+   weather is credited with the wake-up, though that may be the keepalive's tail. A slow meter does
+   this, and so does a log that begins in a tail.
+2. **Should a tail be limited to about the usual one?** Today it may stretch to a minute. On a night
+   of 10 s tails, 49 s of unlogged work after one is all charged and credited to the radio task. And
+   if a phone takes 1.5 s to settle after a 50 s scan, a 1 s radio run at its start outranks the
+   scan. With a limit, a radio that really stuck on would be unexplained.
+3. **Should readings of zero be left out in finding the sleeping level?** A meter that drops out for
+   over 2% of the log, or of its time free of tasks, gives a level of 0. On a night with a wakelock
+   and five free minutes, 7 s of zeros turn a gain of 933 h into one of 98,226 h.
+4. **Should a logged task pay for a rise that stays under the threshold?** With
+   `0,4 / 3600,7.9 / 28800,4` and `sensor,3600,28800,no`, the sensor used 46% of the charge and pays
+   nothing. The summary points that charge out, but the page also blames the clocks.
+5. **Should readings with the same time be averaged?** Today only the last counts, so a fast meter
+   whose times are in whole seconds loses most of its readings without a word.
+
 ## Using it
 
 It opens on a generated night, and the menu has two more. **Paste logs** takes your own, as text or
@@ -26,6 +48,10 @@ files. They aren't sent anywhere, and a reload forgets them.
 A reading holds until the next, and the last one marks the end. Headings may name other units, and
 times may be times of day. Without a radio column, any task may leave a tail. A log may cover a week
 and reach 10 A. One that's all negative is read as drain, and one with both signs is refused.
+
+A column whose heading isn't recognized is taken by its position, and a unit that isn't recognized
+is taken to be seconds or mA. A log is refused if that would read one column as two things, or
+voltage or power as current, or if a row has more cells than there are headings.
 
 ## The rules
 
@@ -48,7 +74,7 @@ wake-up's tasks do.
   owes an equal part of the charge above the sleeping level in each stretch that it pays for, and
   nothing else. The few picocoulombs of a stretch that won't divide are unexplained.
 - Proved too: a task with no run in the selection's wake-ups pays nothing, and two tasks that always
-  run together pay exactly the same.
+  run together pay exactly the same. Their rounded figures may differ by 0.01.
 
 **Removing a task is never credited with saving a wake-up that another task also needed.** A task
 needs its own work, its own tail, and the first and last second of any wake-up that one of its runs
@@ -66,6 +92,8 @@ end don't move, and the charge before it is still sleeping drain.
   never add up to more than removing both saves.
 - Proved: the wake-ups that count as avoided are just those that touch the selection and have every
   moment freed, so none has a remaining task's run. The count of those still shared is exact too.
+- Proved too: while a radio task remains, the first wake-up to begin within a second of its run's
+  end is never counted as avoided.
 - Only tested: turning charge into hours, which is done in floats. It's proved that the hours are
   worked out from the measured charge, with and without that saving.
 - Only tested: that these rules are cautious. On generated nights with all their work logged, the
@@ -100,20 +128,23 @@ reading, and goes on through dips of up to half a second, or the length that's t
 - Only tested: the half second, and that the usual tail is the night's median.
 
 **Where the proofs stop.** They begin with the readings and runs once they've been read, and end
-with the figures in `rules/`. Reading logs, lining them up and naming a task's companion are only
+with the figures in `rules/`. Reading logs, finding a shift and naming a task's companion are only
 tested. So is all that the page draws and does, including which selection it passes to the rules.
-The proofs say nothing about a call that panics. Overflow is checked at run time, and the page is
-tested with 10 A for most of a week.
+It's proved that lining up never lowers the score of how well the runs fit, but that score is only
+tested. The proofs say nothing about a call that panics. Overflow is checked at run time, and the
+page is tested with 10 A for most of a week.
 
 ## Where the brief left it open
 
 - In a shared wake-up, a task is still credited with the moments that it alone needed. It gets
-  nothing for work done during another's tail, so gains are on the low side.
+  nothing for work done during another's tail, so gains are on the low side if all work is logged.
 - Standby assumes that the phone repeats the selection until it's flat.
 - A tail runs from the last radio work to the end of the wake-up, if that's within a minute. So
   unlogged work at the end of a tail is charged and credited as more tail. Where other work hides a
   tail's end, or it seems shorter than usual, it has the night's median length.
 - A run that belongs to no wake-up pays nothing and needs nothing. The page says how many there are.
+- If a selection has no wake-up, but over a tenth of its charge is above the sleeping level, the
+  summary says so. That charge is still billed as sleeping drain.
 
 ## Limits
 
@@ -122,6 +153,11 @@ tested with 10 A for most of a week.
 - On a meter slower than one reading a second, a short radio run may end over a second before the
   current is seen to rise. It then pays nothing, and its tail is unexplained, or is charged and
   credited to another task that ran in it. The page may blame the clocks.
+- Runs from before or after the current log count as having no wake-up, so a much longer task log
+  gets the warning about clocks.
+- A task that pays nothing has no row, so it can't be ticked, even if it needs a wake-up.
+- In times of day, readings have to be under twelve hours apart. A longer run has to be inside the
+  log, or be given by its duration.
 
 ## The code
 
