@@ -1,12 +1,7 @@
 import test_tabs { BrowserTab, css, open_tab }
-import ./steps { bill_lines, open_example, paste_logs }
+import ./steps { bill_lines, open_example, paste_logs, set }
 
 with test_tabs
-
-fn set(tab: BrowserTab, label: Str, value: Str) {
-  tab.type(label, value)
-  tab.press("enter")
-}
 
 fn wake_up_count(tab: BrowserTab) -> Text { tab.texts(css(".figures dd"))[2] }
 

@@ -22,6 +22,11 @@ pub fn paste_logs(tab: BrowserTab, current: Str, tasks: Str) {
   tab.click("Analyze")
 }
 
+pub fn set(tab: BrowserTab, label: Str, value: Str) {
+  tab.type(label, value)
+  tab.press("enter")
+}
+
 pub fn time_labels(tab: BrowserTab) -> List<Text> { tab.texts(css(".scope .time-labels span")) }
 
 // The ranking's rows, and then the three lines below it.
