@@ -4,7 +4,7 @@ import ./detect { Levels }
 import ./span { Span, are_in_order, millisecond, second }
 import ./tail
 import ./trace { Current, Reading, Trace }
-import ./wake { Wake }
+import ./wake { Wake, pays_for }
 
 // A connected radio listens a few times a second, and may nap in between.
 pub const usual_dip = 500 * millisecond
@@ -61,15 +61,45 @@ pub spec fn belongs(run: Run, wake_up: Span, wakes: [Wake]) -> Bool {
     })
 }
 
-// A wake-up's tail is the one that it shows, if that's longer than the usual one.
+// A wake-up's tail is the one that it shows, if that's longer than the usual one and is allowed.
 spec fn has_its_tail(wake: Wake, usual_tail: Size) -> Bool {
   opaque
 
   (wake.tail == usual_tail or tail.is_measured(wake.tail, wake.span, wake.runs))
     and wake.tail >= usual_tail
+    and is_allowed(wake.tail, usual_tail)
     and every length: Size {
-      if tail.is_measured(length, wake.span, wake.runs) { wake.tail >= length }
+      if tail.is_measured(length, wake.span, wake.runs) and is_allowed(length, usual_tail) {
+        wake.tail >= length
+      }
     }
+}
+
+spec fn is_allowed(length: Int, usual_tail: Size) -> Bool {
+  length <= 2 * usual_tail or length <= 20 * second
+}
+
+// Between a wake-up's first and last second, nobody is charged or credited for a moment that's
+// more than both 20 s and twice the usual tail after their work.
+pub proof fn no_tail_runs_on(night: Night, wake: Wake, time: Int) {
+  require night.wakes.has(wake) and wake.span.from + second <= time < wake.span.to - second
+
+  spec longest = max(20 * second, 2 * night.usual_tail)
+  claim every task: Text {
+    if pays_for(task, time, wake.span, wake.runs, wake.tail) is not none {
+      any run in wake.runs {
+        run.task == task and run.span.from <= time < run.span.to + longest
+      }
+    }
+  }
+
+  claim every removed: Set<Text> {
+    if wake.is_spare(time, removed) {
+      any run in wake.runs {
+        removed.has(run.task) and run.span.from <= time < run.span.to + longest
+      }
+    }
+  }
 }
 
 pub fn Night.new(take trace: Trace, runs: [Run], settings: Settings = Settings {}) -> Night {
