@@ -8,28 +8,6 @@ pages are experimental.
     stet test
     stet prove
 
-## Questions for the owner
-
-The claims permit each of these, and each was seen on the page. Logs are in seconds and mA, with a
-slash between rows.
-
-1. **Should a radio run need a wake-up that begins anywhere in its usual tail?** Today it has to end
-   within a second. With `0,4 / 22,44 / 30,4 / 120,4` and `keepalive,20.2,20.5 / weather,22,23`,
-   weather is credited with the wake-up, though that may be the keepalive's tail. A slow meter does
-   this, and so does a log that begins in a tail.
-2. **Should a tail be limited to about the usual one?** Today it may stretch to a minute. On a night
-   of 10 s tails, 49 s of unlogged work after one is all charged and credited to the radio task. And
-   if a phone takes 1.5 s to settle after a 50 s scan, a 1 s radio run at its start outranks the
-   scan. With a limit, a radio that really stuck on would be unexplained.
-3. **Should readings of zero be left out in finding the sleeping level?** A meter that drops out for
-   over 2% of the log, or of its time free of tasks, gives a level of 0. On a night with a wakelock
-   and five free minutes, 7 s of zeros turn a gain of 933 h into one of 98,226 h.
-4. **Should a logged task pay for a rise that stays under the threshold?** With
-   `0,4 / 3600,7.9 / 28800,4` and `sensor,3600,28800,no`, the sensor used 46% of the charge and pays
-   nothing. The summary points that charge out, but the page also blames the clocks.
-5. **Should readings with the same time be averaged?** Today only the last counts, so a fast meter
-   whose times are in whole seconds loses most of its readings without a word.
-
 ## Using it
 
 It opens on a generated night, and the menu has two more. **Paste logs** takes your own, as text or
@@ -123,9 +101,21 @@ level, the noise is taken only from the readings near the typed one.
 **Every reading above the threshold is in a wake-up.** A wake-up begins and ends with such a
 reading, and goes on through dips of up to half a second, or the length that's typed.
 
-- Proved: that, of the night that the page uses. Each wake-up's tail is the one that it shows, or
-  the usual one if that's longer or none shows. The count of runs in no wake-up is exact.
-- Only tested: the half second, and that the usual tail is the night's median.
+- Proved: that, of the night that the page uses. The count of runs in no wake-up is exact.
+- Only tested: the half second.
+
+**No task is charged or credited for a tail longer than both 20 s and twice the usual one.** The
+tail that a wake-up shows runs from its last radio work to its end. None shows if that's over a
+minute, or if other work hides the end. The usual tail is the median of those that show, or 10 s if
+none does, unless it's typed.
+
+A wake-up has the tail that it shows if that's longer than the usual one, and is at most twice the
+usual one or at most 20 s. Otherwise it has the usual tail. What follows is paid by whoever is
+working, or is unexplained.
+
+- Proved: each wake-up has just that tail. Between its first and last second, a task is charged or
+  credited only while it's working, or within that limit of one of its runs' ends.
+- Only tested: finding the usual tail.
 
 **Where the proofs stop.** They begin with the readings and runs once they've been read, and end
 with the figures in `rules/`. Reading logs, finding a shift and naming a task's companion are only
@@ -139,9 +129,6 @@ page is tested with 10 A for most of a week.
 - In a shared wake-up, a task is still credited with the moments that it alone needed. It gets
   nothing for work done during another's tail, so gains are on the low side if all work is logged.
 - Standby assumes that the phone repeats the selection until it's flat.
-- A tail runs from the last radio work to the end of the wake-up, if that's within a minute. So
-  unlogged work at the end of a tail is charged and credited as more tail. Where other work hides a
-  tail's end, or it seems shorter than usual, it has the night's median length.
 - A run that belongs to no wake-up pays nothing and needs nothing. The page says how many there are.
 - If a selection has no wake-up, but over a tenth of its charge is above the sleeping level, the
   summary says so. That charge is still billed as sleeping drain.
@@ -153,6 +140,12 @@ page is tested with 10 A for most of a week.
 - On a meter slower than one reading a second, a short radio run may end over a second before the
   current is seen to rise. It then pays nothing, and its tail is unexplained, or is charged and
   credited to another task that ran in it. The page may blame the clocks.
+- On a slow meter, "Line up the log" may move a correct log a little, which changes a task's part in
+  tail.
+- Unlogged work within an allowed tail is charged and credited to the radio task. If half or more of
+  the tails that show are stretched like that, so is the usual one, until you type it.
+- A radio that really sticks on for longer than is allowed gets only the usual tail. The rest is
+  unexplained, or is paid by whoever is working. Typing a longer usual tail gives it to its task.
 - Runs from before or after the current log count as having no wake-up, so a much longer task log
   gets the warning about clocks.
 - A task that pays nothing has no row, so it can't be ticked, even if it needs a wake-up.

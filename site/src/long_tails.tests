@@ -33,7 +33,7 @@ test "a tail of 20 s is the task's, however short the usual one is" {
 
 test "a tail that's a millisecond too long gets the usual length" {
   tab = open_with("203,44\n223.001,4\n300,4")
-  expect bill_lines(tab) == ["mail | 40% | +489 h | 0.84", "0.33", "0.11", "1.28"]
+  expect bill_lines(tab) == ["mail | 40% | +489 h | 0.83", "0.34", "0.11", "1.28"]
 }
 
 test "a scan that outlasts a tail pays for the rest of its work, and is credited with it" {

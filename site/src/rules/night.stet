@@ -184,7 +184,9 @@ fn leads_to(run: Run, wake_up: Span) -> Bool {
 fn wake_at(span: Span, runs: [Run], usual_tail: Size) -> Wake {
   claim result.span == span and result.runs == runs and has_its_tail(result, usual_tail)
 
-  Wake(span, runs, max(usual_tail, tail.measure(span, runs) else 0))
+  shown = tail.measure(span, runs) else usual_tail
+  is_used = shown > usual_tail and tail.is_plausible(shown, usual_tail)
+  Wake(span, runs, if is_used { shown } else { usual_tail })
 }
 
 // The wake-ups that overlap a span.

@@ -1,5 +1,5 @@
 import ./examples { local, ms, radio, trace_of }
-import ./span { second }
+import ./span { millisecond, second }
 
 test "a tail that's hidden under other work is given the night's usual length" {
   trace = trace_of([(9000, 4), (7000, 90), (9000, 4), (60_000, 90), (9000, 4)])
@@ -18,10 +18,22 @@ test "the usual tail is the median of those that show, and a longer one keeps it
   expect night.wakes[..3].map(wake => wake.tail / second) == [9, 5, 5]
 }
 
-test "a radio that sticks on for longer than usual is still a tail" {
-  trace = trace_of([(9000, 4), (31_000, 90), (9000, 4)])
-  night = Night(trace, [radio("a", 9000, 10_000)], settings: Settings { usual_tail: 5 * second })
-  expect night.wakes[0].tail == 30 * second
+// The tail that a wake-up gets, given the usual one and the one that it shows, in milliseconds.
+fn tail_for(usual: Size, shown: Int) -> Int {
+  trace = trace_of([(9000, 4), (1000 + shown, 90), (9000, 4)])
+  settings = Settings { usual_tail: usual * millisecond }
+  Night(trace, [radio("a", 9000, 10_000)], settings: settings).wakes[0].tail / millisecond
+}
+
+test tail_for {
+  5000, 2000     => 5000
+  5000, 20_000   => 20_000
+  5000, 20_001   => 5000
+  5000, 30_000   => 5000
+  15_000, 30_000 => 30_000
+  15_000, 30_001 => 15_000
+  40_000, 60_000 => 60_000
+  40_000, 60_001 => 40_000
 }
 
 test "a dip of half a second doesn't end a wake-up, unless a shorter one is typed" {

@@ -8,6 +8,9 @@ pub const settling_time = 1 * second
 // No radio's timer is longer than this, so past it something else is keeping the phone awake.
 const longest_tail = 1 * minute
 
+// A tail of up to this length is believed, however short the usual one is.
+const longest_undoubted_tail = 20 * second
+
 // LTE's usual timer, for a night in which no tail can be measured.
 const assumed_tail = 10 * second
 
@@ -34,6 +37,11 @@ pub spec fn is_measured(length: Int, wake_up: Span, runs: [Run]) -> Bool {
     and every run in runs {
       run.span.to <= radio_end or (not run.uses_radio and run.span.to < wake_up.to - second)
     }
+}
+
+// One that's far longer than usual is likelier to be other work than the radio.
+pub fn is_plausible(length: Size, usual_tail: Size) -> Bool {
+  length <= max(2 * usual_tail, longest_undoubted_tail)
 }
 
 // The median of the tails that could be measured.

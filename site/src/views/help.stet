@@ -26,6 +26,12 @@ pub view HelpDialog(on.close) {
           "until the radio goes off or back to work."
         </p>
         <p>
+          <b>"A tail"</b>
+          " runs from the last radio work to the end of the wake-up, if that's at most twice the "
+          "usual tail or at most 20 s. If it's longer, or over a minute, or shorter than usual, the "
+          "wake-up has the usual tail. What follows is paid by whoever is working, or is unexplained."
+        </p>
+        <p>
           <b>"A short radio run"</b>
           " can fall between two readings. If it ended at most a second before the next wake-up "
           "begins, it's treated as any other run of that wake-up, with a tail from its logged end. "
