@@ -27,3 +27,36 @@ test "a light drain is pointed out beside a culprit, until the threshold is lowe
   expect bill_lines(tab)[0] == "sensor | – | +216 h | 9.00"
   expect not tab.screen().contains("above the sleeping level")
 }
+
+// `burst` is the charge of a wake-up at 20 s, in mAs.
+table Finding | burst: Int | tasks: Str      | words: Str {
+  culprit     | 900        | "scan,20,21,no" | "scan used"
+  unexplained | 900        | ""              | "is unexplained"
+  doubt       | 0          | "lock,0,900,no" | "can't settle"
+  nothing     | 0          | ""              | ""
+}
+
+// The phone sleeps at 4 mA for 900 s, and draws `rise` µA more from 100 s to 300 s. That's just a
+// tenth of the night's charge at 2,000 µA, or with the burst at 2,500 µA.
+test "whatever else it finds, the summary says once if over a tenth is hidden in sleep" {
+  set_time_limit(4m)
+  finding = each(Finding.all)
+  tab = open_tab("/")
+  for rise in [900, 2000, 2001, 2500, 2501, 3900] {
+    current = "0,4000\n20,{4000 + finding.burst * 1000}\n21,4000\n100,{4000 + rise}\n300,4000"
+    paste_logs(tab, "s,uA\n{current}\n900,4000", finding.tasks)
+    for seconds in [900, 300] {
+      if seconds == 300 { steps.select(tab, "00:00", "00:05") }
+      hidden = 200 * rise
+      measured = 4000 * seconds + finding.burst * 1000 + hidden
+      whose = if seconds == 900 { "night's" } else { "selection's" }
+      remark = "{(200 * hidden + measured) / (2 * measured)}% of the {whose} charge is above the"
+      (said, is_due) = (tab.texts(css(".summary p")), hidden * 10 > measured)
+      expect said[0].contains(finding.words)
+      expect said.count(it => it.contains("above the sleeping level")) == Int(is_due)
+      expect said.any(it => it.starts_with(remark)) == is_due
+      expect said.count(it => it.contains("counts as sleep unless")) == Int(is_due)
+      expect said[0].contains("only its sleeping") == (finding == :nothing and not is_due)
+    }
+  }
+}
