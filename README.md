@@ -104,6 +104,14 @@ reading, and goes on through dips of up to half a second, or the length that's t
 - Proved: that, of the night that the page uses. The count of runs in no wake-up is exact.
 - Only tested: the half second.
 
+**A rise that stays under the threshold is sleeping drain, and no task pays for it.** If a
+selection's sleeping drain exceeds the sleeping level times its length by over a tenth of its
+measured charge, the summary gives that excess as a share of the charge, beside whatever else it
+reports. It says that this counts as sleep unless the threshold is lowered under Detection.
+
+- Proved: all that's drawn between wake-ups is billed as sleeping drain.
+- Only tested: the summary's remark.
+
 **No task is charged or credited for a tail longer than both 20 s and twice the usual one.** The
 tail that a wake-up shows runs from its last radio work to its end. None shows if that's over a
 minute, or if other work hides the end. The usual tail is the median of those that show, or 10 s if
@@ -130,8 +138,6 @@ page is tested with 10 A for most of a week.
   nothing for work done during another's tail, so gains are on the low side if all work is logged.
 - Standby assumes that the phone repeats the selection until it's flat.
 - A run that belongs to no wake-up pays nothing and needs nothing. The page says how many there are.
-- If a selection has no wake-up, but over a tenth of its charge is above the sleeping level, the
-  summary says so. That charge is still billed as sleeping drain.
 
 ## Limits
 

@@ -124,6 +124,8 @@ dialog.paste { width: min(56rem, 100vw - 2rem); max-width: none }
 .advice { margin: 0.15rem 0 0; color: var(--quiet) }
 .finding { margin: 0; font-size: clamp(1.15rem, 1.42vw, 1.4rem); line-height: 1.3 }
 .finding b { color: var(--paint) }
+.remark { min-height: 2lh; margin-top: -0.6rem }
+.remark p { margin: 0 }
 .figures { display: flex; flex-wrap: wrap; gap: 0.5rem 1.75rem; margin: 0 }
 .figures > div { display: block }
 .figures dt { color: var(--quiet); font-size: 0.85rem }
@@ -133,8 +135,10 @@ dialog.paste { width: min(56rem, 100vw - 2rem); max-width: none }
 .workbench > aside { display: grid; gap: 1rem; grid-template-columns: minmax(0, 1fr) }
 @media (min-width: 79rem) {
   .summary { grid-template-columns: minmax(0, 1fr) auto }
+  .remark { grid-area: 2 / 1 / 3 / 3; margin-bottom: -0.4rem }
 }
 @media (min-width: 72rem) {
+  .remark { min-height: 1lh }
   .workbench { grid-template-columns: minmax(0, 1fr) 31rem; grid-template-rows: auto 1fr }
   .workbench > aside { grid-area: 1 / 2 / 3 }
 }
@@ -226,6 +230,7 @@ dialog.help { width: min(52rem, 100vw - 2rem); max-width: none }
   .bar #nights { flex: 1 }
   .panel { padding: 0.7rem }
   .verdict p { height: 2lh; white-space: normal }
+  .remark { min-height: 3lh }
   .figures { display: grid; grid-template-columns: 1fr 1fr 1fr; gap: 0.5rem }
   .figures dt { font-size: 0.75rem; white-space: nowrap }
   .figures dd { font-size: 1.05rem }

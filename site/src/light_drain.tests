@@ -60,3 +60,18 @@ test "whatever else it finds, the summary says once if over a tenth is hidden in
     }
   }
 }
+
+test "the remark shows in full, and the chart stays where it is as it comes and goes" {
+  set_time_limit(2m)
+  tab = open_sensor_night()
+  for width in [320, 390, 641, 1152, 1280] {
+    tab.resize(width, 800)
+    tops = ["01:00", "06:00"].map(end => {
+      steps.select(tab, "00:00", end)
+      expect tab.count(css(".remark p")) == Int(end == "06:00")
+      tab.bounding_box(css("#stage")).y - tab.bounding_box(css(".bar")).y
+    })
+
+    expect tops[0] == tops[1] and not tab.overflows_horizontally(css("html, .remark p"))
+  }
+}

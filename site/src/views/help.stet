@@ -11,7 +11,9 @@ pub view HelpDialog(on.close) {
         <p>
           <b>"Sleeping drain"</b>
           " is all that's drawn between wake-ups, and the sleeping level during them. Tasks pay "
-          "only for what's above it."
+          "only for what's above it. A rise that stays under the threshold is sleeping drain too. If "
+          "a selection's sleeping drain is above the level by over a tenth of its charge, the "
+          "summary says so."
         </p>
         <p>
           <b>"The sleeping level"</b>

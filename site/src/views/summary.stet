@@ -6,6 +6,16 @@ import ../rules/statement { Line }
 import ../session
 import ../words
 
+// The sleeping drain that's above the sleeping level, from a rise that stays under the threshold.
+live light_drain = figures.charged.sleep - session.night.levels.sleeping * figures.span.length()
+
+// Any less than a tenth may be the meter's noise.
+live has_light_drain = @light_drain > figures.charged.measured / 10
+
+const light_drain_advice = "It counts as sleep unless you lower the threshold under Detection."
+
+fn light_drain_finding() -> Text { "{portion(@light_drain)} is above the sleeping level." }
+
 pub view Summary() {
   live wakes = session.night.wakes_in(figures.span).map(wake => wake.span)
   live awake = @wakes.sum(span => span.within(figures.span).length())
@@ -13,6 +23,7 @@ pub view Summary() {
 
   <section class="summary" aria-label="Summary">
     <div class="verdict"><Finding/></div>
+    <div class="remark"><Remark/></div>
     <dl class="figures">
       <div>
         <dt>"Average current"</dt>
@@ -39,8 +50,6 @@ fn portion(charge: Int) -> Text {
 
 view Finding() {
   live unexplained = figures.charged.unexplained
-  live above_level =
-    figures.charged.measured - session.night.levels.sleeping * figures.span.length()
 
   if figures.rounded.lines.first() is some(line) and line.share.total() >= @unexplained {
     <Culprit line={line}/>
@@ -52,13 +61,22 @@ view Finding() {
   } else if session.night.is_level_in_doubt {
     <p class="finding">"The logs can't settle the sleeping level."</p>
     <p class="advice">"Some of what's counted as sleeping drain may be a task's."</p>
-  } else if @above_level > figures.charged.measured / 10 {
-    // Any less than that may be the meter's noise.
-    <p class="finding">"{portion(@above_level)} is above the sleeping level."</p>
-    <p class="advice">"It counts as sleep unless you lower the threshold under Detection."</p>
+  } else if @has_light_drain {
+    <p class="finding">{light_drain_finding()}</p>
+    <p class="advice">{light_drain_advice}</p>
   } else {
     <p class="finding">"The phone drew only its sleeping current."</p>
     <p class="advice">"There's nothing here to charge to a task."</p>
+  }
+}
+
+// With nothing else to report, a light drain is the finding itself.
+view Remark() {
+  live has_other_finding =
+    figures.charged.sleep < figures.charged.measured or session.night.is_level_in_doubt
+
+  if @has_light_drain and @has_other_finding {
+    <p>"{light_drain_finding()} {light_drain_advice}"</p>
   }
 }
 
