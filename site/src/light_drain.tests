@@ -28,6 +28,17 @@ test "a light drain is pointed out beside a culprit, until the threshold is lowe
   expect not tab.screen().contains("above the sleeping level")
 }
 
+test "on a night with no wake-up, a light drain is pointed out and the clocks aren't blamed" {
+  tab = open_tab("/")
+  paste_logs(tab, "0,4\n3600,7.9\n28800,4", "sensor,3600,28800,no")
+  expect tab.texts(css(".remainder dd")) == ["59.30", "0.00", "59.30"]
+  expect tab.texts(css(".summary p")) == [
+    "46% of the night's charge is above the sleeping level.",
+    "It counts as sleep unless you lower the threshold under Detection.",
+  ]
+  expect not tab.screen().contains("clock")
+}
+
 // `burst` is the charge of a wake-up at 20 s, in mAs.
 table Finding | burst: Int | tasks: Str      | words: Str {
   culprit     | 900        | "scan,20,21,no" | "scan used"
