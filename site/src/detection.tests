@@ -94,9 +94,20 @@ test "if a task ran all night, the page doubts its sleeping level until one is t
   expect tab.has_text(css(".warning"), "may be too high")
 }
 
+test "the clocks are blamed only while the settings leave a wake-up to line the log up with" {
+  tab = open_tab("/")
+  paste_logs(tab, "0,4\n10,94\n14,4\n60,4", "a,30,34,no")
+  for label in ["Awake above, mA", "Sleeping level, mA"] {
+    expect tab.count(css(".clocks")) == 1
+    set(tab, label, "94")
+    expect wake_up_count(tab) == "0" and tab.count(css(".clocks")) == 0
+    tab.click("Reset")
+  }
+}
+
 // The lock is held for all but `free` milliseconds. The pings have no wake-up, which would suggest
 // another clock, and the phone may wake for a second of the lock.
-test "the page clears the tasks, or blames the clocks, only if the logs can settle the level" {
+test "the page clears the tasks only if the level is settled, and blames clocks only if it woke" {
   set_time_limit(4m)
   tab = open_tab("/")
   for length in [599_999, 600_000, 28_800_000] {
@@ -111,7 +122,7 @@ test "the page clears the tasks, or blames the clocks, only if the logs can sett
         (screen, is_in_doubt) = (tab.screen(), length >= 600_000 and free < 60_000)
         expect screen.contains("may be too high") == is_in_doubt
         expect screen.contains("only its sleeping current") == (peak == 60 and not is_in_doubt)
-        expect screen.contains("different clocks") == (peak == 300 or not is_in_doubt)
+        expect screen.contains("different clocks") == (peak == 300)
       }
     }
   }
