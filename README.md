@@ -84,8 +84,7 @@ is used if it's lower, with the threshold that goes with it.
 
 If a log of ten minutes or more has under a minute free of tasks, the logs can't settle the level.
 The page keeps the one from the whole log, and says that it may be too high. It then doesn't say
-that the phone drew only its sleeping current, or, if there's no wake-up, blame the clocks. All of
-that lasts until a level is typed.
+that the phone drew only its sleeping current. All of that lasts until a level is typed.
 
 A typed level gets the threshold that it would have had if it had been found, unless a threshold is
 typed too. That's above the level by the level itself, by 0.5 mA or by six times the noise of sleep,
@@ -138,6 +137,8 @@ page is tested with 10 A for most of a week.
   nothing for work done during another's tail, so gains are on the low side if all work is logged.
 - Standby assumes that the phone repeats the selection until it's flat.
 - A run that belongs to no wake-up pays nothing and needs nothing. The page says how many there are.
+  If that's over a quarter of them, it warns that the clocks may differ, unless the night has no
+  wake-up at all.
 
 ## Limits
 
@@ -153,7 +154,7 @@ page is tested with 10 A for most of a week.
 - A radio that really sticks on for longer than is allowed gets only the usual tail. The rest is
   unexplained, or is paid by whoever is working. Typing a longer usual tail gives it to its task.
 - Runs from before or after the current log count as having no wake-up, so a much longer task log
-  gets the warning about clocks.
+  gets the warning about clocks. So may a light drain's runs, on a night that has other wake-ups.
 - A task that pays nothing has no row, so it can't be ticked, even if it needs a wake-up.
 - In times of day, readings have to be under twelve hours apart. A longer run has to be inside the
   log, or be given by its duration.

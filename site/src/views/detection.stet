@@ -97,12 +97,10 @@ pub view LevelWarning() {
   }
 }
 
-// A log on another clock would charge the wrong tasks, so it's worth a warning. But a sleeping
-// level that's too high is a likelier reason for finding no wake-up at all.
+// A log on another clock would charge the wrong tasks, so it's worth a warning. But with no
+// wake-up at all, no shift could help.
 pub view ClockWarning() {
-  live may_hide_wake_ups = session.night.is_level_in_doubt and session.night.wakes.is_empty()
-
-  if @stray_count * 4 > @run_count and not @may_hide_wake_ups {
+  if @stray_count * 4 > @run_count and not session.night.wakes.is_empty() {
     <div class="alert warning clocks" role="status">
       <span>
         "The current shows no wake-up for {@stray_count.with_commas()} of "
