@@ -19,6 +19,14 @@ pub spec fn Levels.has_margin(self) -> Bool {
   @threshold == highest_current or (@threshold >= 2 * @sleeping and @threshold >= @sleeping + 500)
 }
 
+spec fn is_half_zeros(readings: [Reading]) -> Bool {
+  2 * time_in(readings.filter(reading => reading.current == 0)) >= time_in(readings)
+}
+
+spec fn time_in(readings: [Reading]) -> Int {
+  readings.sum(reading => reading.span.to - reading.span.from)
+}
+
 // The readings of a sleeping phone, and how far they stray below their middle.
 data Cluster { middle: Current, noise: Int }
 
@@ -26,6 +34,11 @@ data Cluster { middle: Current, noise: Int }
 pub fn levels(trace: Trace, idle: [Reading] = [], typed: Current? = none) -> Levels {
   claim if typed is some(level) { result.sleeping == level }
   claim result.has_margin()
+
+  // A meter's dropout is never taken for the sleeping level.
+  claim if typed is none and result.sleeping == 0 {
+    is_half_zeros(trace.readings) or (time_in(idle) >= minute and is_half_zeros(idle))
+  }
 
   found = find_sleep(trace, idle)
   sleeping = typed else found.middle

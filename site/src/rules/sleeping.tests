@@ -117,3 +117,45 @@ test "a typed level allows for the noise of sleep, even if too little was logged
   expect levels_with(held, [], Settings {}).sleeping == 60_000
   expect levels_with(held, [], Settings { sleeping: 4000 }).threshold == 10_000
 }
+
+// The meter reads zero for `lost` seconds, and then `current` mA more than 1 mA.
+type Patch { lost: Seconds?, seconds: Seconds, current: u8 }
+
+test "zeros change neither level nor threshold, until they fill half of the log" (
+  patches: List<Patch>,
+  typed: u16?,
+) {
+  var steps = List<(Int, Int)>()
+  for patch in patches {
+    if patch.lost is some(lost) { steps.push((lost * 1000, 0)) }
+    steps.push((patch.seconds * 1000, 1 + Int(patch.current)))
+  }
+
+  is_half = patches.sum(patch => patch.lost else 0) >= patches.sum(patch => patch.seconds)
+  same_as = if is_half { trace_of([(1000, 0)]) } else { trace_of(steps.filter(it => it.1 > 0)) }
+  settings = Settings { sleeping: typed.map(level => Int(level)) }
+  expect levels_with(trace_of(steps), [], settings) == levels_with(same_as, [], settings)
+}
+
+// The level of a night that has these milliseconds of zeros and then of sleep, and then a wakelock.
+fn level_before_lock(zeros: Int, asleep: Int) -> Int {
+  trace = trace_of([(zeros, 0), (asleep, 4), (7_200_000, 60)])
+  levels_with(trace, [local("lock", zeros + asleep, 9_000_000)], Settings {}).sleeping
+}
+
+test level_before_lock {
+  29_999, 30_001 => 4000
+  30_000, 30_000 => 0
+  29_998, 30_001 => 60_000
+}
+
+test "zeros that fill half of the whole log count, though none is in its free time" {
+  trace = trace_of([(60_000, 4), (60_000, 0)])
+  expect levels_with(trace, [local("a", 60_000, 120_000)], Settings {}).sleeping == 0
+}
+
+// The zeros outlast the sleep, but they're a small part of the log that the noise is taken from.
+test "a dropout doesn't hide the noise of sleep from a typed level" {
+  held = trace_of([(20_000, 0), (5000, 3), (5000, 4), (5000, 5), (3_600_000, 60)])
+  expect levels_with(held, [], Settings { sleeping: 4000 }).threshold == 10_000
+}
