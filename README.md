@@ -82,6 +82,10 @@ middle of the lowest cluster of readings. If the log has a minute or more, in al
 task working, a level is found from that time too, going by the task log as it's shifted. That one
 is used if it's lower, with the threshold that goes with it.
 
+Readings of exactly zero are left out in finding the level and its noise, unless they fill half or
+more of the time that's looked at. The whole log and its time free of tasks are judged separately.
+Zeros still count toward the minute free of tasks, and are billed as measured, at nothing.
+
 If a log of ten minutes or more has under a minute free of tasks, the logs can't settle the level.
 The page keeps the one from the whole log, and says that it may be too high. It then doesn't say
 that the phone drew only its sleeping current. All of that lasts until a level is typed.
@@ -89,11 +93,14 @@ that the phone drew only its sleeping current. All of that lasts until a level i
 A typed level gets the threshold that it would have had if it had been found, unless a threshold is
 typed too. That's above the level by the level itself, by 0.5 mA or by six times the noise of sleep,
 whichever is most. So with no noise, 4 mA gets 8 mA. If what was found is over about twice the typed
-level, the noise is taken only from the readings near the typed one.
+level, the noise is taken only from the readings near the typed one, and zeros are judged by the
+whole log.
 
 - Proved: no task log raises the level that's found, and a typed level or threshold is the one
   that's used. Unless it's typed, the threshold is at least twice the level and 0.5 mA above it, or
   else is 10 A.
+- Proved too: a level of 0 is found only if zeros fill half or more of the whole log, or of a minute
+  or more of readings that were taken as free of tasks.
 - Only tested: finding the level, the noise and the exact threshold, and when the level is in doubt.
   The time that's free of tasks is proved, but taking the readings from it is only tested.
 
@@ -144,6 +151,9 @@ page is tested with 10 A for most of a week.
 
 - On a night with no time free of tasks, a wakelock can't be told from a phone that sleeps badly.
   Its drain may count as sleep until you type the level. A log under ten minutes gets no notice.
+- If half or more of the log is zeros, or of its time free of tasks where that's a minute or more,
+  a dropout can't be told from a phone that sleeps at nothing. The level is then 0, and gains may be
+  far too high, until you type the level.
 - On a meter slower than one reading a second, a short radio run may end over a second before the
   current is seen to rise. It then pays nothing, and its tail is unexplained, or is charged and
   credited to another task that ran in it. The page may blame the clocks.

@@ -31,7 +31,8 @@ test "a long wakelock with thousands of runs in it can be analyzed and explored"
 }
 
 // After ten hours at nothing, the phone draws 10 A for the rest of a week, which is 1,580,000 mAh.
-// That's over half of what an Int can hold, so no view may multiply a charge.
+// That's over half of what an Int can hold, so no view may multiply a charge. The zeros are taken
+// for a dropout, unless a task is logged for the rest or a level of 0 is typed.
 const heaviest_log = "0,0\n36000,10000\n604800,10000"
 
 test "the most current for the longest time is billed, and its saving is shown" {
@@ -49,6 +50,7 @@ test "the most current for the longest time can be pointed at, if it's unexplain
   tab = open_tab("/")
   tab.resize(1440, 1000)
   steps.paste_logs(tab, heaviest_log, "")
+  steps.set(tab, "Sleeping level, mA", "0")
   steps.point(tab, 0.5)
   expect tab.texts(css(".readout p"))[1..] == ["10 A", "unexplained"]
 }
@@ -58,8 +60,8 @@ test "the most current for the longest time can be nearly all in radio tails" {
   tab.resize(1440, 1000)
   pings = List.filled_by(57, i => "ping,{36_000 + i * 10_000},{36_001 + i * 10_000},yes")
   open_files(tab, heaviest_log, pings.join("\n"))
-  tab.type("Usual radio tail, s", "10000")
-  tab.press("enter")
+  steps.set(tab, "Sleeping level, mA", "0")
+  steps.set(tab, "Usual radio tail, s", "10000")
   expect tab.texts(css(".finding"))
     == ["ping used 100% of the night's charge, mostly in radio tails."]
 }

@@ -47,7 +47,8 @@ pub fn levels(trace: Trace, idle: [Reading] = [], typed: Current? = none) -> Lev
   noise = if is_around(found.middle, sleeping) {
     found.noise
   } else {
-    lowest_cluster(trace.readings.filter(reading => is_around(reading.current, sleeping))).noise
+    trusted = without_dropouts(trace.readings)
+    lowest_cluster(trusted.filter(reading => is_around(reading.current, sleeping))).noise
   }
 
   rise = max(max(sleeping, least_rise), 6 * noise)
@@ -57,10 +58,21 @@ pub fn levels(trace: Trace, idle: [Reading] = [], typed: Current? = none) -> Lev
 // A wakelock can leave too little sleep to show among all the readings, so the idle ones are tried
 // too. They only ever lower the level, since work that wasn't logged may fill them.
 fn find_sleep(trace: Trace, idle: [Reading]) -> Cluster {
-  of_whole = lowest_cluster(trace.readings)
+  of_whole = lowest_cluster(without_dropouts(trace.readings))
   if duration(idle) < least_idle_time { return of_whole }
-  of_idle = lowest_cluster(idle)
+  of_idle = lowest_cluster(without_dropouts(idle))
   if of_idle.middle < of_whole.middle { of_idle } else { of_whole }
+}
+
+// A meter that drops out reads zero. But if it does so for half of the time, the phone may sleep
+// at less than it can measure.
+fn without_dropouts(readings: [Reading]) -> List<Reading> {
+  claim is_half_zeros(readings)
+    or (not result.is_empty() and result.all(reading => reading.current > 0))
+
+  zeros = readings.filter(reading => reading.current == 0)
+  if 2 * duration(zeros) >= duration(readings) { return readings.list() }
+  readings.filter(reading => reading.current > 0)
 }
 
 // Whether the phone may never have slept, so that the level that's found may be a wakelock's.
@@ -71,9 +83,11 @@ pub fn is_level_in_doubt(trace: Trace, idle: [Reading]) -> Bool {
 // The sleeping level is the median, by time, of the lowest cluster of readings. The median of them
 // all would be wrong for a phone that's held awake for most of the night.
 fn lowest_cluster(readings: [Reading]) -> Cluster {
+  claim readings.is_empty() or any reading in readings { reading.current == result.middle }
+
   sorted = readings.sorted_by(reading => reading.current)
 
-  // This starts near the bottom, but above any brief dropout, and climbs to the cluster's middle.
+  // This starts near the bottom, but above any brief dip, and climbs to the cluster's middle.
   var middle = percentile(sorted, 2)
   for _ in 0..4 { middle = percentile(cluster_around(sorted, middle), 50) }
 
@@ -90,9 +104,14 @@ fn duration(readings: [Reading]) -> Int { readings.sum(reading => reading.span.l
 
 // The least current that the readings are at or below for this much of their time.
 fn percentile(sorted: [Reading], percent: Int) -> Current {
+  proved require percent <= 100
+  claim sorted.is_empty() or any reading in sorted { reading.current == result }
+
   whole = duration(sorted)
   var passed = 0
-  for reading in sorted {
+  for i, reading in sorted {
+    invariant passed == time_in(sorted[..i]) and (i == 0 or passed < whole)
+
     passed += reading.span.length()
     if passed * 100 >= whole * percent { return reading.current }
   }

@@ -23,6 +23,12 @@ pub view HelpDialog(on.close) {
           "gets the threshold that it would have had if it had been found, unless you type that too."
         </p>
         <p>
+          <b>"Readings of zero"</b>
+          " are left out in finding the level and its noise, unless they fill half or more of the "
+          "time. The whole log and its time free of tasks are judged separately. Zeros still count "
+          "toward the free minute, and are billed as measured, at nothing."
+        </p>
+        <p>
           <b>"Tasks that overlap"</b>
           " split the time they share equally. A task that used the radio also pays for its tail, "
           "until the radio goes off or back to work."
