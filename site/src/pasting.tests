@@ -39,3 +39,12 @@ test "a long file is summed up, and can be analyzed" {
   tab.click("Analyze")
   expect tab.value("to") == "08:20:00.000"
 }
+
+// The meter reads three times in the scan's second, at 204 mA on average.
+test "a scan counts if its readings share one time, or if both corners of its step are logged" {
+  tab = open_tab("/")
+  for rows in ["20,304\n20,304\n20,4\n21,4", "20,4\n20,204\n21,204\n21,4"] {
+    paste_logs(tab, "0,4\n{rows}\n120,4", "scan,20,21,no")
+    expect steps.bill_lines(tab) == ["scan | – | +294 h | 55.56", "133.33", "0.00", "188.89"]
+  }
+}
