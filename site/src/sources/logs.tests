@@ -66,6 +66,30 @@ test "a log may cover just a week, and reach just 10 A" {
   expect refusal("0,10000.001\n604800,4").starts_with("Line 1: that's over 10 A.")
 }
 
+// The reading, in microamperes, of these milliamperes if they all have one time.
+fn reading_of(currents: Str) -> Int {
+  rows = currents.split(' ').list().map(current => "23:00:00,{current}\n")
+  read_current("{rows.join("")}23:00:01,0").trace.readings[0].current
+}
+
+test reading_of {
+  "4 4.001 4.001 4"      => 4001
+  "-4 -4.001 -4.001 -4"  => 4001
+  "4 4 4.001"            => 4000
+  "4.0004 4.0004 4.0014" => 4001
+  "4.0006 4.0006 4"      => 4000
+  "0 0 9"                => 3000
+  "10000 10000 10000"    => 10_000_000
+}
+
+test "each row that shares a time is checked, even if their mean would pass" {
+  expect refusal("0,4\n0,10001\n0,4\n1,4").starts_with("Line 2: that's over 10 A.")
+  expect refusal("0,4\n0,-1\n0,4\n1,4")
+    == "Line 2: the current is negative. Was the phone charging?"
+  expect refusal("0,4\n1,4\n1,10001\n1,4").starts_with("Line 3: that's over 10 A.")
+  expect refusal("0,4\n1,4\n1,4\n0,4\n2,4") == "Line 4: the time goes backward."
+}
+
 test "a mistake in the task log is reported with its line" {
   expect refusal("0,4\n9,4", tasks: "a,2,1") == "Line 1: it ends before it starts."
   expect refusal("0,4\n9,4", tasks: "a,1,2,maybe") == "Line 1: “maybe” isn't yes or no."

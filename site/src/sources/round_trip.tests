@@ -246,3 +246,27 @@ test "a run in times of day is put on the day when it meets the log" {
     }
   }
 }
+
+type Nanoamperes = Int where 0 <= it <= 10_000_000_000
+type Burst = List<Nanoamperes> where 1 <= it.size <= 8
+
+// Each burst is the rows of one second. The last two rows share the time that marks the end.
+test "three or more rows with one time count equally, and of two the last counts" (
+  bursts: List<Burst>,
+  first: Burst,
+) {
+  (all, sign) = ([first] + bursts, each("", "-"))
+  var pasted = "s,nA\n"
+  for i, burst in all {
+    for current in burst { pasted.add("{i},{sign}{current}\n") }
+  }
+
+  readings = logs.read_current("{pasted}{all.size},{sign}9000\n{all.size},0").trace.readings
+  expect readings.size == all.size
+  for i, burst in all {
+    counted = if burst.size >= 3 { burst[..] } else { burst[burst.size - 1..] }
+    error = readings[i].current * 1000 * counted.size - counted.sum()
+    expect readings[i].span == examples.ms(i * 1000, (i + 1) * 1000)
+    expect -500 * counted.size < error <= 500 * counted.size
+  }
+}
