@@ -27,6 +27,10 @@ A reading holds until the next, and the last one marks the end. Headings may nam
 times may be times of day. Without a radio column, any task may leave a tail. A log may cover a week
 and reach 10 A. One that's all negative is read as drain, and one with both signs is refused.
 
+Three or more rows with one time are one reading: their mean, to the nearest µA, with a half going
+away from zero. Each row is still checked by itself. Of just two, the last counts, since some logs
+write both corners of a step.
+
 A column whose heading isn't recognized is taken by its position, and a unit that isn't recognized
 is taken to be seconds or mA. A log is refused if that would read one column as two things, or
 voltage or power as current, or if a row has more cells than there are headings.

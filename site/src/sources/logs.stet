@@ -1,7 +1,7 @@
 // Reads a pasted current log and task log.
 import ../rules/activity { Run }
 import ../rules/span { Span, day, millisecond, second }
-import ../rules/trace { Current, Trace, longest_trace }
+import ../rules/trace { Current, Trace, highest_current, longest_trace }
 import ./sheet { Problem, Row }
 
 const time_names: List<Text> = ["time", "timestamp"]
@@ -13,7 +13,11 @@ const other_quantities: List<Text> = ["voltage", "v", "mv", "power", "w", "mw", 
 pub data CurrentLog { trace: Trace, origin: Int, unit: F64, is_clock: Bool }
 
 // A reading as it's written, before the log's origin and sign are known.
-data Sample { line: Int, time: Int, current: Int }
+data Sample { line: Int, time: Int, microamperes: F64 }
+
+fn Sample.current(self) -> Int { nearest(@microamperes) }
+
+fn nearest(number: F64) -> Int { number.round().to_int() else panic("a quantity fits an Int") }
 
 // Reads rows of a time and a current. The last row only marks the end of the one before it.
 pub fn read_current(pasted: Str) -> CurrentLog {
@@ -27,9 +31,9 @@ pub fn read_current(pasted: Str) -> CurrentLog {
   var samples = List<Sample>()
   for row in rows {
     time = read_time(row, time_column, unit, is_clock, samples.last()?.time else (day / 2))
-    current = sheet.scaled(row.number_cell(current_column, "current"), current_unit)
+    microamperes = sheet.quantity(row.number_cell(current_column, "current"), current_unit)
       else fail row.refusal(current_column, "a current")
-    samples.push(Sample { line: row.line, time, current })
+    samples.push(Sample { line: row.line, time, microamperes })
   }
 
   trace = trace_of(samples)
@@ -70,11 +74,11 @@ fn time_and_current_columns(header: Row) -> (Int, Int) {
 
 fn trace_of(samples: [Sample]) -> Trace {
   // Android's fuel gauge counts what leaves the battery as negative.
-  sign = if samples.all(sample => sample.current <= 0) { -1 } else { 1 }
-  var trace = Trace()
+  sign = if samples.all(sample => sample.current() <= 0) { -1 } else { 1 }
+  var trace = Trace(), first_at_time = 0
   for i in 1..samples.size {
     (held, next) = (samples[i - 1], samples[i])
-    current = Current.of(sign * held.current) else fail out_of_range(held, sign)
+    current = Current.of(sign * held.current()) else fail out_of_range(held, sign)
     until = next.time - samples[0].time
     if until < trace.end {
       fail Problem { message: "Line {next.line}: the time goes backward." }
@@ -84,7 +88,12 @@ fn trace_of(samples: [Sample]) -> Trace {
       fail Problem { message: "Line {next.line}: that's over a week in. Check the time's unit." }
     }
 
-    if until > trace.end { trace.extend(until, current) }
+    if until == trace.end { continue }
+
+    // Just two rows with one time may be the corners of a step, so then the last counts.
+    together = samples[first_at_time..i]
+    trace.extend(until, if together.size < 3 { current } else { mean_of(together, sign) })
+    first_at_time = i
   }
 
   if trace.end < 10 * millisecond {
@@ -94,8 +103,17 @@ fn trace_of(samples: [Sample]) -> Trace {
   trace
 }
 
+// The samples have been checked. They're added up in picoamperes, so that a half is exact and the
+// fractions of a microampere count. That can round one that's just in range up past the limit.
+fn mean_of(samples: [Sample], sign: Int) -> Current {
+  var total: i128 = 0
+  for sample in samples { total += sign * nearest(sample.microamperes * 1e6) }
+  picoamperes = Int(total / samples.size)
+  min((picoamperes + 500_000) / 1_000_000, highest_current)
+}
+
 fn out_of_range(sample: Sample, sign: Int) -> Problem {
-  reason = if sign * sample.current < 0 {
+  reason = if sign * sample.current() < 0 {
     "the current is negative. Was the phone charging?"
   } else {
     "that's over 10 A. Name the unit in a heading, such as current_uA."

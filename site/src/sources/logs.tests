@@ -82,6 +82,11 @@ test reading_of {
   "10000 10000 10000"    => 10_000_000
 }
 
+// Each of these rows is just in range, once it's rounded.
+expect reading_of("10000.0004999 10000.0004999 10000.0004999") == 10_000_000
+expect reading_of("10000.0004999999 10000.0004999999 10000.0004999999") == 10_000_000
+expect reading_of("-0.0004999 -0.0004999 -0.0004999") == 0
+
 test "each row that shares a time is checked, even if their mean would pass" {
   expect refusal("0,4\n0,10001\n0,4\n1,4").starts_with("Line 2: that's over 10 A.")
   expect refusal("0,4\n0,-1\n0,4\n1,4")

@@ -141,11 +141,14 @@ pub fn is_number(cell: Str) -> Bool {
   number.to_float() is not none or clock_time(number) is not none
 }
 
-// A number times its unit, to the nearest whole one. It's none past where a float is exact.
-pub fn scaled(cell: Str, unit: F64) -> Int? {
+// A number times its unit. It's none past where a float has every whole number.
+pub fn quantity(cell: Str, unit: F64) -> F64? {
   number = (try cell.to_float()) * unit
-  if number.abs() < 9e15 { number.round().to_int() } else { none }
+  if number.abs() < 9e15 { number } else { none }
 }
+
+// The same, to the nearest whole one.
+pub fn scaled(cell: Str, unit: F64) -> Int? { (try quantity(cell, unit)).round().to_int() }
 
 // Reads hours and minutes, with or without seconds, such as 23:41:07.250.
 pub fn clock_time(cell: Str) -> Int? {

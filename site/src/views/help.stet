@@ -29,6 +29,11 @@ pub view HelpDialog(on.close) {
           "toward the free minute, and are billed as measured, at nothing."
         </p>
         <p>
+          <b>"Rows with one time"</b>
+          " are one reading. Three or more give their mean, to the nearest µA. Of just two, the last "
+          "counts, since some logs write both corners of a step."
+        </p>
+        <p>
           <b>"Tasks that overlap"</b>
           " split the time they share equally. A task that used the radio also pays for its tail, "
           "until the radio goes off or back to work."
