@@ -19,6 +19,18 @@ test "the help lists the keys, which do nothing behind it" {
   expect tab.is_visible("whole night") and not tab.is_visible(css("dialog"))
 }
 
+test "the help opens at its top, on any size of screen" {
+  set_time_limit(2m)
+  tab = open_tab("/")
+  for (width, height) in [(360, 740), (1280, 600), (1440, 1000)] {
+    tab.resize(width, height)
+    tab.click("How it works")
+    heading = tab.bounding_box(css("dialog h2", text: "How the charge is shared out"))
+    expect heading.y >= tab.bounding_box(css("dialog")).y
+    tab.click("Close")
+  }
+}
+
 test "choosing a story again gives another night of it" {
   tab = open_tab("/")
   totals = List.filled_by(2, _ => {
