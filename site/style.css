@@ -220,7 +220,7 @@ dialog.help { width: min(52rem, 100vw - 2rem); max-width: none }
 .help-columns { display: flex; flex-wrap: wrap; gap: 1.5rem 2.5rem }
 .help-columns section { flex: 1 1 14rem }
 .help-columns section:first-child { flex: 2 1 20rem }
-.help h2 { margin: 0 0 0.75rem }
+.help h2 { margin: 0 0 0.75rem; outline: none }
 .help p { margin: 0.75rem 0 0 }
 
 @media (max-width: 40rem) {

@@ -7,7 +7,8 @@ pub view HelpDialog(on.close) {
   <dialog.Dialog class="help" aria-label="How it works" on.close={on.close()}>
     <div class="help-columns">
       <section>
-        <h2>"How the charge is shared out"</h2>
+        // Otherwise the focus would go to Close, and scroll the text past its start.
+        <h2 tabindex="-1" autofocus>"How the charge is shared out"</h2>
         <p>
           <b>"Sleeping drain"</b>
           " is all that's drawn between wake-ups, and the sleeping level during them. Tasks pay "
