@@ -103,8 +103,8 @@ whole log.
 - Proved: no task log raises the level that's found, and a typed level or threshold is the one
   that's used. Unless it's typed, the threshold is at least twice the level and 0.5 mA above it, or
   else is 10 A.
-- Proved too: a level of 0 is found only if zeros fill half or more of the whole log, or of a minute
-  or more of readings that were taken as free of tasks.
+- Proved too: the search for a level gives 0 only if zeros fill half or more of the log, or of the
+  free readings that it's given, where those come to a minute or more.
 - Only tested: finding the level, the noise and the exact threshold, and when the level is in doubt.
   The time that's free of tasks is proved, but taking the readings from it is only tested.
 
@@ -158,6 +158,7 @@ page is tested with 10 A for most of a week.
 - If half or more of the log is zeros, or of its time free of tasks where that's a minute or more,
   a dropout can't be told from a phone that sleeps at nothing. The level is then 0, and gains may be
   far too high, until you type the level.
+- A dropout lowers a selection's sleeping drain, so a long one can hide a light drain's remark.
 - On a meter slower than one reading a second, a short radio run may end over a second before the
   current is seen to rise. It then pays nothing, and its tail is unexplained, or is charged and
   credited to another task that ran in it. The page may blame the clocks.
@@ -166,7 +167,7 @@ page is tested with 10 A for most of a week.
 - Unlogged work within an allowed tail is charged and credited to the radio task. If half or more of
   the tails that show are stretched like that, so is the usual one, until you type it.
 - A radio that really sticks on for longer than is allowed gets only the usual tail. The rest is
-  unexplained, or is paid by whoever is working. Typing a longer usual tail gives it to its task.
+  unexplained, or is paid by whoever is working, unless you type a usual tail that allows it.
 - Runs from before or after the current log count as having no wake-up, so a much longer task log
   gets the warning about clocks. So may a light drain's runs, on a night that has other wake-ups.
 - A task that pays nothing has no row, so it can't be ticked, even if it needs a wake-up.

@@ -14,7 +14,7 @@ pub view HelpDialog(on.close) {
           " is all that's drawn between wake-ups, and the sleeping level during them. Tasks pay "
           "only for what's above it. A rise that stays under the threshold is sleeping drain too. If "
           "a selection's sleeping drain is above the level by over a tenth of its charge, the "
-          "summary says so."
+          "summary says so. It counts as sleep unless you lower the threshold under Detection."
         </p>
         <p>
           <b>"The sleeping level"</b>
@@ -31,8 +31,8 @@ pub view HelpDialog(on.close) {
         </p>
         <p>
           <b>"Rows with one time"</b>
-          " are one reading. Three or more give their mean, to the nearest µA. Of just two, the last "
-          "counts, since some logs write both corners of a step."
+          " are one reading. Three or more give their mean, to the nearest µA, with a half going "
+          "away from zero. Of just two, the last counts, since some logs write both corners of a step."
         </p>
         <p>
           <b>"Tasks that overlap"</b>
@@ -49,7 +49,8 @@ pub view HelpDialog(on.close) {
           <b>"A short radio run"</b>
           " can fall between two readings. If it ended at most a second before the next wake-up "
           "begins, it's treated as any other run of that wake-up, with a tail from its logged end. "
-          "Any other run outside a wake-up pays nothing and needs nothing."
+          "Any other run outside a wake-up pays nothing and needs nothing. If there are many, the "
+          "page warns that the clocks may differ, unless the night has no wake-up at all."
         </p>
         <p>
           <b>"Unexplained"</b>
