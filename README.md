@@ -21,6 +21,8 @@ files. They aren't sent anywhere, and a reload forgets them.
 - Scroll or pinch to zoom, down to 5 ms. Drag to select, or click a wake-up to open it.
 - The bill ranks the selection's tasks by charge, with the standby hours gained without each.
 - Tick several tasks to remove them together. Two apps on one alarm save almost nothing apart.
+- If a task has to stay, keep 1 of its runs in N, stop its runs after T s, or release the whole
+  phone's radio after T s. These fixes combine with each other and with ticks, in one estimate.
 - **Detection** overrules what was found, and lines up a task log that's on another clock.
 
 A reading holds until the next, and the last one marks the end. Headings may name other units, and
@@ -80,6 +82,34 @@ end don't move, and the charge before it is still sleeping drain.
   worked out from the measured charge, with and without that saving.
 - Only tested: that these rules are cautious. On generated nights with all their work logged, the
   credit is checked against what the model phone really saves.
+
+**No fix is credited with a moment that a remaining run needs, or with avoiding a wake-up that one
+belongs to.** A tick is a fix too. It leaves its task no runs, whatever else is set for it, and
+unticking brings those settings back. The other three are these:
+
+- **Keep 1 run in N** leaves a task's 1st run, and every Nth after that. All its logged runs are
+  counted in order of start, with ties in the log's order, whatever is selected and whether or not
+  they woke the phone. The page shows how many remain, and the mean time between starts before and
+  after, where there are two or more.
+- **Stop runs after T s** ends a longer run T after its start. It belongs to wake-ups as if it had
+  been logged so, and its tail begins at its new end.
+- **Release the radio after T s** leaves each remaining radio run the shorter of T and its
+  wake-up's tail.
+
+N is a whole number from 1 to 1,000,000. T is to the millisecond, up to a week, and may be 0 only
+for the radio. Blank means no fix. Anything else is refused, and the last good value stays in use.
+
+In each wake-up that it belongs to, a remaining run needs its work, its tail, and the first and last
+second. The saving is the charge above the sleeping level in those moments of the selection that
+some task pays for and no remaining run needs. A shared wake-up is still needed if it loses a run
+and keeps another, even of the same task.
+
+Every fix in force is listed, even if its task has no row in the selection. Fixes last through
+changes of selection and Detection, until "Put them back" or another night. They never change the
+bill, "Gain without", the summary, the wake-ups and their tails, or the CSV.
+
+**Adding a fix never lowers the saving.** Thinning and stopping a task's runs never saves more than
+ticking it would, with the other fixes the same.
 
 **The sleeping level that's found is never higher than the current alone would give.** It's the
 middle of the lowest cluster of readings. If the log has a minute or more, in all, with no logged
@@ -153,6 +183,8 @@ page is tested with 10 A for most of a week.
 
 ## Limits
 
+- Runs that remain after a fix are assumed to cost what they did. Work that's put off isn't counted,
+  nor is waking or reconnecting again in a gap that a fix opens.
 - On a night with no time free of tasks, a wakelock can't be told from a phone that sleeps badly.
   Its drain may count as sleep until you type the level. A log under ten minutes gets no notice.
 - If half or more of the log is zeros, or of its time free of tasks where that's a minute or more,
@@ -170,7 +202,7 @@ page is tested with 10 A for most of a week.
   unexplained, or is paid by whoever is working, unless you type a usual tail that allows it.
 - Runs from before or after the current log count as having no wake-up, so a much longer task log
   gets the warning about clocks. So may a light drain's runs, on a night that has other wake-ups.
-- A task that pays nothing has no row, so it can't be ticked, even if it needs a wake-up.
+- A task that pays nothing has no row, so it can't be given a fix, even if it needs a wake-up.
 - In times of day, readings have to be under twelve hours apart. A longer run has to be inside the
   log, or be given by its duration.
 
