@@ -48,29 +48,12 @@ pub fn Activity.gaps(self, span: Span) -> List<Span> {
     (any gap in result { gap.has(time) }) == every run in @runs { not run.span.has(time) }
   }
 
-  var gaps = List<Span>(), from = span.from
-  working = @during(span).map(run => run.span).sorted_by(it => it.from)
+  working = @during(span).map(run => run.span)
   prove every time in span.from..span.to {
     (any busy in working { busy.has(time) }) == any run in @runs { run.span.has(time) }
   }
 
-  for i, busy in working {
-    invariant span.from <= from and are_in_order(gaps)
-    invariant every gap in gaps {
-      span.covers(gap) and gap.to <= from and i > 0 and gap.to <= working[i - 1].from
-    }
-
-    invariant every done in working[..i] { done.to <= from }
-    invariant every time in span.from..from {
-      (any gap in gaps { gap.has(time) }) == every other in working { not other.has(time) }
-    }
-
-    if from < busy.from { gaps.push(Span { from, to: busy.from }) }
-    from = max(from, busy.to)
-  }
-
-  if from < span.to { gaps.push(Span { from, to: span.to }) }
-  gaps
+  span.without(working)
 }
 
 pub fn tasks_of(runs: [Run]) -> Set<Text> {

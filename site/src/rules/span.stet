@@ -62,6 +62,34 @@ pub fn Span.parts_of(self, spans: [Span]) -> List<Span> {
   parts
 }
 
+// The parts of this span that are in none of the others, which may overlap and be in any order.
+pub fn Span.without(self, others: [Span]) -> List<Span> {
+  claim are_in_order(result) and every gap in result { @covers(gap) }
+  claim every time in @from..@to {
+    (any gap in result { gap.has(time) }) == every other in others { not other.has(time) }
+  }
+
+  var gaps = List<Span>(), from = @from
+  taken = others.filter(other => other.overlaps(self)).sorted_by(other => other.from)
+  for i, busy in taken {
+    invariant @from <= from and are_in_order(gaps)
+    invariant every gap in gaps {
+      @covers(gap) and gap.to <= from and i > 0 and gap.to <= taken[i - 1].from
+    }
+
+    invariant every done in taken[..i] { done.to <= from }
+    invariant every time in @from..from {
+      (any gap in gaps { gap.has(time) }) == every other in taken { not other.has(time) }
+    }
+
+    if from < busy.from { gaps.push(Span { from, to: busy.from }) }
+    from = max(from, busy.to)
+  }
+
+  if from < @to { gaps.push(Span { from, to: @to }) }
+  gaps
+}
+
 // None is empty, and each ends before the next begins, so no moment is in two of them.
 pub spec fn are_in_order(spans: [Span]) -> Bool {
   every later in 0..spans.size {
@@ -73,3 +101,4 @@ pub spec fn are_in_order(spans: [Span]) -> Bool {
 expect between(9, 2) == Span { from: 2, to: 9 }
 expect not between(0, 5).overlaps(between(5, 9))
 expect between(0, 6).within(between(5, 9)) == between(5, 6)
+expect between(0, 9).without([between(6, 12), between(2, 2), between(3, 7)]) == [between(0, 3)]

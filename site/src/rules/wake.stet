@@ -147,13 +147,15 @@ fn Scene.new(span: Span, runs: [Run], tail_length: Size) -> Scene {
   Scene { span, activity: Activity(runs), tasks: tasks_of(runs), tail: tail_length }
 }
 
-fn Scene.opening(self) -> Span { Span { from: @span.from, to: @span.from + settling_time } }
+fn opening(wake_up: Span) -> Span {
+  Span { from: wake_up.from, to: wake_up.from + settling_time }
+}
 
-fn Scene.closing(self) -> Span { Span { from: @span.to - settling_time, to: @span.to } }
+fn closing(wake_up: Span) -> Span { Span { from: wake_up.to - settling_time, to: wake_up.to } }
 
 // A run's work, and then its tail if it has one.
-fn Scene.reach(self, run: Run) -> Span {
-  Span { from: run.span.from, to: run.span.to + (if run.uses_radio { @tail } else { 0 }) }
+fn reach(run: Run, tail_length: Size) -> Span {
+  Span { from: run.span.from, to: run.span.to + (if run.uses_radio { tail_length } else { 0 }) }
 }
 
 // Every time at which the answer may change, in order.
@@ -166,8 +168,11 @@ fn Scene.cuts(self) -> List<Int> {
     if every cut in result { not splits(cut, span) } { @is_uniform(span) }
   }
 
-  var cuts: List<Int> = [@opening().to, @closing().from]
-  for run in @activity.runs { cuts.extend([run.span.from, run.span.to, @reach(run).to]) }
+  var cuts: List<Int> = [opening(@span).to, closing(@span).from]
+  for run in @activity.runs {
+    cuts.extend([run.span.from, run.span.to, reach(run, @tail).to])
+  }
+
   cuts.sorted()
 }
 
@@ -195,7 +200,7 @@ fn Scene.holding(self, span: Span) -> List<Run> {
   }
 
   nearby = @activity.during(Span { from: span.from - @tail, to: span.to })
-  nearby.filter(run => @reach(run).overlaps(span))
+  nearby.filter(run => reach(run, @tail).overlaps(span))
 }
 
 fn Scene.slice(self, span: Span) -> Slice {
@@ -204,9 +209,10 @@ fn Scene.slice(self, span: Span) -> Slice {
   claim is_exact(result, @span, @activity.runs, @tail)
 
   holding = @holding(span)
-  is_at_edge = @opening().overlaps(span) or @closing().overlaps(span)
+  is_at_edge = opening(@span).overlaps(span) or closing(@span).overlaps(span)
   needed_by = if is_at_edge { @tasks } else { tasks_of(holding) }
-  is_waking_only = holding.is_empty() and (@is_held(@opening(), span) or @is_held(@closing(), span))
+  is_waking_only =
+    holding.is_empty() and (@is_held(opening(@span), span) or @is_held(closing(@span), span))
   payers = if is_waking_only { all_waking(@tasks) } else { payers_among(holding, span) }
 
   // What's true of a uniform span is true of each moment in it.
@@ -363,4 +369,34 @@ pub fn Wake.is_avoided_by(self, removed: Set<Text>) -> Bool {
   }
 
   @slices.all(slice => slice.is_freed_by(removed))
+}
+
+// Whether some task pays for a moment, so that it isn't unexplained.
+pub spec fn Wake.is_paid_for(self, time: Int) -> Bool {
+  opaque
+
+  @span.has(time) and any task: Text { pays_for(task, time, @span, @runs, @tail) is not none }
+}
+
+// The time that the phone could have slept through if only these runs had belonged to the wake-up,
+// with tails of this length. Slices can't tell that, since they name tasks and not runs.
+pub fn Wake.freed_beside(self, kept: [Run], tail_length: Size) -> List<Span> {
+  claim are_in_order(result) and every part in result { @span.covers(part) }
+  claim every time: Int {
+    (any part in result { part.has(time) })
+      == (@is_paid_for(time)
+        and every run in kept { not needs_moment(run, time, @span, tail_length) })
+  }
+
+  var stays = @slices.filter(slice => slice.payers.is_empty()).map(slice => slice.span)
+  stays.append(kept.map(run => reach(run, tail_length)))
+  if not kept.is_empty() { stays.extend([opening(@span), closing(@span)]) }
+  @span.without(stays)
+}
+
+// Whether none of it is unexplained.
+pub fn Wake.is_all_paid_for(self) -> Bool {
+  claim result == every time in @span.from..@span.to { @is_paid_for(time) }
+
+  @slices.all(slice => not slice.payers.is_empty())
 }

@@ -63,3 +63,16 @@ test "nothing avoids a wake-up that has no tasks" {
   wake = Wake(ms(0, 500), [], 10 * second)
   expect payments(wake) == [(500, "")] and not wake.is_avoided_by(Set.of(["a"]))
 }
+
+test "a run that's kept needs its work, the tail that it's left, and the first and last second" {
+  wake = Wake(ms(0, 20_000), [radio("a", 0, 4000), radio("a", 6000, 10_000)], 10 * second)
+  expect wake.freed_beside([radio("a", 6000, 7000)], 2 * second)
+    == [ms(1000, 6000), ms(9000, 19_000)]
+  expect wake.freed_beside(wake.runs, wake.tail).is_empty()
+  expect wake.freed_beside([], wake.tail) == [wake.span] and wake.is_all_paid_for()
+}
+
+test "unexplained time isn't freed, even if no run is kept" {
+  wake = Wake(ms(0, 60_000), [local("a", 20_000, 21_000)], 10 * second)
+  expect wake.freed_beside([], 0) == [ms(20_000, 21_000)] and not wake.is_all_paid_for()
+}
