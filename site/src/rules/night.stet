@@ -169,11 +169,16 @@ fn wakes_at(spans: [Span], activity: Activity, usual_tail: Size) -> List<Wake> {
 // The runs that belong to one of the night's wake-ups.
 fn runs_of(wake_up: Span, all: [Span], activity: Activity) -> List<Run> {
   earlier = all[..all.partition_point(span => span.from < wake_up.from)]
-  nearby = activity.during(Span { from: wake_up.from - longest_lag - 1, to: wake_up.to })
+  nearby = activity.during(with_lead_up(wake_up))
   nearby.filter(
     run => run.span.overlaps(wake_up)
       or (leads_to(run, wake_up) and (earlier.last()?.from else run.span.from) < run.span.to)
   )
+}
+
+// Any run that belongs to a wake-up overlaps this.
+fn with_lead_up(wake_up: Span) -> Span {
+  Span { from: wake_up.from - longest_lag - 1, to: wake_up.to }
 }
 
 fn leads_to(run: Run, wake_up: Span) -> Bool {
@@ -202,6 +207,24 @@ pub fn Night.wakes_in(self, span: Span) -> [Wake] {
   prove every wake in @wakes[first..past_last] { wake.span.overlaps(span) }
   prove identical(@wakes[..], @wakes[..first] + @wakes[first..past_last] + @wakes[past_last..])
   @wakes[first..past_last]
+}
+
+// Whether a run would belong to one of the wake-ups, if it had been logged.
+pub fn Night.would_belong(self, run: Run, wake_up: Span) -> Bool {
+  claim result == belongs(run, wake_up, @wakes)
+
+  if run.span.overlaps(wake_up) { return true }
+  next = @wakes.get(@wakes.partition_point(wake => wake.span.from < run.span.to))
+  leads_to(run, wake_up) and wake_up.from <= (next?.span.from else wake_up.from)
+}
+
+// The runs of another task log that would belong to one of the wake-ups.
+pub fn Night.runs_among(self, log: Activity, wake_up: Span) -> List<Run> {
+  proved require wake_up.from < wake_up.to
+  claim every run in log.runs { result.has(run) == belongs(run, wake_up, @wakes) }
+  claim every run in result { log.runs.has(run) }
+
+  log.during(with_lead_up(wake_up)).filter(run => @would_belong(run, wake_up))
 }
 
 // The runs that belong to no wake-up. Many of them suggest that the two clocks disagree.

@@ -178,8 +178,16 @@ pub fn standby_hours(capacity: Capacity, drawn: Int, span: Span) -> F64? {
   F64(capacity) / milliamperes
 }
 
-// Standby time as measured, and as it would be without some tasks.
+// Standby time as measured, and as it would be with some of the charge saved.
 pub data Outlook { saved: Int, before: F64?, after: F64? }
+
+pub fn Outlook.new(measured: Int, saved: Int, span: Span, capacity: Capacity) -> Outlook {
+  Outlook {
+    saved,
+    before: standby_hours(capacity, measured, span),
+    after: standby_hours(capacity, measured - saved, span),
+  }
+}
 
 pub fn outlook(night: Night, span: Span, removed: Set<Text>, capacity: Capacity) -> Outlook {
   claim result.saved == spare_charge(night, span, removed)
@@ -196,13 +204,7 @@ pub fn outlook(night: Night, span: Span, removed: Set<Text>, capacity: Capacity)
 
   proof all_count(night.excess, span, _ => true)
   proof excess_is_part(night.excess, night.trace, night.levels.sleeping, span)
-  measured = night.trace.charge(span)
-  saved = charge(night, span, removed)
-  Outlook {
-    saved,
-    before: standby_hours(capacity, measured, span),
-    after: standby_hours(capacity, measured - saved, span),
-  }
+  Outlook(night.trace.charge(span), charge(night, span, removed), span, capacity)
 }
 
 // It's none if nothing would be left to drain the battery.
