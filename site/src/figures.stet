@@ -9,9 +9,6 @@ import ./session
 
 const usual_capacity: Capacity = 4000
 
-// The tasks that have been ticked, to see how the phone would do without them.
-pub var removed = Set<Text>()
-
 live saved_capacity = storage.slot<Capacity>("battery-capacity", usual_capacity)
 pub live capacity = @saved_capacity.value
 
@@ -27,12 +24,6 @@ pub fn outlook_without(tasks: Set<Text>) -> Outlook {
 }
 
 pub fn set_capacity(milliampere_hours: Capacity) { @saved_capacity.set(milliampere_hours) }
-
-pub fn toggle(task: Str) {
-  if not @removed.swap_remove(task) { @removed.add(task) }
-}
-
-pub fn put_back() { @removed.clear() }
 
 pub fn download_bill() {
   Files.download(Files.from_bytes("standby-drain.csv", "text/csv", report.as_csv(@rounded, @gains)))

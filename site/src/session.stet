@@ -1,8 +1,8 @@
 // The night that's open, and the analysis of it.
 import widgets/toasts
 import ./chart/palette { Palette }
-import ./figures
 import ./navigation
+import ./plan
 import ./rules/align
 import ./rules/night { Night, Settings }
 import ./sources/recording { Recording }
@@ -32,7 +32,7 @@ pub fn open(take opened: Recording) {
   @story = none
   @settings = Settings {}
   navigation.reset()
-  figures.put_back()
+  plan.put_back()
 }
 
 pub fn adjust(chosen: Settings) { @settings = chosen }

@@ -214,8 +214,9 @@ pub fn Night.would_belong(self, run: Run, wake_up: Span) -> Bool {
   claim result == belongs(run, wake_up, @wakes)
 
   if run.span.overlaps(wake_up) { return true }
-  next = @wakes.get(@wakes.partition_point(wake => wake.span.from < run.span.to))
-  leads_to(run, wake_up) and wake_up.from <= (next?.span.from else wake_up.from)
+  if not leads_to(run, wake_up) { return false }
+  next = @wakes.get(@wakes.partition_point(wake => wake.span.from < run.span.to)) else return true
+  wake_up.from <= next.span.from
 }
 
 // The runs of another task log that would belong to one of the wake-ups.

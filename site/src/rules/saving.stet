@@ -10,7 +10,7 @@ part proofs/saving
 pub type Capacity = Int where 1 <= it <= 100_000, "Give a capacity from 1 to 100,000 mAh."
 
 // The time in a span that the phone could have slept through without these tasks.
-pub fn freed(night: Night, span: Span, removed: Set<Text>) -> List<Span> {
+fn freed(night: Night, span: Span, removed: Set<Text>) -> List<Span> {
   // Each such moment is in one part, and the parts have no other moments.
   claim are_in_order(result)
   claim every part in result { span.covers(part) }
@@ -92,63 +92,6 @@ pub proof fn none_is_credited_to_both(
       <= Int(is_spare(night, time, both))
   } by {
     spare_for_one(night, time, one, other, both)
-  }
-}
-
-// How many of the wake-ups that touch a span wouldn't have happened at all.
-pub fn avoided_count(night: Night, span: Span, removed: Set<Text>) -> Int {
-  claim result
-    == night.wakes.count(wake => wake.span.overlaps(span) and wake.is_avoided_by(removed))
-
-  // None is counted that's outside the span, or that a remaining task had a run in.
-  claim result
-    <= night.wakes.count(wake => wake.span.overlaps(span) and not has_kept(removed, wake, night))
-
-  prove every wake in night.wakes {
-    if wake.is_avoided_by(removed) { not has_kept(removed, wake, night) }
-  }
-
-  night.wakes_in(span).count(wake => wake.is_avoided_by(removed))
-}
-
-// The first wake-up to begin within a second of a radio run's end may be that run's tail. So it's
-// never called avoided while the task remains, whatever else the run overlaps.
-pub proof fn tail_is_not_avoided(night: Night, removed: Set<Text>, run: Run, at: Int) {
-  require night.activity.runs.has(run) and run.uses_radio and not removed.has(run.task)
-  require 0 <= at < night.wakes.size and 0 <= night.wakes[at].span.from - run.span.to <= second
-  require every earlier in 0..at { night.wakes[earlier].span.from < run.span.to }
-  claim not night.wakes[at].is_avoided_by(removed)
-}
-
-// How many of them had one of these tasks, and would still have happened for another.
-pub fn still_needed_count(night: Night, span: Span, removed: Set<Text>) -> Int {
-  claim result == night.wakes.count(
-    wake => wake.span.overlaps(span)
-      and has_removed(removed, wake, night)
-      and has_kept(removed, wake, night)
-  )
-
-  prove every wake in night.wakes {
-    is_still_needed(wake, removed)
-      == (has_removed(removed, wake, night) and has_kept(removed, wake, night))
-  }
-
-  night.wakes_in(span).count(wake => is_still_needed(wake, removed))
-}
-
-fn is_still_needed(wake: Wake, removed: Set<Text>) -> Bool {
-  wake.runs.any(run => removed.has(run.task)) and wake.runs.any(run => not removed.has(run.task))
-}
-
-spec fn has_removed(removed: Set<Text>, wake: Wake, night: Night) -> Bool {
-  any run in night.activity.runs {
-    belongs(run, wake.span, night.wakes) and removed.has(run.task)
-  }
-}
-
-spec fn has_kept(removed: Set<Text>, wake: Wake, night: Night) -> Bool {
-  any run in night.activity.runs {
-    belongs(run, wake.span, night.wakes) and not removed.has(run.task)
   }
 }
 

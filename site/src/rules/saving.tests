@@ -1,10 +1,12 @@
 // Compares bills and savings with the slow model.
 import ./bill
 import ./examples { local, ms, trace_of }
+import ./fixes { Fixes }
 import ./model {
   Job, Moment, Name, Stretch, Ticks, current, night_of, sleeping, tasks, tick, verdict, wake_ups_of,
 }
 import ./span { between }
+import ./trial { Trial }
 
 test "bills and savings agree with a tick-by-tick model" (
   stretches: List<Stretch>,
@@ -55,18 +57,8 @@ test "a task that only ever runs beside another saves nothing" (
   twins = jobs.flat_map(job => [Job { ..job, name: :a }, Job { ..job, name: :b }])
   night = night_of(stretches, twins, tail_ticks)
   expect charge(night, night.trace.span(), Set.of(["a"])) == 0
-  expect avoided_count(night, night.trace.span(), Set.of(["a"])) == 0
-}
-
-// "a" has the wake-ups at 9 s and 29 s to itself, and shares the one at 19 s.
-test "a selection is credited with the wake-ups that it touches, and no others" {
-  trace = trace_of([(9000, 4), (1000, 90), (9000, 4), (1000, 90), (9000, 4), (1000, 90), (9000, 4)])
-  runs = [9000, 19_000, 29_000].map(from => local("a", from, from + 1000))
-  night = Night(trace, runs + [local("b", 19_000, 20_000)])
-  removed = Set.of([Text("a")])
-  spans = [ms(0, 39_000), ms(9999, 29_000), ms(10_000, 19_000), ms(20_000, 29_001), ms(9500, 9500)]
-  expect spans.map(span => avoided_count(night, span, removed)) == [2, 1, 0, 1, 0]
-  expect spans.map(span => still_needed_count(night, span, removed)) == [1, 1, 0, 0, 0]
+  trial = Trial(Frozen.of(night), Fixes { removed: Set.of(["a"]) })
+  expect trial.avoided_count(night.trace.span()) == 0
 }
 
 test "the time that's freed is cut to the selection, and no moment of it comes twice" {

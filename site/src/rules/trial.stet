@@ -3,7 +3,7 @@ import ./activity { Activity, Run }
 import ./fixes { Fixes }
 import ./night { Night, belongs }
 import ./saving { Capacity, Outlook, standby_hours }
-import ./span { Span, are_in_order }
+import ./span { Span, are_in_order, second }
 import ./trace { all_count, excess_is_part, parts_add_up }
 import ./wake { Wake, needs_moment }
 
@@ -161,6 +161,20 @@ pub fn Trial.avoided_count(self, span: Span) -> Int {
   )
 
   @outcomes.count(outcome => outcome.span.overlaps(span) and outcome.is_avoided)
+}
+
+// The first wake-up to begin within a second of a remaining radio run's end may be that run's tail.
+// So it's never called avoided, whatever else the run overlaps.
+pub proof fn tail_is_not_avoided(night: Night, fixes: Fixes, at: Int, next: Int) {
+  require 0 <= at < night.activity.runs.size and fixes.keeps(night.activity.runs, at)
+  require night.activity.runs[at].uses_radio and 0 <= next < night.wakes.size
+
+  spec end = fixes.stopped(night.activity.runs[at]).span.to
+
+  require 0 <= night.wakes[next].span.from - end <= second
+  require every earlier in 0..next { night.wakes[earlier].span.from < end }
+
+  claim not is_avoided(night.wakes[next], night, fixes)
 }
 
 // How many of them lose a run, and would still have happened for another.

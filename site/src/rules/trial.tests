@@ -129,3 +129,14 @@ test "a radio run that's stopped still belongs to a wake-up that begins within a
   expect beyond.freed(trace.span()) == [ms(31_000, 32_000), ms(33_000, 34_000)]
   expect beyond.still_needed_count(trace.span()) == 1
 }
+
+// "a" has the wake-ups at 9 s and 29 s to itself, and shares the one at 19 s.
+test "a selection is credited with the wake-ups that it touches, and no others" {
+  trace = trace_of([(9000, 4), (1000, 90), (9000, 4), (1000, 90), (9000, 4), (1000, 90), (9000, 4)])
+  runs = [9000, 19_000, 29_000].map(from => local("a", from, from + 1000))
+  night = Night(trace, runs + [local("b", 19_000, 20_000)])
+  trial = Trial(Frozen.of(night), fixes_of([Fix.remove(:a)]))
+  spans = [ms(0, 39_000), ms(9999, 29_000), ms(10_000, 19_000), ms(20_000, 29_001), ms(9500, 9500)]
+  expect spans.map(span => trial.avoided_count(span)) == [2, 1, 0, 1, 0]
+  expect spans.map(span => trial.still_needed_count(span)) == [1, 1, 0, 0, 0]
+}

@@ -347,30 +347,6 @@ pub fn Slice.is_freed_by(self, removed: Set<Text>) -> Bool {
   not @payers.is_empty() and removed.has_all(@needed_by)
 }
 
-// Whether the phone wouldn't have woken at all without these tasks.
-pub fn Wake.is_avoided_by(self, removed: Set<Text>) -> Bool {
-  claim result == every time in @span.from..@span.to { @is_spare(time, removed) }
-  claim if result {
-    every run in @runs { removed.has(run.task) }
-  }
-
-  prove every slice in @slices {
-    every time in slice.span.from..slice.span.to {
-      @is_spare(time, removed) == slice.is_freed_by(removed)
-    }
-  } by {
-    slice_is_spare(self, slice, removed)
-  }
-
-  prove every time in @span.from..@span.to {
-    any slice in @slices { slice.span.has(time) }
-  } by {
-    tiles_cover(@slices, @span, time)
-  }
-
-  @slices.all(slice => slice.is_freed_by(removed))
-}
-
 // Whether some task pays for a moment, so that it isn't unexplained.
 pub spec fn Wake.is_paid_for(self, time: Int) -> Bool {
   opaque
@@ -397,6 +373,12 @@ pub fn Wake.freed_beside(self, kept: [Run], tail_length: Size) -> List<Span> {
 // Whether none of it is unexplained.
 pub fn Wake.is_all_paid_for(self) -> Bool {
   claim result == every time in @span.from..@span.to { @is_paid_for(time) }
+
+  prove every time in @span.from..@span.to {
+    any slice in @slices { slice.span.has(time) }
+  } by {
+    tiles_cover(@slices, @span, time)
+  }
 
   @slices.all(slice => not slice.payers.is_empty())
 }

@@ -17,10 +17,14 @@ fn freed_ms(wake: Wake, removed: [Text]) -> Int {
   wake.freed_by(Set.of(removed)).sum(span => span.length()) / millisecond
 }
 
+fn is_all_freed(wake: Wake, removed: [Text]) -> Bool {
+  wake.freed_beside(wake.runs.filter(run => not removed.has(run.task)), wake.tail) == [wake.span]
+}
+
 test "a task alone pays for waking, its work and its tail, and frees them all" {
   wake = Wake(ms(0, 12_000), [radio("a", 50, 2000)], 10 * second)
   expect payments(wake) == [(50, "a waking"), (2000, "a work"), (12_000, "a tail")]
-  expect freed_ms(wake, ["a"]) == 12_000 and wake.is_avoided_by(Set.of(["a"]))
+  expect freed_ms(wake, ["a"]) == 12_000 and is_all_freed(wake, ["a"])
 }
 
 test "two tasks share the time that they both work, and the tail that they both leave" {
@@ -37,8 +41,8 @@ test "two tasks share the time that they both work, and the tail that they both 
   // Each frees one second, and neither frees the first second or the last.
   expect wake.freed_by(Set.of(["a"])) == [ms(1000, 2000)]
   expect wake.freed_by(Set.of(["b"])) == [ms(13_000, 14_000)]
-  expect not wake.is_avoided_by(Set.of(["a"]))
-  expect freed_ms(wake, ["a", "b"]) == 15_000 and wake.is_avoided_by(Set.of(["a", "b"]))
+  expect not is_all_freed(wake, ["a"])
+  expect freed_ms(wake, ["a", "b"]) == 15_000 and is_all_freed(wake, ["a", "b"])
 }
 
 test "work that doesn't use the radio shares with a tail, and leaves none of its own" {
@@ -56,12 +60,12 @@ test "a task that overlaps itself takes one share" {
 test "a task that visits someone else's wake-up pays for its visit alone" {
   wake = Wake(ms(0, 60_000), [local("a", 20_000, 21_000)], 10 * second)
   expect payments(wake) == [(20_000, ""), (21_000, "a work"), (60_000, "")]
-  expect freed_ms(wake, ["a"]) == 1000 and not wake.is_avoided_by(Set.of(["a"]))
+  expect freed_ms(wake, ["a"]) == 1000 and not is_all_freed(wake, ["a"])
 }
 
 test "nothing avoids a wake-up that has no tasks" {
   wake = Wake(ms(0, 500), [], 10 * second)
-  expect payments(wake) == [(500, "")] and not wake.is_avoided_by(Set.of(["a"]))
+  expect payments(wake) == [(500, "")] and not is_all_freed(wake, ["a"])
 }
 
 test "a run that's kept needs its work, the tail that it's left, and the first and last second" {

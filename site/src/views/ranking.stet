@@ -3,6 +3,7 @@ import fields
 import icons { Icon }
 import extra/data_table
 import ../figures
+import ../plan
 import ../rules/bill { Share }
 import ../rules/statement { Amount, Line }
 import ../session
@@ -73,8 +74,8 @@ view TaskCell(task: Str, share: Share) {
     <input
       type="checkbox"
       aria-label="Remove {task}"
-      checked={figures.removed.has(task)}
-      on.change={figures.toggle(task)}
+      checked={plan.in_force.removed.has(task)}
+      on.change={plan.toggle(task)}
     />
     <span class="name">{task}</span>
     <div class="meter" style.width="{100.0 * F64(share.total()) / F64(@largest)}%">

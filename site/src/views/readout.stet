@@ -1,6 +1,6 @@
 // Says what's under the pointer.
 import ../chart/plot { Column }
-import ../figures
+import ../plan
 import ../rules/bill { Share }
 import ../session
 import ../words
@@ -49,7 +49,7 @@ pub view Legend() {
     <li class="sleep"><i class="swatch"></i>"sleeping drain"</li>
     <li class="unexplained"><i class="swatch"></i>"unexplained"</li>
     <li><i class="dashes"></i>"wake-up threshold"</li>
-    if not figures.removed.is_empty() { <li><i class="swatch saved"></i>"would be saved"</li> }
+    if plan.tried is not none { <li><i class="swatch saved"></i>"would be saved"</li> }
     <li class="hint">"Scroll to zoom · drag to select · click a wake-up to open it"</li>
   </ul>
 }

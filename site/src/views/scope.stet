@@ -2,9 +2,8 @@
 import page
 import ../chart/axes { Scale }
 import ../chart/plot
-import ../figures
 import ../navigation
-import ../rules/saving
+import ../plan
 import ../rules/span { minute }
 import ../session
 import ../words
@@ -64,7 +63,7 @@ pub view Scope() {
 
 view Current() {
   live layers = plot.layers(@columns, @scale, session.night.levels.sleeping, session.palette)
-  live freed = saving.freed(session.night, navigation.shown, figures.removed)
+  live freed = plan.tried?.freed(navigation.shown) else []
 
   <svg
     class="current"

@@ -1,8 +1,8 @@
 // Standby time without the tasks that have been ticked.
 import ../figures
-import ../rules/saving
+import ../plan
 import ../rules/span { minute }
-import ../session
+import ../rules/trial { Trial }
 import ../words
 
 pub view WhatIf() {
@@ -20,13 +20,13 @@ pub view WhatIf() {
         "mAh"
       </label>
     </header>
-    if figures.removed.is_empty() {
+    if plan.tried is some(trial) {
+      <Estimate trial={trial}/>
+    } else {
       <p class="muted">
         "Tick tasks above to remove them together. Those that share their wake-ups save little "
         "apart, and can save far more as a group."
       </p>
-    } else {
-      <Estimate/>
     }
     if figures.span.length() < 10 * minute {
       <p class="caution">
@@ -37,10 +37,10 @@ pub view WhatIf() {
   </section>
 }
 
-view Estimate() {
-  live outlook = figures.outlook_without(figures.removed)
-  live avoided = saving.avoided_count(session.night, figures.span, figures.removed)
-  live still_needed = saving.still_needed_count(session.night, figures.span, figures.removed)
+view Estimate(trial: Frozen<Trial>) {
+  live outlook = trial.outlook(figures.span, figures.capacity)
+  live avoided = trial.avoided_count(figures.span)
+  live still_needed = trial.still_needed_count(figures.span)
   live kept = figures.charged.measured - @outlook.saved
 
   <div class="estimate" role="status">
@@ -58,7 +58,7 @@ view Estimate() {
       <span class="gained"></span>
     </div>
     <p>
-      "Removing {words.list(figures.removed.keys())} saves {words.charge(@outlook.saved)} and "
+      "Removing {words.list(plan.in_force.removed.keys())} saves {words.charge(@outlook.saved)} and "
       if @avoided == 0 {
         "avoids no wake-ups."
       } else {
@@ -69,5 +69,5 @@ view Estimate() {
       }
     </p>
   </div>
-  <button class="small" on.click={figures.put_back()}>"Put them back"</button>
+  <button class="small" on.click={plan.put_back()}>"Put them back"</button>
 }
