@@ -182,12 +182,27 @@ dialog.paste { width: min(56rem, 100vw - 2rem); max-width: none }
 .what-if label { display: flex; align-items: center; gap: 0.4rem; color: var(--quiet); font-weight: normal }
 .what-if input { width: 4.4rem; min-height: 0; height: 1.9rem; padding: 0 0.45rem; color: var(--bright); text-align: right }
 .what-if > button { margin-top: 0.75rem }
-.estimate { overflow-wrap: anywhere }
-.estimate .change { font-size: 1.6rem; font-weight: 600 }
+/* The new standby time stays in sight while a field further down is changed. */
+.estimate { display: contents; overflow-wrap: anywhere }
+.estimate .change { position: sticky; top: 0; z-index: 1; background: var(--panel); font-size: 1.6rem; font-weight: 600 }
 .estimate .gain { margin-left: 0.4rem }
 .estimate .sum-bar { height: 0.4rem; margin: 0.4rem 0 }
 .estimate .gained { --paint: var(--good); flex: 1 }
 .caution { color: #e5c07b; font-size: 0.9rem }
+
+/* The fixes */
+.what-if .task-choice { margin-top: 0.75rem; padding-top: 0.75rem; border-top: 1px solid var(--line); white-space: nowrap }
+.task-choice select { flex: 1; width: 0; text-overflow: ellipsis }
+.fixes { display: grid; grid-template-columns: minmax(0, 1fr); gap: 0.5rem; margin: 0.6rem 0 0; padding: 0; list-style: none }
+.fixes li { display: flex; flex-wrap: wrap; align-items: center; gap: 0.3rem 0.75rem; margin: 0; padding: 0.4rem 0.3rem 0.5rem 0.6rem; border-left: 3px solid var(--paint, var(--quiet)); border-radius: 4px; background: var(--screen) }
+.fixes .whose { display: flex; flex-basis: 100%; align-items: center; gap: 0.5rem }
+.fixes b { color: var(--paint, inherit); overflow-wrap: anywhere }
+.fixes .badge { flex: none; margin-left: auto }
+.fixes .pace { flex-basis: 100%; margin: 0; font-size: 0.9rem }
+.fixes button { flex: none }
+.fix { display: flex; flex: 1 1 13rem; align-items: center; gap: 0.2rem }
+.fix label { white-space: nowrap }
+.what-if .fix input { width: 5.2rem; scroll-margin-top: 3rem }
 
 /* The list of wake-ups */
 .wake-ups h2 small { margin-left: 0.3rem; color: var(--quiet); font-weight: normal }
@@ -238,6 +253,13 @@ dialog.help { width: min(52rem, 100vw - 2rem); max-width: none }
   .controls .group + .segmented { margin-left: 0 }
   .overview-label b { font-size: 12px }
   .lane-names li { padding-right: 0.3rem; font-size: 10px }
+  .fix { flex-basis: 100% }
+  .fix label { flex: 0 0 calc(100% - 2.9rem) }
+  .fix .words { flex: 1; white-space: normal }
+  .fix .unit { width: 0.5rem }
+  .what-if .fix input, .fixes button { height: 2.5rem }
+  .what-if .fix input { width: 6.2rem }
+  .fixes button { width: 2.5rem }
   .legend .hint, .remainder small { display: none }
   .ranking :is(th, td):nth-child(2) { display: none }
 }

@@ -5,27 +5,22 @@ import ./rules/span { millisecond }
 
 type Seconds = Decimal(3)
 
-// `mark` is the reader's decimal mark, which may be the only one on a phone's keypad.
-pub fn read_one_in(typed: Str, mark: Str) -> OneIn? {
-  OneIn.of(try respelled(typed, mark).to_int())
+pub fn read_one_in(typed: Str) -> OneIn? { OneIn.of(try whole_number(typed.trim())) }
+
+pub fn read_timeout(typed: Str) -> Timeout? { Timeout.of(try read_time(typed.trim())) }
+
+pub fn read_radio_timer(typed: Str) -> RadioTimer? { RadioTimer.of(try read_time(typed.trim())) }
+
+// Commas may come between its thousands.
+fn whole_number(text: Str) -> Int? {
+  number = try text.replace(",", "").to_int()
+  if not text.has(',') or number.with_commas() == text { number } else { none }
 }
 
-pub fn read_timeout(typed: Str, mark: Str) -> Timeout? { Timeout.of(try read_time(typed, mark)) }
-
-pub fn read_radio_timer(typed: Str, mark: Str) -> RadioTimer? {
-  RadioTimer.of(try read_time(typed, mark))
-}
-
-fn read_time(typed: Str, mark: Str) -> Int? {
-  (try Seconds.read(respelled(typed, mark))).units.checked_mul(millisecond)
-}
-
-// Where a comma isn't the decimal mark, it may only come between thousands.
-fn respelled(typed: Str, mark: Str) -> Text {
-  number = typed.trim().replace(mark, ".")
-  (whole, _) = number.cut('.')
-  ungrouped = whole.replace(",", "")
-  if ungrouped.to_int()?.with_commas() == whole { number.replace(whole, ungrouped) } else { number }
+// A comma is the only decimal mark on some phones' keypads. But 1,500 could be either of two times.
+fn read_time(text: Str) -> Int? {
+  if text.has(',') and whole_number(text) is not none { return none }
+  (try Seconds.read(text.replace(",", "."))).units.checked_mul(millisecond)
 }
 
 // A time as it would be typed, with no zeros at the end of its fraction.

@@ -14,6 +14,13 @@ pub data Fixes {
   release_after: RadioTimer? = none,
 }
 
+// Whether there's a fix other than a tick.
+pub fn Fixes.has_settings(self) -> Bool { self != Fixes { removed: @removed } }
+
+pub fn Fixes.has_setting_for(self, task: Str) -> Bool {
+  @keep_one_in.has(task) or @stop_after.has(task)
+}
+
 // Whether the log's run at this position remains.
 pub spec fn Fixes.keeps(self, runs: [Run], at: Int) -> Bool {
   not @removed.has(runs[at].task)

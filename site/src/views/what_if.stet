@@ -1,14 +1,21 @@
-// Standby time without the tasks that have been ticked.
+// Standby time with the fixes that are in force.
 import ../figures
 import ../plan
 import ../rules/span { minute }
 import ../rules/trial { Trial }
 import ../words
+import ./fix_list { FixList }
 
 pub view WhatIf() {
   <section class="what-if panel">
     <header>
-      <h2>"What if they didn't run?"</h2>
+      <h2>
+        if plan.in_force.has_settings() {
+          "What if it were fixed?"
+        } else {
+          "What if they didn't run?"
+        }
+      </h2>
       <label>
         "Battery"
         <input
@@ -34,6 +41,10 @@ pub view WhatIf() {
         "until it's flat. A longer stretch gives a fairer estimate."
       </p>
     }
+    <FixList/>
+    if plan.tried is not none {
+      <button class="small" on.click={plan.put_back()}>"Put them back"</button>
+    }
   </section>
 }
 
@@ -42,6 +53,7 @@ view Estimate(trial: Frozen<Trial>) {
   live avoided = trial.avoided_count(figures.span)
   live still_needed = trial.still_needed_count(figures.span)
   live kept = figures.charged.measured - @outlook.saved
+  live is_ticks_alone = not plan.in_force.has_settings()
 
   <div class="estimate" role="status">
     <p class="change">
@@ -58,16 +70,21 @@ view Estimate(trial: Frozen<Trial>) {
       <span class="gained"></span>
     </div>
     <p>
-      "Removing {words.list(plan.in_force.removed.keys())} saves {words.charge(@outlook.saved)} and "
+      if @is_ticks_alone { "Removing {words.list(plan.in_force.removed.keys())}" } else { "That" }
+      " saves {words.charge(@outlook.saved)} and "
       if @avoided == 0 {
         "avoids no wake-ups."
       } else {
         "avoids {@avoided.with_noun("wake-up", "wake-ups")}."
       }
-      if @still_needed > 0 {
+      if @still_needed > 0 and @is_ticks_alone {
         " Other tasks still need {@still_needed.with_noun("shared wake-up", "shared wake-ups")}."
+      } else if @still_needed > 0 {
+        " {@still_needed.with_noun("shared wake-up is", "shared wake-ups are")} still needed."
       }
     </p>
   </div>
-  <button class="small" on.click={plan.put_back()}>"Put them back"</button>
+  if not @is_ticks_alone {
+    <p class="assumption muted">"Remaining runs are assumed to cost what they did."</p>
+  }
 }

@@ -1,0 +1,200 @@
+// Fewer runs, a timeout and a shorter tail, tried on the page.
+import test_tabs { BrowserTab, css, open_tab }
+import ./steps { bill_lines, paste_logs, select, set }
+
+with test_tabs
+
+const keep_chat = "Keep 1 run in N, for chat"
+const stop_chat = "Stop runs after T s, for chat"
+const radio = "Release the radio after T s"
+
+const four_wake_ups = "0,4 / 100,204 / 101,44 / 111,4 / 300,204 / 301,44 / 311,4 / 500,204 / 501,44 / 511,4 / 700,204 / 701,44 / 711,4 / 900,4"
+const chat = "chat,100,101,yes / chat,300,301,yes / chat,500,501,yes / chat,700,701,yes"
+
+fn open_logs(current: Str, tasks: Str) -> BrowserTab {
+  tab = open_tab("/")
+  paste_logs(tab, current.replace(" / ", "\n"), tasks.replace(" / ", "\n"))
+  tab
+}
+
+fn estimate(tab: BrowserTab) -> Text { tab.texts(css(".estimate p")).join(" | ") }
+
+fn pace(tab: BrowserTab) -> List<Text> { tab.texts(css(".pace")) }
+
+fn listed(tab: BrowserTab) -> List<Text> { tab.texts(css(".fixes b")) }
+
+test "keeping 1 run in N saves the runs that are dropped, and says what remains" {
+  tab = open_logs(four_wake_ups, chat)
+  set(tab, keep_chat, "2")
+  expect estimate(tab) == "600 h → 750 h +150 h | That saves 333 µAh and avoids 2 wake-ups."
+  expect pace(tab) == ["2 of 4 runs remain, 6 min 40 s apart instead of 3 min 20 s."]
+  expect bill_lines(tab)[0] == "chat | 67% | +400 h | 0.67"
+  set(tab, keep_chat, "3")
+  expect estimate(tab) == "600 h → 750 h +150 h | That saves 333 µAh and avoids 2 wake-ups."
+  expect pace(tab) == ["2 of 4 runs remain, 10 min apart instead of 3 min 20 s."]
+  for count in ["4", "9", "1000000"] {
+    set(tab, keep_chat, count)
+    expect estimate(tab) == "600 h → 857 h +257 h | That saves 500 µAh and avoids 3 wake-ups."
+    expect pace(tab) == ["1 of 4 runs remains. They were 3 min 20 s apart."]
+  }
+
+  set(tab, keep_chat, "1")
+  expect estimate(tab) == "600 h → 600 h +0 h | That saves 0 nAh and avoids no wake-ups."
+  set(tab, keep_chat, " ")
+  expect estimate(tab) == "" and pace(tab).is_empty()
+}
+
+test "runs are counted through the whole log, and a fix is listed even if its task has no row" {
+  tab = open_logs(four_wake_ups, chat)
+  set(tab, keep_chat, "2")
+  select(tab, "00:03:20", "00:06:40")
+  expect estimate(tab) == "571 h → 1,000 h +429 h | That saves 167 µAh and avoids 1 wake-up."
+  select(tab, "00:06:40", "00:10:00")
+  expect estimate(tab) == "571 h → 571 h +0 h | That saves 0 nAh and avoids no wake-ups."
+  select(tab, "00:00:00", "00:01:00")
+  expect not tab.is_visible("Remove chat") and tab.value(keep_chat) == "2"
+  expect pace(tab) == ["2 of 4 runs remain, 6 min 40 s apart instead of 3 min 20 s."]
+  tab.click("Clear: {keep_chat}")
+  expect estimate(tab) == "" and listed(tab) == ["The whole phone"]
+}
+
+test "fixes for two tasks combine, and unticking a task brings its settings back" {
+  tab = open_logs(four_wake_ups, "{chat} / mail,300,301,yes / mail,700,701,yes")
+  set(tab, keep_chat, "2")
+  expect estimate(tab)
+    == "600 h → 600 h +0 h | That saves 0 nAh and avoids no wake-ups. 2 shared wake-ups are still needed."
+  tab.type("Task to fix", "mail")
+  set(tab, "Keep 1 run in N, for mail", "2")
+  both = "600 h → 667 h +66.7 h | That saves 167 µAh and avoids 1 wake-up. 1 shared wake-up is still needed."
+  expect estimate(tab) == both and listed(tab) == ["chat", "mail", "The whole phone"]
+  tab.click("Remove mail")
+  expect estimate(tab) == "600 h → 750 h +150 h | That saves 333 µAh and avoids 2 wake-ups."
+  expect pace(tab)[1] == "No runs remain while it's ticked."
+  tab.click("Remove mail")
+  expect estimate(tab) == both
+    and pace(tab)[1] == "1 of 2 runs remains. They were 6 min 40 s apart."
+}
+
+test "releasing the radio saves the rest of each tail, but for its last second" {
+  tab = open_logs(four_wake_ups, chat)
+  set(tab, radio, "2")
+  expect estimate(tab) == "600 h → 738 h +138 h | That saves 311 µAh and avoids no wake-ups."
+  set(tab, radio, "0")
+  expect estimate(tab) == "600 h → 789 h +189 h | That saves 400 µAh and avoids no wake-ups."
+  for seconds in ["9", "30"] {
+    set(tab, radio, seconds)
+    expect estimate(tab) == "600 h → 600 h +0 h | That saves 0 nAh and avoids no wake-ups."
+  }
+
+  set(tab, radio, "2")
+  set(tab, keep_chat, "2")
+  expect estimate(tab) == "600 h → 849 h +249 h | That saves 489 µAh and avoids 2 wake-ups."
+}
+
+test "stopping a wakelock saves what no other run needs" {
+  tab = open_logs(
+    "0,4 / 100,64 / 500,264 / 503,104 / 513,64 / 800,4 / 900,4",
+    "lock,100,800,no / mail,500,503,yes",
+  )
+  set(tab, "Stop runs after T s, for lock", "60")
+  expect estimate(tab) == "77.3 h → 398 h +321 h | That saves 10.4 mAh and avoids no wake-ups."
+  set(tab, "Stop runs after T s, for lock", "700")
+  expect estimate(tab) == "77.3 h → 77.3 h +0 h | That saves 0 nAh and avoids no wake-ups."
+  expect tab.is_visible("Remaining runs are assumed to cost what they did.")
+  set(tab, "Stop runs after T s, for lock", "")
+  tab.click("Remove lock")
+  expect tab.texts(css(".estimate p"))[1]
+    == "Removing lock saves 11.4 mAh and avoids no wake-ups. Other tasks still need 1 shared wake-up."
+  expect not tab.is_visible("Remaining runs are assumed to cost what they did.")
+}
+
+test "a stopped run's tail begins at its new end" {
+  tab = open_logs("0,4 / 100,204 / 220,44 / 230,4 / 900,4", "backup,100,220,yes")
+  set(tab, "Stop runs after T s, for backup", "30")
+  expect estimate(tab) == "129 h → 309 h +181 h | That saves 4.54 mAh and avoids no wake-ups."
+  set(tab, radio, "2")
+  expect estimate(tab) == "129 h → 359 h +230 h | That saves 4.99 mAh and avoids no wake-ups."
+}
+
+test "a wake-up is avoided only if the stopped run ends before it" {
+  tab = open_logs("0,4 / 100,104 / 110,4 / 500,104 / 510,4 / 900,4", "scan,100,510,no")
+  set(tab, "Stop runs after T s, for scan", "400")
+  expect estimate(tab) == "643 h → 783 h +140 h | That saves 278 µAh and avoids 1 wake-up."
+  set(tab, "Stop runs after T s, for scan", "400.001")
+  expect estimate(tab) == "643 h → 750 h +107 h | That saves 222 µAh and avoids no wake-ups."
+}
+
+test "a value that isn't allowed is refused, and the last good one stays in use" {
+  tab = open_logs(four_wake_ups, chat)
+  set(tab, keep_chat, "2")
+  refusals: List<(Text, List<Text>, Text)> = [
+    (keep_chat, ["0", "2.5", "abc"], "give a whole number from 1 to 1,000,000,"),
+    (stop_chat, ["0", "604800.001"], "give 0.001 to 604800 s (a week), to the millisecond,"),
+    (radio, ["-1"], "give 0 to 604800 s (a week), to the millisecond,"),
+  ]
+  for (field, values, allowed) in refusals {
+    for typed in values {
+      set(tab, field, typed)
+      expect tab.has_text(css(".toast"), allowed)
+      tab.click("Dismiss")
+      expect [keep_chat, stop_chat, radio].map(it => tab.value(it)) == ["2", "", ""]
+      expect estimate(tab) == "600 h → 750 h +150 h | That saves 333 µAh and avoids 2 wake-ups."
+    }
+  }
+}
+
+fn set_all_three(tab: BrowserTab) {
+  for field in [keep_chat, stop_chat, radio] { set(tab, field, "2") }
+}
+
+test "putting them back clears every fix, and so does another night" {
+  tab = open_logs(four_wake_ups, chat)
+  set_all_three(tab)
+  tab.click("Put them back")
+  expect estimate(tab) == "" and [keep_chat, stop_chat, radio].all(it => tab.value(it) == "")
+  set_all_three(tab)
+  tab.click(css("#nights"))
+  tab.click("Generate a stuck wakelock")
+  expect estimate(tab) == "" and tab.value(radio) == "" and not tab.is_visible("Put them back")
+}
+
+// With a shift of 200 s, the runs that remain are at 300 s and 700 s, and nobody pays at 100 s.
+test "fixes last through a change of Detection" {
+  tab = open_logs(four_wake_ups, chat)
+  set(tab, keep_chat, "2")
+  set(tab, "Shift task log by, s", "200")
+  expect estimate(tab) == "600 h → 667 h +66.7 h | That saves 167 µAh and avoids 1 wake-up."
+  expect pace(tab) == ["2 of 4 runs remain, 6 min 40 s apart instead of 3 min 20 s."]
+}
+
+test "a tick is listed too, and can be cleared where its task has no row" {
+  tab = open_logs(four_wake_ups, chat)
+  tab.click("Remove chat")
+  select(tab, "00:00:00", "00:01:00")
+  expect listed(tab) == ["chat", "The whole phone"]
+  tab.click("Put chat back")
+  expect estimate(tab) == "" and listed(tab) == ["The whole phone"]
+}
+
+test "fixes leave the bill, the summary, the wake-ups and the CSV as they were" {
+  tab = open_logs(four_wake_ups, chat)
+  tab.click("Download as CSV")
+  before = tab.texts(css(".summary, .ranking, .wake-ups, .detection"))
+  set_all_three(tab)
+  tab.click("Download as CSV")
+  expect tab.texts(css(".summary, .ranking, .wake-ups, .detection")) == before
+  expect tab.downloads().size == 2 and tab.downloads()[0] == tab.downloads()[1]
+}
+
+test "on a phone, the fixes fit and the new standby time stays in sight" {
+  long = "com.example.messenger.keepalive.BackgroundConnectionService"
+  tab = open_logs(four_wake_ups, "{chat} / {long},300,301,yes / mail,700,701,yes")
+  tab.resize(320, 400)
+  set_all_three(tab)
+  tab.click("Remove {long}")
+  tab.type("Task to fix", long)
+  set(tab, radio, "1,5")
+  expect tab.value(radio) == "1.5" and not tab.overflows_horizontally(css("html"))
+  expect tab.bounding_box(radio).height >= 35.0
+  expect 0.0 <= tab.bounding_box(css(".change")).y < tab.bounding_box(radio).y < 400.0
+}
