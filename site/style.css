@@ -11,6 +11,7 @@
   --line: #222d42;
   --quiet: #94a1b8;
   --bright: #eef3fb;
+  --gone: #39435a;
   --good: #6fe3a5;
   --mono: ui-monospace, "SF Mono", Menlo, Consolas, "Liberation Mono", monospace;
 }
@@ -86,6 +87,11 @@ body { background: var(--night) }
 .lanes, .lane-names { display: grid; grid-template-columns: minmax(0, 1fr); grid-auto-rows: 14px; gap: 4px; margin: 8px 0 6px; padding: 0 }
 .lane { height: 14px; background: var(--screen) }
 .awake { --paint: #8394b5 }
+.gone { --paint: var(--gone) }
+.dropped { --paint: var(--bright) }
+.stopped { --paint: #ff4d4d }
+.swatch.dropped { background: linear-gradient(var(--gone) 40%, var(--paint) 0 60%, var(--gone) 0) }
+.swatch.stopped { background: linear-gradient(var(--gone) 75%, var(--paint) 0) }
 .lane-names li { display: block; margin: 0; padding-right: 0.6rem; overflow: hidden; color: var(--paint); font-size: 12px; line-height: 14px; text-align: right; text-overflow: ellipsis; white-space: nowrap }
 
 .cursor { position: absolute; inset-block: 0; border-left: 1px solid rgb(238 243 251 / 0.5); pointer-events: none }

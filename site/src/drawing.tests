@@ -67,3 +67,22 @@ test "the selection, the view and the threshold are marked in the right places" 
   expect steps.view_width(tab) == "1 min"
   expect percent_wide(tab, ".overview .marker", ".overview") == 50.0
 }
+
+test "the lanes show which runs are dropped or stopped, and the tails as they were" {
+  tab = open_example()
+  steps.set(tab, "Keep 1 run in N, for mail-sync", "2")
+  expect tab.is_visible("run dropped") and not tab.is_visible("run stopped")
+  steps.set(tab, "Stop runs after T s, for mail-sync", "1")
+  tab.click("Remove wifi-scan")
+  expect tab.is_visible("run stopped") and tab.is_visible("would be saved")
+  expect seconds_marked(tab, ".lane.task-0 .work") == [20, 21]
+  expect seconds_marked(tab, ".lane.task-0 .stopped") == [21, 23]
+  expect seconds_marked(tab, ".lane.task-0 .dropped") == [60, 62]
+  expect seconds_marked(tab, ".lane.task-0 .tail") == [23, 33, 62, 72]
+  expect seconds_marked(tab, ".lane.task-1 .work") == [22, 25]
+  expect seconds_marked(tab, ".lane.task-2 .dropped") == [90, 94]
+  tab.click("Put them back")
+  expect seconds_marked(tab, ".lane.task-0 .work") == [20, 23, 60, 62]
+  expect tab.attribute(css(".lane.task-0 .dropped"), "d") == ""
+    and not tab.is_visible("run dropped")
+}

@@ -10,6 +10,7 @@ const radio = "Release the radio after T s"
 
 const four_wake_ups = "0,4 / 100,204 / 101,44 / 111,4 / 300,204 / 301,44 / 311,4 / 500,204 / 501,44 / 511,4 / 700,204 / 701,44 / 711,4 / 900,4"
 const chat = "chat,100,101,yes / chat,300,301,yes / chat,500,501,yes / chat,700,701,yes"
+const wakelock = "0,4 / 100,64 / 500,264 / 503,104 / 513,64 / 800,4 / 900,4"
 
 fn open_logs(current: Str, tasks: Str) -> BrowserTab {
   tab = open_tab("/")
@@ -92,10 +93,7 @@ test "releasing the radio saves the rest of each tail, but for its last second" 
 }
 
 test "stopping a wakelock saves what no other run needs" {
-  tab = open_logs(
-    "0,4 / 100,64 / 500,264 / 503,104 / 513,64 / 800,4 / 900,4",
-    "lock,100,800,no / mail,500,503,yes",
-  )
+  tab = open_logs(wakelock, "lock,100,800,no / mail,500,503,yes")
   set(tab, "Stop runs after T s, for lock", "60")
   expect estimate(tab) == "77.3 h → 398 h +321 h | That saves 10.4 mAh and avoids no wake-ups."
   set(tab, "Stop runs after T s, for lock", "700")
@@ -197,4 +195,25 @@ test "on a phone, the fixes fit and the new standby time stays in sight" {
   expect tab.value(radio) == "1.5" and not tab.overflows_horizontally(css("html"))
   expect tab.bounding_box(radio).height >= 35.0
   expect 0.0 <= tab.bounding_box(css(".change")).y < tab.bounding_box(radio).y < 400.0
+}
+
+// Where each stretch that's marked as saved begins and ends, on a chart with a column a second.
+fn seconds_saved(tab: BrowserTab) -> List<Int> {
+  expect tab.bounding_box(css("#stage")).width.floor() == 900.0
+  path = tab.attribute(css("path.saved"), "d") else panic("there's no such path")
+  columns = path.split('M').list().filter_map(bar => bar.cut(' ').0.to_int())
+  columns.flat_map(x => [x, x + 1]).filter(x => columns.has(x) != columns.has(x - 1))
+}
+
+test "the chart marks just the time that's freed" {
+  tab = open_logs(wakelock, "lock,100,800,no / mail,500,503,yes")
+  tab.resize(1606, 1000)
+  set(tab, "Stop runs after T s, for lock", "60")
+  expect seconds_saved(tab) == [160, 500, 513, 799]
+
+  paste_logs(tab, "0,4\n100,204\n220,44\n230,4\n900,4", "backup,100,220,yes")
+  set(tab, "Stop runs after T s, for backup", "30")
+  expect seconds_saved(tab) == [140, 229]
+  set(tab, radio, "2")
+  expect seconds_saved(tab) == [132, 229]
 }

@@ -1,17 +1,25 @@
 // The rows under the chart, which show when each task ran and how long its tails lasted.
+import ../rules/activity { Activity }
 import ../rules/night { Night, longest_lag }
 import ../rules/span { Span }
+import ../rules/trial { Trial }
 import ./palette { Palette }
 import ./viewport
 
-// `work` and `tails` are SVG paths, in a box that's one unit high.
-pub data Lane { key hue: Int, work: Text, tails: Text }
+// These are SVG paths, in a box that's one unit high. `work` leaves out what the fixes drop or
+// stop, and the tails are as they were measured.
+pub data Lane { key hue: Int, work: Text, tails: Text, dropped: Text = "", stopped: Text = "" }
 
 // Each task with a color of its own has a lane, and the rest share one.
-pub fn of(night: Night, palette: Palette, shown: Span, columns: Int) -> List<Lane> {
+pub fn of(
+  night: Night,
+  palette: Palette,
+  shown: Span,
+  columns: Int,
+  tried: Frozen<Trial>? = none,
+) -> List<Lane> {
   count = palette.used_hues()
-  var work = List.filled(count, List<Span>()), tails = List.filled(count, List<Span>())
-  for run in night.activity.during(shown) { work[palette.hue(run.task)].push(run.span) }
+  var tails = List.filled(count, List<Span>())
 
   // A tail runs from its run's logged end, which may be just before its wake-up.
   for wake in night.wakes_in(Span { from: shown.from, to: shown.to + longest_lag }) {
@@ -22,11 +30,31 @@ pub fn of(night: Night, palette: Palette, shown: Span, columns: Int) -> List<Lan
     }
   }
 
+  trial = tried else {
+    work = marks_by_hue(night.activity, palette, shown, columns)
+    return List.filled_by(count, hue => Lane {
+      hue,
+      work: work[hue],
+      tails: marks(tails[hue], shown, columns),
+    })
+  }
+
+  remaining = marks_by_hue(trial.log.remaining, palette, shown, columns)
+  dropped = marks_by_hue(trial.log.dropped, palette, shown, columns)
+  stopped = marks_by_hue(trial.log.cut_off, palette, shown, columns)
   List.filled_by(count, hue => Lane {
     hue,
-    work: marks(work[hue], shown, columns),
+    work: remaining[hue],
     tails: marks(tails[hue], shown, columns),
+    dropped: dropped[hue],
+    stopped: stopped[hue],
   })
+}
+
+fn marks_by_hue(log: Activity, palette: Palette, shown: Span, columns: Int) -> List<Text> {
+  var spans = List.filled(palette.used_hues(), List<Span>())
+  for run in log.during(shown) { spans[palette.hue(run.task)].push(run.span) }
+  spans.map(lane => marks(lane, shown, columns))
 }
 
 // A bar over the columns that the spans touch, however briefly. Bars that meet are joined.

@@ -59,8 +59,9 @@ spec fn Outcome.is_of(self, wake: Wake, night: Night, fixes: Fixes) -> Bool {
     and @is_still_needed == (loses_a_run(wake, night, fixes) and keeps_a_run(wake, night, fixes))
 }
 
-// The task log as the fixes leave it. The runs that remain have been stopped.
-pub data Log { remaining: Activity, dropped: Activity }
+// The task log as the fixes leave it. The runs that remain have been stopped, and `cut_off` has the
+// rest of each that was too long.
+pub data Log { remaining: Activity, dropped: Activity, cut_off: Activity }
 
 spec fn Log.is_of(self, runs: [Run], fixes: Fixes) -> Bool {
   (every at, run in runs {
@@ -81,12 +82,21 @@ spec fn Log.is_of(self, runs: [Run], fixes: Fixes) -> Bool {
 fn log_after(runs: [Run], fixes: Fixes) -> Log {
   claim result.is_of(runs, fixes)
 
-  var remaining = List<Run>(), dropped = List<Run>()
+  var remaining = List<Run>(), dropped = List<Run>(), cut_off = List<Run>()
   for at, remains in fixes.which_remain(runs) {
-    if remains { remaining.push(fixes.stopped(runs[at])) } else { dropped.push(runs[at]) }
+    run = runs[at]
+    if not remains {
+      dropped.push(run)
+      continue
+    }
+
+    left = fixes.stopped(run)
+    rest = Span { from: left.span.to, to: run.span.to }
+    if rest.length() > 0 { cut_off.push(Run { ..run, span: rest }) }
+    remaining.push(left)
   }
 
-  Log { remaining: Activity(remaining), dropped: Activity(dropped) }
+  Log { remaining: Activity(remaining), dropped: Activity(dropped), cut_off: Activity(cut_off) }
 }
 
 fn outcome_of(wake: Wake, night: Night, fixes: Fixes, log: Log) -> Outcome {

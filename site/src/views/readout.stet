@@ -49,7 +49,15 @@ pub view Legend() {
     <li class="sleep"><i class="swatch"></i>"sleeping drain"</li>
     <li class="unexplained"><i class="swatch"></i>"unexplained"</li>
     <li><i class="dashes"></i>"wake-up threshold"</li>
-    if plan.tried is not none { <li><i class="swatch saved"></i>"would be saved"</li> }
+    if plan.tried is some(trial) {
+      <li><i class="swatch saved"></i>"would be saved"</li>
+      if not trial.log.dropped.runs.is_empty() {
+        <li><i class="swatch dropped"></i>"run dropped"</li>
+      }
+      if not trial.log.cut_off.runs.is_empty() {
+        <li><i class="swatch stopped"></i>"run stopped"</li>
+      }
+    }
     <li class="hint">"Scroll to zoom · drag to select · click a wake-up to open it"</li>
   </ul>
 }

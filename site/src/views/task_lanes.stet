@@ -1,6 +1,7 @@
 // The wake-ups and the task log, lined up under the current.
 import ../chart/lanes
 import ../navigation
+import ../plan
 import ../session
 
 pub view TaskLanes(columns: Int) {
@@ -10,10 +11,20 @@ pub view TaskLanes(columns: Int) {
     <svg class="lane awake" viewBox="0 0 {columns} 1" preserveAspectRatio="none">
       <path class="paint" d={lanes.marks(@wake_ups, navigation.shown, columns)}/>
     </svg>
-    for lane in lanes.of(session.night, session.palette, navigation.shown, columns) {
+    for lane in lanes.of(
+      session.night,
+      session.palette,
+      navigation.shown,
+      columns,
+      tried: plan.tried,
+    ) {
       <svg class="lane task-{lane.hue}" viewBox="0 0 {columns} 1" preserveAspectRatio="none">
         <path class="paint tail" transform="translate(0 0.25) scale(1 0.5)" d={lane.tails}/>
+        <path class="paint gone" d={lane.dropped + lane.stopped}/>
         <path class="paint work" d={lane.work}/>
+        // These go on top, since from far off a column may have work that remains too.
+        <path class="paint dropped" transform="translate(0 0.4) scale(1 0.2)" d={lane.dropped}/>
+        <path class="paint stopped" transform="translate(0 0.75) scale(1 0.25)" d={lane.stopped}/>
       </svg>
     }
   </div>
