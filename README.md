@@ -147,7 +147,8 @@ reading, and goes on through dips of up to half a second, or the length that's t
 **A rise that stays under the threshold is sleeping drain, and no task pays for it.** If a
 selection's sleeping drain exceeds the sleeping level times its length by over a tenth of its
 measured charge, the summary gives that excess as a share of the charge, beside whatever else it
-reports. It says that this counts as sleep unless the threshold is lowered under Detection.
+reports. It says that this counts as sleep unless the threshold is lowered under Detection. On a
+phone that remark takes room only when there is one, and a drag opens or closes the room as it ends.
 
 - Proved: all that's drawn between wake-ups is billed as sleeping drain.
 - Only tested: the summary's remark.

@@ -244,6 +244,11 @@ dialog.help { width: min(52rem, 100vw - 2rem); max-width: none }
 .help h2 { margin: 0 0 0.75rem; outline: none }
 .help p { margin: 0.75rem 0 0 }
 
+/* A phone, held either way up */
+@media (max-width: 40rem), (max-height: 30rem) {
+  .remark.unneeded { display: none }
+}
+
 @media (max-width: 40rem) {
   .app > main { padding: 0 0.6rem 1rem }
   .bar { padding: 0.6rem }

@@ -72,17 +72,51 @@ test "whatever else it finds, the summary says once if over a tenth is hidden in
   }
 }
 
+fn chart_top(tab: BrowserTab) -> F64 {
+  tab.bounding_box(css("#stage")).y - tab.bounding_box(css(".bar")).y
+}
+
 test "the remark shows in full, and the chart stays where it is as it comes and goes" {
   set_time_limit(2m)
   tab = open_sensor_night()
-  for width in [320, 390, 641, 1152, 1280] {
+  for width in [641, 1152, 1280] {
     tab.resize(width, 800)
     tops = ["01:00", "06:00"].map(end => {
       steps.select(tab, "00:00", end)
       expect tab.count(css(".remark p")) == Int(end == "06:00")
-      tab.bounding_box(css("#stage")).y - tab.bounding_box(css(".bar")).y
+      chart_top(tab)
     })
 
     expect tops[0] == tops[1] and not tab.overflows_horizontally(css("html, .remark p"))
+  }
+}
+
+// Drags from near the chart's left edge, and then on to each fraction of its width.
+fn expect_still_during_drag(tab: BrowserTab, fractions: [F64]) {
+  top = chart_top(tab)
+  steps.point(tab, 0.01)
+  tab.pointer_down()
+  for fraction in fractions {
+    steps.point(tab, fraction)
+    expect chart_top(tab) == top
+  }
+
+  tab.pointer_up()
+}
+
+// A selection that ends at 0.1 has no remark, and one that ends at 0.75 has.
+test "a phone has no hole where the remark would be, and the chart keeps still during a drag" {
+  set_time_limit(2m)
+  tab = open_tab("/")
+  paste_logs(tab, "0,4\n1000,204\n1003,44\n1013,4\n7200,7\n18000,4\n28800,4", "mail,1000,1003,yes")
+  for (width, height) in [(320, 800), (390, 800), (844, 390)] {
+    tab.resize(width, height)
+    expect_still_during_drag(tab, [0.75, 0.1])
+    (verdict, figures) = (tab.bounding_box(css(".verdict")), tab.bounding_box(css(".figures")))
+    expect not tab.is_visible(css(".remark p")) and figures.y - verdict.y - verdict.height <= 12.0
+
+    expect_still_during_drag(tab, [0.75, 0.1, 0.75])
+    expect tab.is_visible(css(".remark p"))
+      and not tab.overflows_horizontally(css("html, .remark p"))
   }
 }

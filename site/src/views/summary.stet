@@ -1,20 +1,39 @@
 // The finding in a sentence, and the figures behind it.
 import ../figures
 import ../navigation
+import ../rules/bill { Bill }
 import ../rules/saving
+import ../rules/span { Span }
 import ../rules/statement { Line }
 import ../session
 import ../words
 
 // The sleeping drain that's above the sleeping level, from a rise that stays under the threshold.
-live light_drain = figures.charged.sleep - session.night.levels.sleeping * figures.span.length()
+fn light_drain(charged: Bill, span: Span) -> Int {
+  charged.sleep - session.night.levels.sleeping * span.length()
+}
 
 // Any less than a tenth may be the meter's noise.
-live has_light_drain = @light_drain > figures.charged.measured / 10
+fn has_light_drain(charged: Bill, span: Span) -> Bool {
+  light_drain(charged, span) > charged.measured / 10
+}
+
+// With nothing else to report, a light drain is the finding itself.
+fn has_remark(charged: Bill, span: Span) -> Bool {
+  has_other_finding = charged.sleep < charged.measured or session.night.is_level_in_doubt
+  has_light_drain(charged, span) and has_other_finding
+}
+
+// A phone has room for the remark only when there's one. That leaves out a drag that's under way,
+// so that the chart doesn't move under the finger.
+live settled = navigation.selection else session.whole
+live needs_room = has_remark(bill.of(session.night, @settled), @settled)
 
 const light_drain_advice = "It counts as sleep unless you lower the threshold under Detection."
 
-fn light_drain_finding() -> Text { "{portion(@light_drain)} is above the sleeping level." }
+fn light_drain_finding() -> Text {
+  "{portion(light_drain(figures.charged, figures.span))} is above the sleeping level."
+}
 
 pub view Summary() {
   live wakes = session.night.wakes_in(figures.span).map(wake => wake.span)
@@ -23,7 +42,11 @@ pub view Summary() {
 
   <section class="summary" aria-label="Summary">
     <div class="verdict"><Finding/></div>
-    <div class="remark"><Remark/></div>
+    <div class="remark" class.unneeded={not @needs_room}>
+      if has_remark(figures.charged, figures.span) {
+        <p>"{light_drain_finding()} {light_drain_advice}"</p>
+      }
+    </div>
     <dl class="figures">
       <div>
         <dt>"Average current"</dt>
@@ -61,22 +84,12 @@ view Finding() {
   } else if session.night.is_level_in_doubt {
     <p class="finding">"The logs can't settle the sleeping level."</p>
     <p class="advice">"Some of what's counted as sleeping drain may be a task's."</p>
-  } else if @has_light_drain {
+  } else if has_light_drain(figures.charged, figures.span) {
     <p class="finding">{light_drain_finding()}</p>
     <p class="advice">{light_drain_advice}</p>
   } else {
     <p class="finding">"The phone drew only its sleeping current."</p>
     <p class="advice">"There's nothing here to charge to a task."</p>
-  }
-}
-
-// With nothing else to report, a light drain is the finding itself.
-view Remark() {
-  live has_other_finding =
-    figures.charged.sleep < figures.charged.measured or session.night.is_level_in_doubt
-
-  if @has_light_drain and @has_other_finding {
-    <p>"{light_drain_finding()} {light_drain_advice}"</p>
   }
 }
 
