@@ -242,6 +242,7 @@ dialog.help { width: min(52rem, 100vw - 2rem); max-width: none }
 .help-columns section { flex: 1 1 14rem }
 .help-columns section:first-child { flex: 2 1 20rem }
 .help h2 { margin: 0 0 0.75rem; outline: none }
+.help p + h2 { margin-top: 1.5rem }
 .help p { margin: 0.75rem 0 0 }
 
 /* A phone, held either way up */

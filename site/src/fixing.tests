@@ -217,3 +217,17 @@ test "the chart marks just the time that's freed" {
   set(tab, radio, "2")
   expect seconds_saved(tab) == [132, 229]
 }
+
+test "the help gives the fixes' rules and limits" {
+  tab = open_tab("/")
+  tab.click("How it works")
+  for said in [
+    "Keep 1 run in N",
+    "Stop runs after T s",
+    radio,
+    "put off isn't counted",
+    "reconnecting",
+  ] {
+    expect tab.has_text(css("dialog"), said)
+  }
+}

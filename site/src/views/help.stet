@@ -63,6 +63,42 @@ pub view HelpDialog(on.close) {
           "task needed, and every task in a wake-up needs its first and last second. So a task "
           "that rides along with another can use a lot, and gain nothing."
         </p>
+        <h2>"How fixes are estimated"</h2>
+        <p>
+          <b>"Keep 1 run in N"</b>
+          " leaves a task's 1st run, and every Nth after that. All its logged runs are counted in "
+          "order of start, with ties in the log's order, whatever is selected and whether or not "
+          "they woke the phone."
+        </p>
+        <p>
+          <b>"Stop runs after T s"</b>
+          " ends a longer run T after its start. It belongs to wake-ups as if it had been logged "
+          "so, and its tail begins at its new end."
+        </p>
+        <p>
+          <b>"Release the radio after T s"</b>
+          " is for the whole phone. Each remaining radio run needs the shorter of T and its "
+          "wake-up's tail."
+        </p>
+        <p>
+          <b>"Fixes combine"</b>
+          " with each other and with ticks. A ticked task has no runs, whatever else is set for it. "
+          "N is a whole number from 1 to 1,000,000. T is to the millisecond, up to a week, and may "
+          "be 0 only for the radio. Blank means no fix. Fixes last until you put them back or open "
+          "another night, and never change the bill, the summary or the wake-ups."
+        </p>
+        <p>
+          <b>"The saving"</b>
+          " is the charge above the sleeping level in the moments that some task pays for and no "
+          "remaining run needs. In each wake-up that it belongs to, a run needs its work, its tail, "
+          "and the first and last second. A wake-up that loses a run and keeps another is still "
+          "needed, even if both are the same task's."
+        </p>
+        <p>
+          <b>"Remaining runs"</b>
+          " are assumed to cost what they did. Work that's put off isn't counted, nor is waking or "
+          "reconnecting again in a gap that a fix opens."
+        </p>
       </section>
       <section>
         <h2>"Keys"</h2>
