@@ -28,6 +28,14 @@ test "a long wakelock with thousands of runs in it can be analyzed and explored"
   expect tab.texts(css(".lane-names li")).last() == "13 others"
   steps.point(tab, 0.5)
   expect tab.count(css(".readout .swatch")) == 6
+
+  // The other tasks and the two edges need 1,001.5 s of the lock's 4,000 s, and then 25 s less.
+  steps.set(tab, "Stop runs after T s, for lock", "0.001")
+  expect tab.has_text(css(".estimate"), "saves 30 mAh")
+  tab.type("Task to fix", "task1")
+  steps.set(tab, "Keep 1 run in N, for task1", "2")
+  expect tab.has_text(css(".estimate"), "saves 30.2 mAh")
+  expect tab.texts(css(".pace")) == ["100 of 200 runs remain, 40 s apart instead of 20 s."]
 }
 
 // After ten hours at nothing, the phone draws 10 A for the rest of a week, which is 1,580,000 mAh.
@@ -44,6 +52,13 @@ test "the most current for the longest time is billed, and its saving is shown" 
     "heater used 100% of the night's charge.",
     "Without it, standby would go from 0.43 h to no limit.",
   ]
+  steps.set(tab, "Keep 1 run in N, for heater", "1000000")
+  steps.set(tab, "Release the radio after T s", "604800")
+  steps.set(tab, "Stop runs after T s, for heater", "604800")
+  expect tab.has_text(css(".estimate"), "saves 0 nAh")
+  expect tab.texts(css(".pace")) == ["1 of 1 run remains."]
+  steps.set(tab, "Stop runs after T s, for heater", "0.001")
+  expect tab.has_text(css(".estimate"), "saves 1,579,994 mAh")
 }
 
 test "the most current for the longest time can be pointed at, if it's unexplained" {
