@@ -2,6 +2,8 @@
 import ./activity { Run }
 import ./span { Span, day, millisecond }
 
+part proofs/fixes
+
 pub type OneIn = Int where 1 <= it <= 1_000_000
 pub type Timeout = Int where millisecond <= it <= 7 * day
 pub type RadioTimer = Int where 0 <= it <= 7 * day
@@ -53,7 +55,15 @@ fn places_of(runs: [Run]) -> List<Int> {
 
   var places = List.filled(runs.size, 0), counts = Map<Text, Int>()
   order = List.filled_by(runs.size, at => at).sorted_by(at => (runs[at].span.from, at))
-  for at in order {
+  for step, at in order {
+    invariant places.size == runs.size
+    invariant every task: Text {
+      (counts.get(task) else 0) == order[..step].count(i => runs[i].task == task)
+    }
+
+    invariant every done in order[..step] { places[done] == place_of(runs, done) }
+
+    proof place_in_order(runs, order, step)
     places[at] = counts.get(runs[at].task) else 0
     counts[runs[at].task] = places[at] + 1
   }
@@ -71,8 +81,8 @@ pub fn Fixes.stopped(self, run: Run) -> Run {
   }
 
   limit = @stop_after.get(run.task) else return run
-  if run.span.length() <= limit { return run }
-  Run { ..run, span: Span { from: run.span.from, to: run.span.from + limit } }
+  deadline = run.span.from.checked_add(limit) else return run
+  Run { ..run, span: Span { from: run.span.from, to: min(run.span.to, deadline) } }
 }
 
 // The tail that a radio run needs, in a wake-up that had this one.

@@ -41,7 +41,7 @@ fn freed(night: Night, span: Span, removed: Set<Text>) -> List<Span> {
   parts
 }
 
-spec fn is_spare(night: Night, time: Int, removed: Set<Text>) -> Bool {
+pub spec fn is_spare(night: Night, time: Int, removed: Set<Text>) -> Bool {
   any wake in night.wakes { wake.is_spare(time, removed) }
 }
 
@@ -69,7 +69,7 @@ pub fn charge(night: Night, span: Span, removed: Set<Text>) -> Int {
 }
 
 // What "saved" means in every claim. It goes a microsecond at a time, so none is credited twice.
-spec fn spare_charge(night: Night, span: Span, removed: Set<Text>) -> Int {
+pub spec fn spare_charge(night: Night, span: Span, removed: Set<Text>) -> Int {
   night.excess.drawn_when(span, time => is_spare(night, time, removed))
 }
 

@@ -5,7 +5,9 @@ import ./night { Night, belongs }
 import ./saving { Capacity, Outlook, standby_hours }
 import ./span { Span, are_in_order, second }
 import ./trace { all_count, excess_is_part, parts_add_up }
-import ./wake { Wake, needs_moment }
+import ./wake { Wake, needs, needs_moment }
+
+part proofs/trial
 
 // Whether the log's run at this position remains, and belongs to a wake-up once it's been stopped.
 spec fn stays_in(wake: Wake, night: Night, fixes: Fixes, at: Int) -> Bool {
@@ -43,6 +45,69 @@ spec fn is_avoided(wake: Wake, night: Night, fixes: Fixes) -> Bool {
 
 spec fn saved(night: Night, fixes: Fixes, span: Span) -> Int {
   night.excess.drawn_when(span, time => is_spare(night, fixes, time))
+}
+
+// `more` has each fix that `fewer` has, or else a tick for that fix's task.
+spec fn includes(more: Fixes, fewer: Fixes) -> Bool {
+  (fewer.release_after is none or more.release_after == fewer.release_after) and every task: Text {
+    more.removed.has(task)
+      or (not fewer.removed.has(task)
+        and (not fewer.keep_one_in.has(task)
+          or more.keep_one_in.get(task) == fewer.keep_one_in.get(task))
+        and (not fewer.stop_after.has(task)
+          or more.stop_after.get(task) == fewer.stop_after.get(task)))
+  }
+}
+
+// Adding a fix never lowers the saving.
+pub proof fn more_fixes_save_no_less(night: Night, span: Span, fewer: Fixes, more: Fixes) {
+  require includes(more, fewer)
+  claim saved(night, fewer, span) <= saved(night, more, span)
+
+  prove every time in span.from..span.to {
+    if is_spare(night, fewer, time) { is_spare(night, more, time) }
+  } by {
+    prove every wake in night.wakes {
+      if is_spare_in(wake, night, fewer, time) { is_spare_in(wake, night, more, time) }
+    } by {
+      stays_spare(wake, night, fewer, more, time)
+    }
+  }
+}
+
+// However a task's runs are thinned and stopped, ticking it in place of that saves no less.
+pub proof fn ticking_saves_most(night: Night, span: Span, task: Text, eased: Fixes, ticked: Fixes) {
+  require ticked.removed.has(task) and ticked.release_after == eased.release_after
+  require every other: Text {
+    other == task
+      or (ticked.removed.has(other) == eased.removed.has(other)
+        and ticked.keep_one_in.get(other) == eased.keep_one_in.get(other)
+        and ticked.stop_after.get(other) == eased.stop_after.get(other))
+  }
+
+  claim saved(night, eased, span) <= saved(night, ticked, span)
+
+  more_fixes_save_no_less(night, span, eased, ticked)
+}
+
+spec fn is_ticks_alone(fixes: Fixes) -> Bool {
+  fixes.keep_one_in.is_empty() and fixes.stop_after.is_empty() and fixes.release_after is none
+}
+
+// Ticks alone save just what "Gain without" goes by, so all that's proved of that holds for them.
+pub proof fn ticks_are_removals(night: Night, span: Span, fixes: Fixes) {
+  require is_ticks_alone(fixes)
+  claim saved(night, fixes, span) == saving.spare_charge(night, span, fixes.removed)
+
+  prove every time in span.from..span.to {
+    is_spare(night, fixes, time) == saving.is_spare(night, time, fixes.removed)
+  } by {
+    prove every wake in night.wakes {
+      is_spare_in(wake, night, fixes, time) == wake.is_spare(time, fixes.removed)
+    } by {
+      ticks_free_the_same(wake, night, fixes, time)
+    }
+  }
 }
 
 // What the fixes do to one wake-up.
@@ -84,6 +149,18 @@ fn log_after(runs: [Run], fixes: Fixes) -> Log {
 
   var remaining = List<Run>(), dropped = List<Run>(), cut_off = List<Run>()
   for at, remains in fixes.which_remain(runs) {
+    invariant every i, done in runs[..at] {
+      if fixes.keeps(runs, i) { remaining.has(fixes.stopped(done)) } else { dropped.has(done) }
+    }
+
+    invariant every left in remaining {
+      any i, done in runs { fixes.keeps(runs, i) and left == fixes.stopped(done) }
+    }
+
+    invariant every gone in dropped {
+      any i, done in runs { not fixes.keeps(runs, i) and gone == done }
+    }
+
     run = runs[at]
     if not remains {
       dropped.push(run)
@@ -106,6 +183,9 @@ fn outcome_of(wake: Wake, night: Night, fixes: Fixes, log: Log) -> Outcome {
   kept = night.runs_among(log.remaining, wake.span)
   has_lost = not night.runs_among(log.dropped, wake.span).is_empty()
     or wake.runs.any(run => not night.would_belong(fixes.stopped(run), wake.span))
+  prove has_lost == loses_a_run(wake, night, fixes)
+  prove are_kept(kept, wake, night, fixes)
+  proof kept_runs_decide(kept, wake, night, fixes)
   Outcome {
     span: wake.span,
     freed: wake.freed_beside(kept, fixes.shortened(wake.tail)),
@@ -140,9 +220,39 @@ pub fn Trial.freed(self, span: Span) -> List<Span> {
     is_spare(@night.value, @fixes, time) == any part in result { part.has(time) }
   }
 
+  claim every part in result { spares_the_rest(@night.value, @fixes, part) }
+
   var parts = List<Span>()
-  for outcome in @outcomes { parts.append(span.parts_of(outcome.freed)) }
+  for i, outcome in @outcomes {
+    invariant are_in_order(parts)
+    invariant every part in parts {
+      span.covers(part) and i > 0 and part.to <= @night.wakes[i - 1].span.to
+    }
+
+    invariant every time in span.from..span.to {
+      (any done in @night.wakes[..i] { is_spare_in(done, @night.value, @fixes, time) })
+        == any part in parts { part.has(time) }
+    }
+
+    parts.append(span.parts_of(outcome.freed))
+  }
+
+  prove every part in parts { spares_the_rest(@night.value, @fixes, part) } by {
+    spare_time_is_not_needed(@night.value, @fixes, part)
+  }
+
   parts
+}
+
+// No remaining run needs any of this part, in a wake-up that it belongs to.
+spec fn spares_the_rest(night: Night, fixes: Fixes, part: Span) -> Bool {
+  every wake in night.wakes {
+    every at, run in night.activity.runs {
+      if stays_in(wake, night, fixes, at) {
+        not needs(fixes.stopped(run), part.within(wake.span), wake.span, fixes.shortened(wake.tail))
+      }
+    }
+  }
 }
 
 pub fn Trial.outlook(self, span: Span, capacity: Capacity) -> Outlook {
@@ -155,7 +265,11 @@ pub fn Trial.outlook(self, span: Span, capacity: Capacity) -> Outlook {
   claim identical(result.before, standby_hours(capacity, drawn, span))
   claim identical(result.after, standby_hours(capacity, drawn - result.saved, span))
 
-  charge = @freed(span).sum(part => @night.excess.charge(part))
+  parts = @freed(span)
+  proof parts_add_up(@night.excess, parts, span, time => is_spare(@night.value, @fixes, time))
+  proof saving_is_part(@night.value, @fixes, span)
+  proof excess_is_part(@night.excess, @night.trace, @night.levels.sleeping, span)
+  charge = parts.sum(part => @night.excess.charge(part))
   Outlook(@night.trace.charge(span), charge, span, capacity)
 }
 

@@ -351,7 +351,8 @@ pub fn Slice.is_freed_by(self, removed: Set<Text>) -> Bool {
 pub spec fn Wake.is_paid_for(self, time: Int) -> Bool {
   opaque
 
-  @span.has(time) and any task: Text { pays_for(task, time, @span, @runs, @tail) is not none }
+  @span.from <= time < @span.to
+    and any task: Text { pays_for(task, time, @span, @runs, @tail) is not none }
 }
 
 // The time that the phone could have slept through if only these runs had belonged to the wake-up,
@@ -364,15 +365,32 @@ pub fn Wake.freed_beside(self, kept: [Run], tail_length: Size) -> List<Span> {
         and every run in kept { not needs_moment(run, time, @span, tail_length) })
   }
 
-  var stays = @slices.filter(slice => slice.payers.is_empty()).map(slice => slice.span)
-  stays.append(kept.map(run => reach(run, tail_length)))
-  if not kept.is_empty() { stays.extend([opening(@span), closing(@span)]) }
-  @span.without(stays)
+  @span.without(@unexplained() + @needed_by(kept, tail_length))
 }
 
-// Whether none of it is unexplained.
-pub fn Wake.is_all_paid_for(self) -> Bool {
-  claim result == every time in @span.from..@span.to { @is_paid_for(time) }
+fn Wake.needed_by(self, kept: [Run], tail_length: Size) -> List<Span> {
+  claim every time in @span.from..@span.to {
+    (any part in result { part.has(time) })
+      == any run in kept { needs_moment(run, time, @span, tail_length) }
+  }
+
+  if kept.is_empty() { return [] }
+  kept.map(run => reach(run, tail_length)) + [opening(@span), closing(@span)]
+}
+
+fn Wake.unexplained(self) -> List<Span> {
+  claim every part in result { @span.from <= part.from < part.to <= @span.to }
+  claim every time in @span.from..@span.to {
+    (any part in result { part.has(time) }) == not @is_paid_for(time)
+  }
+
+  prove every slice in @slices {
+    every time in slice.span.from..slice.span.to {
+      @is_paid_for(time) == not slice.payers.is_empty()
+    }
+  } by {
+    slice_is_paid_for(self, slice)
+  }
 
   prove every time in @span.from..@span.to {
     any slice in @slices { slice.span.has(time) }
@@ -380,5 +398,12 @@ pub fn Wake.is_all_paid_for(self) -> Bool {
     tiles_cover(@slices, @span, time)
   }
 
-  @slices.all(slice => not slice.payers.is_empty())
+  @slices.filter(slice => slice.payers.is_empty()).map(slice => slice.span)
+}
+
+// Whether none of it is unexplained.
+pub fn Wake.is_all_paid_for(self) -> Bool {
+  claim result == every time in @span.from..@span.to { @is_paid_for(time) }
+
+  @unexplained().is_empty()
 }

@@ -16,3 +16,10 @@ proof fn slice_is_spare(wake: Wake, slice: Slice, removed: Set<Text>) {
     wake.is_spare(time, removed) == slice.is_freed_by(removed)
   }
 }
+
+proof fn slice_is_paid_for(wake: Wake, slice: Slice) {
+  require wake.slices.has(slice)
+  claim every time in slice.span.from..slice.span.to {
+    wake.is_paid_for(time) == not slice.payers.is_empty()
+  }
+}

@@ -1,0 +1,91 @@
+part of trial
+
+// These are just the remaining runs that belong to a wake-up.
+spec fn are_kept(kept: [Run], wake: Wake, night: Night, fixes: Fixes) -> Bool {
+  (every at, run in night.activity.runs {
+    if stays_in(wake, night, fixes, at) { kept.has(fixes.stopped(run)) }
+  })
+    and every left in kept {
+      any at, run in night.activity.runs {
+        stays_in(wake, night, fixes, at) and left == fixes.stopped(run)
+      }
+    }
+}
+
+// Any one of them needs the wake-up's first moment, so it's avoided only if there are none.
+proof fn kept_runs_decide(kept: [Run], wake: Wake, night: Night, fixes: Fixes) {
+  require are_kept(kept, wake, night, fixes)
+  claim keeps_a_run(wake, night, fixes) == not kept.is_empty()
+  claim every time: Int {
+    is_spare_in(wake, night, fixes, time)
+      == (wake.is_paid_for(time) and every run in kept {
+        not needs_moment(run, time, wake.span, fixes.shortened(wake.tail))
+      })
+  }
+
+  claim is_avoided(wake, night, fixes)
+      == (kept.is_empty()
+        and every time in wake.span.from..wake.span.to { wake.is_paid_for(time) }) by {
+    prove if not kept.is_empty() { not is_spare_in(wake, night, fixes, wake.span.from) }
+  }
+}
+
+proof fn spare_time_is_not_needed(night: Night, fixes: Fixes, part: Span) {
+  require every time in part.from..part.to { is_spare(night, fixes, time) }
+  claim spares_the_rest(night, fixes, part)
+
+  prove every wake in night.wakes {
+    every at, run in night.activity.runs {
+      if stays_in(wake, night, fixes, at) {
+        not needs(fixes.stopped(run), part.within(wake.span), wake.span, fixes.shortened(wake.tail))
+      }
+    }
+  } by {
+    inside = part.within(wake.span)
+    prove every time in inside.from..inside.to { is_spare_in(wake, night, fixes, time) }
+    needs_some_moment(fixes.stopped(run), inside, wake.span, fixes.shortened(wake.tail))
+  }
+}
+
+proof fn needs_some_moment(run: Run, part: Span, wake_up: Span, tail: Size) {
+  claim if needs(run, part, wake_up, tail) {
+    any time in part.from..part.to { needs_moment(run, time, wake_up, tail) }
+  }
+
+  prove if needs(run, part, wake_up, tail) {
+    needs_moment(run, part.from, wake_up, tail)
+      or needs_moment(run, part.to - 1, wake_up, tail)
+      or (part.has(run.span.from) and needs_moment(run, run.span.from, wake_up, tail))
+  }
+}
+
+// A run that stays with more fixes stays with fewer too, and then needs no less.
+proof fn stays_spare(wake: Wake, night: Night, fewer: Fixes, more: Fixes, time: Int) {
+  require includes(more, fewer) and wake.span.from < wake.span.to
+  claim if is_spare_in(wake, night, fewer, time) { is_spare_in(wake, night, more, time) }
+
+  prove every at, run in night.activity.runs {
+    if stays_in(wake, night, more, at) {
+      fewer.keeps(night.activity.runs, at)
+        and more.stopped(run).span.to <= fewer.stopped(run).span.to
+        and stays_in(wake, night, fewer, at)
+    }
+  }
+}
+
+proof fn ticks_free_the_same(wake: Wake, night: Night, fixes: Fixes, time: Int) {
+  require night.wakes.has(wake) and is_ticks_alone(fixes)
+  claim is_spare_in(wake, night, fixes, time) == wake.is_spare(time, fixes.removed)
+
+  prove every at, run in night.activity.runs {
+    fixes.stopped(run) == run
+      and stays_in(wake, night, fixes, at)
+        == (wake.runs.has(run) and not fixes.removed.has(run.task))
+  }
+}
+
+proof fn saving_is_part(night: Night, fixes: Fixes, span: Span) {
+  claim 0 <= saved(night, fixes, span) <= night.excess.drawn(span)
+
+  all_count(night.excess, span, _ => true)
+}
