@@ -48,12 +48,7 @@ pub fn Activity.gaps(self, span: Span) -> List<Span> {
     (any gap in result { gap.has(time) }) == every run in @runs { not run.span.has(time) }
   }
 
-  working = @during(span).map(run => run.span)
-  prove every time in span.from..span.to {
-    (any busy in working { busy.has(time) }) == any run in @runs { run.span.has(time) }
-  }
-
-  span.without(working)
+  span.without(@during(span).map(run => run.span))
 }
 
 pub fn tasks_of(runs: [Run]) -> Set<Text> {

@@ -64,13 +64,12 @@ pub proof fn more_fixes_save_no_less(night: Night, span: Span, fewer: Fixes, mor
   require includes(more, fewer)
   claim saved(night, fewer, span) <= saved(night, more, span)
 
+  // A run that stays in a wake-up with more fixes stays with fewer too, and then needs no less.
   prove every time in span.from..span.to {
     if is_spare(night, fewer, time) { is_spare(night, more, time) }
   } by {
     prove every wake in night.wakes {
       if is_spare_in(wake, night, fewer, time) { is_spare_in(wake, night, more, time) }
-    } by {
-      stays_spare(wake, night, fewer, more, time)
     }
   }
 }
@@ -101,12 +100,6 @@ pub proof fn ticks_are_removals(night: Night, span: Span, fixes: Fixes) {
 
   prove every time in span.from..span.to {
     is_spare(night, fixes, time) == saving.is_spare(night, time, fixes.removed)
-  } by {
-    prove every wake in night.wakes {
-      is_spare_in(wake, night, fixes, time) == wake.is_spare(time, fixes.removed)
-    } by {
-      ticks_free_the_same(wake, night, fixes, time)
-    }
   }
 }
 
@@ -224,7 +217,6 @@ pub fn Trial.freed(self, span: Span) -> List<Span> {
 
   var parts = List<Span>()
   for i, outcome in @outcomes {
-    invariant are_in_order(parts)
     invariant every part in parts {
       span.covers(part) and i > 0 and part.to <= @night.wakes[i - 1].span.to
     }

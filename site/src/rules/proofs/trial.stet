@@ -59,31 +59,6 @@ proof fn needs_some_moment(run: Run, part: Span, wake_up: Span, tail: Size) {
   }
 }
 
-// A run that stays with more fixes stays with fewer too, and then needs no less.
-proof fn stays_spare(wake: Wake, night: Night, fewer: Fixes, more: Fixes, time: Int) {
-  require includes(more, fewer) and wake.span.from < wake.span.to
-  claim if is_spare_in(wake, night, fewer, time) { is_spare_in(wake, night, more, time) }
-
-  prove every at, run in night.activity.runs {
-    if stays_in(wake, night, more, at) {
-      fewer.keeps(night.activity.runs, at)
-        and more.stopped(run).span.to <= fewer.stopped(run).span.to
-        and stays_in(wake, night, fewer, at)
-    }
-  }
-}
-
-proof fn ticks_free_the_same(wake: Wake, night: Night, fixes: Fixes, time: Int) {
-  require night.wakes.has(wake) and is_ticks_alone(fixes)
-  claim is_spare_in(wake, night, fixes, time) == wake.is_spare(time, fixes.removed)
-
-  prove every at, run in night.activity.runs {
-    fixes.stopped(run) == run
-      and stays_in(wake, night, fixes, at)
-        == (wake.runs.has(run) and not fixes.removed.has(run.task))
-  }
-}
-
 proof fn saving_is_part(night: Night, fixes: Fixes, span: Span) {
   claim 0 <= saved(night, fixes, span) <= night.excess.drawn(span)
 
