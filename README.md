@@ -98,18 +98,32 @@ unticking brings those settings back. The other three are these:
 
 N is a whole number from 1 to 1,000,000. T is to the millisecond, up to a week, and may be 0 only
 for the radio. Blank means no fix. Anything else is refused, and the last good value stays in use.
+A comma in T is a decimal mark, and one that could be between thousands, as in 1,500, is refused.
 
 In each wake-up that it belongs to, a remaining run needs its work, its tail, and the first and last
 second. The saving is the charge above the sleeping level in those moments of the selection that
 some task pays for and no remaining run needs. A shared wake-up is still needed if it loses a run
-and keeps another, even of the same task.
+and keeps another, even of the same task. A stopped run is lost only to the wake-ups that it no
+longer belongs to.
 
-Every fix in force is listed, even if its task has no row in the selection. Fixes last through
-changes of selection and Detection, until "Put them back" or another night. They never change the
-bill, "Gain without", the summary, the wake-ups and their tails, or the CSV.
+- Proved, for any selection and any fixes: just those runs remain, with just those ends and tails,
+  and the saving is just that charge, with each moment taken once. No remaining run needs any of the
+  time that's freed. The avoided wake-ups are just those that touch the selection and have every
+  moment freed, so no remaining run belongs to one. The count of those still needed is exact too.
+- Proved too: ticks alone save just what removing their tasks does, by the rule above.
+- Only tested: reading what's typed, the count of runs that remain and the time between them.
+
+The chart marks what would be saved. The lanes mark the runs that are dropped and the rest of each
+that's stopped, and still show the tails as measured. Every fix in force is listed, even if its task
+has no row in the selection. Fixes last through changes of selection and Detection, until "Put them
+back" or another night. They never change the bill, "Gain without", the summary, the wake-ups and
+their tails, or the CSV. All of that is only tested.
 
 **Adding a fix never lowers the saving.** Thinning and stopping a task's runs never saves more than
 ticking it would, with the other fixes the same.
+
+- Proved: both, for any selection. Changing a fix isn't adding one, and 1 run in 3 can save less
+  than 1 in 2, since other runs remain.
 
 **The sleeping level that's found is never higher than the current alone would give.** It's the
 middle of the lowest cluster of readings. If the log has a minute or more, in all, with no logged
@@ -186,6 +200,8 @@ page is tested with 10 A for most of a week.
 
 - Runs that remain after a fix are assumed to cost what they did. Work that's put off isn't counted,
   nor is waking or reconnecting again in a gap that a fix opens.
+- A stopped run needs nothing of a wake-up that it no longer belongs to, even if its new tail would
+  reach that far. It's the same for a run that was logged so.
 - On a night with no time free of tasks, a wakelock can't be told from a phone that sleeps badly.
   Its drain may count as sleep until you type the level. A log under ten minutes gets no notice.
 - If half or more of the log is zeros, or of its time free of tasks where that's a minute or more,
@@ -211,9 +227,10 @@ page is tested with 10 A for most of a week.
 
 In site/src, `rules/` has the analysis and its claims, with helper lemmas in `rules/proofs/`.
 `sources/` generates and reads nights, `chart/` makes the drawings, and `views/` has the markup. The
-page's state is in `session`, `navigation` and `figures`.
+page's state is in `session`, `navigation`, `figures` and `plan`.
 
 It uses Stet's look, data tables, gestures, dialogs, menus, toasts, tooltips, shortcuts, uploads and
-icons. Three parts that might have fitted were left. extra/zoomable magnifies a finished picture
-both ways, and this chart is redrawn along one. A range slider can't pick out a millisecond of eight
-hours. extra/panes fills a fixed box, and this page scrolls and stacks on a phone.
+icons. Four parts that might have fitted were left. extra/zoomable magnifies a finished picture both
+ways, and this chart is redrawn along one. A range slider can't pick out a millisecond of eight
+hours. extra/panes fills a fixed box, and this page scrolls and stacks on a phone. The task to fix
+is chosen by a plain select, since a combobox would bring up a phone's keyboard for a short list.
