@@ -270,7 +270,8 @@ dialog.help { width: min(52rem, 100vw - 2rem); max-width: none }
   .fix .words { flex: 1; white-space: normal }
   .fix .unit { width: 0.5rem }
   .what-if .fix input, .fixes button { height: 2.5rem }
-  .what-if .fix input { width: 6.2rem }
+  .what-if .fix input { width: 6.2rem; font-size: 1rem }
+  .task-choice select { font-size: 1rem }
   .fixes button { width: 2.5rem }
   .legend .hint, .remainder small { display: none }
   .ranking :is(th, td):nth-child(2) { display: none }
