@@ -8,6 +8,12 @@ pages are experimental.
     stet test
     stet prove
 
+## An open question
+
+Should a short wake-up count as paging if a logged run belongs to it? The ticket on paging goes by
+length alone, but it takes the charge out of "Unexplained", and every task that's working has to pay
+its share. So for now such a wake-up stays a real one, and its tasks pay for it.
+
 ## Using it
 
 It opens on a generated night, and the menu has two more. **Paste logs** takes your own, as text or
@@ -23,7 +29,8 @@ files. They aren't sent anywhere, and a reload forgets them.
 - Tick several tasks to remove them together. Two apps on one alarm save almost nothing apart.
 - If a task has to stay, keep 1 of its runs in N, stop its runs after T s, or release the whole
   phone's radio after T s. These fixes combine with each other and with ticks, in one estimate.
-- **Detection** overrules what was found, and lines up a task log that's on another clock.
+- **Detection** overrules what was found, lines up a task log that's on another clock, and tells
+  the modem's paging from the real wake-ups.
 
 A reading holds until the next, and the last one marks the end. Headings may name other units, and
 times may be times of day. Without a radio column, any task may leave a tail. A log may cover a week
@@ -39,9 +46,9 @@ voltage or power as current, or if a row has more cells than there are headings.
 
 ## The rules
 
-**Sleeping drain, task shares and the unexplained remainder add up exactly to the measured charge.**
-Charge is counted in whole picocoulombs. Sleeping drain is all of it between wake-ups, and the
-sleeping level during them.
+**Sleeping drain, task shares, any paging and the unexplained remainder add up exactly to the
+measured charge.** Charge is counted in whole picocoulombs. Sleeping drain is all of it between
+wake-ups, and the sleeping level during them.
 
 - Proved, for any selection: the parts add up to each reading's current times its time in the
   selection, and sleeping drain is just what's said above. Each task that was charged has one line,
@@ -158,6 +165,28 @@ reading, and goes on through dips of up to half a second, or the length that's t
 - Proved: that, of the night that the page uses. The count of runs in no wake-up is exact.
 - Only tested: the half second.
 
+**A wake-up that lasts no longer than "Paging up to, ms" is a paging pulse, unless a logged run
+belongs to it.** That goes by its whole length, dips included, whatever is selected. The field takes
+a whole number from 1 to 1,000, and blank means that there's no paging. Anything else is refused,
+and the last good value stays in use. Reset, or another night, clears it. While it's set:
+
+- Pulses are left out of the summary's count and time awake, the list of wake-ups, their lane, and
+  the steps to the next and previous one. The chart still draws their current, in paging's color. A
+  click opens a pulse only if no real wake-up is in reach.
+- The bill has a "Paging" line, even at zero, which says how many pulses touch the selection. What
+  they drew in it above the sleeping level moves there, out of "Unexplained". The CSV has that
+  figure too.
+- The summary's finding goes by what's still unexplained. Where it would say that the phone drew
+  only its sleeping current, and paging cost something, it gives paging's share instead.
+
+For every other rule here a pulse is still a wake-up, as it is in lining up the log and in the
+warning about clocks. A short wake-up may be that of a run whose clock is off.
+
+**The paging field never changes the measured charge, the sleeping drain or "Standby at this
+rate".** Nor does it change a task's share or any saving. Paging and "Unexplained" are rounded as
+one figure and then divided, so no other figure moves by even 0.01. With the field blank, nothing is
+paging and there's no line or row for it.
+
 **A rise that stays under the threshold is sleeping drain, and no task pays for it.** If a
 selection's sleeping drain exceeds the sleeping level times its length by over a tenth of its
 measured charge, the summary gives that excess as a share of the charge, beside whatever else it
@@ -219,6 +248,11 @@ page is tested with 10 A for most of a week.
   unexplained, or is paid by whoever is working, unless you type a usual tail that allows it.
 - Runs from before or after the current log count as having no wake-up, so a much longer task log
   gets the warning about clocks. So may a light drain's runs, on a night that has other wake-ups.
+- Length alone can't show that a pulse was the modem's. A bug that wakes the phone as briefly, and
+  logs nothing, counts as paging too.
+- Paging that's within a dip of a wake-up, or of the next pulse, is part of a longer wake-up. A
+  pulse during a logged run, or the first within a second of a radio run's end, is a real wake-up
+  that the task pays for. So a lock that's logged for hours is charged for the paging in them.
 - A task that pays nothing has no row, so it can't be given a fix, even if it needs a wake-up.
 - In times of day, readings have to be under twelve hours apart. A longer run has to be inside the
   log, or be given by its duration.
