@@ -13,17 +13,22 @@ pub const usual_dip = 500 * millisecond
 // after it has ended.
 pub const longest_lag = 1 * second
 
+pub type PulseLength = Int where millisecond <= it <= second
+
 // What's none is found from the trace, or has its usual value.
 pub data Settings {
   sleeping: Current? = none,
   threshold: Current? = none,
   usual_tail: Size? = none,
   longest_dip: Size? = none,
+  // Unless this is given, nothing is taken for the modem's paging.
+  longest_pulse: PulseLength? = none,
   // Added to the task log's times, since the phone's clock isn't the meter's.
   log_shift: Int = 0,
 }
 
 // `excess` is the current above the sleeping level, which is all that a task can be charged for.
+// `wakes` includes the paging pulses.
 pub type Night {
   pub readonly trace: Trace,
   pub readonly excess: Trace,
@@ -31,6 +36,7 @@ pub type Night {
   pub readonly levels: Levels,
   pub readonly is_level_in_doubt: Bool,
   pub readonly usual_tail: Size,
+  pub readonly longest_pulse: PulseLength?,
   pub readonly wakes: List<Wake>,
 }
   claim @excess.is_above(@trace, @levels.sleeping)
@@ -123,6 +129,7 @@ pub fn Night.new(take trace: Trace, runs: [Run], settings: Settings = Settings {
   claim if settings.sleeping is some(typed) { result.levels.sleeping == typed }
   claim if settings.threshold is some(typed) { result.levels.threshold == typed }
   claim if settings.usual_tail is some(typed) { result.usual_tail == typed }
+  claim result.longest_pulse == settings.longest_pulse
 
   // A threshold that isn't typed is well clear of the sleeping level.
   claim settings.threshold is not none or result.levels.has_margin()
@@ -141,7 +148,8 @@ pub fn Night.new(take trace: Trace, runs: [Run], settings: Settings = Settings {
     else tail.usual(spans.filter_map(span => tail.measure(span, runs_of(span, spans, activity))))
   wakes = wakes_at(spans, activity, usual_tail)
   excess = trace.above(levels.sleeping)
-  Night { trace, excess, activity, levels, is_level_in_doubt, usual_tail, wakes }
+  longest_pulse = settings.longest_pulse
+  Night { trace, excess, activity, levels, is_level_in_doubt, usual_tail, longest_pulse, wakes }
 }
 
 spec fn is_shifted(run: Run, logged: Run, shift: Int) -> Bool {
@@ -207,6 +215,37 @@ pub fn Night.wakes_in(self, span: Span) -> [Wake] {
   prove every wake in @wakes[first..past_last] { wake.span.overlaps(span) }
   prove identical(@wakes[..], @wakes[..first] + @wakes[first..past_last] + @wakes[past_last..])
   @wakes[first..past_last]
+}
+
+// A paging pulse is a wake-up that's no longer than the limit. But one that a run belongs to is
+// that task's to pay for, however short it is.
+pub spec fn is_paging(night: Night, wake_up: Span) -> Bool {
+  limit = night.longest_pulse else return false
+  wake_up.to - wake_up.from <= limit
+    and every run in night.activity.runs { not belongs(run, wake_up, night.wakes) }
+}
+
+pub fn Night.is_pulse(self, wake: Wake) -> Bool {
+  claim if @wakes.has(wake) { result == is_paging(self, wake.span) }
+
+  @longest_pulse is some(limit) and wake.span.length() <= limit and wake.runs.is_empty()
+}
+
+// How many paging pulses overlap a span.
+pub fn Night.pulse_count(self, span: Span) -> Int {
+  claim result == @wakes.count(wake => wake.span.overlaps(span) and is_paging(self, wake.span))
+
+  @wakes_in(span).count(wake => @is_pulse(wake))
+}
+
+// The wake-ups that overlap a span, and aren't paging pulses.
+pub fn Night.real_wake_ups(self, span: Span) -> List<Span> {
+  claim result
+    == @wakes
+      .filter(wake => wake.span.overlaps(span) and not is_paging(self, wake.span))
+      .map(wake => wake.span)
+
+  @wakes_in(span).filter_map(wake => if @is_pulse(wake) { none } else { wake.span })
 }
 
 // Whether a run would belong to one of the wake-ups, if it had been logged.
