@@ -1,6 +1,6 @@
 // Where the charge of any span of a night went.
 import ./activity { Run }
-import ./night { Night }
+import ./night { Night, is_paging }
 import ./span { Span }
 import ./trace { excess_is_part }
 import ./wake { Cause, Slice, Wake, pays_for }
@@ -24,10 +24,11 @@ pub type Bill {
   pub readonly measured: Int = 0,
   pub readonly sleep: Int = 0,
   pub readonly shares: Map<Text, Share> = Map(),
+  pub readonly paging: Int = 0,
   pub readonly unexplained: Int = 0,
 }
-  claim @measured == @sleep + sum_of(@shares) + @unexplained
-  claim @sleep >= 0 and @unexplained >= 0
+  claim @measured == @sleep + sum_of(@shares) + @paging + @unexplained
+  claim @sleep >= 0 and @paging >= 0 and @unexplained >= 0
 
 spec fn sum_of(shares: Map<Text, Share>) -> Int {
   shares.values().sum(share => share.work + share.tail + share.waking)
@@ -62,12 +63,19 @@ spec fn excess_in(part: Span, night: Night, span: Span) -> Int {
     - night.excess.drawn_before(span.nearest(part.from))
 }
 
+spec fn paging_in(wake: Wake, night: Night, span: Span) -> Int {
+  if is_paging(night, wake.span) { excess_in(wake.span, night, span) } else { 0 }
+}
+
 // The bill is added up a piece at a time, and nothing is left over to be explained away.
 pub fn of(night: Night, span: Span) -> Bill {
   claim result.measured == night.trace.drawn(span)
 
   // Sleeping drain is everything but what's above the sleeping level in a wake-up.
   claim result.sleep == result.measured - night.wakes.sum(wake => excess_in(wake.span, night, span))
+
+  // Paging is what the pulses drew above the sleeping level.
+  claim result.paging == night.wakes.sum(wake => paging_in(wake, night, span))
   claim every task: Text {
     every cause: Cause {
       owed(result.shares, task, cause) == due(night, span, task, cause)
@@ -80,6 +88,7 @@ pub fn of(night: Night, span: Span) -> Bill {
     invariant bill.measured == night.trace.drawn(Span { from: span.from, to: billed_to })
     invariant bill.sleep
       == bill.measured - wakes[..i].sum(done => excess_in(done.span, night, span))
+    invariant bill.paging == wakes[..i].sum(done => paging_in(done, night, span))
     invariant every task: Text {
       every cause: Cause {
         owed(bill.shares, task, cause)
@@ -89,7 +98,12 @@ pub fn of(night: Night, span: Span) -> Bill {
 
     awake = wake.span.within(span)
     bill.add_sleep(night.trace.charge(Span { from: billed_to, to: awake.from }))
-    bill.add_wake(night, wake, span)
+    if night.is_pulse(wake) {
+      bill.add_pulse(night, awake)
+    } else {
+      bill.add_wake(night, wake, span)
+    }
+
     billed_to = awake.to
   }
 
@@ -149,7 +163,17 @@ fn Bill.add_sleep(edit self, charge: Int) {
   @sleep += charge
 }
 
+// `part` is as much of a paging pulse as is being billed.
+fn Bill.add_pulse(edit self, night: Night, part: Span) {
+  proof excess_is_part(night.excess, night.trace, night.levels.sleeping, part)
+  excess = night.excess.charge(part)
+  @add_sleep(night.trace.charge(part) - excess)
+  @measured += excess
+  @paging += excess
+}
+
 fn Bill.add_wake(edit self, night: Night, wake: Wake, span: Span) {
+  claim @paging == old @paging
   claim @measured == old @measured + night.trace.drawn(wake.span.within(span))
   claim @measured - @sleep == old (@measured - @sleep) + excess_in(wake.span, night, span)
   claim every task: Text {
@@ -247,7 +271,7 @@ pub fn Bill.ranking(self) -> List<(Text, Share)> {
     }
   }
 
-  claim result.sum(((_, share)) => share.total()) == @measured - @sleep - @unexplained
+  claim result.sum(((_, share)) => share.total()) == @measured - @sleep - @paging - @unexplained
 
   var ranked = @shares.map((task, share) => (task, share)).filter(((_, share)) => share.total() > 0)
   ranked.sort_by(((task, share)) => (-share.total(), task[..]))

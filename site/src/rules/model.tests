@@ -1,6 +1,6 @@
 // A slow model, which decides each tick of a night by itself.
 import ./activity { Run }
-import ./night { Night, Settings }
+import ./night { Night, PulseLength, Settings }
 import ./span { Span, between, millisecond }
 import ./trace { Trace }
 
@@ -11,6 +11,7 @@ pub const tasks: List<Text> = ["a", "b", "c"]
 
 pub type Ticks = Int where 1 <= it <= 14
 pub type Moment = Int where 0 <= it <= 60
+pub type PulseTicks = Int where 1 <= it <= 4
 pub type Level = dim | asleep | tail | busy
 pub data Stretch { ticks: Ticks, level: Level }
 pub type Name = a | b | c
@@ -23,7 +24,7 @@ pub table current(level: Level) -> Int {
   :busy   => 301_000
 }
 
-pub fn night_of(stretches: [Stretch], jobs: [Job], tail_ticks: Ticks) -> Night {
+pub fn night_of(stretches: [Stretch], jobs: [Job], tail_ticks: Ticks, pulse_ticks: PulseTicks? = none) -> Night {
   var trace = Trace()
   for it in stretches { trace.extend(trace.end + it.ticks * tick, current(it.level)) }
   runs = jobs.map(job => Run {
@@ -36,6 +37,7 @@ pub fn night_of(stretches: [Stretch], jobs: [Job], tail_ticks: Ticks) -> Night {
     sleeping,
     threshold: 8000,
     usual_tail: tail_ticks * tick,
+    longest_pulse: pulse_ticks.map(ticks => PulseLength(ticks * tick)),
   })
 }
 

@@ -3,7 +3,8 @@ import ./bill
 import ./examples { local, ms, trace_of }
 import ./fixes { Fixes }
 import ./model {
-  Job, Moment, Name, Stretch, Ticks, current, night_of, sleeping, tasks, tick, verdict, wake_ups_of,
+  Job, Moment, Name, PulseTicks, Stretch, Ticks, current, night_of, sleeping, tasks, tick, verdict,
+  wake_ups_of,
 }
 import ./span { between }
 import ./trial { Trial }
@@ -14,13 +15,14 @@ test "bills and savings agree with a tick-by-tick model" (
   tail_ticks: Ticks,
   ends: (Moment, Moment),
   dropped: List<Name>,
+  pulse_ticks: PulseTicks?,
 ) {
-  night = night_of(stretches, jobs, tail_ticks)
+  night = night_of(stretches, jobs, tail_ticks, pulse_ticks: pulse_ticks)
   removed = Set.of(dropped.map(name => Text(name.name)))
   selected = between(ends.0, ends.1)
   currents = stretches.flat_map(it => List.filled(it.ticks, current(it.level)))
 
-  var sleep = 0, saved = 0, owed = Map<Text, Int>()
+  var sleep = 0, saved = 0, owed = Map<Text, Int>(), paging = 0, pulses = Set<Int>()
   for at in selected.from..min(selected.to, currents.size) {
     sleep += currents[at] * tick
     wake = night.wakes.first_where(wake => wake.span.has(at * tick)) else continue
@@ -31,11 +33,16 @@ test "bills and savings agree with a tick-by-tick model" (
     (payers, needers) = verdict(at, first, past, wake.tail / tick, its_jobs)
     for task in payers { owed.get_or_insert(task, 0) += excess / payers.size }
     if not payers.is_empty() and needers.all(task => removed.has(task)) { saved += excess }
+    if its_jobs.is_empty() and past - first <= (pulse_ticks else 0) {
+      paging += excess
+      pulses.add(first)
+    }
   }
 
   span = between(selected.from * tick, selected.to * tick)
   found = bill.of(night, span)
   expect found.sleep == sleep and charge(night, span, removed) == saved
+  expect found.paging == paging and night.pulse_count(span) == pulses.size
   if outlook(night, span, removed, 4000).hours_gained() is some(hours) {
     expect hours >= 0.0 and (hours > 0.0) == (saved > 0)
   }
@@ -47,6 +54,27 @@ test "bills and savings agree with a tick-by-tick model" (
     expect 0 <= share - (owed.get(task) else 0) <= selected.length()
     expect charge(night, span, Set.of([task])) <= share
   }
+}
+
+// Every wake-up is short, so each is a pulse, or is a little too long, or has a run.
+test "paging takes nothing from sleep, from a task or from a saving" (
+  bursts: List<(PulseTicks, Ticks)>,
+  jobs: List<Job>,
+  tail_ticks: Ticks,
+  pulse_ticks: PulseTicks,
+  ends: (Moment, Moment),
+) {
+  stretches = bursts.flat_map(((awake, gap)) => [
+    Stretch { ticks: awake, level: :busy },
+    Stretch { ticks: gap, level: :asleep },
+  ])
+  blank = night_of(stretches, jobs, tail_ticks)
+  paged = night_of(stretches, jobs, tail_ticks, pulse_ticks: pulse_ticks)
+  span = between(ends.0 * tick, ends.1 * tick)
+  (before, after) = (bill.of(blank, span), bill.of(paged, span))
+  expect after.measured == before.measured and after.sleep == before.sleep
+  expect after.shares == before.shares and after.paging + after.unexplained == before.unexplained
+  expect charge(paged, span, Set.of(tasks)) == charge(blank, span, Set.of(tasks))
 }
 
 test "a task that only ever runs beside another saves nothing" (

@@ -39,14 +39,17 @@ pub type Statement {
   pub readonly unit: Unit,
   pub readonly measured: Amount,
   pub readonly sleep: Amount,
+  pub readonly paging: Amount,
   pub readonly unexplained: Amount,
   pub readonly lines: List<Line>,
 }
-  claim @measured.units == @sleep.units + @lines.sum(line => line.amount.units) + @unexplained.units
+  claim @measured.units
+    == @sleep.units + @lines.sum(line => line.amount.units) + @paging.units + @unexplained.units
 
 pub fn Statement.new(bill: Bill) -> Statement {
   claim result.unit.is_nearest(result.measured, bill.measured)
   claim result.unit.is_near(result.sleep, bill.sleep)
+  claim result.unit.is_near(result.paging, bill.paging)
   claim result.unit.is_near(result.unexplained, bill.unexplained)
 
   // Each task that was charged has one line, with its own share, and the costliest comes first.
@@ -67,8 +70,13 @@ pub fn Statement.new(bill: Bill) -> Statement {
   unit = unit_for(bill.measured)
   measured = unit.round(bill.measured)
   ranking = bill.ranking()
-  charges = [bill.sleep, bill.unexplained] + ranking.map(((_, share)) => share.total())
-  counts = round_together(charges, unit.picocoulombs / 100, measured.units)
+  step = unit.picocoulombs / 100
+
+  // Paging is rounded with what's unexplained and then taken out, so that it moves no other figure.
+  unpaid = [bill.paging, bill.unexplained]
+  charges = [bill.sleep, unpaid.sum()] + ranking.map(((_, share)) => share.total())
+  counts = round_together(charges, step, measured.units)
+  divided = round_together(unpaid, step, counts[1])
 
   var lines = List<Line>()
   for i, count in counts[2..] {
@@ -82,8 +90,8 @@ pub fn Statement.new(bill: Bill) -> Statement {
     lines.push(Line { task: ranking[i].0, share: ranking[i].1, amount: Amount.units(count) })
   }
 
-  (sleep, unexplained) = (Amount.units(counts[0]), Amount.units(counts[1]))
-  Statement { unit, measured, sleep, unexplained, lines }
+  (paging, unexplained) = (Amount.units(divided[0]), Amount.units(divided[1]))
+  Statement { unit, measured, sleep: Amount.units(counts[0]), paging, unexplained, lines }
 }
 
 spec fn is_ranked_above(line: Line, below: Line) -> Bool {

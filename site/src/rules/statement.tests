@@ -1,6 +1,7 @@
 import ./bill
 import ./examples { local, ms, trace_of }
-import ./night { Night }
+import ./night { Night, Settings }
+import ./span { millisecond }
 
 test "three equal shares that don't round evenly still add up" {
   trace = trace_of([(9000, 0), (3600, 1000), (9000, 0)])
@@ -32,4 +33,23 @@ test "every figure is its own charge, rounded up or down" (charges: List<u16>) {
   for i, count in round_together(exact, 100, (exact.sum() + 50) / 100) {
     expect (count * 100 - exact[i]).abs() < 100
   }
+}
+
+// The phone wakes for a pulse, for a task that's as brief, and for something longer that isn't
+// logged. Each draws an odd amount, so that all the figures need rounding.
+test "paging moves no figure but the unexplained one, even by rounding" (
+  rises: (u8, u8, u8),
+  last_sleep: u8,
+) {
+  awake = [(31, rises.0), (31, rises.1), (77, rises.2)]
+  steps = awake.flat_map(((length, rise)) => [(1000, 4), (length, 9 + Int(rise))])
+  trace = trace_of(steps + [(1 + Int(last_sleep), 4)])
+  runs = [local("a", 2031, 2062)]
+  blank = Statement(bill.of(Night(trace, runs), trace.span()))
+  settings = Settings { longest_pulse: 50 * millisecond }
+  paged = Statement(bill.of(Night(trace, runs, settings: settings), trace.span()))
+  expect paged.measured == blank.measured and paged.sleep == blank.sleep
+  expect paged.lines == blank.lines and paged.lines.size == 1
+  expect blank.paging == 0 and paged.paging > 0
+  expect paged.paging + paged.unexplained == blank.unexplained
 }
