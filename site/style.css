@@ -51,6 +51,7 @@ body { background: var(--night) }
 .task-7 { --paint: #4fe0d8 }
 .task-8 { --paint: #c2a98b }
 .sleep { --paint: #34386b }
+.paging { --paint: #5a78ff }
 .unexplained { --paint: #9aa3b2 }
 
 .paint { fill: var(--paint); shape-rendering: crispEdges }
@@ -273,6 +274,6 @@ dialog.help { width: min(52rem, 100vw - 2rem); max-width: none }
   .what-if .fix input { width: 6.2rem; font-size: 1rem }
   .task-choice select { font-size: 1rem }
   .fixes button { width: 2.5rem }
-  .legend .hint, .remainder small { display: none }
+  .legend .hint, .remainder small:not(.pulses) { display: none }
   .ranking :is(th, td):nth-child(2) { display: none }
 }

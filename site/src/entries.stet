@@ -1,6 +1,7 @@
-// The numbers that are typed for a fix. A field's own reading would refuse "abc" without saying
-// what's allowed.
+// The numbers that are typed for a fix, or for paging. A field's own reading would refuse "abc"
+// without saying what's allowed.
 import ./rules/fixes { OneIn, RadioTimer, Timeout }
+import ./rules/night { PulseLength }
 import ./rules/span { millisecond }
 
 type Seconds = Decimal(3)
@@ -10,6 +11,10 @@ pub fn read_one_in(typed: Str) -> OneIn? { OneIn.of(try whole_number(typed.trim(
 pub fn read_timeout(typed: Str) -> Timeout? { Timeout.of(try read_time(typed.trim())) }
 
 pub fn read_radio_timer(typed: Str) -> RadioTimer? { RadioTimer.of(try read_time(typed.trim())) }
+
+pub fn read_pulse_length(typed: Str) -> PulseLength? {
+  PulseLength.of(try (try whole_number(typed.trim())).checked_mul(millisecond))
+}
 
 // Commas may come between its thousands.
 fn whole_number(text: Str) -> Int? {

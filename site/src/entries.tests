@@ -21,6 +21,13 @@ test "a comma is a decimal mark, unless it could be between thousands" {
   expect read_timeout(each("1,500", "604,800", "1,000.5")) is none
 }
 
+test "the longest pulse is a whole number of milliseconds from 1 to a thousand" {
+  expect ["1", " 50 ", "1000", "1,000"].map(typed => read_pulse_length(typed) else -1)
+    == [1000, 50_000, second, second]
+  refused = each("0", "-1", "1001", "2.5", "2,5", "50 ms", "abc", "9223372036854775807")
+  expect read_pulse_length(refused) is none
+}
+
 type Milliseconds = Int where 0 <= it <= 604_800_000
 
 test "a time is shown as it can be typed" (count: Milliseconds) {

@@ -26,5 +26,6 @@ pub fn outlook_without(tasks: Set<Text>) -> Outlook {
 pub fn set_capacity(milliampere_hours: Capacity) { @saved_capacity.set(milliampere_hours) }
 
 pub fn download_bill() {
-  Files.download(Files.from_bytes("standby-drain.csv", "text/csv", report.as_csv(@rounded, @gains)))
+  sheet = report.as_csv(@rounded, @gains, session.has_paging)
+  Files.download(Files.from_bytes("standby-drain.csv", "text/csv", sheet))
 }

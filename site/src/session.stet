@@ -17,6 +17,7 @@ var recording = Frozen.of(stories.generate(:messenger, 1))
 
 pub live night = Frozen.of(Night(@recording.trace, @recording.runs, settings: @settings))
 pub live whole = @night.trace.span()
+pub live has_paging = @night.longest_pulse is not none
 pub live clock = @recording.clock
 pub live palette = Palette(@night)
 

@@ -29,7 +29,7 @@ pub fn set(tab: BrowserTab, label: Str, value: Str) {
 
 pub fn time_labels(tab: BrowserTab) -> List<Text> { tab.texts(css(".scope .time-labels span")) }
 
-// The ranking's rows, and then the three lines below it.
+// The ranking's rows, and then the lines below it.
 pub fn bill_lines(tab: BrowserTab) -> List<Text> {
   rows = tab.texts(css(".ranking tbody td")).chunks(4).map(cells => cells.join(" | "))
   rows + tab.texts(css(".remainder dd"))

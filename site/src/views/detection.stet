@@ -1,4 +1,6 @@
 // What was found from the trace, with fields to overrule it.
+import widgets/toasts
+import ../entries
 import ../rules/night { Settings }
 import ../rules/span { millisecond }
 import ../session
@@ -48,6 +50,7 @@ pub view Detection() {
       />
       <ShiftField/>
       <button on.click={session.line_up()}>"Line up the log"</button>
+      <PagingField/>
     </div>
     <p class="fit">
       "Logged runs that fall in a wake-up: {(@run_count - @stray_count).with_commas()} of "
@@ -85,6 +88,28 @@ view ShiftField() {
         log_shift: value.units * millisecond,
       })}
     />
+  </label>
+}
+
+// After a refusal, the field goes back to the value that's in use.
+view PagingField() {
+  live shown = session.settings.longest_pulse.map(length => "{length / millisecond}") else ""
+
+  fn enter(typed: Str) {
+    longest_pulse = entries.read_pulse_length(typed)
+    if longest_pulse is none and not typed.is_blank() {
+      toasts.show(
+        "Paging up to: give a whole number from 1 to 1,000, or leave it blank.",
+        kind: :error,
+      )
+    } else {
+      session.adjust(Settings { ..session.settings, longest_pulse })
+    }
+  }
+
+  <label>
+    "Paging up to, ms"
+    <input inputmode="numeric" placeholder="no paging" value={@shown} on.change={enter(value)}/>
   </label>
 }
 

@@ -116,6 +116,7 @@ view Remainder() {
       <dt><i class="swatch sleep"></i>"Sleeping drain"</dt>
       <dd>{words.amount(figures.rounded.sleep)}</dd>
     </div>
+    if session.has_paging { <PagingLine/> }
     <div>
       <dt>
         <i class="swatch unexplained"></i>"Unexplained" <small>"awake, with no task logged"</small>
@@ -127,4 +128,19 @@ view Remainder() {
       <dd>{words.amount(figures.rounded.measured)}</dd>
     </div>
   </dl>
+}
+
+view PagingLine() {
+  live count = session.night.pulse_count(figures.span)
+
+  <div>
+    <dt>
+      <i class="swatch paging"></i>
+      "Paging"
+      <small class="pulses">
+        if @count == 0 { "no pulses" } else { {@count.with_noun("pulse", "pulses")} }
+      </small>
+    </dt>
+    <dd>{words.amount(figures.rounded.paging)}</dd>
+  </div>
 }

@@ -1,0 +1,128 @@
+// The modem's paging, told from the real wake-ups on the page.
+import test_tabs { BrowserTab, css, open_tab }
+import ./steps { bill_lines, paste_logs, select, set }
+
+with test_tabs
+
+const field = "Paging up to, ms"
+
+// There are pulses of 50 ms at 10 s, 20 s, 50 s and 70 s. Mail wakes the phone from 30 s to 41 s,
+// and something that isn't logged does for 200 ms at 60 s.
+const four_pulses = "0,4 / 10,40 / 10.05,4 / 20,40 / 20.05,4 / 30,204 / 31,44 / 41,4 / 50,40 / 50.05,4 / 60,76 / 60.2,4 / 70,40 / 70.05,4 / 90,4"
+const mail = "mail,30,31,yes"
+const mail_line = "mail | 67% | +577 h | 166.67"
+
+fn open_logs(current: Str = four_pulses, tasks: Str = mail) -> BrowserTab {
+  tab = open_tab("/")
+  paste_logs(tab, current.replace(" / ", "\n"), tasks.replace(" / ", "\n"))
+  tab
+}
+
+fn pulses(tab: BrowserTab) -> Text { tab.texts(css(".pulses")).join("") }
+
+fn csv_rows(tab: BrowserTab) -> List<Text> {
+  tab.click("Download as CSV")
+  file = tab.downloads().last() else panic("nothing was downloaded")
+  file.text().lines().map(row => Text(row))
+}
+
+fn expect_no_paging(tab: BrowserTab) {
+  expect tab.value(field) == "" and tab.count(css(".paging")) == 0
+  expect bill_lines(tab) == [mail_line, "100.00", "6.00", "272.67"]
+  expect csv_rows(tab)[2..] == ["sleeping drain,100.00,", "unexplained,6.00,", "measured,272.67,"]
+}
+
+test "there's no paging while the field is blank" {
+  tab = open_logs()
+  expect_no_paging(tab)
+  set(tab, field, "50")
+  set(tab, field, " ")
+  expect_no_paging(tab)
+}
+
+test "the pulses' charge moves out of what's unexplained, in the bill and the CSV" {
+  tab = open_logs()
+  set(tab, field, "50")
+  expect bill_lines(tab) == [mail_line, "100.00", "2.00", "4.00", "272.67"]
+  expect tab.texts(css(".remainder dt"))[1].starts_with("Paging") and pulses(tab) == "4 pulses"
+  expect csv_rows(tab)[2..]
+    == ["sleeping drain,100.00,", "paging,2.00,", "unexplained,4.00,", "measured,272.67,"]
+}
+
+test "ticking a task saves the same with paging as without" {
+  tab = open_logs()
+  tab.click("Remove mail")
+  for typed in ["", "50", "1000"] {
+    set(tab, field, typed)
+    expect tab.texts(css(".estimate p"))
+      == ["367 h → 943 h +577 h", "Removing mail saves 167 µAh and avoids 1 wake-up."]
+  }
+}
+
+test "a pulse is no longer than the field says, and the line shows even if there's none" {
+  tab = open_logs()
+  set(tab, field, "49")
+  expect bill_lines(tab)[2..4] == ["0.00", "6.00"] and pulses(tab) == "no pulses"
+  expect csv_rows(tab)[3] == "paging,0.00,"
+  set(tab, field, "200")
+  expect bill_lines(tab)[2..4] == ["6.00", "0.00"] and pulses(tab) == "5 pulses"
+}
+
+test "a selection has the pulses that touch it, and what they drew in it" {
+  tab = open_logs()
+  set(tab, field, "50")
+  select(tab, "00:00:10.025", "00:00:25")
+  expect bill_lines(tab) == ["16.64", "0.75", "0.00", "17.39"] and pulses(tab) == "2 pulses"
+}
+
+test "a little of a longer wake-up isn't a pulse" {
+  tab = open_logs()
+  set(tab, field, "50")
+  select(tab, "00:00:55", "00:01:00.040")
+  expect bill_lines(tab)[1..3] == ["0.00", "0.80"] and pulses(tab) == "no pulses"
+}
+
+test "two rises with a short dip between them are judged as one wake-up" {
+  tab = open_logs(
+    current: "0,4 / 10,40 / 10.05,4 / 10.4,40 / 10.45,4 / 30,204 / 31,44 / 41,4 / 90,4"
+  )
+  set(tab, field, "50")
+  expect bill_lines(tab)[2..4] == ["0.00", "1.00"]
+  set(tab, "Ignore dips up to, s", "0.1")
+  expect bill_lines(tab)[2..4] == ["1.00", "0.00"] and pulses(tab) == "2 pulses"
+}
+
+// "ping" works in the pulse at 10 s. "push" uses the radio half a second before the one at 20 s.
+test "a task still pays for a short wake-up that its run belongs to" {
+  tab = open_logs(tasks: "{mail} / ping,10.01,10.02,no / push,19.4,19.5,yes")
+  rows = bill_lines(tab)[..3]
+  set(tab, field, "50")
+  expect tab.texts(css(".ranking td:last-child")) == ["166.67", "0.50", "0.50"]
+  expect bill_lines(tab) == rows + ["100.00", "1.00", "4.00", "272.67"]
+  expect pulses(tab) == "2 pulses"
+}
+
+test "a value that isn't allowed is refused, and Reset or another night clears the field" {
+  tab = open_logs()
+  set(tab, field, "50")
+  for typed in ["0", "1001", "2.5", "abc"] {
+    set(tab, field, typed)
+    expect tab.has_text(css(".toast"), "give a whole number from 1 to 1,000, or leave it blank.")
+    tab.click("Dismiss")
+    expect tab.value(field) == "50" and bill_lines(tab)[2] == "2.00"
+  }
+
+  tab.click("Reset")
+  expect_no_paging(tab)
+  set(tab, field, "50")
+  tab.click(css("#nights"))
+  tab.click("Generate a stuck wakelock")
+  expect tab.value(field) == "" and tab.count(css(".paging")) == 0
+}
+
+test "a phone shows the count of pulses too" {
+  tab = open_logs()
+  tab.resize(320, 740)
+  set(tab, field, "50")
+  expect tab.is_visible("4 pulses") and not tab.overflows_horizontally(css("html"))
+}
