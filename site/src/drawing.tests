@@ -86,3 +86,17 @@ test "the lanes show which runs are dropped or stopped, and the tails as they we
   expect tab.attribute(css(".lane.task-0 .dropped"), "d") == ""
     and not tab.is_visible("run dropped")
 }
+
+// The wake-up from 105 s to 106 s has nothing logged, and is just short enough to be a pulse.
+test "paging is drawn in its own color wherever the bill's parts are" {
+  tab = open_example()
+  columns = tab.attribute(css(".current .unexplained"), "d")
+  steps.set(tab, "Paging up to, ms", "1000")
+  expect tab.attribute(css(".current .paging"), "d") == columns
+  expect tab.count(css(".overview .paging")) == 1 and tab.count(css("path.unexplained")) == 0
+  expect [".paging", ".unexplained"].map(part => percent_wide(tab, ".sum-bar {part}", ".sum-bar"))
+    == [2.0, 0.0]
+  expect tab.texts(css(".legend .paging")) == ["paging"]
+  point(tab, 105.5 / 120.0)
+  expect tab.texts(css(".readout p"))[1..] == ["74 mA", "paging"]
+}

@@ -52,7 +52,7 @@ pub fn outline(all: [Column], scale: Scale) -> Text {
   path
 }
 
-pub type Paint = sleep | unexplained | task(hue: Int, cause: Cause)
+pub type Paint = sleep | paging | unexplained | task(hue: Int, cause: Cause)
 
 pub data Layer { key paint: Paint, path: Text }
 
@@ -80,7 +80,7 @@ pub fn layers(all: [Column], scale: Scale, sleeping: Int, palette: Palette) -> L
 // From the bottom up. Work goes on top, since it's what makes the peaks.
 pub fn bands(charged: Bill, palette: Palette) -> List<(Paint, Int)> {
   shares = charged.shares.map((task, share) => (palette.hue(task), share)).sorted_by(it => it.0)
-  var found: List<(Paint, Int)> = [(:unexplained, charged.unexplained)]
+  var found: List<(Paint, Int)> = [(:paging, charged.paging), (:unexplained, charged.unexplained)]
   for (hue, share) in shares { found.push((:task(hue, :tail), share.tail)) }
   for (hue, share) in shares { found.push((:task(hue, :waking), share.waking)) }
   for (hue, share) in shares { found.push((:task(hue, :work), share.work)) }

@@ -41,7 +41,7 @@ fn used_in_each_step(night: Night, palette: Palette, steps: Int) -> Map<Paint, L
 }
 
 fn stacking_order(palette: Palette) -> List<Paint> {
-  var order: List<Paint> = [:sleep, :unexplained]
+  var order: List<Paint> = [:sleep, :paging, :unexplained]
   for hue in reverse 0..palette.used_hues() {
     order.extend([:task(hue, :tail), :task(hue, :waking), :task(hue, :work)])
   }

@@ -106,6 +106,9 @@ view SumBar() {
       </div>
     }
     <span class="sleep" style.width="{percent(figures.charged.sleep)}%"></span>
+    if session.has_paging {
+      <span class="paging" style.width="{percent(figures.charged.paging)}%"></span>
+    }
     <span class="unexplained" style.width="{percent(figures.charged.unexplained)}%"></span>
   </div>
 }

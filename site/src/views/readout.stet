@@ -26,6 +26,7 @@ pub view Readout(column: Column, fraction: F64) {
         </p>
       }
       if @ranking.size > most_tasks { <p class="muted">"and {@ranking.size - most_tasks} more"</p> }
+      if @charged.paging > 0 { <p class="paging"><i class="swatch"></i>"paging"</p> }
       if @charged.sleep == @charged.measured {
         <p class="sleep"><i class="swatch"></i>"sleeping drain"</p>
       } else if @charged.unexplained > @charged.measured / 1000 {
@@ -47,6 +48,7 @@ pub view Legend() {
     <li class="task-0"><i class="swatch"></i>"work"</li>
     <li class="task-0"><i class="swatch tail"></i>"radio tail"</li>
     <li class="sleep"><i class="swatch"></i>"sleeping drain"</li>
+    if session.has_paging { <li class="paging"><i class="swatch"></i>"paging"</li> }
     <li class="unexplained"><i class="swatch"></i>"unexplained"</li>
     <li><i class="dashes"></i>"wake-up threshold"</li>
     if plan.tried is some(trial) {
