@@ -12,6 +12,12 @@ test "the lanes show each wake-up, run and tail where it happened" {
   expect seconds_marked(tab, ".lane.task-1 .tail") == [25, 35]
 }
 
+test "the lane of wake-ups leaves out a paging pulse" {
+  tab = open_example()
+  steps.set(tab, "Paging up to, ms", "1000")
+  expect seconds_marked(tab, ".lane.awake path") == [20, 35, 60, 72, 90, 94]
+}
+
 test "the readout says what's under the pointer" {
   tab = open_example()
   readouts = [22.5, 30.0, 45.0, 105.5].map(seconds => {

@@ -94,12 +94,14 @@ pub fn inspect(wake_up: Span) {
 // Stepping goes on from the selection if that's in view, and otherwise from the view's own edge.
 live anchor = if @selection is some(span) and span.overlaps(@resting) { @selection } else { none }
 
+live stops = session.night.real_wake_ups(session.whole)
+
 pub live next_wake_up = {
   earliest = @anchor.map(span => span.from + 1) else @resting.from
-  session.night.wakes.first_where(wake => wake.span.from >= earliest)?.span
+  @stops.first_where(span => span.from >= earliest)
 }
 
 pub live previous_wake_up = {
   latest = @anchor?.from else @resting.to
-  session.night.wakes.last_where(wake => wake.span.from < latest)?.span
+  @stops.last_where(span => span.from < latest)
 }

@@ -1,6 +1,6 @@
 // The modem's paging, told from the real wake-ups on the page.
 import test_tabs { BrowserTab, css, open_tab }
-import ./steps { bill_lines, paste_logs, select, set }
+import ./steps { bill_lines, paste_logs, select, selection, set }
 
 with test_tabs
 
@@ -20,6 +20,11 @@ fn open_logs(current: Str = four_pulses, tasks: Str = mail) -> BrowserTab {
 
 fn pulses(tab: BrowserTab) -> Text { tab.texts(css(".pulses")).join("") }
 
+// The summary's count of wake-ups, and its time awake.
+fn awake(tab: BrowserTab) -> List<Text> { tab.texts(css(".figures dd"))[2..4] }
+
+fn listed(tab: BrowserTab) -> List<Text> { tab.texts(css(".wake-ups tbody td:first-child")) }
+
 fn csv_rows(tab: BrowserTab) -> List<Text> {
   tab.click("Download as CSV")
   file = tab.downloads().last() else panic("nothing was downloaded")
@@ -28,6 +33,7 @@ fn csv_rows(tab: BrowserTab) -> List<Text> {
 
 fn expect_no_paging(tab: BrowserTab) {
   expect tab.value(field) == "" and tab.count(css(".paging")) == 0
+  expect awake(tab) == ["6", "11.4 s"] and listed(tab).size == 6
   expect bill_lines(tab) == [mail_line, "100.00", "6.00", "272.67"]
   expect csv_rows(tab)[2..] == ["sleeping drain,100.00,", "unexplained,6.00,", "measured,272.67,"]
 }
@@ -49,6 +55,55 @@ test "the pulses' charge moves out of what's unexplained, in the bill and the CS
     == ["sleeping drain,100.00,", "paging,2.00,", "unexplained,4.00,", "measured,272.67,"]
 }
 
+test "pulses aren't counted, listed or stepped to, and standby is as it was" {
+  tab = open_logs()
+  expect tab.texts(css(".figures dd")) == ["10.9 mA", "4 mA", "6", "11.4 s", "367 h"]
+  set(tab, field, "50")
+  expect tab.texts(css(".figures dd")) == ["10.9 mA", "4 mA", "2", "11.2 s", "367 h"]
+  expect listed(tab) == ["00:00:30", "00:01:00"] and tab.is_visible("2 in the night")
+  for span in ["00:00:30.000 to 00:00:41.000", "00:01:00.000 to 00:01:00.200"] {
+    tab.click("Next wake-up")
+    expect selection(tab) == span
+  }
+
+  expect tab.is_disabled("Next wake-up")
+  tab.click("Previous wake-up")
+  expect tab.value("From") == "00:00:30.000" and tab.is_disabled("Previous wake-up")
+}
+
+test "a night with nothing but paging has no wake-up to list or step to" {
+  tab = open_logs(current: "0,4 / 10,40 / 10.05,4 / 90,4", tasks: "")
+  set(tab, field, "50")
+  expect awake(tab) == ["0", "none"] and pulses(tab) == "1 pulse"
+  expect tab.is_visible("The current rose above the threshold only for paging.")
+  expect tab.is_disabled("Next wake-up") and tab.is_disabled("Previous wake-up")
+}
+
+test "a log on another clock can still be lined up with wake-ups that were taken for pulses" {
+  tab = open_logs(current: "0,4 / 10,40 / 10.05,4 / 90,4", tasks: "ping,510,510.05,no")
+  set(tab, field, "50")
+  tab.click("Line them up")
+  expect awake(tab) == ["1", "50 ms"] and pulses(tab) == "no pulses"
+}
+
+// There's a pulse at 298 s and another at 450 s. Mail's wake-up is under six pixels from the first.
+test "a click opens a pulse only if no real wake-up is in reach" {
+  tab = open_logs(
+    current: "0,4 / 298,40 / 298.05,4 / 300,204 / 311,4 / 450,40 / 450.05,4 / 900,4",
+    tasks: "mail,300,301,yes",
+  )
+  tab.resize(1440, 1000)
+  set(tab, field, "50")
+  for (seconds, start) in [(298.0, "00:05:00.000"), (450.0, "00:07:30.000")] {
+    steps.point(tab, seconds / 900.0)
+    tab.pointer_down()
+    tab.pointer_up()
+    expect tab.value("From") == start
+    tab.click("Show the whole night")
+    expect steps.view_width(tab) == "15 min"
+  }
+}
+
 test "ticking a task saves the same with paging as without" {
   tab = open_logs()
   tab.click("Remove mail")
@@ -63,9 +118,10 @@ test "a pulse is no longer than the field says, and the line shows even if there
   tab = open_logs()
   set(tab, field, "49")
   expect bill_lines(tab)[2..4] == ["0.00", "6.00"] and pulses(tab) == "no pulses"
-  expect csv_rows(tab)[3] == "paging,0.00,"
+  expect csv_rows(tab)[3] == "paging,0.00," and awake(tab)[0] == "6"
   set(tab, field, "200")
   expect bill_lines(tab)[2..4] == ["6.00", "0.00"] and pulses(tab) == "5 pulses"
+  expect awake(tab)[0] == "1"
 }
 
 test "a selection has the pulses that touch it, and what they drew in it" {
@@ -73,6 +129,7 @@ test "a selection has the pulses that touch it, and what they drew in it" {
   set(tab, field, "50")
   select(tab, "00:00:10.025", "00:00:25")
   expect bill_lines(tab) == ["16.64", "0.75", "0.00", "17.39"] and pulses(tab) == "2 pulses"
+  expect awake(tab) == ["0", "none"]
 }
 
 test "a little of a longer wake-up isn't a pulse" {
@@ -80,6 +137,7 @@ test "a little of a longer wake-up isn't a pulse" {
   set(tab, field, "50")
   select(tab, "00:00:55", "00:01:00.040")
   expect bill_lines(tab)[1..3] == ["0.00", "0.80"] and pulses(tab) == "no pulses"
+  expect awake(tab) == ["1", "40 ms"]
 }
 
 test "two rises with a short dip between them are judged as one wake-up" {
@@ -87,9 +145,10 @@ test "two rises with a short dip between them are judged as one wake-up" {
     current: "0,4 / 10,40 / 10.05,4 / 10.4,40 / 10.45,4 / 30,204 / 31,44 / 41,4 / 90,4"
   )
   set(tab, field, "50")
-  expect bill_lines(tab)[2..4] == ["0.00", "1.00"]
+  expect bill_lines(tab)[2..4] == ["0.00", "1.00"] and awake(tab)[0] == "2"
   set(tab, "Ignore dips up to, s", "0.1")
   expect bill_lines(tab)[2..4] == ["1.00", "0.00"] and pulses(tab) == "2 pulses"
+  expect awake(tab)[0] == "1"
 }
 
 // "ping" works in the pulse at 10 s. "push" uses the radio half a second before the one at 20 s.
@@ -100,6 +159,7 @@ test "a task still pays for a short wake-up that its run belongs to" {
   expect tab.texts(css(".ranking td:last-child")) == ["166.67", "0.50", "0.50"]
   expect bill_lines(tab) == rows + ["100.00", "1.00", "4.00", "272.67"]
   expect pulses(tab) == "2 pulses"
+  expect listed(tab).sorted() == ["00:00:10", "00:00:20", "00:00:30", "00:01:00"]
 }
 
 test "a value that isn't allowed is refused, and Reset or another night clears the field" {

@@ -92,11 +92,13 @@ fn turn_wheel(event: PointerEvent) {
   follow(gestures.wheel(event, always_zooms: not is_sideways), event.width)
 }
 
-// A click opens the nearest wake-up, or clears the selection if there's none nearby.
+// A click opens the nearest wake-up, or clears the selection if there's none nearby. From far
+// off a paging pulse is nearly always the nearest, so any real wake-up in reach comes first.
 fn choose(event: PointerEvent) {
   time = time_at(event.x, event.width)
   nearby = between(time_at(event.x - reach, event.width), time_at(event.x + reach, event.width))
-  spans = session.night.wakes_in(nearby).map(wake => wake.span)
+  real = session.night.real_wake_ups(nearby)
+  spans = if real.is_empty() { session.night.wakes_in(nearby).map(wake => wake.span) } else { real }
   match spans.min_by(span => (span.nearest(time) - time).abs()) {
     some(span) => navigation.inspect(span)
     none => navigation.select(none)

@@ -36,7 +36,7 @@ fn light_drain_finding() -> Text {
 }
 
 pub view Summary() {
-  live wakes = session.night.wakes_in(figures.span).map(wake => wake.span)
+  live wakes = session.night.real_wake_ups(figures.span)
   live awake = @wakes.sum(span => span.within(figures.span).length())
   live standby = saving.standby_hours(figures.capacity, figures.charged.measured, figures.span)
 

@@ -5,7 +5,7 @@ import ../plan
 import ../session
 
 pub view TaskLanes(columns: Int) {
-  live wake_ups = session.night.wakes_in(navigation.shown).map(wake => wake.span)
+  live wake_ups = session.night.real_wake_ups(navigation.shown)
 
   <div class="lanes" role="img" aria-label="When the phone was awake, and when each task ran">
     <svg class="lane awake" viewBox="0 0 {columns} 1" preserveAspectRatio="none">

@@ -1,4 +1,4 @@
-// All of the night's wake-ups, with the costliest first.
+// All of the night's real wake-ups, with the costliest first.
 import fields
 import extra/data_table
 import ../navigation
@@ -33,7 +33,7 @@ const columns = [
 ]
 
 pub view WakeUps() {
-  live rows = session.night.wakes.map(wake => row_for(wake))
+  live rows = session.night.wakes.filter(wake => not session.night.is_pulse(wake)).map(wake => row_for(wake))
   live table =
     data_table.table(@rows, row => "{row.start}", columns, default_sort: "-charge", is_paged: false)
 
@@ -42,7 +42,13 @@ pub view WakeUps() {
     <data_table.Table
       table={@table}
       label="Wake-ups"
-      empty="The current never rose above the threshold."
+      empty={
+        if session.night.wakes.is_empty() {
+          "The current never rose above the threshold."
+        } else {
+          "The current rose above the threshold only for paging."
+        }
+      }
       class="rows"
       cards={false}
     >
