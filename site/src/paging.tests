@@ -130,6 +130,34 @@ test "a selection has the pulses that touch it, and what they drew in it" {
   select(tab, "00:00:10.025", "00:00:25")
   expect bill_lines(tab) == ["16.64", "0.75", "0.00", "17.39"] and pulses(tab) == "2 pulses"
   expect awake(tab) == ["0", "none"]
+  expect tab.texts(css(".finding")) == ["4% of the selection's charge is paging."]
+  select(tab, "00:00:11", "00:00:19")
+  expect tab.texts(css(".finding")) == ["The phone drew only its sleeping current."]
+}
+
+// Of the selection's 198 mAs, the pulse at 50 s draws 1.8 above sleep, the wake-up at 60 s draws
+// 14.4, and ping pays 1.8.
+test "the finding goes by what's still unexplained" {
+  tab = open_logs(tasks: "{mail} / ping,70,70.05,no")
+  select(tab, "00:00:45", "00:01:30")
+  set(tab, field, "50")
+  expect tab.texts(css(".finding")) == ["7% of the selection's charge is unexplained."]
+  set(tab, field, "200")
+  expect tab.texts(css(".finding")) == ["ping used 1% of the selection's charge."]
+}
+
+// The phone draws 3 mA more for 300 s, which is 900 of the night's 4,501.8 mAs.
+test "paging doesn't hide a light drain or a level in doubt, or have either said twice" {
+  tab = open_logs(current: "0,4 / 10,40 / 10.05,4 / 100,7 / 400,4 / 900,4", tasks: "")
+  set(tab, field, "50")
+  expect tab.texts(css(".summary p")) == [
+    "20% of the night's charge is above the sleeping level.",
+    "It counts as sleep unless you lower the threshold under Detection.",
+  ]
+  paste_logs(tab, "0,4\n10,40\n10.05,4\n900,4", "lock,20,900,no")
+  set(tab, field, "50")
+  expect pulses(tab) == "1 pulse"
+  expect tab.texts(css(".finding")) == ["The logs can't settle the sleeping level."]
 }
 
 test "a little of a longer wake-up isn't a pulse" {

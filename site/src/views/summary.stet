@@ -18,9 +18,9 @@ fn has_light_drain(charged: Bill, span: Span) -> Bool {
   light_drain(charged, span) > charged.measured / 10
 }
 
-// With nothing else to report, a light drain is the finding itself.
+// With nothing else to report but paging, a light drain is the finding itself.
 fn has_remark(charged: Bill, span: Span) -> Bool {
-  has_other_finding = charged.sleep < charged.measured or session.night.is_level_in_doubt
+  has_other_finding = charged.sleep + charged.paging < charged.measured or session.night.is_level_in_doubt
   has_light_drain(charged, span) and has_other_finding
 }
 
@@ -87,6 +87,11 @@ view Finding() {
   } else if has_light_drain(figures.charged, figures.span) {
     <p class="finding">{light_drain_finding()}</p>
     <p class="advice">{light_drain_advice}</p>
+  } else if figures.charged.paging > 0 {
+    <p class="finding">
+      "{portion(figures.charged.paging)} is " <b class="paging">"paging"</b> "."
+    </p>
+    <p class="advice">"The rest is sleeping drain. There's nothing here to charge to a task."</p>
   } else {
     <p class="finding">"The phone drew only its sleeping current."</p>
     <p class="advice">"There's nothing here to charge to a task."</p>
