@@ -214,3 +214,10 @@ test "a phone shows the count of pulses too" {
   set(tab, field, "50")
   expect tab.is_visible("4 pulses") and not tab.overflows_horizontally(css("html"))
 }
+
+test "the help gives the rule and its limit" {
+  tab = open_tab("/")
+  tab.click("How it works")
+  expect tab.has_text(css("dialog"), "is then a pulse, unless a logged run belongs to it.")
+  expect tab.has_text(css("dialog"), "Length alone can't show that a pulse was the modem's")
+}

@@ -58,6 +58,15 @@ pub view HelpDialog(on.close) {
           "a second at each end of a wake-up goes to its tasks, as waking and settling."
         </p>
         <p>
+          <b>"Paging"</b>
+          " is the modem listening for pages. Under Detection, give \"Paging up to\" a whole number "
+          "from 1 to 1,000 ms. A wake-up whose whole length is no more than that is then a pulse, "
+          "unless a logged run belongs to it. Pulses aren't counted, listed or stepped to as "
+          "wake-ups. What they draw above the sleeping level moves from Unexplained to its own "
+          "line, and nothing else in the bill changes. Length alone can't show that a pulse was "
+          "the modem's, so a bug that's as brief and logs nothing counts as paging too."
+        </p>
+        <p>
           <b>"Gain without"</b>
           " is a cautious estimate of the standby added by removing a task. It counts only moments that no other "
           "task needed, and every task in a wake-up needs its first and last second. So a task "
