@@ -38,6 +38,25 @@ test "a long wakelock with thousands of runs in it can be analyzed and explored"
   expect tab.texts(css(".pace")) == ["100 of 200 runs remain, 40 s apart instead of 20 s."]
 }
 
+// Eight hours are 22,500 cycles of 1.28 s, and each has a pulse that draws 36 mA more for 30 ms.
+// But in one cycle of every 180 a keepalive draws 200 mA more for half a second instead.
+test "a whole night of paging leaves just the real wake-ups" {
+  set_time_limit(2m)
+  cycles = List.filled_by(22_500, i => {
+    (length, current) = if i % 180 == 0 { (500, 204) } else { (30, 40) }
+    "{i * 1280},{current}\n{i * 1280 + length},4"
+  })
+
+  runs = List.filled_by(125, i => "keepalive,{i * 230_400},{i * 230_400 + 500},no")
+  tab = open_tab("/")
+  open_files(tab, "time_ms,mA\n{cycles.join("\n")}\n28800000,4", runs.join("\n"))
+  expect tab.texts(css(".figures dd"))[2] == "22,500"
+  expect tab.texts(css(".remainder dd")) == ["32.00", "6.71", "42.18"]
+  steps.set(tab, "Paging up to, ms", "30")
+  expect tab.texts(css(".figures dd"))[2] == "125" and tab.is_visible("22,375 pulses")
+  expect tab.texts(css(".remainder dd")) == ["32.00", "6.71", "0.00", "42.18"]
+}
+
 // After ten hours at nothing, the phone draws 10 A for the rest of a week, which is 1,580,000 mAh.
 // That's over half of what an Int can hold, so no view may multiply a charge. The zeros are taken
 // for a dropout, unless a task is logged for the rest or a level of 0 is typed.
