@@ -1,6 +1,6 @@
 // Where the charge of any span of a night went.
 import ./activity { Run }
-import ./night { Night, is_paging }
+import ./night { Night, are_alike, is_paging }
 import ./span { Span }
 import ./trace { excess_is_part }
 import ./wake { Cause, Slice, Wake, pays_for }
@@ -76,6 +76,7 @@ pub fn of(night: Night, span: Span) -> Bill {
 
   // Paging is what the pulses drew above the sleeping level.
   claim result.paging == night.wakes.sum(wake => paging_in(wake, night, span))
+  claim if night.longest_pulse is none { result.paging == 0 }
   claim every task: Text {
     every cause: Cause {
       owed(result.shares, task, cause) == due(night, span, task, cause)
@@ -99,6 +100,7 @@ pub fn of(night: Night, span: Span) -> Bill {
     awake = wake.span.within(span)
     bill.add_sleep(night.trace.charge(Span { from: billed_to, to: awake.from }))
     if night.is_pulse(wake) {
+      proof nobody_pays_for_a_pulse(wake, night, span)
       bill.add_pulse(night, awake)
     } else {
       bill.add_wake(night, wake, span)
@@ -110,6 +112,20 @@ pub fn of(night: Night, span: Span) -> Bill {
   bill.add_sleep(night.trace.charge(Span { from: billed_to, to: span.to }))
   proof only_overlapping_wakes_count(night, span)
   bill
+}
+
+// Whatever is taken for paging comes out of what's unexplained, and never out of sleep or a task.
+pub proof fn paging_moves_only_unexplained(one: Night, other: Night, span: Span) {
+  require are_alike(one, other)
+  claim if of(one, span) returns before {
+    if of(other, span) returns after {
+      after.measured == before.measured and after.sleep == before.sleep and every task: Text {
+        every cause: Cause {
+          owed(after.shares, task, cause) == owed(before.shares, task, cause)
+        }
+      }
+    }
+  }
 }
 
 // A task is never charged for a span unless it has a run in one of that span's wake-ups.

@@ -24,7 +24,12 @@ pub table current(level: Level) -> Int {
   :busy   => 301_000
 }
 
-pub fn night_of(stretches: [Stretch], jobs: [Job], tail_ticks: Ticks, pulse_ticks: PulseTicks? = none) -> Night {
+pub fn night_of(
+  stretches: [Stretch],
+  jobs: [Job],
+  tail_ticks: Ticks,
+  pulse_ticks: PulseTicks? = none,
+) -> Night {
   var trace = Trace()
   for it in stretches { trace.extend(trace.end + it.ticks * tick, current(it.level)) }
   runs = jobs.map(job => Run {

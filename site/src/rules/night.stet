@@ -152,6 +152,29 @@ pub fn Night.new(take trace: Trace, runs: [Run], settings: Settings = Settings {
   Night { trace, excess, activity, levels, is_level_in_doubt, usual_tail, longest_pulse, wakes }
 }
 
+// Two nights are the same in all but what they take for paging.
+pub spec fn are_alike(one: Night, other: Night) -> Bool {
+  identical(one.trace, other.trace)
+    and identical(one.excess, other.excess)
+    and identical(one.activity, other.activity)
+    and one.levels == other.levels
+    and identical(one.wakes, other.wakes)
+}
+
+// The limit on a pulse has no say in finding the levels, the wake-ups or their tails.
+pub proof fn paging_finds_the_same(
+  trace: Trace,
+  runs: [Run],
+  settings: Settings,
+  limit: PulseLength?,
+) {
+  claim if Night(trace, runs, settings: settings) returns one {
+    if Night(trace, runs, settings: Settings { ..settings, longest_pulse: limit }) returns other {
+      are_alike(one, other)
+    }
+  }
+}
+
 spec fn is_shifted(run: Run, logged: Run, shift: Int) -> Bool {
   run.task == logged.task
     and run.uses_radio == logged.uses_radio
@@ -240,10 +263,8 @@ pub fn Night.pulse_count(self, span: Span) -> Int {
 
 // The wake-ups that overlap a span, and aren't paging pulses.
 pub fn Night.real_wake_ups(self, span: Span) -> List<Span> {
-  claim result
-    == @wakes
-      .filter(wake => wake.span.overlaps(span) and not is_paging(self, wake.span))
-      .map(wake => wake.span)
+  spec touching = @wakes.filter(wake => wake.span.overlaps(span))
+  claim result == touching.filter(wake => not is_paging(self, wake.span)).map(wake => wake.span)
 
   @wakes_in(span).filter_map(wake => if @is_pulse(wake) { none } else { wake.span })
 }

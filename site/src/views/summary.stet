@@ -20,7 +20,8 @@ fn has_light_drain(charged: Bill, span: Span) -> Bool {
 
 // With nothing else to report but paging, a light drain is the finding itself.
 fn has_remark(charged: Bill, span: Span) -> Bool {
-  has_other_finding = charged.sleep + charged.paging < charged.measured or session.night.is_level_in_doubt
+  has_other_finding =
+    charged.sleep + charged.paging < charged.measured or session.night.is_level_in_doubt
   has_light_drain(charged, span) and has_other_finding
 }
 

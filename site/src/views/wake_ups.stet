@@ -33,7 +33,8 @@ const columns = [
 ]
 
 pub view WakeUps() {
-  live rows = session.night.wakes.filter(wake => not session.night.is_pulse(wake)).map(wake => row_for(wake))
+  live rows =
+    session.night.wakes.filter(wake => not session.night.is_pulse(wake)).map(wake => row_for(wake))
   live table =
     data_table.table(@rows, row => "{row.start}", columns, default_sort: "-charge", is_paged: false)
 

@@ -32,3 +32,15 @@ proof fn payers_are_as_ruled(wake: Wake, slice: Slice, task: Text) {
   require wake.slices.has(slice)
   claim slice.payers.get(task) == pays_for(task, slice.span.from, wake.span, wake.runs, wake.tail)
 }
+
+// A pulse has no runs, so no task's share is lost by billing it whole.
+proof fn nobody_pays_for_a_pulse(wake: Wake, night: Night, span: Span) {
+  require wake.runs.is_empty()
+  claim every task: Text {
+    every cause: Cause { due_in(wake.slices, night, span, task, cause) == 0 }
+  } by {
+    prove every slice in wake.slices { not slice.payers.has(task) } by {
+      payers_are_as_ruled(wake, slice, task)
+    }
+  }
+}
