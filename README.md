@@ -182,10 +182,20 @@ and the last good value stays in use. Reset, or another night, clears it. While 
 For every other rule here a pulse is still a wake-up, as it is in lining up the log and in the
 warning about clocks. A short wake-up may be that of a run whose clock is off.
 
+- Proved, for any selection: just those wake-ups are pulses, their count is exact, and the real
+  wake-ups are all the others that touch it. Paging is just what the pulses drew in it above the
+  sleeping level.
+- Only tested: reading and clearing the field, and all that the page shows of it, including the
+  list, the steps, the time awake, the finding and the CSV.
+
 **The paging field never changes the measured charge, the sleeping drain or "Standby at this
 rate".** Nor does it change a task's share or any saving. Paging and "Unexplained" are rounded as
 one figure and then divided, so no other figure moves by even 0.01. With the field blank, nothing is
 paging and there's no line or row for it.
+
+- Proved, for any selection: the exact measured charge, sleeping drain and task shares are the same
+  whatever the field says, and a blank field bills nothing as paging.
+- Only tested: that the rounded figures, the standby hours and the savings stay the same too.
 
 **A rise that stays under the threshold is sleeping drain, and no task pays for it.** If a
 selection's sleeping drain exceeds the sleeping level times its length by over a tenth of its
