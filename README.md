@@ -64,29 +64,30 @@ wake-up's tasks do.
 - Proved, for any selection: just those tasks pay for each moment, as work, tail or waking. Each
   owes an equal part of the charge above the sleeping level in each stretch that it pays for, and
   nothing else. The few picocoulombs of a stretch that won't divide are unexplained.
-- Proved too: a task with no run in the selection's wake-ups pays nothing, and two tasks that always
-  run together pay exactly the same. Their rounded figures may differ by 0.01.
+- Proved too: a task with no run in the selection's wake-ups pays nothing. Two tasks pay exactly the
+  same if their runs have the same times and the same use of the radio. Their rounded figures may
+  differ by 0.01.
 
-**Removing a task is never credited with saving a wake-up that another task also needed.** A task
-needs its own work, its own tail, and the first and last second of any wake-up that one of its runs
-belongs to.
+**Removing a task is never credited with saving a wake-up that another task also needed.** In each
+wake-up that one of its runs belongs to, a task needs that run's work, its tail, and the first and
+last second. It needs nothing of any other wake-up, even one that its tail would reach.
 
 A run belongs to each wake-up that it overlaps. One that used the radio also belongs to the next, if
 that begins at most a second after its end, since the meter may have missed its last work. It's then
 treated as any other run of that wake-up, with a tail from its logged end. The wake-up's start and
 end don't move, and the charge before it is still sleeping drain.
 
-- Proved: the runs are the log's, as shifted, and each wake-up has just those that belong to it.
+- Proved: each run that was read is moved by just the shift, and each wake-up has just the runs that
+  belong to it.
 - Proved, for any selection and any tasks: the saving is the charge above the sleeping level in just
   those moments of the selection that some task pays for and no remaining task needs, each taken
   once. So it never includes sleeping drain, and the savings of two tasks, or two separate groups,
   never add up to more than removing both saves.
 - Proved: the wake-ups that count as avoided are just those that touch the selection and have every
-  moment freed, so none has a remaining task's run. The count of those still shared is exact too.
+  moment saved, so none has a remaining task's run. The count of those still shared is exact too.
 - Proved too: while a radio task remains, the first wake-up to begin within a second of its run's
   end is never counted as avoided.
-- Only tested: turning charge into hours, which is done in floats. It's proved that the hours are
-  worked out from the measured charge, with and without that saving.
+- Only tested: turning the measured charge, with and without that saving, into hours of standby.
 - Only tested: that these rules are cautious. On generated nights with all their work logged, the
   credit is checked against what the model phone really saves.
 
@@ -113,10 +114,10 @@ some task pays for and no remaining run needs. A shared wake-up is still needed 
 and keeps another, even of the same task. A stopped run is lost only to the wake-ups that it no
 longer belongs to.
 
-- Proved, for any selection and any fixes: just those runs remain, with just those ends and tails,
-  and the saving is just that charge, with each moment taken once. No remaining run needs any of the
-  time that's freed. The avoided wake-ups are just those that touch the selection and have every
-  moment freed, so no remaining run belongs to one. The count of those still needed is exact too.
+- Proved, for any selection and any fixes: the runs that remain, their ends and tails, and the
+  saving are just as said above, and no moment is saved twice. The avoided wake-ups are just those
+  that touch the selection and have every moment saved, so no remaining run belongs to one. The
+  count of those still needed is exact too.
 - Proved too: ticks alone save just what removing their tasks does, by the rule above.
 - Only tested: reading what's typed, the count of runs that remain and the time between them.
 
@@ -152,18 +153,19 @@ level, the noise is taken only from the readings near the typed one, and zeros a
 whole log.
 
 - Proved: no task log raises the level that's found, and a typed level or threshold is the one
-  that's used. Unless it's typed, the threshold is at least twice the level and 0.5 mA above it, or
-  else is 10 A.
-- Proved too: the search for a level gives 0 only if zeros fill half or more of the log, or of the
-  free readings that it's given, where those come to a minute or more.
-- Only tested: finding the level, the noise and the exact threshold, and when the level is in doubt.
-  The time that's free of tasks is proved, but taking the readings from it is only tested.
+  that's used. A threshold that isn't typed is at least twice the level and at least 0.5 mA above
+  it, up to a limit of 10 A.
+- Proved too: the level is found to be 0 only if zeros fill half or more of the log, or of a minute
+  or more of readings that were picked as free of tasks.
+- Only tested: picking those readings, and when the level is in doubt. So is finding the right
+  level, noise and threshold. No proof rules out a threshold so high that it hides every wake-up.
 
 **Every reading above the threshold is in a wake-up.** A wake-up begins and ends with such a
 reading, and goes on through dips of up to half a second, or the length that's typed.
 
-- Proved: that, of the night that the page uses. The count of runs in no wake-up is exact.
-- Only tested: the half second.
+- Proved: all of that, for the threshold and the length of dip in use. The count of runs in no
+  wake-up is exact too.
+- Only tested: that the length is half a second unless it's typed.
 
 **A wake-up that lasts no longer than "Paging up to, ms" is a paging pulse, unless a logged run
 belongs to it.** That goes by its whole length, dips included, whatever is selected. The field takes
@@ -215,16 +217,23 @@ A wake-up has the tail that it shows if that's longer than the usual one, and is
 usual one or at most 20 s. Otherwise it has the usual tail. What follows is paid by whoever is
 working, or is unexplained.
 
-- Proved: each wake-up has just that tail. Between its first and last second, a task is charged or
-  credited only while it's working, or within that limit of one of its runs' ends.
-- Only tested: finding the usual tail.
+- Proved: each wake-up has just that tail. Apart from a wake-up's first and last second, a task is
+  charged or credited only while it's working, or for at most 20 s or twice the usual tail after
+  that, whichever is longer.
+- Only tested: finding the usual tail. If that comes out too long, so can the limit.
 
-**Where the proofs stop.** They begin with the readings and runs once they've been read, and end
-with the figures in `rules/`. Reading logs, finding a shift and naming a task's companion are only
-tested. So is all that the page draws and does, including which selection it passes to the rules.
-It's proved that lining up never lowers the score of how well the runs fit, but that score is only
-tested. The proofs say nothing about a call that panics. Overflow is checked at run time, and the
-page is tested with 10 A for most of a week.
+**Where the proofs stop.** They begin once the logs have been read, and end with the figures that
+the page is given to show. So a log that's misread gives a bill that adds up and is still wrong.
+REVIEWS.md has the known cases. These are only tested:
+
+- Reading the logs, including which columns and units are used, and which day a time of day is on.
+- Lining up the task log. It's proved never to make the fit worse by the page's own score, but it
+  can miss the right shift.
+- All that the page draws and does, including which selection and tasks it asks for figures about,
+  and which task it names as sharing another's time awake.
+
+The proofs say nothing about a calculation that stops with an error, such as a number that's too
+large. That's checked as the page runs, and it's tested with 10 A for most of a week.
 
 ## Where the brief left it open
 
