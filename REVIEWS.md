@@ -118,3 +118,92 @@ README.md names most of these as limits. I tried each, and each could mislead so
 7. **Should the page say which column and unit it read?** Of `current_min_mA`, `current_avg_mA` and
    `current_max_mA` it bills the first, which gave 978 h for a true 324 h. Android's `current_now`,
    in µA, is read as mA if it stays under 10,000.
+
+## 2027-01-09, of e779799
+
+The code is the same as in the review above, so its bugs and questions stand. I looked where it
+didn't, and drove the built page in Chromium:
+
+- Finding the sleeping level, the threshold and the usual tail, on nights where the right one is
+  known.
+- 150 random nights with ticks, thinning, timeouts, a radio timer, a shift and a selection, against
+  a separate model written from README.md. The saving and both counts of wake-ups all agreed.
+- 1,400 random steps with keys, mouse, wheel and touch, among changes of Detection and of night.
+  Nothing panicked, and the bill always added up. Sorting, dialogs and a reload were fine too.
+- Files that were cut short, in other encodings, or dropped two at a time; 10,000 tasks; and logs of
+  up to 1,000 readings a second.
+
+I found no proved rule broken. As above, a slash is a new line, and the battery is 4000 mAh.
+
+### Bugs, worst first
+
+**8. If the sleeping current steps up for most of the night, the step and the tasks are hidden.**
+The phone sleeps at 4 mA for three hours, and then at 8 mA. The task is `scan,3600,5400,no`.
+
+    0,4 / 3600,30 / 5400,4 / 10800,8 / 28800,8
+
+- Right: a level of 4 mA, since it's "the middle of the lowest cluster of readings", and a threshold
+  of 8 mA, since there's no noise. Then scan has 13.00 mAh and +123 h, and 31% of the charge is
+  above the sleeping level. The page finds that level and that charge if the step is at 18000.
+- Seen: "The phone drew only its sleeping current", with a level of 8 mA, a threshold of 32 mA, no
+  wake-up, no row for scan and no warning. Even at a level of 8 mA, the threshold should be 16 mA.
+- Typing a level of 4 gives a threshold of 28 mA. README.md says that "with no noise, 4 mA gets
+  8 mA".
+- It's the same with 3% of noise and 48 runs at 28 mA. With more steps it's worse:
+  `0,4 / 1800,8 / 4200,16 / 9000,32 / 28800,32` is all called sleep, at 32 mA, with a threshold of
+  176 mA.
+
+**9. A phone that sticks awake in the first nine minutes, with nothing logged, is said to have only
+slept.** The current is `0,4 / 540,44 / 28800,44`, and there are no tasks.
+
+- Right: a level of 4 mA, and "91% of the night's charge is unexplained", which is what the page
+  says with 600 in place of 540. Nine unbroken minutes at 4 mA are the lowest cluster. README.md's
+  limit is for a night with no time free of tasks, and all of this one is free.
+- Seen: "The phone drew only its sleeping current", at 44 mA, with 0.00 unexplained and no notice.
+- It's the same if the lock is logged on another clock, as `lock,100540,128800,no`. There's no
+  warning about clocks, and "Line up the log" says that no other shift fits better.
+
+**10. An extra column of the task log is read as the runs' start.** The current is
+`0,4 / 20,204 / 23,4 / 60,104 / 62,4 / 120,4`.
+
+    task,started,ended,radio,cpu_time / mail,20,23,no,0.4 / scan,60,62,no,0.2
+
+- Right: mail first, with 166.67 µAh and +331 h, and scan with 55.56, or else a refusal. The start
+  and end are in their usual places, and the page gives just that with `cpu` for `cpu_time`.
+- Seen: scan is first, with 138.89 µAh, and mail has 83.33 and +0 h. The summary says that scan
+  "shares its time awake with mail", though they ran 37 s apart. There's no warning.
+
+**11. A night at 1,000 readings a second crashes the tab.** The file has eight hours of rows such as
+`20.0010,203.512`, which is 28,800,001 readings and 480 MB, and there are 120 runs.
+
+- Right: a bill, or a refusal that says how many readings are allowed. SPEC.md has a night that's
+  zoomed to milliseconds, and README.md's only limits on a log's size are a week and 10 A.
+- Seen: the dialog takes the file. About 30 s after "Analyze", the tab runs out of memory and dies.
+- Three hours of it open in 56 s, and setting "Paging up to, ms" then freezes the page for 38 s.
+  Pasting a night at 100 readings a second freezes it for 90 s, though such a file loads in 1 s.
+
+**12. A tail that's cut off by the end of the log is taken for the usual one.** The meter stops 2 s
+into a tail of 10 s.
+
+    0,4 / 20,204 / 21,64 / 31,24 / 40,4 / 597,204 / 598,44 / 600,44
+
+    mail,20,21,yes / scan,21,40,no / mail,597,598,yes
+
+- Right: no tail's end shows, so the usual one is 10 s. With that typed, mail is first, and scan
+  gains 30 h. The page also finds 10 s if the log stops at 596, or goes on to the tail's end.
+- Seen: the usual tail is 2 s, and scan is first and gains 139 h. It's credited with 8 s of mail's
+  tail, though all work is logged. This needs a log in which few other tails show.
+
+### For the owner to decide
+
+8. **Should a task that's logged all night, and draws nothing, pay for every wake-up?** With
+   `0,4 / 20,204 / 23,44 / 33,4 / 120,4` and `mail,20,23,yes`, mail gains 676 h. Add
+   `steps,0,120,no`, and each pays half and gains 0 h, though the phone slept through most of that
+   run. It follows the rules, but one such row takes every other task's gain to nothing.
+9. **Should a long gap between readings get a warning?** A reading holds until the next, even on a
+   meter that otherwise reads each second. If the clocks go forward, as in
+   `01:59:58,4 / 01:59:59,204 / 03:00:00,204 / 03:00:01,4`, a run of 2 s is billed 200 mAh.
+10. **Should "Analyze" go on after a file was refused or left out?** After "That file isn't UTF-8
+    text", it bills the previous night's current against the new task log, and the message goes
+    away. If two files are dropped on one field, the second is ignored without a word, so half of a
+    task log can be lost.
