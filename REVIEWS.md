@@ -201,8 +201,9 @@ into a tail of 10 s.
    `steps,0,120,no`, and each pays half and gains 0 h, though the phone slept through most of that
    run. It follows the rules, but one such row takes every other task's gain to nothing.
 9. **Should a long gap between readings get a warning?** A reading holds until the next, even on a
-   meter that otherwise reads each second. If the clocks go forward, as in
-   `01:59:58,4 / 01:59:59,204 / 03:00:00,204 / 03:00:01,4`, a run of 2 s is billed 200 mAh.
+   meter that otherwise reads each second. So if the clocks go forward, the 2 s of
+   `mail,01:59:59,03:00:01,no` are billed 200.11 mAh, with the current
+   `01:59:57,4 / 01:59:58,4 / 01:59:59,204 / 03:00:00,204 / 03:00:01,4 / 03:10:00,4`.
 10. **Should "Analyze" go on after a file was refused or left out?** After "That file isn't UTF-8
     text", it bills the previous night's current against the new task log, and the message goes
     away. If two files are dropped on one field, the second is ignored without a word, so half of a
