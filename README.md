@@ -8,12 +8,6 @@ pages are experimental.
     stet test
     stet prove
 
-## An open question
-
-Should a short wake-up count as paging if a logged run belongs to it? The ticket on paging goes by
-length alone, but it takes the charge out of "Unexplained", and every task that's working has to pay
-its share. So for now such a wake-up stays a real one, and its tasks pay for it.
-
 ## Using it
 
 It opens on a generated night, and the menu has two more. **Paste logs** takes your own, as text or
