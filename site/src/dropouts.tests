@@ -1,14 +1,8 @@
 // A meter that drops out reads zero.
-import test_tabs { BrowserTab, css, open_tab }
-import ./steps { bill_lines, paste_logs, set }
+import test_tabs { css, open_tab }
+import ./steps { bill_lines, detected, paste_logs, set }
 
 with test_tabs
-
-// The sleeping level, the threshold and the number of wake-ups.
-fn detected(tab: BrowserTab) -> (Text, Text?, Text) {
-  figures = tab.texts(css(".figures dd"))
-  (figures[1], tab.attribute("Awake above, mA", "placeholder"), figures[2])
-}
 
 test "a dropout in a wakelock's few free minutes isn't taken for the sleeping level" {
   tab = open_tab("/")

@@ -35,6 +35,12 @@ pub fn bill_lines(tab: BrowserTab) -> List<Text> {
   rows + tab.texts(css(".remainder dd"))
 }
 
+// The sleeping level, the threshold and the number of wake-ups.
+pub fn detected(tab: BrowserTab) -> (Text, Text?, Text) {
+  figures = tab.texts(css(".figures dd"))
+  (figures[1], tab.attribute("Awake above, mA", "placeholder"), figures[2])
+}
+
 // Points at a fraction of the way across the chart.
 pub fn point(tab: BrowserTab, fraction: F64) {
   tab.point_at(css("#stage"), fraction * tab.bounding_box(css("#stage")).width, 60.0)
