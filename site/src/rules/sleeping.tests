@@ -1,4 +1,5 @@
 // The sleeping level of a night whose truth is known, or that's worked out a second at a time.
+import random
 import ./activity { Run }
 import ./bill
 import ./detect { Levels }
@@ -36,6 +37,23 @@ test "a minute's sleep in all is enough to charge a task for all that it drew" (
   expect charged.shares.get("lock")?.total() == drawn and charged.unexplained == 0
 }
 
+// The middle of the lowest cluster and its threshold, from a current for each second.
+fn cluster_levels(currents: [Int]) -> Levels {
+  has_dropouts = 2 * currents.count(current => current == 0) < currents.size
+  sorted = currents.filter(current => current > 0 or not has_dropouts).sorted()
+  var middle = at_percent(sorted, 2)
+  for _ in 0..4 {
+    middle = at_percent(sorted.filter(it => it <= 2 * middle + 500), 50)
+  }
+
+  noise = middle - at_percent(sorted.filter(it => it <= 2 * middle + 500), 10)
+  Levels { sleeping: middle, threshold: middle + max(max(middle, 500), 6 * noise) }
+}
+
+fn at_percent(sorted: [Int], percent: Int) -> Int {
+  sorted.get((sorted.size * percent).ceil_div(100) - 1) else 0
+}
+
 type Stretch { seconds: Seconds, current: u8 }
 type Moment = Int where -20 <= it <= 200
 type Job { start: Moment, seconds: Seconds }
@@ -53,12 +71,12 @@ test "the levels are the whole log's, unless a minute free of tasks gives lower 
   runs = jobs.map(job => local("a", job.start * 1000, (job.start + job.seconds) * 1000))
     + [local("lock", (currents.size - shift) * 1000, 200_000_000)]
 
-  var free = List<(Int, Int)>()
+  var free = List<Int>()
   for at, current in currents {
-    if not jobs.any(job => 0 <= at - shift - job.start < job.seconds) { free.push((1000, current)) }
+    if not jobs.any(job => 0 <= at - shift - job.start < job.seconds) { free.push(current * 1000) }
   }
 
-  (of_whole, of_free) = (detect.levels(trace), detect.levels(trace_of(free)))
+  (of_whole, of_free) = (detect.levels(trace), cluster_levels(free))
   is_lower = free.size >= 60 and of_free.sleeping < of_whole.sleeping
   found = Night(trace, runs, settings: Settings { log_shift: shift * second }).levels
   expect found == if is_lower { of_free } else { of_whole }
@@ -158,4 +176,95 @@ test "zeros that fill half of the whole log count, though none is in its free ti
 test "a dropout doesn't hide the noise of sleep from a typed level" {
   held = trace_of([(20_000, 0), (5000, 3), (5000, 4), (5000, 5), (3_600_000, 60)])
   expect levels_with(held, [], Settings { sleeping: 4000 }).threshold == 10_000
+}
+
+// A current in microamperes for each second.
+fn trace_by_second(currents: [Int]) -> Trace {
+  var trace = Trace()
+  for current in currents { trace.extend(trace.end + second, current) }
+  trace
+}
+
+type Microamperes = Int where 1 <= it <= 20_000
+type Percent = Int where 150 <= it <= 450
+type Plateau { seconds: Seconds, percent: Percent }
+
+fn currents_above(asleep: Int, plateaus: [Plateau]) -> List<Int> {
+  plateaus.flat_map(it => List.filled(it.seconds, (asleep * it.percent).ceil_div(100)))
+}
+
+// The phone sleeps for just a twentieth of the log, or for `longer` seconds more.
+test "a twentieth of the log at one current is the level, if the rest is half as much again" (
+  asleep: Microamperes,
+  before: List<Plateau>,
+  after: List<Plateau>,
+  longer: u8,
+  jobs: List<Job>,
+  typed: u16,
+) {
+  (earlier, later) = (currents_above(asleep, before), currents_above(asleep, after))
+  sleep = List.filled(max((earlier.size + later.size).ceil_div(19), 1) + longer, Int(asleep))
+  trace = trace_by_second(earlier + sleep + later)
+  runs = jobs.map(job => local("a", job.start * 1000, (job.start + job.seconds) * 1000))
+  expect levels_with(trace, runs, Settings {}) == cluster_levels([asleep])
+  expect levels_with(trace, runs, Settings { sleeping: typed }) == cluster_levels([Int(typed)])
+}
+
+// The level and threshold of a night that steps up from 4 mA, in a log of 1,000 s.
+fn levels_of_step(seconds_before: Int, after: Int) -> (Int, Int) {
+  currents = List.filled(seconds_before, 4000) + List.filled(1000 - seconds_before, after)
+  found = detect.levels(trace_by_second(currents))
+  (found.sleeping, found.threshold)
+}
+
+test levels_of_step {
+  50, 8000  => (4000, 8000)
+  49, 8000  => (8000, 16_000)
+  300, 6000 => (4000, 8000)
+  300, 5999 => (5999, 17_993)
+}
+
+// Each reading strays by up to `percent`, and the phone wakes for one second in forty.
+fn noisy_sleep(asleep: Int, percent: Int, seconds: Int, seed: Int) -> List<Int> {
+  var rng = random.new(seed)
+  stray = asleep * percent / 100
+  List.filled_by(seconds, i => {
+    if i % 40 == 39 { 200_000 } else { asleep + rng.between(0, 2 * stray) - stray }
+  })
+}
+
+type Twentieths = Int where 2 <= it <= 18
+type LightNoise = Int where 0 <= it <= 6
+type StepPercent = Int where 165 <= it <= 200
+
+test "with noise and wake-ups too, a step changes neither level nor threshold" (
+  asleep: Asleep,
+  noise: LightNoise,
+  step: StepPercent,
+  share: Twentieths,
+  is_step_down: Bool,
+  seed: u16,
+) {
+  lower = noisy_sleep(asleep * 1000, noise, share * 100, seed)
+  upper = noisy_sleep(asleep * 10 * step, noise, (20 - share) * 100, Int(seed) + 1)
+  trace = trace_by_second(if is_step_down { upper + lower } else { lower + upper })
+  expect detect.levels(trace) == cluster_levels(lower)
+}
+
+type AnyNoise = Int where 0 <= it <= 100
+
+test "one sleeping current has its cluster's level and threshold, however noisy it is" (
+  asleep: Microamperes,
+  noise: AnyNoise,
+  light_task: Plateau,
+  seed: u16,
+) {
+  currents = noisy_sleep(asleep, noise, 2000, seed) + currents_above(asleep, [light_task])
+  expect detect.levels(trace_by_second(currents)) == cluster_levels(currents)
+}
+
+// The pattern comes 21 times, so it holds no current for a twentieth of the log.
+test "a current that keeps going back and forth is noise, and isn't a step" (pattern: List<u8>) {
+  currents = pattern.map(it => Int(it % 12) * 1000).repeat(21)
+  expect detect.levels(trace_by_second(currents)) == cluster_levels(currents)
 }
