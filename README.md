@@ -154,6 +154,14 @@ whole log.
 - Only tested: picking those readings, and when the level is in doubt. So is finding the right
   level, noise and threshold. No proof rules out a threshold so high that it hides every wake-up.
 
+**A step in the sleeping current isn't noise.** If the phone sleeps at one current for a twentieth
+of the log on end, and otherwise draws half as much again or more, that current is the level. The
+step doesn't raise the threshold, whether the level is found or typed. Wake-ups and their edges
+don't end such a sleep, and don't count toward it. Zeros that are left out aren't part of the sleep
+or of the log's length. A night with one sleeping current goes by its lowest cluster, as above.
+
+- Only tested: all of that, on drawn nights with a step and without, and with noise and without.
+
 **Every reading above the threshold is in a wake-up.** A wake-up begins and ends with such a
 reading, and goes on through dips of up to half a second, or the length that's typed.
 
@@ -246,6 +254,11 @@ large. That's checked as the page runs, and it's tested with 10 A for most of a 
   reach that far. It's the same for a run that was logged so.
 - On a night with no time free of tasks, a wakelock can't be told from a phone that sleeps badly.
   Its drain may count as sleep until you type the level. A log under ten minutes gets no notice.
+- A smaller or briefer step in the sleeping current may be taken for noise, and so may one of barely
+  half on a noisy meter. The level and the threshold can then be too high, and hide tasks, until you
+  type them both.
+- A phone that sticks awake in the log's first fiftieth, with nothing logged, is said to have only
+  slept. That's nearly ten minutes of eight hours, and there's no notice.
 - If half or more of the log is zeros, or of its time free of tasks where that's a minute or more,
   a dropout can't be told from a phone that sleeps at nothing. The level is then 0, and gains may be
   far too high, until you type the level.

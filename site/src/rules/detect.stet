@@ -12,6 +12,9 @@ const least_idle_time = 1 * minute
 // In a log that's shorter than this, it's no surprise if tasks ran throughout.
 const shortest_doubted_log = 10 * minute
 
+// Each side of a step in the sleeping current lasts for at least one part in this many of the log.
+const step_parts = 20
+
 pub data Levels { sleeping: Current, threshold: Current }
 
 // A phone that stays within 0.5 mA of its level, or under twice it, is never called awake.
@@ -48,7 +51,7 @@ pub fn levels(trace: Trace, idle: [Reading] = [], typed: Current? = none) -> Lev
     found.noise
   } else {
     trusted = without_dropouts(trace.readings)
-    lowest_cluster(trusted.filter(reading => is_around(reading.current, sleeping))).noise
+    lowest_cluster(by_current(trusted.filter(it => is_around(it.current, sleeping)))).noise
   }
 
   rise = max(max(sleeping, least_rise), 6 * noise)
@@ -58,9 +61,11 @@ pub fn levels(trace: Trace, idle: [Reading] = [], typed: Current? = none) -> Lev
 // A wakelock can leave too little sleep to show among all the readings, so the idle ones are tried
 // too. They only ever lower the level, since work that wasn't logged may fill them.
 fn find_sleep(trace: Trace, idle: [Reading]) -> Cluster {
-  of_whole = lowest_cluster(without_dropouts(trace.readings))
+  trusted = without_dropouts(trace.readings)
+  sorted = by_current(trusted)
+  of_whole = below_step(trusted, sorted) else lowest_cluster(sorted)
   if duration(idle) < least_idle_time { return of_whole }
-  of_idle = lowest_cluster(without_dropouts(idle))
+  of_idle = lowest_cluster(by_current(without_dropouts(idle)))
   if of_idle.middle < of_whole.middle { of_idle } else { of_whole }
 }
 
@@ -82,23 +87,69 @@ pub fn is_level_in_doubt(trace: Trace, idle: [Reading]) -> Bool {
 
 // The sleeping level is the median, by time, of the lowest cluster of readings. The median of them
 // all would be wrong for a phone that's held awake for most of the night.
-fn lowest_cluster(readings: [Reading]) -> Cluster {
-  claim readings.is_empty() or any reading in readings { reading.current == result.middle }
+fn lowest_cluster(sorted: [Reading]) -> Cluster {
+  proved require sorted.is_sorted_by(reading => reading.current)
 
-  sorted = readings.sorted_by(reading => reading.current)
-
-  // This starts near the bottom, but above any brief dip, and climbs to the cluster's middle.
-  var middle = percentile(sorted, 2)
-  for _ in 0..4 { middle = percentile(cluster_around(sorted, middle), 50) }
-
-  Cluster { middle, noise: middle - percentile(cluster_around(sorted, middle), 10) }
+  climb(sorted, is_around)
 }
 
-fn cluster_around(sorted: [Reading], level: Int) -> [Reading] {
-  sorted[..sorted.partition_point(reading => is_around(reading.current, level))]
+// This starts near the bottom, but above any brief dip, and climbs to the middle of the readings
+// that are in reach.
+fn climb(sorted: [Reading], is_in_reach: fn(Int, Int) -> Bool) -> Cluster {
+  proved require sorted.is_sorted_by(reading => reading.current)
+  claim sorted.is_empty() or any reading in sorted { reading.current == result.middle }
+
+  var middle = percentile(sorted, 2)
+  for _ in 0..4 {
+    middle = percentile(in_reach(sorted, middle, is_in_reach), 50)
+  }
+
+  Cluster { middle, noise: middle - percentile(in_reach(sorted, middle, is_in_reach), 10) }
+}
+
+fn in_reach(sorted: [Reading], level: Int, is_in_reach: fn(Int, Int) -> Bool) -> [Reading] {
+  sorted[..sorted.partition_point(reading => is_in_reach(reading.current, level))]
 }
 
 fn is_around(current: Int, level: Int) -> Bool { current <= 2 * level + least_rise }
+
+// Whether a current is nearer to a level than to one that's half as much again.
+fn is_close(current: Int, level: Int) -> Bool { 4 * current <= 5 * level }
+
+// The lower of two sleeping currents, if the lowest cluster would take them for one with noise.
+// Noise comes and goes, but a phone stays on one side of a step.
+fn below_step(in_order: [Reading], sorted: [Reading]) -> Cluster? {
+  proved require sorted.is_sorted_by(reading => reading.current)
+
+  lower = climb(sorted, is_close)
+  upper =
+    in_reach(sorted, lower.middle, is_around).filter(it => not is_close(it.current, lower.middle))
+  least_time = duration(sorted).ceil_div(step_parts)
+
+  // Noise may take a tenth of the upper readings under half as much again.
+  is_step = duration(upper) >= least_time
+    and 2 * percentile(upper, 10) >= 3 * lower.middle
+    and longest_sleep(in_order, lower.middle) >= least_time
+  if is_step { lower } else { none }
+}
+
+// The longest time asleep at a level, on end. A wake-up doesn't end it. A smaller rise counts
+// heavily against it, so that only a very brief one is passed over, such as a wake-up's edge.
+fn longest_sleep(in_order: [Reading], level: Int) -> Int {
+  var longest = 0, asleep = 0
+  for reading in in_order {
+    if is_close(reading.current, level) {
+      asleep += reading.span.length()
+      longest = max(longest, asleep)
+    } else if is_around(reading.current, level) {
+      asleep = max(asleep - step_parts * reading.span.length(), 0)
+    }
+  }
+
+  longest
+}
+
+fn by_current(readings: [Reading]) -> List<Reading> { readings.sorted_by(it => it.current) }
 
 fn duration(readings: [Reading]) -> Int { readings.sum(reading => reading.span.length()) }
 

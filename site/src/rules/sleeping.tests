@@ -251,6 +251,12 @@ test "with noise and wake-ups too, a step changes neither level nor threshold" (
   expect detect.levels(trace) == cluster_levels(lower)
 }
 
+// The meter catches the current on its way up to each paging pulse, and on its way down.
+test "the edges of wake-ups don't hide a step" {
+  cycles = [4, 8, 8].flat_map(asleep => [(1248, asleep), (1, 7), (30, 40), (1, 7)].repeat(100))
+  expect detect.levels(trace_of(cycles)) == Levels { sleeping: 4000, threshold: 8000 }
+}
+
 type AnyNoise = Int where 0 <= it <= 100
 
 test "one sleeping current has its cluster's level and threshold, however noisy it is" (

@@ -24,6 +24,12 @@ pub view HelpDialog(on.close) {
           "gets the threshold that it would have had if it had been found, unless you type that too."
         </p>
         <p>
+          <b>"A step in the sleeping current"</b>
+          " isn't noise. If the phone sleeps at one current for a twentieth of the log on end, and "
+          "otherwise draws half as much again or more, that current is the level. After a smaller "
+          "or briefer step, the level and the threshold may be too high until you type them."
+        </p>
+        <p>
           <b>"Readings of zero"</b>
           " are left out in finding the level and its noise, unless they fill half or more of the "
           "time. The whole log and its time free of tasks are judged separately. Zeros still count "
