@@ -15,7 +15,7 @@ pub var settings = Settings {}
 var seed = 1
 var recording = Frozen.of(stories.generate(:messenger, 1))
 
-pub live night = Frozen.of(Night(@recording.trace, @recording.runs, settings: @settings))
+pub live night = Frozen.of(Night(@recording.trace, @recording.runs, settings: @settings, timing: @recording.timing))
 pub live whole = @night.trace.span()
 pub live has_paging = @night.longest_pulse is not none
 pub live clock = @recording.clock

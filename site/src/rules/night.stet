@@ -1,8 +1,9 @@
 // A trace and its task log, lined up with each other.
 import ./activity { Activity, Run }
 import ./detect { Levels }
-import ./span { Span, are_in_order, millisecond, second }
+import ./span { Span, are_in_order, day, millisecond, second }
 import ./tail
+import ./timing { Timing }
 import ./trace { Current, Reading, Trace }
 import ./wake { Wake, pays_for }
 
@@ -108,12 +109,22 @@ pub proof fn no_tail_runs_on(night: Night, wake: Wake, time: Int) {
   }
 }
 
-pub fn Night.new(take trace: Trace, runs: [Run], settings: Settings = Settings {}) -> Night {
+pub fn Night.new(
+  take trace: Trace,
+  runs: [Run],
+  settings: Settings = Settings {},
+  timing: Timing = :plain,
+) -> Night {
   claim result.trace == old trace
 
   // Its runs are the log's, each moved by the shift and otherwise as it was logged.
   claim result.activity.runs.size == runs.size
-  claim every i, run in runs { is_shifted(result.activity.runs[i], run, settings.log_shift) }
+  claim every i, run in runs { is_shifted(result.activity.runs[i], run, settings.log_shift, timing) }
+
+  // A run in times of day isn't lost on the wrong day, if it would meet the trace on another.
+  claim timing == :plain or every run in result.activity.runs {
+    run.span.overlaps(result.trace.span()) or misses_every_day(run.span, result.trace)
+  }
 
   // Each wake-up is one whole stretch of high current, with only short dips in it.
   spec longest_dip = settings.longest_dip else usual_dip
@@ -166,20 +177,28 @@ pub proof fn paging_finds_the_same(
   trace: Trace,
   runs: [Run],
   settings: Settings,
+  timing: Timing,
   limit: PulseLength?,
 ) {
-  claim if Night(trace, runs, settings: settings) returns one {
-    if Night(trace, runs, settings: Settings { ..settings, longest_pulse: limit }) returns other {
+  spec limited = Settings { ..settings, longest_pulse: limit }
+  claim if Night(trace, runs, settings: settings, timing: timing) returns one {
+    if Night(trace, runs, settings: limited, timing: timing) returns other {
       are_alike(one, other)
     }
   }
 }
 
-spec fn is_shifted(run: Run, logged: Run, shift: Int) -> Bool {
+// A run in times of day may be moved by whole days too.
+spec fn is_shifted(run: Run, logged: Run, shift: Int, timing: Timing) -> Bool {
+  moved = run.span.from - logged.span.from
   run.task == logged.task
     and run.uses_radio == logged.uses_radio
-    and run.span.from == logged.span.from + shift
-    and run.span.to == logged.span.to + shift
+    and run.span.to == logged.span.to + moved
+    and if timing == :plain { moved == shift } else { (moved - shift) % day == 0 }
+}
+
+spec fn misses_every_day(span: Span, trace: Trace) -> Bool {
+  every days: Int { max(span.from + days * day, 0) >= min(span.to + days * day, trace.end) }
 }
 
 // The threshold follows the sleeping level, unless it has been set too.

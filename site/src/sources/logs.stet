@@ -1,6 +1,7 @@
 // Reads a pasted current log and task log.
 import ../rules/activity { Run }
 import ../rules/span { Span, day, millisecond, second }
+import ../rules/timing { Timing }
 import ../rules/trace { Current, Trace, highest_current, longest_trace }
 import ./sheet { Problem, Row }
 
@@ -11,6 +12,9 @@ const other_quantities: List<Text> = ["voltage", "v", "mv", "power", "w", "mw", 
 
 // `origin` is the log's own time for the first reading, and `unit` is microseconds in its unit.
 pub data CurrentLog { trace: Trace, origin: Int, unit: F64, is_clock: Bool }
+
+// The task log is timed as the current is.
+pub fn CurrentLog.timing(self) -> Timing { if @is_clock { :of_day } else { :plain } }
 
 // A reading as it's written, before the log's origin and sign are known.
 data Sample { line: Int, time: Int, microamperes: F64 }

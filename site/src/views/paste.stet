@@ -33,7 +33,7 @@ pub view PasteDialog(on.close) {
     }
 
     clock = if log.is_clock { some(log.origin) } else { none }
-    session.open(Recording { trace: log.trace, runs, clock })
+    session.open(Recording { trace: log.trace, runs, clock, timing: log.timing() })
     on.close()
   }
 
