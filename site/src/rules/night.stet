@@ -150,7 +150,10 @@ pub fn Night.new(
     if settings.sleeping is none { result.levels.sleeping <= alone.sleeping }
   }
 
-  activity = Activity(runs.map(run => Run { ..run, span: run.span.shifted(settings.log_shift) }))
+  activity = Activity(runs.map(run => {
+    Run { ..run, span: timing.place(run.span.shifted(settings.log_shift), trace.end) }
+  }))
+
   idle = activity.gaps(trace.span()).flat_map(gap => trace.readings_in(gap))
   levels = choose_levels(trace, idle, settings)
   is_level_in_doubt = settings.sleeping is none and detect.is_level_in_doubt(trace, idle)

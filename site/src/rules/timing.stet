@@ -1,4 +1,24 @@
-// How a task log gives its times.
+// How a task log gives its times, and which day a time of day is on.
+import ./span { Span, day }
 
 // A time of day doesn't say which day it's on, so that depends on how the log is shifted.
 pub type Timing = plain | of_day
+
+// Where a run is, on a trace that ends at `end`. In times of day it begins on the day that's nearest
+// to the trace. But one that then misses the trace is the day before's, if it reaches into it.
+pub fn Timing.place(self, run: Span, end: Int) -> Span {
+  if self == :plain { return run }
+  nearest = run.shifted(on_nearest_day(run.from, end / 2) - run.from)
+  if nearest.from >= end and nearest.to > day { nearest.shifted(-day) } else { nearest }
+}
+
+// The day that a run was first put on has no say in where it is once it's shifted.
+pub proof fn shifts_as_written(timing: Timing, run: Span, shift: Int, end: Int) {
+  claim timing.place(timing.place(run, end).shifted(shift), end)
+    == timing.place(run.shifted(shift), end)
+}
+
+// The same time of day, on whichever day puts it closest to `near`.
+pub fn on_nearest_day(time: Int, near: Int) -> Int {
+  near + (time - near + day / 2).floor_mod(day) - day / 2
+}

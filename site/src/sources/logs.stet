@@ -1,7 +1,7 @@
 // Reads a pasted current log and task log.
 import ../rules/activity { Run }
 import ../rules/span { Span, day, millisecond, second }
-import ../rules/timing { Timing }
+import ../rules/timing { Timing, on_nearest_day }
 import ../rules/trace { Current, Trace, highest_current, longest_trace }
 import ./sheet { Problem, Row }
 
@@ -14,7 +14,9 @@ const other_quantities: List<Text> = ["voltage", "v", "mv", "power", "w", "mw", 
 pub data CurrentLog { trace: Trace, origin: Int, unit: F64, is_clock: Bool }
 
 // The task log is timed as the current is.
-pub fn CurrentLog.timing(self) -> Timing { if @is_clock { :of_day } else { :plain } }
+pub fn CurrentLog.timing(self) -> Timing {
+  if @is_clock { :of_day } else { :plain }
+}
 
 // A reading as it's written, before the log's origin and sign are known.
 data Sample { line: Int, time: Int, microamperes: F64 }
@@ -188,8 +190,9 @@ pub fn read_runs(pasted: Str, log: CurrentLog) -> List<Run> {
     if to < from { fail row.problem("it ends before it starts.") }
 
     // An event that's logged with no length still has to overlap its wake-up.
-    span = Span { from, to: if to == from { from + millisecond } else { to } }
-    Run { task, span: log.on_trace(span), uses_radio: read_radio(row, layout.radio) }
+    logged = Span { from, to: if to == from { from + millisecond } else { to } }
+    span = log.timing().place(logged.shifted(-log.origin), log.trace.end)
+    Run { task, span, uses_radio: read_radio(row, layout.radio) }
   })
 }
 
@@ -197,12 +200,6 @@ pub fn read_runs(pasted: Str, log: CurrentLog) -> List<Run> {
 fn CurrentLog.end_of_run(self, from: Int, end: Int) -> Int {
   is_next_day = @is_clock and end < from and @origin <= from and end + day <= @origin + @trace.end
   if is_next_day { end + day } else { end }
-}
-
-// A run in times of day that misses the log is the day before's, if it then reaches into the log.
-fn CurrentLog.on_trace(self, logged: Span) -> Span {
-  span = logged.shifted(-@origin)
-  if @is_clock and span.from >= @trace.end and span.to > day { span.shifted(-day) } else { span }
 }
 
 fn is_task_heading(heading: Str) -> Bool {
@@ -264,5 +261,5 @@ fn read_time(row: Row, column: Int, unit: F64, is_clock: Bool, near: Int) -> Int
   }
 
   time = sheet.clock_time(cell) else fail row.refusal(column, "a time of day such as 23:41:07.250")
-  sheet.on_nearest_day(time, near)
+  on_nearest_day(time, near)
 }

@@ -1,6 +1,6 @@
 // Reads pasted text as rows of cells, and cells as times and other quantities.
 import csv
-import ../rules/span { day, hour, millisecond, minute, second }
+import ../rules/span { hour, millisecond, minute, second }
 
 pub data Problem { message: Text }
 
@@ -158,9 +158,4 @@ pub fn clock_time(cell: Str) -> Int? {
   fraction = try scaled(seconds else "0", F64(second))
   if whole_hours > 999 or whole_minutes > 59 or not (0 <= fraction <= minute) { return none }
   whole_hours * hour + whole_minutes * minute + fraction
-}
-
-// The same time of day, on whichever day puts it closest to `near`.
-pub fn on_nearest_day(time: Int, near: Int) -> Int {
-  near + (time - near + day / 2).floor_mod(day) - day / 2
 }

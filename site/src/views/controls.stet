@@ -5,6 +5,7 @@ import ../commands { Command }
 import ../figures
 import ../navigation
 import ../rules/span { between }
+import ../rules/timing
 import ../session
 import ../sources/sheet
 import ../words
@@ -72,7 +73,7 @@ view TimeField(label: Str, time: Int, on.time: Int) {
     }
 
     on.time(match session.clock {
-      some(start) => sheet.on_nearest_day(written - start, session.whole.middle())
+      some(start) => timing.on_nearest_day(written - start, session.whole.middle())
       none => written
     })
   }
