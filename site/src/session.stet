@@ -40,7 +40,7 @@ pub fn adjust(chosen: Settings) { @settings = chosen }
 
 pub fn line_up() {
   wake_ups = @night.wakes.map(wake => wake.span)
-  shift = align.best_shift(@recording.runs, wake_ups, in_use: @settings.log_shift)
+  shift = align.best_shift(@recording.runs, wake_ups, in_use: @settings.log_shift, timing: @recording.timing)
   if shift == @settings.log_shift {
     toasts.show("No other shift fits the task log better.")
   } else {

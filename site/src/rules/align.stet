@@ -2,6 +2,7 @@
 import ./activity { Run }
 import ./span { Span, millisecond }
 import ./tail { settling_time }
+import ./timing { Timing }
 
 // These keep the search quick on a long log.
 const runs_tried = 8
@@ -10,7 +11,7 @@ const wake_ups_tried = 2000
 
 // Tries putting each of a few runs at the start of each wake-up, and keeps whichever shift suits
 // the rest best. Tasks repeat, so several may suit equally, and then the smallest wins.
-pub fn best_shift(runs: [Run], wake_ups: [Span], in_use: Int = 0) -> Int {
+pub fn best_shift(runs: [Run], wake_ups: [Span], in_use: Int = 0, timing: Timing = :plain) -> Int {
   // The log as a whole never fits worse for being lined up.
   claim total_fit(runs, result, wake_ups) >= total_fit(runs, 0, wake_ups)
   claim result == in_use or total_fit(runs, result, wake_ups) > total_fit(runs, in_use, wake_ups)
