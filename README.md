@@ -71,8 +71,7 @@ that begins at most a second after its end, since the meter may have missed its 
 treated as any other run of that wake-up, with a tail from its logged end. The wake-up's start and
 end don't move, and the charge before it is still sleeping drain.
 
-- Proved: each run that was read is moved by just the shift, and each wake-up has just the runs that
-  belong to it.
+- Proved: each wake-up has just the runs that belong to it, as they're shifted.
 - Proved, for any selection and any tasks: the saving is the charge above the sleeping level in just
   those moments of the selection that some task pays for and no remaining task needs, each taken
   once. So it never includes sleeping drain, and the savings of two tasks, or two separate groups,
@@ -84,6 +83,20 @@ end don't move, and the charge before it is still sleeping drain.
 - Only tested: turning the measured charge, with and without that saving, into hours of standby.
 - Only tested: that these rules are cautious. On generated nights with all their work logged, the
   credit is checked against what the model phone really saves.
+
+**A shifted task log in times of day gives just what it would if each time were written that much
+later.** So its runs are put on their days after the shift, and the rule above holds in whatever time
+zone they were logged. Shifts that are a day apart do the same. A log in plain numbers, or a
+generated night's, is moved by just the shift.
+
+"Line up the log" goes by the times as they're shifted too. Of the shifts that fit equally, it takes
+the nearest to the one in use, and gives it as at most twelve hours either way. But it takes no
+shift at all if that fits better than any that it found.
+
+- Proved: each run that was read is moved by just the shift, and in times of day by whole days too.
+  There, a run overlaps the current log if it would on any day, and the day that it was put on
+  before the shift makes no difference.
+- Only tested: that a log which is written later is read as those same runs, and lined up alike.
 
 **No fix is credited with a moment that a remaining run needs, or with avoiding a wake-up that one
 belongs to.** A tick is a fix too. It leaves its task no runs, whatever else is set for it, and
@@ -228,7 +241,8 @@ working, or is unexplained.
 the page is given to show. So a log that's misread gives a bill that adds up and is still wrong.
 REVIEWS.md has the known cases. These are only tested:
 
-- Reading the logs, including which columns and units are used, and which day a time of day is on.
+- Reading the logs, including which columns and units are used, and which day a reading or a run's
+  end is on.
 - Lining up the task log. It's proved never to make the fit worse by the page's own score, but it
   can miss the right shift.
 - All that the page draws and does, including which selection and tasks it asks for figures about,
@@ -281,7 +295,8 @@ large. That's checked as the page runs, and it's tested with 10 A for most of a 
   that the task pays for. So a lock that's logged for hours is charged for the paging in them.
 - A task that pays nothing has no row, so it can't be given a fix, even if it needs a wake-up.
 - In times of day, readings have to be under twelve hours apart. A longer run has to be inside the
-  log, or be given by its duration.
+  log as it's written, before any shift, or be given by its duration. Otherwise it's refused.
+- A run in times of day is put on one day only, even if it would meet the log on two.
 
 ## The code
 

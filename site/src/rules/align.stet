@@ -13,35 +13,41 @@ const wake_ups_tried = 2000
 // the rest best. Tasks repeat, so several may suit equally, and then the smallest wins.
 pub fn best_shift(runs: [Run], wake_ups: [Span], in_use: Int = 0, timing: Timing = :plain) -> Int {
   // The log as a whole never fits worse for being lined up.
-  claim total_fit(runs, result, wake_ups) >= total_fit(runs, 0, wake_ups)
-  claim result == in_use or total_fit(runs, result, wake_ups) > total_fit(runs, in_use, wake_ups)
+  spec score = total_fit(runs, result, wake_ups, timing)
+  claim score >= total_fit(runs, 0, wake_ups, timing)
+  claim result == in_use or score > total_fit(runs, in_use, wake_ups, timing)
 
-  starts = runs.map(run => run.span.from).sorted()
+  // Times of day are lined up as if they had been written with the shift that's in use.
+  written = if timing == :of_day { in_use } else { 0 }
+  starts = runs.map(run => timing.wrap(run.span.from + written)).sorted()
   longest = wake_ups.sorted_by(span => -span.length())
 
   var shifts: List<Int> = [0]
   for start in spread(starts, runs_tried) {
     for span in longest[..min(longest.size, wake_ups_tried)] {
-      shifts.push((span.from - start).ceil_div(millisecond) * millisecond)
+      shifts.push(timing.shortest((span.from - start).ceil_div(millisecond) * millisecond))
     }
   }
 
   scored = spread(starts, runs_scored)
-  proposed =
-    shifts.min_by(shift => (-scored.sum(start => fit(start + shift, wake_ups)), shift.abs())) else 0
+  further = shifts.min_by(
+    shift => (-scored.sum(start => fit(timing.wrap(start + shift), wake_ups)), shift.abs())
+  ) else 0
 
   // The few runs that were scored may all be from outside the trace, so the whole log decides.
-  best = better_of(0, proposed, runs, wake_ups)
-  better_of(in_use, best, runs, wake_ups)
+  proposed = better_of(written, timing.shortest(written + further), runs, wake_ups, timing)
+  best = better_of(proposed, 0, runs, wake_ups, timing)
+  better_of(in_use, best, runs, wake_ups, timing)
 }
 
 // A tie goes to the first shift.
-fn better_of(first: Int, other: Int, runs: [Run], wake_ups: [Span]) -> Int {
-  if total_fit(runs, other, wake_ups) > total_fit(runs, first, wake_ups) { other } else { first }
+fn better_of(first: Int, other: Int, runs: [Run], wake_ups: [Span], timing: Timing) -> Int {
+  is_better = total_fit(runs, other, wake_ups, timing) > total_fit(runs, first, wake_ups, timing)
+  if is_better { other } else { first }
 }
 
-fn total_fit(runs: [Run], shift: Int, wake_ups: [Span]) -> Int {
-  runs.sum(run => fit(run.span.from + shift, wake_ups))
+fn total_fit(runs: [Run], shift: Int, wake_ups: [Span], timing: Timing) -> Int {
+  runs.sum(run => fit(timing.wrap(run.span.from + shift), wake_ups))
 }
 
 // A run fits best at the start of a wake-up, and less well later in one.

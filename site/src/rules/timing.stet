@@ -18,6 +18,14 @@ pub proof fn shifts_as_written(timing: Timing, run: Span, shift: Int, end: Int) 
     == timing.place(run.shifted(shift), end)
 }
 
+// A trace in times of day covers a day at most, so this is in it if the time is on any day.
+pub fn Timing.wrap(self, time: Int) -> Int { if self == :plain { time } else { time.floor_mod(day) } }
+
+// The smallest shift that does the same as this one.
+pub fn Timing.shortest(self, shift: Int) -> Int {
+  if self == :plain { shift } else { on_nearest_day(shift, 0) }
+}
+
 // The same time of day, on whichever day puts it closest to `near`.
 pub fn on_nearest_day(time: Int, near: Int) -> Int {
   near + (time - near + day / 2).floor_mod(day) - day / 2
