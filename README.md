@@ -35,8 +35,13 @@ away from zero. Each row is still checked by itself. Of just two, the last count
 write both corners of a step.
 
 A column whose heading isn't recognized is taken by its position, and a unit that isn't recognized
-is taken to be seconds or mA. A log is refused if that would read one column as two things, or
-voltage or power as current, or if a row has more cells than there are headings.
+is taken to be seconds or mA. A log is refused if that would read one column as two things, or if a
+row has more cells than there are headings.
+
+- A heading that names volts or watts, and not current, is never read as the current, whatever its
+  channel is called. So the A in `Ch A Voltage (V)` isn't amperes.
+- A current log with three or more headings is refused if none names the current or its unit, and
+  the page asks for the columns' names.
 
 ## The rules
 

@@ -30,7 +30,7 @@ test "volts and watts are never read as the current, whatever their channel is c
           expect reading_under(["time", heading]) is none
           expect reading_under(["time", heading, "ibat"]) is none
           expect reading_under(["time", heading, "{channel} I (mA)"]) == 2000
-          expect reading_under([heading, "time", "Current"]) == 2000
+          expect reading_under(["sample", heading, "time", "Current"]) == 3000
         }
       }
     }

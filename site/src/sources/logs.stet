@@ -3,12 +3,10 @@ import ../rules/activity { Run }
 import ../rules/span { Span, day, millisecond, second }
 import ../rules/timing { Timing, on_nearest_day }
 import ../rules/trace { Current, Trace, highest_current, longest_trace }
+import ./quantities
 import ./sheet { Problem, Row }
 
 const time_names: List<Text> = ["time", "timestamp"]
-
-// What else a meter logs.
-const other_quantities: List<Text> = ["voltage", "v", "mv", "power", "w", "mw", "uw", "mah", "uah"]
 
 // `origin` is the log's own time for the first reading, and `unit` is microseconds in its unit.
 pub data CurrentLog { trace: Trace, origin: Int, unit: F64, is_clock: Bool }
@@ -51,6 +49,7 @@ pub fn read_current(pasted: Str) -> CurrentLog {
 }
 
 // A column that no heading names is taken by its position, unless it's named as something else.
+// The current is only taken so from two columns, since a third may be the voltage.
 fn time_and_current_columns(header: Row) -> (Int, Int) {
   // A unit alone may name the time, but "min" is likelier to be a minimum.
   time = header.column_named(time_names)
@@ -65,13 +64,10 @@ fn time_and_current_columns(header: Row) -> (Int, Int) {
     cells: List.filled_by(header.cells.size, i => if i == time { "" } else { header.cells[i] }),
   }
 
-  current = others.column_named(["current"])
-    else others.cells.find_where(heading => sheet.current_unit(heading) is not none)
-    else 1
-  named = header.cells.get(current) else ""
-  is_other_quantity = sheet.current_unit(named) is none
-    and sheet.words_of(named).any(word => other_quantities.has(word))
-  if current == time or is_other_quantity {
+  named = others.column_named(["current"]) else others.cells.find_where(quantities.names_amperes)
+  current = named else 1
+  is_guess = named is none and header.width() > 2
+  if is_guess or current == time or quantities.names_other(header.cells.get(current) else "") {
     fail header.problem("name the columns, as in time_s,current_mA.")
   }
 

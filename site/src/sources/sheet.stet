@@ -60,6 +60,9 @@ fn spaced_rows(lines: [Text]) -> List<Row> {
   found
 }
 
+// How many cells it has, apart from blank ones at its end.
+pub fn Row.width(self) -> Int { (@cells.find_last_where(cell => not cell.is_empty()) else -1) + 1 }
+
 pub fn Row.problem(self, message: Str) -> Problem { Problem { message: "Line {@line}: {message}" } }
 
 pub fn Row.cell(self, column: Int, meaning: Str) -> Str {
