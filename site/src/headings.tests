@@ -1,5 +1,5 @@
 // Which columns are billed, under headings that could mislead.
-import test_tabs { css, open_tab, role }
+import test_tabs { BrowserTab, css, open_tab, role }
 import ./steps { bill_lines, paste_logs }
 
 with test_tabs
@@ -10,27 +10,56 @@ const usual_task = "mail,20,23,yes"
 const usual_bill: List<Text> = ["mail | 40% | +676 h | 277.78", "133.33", "0.00", "411.11"]
 
 // The bill's lines, or else the reason for refusing the logs.
-fn outcome(current: Str, tasks: Str = usual_task) -> List<Text> {
-  tab = open_tab("/")
+fn outcome(tab: BrowserTab, current: Str, tasks: Str = usual_task) -> List<Text> {
   paste_logs(tab, current, tasks)
-  lines = if tab.is_visible(css("dialog")) { tab.texts(role(:alert)) } else { bill_lines(tab) }
-  tab.close()
-  lines
+  if not tab.is_visible(css("dialog")) { return bill_lines(tab) }
+  reasons = tab.texts(role(:alert))
+  tab.click("Cancel")
+  reasons
 }
 
 const ask_for_names: List<Text> = ["Line 1: name the columns, as in time_s,current_mA."]
 
 test "voltage isn't billed as current" {
-  expect outcome("time_s,vbat,ibat\n{with_voltage}") == ask_for_names
-  expect outcome("time_s,vbat,ibat_mA\n{with_voltage}") == usual_bill
+  tab = open_tab("/")
+  expect outcome(tab, "time_s,vbat,ibat\n{with_voltage}") == ask_for_names
+  expect outcome(tab, "time_s,vbat,ibat_mA\n{with_voltage}") == usual_bill
 }
 
 test "a channel called A isn't taken for amperes" {
-  expect outcome("Time (s),Ch A Voltage (V),Ch A I (mA)\n{with_voltage}") == usual_bill
+  tab = open_tab("/")
+  expect outcome(tab, "Time (s),Ch A Voltage (V),Ch A I (mA)\n{with_voltage}") == usual_bill
 }
 
 test "the second of two columns is the current, unless it's volts or watts" {
-  expect outcome("time_s,ibat\n{usual_current}") == usual_bill
-  expect outcome("Time,Volts\n{usual_current}") == ask_for_names
-  expect outcome("Time,Watts\n{usual_current}") == ask_for_names
+  tab = open_tab("/")
+  expect outcome(tab, "time_s,ibat\n{usual_current}") == usual_bill
+  expect outcome(tab, "Time,Volts\n{usual_current}") == ask_for_names
+  expect outcome(tab, "Time,Watts\n{usual_current}") == ask_for_names
+}
+
+test "headings may begin with #" {
+  tab = open_tab("/")
+  in_amperes = "# time_s,current_A\n0,0.004\n20,0.204\n23,0.044\n33,0.004\n120,0.004"
+  expect outcome(tab, in_amperes) == usual_bill
+  expect outcome(tab, in_amperes.replace(",", " ")) == usual_bill
+}
+
+test "a column of row numbers may be headed #" {
+  tab = open_tab("/")
+  expect outcome(tab, "#,time_s,current_mA\n1,0,4\n2,20,204\n3,23,44\n4,33,4\n5,120,4")
+    == usual_bill
+}
+
+test "a task log's headings may begin with #" {
+  tab = open_tab("/")
+  tasks = "# task,start_ms,end_ms,radio\nmail,20000,23000,yes"
+  expect outcome(tab, usual_current, tasks: tasks) == usual_bill
+}
+
+test "any other line that begins with # is a comment" {
+  tab = open_tab("/")
+  expect outcome(tab, "# night 3, phone A\n{usual_current}") == usual_bill
+  expect outcome(tab, "# Sampled every 100 ms\n{usual_current}") == usual_bill
+  expect outcome(tab, usual_current, tasks: "#sync,20,23,yes\n{usual_task}") == usual_bill
 }
