@@ -270,3 +270,104 @@ test "three or more rows with one time count equally, and of two the last counts
     expect -500 * counted.size < error <= 500 * counted.size
   }
 }
+
+table Mark | text: Str {
+  bare     | "#"
+  spaced   | "# "
+  doubled  | "## "
+  tabbed   | "#\t"
+  indented | "  # "
+}
+
+// Neither log would be read alike by position, or in the usual units.
+const current_headings: List<Text> = ["Current (A)", "time_ms"]
+const current_rows: List<List<Text>> = [["0.004", "0"], ["0.09", "1500"], ["0", "2000"]]
+const task_headings: List<Text> = ["start_s", "duration_ms", "task"]
+const task_rows: List<List<Text>> = [["1", "500", "a"], ["1.5", "100", "b"]]
+
+fn expect_usual_logs(current: Str, tasks: Str) {
+  log = logs.read_current(current)
+  expect log.trace == examples.trace_of([(1500, 4), (500, 90)])
+  expect logs.read_runs(tasks, log)
+    == [examples.radio("a", 1000, 1500), examples.radio("b", 1500, 1600)]
+}
+
+fn Separator.rows(self, rows: [List<Text>]) -> Text { rows.map(row => @row(row)).join("") }
+
+// A program that's given its headings as one string may not separate them as it does the rows.
+test "headings mean the same after a #, whatever other comments there are" (
+  mark: Mark,
+  in_headings: Separator,
+  in_rows: Separator,
+) {
+  (before, after) = each(("", ""), ("# time,current\n\n# task,start,end\n", "\n"))
+  current =
+    "{before}{mark.text}{in_headings.row(current_headings)}{after}{in_rows.rows(current_rows)}"
+  tasks = "{before}{mark.text}{in_headings.row(task_headings)}{after}{in_rows.rows(task_rows)}"
+  expect_usual_logs(current, tasks)
+  expect_usual_logs("Night\n{current}# time,current", "{tasks}# task,start,end")
+}
+
+fn Separator.numbered(self, headings: List<Text>, rows: [List<Text>]) -> Text {
+  numbered = List.filled_by(rows.size, i => [Text("{i + 1}")] + rows[i])
+  @row(["#"] + headings) + @rows(numbered)
+}
+
+test "a # may be the heading of the rows' numbers" (separator: Separator) {
+  expect_usual_logs(
+    separator.numbered(current_headings, current_rows),
+    separator.numbered(task_headings, task_rows),
+  )
+}
+
+test "a # line changes nothing in a log that has headings of its own" (separator: Separator) {
+  expect_usual_logs(
+    "# {separator.row(["time_s", "current_uA"])}{separator.rows([current_headings] + current_rows)}",
+    "# {separator.row(["task", "start", "end"])}{separator.rows([task_headings] + task_rows)}",
+  )
+}
+
+test "a # line that doesn't have the headings of these rows changes nothing" (
+  separator: Separator,
+) {
+  rows = separator.rows([["0", "4", "3.8"], ["1.5", "90", "3.8"], ["2", "4", "3.8"]])
+  comments: List<List<Text>> = [
+    ["time_ms", "current_A"],
+    ["time_ms", "current_A", "voltage", "note"],
+    ["time_ms", "vbat", "ibat"],
+    ["t", "current_A", "voltage"],
+    ["current_time_ms", "b", "c"],
+    ["every 100 ms", "4 mA", "quiet"],
+    ["time_ms", "phone A", "quiet"],
+    ["\"time_ms", "current_A", "voltage"],
+  ]
+  expect logs.read_current("# {separator.row(each(comments))}{rows}") == logs.read_current(rows)
+  expect logs.read_current("# time_ms,current_A,V\n# night 3\n{rows}") == logs.read_current(rows)
+
+  log = logs.read_current(rows)
+  tasks = separator.rows([["a", "1", "2", "no"], ["b", "3", "4", "yes"]])
+  task_comments: List<List<Text>> = [
+    ["task", "start_ms", "end_ms"],
+    ["task", "a_ms", "b_ms", "radio"],
+    ["who", "start_ms", "end_ms", "radio"],
+    ["sync", "1", "2", "yes"],
+  ]
+  for comment in task_comments {
+    expect logs.read_runs("# {separator.row(comment)}{tasks}", log) == logs.read_runs(tasks, log)
+  }
+}
+
+test "a sentence above rows with commas isn't split into headings" {
+  rows = "0,4,3.8\n1.5,90,3.8\n2,4,3.8"
+  expect logs.read_current("# time and current\n{rows}") == logs.read_current(rows)
+}
+
+test "a row that's too wide for headings after a # is refused, as it is for any others" {
+  expect logs.read_current("\n# time_s,current_A\n0,0.004\n1,0,2\n2,0") fails sheet.Problem {
+    message: "Line 4: it has more cells than headings.",
+  }
+
+  expect logs.read_current("\n# time_s,current_V\n0,4\n2,0") fails sheet.Problem {
+    message: "Line 2: name the columns, as in time_s,current_mA.",
+  }
+}
