@@ -42,6 +42,9 @@ row has more cells than there are headings.
   channel is called. So the A in `Ch A Voltage (V)` isn't amperes.
 - A current log with three or more headings is refused if none names the current or its unit, and
   the page asks for the columns' names.
+- In a log with no other headings, the last `#` line before the rows is its headings if it has one
+  for each column, and names both the time and the current. In a task log it has to name the task
+  and the start. The `#` may itself head a column of row numbers. Any other `#` line is a comment.
 
 ## The rules
 

@@ -48,3 +48,9 @@ test "a scan counts if its readings share one time, or if both corners of its st
     expect steps.bill_lines(tab) == ["scan | – | +294 h | 55.56", "133.33", "0.00", "188.89"]
   }
 }
+
+test "the dialog says that # begins a comment" {
+  tab = open_tab("/")
+  tab.click("Paste logs")
+  expect tab.has_text(css("dialog"), "A line that begins with # is a comment.")
+}

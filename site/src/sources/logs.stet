@@ -25,7 +25,7 @@ fn nearest(number: F64) -> Int { number.round().to_int() else panic("a quantity 
 
 // Reads rows of a time and a current. The last row only marks the end of the one before it.
 pub fn read_current(pasted: Str) -> CurrentLog {
-  (header, rows) = split_header(sheet.rows(pasted), 0)
+  (header, rows) = split_header(pasted, 0, names_time_and_current)
   if rows.size < 2 { fail Problem { message: "It needs at least two readings." } }
   (time_column, current_column) = time_and_current_columns(header)
   unit = sheet.time_unit(header.cells.get(time_column) else "") else F64(second)
@@ -51,20 +51,8 @@ pub fn read_current(pasted: Str) -> CurrentLog {
 // A column that no heading names is taken by its position, unless it's named as something else.
 // The current is only taken so from two columns, since a third may be the voltage.
 fn time_and_current_columns(header: Row) -> (Int, Int) {
-  // A unit alone may name the time, but "min" is likelier to be a minimum.
-  time = header.column_named(time_names)
-    else header.cells.find_where(
-      heading => sheet.time_unit(heading) is some(unit) and unit <= F64(second)
-    )
-    else 0
-
-  // The time's heading may be "current time".
-  others = Row {
-    ..header,
-    cells: List.filled_by(header.cells.size, i => if i == time { "" } else { header.cells[i] }),
-  }
-
-  named = others.column_named(["current"]) else others.cells.find_where(quantities.names_amperes)
+  time = time_column_in(header) else 0
+  named = current_column_in(header, time)
   current = named else 1
   is_guess = named is none and header.width() > 2
   if is_guess or current == time or quantities.names_other(header.cells.get(current) else "") {
@@ -72,6 +60,32 @@ fn time_and_current_columns(header: Row) -> (Int, Int) {
   }
 
   (time, current)
+}
+
+// A unit alone may name the time, but "min" is likelier to be a minimum.
+fn time_column_in(header: Row) -> Int? {
+  header.column_named(time_names) else header.cells.find_where(
+    heading => sheet.time_unit(heading) is some(unit) and unit <= F64(second)
+  )
+}
+
+// The time's heading may be "current time".
+fn current_column_in(header: Row, time: Int) -> Int? {
+  others = Row {
+    ..header,
+    cells: List.filled_by(header.cells.size, i => if i == time { "" } else { header.cells[i] }),
+  }
+
+  others.column_named(["current"]) else others.cells.find_where(quantities.names_amperes)
+}
+
+// A unit after a number, as in "every 100 ms", doesn't name a column.
+fn names_time_and_current(comment: Row) -> Bool {
+  time = time_column_in(comment) else return false
+  has_number =
+    comment.cells[time].split(' ').list().any(word => word.bytes.first() is some('0'..='9'))
+  is_amount = has_number and comment.column_named(time_names) is none
+  not is_amount and current_column_in(comment, time) is not none
 }
 
 fn trace_of(samples: [Sample]) -> Trace {
@@ -133,13 +147,8 @@ fn layout_of(header: Row, rows: [Row]) -> Layout {
   length = column_for(header, ["duration", "dur", "elapsed", "length"])
   has_unnamed_radio = header.cells.is_empty() and rows.any(row => row.cells.size > 3)
   layout = Layout {
-    task: column_called(header, "task")
-      else header.cells.find_where(heading => is_task_heading(heading))
-      else 0,
-    start: column_for(header, ["start", "begin"])
-      else column_called(header, "from")
-      else header.column_named(["time"])
-      else 1,
+    task: task_column_in(header) else 0,
+    start: start_column_in(header) else 1,
     end: end else length else 2,
     is_length: end is none and length is not none,
     radio: if has_unnamed_radio { 3 } else { column_for(header, ["radio", "network", "modem"]) },
@@ -151,6 +160,22 @@ fn layout_of(header: Row, rows: [Row]) -> Layout {
   }
 
   layout
+}
+
+fn task_column_in(header: Row) -> Int? {
+  column_called(header, "task") else header.cells.find_where(heading => is_task_heading(heading))
+}
+
+fn start_column_in(header: Row) -> Int? {
+  column_for(header, ["start", "begin"])
+    else column_called(header, "from")
+    else header.column_named(["time"])
+}
+
+fn names_task_and_start(comment: Row) -> Bool {
+  task_column_in(comment) is some(task)
+    and start_column_in(comment) is some(start)
+    and task != start
 }
 
 // A heading that's just the first of the names wins over one that only has a name among its words.
@@ -169,7 +194,7 @@ fn column_called(header: Row, name: Str) -> Int? {
 // Reads rows of a task, a start, an end and whether it used the radio. Its times are on the current
 // log's clock, and in the same unit unless their headings name another.
 pub fn read_runs(pasted: Str, log: CurrentLog) -> List<Run> {
-  (header, rows) = split_header(sheet.rows(pasted), 1)
+  (header, rows) = split_header(pasted, 1, names_task_and_start)
   layout = layout_of(header, rows)
   start_unit = sheet.time_unit(header.cells.get(layout.start) else "") else log.unit
   end_unit = sheet.time_unit(header.cells.get(layout.end) else "") else start_unit
@@ -212,12 +237,17 @@ fn read_radio(row: Row, column: Int?) -> Bool {
   }
 }
 
-// The header is empty if the log has none.
-fn split_header(take rows: List<Row>, time_column: Int) -> (Row, List<Row>) {
+// The header is empty if the log has none. A comment may stand in for it, if it `names_enough`.
+fn split_header(pasted: Str, time_column: Int, names_enough: fn(Row) -> Bool) -> (Row, List<Row>) {
+  var rows = sheet.rows(pasted)
   has_header = rows.first() is some(first) and is_header(first, time_column)
-  header = if has_header { rows.remove(0) } else { Row { line: 0, cells: [] } }
+  var header = if has_header { rows.remove(0) } else { Row { line: 0, cells: [] } }
 
   // A single heading is a title, and says nothing of the columns.
+  if header.width() <= 1 and sheet.comment_above(pasted, rows) is some(comment) {
+    if names_enough(comment) { header = comment }
+  }
+
   if header.cells.size > 1 { check_widths(header, rows) }
   (header, rows)
 }

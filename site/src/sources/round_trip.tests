@@ -339,7 +339,6 @@ test "a # line that doesn't have the headings of these rows changes nothing" (
     ["current_time_ms", "b", "c"],
     ["every 100 ms", "4 mA", "quiet"],
     ["time_ms", "phone A", "quiet"],
-    ["\"time_ms", "current_A", "voltage"],
   ]
   expect logs.read_current("# {separator.row(each(comments))}{rows}") == logs.read_current(rows)
   expect logs.read_current("# time_ms,current_A,V\n# night 3\n{rows}") == logs.read_current(rows)
@@ -357,9 +356,16 @@ test "a # line that doesn't have the headings of these rows changes nothing" (
   }
 }
 
-test "a sentence above rows with commas isn't split into headings" {
+test "a sentence above rows with commas isn't headings, and nor is a line with a stray quote" {
   rows = "0,4,3.8\n1.5,90,3.8\n2,4,3.8"
-  expect logs.read_current("# time and current\n{rows}") == logs.read_current(rows)
+  comment = each("time and current", "\"time_ms,current_A,voltage")
+  expect logs.read_current("# {comment}\n{rows}") == logs.read_current(rows)
+}
+
+test "a # heads one column at most, and only before a separator" {
+  rows = "0,4,3.8,20\n1,90,3.8,20\n2,4,3.8,20"
+  comment = each("#,time_ms,current_A", "# time_ms,current_A,voltage")
+  expect logs.read_current("{comment}\n{rows}") == logs.read_current(rows)
 }
 
 test "a row that's too wide for headings after a # is refused, as it is for any others" {

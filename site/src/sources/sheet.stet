@@ -6,14 +6,20 @@ pub data Problem { message: Text }
 
 pub data Row { line: Int, cells: List<Text>, separator: u8 = ' ' }
 
-// Cells may be separated by commas, semicolons, tabs or spaces. A line that begins with # is a
-// comment.
+// Cells may be separated by commas, semicolons, tabs or spaces. A line that begins with # is
+// left out.
 pub fn rows(pasted: Str) -> List<Row> {
-  lines = trimmed(pasted.lines().map(line => if line.trim().starts_with("#") { "" } else { line }))
+  lines = trimmed(pasted.lines().map(line => if is_comment(line) { "" } else { line }))
   last = lines.last_where(line => not line.is_empty()) else return []
-  if not last.bytes.any(byte => byte is ',' | ';' | '\t') { return spaced_rows(lines) }
+  if not has_separator(last) { return spaced_rows(lines) }
+  separated_rows(lines, csv.guess_separator(lines.join("\n")))
+}
 
-  separator = csv.guess_separator(lines.join("\n"))
+fn is_comment(line: Str) -> Bool { line.trim().starts_with("#") }
+
+fn has_separator(line: Str) -> Bool { line.bytes.any(byte => byte is ',' | ';' | '\t') }
+
+fn separated_rows(lines: [Text], separator: csv.Separator) -> List<Row> {
   text = lines.map(line => if separator == '\t' { line[..] } else { line.trim() }).join("\n")
   var reader = csv.reader(text, separator), found = List<Row>()
   while (reader.next() catch e {
@@ -58,6 +64,49 @@ fn spaced_rows(lines: [Text]) -> List<Row> {
   }
 
   found
+}
+
+// The last comment before a log's rows, if it has a cell for each of their columns.
+pub fn comment_above(pasted: Str, body: [Row]) -> Row? {
+  first = try body.first()
+  above = pasted.lines()[..first.line - 1]
+  at = try above.find_last_where(is_comment)
+  line = above[at].trim()
+  text = line[line.bytes.skip(0, marks)..]
+  comment = Row { ..try split_comment(text.trim(), first.separator), line: at + 1 }
+  if comment.fits(body) { return comment }
+
+  // The # may be a heading itself. Between spaces, only the rows' numbers show that it is.
+  is_heading = match first.separator {
+    '\t' => text.starts_with("\t")
+    ' ' => text.starts_with(" ") and are_numbered(body)
+    else => false
+  }
+
+  numbered = Row { ..comment, cells: ["#"] + comment.cells }
+  if is_heading and numbered.fits(body) { numbered } else { none }
+}
+
+const marks = ascii_set("#")
+
+// A program that's given its headings as one string may not separate them as it does the rows. But
+// spaces between plain words may just be those of a sentence.
+fn split_comment(text: Str, usual: u8) -> Row? {
+  if not has_separator(text) {
+    is_sentence = usual != ' ' and not text.bytes.any(byte => byte is '_' | '(' | '[')
+    return if is_sentence { none } else { spaced_rows([text]).first() }
+  }
+
+  separator = if usual != ' ' and text.bytes.has(usual) { usual } else { csv.guess_separator(text) }
+  (separated_rows([text], separator) catch _ { return none }).first()
+}
+
+// A row may leave off its last cells, or have blank ones to spare.
+fn Row.fits(self, body: [Row]) -> Bool { body.any(row => row.width() <= @width() <= row.cells.size) }
+
+fn are_numbered(body: [Row]) -> Bool {
+  first = body[0].cells[0].to_int() else return false
+  every i, row in body { row.cells[0].to_int()?.checked_sub(i) == first }
 }
 
 // How many cells it has, apart from blank ones at its end.

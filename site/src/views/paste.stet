@@ -47,6 +47,11 @@ pub view PasteDialog(on.close) {
       <hgroup>
         <h2>"Paste your logs"</h2>
         <p>"Commas, tabs or spaces all work. Nothing leaves this browser."</p>
+        <p>
+          "A line that begins with # is a comment. But in a log with no other headings, the last "
+          "one before the rows is its headings if it has one for each column, and names the time "
+          "and the current, or the task and its start."
+        </p>
       </hgroup>
       <div class="logs">
         <LogField
