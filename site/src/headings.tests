@@ -63,3 +63,17 @@ test "any other line that begins with # is a comment" {
   expect outcome(tab, "# Sampled every 100 ms\n{usual_current}") == usual_bill
   expect outcome(tab, usual_current, tasks: "#sync,20,23,yes\n{usual_task}") == usual_bill
 }
+
+test "a fourth column of yes and no is the radio's, under any heading that isn't recognized" {
+  tab = open_tab("/")
+  expect outcome(tab, usual_current, tasks: "task,start,end,cellular\nscan,20,23,no")
+    == ["scan | – | +221 h | 166.67", "133.33", "111.11", "411.11"]
+}
+
+test "a fourth column that holds something else, or nothing, is ignored" {
+  tab = open_tab("/")
+  for tasks in ["task,start,end,pid\nscan,20,23,812", "task,start,end,notes\nscan,20,23,"] {
+    expect outcome(tab, usual_current, tasks: tasks)
+      == ["scan | 40% | +676 h | 277.78", "133.33", "0.00", "411.11"]
+  }
+}
