@@ -78,3 +78,37 @@ test "of three or more columns, the current is never guessed" (
 expect reading_under(["time_s", "ibat", ""]) == 1000
 expect reading_under(["time_s", "", "ibat"]) is none
 expect reading_under(["time_s", "vbat", "Ch A (A)"]) == 2_000_000
+
+table Cell | text: Str | uses_radio: Bool? {
+  yes      | "yes"     | true
+  one      | "1"       | true
+  no       | "No"      | false
+  zero     | "0"       | false
+  blank    | ""        | false
+  number   | "812"     | none
+  word     | "maybe"   | none
+}
+
+// Whether each run used the radio, if these cells are in the fourth column and "no" is in a fifth.
+fn radio_under(fourth: Str, fifth: Str, cells: [Cell]) -> List<Bool> {
+  rows = cells.map(cell => "a,1,2,{cell.text},no\n").join("")
+  logs.read_runs("task,start,end,{fourth},{fifth}\n{rows}", logs.read_current("0,4\n60,4"))
+    .map(run => run.uses_radio)
+}
+
+test "an unrecognized fourth column is the radio's, if it holds answers and nothing else" (
+  cells: List<Cell>,
+) {
+  heading = each("cellular", "lte", "uses_data", "pid", "")
+  answers = cells.filter_map(cell => cell.uses_radio)
+  is_radio = answers.size == cells.size and cells.any(cell => cell != :blank)
+  expect radio_under(heading, "notes", cells)
+    == if is_radio { answers } else { cells.map(_ => true) }
+  expect radio_under(heading, "modem", cells) == cells.map(_ => false)
+}
+
+test "a fourth column isn't the radio's if its heading names something else" (cells: List<Cell>) {
+  heading =
+    each("duration", "stop", "begin", "to", "from", "cpu_time", "wait_ms", "app", "mA", "power")
+  expect radio_under(heading, "notes", cells) == cells.map(_ => true)
+}
