@@ -45,6 +45,9 @@ row has more cells than there are headings.
 - In a log with no other headings, the last `#` line before the rows is its headings if it has one
   for each column, and names both the time and the current. In a task log it has to name the task
   and the start. The `#` may itself head a column of row numbers. Any other `#` line is a comment.
+- If no heading names the radio, a fourth column whose heading isn't recognized is the radio's,
+  provided that it holds only what a radio column may, and isn't all blank. Otherwise it's ignored.
+  A radio column may hold yes, y, true, 1 or radio, and no, n, false, 0 or a blank.
 
 ## The rules
 

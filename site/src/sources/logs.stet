@@ -7,6 +7,9 @@ import ./quantities
 import ./sheet { Problem, Row }
 
 const time_names: List<Text> = ["time", "timestamp"]
+const start_names: List<Text> = ["start", "begin"]
+const length_names: List<Text> = ["duration", "dur", "elapsed", "length"]
+const radio_names: List<Text> = ["radio", "network", "modem"]
 
 // `origin` is the log's own time for the first reading, and `unit` is microseconds in its unit.
 pub data CurrentLog { trace: Trace, origin: Int, unit: F64, is_clock: Bool }
@@ -143,15 +146,13 @@ data Layout { task: Int, start: Int, end: Int, is_length: Bool, radio: Int? }
 
 // A column that no heading names is taken by its position, unless that's another's.
 fn layout_of(header: Row, rows: [Row]) -> Layout {
-  end = column_for(header, ["end", "stop"]) else column_called(header, "to")
-  length = column_for(header, ["duration", "dur", "elapsed", "length"])
-  has_unnamed_radio = header.cells.is_empty() and rows.any(row => row.cells.size > 3)
+  (end, length) = (end_column_in(header), column_for(header, length_names))
   layout = Layout {
     task: task_column_in(header) else 0,
     start: start_column_in(header) else 1,
     end: end else length else 2,
     is_length: end is none and length is not none,
-    radio: if has_unnamed_radio { 3 } else { column_for(header, ["radio", "network", "modem"]) },
+    radio: column_for(header, radio_names) else unnamed_radio(header, rows),
   }
 
   needed = Set.of([layout.task, layout.start, layout.end])
@@ -167,9 +168,39 @@ fn task_column_in(header: Row) -> Int? {
 }
 
 fn start_column_in(header: Row) -> Int? {
-  column_for(header, ["start", "begin"])
+  column_for(header, start_names)
     else column_called(header, "from")
     else header.column_named(["time"])
+}
+
+fn end_column_in(header: Row) -> Int? {
+  column_for(header, ["end", "stop"]) else column_called(header, "to")
+}
+
+// Under a heading that isn't recognized, the fourth column has to look like the radio's.
+fn unnamed_radio(header: Row, rows: [Row]) -> Int? {
+  if header.cells.is_empty() {
+    return if rows.any(row => row.cells.size > 3) { 3 } else { none }
+  }
+
+  heading = try header.cells.get(3)
+  if names_a_column(heading) or names_time(heading) { return none }
+  cells = rows.map(row => row.cells.get(3) else "")
+  has_answers = cells.all(cell => answer_in(cell.lower_ascii()) is not none)
+  if has_answers and cells.any(cell => not cell.is_empty()) { 3 } else { none }
+}
+
+// Whether a heading is recognized as one of a task log's, or as something that a meter logs.
+fn names_a_column(heading: Str) -> Bool {
+  alone = Row { line: 0, cells: [heading] }
+  is_task_heading(heading)
+    or alone.column_named(start_names + length_names + radio_names) is not none
+    or (column_called(alone, "from") else end_column_in(alone)) is not none
+    or quantities.names_any(heading)
+}
+
+fn names_time(heading: Str) -> Bool {
+  sheet.time_unit(heading) is not none or sheet.words_of(heading).any(word => time_names.has(word))
 }
 
 fn names_task_and_start(comment: Row) -> Bool {
@@ -230,11 +261,13 @@ fn is_task_heading(heading: Str) -> Bool {
 // With no such column, any task may have used the radio. A blank in one means that it didn't.
 fn read_radio(row: Row, column: Int?) -> Bool {
   at = column else return true
-  match (row.cells.get(at) else "").lower_ascii() {
-    "yes" | "y" | "true" | "1" | "radio" => true
-    "no" | "n" | "false" | "0" | "" => false
-    else => fail row.refusal(at, "yes or no")
-  }
+  answer_in((row.cells.get(at) else "").lower_ascii()) else fail row.refusal(at, "yes or no")
+}
+
+table answer_in(cell: Str) -> Bool? {
+  "yes" or "y" or "true" or "1" or "radio" => true
+  "no" or "n" or "false" or "0" or ""      => false
+  else                                     => none
 }
 
 // The header is empty if the log has none. A comment may stand in for it, if it `names_enough`.

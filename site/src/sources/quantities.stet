@@ -35,6 +35,14 @@ pub fn names_other(heading: Str) -> Bool {
   if has_sure_unit { ends_in_other and not says_current } else { ends_in_other or not says_current }
 }
 
+// Whether a heading plainly names current or another quantity. An "A" alone may just be a label.
+pub fn names_any(heading: Str) -> Bool {
+  words = words_of(heading)
+  words.any(word => word == "current" or is_sure_unit(word) or is_other(word))
+    or heading.contains("(A)")
+    or (words.has("i") and words.has("a"))
+}
+
 fn is_other(word: Str) -> Bool {
   other_words.has(word) or word.contains("volt") or word.contains("watt")
 }
