@@ -77,3 +77,16 @@ test "a fourth column that holds something else, or nothing, is ignored" {
       == ["scan | 40% | +676 h | 277.78", "133.33", "0.00", "411.11"]
   }
 }
+
+test "a run's time on the processor isn't read as its start" {
+  tab = open_tab("/")
+  current = "0,4\n20,204\n23,4\n60,104\n62,4\n120,4"
+  tasks = "task,started,ended,radio,cpu_time\nmail,20,23,no,0.4\nscan,60,62,no,0.2"
+  expect outcome(tab, current, tasks: tasks)
+    == ["mail | – | +331 h | 166.67", "scan | – | +69.4 h | 55.56", "133.33", "0.00", "355.56"]
+}
+
+test "a current isn't read as the time" {
+  tab = open_tab("/")
+  expect outcome(tab, "current_mA,t\n4,0\n44,20\n204,120") == ask_for_names
+}
