@@ -1,4 +1,5 @@
 // Each column here holds a number of its own, so what's read shows which column it came from.
+import ../rules/examples { radio }
 import ./logs
 
 // The first reading in microamperes, or none if the log is refused. The column at position `i`
@@ -112,3 +113,79 @@ test "a fourth column isn't the radio's if its heading names something else" (ce
     each("duration", "stop", "begin", "to", "from", "cpu_time", "wait_ms", "app", "mA", "power")
   expect radio_under(heading, "notes", cells) == cells.map(_ => true)
 }
+
+// What a heading says that its column is. One that's `unknown` may be read as anything.
+type Meaning = unknown | time | current | task | start | end | length | radio | other
+
+table Heading | text: Str | meaning: Meaning {
+  letter      | "a"       | :unknown
+  word        | "value"   | :unknown
+  time        | "time"    | :time
+  elapsed     | "t_s"     | :time
+  current     | "current" | :current
+  amperes     | "I (A)"   | :current
+  voltage     | "Voltage" | :other
+  heat        | "temp_C"  | :other
+}
+
+test "no column of a current log is read as one thing when its heading names another" {
+  var headings: List<Heading> = [each(Heading.all), each(Heading.all)]
+  if each(false, true) { headings.push(each(Heading.all)) }
+  rows = [0, 60].map(added => List.filled_by(headings.size, i => "{i + added}").join(","))
+  pasted = "{headings.map(it => it.text).join(",")}\n{rows.join("\n")}"
+  log = logs.read_current(pasted) catch _ { return }
+  reading = log.trace.readings[0].current
+  expect headings[log.origin / 1_000_000].meaning is :time | :unknown
+  unit = if reading >= 1_000_000 { 1_000_000 } else { 1000 }
+  expect headings[reading / unit].meaning is :current | :unknown
+}
+
+table TaskHeading | text: Str  | meaning: Meaning {
+  letter          | "a"        | :unknown
+  task            | "task"     | :task
+  app             | "app"      | :task
+  start           | "start"    | :start
+  begin           | "begin"    | :start
+  time            | "time"     | :time
+  end             | "end"      | :end
+  stop            | "stop"     | :end
+  duration        | "duration" | :length
+  cpu             | "cpu_time" | :other
+  charge          | "mAh"      | :other
+}
+
+// The column at position `i` holds a 2 and `i` zeros, so a start plus a length is in no column.
+test "no column of a task log is read as one thing when its heading names another" {
+  log = logs.read_current("0,4\n60,4")
+  var accepted = 0
+  for number in 0..TaskHeading.all.size.pow(4) {
+    count = TaskHeading.all.size
+    headings = List.filled_by(4, i => TaskHeading.all[number / count.pow(i) % count])
+    pasted = "{headings.map(it => it.text).join(",")}\n2,20,200,2000"
+    run = (logs.read_runs(pasted, log) catch _ { continue })[0]
+    (from, to) = (run.span.from / 1_000_000, run.span.to / 1_000_000)
+    expect meaning_of(run.task, headings) is :task | :unknown
+    expect meaning_of("{from}", headings) is :start | :time | :unknown
+    if "{to}".bytes.count(digit => digit != '0') == 1 {
+      expect meaning_of("{to}", headings) is :end | :time | :unknown
+    } else {
+      expect meaning_of("{to - from}", headings) == :length
+    }
+
+    accepted += 1
+  }
+
+  expect accepted > 1000
+}
+
+fn meaning_of(cell: Str, headings: [TaskHeading]) -> Meaning { headings[cell.size - 1].meaning }
+
+test "columns under headings that aren't recognized are still taken by their position" {
+  expect reading_under([each("a", "t", "Zeit"), each("b", "ibat")]) == 1000
+  pasted =
+    "{each("a,b,c", "who,t0,t1", "job(s),start_time,finish_time", "task,wall_time,end")}\n7,2,5"
+  expect logs.read_runs(pasted, logs.read_current("0,4\n60,4")) == [radio("7", 2000, 5000)]
+}
+
+// A title says nothing of the columns, even if a spreadsheet puts a comma after it.
+expect reading_under(["Current and voltage test", ""]) == 1000
