@@ -35,8 +35,9 @@ away from zero. Each row is still checked by itself. Of just two, the last count
 write both corners of a step.
 
 A column whose heading isn't recognized is taken by its position, and a unit that isn't recognized
-is taken to be seconds or mA. A log is refused if that would read one column as two things, or if a
-row has more cells than there are headings.
+is taken to be seconds or mA. A column is never read as one thing when its heading names another, so
+`cpu_time` isn't a run's start. A log is refused if its positions would do that, or would read one
+column as two things, or if a row has more cells than there are headings.
 
 - A heading that names volts or watts, and not current, is never read as the current, whatever its
   channel is called. So the A in `Ch A Voltage (V)` isn't amperes.
@@ -304,6 +305,17 @@ large. That's checked as the page runs, and it's tested with 10 A for most of a 
 - Paging that's within a dip of a wake-up, or of the next pulse, is part of a longer wake-up. A
   pulse during a logged run, or the first within a second of a radio run's end, is a real wake-up
   that the task pays for. So a lock that's logged for hours is charged for the paging in them.
+- Some headings can only be guessed at, and the page doesn't say which columns it read:
+  - Of two columns, the second is the current even if it's `vbat`. So it is with no headings, however
+    many columns there are, and under a `#` line that doesn't name both the time and the current.
+  - If nothing names the time, it's the first column, even if that numbers the rows. If nothing
+    names a run's start, it's the first heading with "time" in it, apart from cpu, busy, wait or
+    total time.
+  - Of several currents, the first is billed. A heading that mentions volts or watts and ends in a
+    unit of current, as `Power (mA)` does, is a current. One such as `Power (A)` isn't.
+  - A fourth column of 0 and 1 is taken for the radio's, even if it's `ok` or `priority`.
+  - A comment that happens to name the columns is taken for headings, and a title with no `#` that
+    has a unit in it, as `Sampled every 100 ms` does, sets the unit of time.
 - A task that pays nothing has no row, so it can't be given a fix, even if it needs a wake-up.
 - In times of day, readings have to be under twelve hours apart. A longer run has to be inside the
   log as it's written, before any shift, or be given by its duration. Otherwise it's refused.

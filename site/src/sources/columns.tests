@@ -187,5 +187,8 @@ test "columns under headings that aren't recognized are still taken by their pos
   expect logs.read_runs(pasted, logs.read_current("0,4\n60,4")) == [radio("7", 2000, 5000)]
 }
 
+expect reading_under(["time", "ibat_min"]) == 1000
+expect reading_under(["Energy (W s)", "mA"]) is none
+
 // A title says nothing of the columns, even if a spreadsheet puts a comma after it.
 expect reading_under(["Current and voltage test", ""]) == 1000

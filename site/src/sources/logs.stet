@@ -31,8 +31,8 @@ pub fn read_current(pasted: Str) -> CurrentLog {
   (header, rows) = split_header(pasted, 0, names_time_and_current)
   if rows.size < 2 { fail Problem { message: "It needs at least two readings." } }
   (time_column, current_column) = time_and_current_columns(header)
-  unit = sheet.time_unit(header.cells.get(time_column) else "") else F64(second)
-  current_unit = sheet.current_unit(header.cells.get(current_column) else "") else 1e3
+  unit = sheet.time_unit(header.heading(time_column)) else F64(second)
+  current_unit = sheet.current_unit(header.heading(current_column)) else 1e3
   is_clock = rows[0].cell(time_column, "time").has(':')
 
   var samples = List<Sample>()
@@ -57,8 +57,12 @@ fn time_and_current_columns(header: Row) -> (Int, Int) {
   time = time_column_in(header) else 0
   named = current_column_in(header, time)
   current = named else 1
-  is_guess = named is none and header.width() > 2
-  if is_guess or current == time or quantities.names_other(header.cells.get(current) else "") {
+  is_wrong_time = header.width() > 1
+    and header.column_named(time_names) is none
+    and quantities.names_any(header.heading(time))
+  is_wrong_current = quantities.names_other(header.heading(current))
+    or (named is none and (header.width() > 2 or time_column_in(header.only(current)) is not none))
+  if current == time or is_wrong_time or is_wrong_current {
     fail header.problem("name the columns, as in time_s,current_mA.")
   }
 
@@ -144,23 +148,35 @@ fn out_of_range(sample: Sample, sign: Int) -> Problem {
 // Where a task log keeps each thing. `end` holds a length if `is_length`.
 data Layout { task: Int, start: Int, end: Int, is_length: Bool, radio: Int? }
 
-// A column that no heading names is taken by its position, unless that's another's.
+// A column that no heading names is taken by its position, unless it's named as something else.
 fn layout_of(header: Row, rows: [Row]) -> Layout {
   (end, length) = (end_column_in(header), column_for(header, length_names))
   layout = Layout {
-    task: task_column_in(header) else 0,
-    start: start_column_in(header) else 1,
-    end: end else length else 2,
+    task: task_column_in(header) else by_position(header, 0),
+    start: start_column_in(header) else by_position(header, 1),
+    end: end else length else by_position(header, 2),
     is_length: end is none and length is not none,
     radio: column_for(header, radio_names) else unnamed_radio(header, rows),
   }
 
   needed = Set.of([layout.task, layout.start, layout.end])
   if needed.size < 3 or (layout.radio is some(radio) and needed.has(radio)) {
-    fail header.problem("name the columns, as in task,start,end,radio.")
+    fail header.problem(ask_for_task_names)
   }
 
   layout
+}
+
+const ask_for_task_names = "name the columns, as in task,start,end,radio."
+
+// A heading such as "finish_time" may be over the start or the end, but not over the task.
+fn by_position(header: Row, column: Int) -> Int {
+  alone = header.only(column)
+  if is_recognized(alone) or (column == 0 and alone.column_named(time_names) is not none) {
+    fail header.problem(ask_for_task_names)
+  }
+
+  column
 }
 
 fn task_column_in(header: Row) -> Int? {
@@ -170,7 +186,9 @@ fn task_column_in(header: Row) -> Int? {
 fn start_column_in(header: Row) -> Int? {
   column_for(header, start_names)
     else column_called(header, "from")
-    else header.column_named(["time"])
+    else header.cells.find_where(
+      heading => sheet.words_of(heading).has("time") and not is_time_spent(heading)
+    )
 }
 
 fn end_column_in(header: Row) -> Int? {
@@ -183,24 +201,27 @@ fn unnamed_radio(header: Row, rows: [Row]) -> Int? {
     return if rows.any(row => row.cells.size > 3) { 3 } else { none }
   }
 
-  heading = try header.cells.get(3)
-  if names_a_column(heading) or names_time(heading) { return none }
+  alone = header.only(3)
+  is_time =
+    alone.column_named(time_names) is not none or sheet.time_unit(header.heading(3)) is not none
+  if is_time or is_recognized(alone) { return none }
   cells = rows.map(row => row.cells.get(3) else "")
   has_answers = cells.all(cell => answer_in(cell.lower_ascii()) is not none)
   if has_answers and cells.any(cell => not cell.is_empty()) { 3 } else { none }
 }
 
-// Whether a heading is recognized as one of a task log's, or as something that a meter logs.
-fn names_a_column(heading: Str) -> Bool {
-  alone = Row { line: 0, cells: [heading] }
-  is_task_heading(heading)
-    or alone.column_named(start_names + length_names + radio_names) is not none
-    or (column_called(alone, "from") else end_column_in(alone)) is not none
-    or quantities.names_any(heading)
+// Whether a heading names one of a task log's columns, or an amount that's none of them.
+fn is_recognized(header: Row) -> Bool {
+  header.column_named(start_names + length_names + radio_names) is not none
+    or (task_column_in(header) else column_called(header, "from") else end_column_in(header))
+      is not none
+    or header.cells.any(heading => is_time_spent(heading) or quantities.names_any(heading))
 }
 
-fn names_time(heading: Str) -> Bool {
-  sheet.time_unit(heading) is not none or sheet.words_of(heading).any(word => time_names.has(word))
+// A heading such as "cpu_time" is for how long something took, and not for when.
+fn is_time_spent(heading: Str) -> Bool {
+  words = sheet.words_of(heading)
+  words.has("time") and words.any(word => word is "cpu" | "busy" | "wait" | "total")
 }
 
 fn names_task_and_start(comment: Row) -> Bool {
@@ -227,8 +248,8 @@ fn column_called(header: Row, name: Str) -> Int? {
 pub fn read_runs(pasted: Str, log: CurrentLog) -> List<Run> {
   (header, rows) = split_header(pasted, 1, names_task_and_start)
   layout = layout_of(header, rows)
-  start_unit = sheet.time_unit(header.cells.get(layout.start) else "") else log.unit
-  end_unit = sheet.time_unit(header.cells.get(layout.end) else "") else start_unit
+  start_unit = sheet.time_unit(header.heading(layout.start)) else log.unit
+  end_unit = sheet.time_unit(header.heading(layout.end)) else start_unit
 
   rows.map(row => {
     task = row.cell(layout.task, "task's name")

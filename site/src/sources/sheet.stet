@@ -101,7 +101,7 @@ fn split_comment(text: Str, usual: u8) -> Row? {
   (separated_rows([text], separator) catch _ { return none }).first()
 }
 
-// A row may leave off its last cells, or have blank ones to spare.
+// One row is enough, since others may leave off their last cells, or have a mistake to report.
 fn Row.fits(self, body: [Row]) -> Bool { body.any(row => row.width() <= @width() <= row.cells.size) }
 
 fn are_numbered(body: [Row]) -> Bool {
@@ -111,6 +111,11 @@ fn are_numbered(body: [Row]) -> Bool {
 
 // How many cells it has, apart from blank ones at its end.
 pub fn Row.width(self) -> Int { (@cells.find_last_where(cell => not cell.is_empty()) else -1) + 1 }
+
+// It's blank if the log has no heading for the column.
+pub fn Row.heading(self, column: Int) -> Str { @cells.get(column) else "" }
+
+pub fn Row.only(self, column: Int) -> Row { Row { ..self, cells: [@heading(column)] } }
 
 pub fn Row.problem(self, message: Str) -> Problem { Problem { message: "Line {@line}: {message}" } }
 
