@@ -1,5 +1,9 @@
 # Reviews
 
+Bugs 1, 2, 3, 5, 8 and 10 have been fixed, apart from a task's row that begins with `#`, which is a
+comment. Bugs 4, 6, 7, 9, 11 and 12 stand. The owner has answered all the questions: the rules in
+README.md stand.
+
 ## 2027-01-09, of b49f3ad
 
 I read the code and its claims, and tried the page in Chromium, with logs of my own:
