@@ -97,13 +97,13 @@ end don't move, and the charge before it is still sleeping drain.
   credit is checked against what the model phone really saves.
 
 **A shifted task log in times of day gives just what it would if each time were written that much
-later.** So its runs are put on their days after the shift, and the rule above holds in whatever time
-zone they were logged. Shifts that are a day apart do the same. A log in plain numbers, or a
+later.** So its runs are put on their days after the shift, and the rule above holds in whatever
+time zone they were logged. Shifts that are a day apart do the same. A log in plain numbers, or a
 generated night's, is moved by just the shift.
 
-"Line up the log" goes by the times as they're shifted too. Of the shifts that fit equally, it takes
-the nearest to the one in use, and gives it as at most twelve hours either way. But it takes no
-shift at all if that fits better than any that it found.
+"Line up the log" goes by such times as they're shifted too. Of the shifts that fit equally, it
+takes the nearest to the one in use, and gives it as at most twelve hours either way. But it goes
+back to a shift of 0 if that fits better than any that it found.
 
 - Proved: each run that was read is moved by just the shift, and in times of day by whole days too.
   There, a run overlaps the current log if it would on any day, and the day that it was put on
@@ -153,9 +153,9 @@ ticking it would, with the other fixes the same.
   than 1 in 2, since other runs remain.
 
 **The sleeping level that's found is never higher than the current alone would give.** It's the
-middle of the lowest cluster of readings. If the log has a minute or more, in all, with no logged
-task working, a level is found from that time too, going by the task log as it's shifted. That one
-is used if it's lower, with the threshold that goes with it.
+middle of the lowest cluster of readings, or the lower side of a step, as below. If the log has a
+minute or more, in all, with no logged task working, the lowest cluster of that time is found too,
+going by the task log as it's shifted. That one is used if it's lower, with its own threshold.
 
 Readings of exactly zero are left out in finding the level and its noise, unless they fill half or
 more of the time that's looked at. The whole log and its time free of tasks are judged separately.
@@ -283,6 +283,8 @@ large. That's checked as the page runs, and it's tested with 10 A for most of a 
 - A smaller or briefer step in the sleeping current may be taken for noise, and so may one of barely
   half on a noisy meter. The level and the threshold can then be too high, and hide tasks, until you
   type them both.
+- A step to about twice the level lands on the threshold. On a noisy meter its peaks are then
+  wake-ups, until you type a threshold that's clear of it.
 - A phone that sticks awake in the log's first fiftieth, with nothing logged, is said to have only
   slept. That's nearly ten minutes of eight hours, and there's no notice.
 - If half or more of the log is zeros, or of its time free of tasks where that's a minute or more,
@@ -306,13 +308,13 @@ large. That's checked as the page runs, and it's tested with 10 A for most of a 
   pulse during a logged run, or the first within a second of a radio run's end, is a real wake-up
   that the task pays for. So a lock that's logged for hours is charged for the paging in them.
 - Some headings can only be guessed at, and the page doesn't say which columns it read:
-  - Of two columns, the second is the current even if it's `vbat`. So it is with no headings, however
-    many columns there are, and under a `#` line that doesn't name both the time and the current.
+  - Of two columns, the second is the current even if it's `vbat`. So is the second of any number,
+    with no headings or under a `#` line that doesn't name both the time and the current.
   - If nothing names the time, it's the first column, even if that numbers the rows. If nothing
     names a run's start, it's the first heading with "time" in it, apart from cpu, busy, wait or
     total time.
-  - Of several currents, the first is billed. A heading that mentions volts or watts and ends in a
-    unit of current, as `Power (mA)` does, is a current. One such as `Power (A)` isn't.
+  - Of several currents, the first is billed. `Power (mA)` is taken for a current, and `Power (A)`
+    for a channel's power.
   - A fourth column of 0 and 1 is taken for the radio's, even if it's `ok` or `priority`.
   - A comment that happens to name the columns is taken for headings, and a title with no `#` that
     has a unit in it, as `Sampled every 100 ms` does, sets the unit of time.
