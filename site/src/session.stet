@@ -15,7 +15,10 @@ pub var settings = Settings {}
 var seed = 1
 var recording = Frozen.of(stories.generate(:messenger, 1))
 
-pub live night = Frozen.of(Night(@recording.trace, @recording.runs, settings: @settings, timing: @recording.timing))
+pub live night = Frozen.of(
+  Night(@recording.trace, @recording.runs, settings: @settings, timing: @recording.timing)
+)
+
 pub live whole = @night.trace.span()
 pub live has_paging = @night.longest_pulse is not none
 pub live clock = @recording.clock
@@ -40,7 +43,12 @@ pub fn adjust(chosen: Settings) { @settings = chosen }
 
 pub fn line_up() {
   wake_ups = @night.wakes.map(wake => wake.span)
-  shift = align.best_shift(@recording.runs, wake_ups, in_use: @settings.log_shift, timing: @recording.timing)
+  shift = align.best_shift(
+    @recording.runs,
+    wake_ups,
+    in_use: @settings.log_shift,
+    timing: @recording.timing,
+  )
   if shift == @settings.log_shift {
     toasts.show("No other shift fits the task log better.")
   } else {

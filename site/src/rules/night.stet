@@ -119,7 +119,9 @@ pub fn Night.new(
 
   // Its runs are the log's, each moved by the shift and otherwise as it was logged.
   claim result.activity.runs.size == runs.size
-  claim every i, run in runs { is_shifted(result.activity.runs[i], run, settings.log_shift, timing) }
+  claim every i, run in runs {
+    is_shifted(result.activity.runs[i], run, settings.log_shift, timing)
+  }
 
   // A run in times of day isn't lost on the wrong day, if it would meet the trace on another.
   claim timing == :plain or every run in result.activity.runs {
@@ -185,9 +187,7 @@ pub proof fn paging_finds_the_same(
 ) {
   spec limited = Settings { ..settings, longest_pulse: limit }
   claim if Night(trace, runs, settings: settings, timing: timing) returns one {
-    if Night(trace, runs, settings: limited, timing: timing) returns other {
-      are_alike(one, other)
-    }
+    if Night(trace, runs, settings: limited, timing: timing) returns other { are_alike(one, other) }
   }
 }
 
@@ -201,7 +201,9 @@ spec fn is_shifted(run: Run, logged: Run, shift: Int, timing: Timing) -> Bool {
 }
 
 spec fn misses_every_day(span: Span, trace: Trace) -> Bool {
-  every days: Int { max(span.from + days * day, 0) >= min(span.to + days * day, trace.end) }
+  every days: Int {
+    max(span.from + days * day, 0) >= min(span.to + days * day, trace.end)
+  }
 }
 
 // The threshold follows the sleeping level, unless it has been set too.

@@ -4,8 +4,9 @@ import ./span { Span, day }
 // A time of day doesn't say which day it's on, so that depends on how the log is shifted.
 pub type Timing = plain | of_day
 
-// Where a run is, on a trace that ends at `end`. In times of day it begins on the day that's nearest
-// to the trace. But one that then misses the trace is the day before's, if it reaches into it.
+// Where a run is, on a trace that ends at `end`. In times of day it begins on the day that's
+// nearest to the trace. But one that then misses the trace is the day before's, if it reaches into
+// it.
 pub fn Timing.place(self, run: Span, end: Int) -> Span {
   if self == :plain { return run }
   nearest = run.shifted(on_nearest_day(run.from, end / 2) - run.from)
@@ -19,7 +20,9 @@ pub proof fn shifts_as_written(timing: Timing, run: Span, shift: Int, end: Int) 
 }
 
 // A trace in times of day covers a day at most, so this is in it if the time is on any day.
-pub fn Timing.wrap(self, time: Int) -> Int { if self == :plain { time } else { time.floor_mod(day) } }
+pub fn Timing.wrap(self, time: Int) -> Int {
+  if self == :plain { time } else { time.floor_mod(day) }
+}
 
 // The smallest shift that does the same as this one.
 pub fn Timing.shortest(self, shift: Int) -> Int {

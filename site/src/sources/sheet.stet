@@ -102,7 +102,9 @@ fn split_comment(text: Str, usual: u8) -> Row? {
 }
 
 // One row is enough, since others may leave off their last cells, or have a mistake to report.
-fn Row.fits(self, body: [Row]) -> Bool { body.any(row => row.width() <= @width() <= row.cells.size) }
+fn Row.fits(self, body: [Row]) -> Bool {
+  body.any(row => row.width() <= @width() <= row.cells.size)
+}
 
 fn are_numbered(body: [Row]) -> Bool {
   first = body[0].cells[0].to_int() else return false
@@ -110,7 +112,9 @@ fn are_numbered(body: [Row]) -> Bool {
 }
 
 // How many cells it has, apart from blank ones at its end.
-pub fn Row.width(self) -> Int { (@cells.find_last_where(cell => not cell.is_empty()) else -1) + 1 }
+pub fn Row.width(self) -> Int {
+  (@cells.find_last_where(cell => not cell.is_empty()) else -1) + 1
+}
 
 // It's blank if the log has no heading for the column.
 pub fn Row.heading(self, column: Int) -> Str { @cells.get(column) else "" }
