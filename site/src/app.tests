@@ -1,5 +1,5 @@
 import test_tabs { css, open_tab }
-import ./steps
+import ./page_tests/helpers
 
 with test_tabs
 
@@ -50,7 +50,7 @@ test "the page fits a phone" {
 
 test "random use never makes the page panic" {
   set_time_limit(4m)
-  tab = steps.open_example()
+  tab = helpers.open_example()
   tab.run_random_steps(60)
   expect tab.is_visible(css("h1"))
 }

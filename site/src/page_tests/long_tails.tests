@@ -1,6 +1,6 @@
 // A wake-up may go on long after its radio has gone off.
 import test_tabs { BrowserTab, css, open_tab }
-import ./steps { bill_lines, paste_logs, set }
+import ./helpers { bill_lines, paste_logs, set }
 
 with test_tabs
 

@@ -1,5 +1,5 @@
 import test_tabs { BrowserTab, css }
-import ./steps { open_example, selection, view_width }
+import ./helpers { open_example, selection, view_width }
 
 with test_tabs
 

@@ -1,6 +1,6 @@
 // The meter is on Tokyo time, and the phone logs in UTC, which is nine hours behind.
 import test_tabs { BrowserTab, css, open_tab }
-import ./steps { bill_lines, paste_logs, set }
+import ./helpers { bill_lines, paste_logs, set }
 
 with test_tabs
 

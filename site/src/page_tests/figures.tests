@@ -1,5 +1,5 @@
 import test_tabs { css, open_tab }
-import ./steps { bill_lines, open_example, paste_logs }
+import ./helpers { bill_lines, open_example, paste_logs }
 
 with test_tabs
 
@@ -64,7 +64,7 @@ test "the download has the figures that are on the page" {
 
 test "the summary says when removing the costliest task wouldn't help much, and why" {
   tab = open_example()
-  steps.select(tab, "00:00:10", "00:00:40")
+  helpers.select(tab, "00:00:10", "00:00:40")
   expect tab.texts(css(".verdict p")) == [
     "mail-sync used 50% of the selection's charge.",
     "Removing it alone saves less than half of that, since it shares its time awake with weather.",
@@ -101,7 +101,7 @@ test "whatever hides a rise, the summary clears only a selection that's near the
   tab.type("Sleeping level, mA", "4")
   tab.type("Awake above, mA", "100")
   for i in 0..6 {
-    steps.select(tab, "00:0{i}", "00:0{i + 1}")
+    helpers.select(tab, "00:0{i}", "00:0{i + 1}")
     expect tab.is_visible("The phone drew only its sleeping current.") == (i < 3)
   }
 }

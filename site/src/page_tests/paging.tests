@@ -1,6 +1,6 @@
 // The modem's paging, told from the real wake-ups on the page.
 import test_tabs { BrowserTab, css, open_tab }
-import ./steps { bill_lines, paste_logs, select, selection, set }
+import ./helpers { bill_lines, paste_logs, select, selection, set }
 
 with test_tabs
 
@@ -95,12 +95,12 @@ test "a click opens a pulse only if no real wake-up is in reach" {
   tab.resize(1440, 1000)
   set(tab, field, "50")
   for (seconds, start) in [(298.0, "00:05:00.000"), (450.0, "00:07:30.000")] {
-    steps.point(tab, seconds / 900.0)
+    helpers.point(tab, seconds / 900.0)
     tab.pointer_down()
     tab.pointer_up()
     expect tab.value("From") == start
     tab.click("Show the whole night")
-    expect steps.view_width(tab) == "15 min"
+    expect helpers.view_width(tab) == "15 min"
   }
 }
 

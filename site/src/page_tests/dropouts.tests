@@ -1,6 +1,6 @@
 // A meter that drops out reads zero.
 import test_tabs { css, open_tab }
-import ./steps { bill_lines, detected, paste_logs, set }
+import ./helpers { bill_lines, detected, paste_logs, set }
 
 with test_tabs
 

@@ -1,5 +1,5 @@
 import test_tabs { BrowserTab, css, open_tab }
-import ./steps { bill_lines, open_example, paste_logs, set }
+import ./helpers { bill_lines, open_example, paste_logs, set }
 
 with test_tabs
 

@@ -1,6 +1,6 @@
 // A rise that stays under the threshold is billed as sleep, so the summary has to point it out.
 import test_tabs { BrowserTab, css, open_tab }
-import ./steps { bill_lines, paste_logs, set }
+import ./helpers { bill_lines, paste_logs, set }
 
 with test_tabs
 
@@ -57,7 +57,7 @@ test "whatever else it finds, the summary says once if over a tenth is hidden in
     current = "0,4000\n20,{4000 + finding.burst * 1000}\n21,4000\n100,{4000 + rise}\n300,4000"
     paste_logs(tab, "s,uA\n{current}\n900,4000", finding.tasks)
     for seconds in [900, 300] {
-      if seconds == 300 { steps.select(tab, "00:00", "00:05") }
+      if seconds == 300 { helpers.select(tab, "00:00", "00:05") }
       hidden = 200 * rise
       measured = 4000 * seconds + finding.burst * 1000 + hidden
       whose = if seconds == 900 { "night's" } else { "selection's" }
@@ -82,7 +82,7 @@ test "the remark shows in full, and the chart stays where it is as it comes and 
   for width in [641, 1152, 1280] {
     tab.resize(width, 800)
     tops = ["01:00", "06:00"].map(end => {
-      steps.select(tab, "00:00", end)
+      helpers.select(tab, "00:00", end)
       expect tab.count(css(".remark p")) == Int(end == "06:00")
       chart_top(tab)
     })
@@ -94,10 +94,10 @@ test "the remark shows in full, and the chart stays where it is as it comes and 
 // Drags from near the chart's left edge, and then on to each fraction of its width.
 fn expect_still_during_drag(tab: BrowserTab, fractions: [F64]) {
   top = chart_top(tab)
-  steps.point(tab, 0.01)
+  helpers.point(tab, 0.01)
   tab.pointer_down()
   for fraction in fractions {
-    steps.point(tab, fraction)
+    helpers.point(tab, fraction)
     expect chart_top(tab) == top
   }
 

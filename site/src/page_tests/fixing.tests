@@ -1,6 +1,6 @@
 // Fewer runs, a timeout and a shorter tail, tried on the page.
 import test_tabs { BrowserTab, css, open_tab }
-import ./steps { bill_lines, paste_logs, select, set }
+import ./helpers { bill_lines, paste_logs, select, set }
 
 with test_tabs
 

@@ -1,6 +1,6 @@
 // A phone may sleep at one current for part of the night, and at a higher one for the rest.
 import test_tabs { css, open_tab }
-import ./steps { bill_lines, detected, paste_logs, set }
+import ./helpers { bill_lines, detected, paste_logs, set }
 
 with test_tabs
 

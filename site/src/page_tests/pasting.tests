@@ -1,5 +1,5 @@
 import test_tabs { css, open_tab, role }
-import ./steps { open_example, paste_logs, time_labels }
+import ./helpers { open_example, paste_logs, time_labels }
 
 with test_tabs
 
@@ -45,7 +45,7 @@ test "a scan counts if its readings share one time, or if both corners of its st
   tab = open_tab("/")
   for rows in ["20,304\n20,304\n20,4\n21,4", "20,4\n20,204\n21,204\n21,4"] {
     paste_logs(tab, "0,4\n{rows}\n120,4", "scan,20,21,no")
-    expect steps.bill_lines(tab) == ["scan | – | +294 h | 55.56", "133.33", "0.00", "188.89"]
+    expect helpers.bill_lines(tab) == ["scan | – | +294 h | 55.56", "133.33", "0.00", "188.89"]
   }
 }
 

@@ -1,6 +1,6 @@
 // A meter that reads once a second can miss a short run, and see only its tail.
 import test_tabs { BrowserTab, css, open_tab }
-import ./steps { bill_lines, paste_logs, seconds_marked }
+import ./helpers { bill_lines, paste_logs, seconds_marked }
 
 with test_tabs
 

@@ -1,6 +1,6 @@
 // Which columns are billed, under headings that could mislead.
 import test_tabs { BrowserTab, css, open_tab, role }
-import ./steps { bill_lines, paste_logs }
+import ./helpers { bill_lines, paste_logs }
 
 with test_tabs
 

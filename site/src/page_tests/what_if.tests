@@ -1,5 +1,5 @@
 import test_tabs { BrowserTab, css }
-import ./steps { open_example, paste_logs }
+import ./helpers { open_example, paste_logs }
 
 with test_tabs
 
@@ -29,18 +29,18 @@ test "a shared wake-up is saved only once both of its tasks are removed" {
 test "a selection is credited with its own part of a wake-up, and with no other wake-up" {
   tab = open_example()
   tab.click("Remove mail-sync")
-  steps.select(tab, "00:01:00", "00:01:06")
-  expect steps.bill_lines(tab) == ["mail-sync | 29% | +959 h | 155.55", "6.67", "0.00", "162.22"]
+  helpers.select(tab, "00:01:00", "00:01:06")
+  expect helpers.bill_lines(tab) == ["mail-sync | 29% | +959 h | 155.55", "6.67", "0.00", "162.22"]
   expect estimate(tab)
     == ["41.1 h → 1,000 h +959 h", "Removing mail-sync saves 156 µAh and avoids 1 wake-up."]
-  steps.select(tab, "00:01:12", "00:02:00")
+  helpers.select(tab, "00:01:12", "00:02:00")
   expect estimate(tab)[1] == "Removing mail-sync saves 0 nAh and avoids no wake-ups."
 }
 
 test "ticks outlast a selection, and not a new night" {
   tab = open_example()
   tab.click("Remove weather")
-  steps.select(tab, "00:01:20", "00:01:40")
+  helpers.select(tab, "00:01:20", "00:01:40")
   expect estimate(tab)[1] == "Removing weather saves 0 nAh and avoids no wake-ups."
   expect tab.has_text(css(".caution"), "repeats this 20 s")
   expect tab.attribute(css("path.saved"), "d") != ""
