@@ -1,9 +1,7 @@
-import test_tabs { BrowserTab, css, open_tab }
-import ./helpers { bill_lines, open_example, paste_logs, set }
+import test_tabs { css, open_tab }
+import ./helpers { bill_lines, figure, open_example, open_logs, paste_logs, remainder, set }
 
 with test_tabs
-
-fn wake_up_count(tab: BrowserTab) -> Text { tab.texts(css(".figures dd"))[2] }
 
 test "each setting changes the analysis, and never the measured total" {
   tab = open_example()
@@ -11,9 +9,9 @@ test "each setting changes the analysis, and never the measured total" {
 
   // The unexplained wake-up draws 74 mA, and comes 11 s after the one before it.
   set(tab, "Ignore dips up to, s", "11")
-  expect wake_up_count(tab) == "3"
+  expect figure(tab, "Wake-ups") == "3"
   set(tab, "Ignore dips up to, s", "")
-  expect wake_up_count(tab) == "4"
+  expect figure(tab, "Wake-ups") == "4"
   set(tab, "Awake above, mA", "80")
   expect bill_lines(tab)[4..] == ["0.00", "838.89"]
   tab.click("Reset")
@@ -30,15 +28,14 @@ test "each setting changes the analysis, and never the measured total" {
 test "a setting that makes no sense is turned down, and a new night starts afresh" {
   tab = open_example()
   set(tab, "Sleeping level, mA", "-3")
-  expect tab.texts(css(".figures dd"))[1] == "4 mA"
+  expect figure(tab, "Sleeping level") == "4 mA"
   set(tab, "Sleeping level, mA", "2")
   paste_logs(tab, "0,7\n60,7", "")
-  expect tab.texts(css(".figures dd"))[1] == "7 mA" and tab.value("Sleeping level, mA") == ""
+  expect figure(tab, "Sleeping level") == "7 mA" and tab.value("Sleeping level, mA") == ""
 }
 
 test "a log on another clock is noticed, and can be lined up" {
-  tab = open_tab("/")
-  paste_logs(tab, "0,4\n10,94\n14,4\n40,94\n42,4\n60,4", "a,5010,5014,no\nb,5040,5042,no")
+  tab = open_logs("0,4\n10,94\n14,4\n40,94\n42,4\n60,4", "a,5010,5014,no\nb,5040,5042,no")
   expect tab.has_text(css(".clocks"), "no wake-up for 2 of 2 logged runs")
   expect tab.is_visible("Logged runs that fall in a wake-up: 0 of 2.")
   tab.click("Line them up")
@@ -52,34 +49,31 @@ test "a log on another clock is noticed, and can be lined up" {
 }
 
 test "a wakelock that sticks after five minutes isn't taken for sleep" {
-  tab = open_tab("/")
-  paste_logs(tab, "0,4\n300,60\n28800,60", "gps-lock,300,28800,no")
-  expect tab.texts(css(".figures dd"))[1..3] == ["4 mA", "1"] and tab.count(css(".warning")) == 0
+  tab = open_logs("0,4\n300,60\n28800,60", "gps-lock,300,28800,no")
+  expect figure(tab, "Sleeping level") == "4 mA" and figure(tab, "Wake-ups") == "1"
+  expect tab.count(css(".warning")) == 0
   expect bill_lines(tab) == ["gps-lock | – | +933 h | 443.33", "32.00", "0.00", "475.33"]
 }
 
 test "a phone that's busy whenever no task is logged keeps the lower sleeping level" {
-  tab = open_tab("/")
-  paste_logs(tab, "0,300\n120,4\n28800,4", "service,120,28800,no")
-  expect tab.texts(css(".figures dd"))[1] == "4 mA"
+  tab = open_logs("0,300\n120,4\n28800,4", "service,120,28800,no")
+  expect figure(tab, "Sleeping level") == "4 mA"
   expect tab.is_visible("No task used any charge here.")
-  expect tab.texts(css(".remainder dd")) == ["32.00", "9.87", "41.87"]
+  expect remainder(tab) == ["32.00", "9.87", "41.87"]
 }
 
 test "typing the sleeping level uncovers a wakelock that lasted all night" {
-  tab = open_tab("/")
-  paste_logs(tab, "0,60\n28800,60", "gps-lock,0,28800,no")
+  tab = open_logs("0,60\n28800,60", "gps-lock,0,28800,no")
   set(tab, "Sleeping level, mA", "4")
   expect tab.attribute("Awake above, mA", "placeholder") == "8.000 (auto)"
-  expect wake_up_count(tab) == "1" and tab.count(css(".warning")) == 0
+  expect figure(tab, "Wake-ups") == "1" and tab.count(css(".warning")) == 0
   expect bill_lines(tab) == ["gps-lock | – | +933 h | 448.00", "32.00", "0.00", "480.00"]
 }
 
 test "if a task ran all night, the page doubts its sleeping level until one is typed" {
-  tab = open_tab("/")
-  paste_logs(tab, "0,60\n28800,60", "gps-lock,0,28800,no")
-  expect tab.texts(css(".figures dd"))[1] == "60 mA"
-  expect tab.texts(css(".remainder dd")) == ["480.00", "0.00", "480.00"]
+  tab = open_logs("0,60\n28800,60", "gps-lock,0,28800,no")
+  expect figure(tab, "Sleeping level") == "60 mA"
+  expect remainder(tab) == ["480.00", "0.00", "480.00"]
   expect tab.texts(css(".warning")) == [
     "Tasks ran throughout this log, so the sleeping level may be too high. You can type one under Detection.",
   ]
@@ -95,12 +89,11 @@ test "if a task ran all night, the page doubts its sleeping level until one is t
 }
 
 test "the clocks are blamed only while the settings leave a wake-up to line the log up with" {
-  tab = open_tab("/")
-  paste_logs(tab, "0,4\n10,94\n14,4\n60,4", "a,30,34,no")
+  tab = open_logs("0,4\n10,94\n14,4\n60,4", "a,30,34,no")
   for label in ["Awake above, mA", "Sleeping level, mA"] {
     expect tab.count(css(".clocks")) == 1
     set(tab, label, "94")
-    expect wake_up_count(tab) == "0" and tab.count(css(".clocks")) == 0
+    expect figure(tab, "Wake-ups") == "0" and tab.count(css(".clocks")) == 0
     tab.click("Reset")
   }
 }

@@ -1,5 +1,5 @@
 import test_tabs { BrowserTab, css }
-import ./helpers { open_example, point, seconds_marked }
+import ./helpers { open_example, point, seconds_marked, select, set, view_width }
 
 with test_tabs
 
@@ -14,7 +14,7 @@ test "the lanes show each wake-up, run and tail where it happened" {
 
 test "the lane of wake-ups leaves out a paging pulse" {
   tab = open_example()
-  helpers.set(tab, "Paging up to, ms", "1000")
+  set(tab, "Paging up to, ms", "1000")
   expect seconds_marked(tab, ".lane.awake path") == [20, 35, 60, 72, 90, 94]
 }
 
@@ -65,20 +65,20 @@ test "the selection, the view and the threshold are marked in the right places" 
   threshold = tab.attribute(css(".threshold"), "y1")?.to_float() else panic("it has a height")
   expect (threshold - 1000.0 * (1.0 - 8.0 / 334.4)).abs() < 0.01
 
-  helpers.select(tab, "00:00:30", "00:01:18")
+  select(tab, "00:00:30", "00:01:18")
   (stage, marker) = (tab.bounding_box(css("#stage")), tab.bounding_box(css("#stage .marker")))
   expect ((marker.x - stage.x) / stage.width - 0.25).abs() < 0.01
   expect percent_wide(tab, "#stage .marker", "#stage") == 40.0
   tab.click("Zoom to the selection")
-  expect helpers.view_width(tab) == "1 min"
+  expect view_width(tab) == "1 min"
   expect percent_wide(tab, ".overview .marker", ".overview") == 50.0
 }
 
 test "the lanes show which runs are dropped or stopped, and the tails as they were" {
   tab = open_example()
-  helpers.set(tab, "Keep 1 run in N, for mail-sync", "2")
+  set(tab, "Keep 1 run in N, for mail-sync", "2")
   expect tab.is_visible("run dropped") and not tab.is_visible("run stopped")
-  helpers.set(tab, "Stop runs after T s, for mail-sync", "1")
+  set(tab, "Stop runs after T s, for mail-sync", "1")
   tab.click("Remove wifi-scan")
   expect tab.is_visible("run stopped") and tab.is_visible("would be saved")
   expect seconds_marked(tab, ".lane.task-0 .work") == [20, 21]
@@ -97,7 +97,7 @@ test "the lanes show which runs are dropped or stopped, and the tails as they we
 test "paging is drawn in its own color wherever the bill's parts are" {
   tab = open_example()
   columns = tab.attribute(css(".current .unexplained"), "d")
-  helpers.set(tab, "Paging up to, ms", "1000")
+  set(tab, "Paging up to, ms", "1000")
   expect tab.attribute(css(".current .paging"), "d") == columns
   expect tab.count(css(".overview .paging")) == 1 and tab.count(css("path.unexplained")) == 0
   expect [".paging", ".unexplained"].map(part => percent_wide(tab, ".sum-bar {part}", ".sum-bar"))

@@ -1,5 +1,5 @@
 import test_tabs { css, open_tab }
-import ./helpers { bill_lines, open_example, paste_logs }
+import ./helpers { all_figures, bill_lines, csv_rows, open_example, open_logs, remainder, select }
 
 with test_tabs
 
@@ -20,7 +20,7 @@ test "the example's bill matches one that's worked out by hand" {
     "838.89",
   ]
   expect tab.is_visible("Measured, in µAh")
-  expect tab.texts(css(".figures dd")) == ["25.2 mA", "4 mA", "4", "32.2 s", "159 h"]
+  expect all_figures(tab) == ["25.2 mA", "4 mA", "4", "32.2 s", "159 h"]
   expect tab.texts(css(".finding")) == ["mail-sync used 50% of the night's charge."]
   expect tab.texts(css(".advice")) == ["Without it, standby would go from 159 h to 241 h."]
 }
@@ -34,24 +34,21 @@ test "the figures on a generated night add up to the last digit" {
 }
 
 test "with no task log, every wake-up is unexplained" {
-  tab = open_tab("/")
-  paste_logs(tab, "0,4\n50,44\n60,4\n100,4", "")
+  tab = open_logs("0,4\n50,44\n60,4\n100,4", "")
   expect tab.is_visible("No task used any charge here.")
-  expect tab.texts(css(".remainder dd")) == ["111.11", "111.11", "222.22"]
+  expect remainder(tab) == ["111.11", "111.11", "222.22"]
   expect tab.has_text(css(".finding"), "50% of the night's charge is unexplained")
 }
 
 test "a phone that draws nothing has no limit to its standby" {
-  tab = open_tab("/")
-  paste_logs(tab, "0,0\n100,0", "a,1,2")
-  expect tab.texts(css(".figures dd")) == ["0 µA", "0 µA", "0", "none", "no limit"]
+  tab = open_logs("0,0\n100,0", "a,1,2")
+  expect all_figures(tab) == ["0 µA", "0 µA", "0", "none", "no limit"]
   expect tab.is_visible("The phone drew only its sleeping current.")
 }
 
 test "the download has the figures that are on the page" {
   tab = open_example()
-  tab.click("Download as CSV")
-  expect tab.downloads()[0].text().lines() == [
+  expect csv_rows(tab) == [
     "payer,charge_uAh,standby_hours_gained",
     "mail-sync,421.53,81.66",
     "weather,164.58,2.13",
@@ -64,7 +61,7 @@ test "the download has the figures that are on the page" {
 
 test "the summary says when removing the costliest task wouldn't help much, and why" {
   tab = open_example()
-  helpers.select(tab, "00:00:10", "00:00:40")
+  select(tab, "00:00:10", "00:00:40")
   expect tab.texts(css(".verdict p")) == [
     "mail-sync used 50% of the selection's charge.",
     "Removing it alone saves less than half of that, since it shares its time awake with weather.",
@@ -73,9 +70,7 @@ test "the summary says when removing the costliest task wouldn't help much, and 
 
 // "a" and "b" hold the phone awake together for an hour. "c" meets "a" twice, for a second.
 test "the summary names the task that stands in the way of the saving" {
-  tab = open_tab("/")
-  paste_logs(
-    tab,
+  tab = open_logs(
     "0,4\n100,100\n3700,4\n4000,100\n4001,4\n5000,100\n5001,4\n9000,4",
     "a,100,3700,no\nb,100,3700,no\na,4000,4001,no\nc,4000,4001,no\na,5000,5001,no\nc,5000,5001,no",
   )
@@ -85,8 +80,7 @@ test "the summary names the task that stands in the way of the saving" {
 
 // A sensor adds 3.9 mA for seven hours, which is 27.3 of the night's 59.3 mAh.
 test "a steady drain just under the threshold isn't called the sleeping current" {
-  tab = open_tab("/")
-  paste_logs(tab, "0,4\n3600,7.9\n28800,4", "sensor,3600,28800,no")
+  tab = open_logs("0,4\n3600,7.9\n28800,4", "sensor,3600,28800,no")
   expect tab.texts(css(".verdict p")) == [
     "46% of the night's charge is above the sleeping level.",
     "It counts as sleep unless you lower the threshold under Detection.",
@@ -96,28 +90,25 @@ test "a steady drain just under the threshold isn't called the sleeping current"
 test "whatever hides a rise, the summary clears only a selection that's near the sleeping level" {
   set_time_limit(2m)
   currents: List<Text> = ["4", "3.9", "4.4", "4.5", "7.9", "90"]
-  tab = open_tab("/")
-  paste_logs(tab, List.filled_by(7, i => "{i * 60},{currents[i % 6]}").join("\n"), "")
+  tab = open_logs(List.filled_by(7, i => "{i * 60},{currents[i % 6]}").join("\n"), "")
   tab.type("Sleeping level, mA", "4")
   tab.type("Awake above, mA", "100")
   for i in 0..6 {
-    helpers.select(tab, "00:0{i}", "00:0{i + 1}")
+    select(tab, "00:0{i}", "00:0{i + 1}")
     expect tab.is_visible("The phone drew only its sleeping current.") == (i < 3)
   }
 }
 
 test "the ranking shows the whole of a long name" {
-  tab = open_tab("/")
+  tab = open_logs("0,4\n20,90\n30,4\n60,4", "com.google.android.gms/.gcm.HeartbeatAlarm,20,30")
   tab.resize(1440, 1000)
-  paste_logs(tab, "0,4\n20,90\n30,4\n60,4", "com.google.android.gms/.gcm.HeartbeatAlarm,20,30")
   expect not tab.overflows_horizontally(css(".payer .name"))
 }
 
 test "neither table cuts off a long name, on any size of screen" {
   set_time_limit(2m)
   names = ["x", "word ", "com.app/"].map(piece => piece.repeat(100 / piece.size))
-  tab = open_tab("/")
-  paste_logs(tab, "0,4\n20,90\n30,4\n60,4", names.map(name => "{name},20,30").join("\n"))
+  tab = open_logs("0,4\n20,90\n30,4\n60,4", names.map(name => "{name},20,30").join("\n"))
   for width in [360, 800, 1440] {
     tab.resize(width, 1000)
     expect not tab.overflows_horizontally(css("html, .payer .name, .task-names"))

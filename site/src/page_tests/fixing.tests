@@ -1,6 +1,6 @@
 // Fewer runs, a timeout and a shorter tail, tried on the page.
 import test_tabs { BrowserTab, css, open_tab }
-import ./helpers { bill_lines, paste_logs, select, set }
+import ./helpers { bill_lines, estimate, open_logs, paste_logs, select, set, what_it_saves }
 
 with test_tabs
 
@@ -12,17 +12,9 @@ const four_wake_ups = "0,4 / 100,204 / 101,44 / 111,4 / 300,204 / 301,44 / 311,4
 const chat = "chat,100,101,yes / chat,300,301,yes / chat,500,501,yes / chat,700,701,yes"
 const wakelock = "0,4 / 100,64 / 500,264 / 503,104 / 513,64 / 800,4 / 900,4"
 
-fn open_logs(current: Str, tasks: Str) -> BrowserTab {
-  tab = open_tab("/")
-  paste_logs(tab, current.replace(" / ", "\n"), tasks.replace(" / ", "\n"))
-  tab
-}
-
-fn estimate(tab: BrowserTab) -> Text { tab.texts(css(".estimate p")).join(" | ") }
-
 fn pace(tab: BrowserTab) -> List<Text> { tab.texts(css(".pace")) }
 
-fn listed(tab: BrowserTab) -> List<Text> { tab.texts(css(".fixes b")) }
+fn listed_fixes(tab: BrowserTab) -> List<Text> { tab.texts(css(".fixes b")) }
 
 test "keeping 1 run in N saves the runs that are dropped, and says what remains" {
   tab = open_logs(four_wake_ups, chat)
@@ -56,7 +48,7 @@ test "runs are counted through the whole log, and a fix is listed even if its ta
   expect not tab.is_visible("Remove chat") and tab.value(keep_chat) == "2"
   expect pace(tab) == ["2 of 4 runs remain, 6 min 40 s apart instead of 3 min 20 s."]
   tab.click("Clear: {keep_chat}")
-  expect estimate(tab) == "" and listed(tab) == ["The whole phone"]
+  expect estimate(tab) == "" and listed_fixes(tab) == ["The whole phone"]
 }
 
 test "fixes for two tasks combine, and unticking a task brings its settings back" {
@@ -67,7 +59,7 @@ test "fixes for two tasks combine, and unticking a task brings its settings back
   tab.type("Task to fix", "mail")
   set(tab, "Keep 1 run in N, for mail", "2")
   both = "600 h → 667 h +66.7 h | That saves 167 µAh and avoids 1 wake-up. 1 shared wake-up is still needed."
-  expect estimate(tab) == both and listed(tab) == ["chat", "mail", "The whole phone"]
+  expect estimate(tab) == both and listed_fixes(tab) == ["chat", "mail", "The whole phone"]
   tab.click("Remove mail")
   expect estimate(tab) == "600 h → 750 h +150 h | That saves 333 µAh and avoids 2 wake-ups."
   expect pace(tab)[1] == "No runs remain while it's ticked."
@@ -101,7 +93,7 @@ test "stopping a wakelock saves what no other run needs" {
   expect tab.is_visible("Remaining runs are assumed to cost what they did.")
   set(tab, "Stop runs after T s, for lock", "")
   tab.click("Remove lock")
-  expect tab.texts(css(".estimate p"))[1]
+  expect what_it_saves(tab)
     == "Removing lock saves 11.4 mAh and avoids no wake-ups. Other tasks still need 1 shared wake-up."
   expect not tab.is_visible("Remaining runs are assumed to cost what they did.")
 }
@@ -169,9 +161,9 @@ test "a tick is listed too, and can be cleared where its task has no row" {
   tab = open_logs(four_wake_ups, chat)
   tab.click("Remove chat")
   select(tab, "00:00:00", "00:01:00")
-  expect listed(tab) == ["chat", "The whole phone"]
+  expect listed_fixes(tab) == ["chat", "The whole phone"]
   tab.click("Put chat back")
-  expect estimate(tab) == "" and listed(tab) == ["The whole phone"]
+  expect estimate(tab) == "" and listed_fixes(tab) == ["The whole phone"]
 }
 
 test "fixes leave the bill, the summary, the wake-ups and the CSV as they were" {

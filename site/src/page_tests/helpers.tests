@@ -1,4 +1,4 @@
-// Steps that the page tests share.
+// What the page tests share: ways to open a night, to act on the page and to read it back.
 import test_tabs { BrowserTab, css, open_tab, wait }
 
 // The example is two minutes of a phone that sleeps at 4 mA, in which:
@@ -15,10 +15,17 @@ pub fn open_example() -> BrowserTab {
   tab
 }
 
+pub fn open_logs(current: Str, tasks: Str) -> BrowserTab {
+  tab = open_tab("/")
+  paste_logs(tab, current, tasks)
+  tab
+}
+
+// A slash between spaces stands for a new line.
 pub fn paste_logs(tab: BrowserTab, current: Str, tasks: Str) {
   tab.click("Paste logs")
-  tab.type("Measured current", current)
-  tab.type("Task activity", tasks)
+  tab.type("Measured current", current.replace(" / ", "\n"))
+  tab.type("Task activity", tasks.replace(" / ", "\n"))
   tab.click("Analyze")
 }
 
@@ -32,13 +39,35 @@ pub fn time_labels(tab: BrowserTab) -> List<Text> { tab.texts(css(".scope .time-
 // The ranking's rows, and then the lines below it.
 pub fn bill_lines(tab: BrowserTab) -> List<Text> {
   rows = tab.texts(css(".ranking tbody td")).chunks(4).map(cells => cells.join(" | "))
-  rows + tab.texts(css(".remainder dd"))
+  rows + remainder(tab)
+}
+
+// The lines below the ranking: sleeping drain, any paging, what's unexplained and what's measured.
+pub fn remainder(tab: BrowserTab) -> List<Text> { tab.texts(css(".remainder dd")) }
+
+pub fn csv_rows(tab: BrowserTab) -> List<Text> {
+  tab.click("Download as CSV")
+  file = tab.downloads().last() else panic("nothing was downloaded")
+  file.text().lines().map(row => Text(row))
+}
+
+// The change in standby with the fixes in force, and then what they save. It's blank with no fix.
+pub fn estimate(tab: BrowserTab) -> Text { tab.texts(css(".estimate p")).join(" | ") }
+
+pub fn what_it_saves(tab: BrowserTab) -> Text { tab.texts(css(".estimate .change ~ p")).join("") }
+
+// The summary's average current, sleeping level, count of wake-ups, time awake and standby.
+pub fn all_figures(tab: BrowserTab) -> List<Text> { tab.texts(css(".figures dd")) }
+
+pub fn figure(tab: BrowserTab, label: Str) -> Text {
+  at = tab.texts(css(".figures dt")).find(label) else panic("there's no such figure")
+  all_figures(tab)[at]
 }
 
 // The sleeping level, the threshold and the number of wake-ups.
 pub fn detected(tab: BrowserTab) -> (Text, Text?, Text) {
-  figures = tab.texts(css(".figures dd"))
-  (figures[1], tab.attribute("Awake above, mA", "placeholder"), figures[2])
+  threshold = tab.attribute("Awake above, mA", "placeholder")
+  (figure(tab, "Sleeping level"), threshold, figure(tab, "Wake-ups"))
 }
 
 // Points at a fraction of the way across the chart.
@@ -70,4 +99,8 @@ pub fn seconds_marked(tab: BrowserTab, path: Str) -> List<Int> {
   columns.map(
     x => ((x.to_float() else panic("not a number")) * 120.0 / width).round().to_int_clamped(0, 120)
   )
+}
+
+pub fn chart_top(tab: BrowserTab) -> F64 {
+  tab.bounding_box(css("#stage")).y - tab.bounding_box(css(".bar")).y
 }

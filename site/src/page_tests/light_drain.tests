@@ -1,14 +1,12 @@
 // A rise that stays under the threshold is billed as sleep, so the summary has to point it out.
 import test_tabs { BrowserTab, css, open_tab }
-import ./helpers { bill_lines, paste_logs, set }
+import ./helpers { bill_lines, chart_top, open_logs, paste_logs, point, remainder, select, set }
 
 with test_tabs
 
 // A sensor adds 3 mA for three hours, which is 9 of the night's 41.28 mAh. Mail syncs once.
 fn open_sensor_night() -> BrowserTab {
-  tab = open_tab("/")
-  paste_logs(
-    tab,
+  tab = open_logs(
     "0,4\n20,204\n23,44\n33,4\n7200,7\n18000,4\n28800,4",
     "mail,20,23,yes\nsensor,7200,18000,no",
   )
@@ -29,9 +27,8 @@ test "a light drain is pointed out beside a culprit, until the threshold is lowe
 }
 
 test "on a night with no wake-up, a light drain is pointed out and the clocks aren't blamed" {
-  tab = open_tab("/")
-  paste_logs(tab, "0,4\n3600,7.9\n28800,4", "sensor,3600,28800,no")
-  expect tab.texts(css(".remainder dd")) == ["59.30", "0.00", "59.30"]
+  tab = open_logs("0,4\n3600,7.9\n28800,4", "sensor,3600,28800,no")
+  expect remainder(tab) == ["59.30", "0.00", "59.30"]
   expect tab.texts(css(".summary p")) == [
     "46% of the night's charge is above the sleeping level.",
     "It counts as sleep unless you lower the threshold under Detection.",
@@ -57,7 +54,7 @@ test "whatever else it finds, the summary says once if over a tenth is hidden in
     current = "0,4000\n20,{4000 + finding.burst * 1000}\n21,4000\n100,{4000 + rise}\n300,4000"
     paste_logs(tab, "s,uA\n{current}\n900,4000", finding.tasks)
     for seconds in [900, 300] {
-      if seconds == 300 { helpers.select(tab, "00:00", "00:05") }
+      if seconds == 300 { select(tab, "00:00", "00:05") }
       hidden = 200 * rise
       measured = 4000 * seconds + finding.burst * 1000 + hidden
       whose = if seconds == 900 { "night's" } else { "selection's" }
@@ -72,17 +69,13 @@ test "whatever else it finds, the summary says once if over a tenth is hidden in
   }
 }
 
-fn chart_top(tab: BrowserTab) -> F64 {
-  tab.bounding_box(css("#stage")).y - tab.bounding_box(css(".bar")).y
-}
-
 test "the remark shows in full, and the chart stays where it is as it comes and goes" {
   set_time_limit(2m)
   tab = open_sensor_night()
   for width in [641, 1152, 1280] {
     tab.resize(width, 800)
     tops = ["01:00", "06:00"].map(end => {
-      helpers.select(tab, "00:00", end)
+      select(tab, "00:00", end)
       expect tab.count(css(".remark p")) == Int(end == "06:00")
       chart_top(tab)
     })
@@ -94,10 +87,10 @@ test "the remark shows in full, and the chart stays where it is as it comes and 
 // Drags from near the chart's left edge, and then on to each fraction of its width.
 fn expect_still_during_drag(tab: BrowserTab, fractions: [F64]) {
   top = chart_top(tab)
-  helpers.point(tab, 0.01)
+  point(tab, 0.01)
   tab.pointer_down()
   for fraction in fractions {
-    helpers.point(tab, fraction)
+    point(tab, fraction)
     expect chart_top(tab) == top
   }
 
@@ -107,8 +100,7 @@ fn expect_still_during_drag(tab: BrowserTab, fractions: [F64]) {
 // A selection that ends at 0.1 has no remark, and one that ends at 0.75 has.
 test "a phone has no hole where the remark would be, and the chart keeps still during a drag" {
   set_time_limit(2m)
-  tab = open_tab("/")
-  paste_logs(tab, "0,4\n1000,204\n1003,44\n1013,4\n7200,7\n18000,4\n28800,4", "mail,1000,1003,yes")
+  tab = open_logs("0,4\n1000,204\n1003,44\n1013,4\n7200,7\n18000,4\n28800,4", "mail,1000,1003,yes")
   for (width, height) in [(320, 800), (390, 800), (844, 390)] {
     tab.resize(width, height)
     expect_still_during_drag(tab, [0.75, 0.1])

@@ -1,5 +1,5 @@
 import test_tabs { BrowserTab, css, open_tab }
-import ./helpers { bill_lines, open_example, point, selection, time_labels, view_width }
+import ./helpers { all_figures, bill_lines, chart_top, open_example, paste_logs, point, select, selection, time_labels, view_width }
 
 with test_tabs
 
@@ -14,7 +14,7 @@ fn drag_to(tab: BrowserTab, from: F64, to: F64) {
 // From 32 s to 34 s the tail draws 40 mA above sleep. It's shared until 33 s, and then weather's.
 test "a selection has its own bill, down to a shared tail" {
   tab = open_example()
-  helpers.select(tab, "00:00:32", "00:00:34")
+  select(tab, "00:00:32", "00:00:34")
   expect bill_lines(tab) == [
     "weather | 100% | +75.8 h | 16.67",
     "mail-sync | 100% | +0 h | 5.55",
@@ -22,14 +22,14 @@ test "a selection has its own bill, down to a shared tail" {
     "0.00",
     "24.44",
   ]
-  expect tab.texts(css(".figures dd")) == ["44 mA", "4 mA", "1", "2 s", "90.9 h"]
+  expect all_figures(tab) == ["44 mA", "4 mA", "1", "2 s", "90.9 h"]
   tab.click("Clear the selection")
   expect selection(tab) == everything and bill_lines(tab).last() == "838.89"
 }
 
 test "a time that's mistyped, or that selects nothing, is turned down" {
   tab = open_example()
-  helpers.select(tab, "soon", "00:00:00")
+  select(tab, "soon", "00:00:00")
   expect tab.has_text(css(".toasts"), "Write a time as")
   expect tab.has_text(css(".toasts"), "That would leave nothing selected.")
   expect selection(tab) == everything
@@ -37,7 +37,7 @@ test "a time that's mistyped, or that selects nothing, is turned down" {
 
 test "a typed time of day may be after midnight, or outside the night" {
   tab = open_tab("/")
-  helpers.select(tab, "22:00", "01:30")
+  select(tab, "22:00", "01:30")
   expect selection(tab) == "23:00:00.000 to 01:30:00.000" and tab.is_visible("2 h 30 min")
 }
 
@@ -52,7 +52,7 @@ test "dragging backward selects, and the bill follows before it's let go" {
 
 test "Escape abandons a drag, and keeps the selection from before it" {
   tab = open_example()
-  helpers.select(tab, "00:00:10", "00:00:40")
+  select(tab, "00:00:10", "00:00:40")
   drag_to(tab, 0.6, 0.8)
   tab.press("escape")
   point(tab, 0.9)
@@ -114,7 +114,7 @@ test "the wheel zooms, and the pan tool moves the view without selecting" {
 test "opening another night in the middle of a flight shows all of it" {
   tab = open_tab("/")
   tab.click("Previous wake-up")
-  helpers.paste_logs(tab, "0,4\n120,4", "")
+  paste_logs(tab, "0,4\n120,4", "")
   expect view_width(tab) == "2 min" and selection(tab) == everything
 }
 
@@ -134,8 +134,8 @@ test "dragging along the overview moves the view, until it's let go" {
 
 test "a later selection can be typed over an earlier one" {
   tab = open_example()
-  helpers.select(tab, "00:00:10", "00:00:20")
-  helpers.select(tab, "00:01:00", "00:01:10")
+  select(tab, "00:00:10", "00:00:20")
+  select(tab, "00:01:00", "00:01:10")
   expect selection(tab) == "00:01:00.000 to 00:01:10.000"
 }
 
@@ -156,10 +156,10 @@ test "the chart stays where it is as the summary changes" {
   tab = open_tab("/")
   for width in [390, 1280] {
     tab.resize(width, 800)
-    top = tab.bounding_box(css("#stage")).y - tab.bounding_box(css(".bar")).y
-    helpers.select(tab, "23:00:00", "23:00:10")
+    top = chart_top(tab)
+    select(tab, "23:00:00", "23:00:10")
     expect tab.is_visible("The phone drew only its sleeping current.")
-    expect tab.bounding_box(css("#stage")).y - tab.bounding_box(css(".bar")).y == top
+    expect chart_top(tab) == top
     tab.reload()
   }
 }

@@ -1,6 +1,9 @@
 // The modem's paging, told from the real wake-ups on the page.
 import test_tabs { BrowserTab, css, open_tab }
-import ./helpers { bill_lines, paste_logs, select, selection, set }
+import ./helpers {
+  all_figures, bill_lines, csv_rows, estimate, figure, open_logs, paste_logs, point, select,
+  selection, set, view_width,
+}
 
 with test_tabs
 
@@ -12,34 +15,24 @@ const four_pulses = "0,4 / 10,40 / 10.05,4 / 20,40 / 20.05,4 / 30,204 / 31,44 / 
 const mail = "mail,30,31,yes"
 const mail_line = "mail | 67% | +577 h | 166.67"
 
-fn open_logs(current: Str = four_pulses, tasks: Str = mail) -> BrowserTab {
-  tab = open_tab("/")
-  paste_logs(tab, current.replace(" / ", "\n"), tasks.replace(" / ", "\n"))
-  tab
-}
-
 fn pulses(tab: BrowserTab) -> Text { tab.texts(css(".pulses")).join("") }
 
 // The summary's count of wake-ups, and its time awake.
-fn awake(tab: BrowserTab) -> List<Text> { tab.texts(css(".figures dd"))[2..4] }
+fn awake(tab: BrowserTab) -> List<Text> { [figure(tab, "Wake-ups"), figure(tab, "Time awake")] }
 
-fn listed(tab: BrowserTab) -> List<Text> { tab.texts(css(".wake-ups tbody td:first-child")) }
-
-fn csv_rows(tab: BrowserTab) -> List<Text> {
-  tab.click("Download as CSV")
-  file = tab.downloads().last() else panic("nothing was downloaded")
-  file.text().lines().map(row => Text(row))
+fn listed_wake_ups(tab: BrowserTab) -> List<Text> {
+  tab.texts(css(".wake-ups tbody td:first-child"))
 }
 
 fn expect_no_paging(tab: BrowserTab) {
   expect tab.value(field) == "" and tab.count(css(".paging")) == 0
-  expect awake(tab) == ["6", "11.4 s"] and listed(tab).size == 6
+  expect awake(tab) == ["6", "11.4 s"] and listed_wake_ups(tab).size == 6
   expect bill_lines(tab) == [mail_line, "100.00", "6.00", "272.67"]
   expect csv_rows(tab)[2..] == ["sleeping drain,100.00,", "unexplained,6.00,", "measured,272.67,"]
 }
 
 test "there's no paging while the field is blank" {
-  tab = open_logs()
+  tab = open_logs(four_pulses, mail)
   expect_no_paging(tab)
   set(tab, field, "50")
   set(tab, field, " ")
@@ -47,7 +40,7 @@ test "there's no paging while the field is blank" {
 }
 
 test "the pulses' charge moves out of what's unexplained, in the bill and the CSV" {
-  tab = open_logs()
+  tab = open_logs(four_pulses, mail)
   set(tab, field, "50")
   expect bill_lines(tab) == [mail_line, "100.00", "2.00", "4.00", "272.67"]
   expect tab.texts(css(".remainder dt"))[1].starts_with("Paging") and pulses(tab) == "4 pulses"
@@ -56,11 +49,11 @@ test "the pulses' charge moves out of what's unexplained, in the bill and the CS
 }
 
 test "pulses aren't counted, listed or stepped to, and standby is as it was" {
-  tab = open_logs()
-  expect tab.texts(css(".figures dd")) == ["10.9 mA", "4 mA", "6", "11.4 s", "367 h"]
+  tab = open_logs(four_pulses, mail)
+  expect all_figures(tab) == ["10.9 mA", "4 mA", "6", "11.4 s", "367 h"]
   set(tab, field, "50")
-  expect tab.texts(css(".figures dd")) == ["10.9 mA", "4 mA", "2", "11.2 s", "367 h"]
-  expect listed(tab) == ["00:00:30", "00:01:00"] and tab.is_visible("2 in the night")
+  expect all_figures(tab) == ["10.9 mA", "4 mA", "2", "11.2 s", "367 h"]
+  expect listed_wake_ups(tab) == ["00:00:30", "00:01:00"] and tab.is_visible("2 in the night")
   for span in ["00:00:30.000 to 00:00:41.000", "00:01:00.000 to 00:01:00.200"] {
     tab.click("Next wake-up")
     expect selection(tab) == span
@@ -72,7 +65,7 @@ test "pulses aren't counted, listed or stepped to, and standby is as it was" {
 }
 
 test "a night with nothing but paging has no wake-up to list or step to" {
-  tab = open_logs(current: "0,4 / 10,40 / 10.05,4 / 90,4", tasks: "")
+  tab = open_logs("0,4 / 10,40 / 10.05,4 / 90,4", "")
   set(tab, field, "50")
   expect awake(tab) == ["0", "none"] and pulses(tab) == "1 pulse"
   expect tab.is_visible("The current rose above the threshold only for paging.")
@@ -80,7 +73,7 @@ test "a night with nothing but paging has no wake-up to list or step to" {
 }
 
 test "a log on another clock can still be lined up with wake-ups that were taken for pulses" {
-  tab = open_logs(current: "0,4 / 10,40 / 10.05,4 / 90,4", tasks: "ping,510,510.05,no")
+  tab = open_logs("0,4 / 10,40 / 10.05,4 / 90,4", "ping,510,510.05,no")
   set(tab, field, "50")
   tab.click("Line them up")
   expect awake(tab) == ["1", "50 ms"] and pulses(tab) == "no pulses"
@@ -89,33 +82,33 @@ test "a log on another clock can still be lined up with wake-ups that were taken
 // There's a pulse at 298 s and another at 450 s. Mail's wake-up is under six pixels from the first.
 test "a click opens a pulse only if no real wake-up is in reach" {
   tab = open_logs(
-    current: "0,4 / 298,40 / 298.05,4 / 300,204 / 311,4 / 450,40 / 450.05,4 / 900,4",
-    tasks: "mail,300,301,yes",
+    "0,4 / 298,40 / 298.05,4 / 300,204 / 311,4 / 450,40 / 450.05,4 / 900,4",
+    "mail,300,301,yes",
   )
   tab.resize(1440, 1000)
   set(tab, field, "50")
   for (seconds, start) in [(298.0, "00:05:00.000"), (450.0, "00:07:30.000")] {
-    helpers.point(tab, seconds / 900.0)
+    point(tab, seconds / 900.0)
     tab.pointer_down()
     tab.pointer_up()
     expect tab.value("From") == start
     tab.click("Show the whole night")
-    expect helpers.view_width(tab) == "15 min"
+    expect view_width(tab) == "15 min"
   }
 }
 
 test "ticking a task saves the same with paging as without" {
-  tab = open_logs()
+  tab = open_logs(four_pulses, mail)
   tab.click("Remove mail")
   for typed in ["", "50", "1000"] {
     set(tab, field, typed)
-    expect tab.texts(css(".estimate p"))
-      == ["367 h → 943 h +577 h", "Removing mail saves 167 µAh and avoids 1 wake-up."]
+    expect estimate(tab)
+      == "367 h → 943 h +577 h | Removing mail saves 167 µAh and avoids 1 wake-up."
   }
 }
 
 test "a pulse is no longer than the field says, and the line shows even if there's none" {
-  tab = open_logs()
+  tab = open_logs(four_pulses, mail)
   set(tab, field, "49")
   expect bill_lines(tab)[2..4] == ["0.00", "6.00"] and pulses(tab) == "no pulses"
   expect csv_rows(tab)[3] == "paging,0.00," and awake(tab)[0] == "6"
@@ -125,7 +118,7 @@ test "a pulse is no longer than the field says, and the line shows even if there
 }
 
 test "a selection has the pulses that touch it, and what they drew in it" {
-  tab = open_logs()
+  tab = open_logs(four_pulses, mail)
   set(tab, field, "50")
   select(tab, "00:00:10.025", "00:00:25")
   expect bill_lines(tab) == ["16.64", "0.75", "0.00", "17.39"] and pulses(tab) == "2 pulses"
@@ -138,7 +131,7 @@ test "a selection has the pulses that touch it, and what they drew in it" {
 // Of the selection's 198 mAs, the pulse at 50 s draws 1.8 above sleep, the wake-up at 60 s draws
 // 14.4, and ping pays 1.8.
 test "the finding goes by what's still unexplained" {
-  tab = open_logs(tasks: "{mail} / ping,70,70.05,no")
+  tab = open_logs(four_pulses, "{mail} / ping,70,70.05,no")
   select(tab, "00:00:45", "00:01:30")
   set(tab, field, "50")
   expect tab.texts(css(".finding")) == ["7% of the selection's charge is unexplained."]
@@ -148,7 +141,7 @@ test "the finding goes by what's still unexplained" {
 
 // The phone draws 3 mA more for 300 s, which is 900 of the night's 4,501.8 mAs.
 test "paging doesn't hide a light drain or a level in doubt, or have either said twice" {
-  tab = open_logs(current: "0,4 / 10,40 / 10.05,4 / 100,7 / 400,4 / 900,4", tasks: "")
+  tab = open_logs("0,4 / 10,40 / 10.05,4 / 100,7 / 400,4 / 900,4", "")
   set(tab, field, "50")
   expect tab.texts(css(".summary p")) == [
     "20% of the night's charge is above the sleeping level.",
@@ -161,7 +154,7 @@ test "paging doesn't hide a light drain or a level in doubt, or have either said
 }
 
 test "a little of a longer wake-up isn't a pulse" {
-  tab = open_logs()
+  tab = open_logs(four_pulses, mail)
   set(tab, field, "50")
   select(tab, "00:00:55", "00:01:00.040")
   expect bill_lines(tab)[1..3] == ["0.00", "0.80"] and pulses(tab) == "no pulses"
@@ -169,9 +162,7 @@ test "a little of a longer wake-up isn't a pulse" {
 }
 
 test "two rises with a short dip between them are judged as one wake-up" {
-  tab = open_logs(
-    current: "0,4 / 10,40 / 10.05,4 / 10.4,40 / 10.45,4 / 30,204 / 31,44 / 41,4 / 90,4"
-  )
+  tab = open_logs("0,4 / 10,40 / 10.05,4 / 10.4,40 / 10.45,4 / 30,204 / 31,44 / 41,4 / 90,4", mail)
   set(tab, field, "50")
   expect bill_lines(tab)[2..4] == ["0.00", "1.00"] and awake(tab)[0] == "2"
   set(tab, "Ignore dips up to, s", "0.1")
@@ -181,17 +172,17 @@ test "two rises with a short dip between them are judged as one wake-up" {
 
 // "ping" works in the pulse at 10 s. "push" uses the radio half a second before the one at 20 s.
 test "a task still pays for a short wake-up that its run belongs to" {
-  tab = open_logs(tasks: "{mail} / ping,10.01,10.02,no / push,19.4,19.5,yes")
+  tab = open_logs(four_pulses, "{mail} / ping,10.01,10.02,no / push,19.4,19.5,yes")
   rows = bill_lines(tab)[..3]
   set(tab, field, "50")
   expect tab.texts(css(".ranking td:last-child")) == ["166.67", "0.50", "0.50"]
   expect bill_lines(tab) == rows + ["100.00", "1.00", "4.00", "272.67"]
   expect pulses(tab) == "2 pulses"
-  expect listed(tab).sorted() == ["00:00:10", "00:00:20", "00:00:30", "00:01:00"]
+  expect listed_wake_ups(tab).sorted() == ["00:00:10", "00:00:20", "00:00:30", "00:01:00"]
 }
 
 test "a value that isn't allowed is refused, and Reset or another night clears the field" {
-  tab = open_logs()
+  tab = open_logs(four_pulses, mail)
   set(tab, field, "50")
   for typed in ["0", "1001", "2.5", "abc"] {
     set(tab, field, typed)
@@ -209,7 +200,7 @@ test "a value that isn't allowed is refused, and Reset or another night clears t
 }
 
 test "a phone shows the count of pulses too" {
-  tab = open_logs()
+  tab = open_logs(four_pulses, mail)
   tab.resize(320, 740)
   set(tab, field, "50")
   expect tab.is_visible("4 pulses") and not tab.overflows_horizontally(css("html"))

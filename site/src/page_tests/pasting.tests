@@ -1,5 +1,5 @@
 import test_tabs { css, open_tab, role }
-import ./helpers { open_example, paste_logs, time_labels }
+import ./helpers { bill_lines, open_example, open_logs, paste_logs, time_labels }
 
 with test_tabs
 
@@ -10,8 +10,7 @@ test "the example opens in place of the generated night" {
 }
 
 test "a mistake is shown by its field, and leaves the open night alone" {
-  tab = open_tab("/")
-  paste_logs(tab, "0,4\n60,4", "a,1,2\nb,9,3")
+  tab = open_logs("0,4\n60,4", "a,1,2\nb,9,3")
   expect tab.texts(role(:alert)) == ["Line 2: it ends before it starts."]
   expect tab.texts(css(".log:last-child [role=alert]")).size == 1
   tab.click("Cancel")
@@ -25,8 +24,7 @@ test "a mistake is shown by its field, and leaves the open night alone" {
 }
 
 test "an empty form says what's missing" {
-  tab = open_tab("/")
-  paste_logs(tab, "", "")
+  tab = open_logs("", "")
   expect tab.texts(role(:alert)) == ["It needs at least two readings."]
 }
 
@@ -45,7 +43,7 @@ test "a scan counts if its readings share one time, or if both corners of its st
   tab = open_tab("/")
   for rows in ["20,304\n20,304\n20,4\n21,4", "20,4\n20,204\n21,204\n21,4"] {
     paste_logs(tab, "0,4\n{rows}\n120,4", "scan,20,21,no")
-    expect helpers.bill_lines(tab) == ["scan | – | +294 h | 55.56", "133.33", "0.00", "188.89"]
+    expect bill_lines(tab) == ["scan | – | +294 h | 55.56", "133.33", "0.00", "188.89"]
   }
 }
 

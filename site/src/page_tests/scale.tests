@@ -1,5 +1,5 @@
 import test_tabs { BrowserTab, css, open_tab }
-import ./helpers
+import ./helpers { bill_lines, figure, open_logs, point, remainder, set }
 
 with test_tabs
 
@@ -24,16 +24,16 @@ test "a long wakelock with thousands of runs in it can be analyzed and explored"
   open_files(tab, "time_ms,mA\n{readings.join("\n")}", "lock,1000000,5000000,no\n{runs.join("\n")}")
 
   expect tab.texts(css(".ranking td:last-child"))[..3] == ["35.00", "0.25", "0.25"]
-  expect tab.texts(css(".remainder dd")) == ["5.56", "0.00", "45.56"]
+  expect remainder(tab) == ["5.56", "0.00", "45.56"]
   expect tab.texts(css(".lane-names li")).last() == "13 others"
-  helpers.point(tab, 0.5)
+  point(tab, 0.5)
   expect tab.count(css(".readout .swatch")) == 6
 
   // The other tasks and the two edges need 1,001.5 s of the lock's 4,000 s, and then 25 s less.
-  helpers.set(tab, "Stop runs after T s, for lock", "0.001")
+  set(tab, "Stop runs after T s, for lock", "0.001")
   expect tab.has_text(css(".estimate"), "saves 30 mAh")
   tab.type("Task to fix", "task1")
-  helpers.set(tab, "Keep 1 run in N, for task1", "2")
+  set(tab, "Keep 1 run in N, for task1", "2")
   expect tab.has_text(css(".estimate"), "saves 30.2 mAh")
   expect tab.texts(css(".pace")) == ["100 of 200 runs remain, 40 s apart instead of 20 s."]
 }
@@ -50,11 +50,11 @@ test "a whole night of paging leaves just the real wake-ups" {
   runs = List.filled_by(125, i => "keepalive,{i * 230_400},{i * 230_400 + 500},no")
   tab = open_tab("/")
   open_files(tab, "time_ms,mA\n{cycles.join("\n")}\n28800000,4", runs.join("\n"))
-  expect tab.texts(css(".figures dd"))[2] == "22,500"
-  expect tab.texts(css(".remainder dd")) == ["32.00", "6.71", "42.18"]
-  helpers.set(tab, "Paging up to, ms", "30")
-  expect tab.texts(css(".figures dd"))[2] == "125" and tab.is_visible("22,375 pulses")
-  expect tab.texts(css(".remainder dd")) == ["32.00", "6.71", "0.00", "42.18"]
+  expect figure(tab, "Wake-ups") == "22,500"
+  expect remainder(tab) == ["32.00", "6.71", "42.18"]
+  set(tab, "Paging up to, ms", "30")
+  expect figure(tab, "Wake-ups") == "125" and tab.is_visible("22,375 pulses")
+  expect remainder(tab) == ["32.00", "6.71", "0.00", "42.18"]
 }
 
 // After ten hours at nothing, the phone draws 10 A for the rest of a week, which is 1,580,000 mAh.
@@ -63,29 +63,27 @@ test "a whole night of paging leaves just the real wake-ups" {
 const heaviest_log = "0,0\n36000,10000\n604800,10000"
 
 test "the most current for the longest time is billed, and its saving is shown" {
-  tab = open_tab("/")
-  helpers.paste_logs(tab, heaviest_log, "heater,36000,604800,no")
-  expect helpers.bill_lines(tab)
+  tab = open_logs(heaviest_log, "heater,36000,604800,no")
+  expect bill_lines(tab)
     == ["heater | – | no limit | 1,580,000.00", "0.00", "0.00", "1,580,000.00"]
   expect tab.texts(css(".verdict p")) == [
     "heater used 100% of the night's charge.",
     "Without it, standby would go from 0.43 h to no limit.",
   ]
-  helpers.set(tab, "Keep 1 run in N, for heater", "1000000")
-  helpers.set(tab, "Release the radio after T s", "604800")
-  helpers.set(tab, "Stop runs after T s, for heater", "604800")
+  set(tab, "Keep 1 run in N, for heater", "1000000")
+  set(tab, "Release the radio after T s", "604800")
+  set(tab, "Stop runs after T s, for heater", "604800")
   expect tab.has_text(css(".estimate"), "saves 0 nAh")
   expect tab.texts(css(".pace")) == ["1 of 1 run remains."]
-  helpers.set(tab, "Stop runs after T s, for heater", "0.001")
+  set(tab, "Stop runs after T s, for heater", "0.001")
   expect tab.has_text(css(".estimate"), "saves 1,579,994 mAh")
 }
 
 test "the most current for the longest time can be pointed at, if it's unexplained" {
-  tab = open_tab("/")
+  tab = open_logs(heaviest_log, "")
   tab.resize(1440, 1000)
-  helpers.paste_logs(tab, heaviest_log, "")
-  helpers.set(tab, "Sleeping level, mA", "0")
-  helpers.point(tab, 0.5)
+  set(tab, "Sleeping level, mA", "0")
+  point(tab, 0.5)
   expect tab.texts(css(".readout p"))[1..] == ["10 A", "unexplained"]
 }
 
@@ -94,8 +92,8 @@ test "the most current for the longest time can be nearly all in radio tails" {
   tab.resize(1440, 1000)
   pings = List.filled_by(57, i => "ping,{36_000 + i * 10_000},{36_001 + i * 10_000},yes")
   open_files(tab, heaviest_log, pings.join("\n"))
-  helpers.set(tab, "Sleeping level, mA", "0")
-  helpers.set(tab, "Usual radio tail, s", "10000")
+  set(tab, "Sleeping level, mA", "0")
+  set(tab, "Usual radio tail, s", "10000")
   expect tab.texts(css(".finding"))
     == ["ping used 100% of the night's charge, mostly in radio tails."]
 }

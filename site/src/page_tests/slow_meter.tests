@@ -1,20 +1,19 @@
 // A meter that reads once a second can miss a short run, and see only its tail.
-import test_tabs { BrowserTab, css, open_tab }
-import ./helpers { bill_lines, paste_logs, seconds_marked }
+import test_tabs { BrowserTab, css }
+import ./helpers { bill_lines, open_logs, remainder, seconds_marked, what_it_saves }
 
 with test_tabs
 
 // The phone sleeps at 4 mA, and draws 40 mA more from 21 s to 31 s.
-fn open_with(tasks: Str) -> BrowserTab {
-  tab = open_tab("/")
+fn open_lone_tail(tasks: Str) -> BrowserTab {
+  tab = open_logs("0,4\n20,4\n21,44\n31,4\n120,4", tasks)
   tab.resize(1440, 1000)
-  paste_logs(tab, "0,4\n20,4\n21,44\n31,4\n120,4", tasks)
   tab
 }
 
 test "a radio run that ended up to a second before a wake-up pays for its tail" {
   for run in ["keepalive,20.2,20.5,yes", "keepalive,19.7,20,yes"] {
-    tab = open_with(run)
+    tab = open_lone_tail(run)
     expect bill_lines(tab) == ["keepalive | 100% | +455 h | 111.11", "133.33", "0.00", "244.44"]
     expect tab.is_visible("Logged runs that fall in a wake-up: 1 of 1.")
     expect tab.count(css(".clocks")) == 0
@@ -26,31 +25,30 @@ test "a radio run that ended up to a second before a wake-up pays for its tail" 
 }
 
 test "a task that runs in that tail isn't credited with the wake-up" {
-  tab = open_with("keepalive,20.2,20.5,yes\nweather,21,22,yes")
+  tab = open_lone_tail("keepalive,20.2,20.5,yes\nweather,21,22,yes")
   expect bill_lines(tab)[..2]
     == ["weather | 84% | +12.7 h | 69.44", "keepalive | 100% | +0 h | 41.67"]
   tab.click("Remove weather")
-  expect tab.texts(css(".estimate p"))[1]
+  expect what_it_saves(tab)
     == "Removing weather saves 5.56 µAh and avoids no wake-ups. Other tasks still need 1 shared wake-up."
   tab.click("Remove keepalive")
-  expect tab.texts(css(".estimate p"))[1]
+  expect what_it_saves(tab)
     == "Removing weather and keepalive saves 111 µAh and avoids 1 wake-up."
 }
 
 test "a run that ended any earlier, or didn't use the radio, pays nothing" {
   for run in ["keepalive,19.7,19.999,yes", "keepalive,20.2,20.5,no"] {
-    tab = open_with(run)
+    tab = open_lone_tail(run)
     expect tab.is_visible("No task used any charge here.")
-    expect tab.texts(css(".remainder dd")) == ["133.33", "111.11", "244.44"]
+    expect remainder(tab) == ["133.33", "111.11", "244.44"]
     expect tab.is_visible("Logged runs that fall in a wake-up: 0 of 1.")
   }
 }
 
 // The keepalive's request is seen at 10 s. Its reply falls between two readings, and leaves a tail.
 test "a run that began in an earlier wake-up still needs the one that it ends just before" {
-  tab = open_tab("/")
-  paste_logs(tab, "0,4\n10,44\n11,4\n21,44\n31,4\n120,4", "keepalive,10,20.5\nweather,21,22")
+  tab = open_logs("0,4\n10,44\n11,4\n21,44\n31,4\n120,4", "keepalive,10,20.5\nweather,21,22")
   tab.click("Remove weather")
-  expect tab.texts(css(".estimate p"))[1]
+  expect what_it_saves(tab)
     == "Removing weather saves 5.56 µAh and avoids no wake-ups. Other tasks still need 1 shared wake-up."
 }

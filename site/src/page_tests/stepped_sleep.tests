@@ -1,12 +1,11 @@
 // A phone may sleep at one current for part of the night, and at a higher one for the rest.
-import test_tabs { css, open_tab }
-import ./helpers { bill_lines, detected, paste_logs, set }
+import test_tabs { css }
+import ./helpers { bill_lines, detected, open_logs, set }
 
 with test_tabs
 
 test "a step in the sleeping current doesn't hide a task, whether the level is found or typed" {
-  tab = open_tab("/")
-  paste_logs(tab, "0,4\n3600,30\n5400,4\n10800,8\n28800,8", "scan,3600,5400,no")
+  tab = open_logs("0,4\n3600,30\n5400,4\n10800,8\n28800,8", "scan,3600,5400,no")
   for typed in ["", "4"] {
     set(tab, "Sleeping level, mA", typed)
     expect detected(tab) == ("4 mA", "8.000 (auto)", "1")
@@ -20,8 +19,7 @@ test "a step in the sleeping current doesn't hide a task, whether the level is f
 }
 
 test "a current that doubles again and again isn't all taken for sleep" {
-  tab = open_tab("/")
-  paste_logs(tab, "0,4\n1800,8\n4200,16\n9000,32\n28800,32", "")
+  tab = open_logs("0,4\n1800,8\n4200,16\n9000,32\n28800,32", "")
   expect detected(tab) == ("4 mA", "8.000 (auto)", "1")
   expect bill_lines(tab) == ["34.67", "170.00", "204.67"]
 }

@@ -1,6 +1,6 @@
 // The meter is on Tokyo time, and the phone logs in UTC, which is nine hours behind.
-import test_tabs { BrowserTab, css, open_tab }
-import ./helpers { bill_lines, paste_logs, set }
+import test_tabs { BrowserTab, css }
+import ./helpers { bill_lines, open_logs, set }
 
 with test_tabs
 
@@ -31,23 +31,20 @@ fn expect_lined_up(tab: BrowserTab) {
 }
 
 test "a task log in another time zone keeps all its runs, whichever way round it's shifted" {
-  tab = open_tab("/")
-  paste_logs(tab, current, tasks)
+  tab = open_logs(current, tasks)
   set(tab, "Shift task log by, s", each("32400", "-54000"))
   expect_lined_up(tab)
 }
 
 test "a task log in another time zone can be lined up" {
-  tab = open_tab("/")
-  paste_logs(tab, current, tasks)
+  tab = open_logs(current, tasks)
   tab.click("Line up the log")
   expect tab.value("Shift task log by, s") == "32400.000"
   expect_lined_up(tab)
 }
 
 test "a task log in plain numbers is a day out if it's shifted by a day" {
-  tab = open_tab("/")
-  paste_logs(tab, "0,4\n20,204\n23,44\n33,4\n120,4", "mail,20,23,yes")
+  tab = open_logs("0,4\n20,204\n23,44\n33,4\n120,4", "mail,20,23,yes")
   set(tab, "Shift task log by, s", "86400")
   expect tab.texts(css(".fit")) == ["Logged runs that fall in a wake-up: 0 of 1."]
 }
