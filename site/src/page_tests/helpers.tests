@@ -29,6 +29,16 @@ pub fn paste_logs(tab: BrowserTab, current: Str, tasks: Str) {
   tab.click("Analyze")
 }
 
+// Long logs are dropped in as files, since typing them is slow.
+pub fn drop_logs(tab: BrowserTab, current: Str, tasks: Str) {
+  tab.add_file("current.csv", "text/csv", current.bytes)
+  tab.add_file("tasks.csv", "text/csv", tasks.bytes)
+  tab.click("Paste logs")
+  tab.drop_files(css(".log:first-child"), ["current.csv"])
+  tab.drop_files(css(".log:last-child"), ["tasks.csv"])
+  tab.click("Analyze")
+}
+
 pub fn set(tab: BrowserTab, label: Str, value: Str) {
   tab.type(label, value)
   tab.press("enter")
@@ -104,3 +114,5 @@ pub fn seconds_marked(tab: BrowserTab, path: Str) -> List<Int> {
 pub fn chart_top(tab: BrowserTab) -> F64 {
   tab.bounding_box(css("#stage")).y - tab.bounding_box(css(".bar")).y
 }
+
+

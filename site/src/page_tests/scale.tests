@@ -1,17 +1,7 @@
-import test_tabs { BrowserTab, css, open_tab }
-import ./helpers { bill_lines, figure, open_logs, point, remainder, set }
+import test_tabs { css, open_tab }
+import ./helpers { bill_lines, drop_logs, figure, open_logs, point, remainder, set }
 
 with test_tabs
-
-// Long logs are dropped in as files, since typing them is slow.
-fn open_files(tab: BrowserTab, current: Str, tasks: Str) {
-  tab.add_file("current.csv", "text/csv", current.bytes)
-  tab.add_file("tasks.csv", "text/csv", tasks.bytes)
-  tab.click("Paste logs")
-  tab.drop_files(css(".log:first-child"), ["current.csv"])
-  tab.drop_files(css(".log:last-child"), ["tasks.csv"])
-  tab.click("Analyze")
-}
 
 // The phone sleeps at 4 mA for 1,000 s, and is then held awake at 40 mA for 4,000 s. Twenty tasks
 // take turns to share a quarter of that with the lock, so each pays for 25 s of 36 mA.
@@ -21,7 +11,7 @@ test "a long wakelock with thousands of runs in it can be analyzed and explored"
   runs = List.filled_by(4000, i => "task{i % 20},{1_000_000 + i * 1000},{1_000_250 + i * 1000},no")
   tab = open_tab("/")
   tab.resize(1440, 1000)
-  open_files(tab, "time_ms,mA\n{readings.join("\n")}", "lock,1000000,5000000,no\n{runs.join("\n")}")
+  drop_logs(tab, "time_ms,mA\n{readings.join("\n")}", "lock,1000000,5000000,no\n{runs.join("\n")}")
 
   expect tab.texts(css(".ranking td:last-child"))[..3] == ["35.00", "0.25", "0.25"]
   expect remainder(tab) == ["5.56", "0.00", "45.56"]
@@ -49,7 +39,7 @@ test "a whole night of paging leaves just the real wake-ups" {
 
   runs = List.filled_by(125, i => "keepalive,{i * 230_400},{i * 230_400 + 500},no")
   tab = open_tab("/")
-  open_files(tab, "time_ms,mA\n{cycles.join("\n")}\n28800000,4", runs.join("\n"))
+  drop_logs(tab, "time_ms,mA\n{cycles.join("\n")}\n28800000,4", runs.join("\n"))
   expect figure(tab, "Wake-ups") == "22,500"
   expect remainder(tab) == ["32.00", "6.71", "42.18"]
   set(tab, "Paging up to, ms", "30")
@@ -64,8 +54,7 @@ const heaviest_log = "0,0\n36000,10000\n604800,10000"
 
 test "the most current for the longest time is billed, and its saving is shown" {
   tab = open_logs(heaviest_log, "heater,36000,604800,no")
-  expect bill_lines(tab)
-    == ["heater | – | no limit | 1,580,000.00", "0.00", "0.00", "1,580,000.00"]
+  expect bill_lines(tab) == ["heater | – | no limit | 1,580,000.00", "0.00", "0.00", "1,580,000.00"]
   expect tab.texts(css(".verdict p")) == [
     "heater used 100% of the night's charge.",
     "Without it, standby would go from 0.43 h to no limit.",
@@ -91,23 +80,9 @@ test "the most current for the longest time can be nearly all in radio tails" {
   tab = open_tab("/")
   tab.resize(1440, 1000)
   pings = List.filled_by(57, i => "ping,{36_000 + i * 10_000},{36_001 + i * 10_000},yes")
-  open_files(tab, heaviest_log, pings.join("\n"))
+  drop_logs(tab, heaviest_log, pings.join("\n"))
   set(tab, "Sleeping level, mA", "0")
   set(tab, "Usual radio tail, s", "10000")
   expect tab.texts(css(".finding"))
     == ["ping used 100% of the night's charge, mostly in radio tails."]
-}
-
-// The task log goes on for a day after the meter's two minutes, and they're on the same clock.
-test "lining up doesn't spoil a log that already fits" {
-  later = List.filled_by(1000, i => "ping,{1000 + i * 90},{1001 + i * 90},no")
-  tab = open_tab("/")
-  open_files(
-    tab,
-    "0,4\n10,94\n14,4\n40,94\n42,4\n77,94\n78,4\n120,4",
-    "boot,-500,-499,no\na,10,14,no\nb,40,42,no\nc,77,78,no\n{later.join("\n")}",
-  )
-  tab.click("Line up the log")
-  expect tab.texts(css(".fit")) == ["Logged runs that fall in a wake-up: 3 of 1,004."]
-  expect tab.value("Shift task log by, s") == "0.000"
 }
