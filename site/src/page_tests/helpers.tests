@@ -114,5 +114,3 @@ pub fn seconds_marked(tab: BrowserTab, path: Str) -> List<Int> {
 pub fn chart_top(tab: BrowserTab) -> F64 {
   tab.bounding_box(css("#stage")).y - tab.bounding_box(css(".bar")).y
 }
-
-

@@ -1,5 +1,9 @@
+// Selecting, zooming, and going to a wake-up from the chart or the list.
 import test_tabs { BrowserTab, css, open_tab }
-import ./helpers { all_figures, bill_lines, chart_top, open_example, paste_logs, point, select, selection, time_labels, view_width }
+import ./helpers {
+  all_figures, bill_lines, chart_top, open_example, paste_logs, point, select, selection,
+  time_labels, view_width,
+}
 
 with test_tabs
 
@@ -168,4 +172,26 @@ test "the arrow keys pan by a quarter of the view" {
   tab = open_example()
   for key in ["=", "left", "left", "right", "s"] { tab.press(key) }
   expect selection(tab) == "00:00:30.000 to 00:01:10.000"
+}
+
+fn column(tab: BrowserTab, number: Int) -> List<Text> {
+  tab.texts(css(".wake-ups tbody td:nth-child({number})"))
+}
+
+test "the wake-ups are listed by cost, with their tasks and tails" {
+  tab = open_example()
+  expect column(tab, 1) == ["00:00:19", "00:00:59", "00:01:30", "00:01:45"]
+  expect tab.texts(css(".task-names span"))
+    == ["mail-sync", "weather", "mail-sync", "wifi-scan", "nothing logged"]
+  expect column(tab, 3) == ["15.1 s", "12.1 s", "4 s", "1 s"]
+  expect column(tab, 4) == ["10 s", "10 s", "–", "–"]
+  expect column(tab, 5) == ["363 µAh", "224 µAh", "100 µAh", "19.4 µAh"]
+  tab.click("Awake for")
+  expect column(tab, 3) == ["1 s", "4 s", "12.1 s", "15.1 s"]
+}
+
+test "a wake-up in the list opens on the chart" {
+  tab = open_example()
+  tab.click(css(".wake-ups button", text: "00:01:30"))
+  expect selection(tab) == "00:01:30.000 to 00:01:34.000" and view_width(tab) == "5 s"
 }

@@ -1,6 +1,9 @@
 // The modem's paging, told from the real wake-ups on the page.
 import test_tabs { BrowserTab, css, open_tab }
-import ./helpers { all_figures, bill_lines, csv_rows, estimate, figure, open_logs, paste_logs, point, select, selection, set, view_width }
+import ./helpers {
+  all_figures, bill_lines, csv_rows, estimate, figure, open_logs, paste_logs, point, select,
+  selection, set, view_width,
+}
 
 with test_tabs
 

@@ -1,3 +1,4 @@
+// The longest logs and the highest currents.
 import test_tabs { css, open_tab }
 import ./helpers { bill_lines, drop_logs, figure, open_logs, point, remainder, set }
 

@@ -1,3 +1,4 @@
+// What the chart, its lanes and the bill's bars draw.
 import test_tabs { BrowserTab, css }
 import ./helpers { open_example, point, seconds_marked, select, set, view_width }
 
@@ -47,7 +48,7 @@ fn percent_wide(tab: BrowserTab, part: Str, whole: Str) -> F64 {
   (100.0 * tab.bounding_box(css(part)).width / tab.bounding_box(css(whole)).width).round()
 }
 
-// The sums are in figures.tests.
+// The sums are in bill.tests.
 test "the bill's bars are in proportion to the charges" {
   tab = open_example()
   parts = [".task-0", ".task-1", ".task-2", ".sleep", ".unexplained"]

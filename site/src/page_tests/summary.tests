@@ -1,8 +1,41 @@
-// A rise that stays under the threshold is billed as sleep, so the summary has to point it out.
+// The summary's finding, and its remark on a light drain: a rise that stays under the threshold.
 import test_tabs { BrowserTab, css, open_tab }
-import ./helpers { bill_lines, chart_top, open_logs, paste_logs, point, remainder, select, set }
+import ./helpers {
+  bill_lines, chart_top, open_example, open_logs, paste_logs, point, remainder, select, set,
+}
 
 with test_tabs
+
+test "the summary says when removing the costliest task wouldn't help much, and why" {
+  tab = open_example()
+  select(tab, "00:00:10", "00:00:40")
+  expect tab.texts(css(".verdict p")) == [
+    "mail-sync used 50% of the selection's charge.",
+    "Removing it alone saves less than half of that, since it shares its time awake with weather.",
+  ]
+}
+
+// "a" and "b" hold the phone awake together for an hour. "c" meets "a" twice, for a second.
+test "the summary names the task that stands in the way of the saving" {
+  tab = open_logs(
+    "0,4\n100,100\n3700,4\n4000,100\n4001,4\n5000,100\n5001,4\n9000,4",
+    "a,100,3700,no\nb,100,3700,no\na,4000,4001,no\nc,4000,4001,no\na,5000,5001,no\nc,5000,5001,no",
+  )
+  expect tab.texts(css(".advice"))
+    == ["Removing it alone saves less than half of that, since it shares its time awake with b."]
+}
+
+test "whatever hides a rise, the summary clears only a selection that's near the sleeping level" {
+  set_time_limit(2m)
+  currents: List<Text> = ["4", "3.9", "4.4", "4.5", "7.9", "90"]
+  tab = open_logs(List.filled_by(7, i => "{i * 60},{currents[i % 6]}").join("\n"), "")
+  tab.type("Sleeping level, mA", "4")
+  tab.type("Awake above, mA", "100")
+  for i in 0..6 {
+    select(tab, "00:0{i}", "00:0{i + 1}")
+    expect tab.is_visible("The phone drew only its sleeping current.") == (i < 3)
+  }
+}
 
 // A sensor adds 3 mA for three hours, which is 9 of the night's 41.28 mAh. Mail syncs once.
 fn open_sensor_night() -> BrowserTab {
@@ -26,10 +59,12 @@ test "a light drain is pointed out beside a culprit, until the threshold is lowe
   expect not tab.screen().contains("above the sleeping level")
 }
 
+// A sensor adds 3.9 mA for seven hours, which is 27.3 of the night's 59.3 mAh.
 test "on a night with no wake-up, a light drain is pointed out and the clocks aren't blamed" {
   tab = open_logs("0,4\n3600,7.9\n28800,4", "sensor,3600,28800,no")
   expect remainder(tab) == ["59.30", "0.00", "59.30"]
-  expect tab.texts(css(".summary p")) == [
+  expect tab.texts(css(".summary p")) == tab.texts(css(".verdict p"))
+  expect tab.texts(css(".verdict p")) == [
     "46% of the night's charge is above the sleeping level.",
     "It counts as sleep unless you lower the threshold under Detection.",
   ]

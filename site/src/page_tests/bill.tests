@@ -1,5 +1,6 @@
+// The bill, its hours of standby and its CSV.
 import test_tabs { css, open_tab }
-import ./helpers { all_figures, bill_lines, csv_rows, open_example, open_logs, remainder, select }
+import ./helpers { all_figures, bill_lines, csv_rows, figure, open_example, open_logs, remainder }
 
 with test_tabs
 
@@ -59,46 +60,6 @@ test "the download has the figures that are on the page" {
   ]
 }
 
-test "the summary says when removing the costliest task wouldn't help much, and why" {
-  tab = open_example()
-  select(tab, "00:00:10", "00:00:40")
-  expect tab.texts(css(".verdict p")) == [
-    "mail-sync used 50% of the selection's charge.",
-    "Removing it alone saves less than half of that, since it shares its time awake with weather.",
-  ]
-}
-
-// "a" and "b" hold the phone awake together for an hour. "c" meets "a" twice, for a second.
-test "the summary names the task that stands in the way of the saving" {
-  tab = open_logs(
-    "0,4\n100,100\n3700,4\n4000,100\n4001,4\n5000,100\n5001,4\n9000,4",
-    "a,100,3700,no\nb,100,3700,no\na,4000,4001,no\nc,4000,4001,no\na,5000,5001,no\nc,5000,5001,no",
-  )
-  expect tab.texts(css(".advice"))
-    == ["Removing it alone saves less than half of that, since it shares its time awake with b."]
-}
-
-// A sensor adds 3.9 mA for seven hours, which is 27.3 of the night's 59.3 mAh.
-test "a steady drain just under the threshold isn't called the sleeping current" {
-  tab = open_logs("0,4\n3600,7.9\n28800,4", "sensor,3600,28800,no")
-  expect tab.texts(css(".verdict p")) == [
-    "46% of the night's charge is above the sleeping level.",
-    "It counts as sleep unless you lower the threshold under Detection.",
-  ]
-}
-
-test "whatever hides a rise, the summary clears only a selection that's near the sleeping level" {
-  set_time_limit(2m)
-  currents: List<Text> = ["4", "3.9", "4.4", "4.5", "7.9", "90"]
-  tab = open_logs(List.filled_by(7, i => "{i * 60},{currents[i % 6]}").join("\n"), "")
-  tab.type("Sleeping level, mA", "4")
-  tab.type("Awake above, mA", "100")
-  for i in 0..6 {
-    select(tab, "00:0{i}", "00:0{i + 1}")
-    expect tab.is_visible("The phone drew only its sleeping current.") == (i < 3)
-  }
-}
-
 test "the ranking shows the whole of a long name" {
   tab = open_logs("0,4\n20,90\n30,4\n60,4", "com.google.android.gms/.gcm.HeartbeatAlarm,20,30")
   tab.resize(1440, 1000)
@@ -113,4 +74,17 @@ test "neither table cuts off a long name, on any size of screen" {
     tab.resize(width, 1000)
     expect not tab.overflows_horizontally(css("html, .payer .name, .task-names"))
   }
+}
+
+test "the battery's capacity scales the hours, is kept, and can't be zero" {
+  tab = open_example()
+  tab.type("Battery capacity in mAh", "2000")
+  tab.press("enter")
+  expect figure(tab, "Standby at this rate") == "79.5 h"
+  expect tab.texts(css(".ranking .gain"))[0] == "+40.8 h"
+  tab.type("Battery capacity in mAh", "0")
+  tab.press("enter")
+  expect figure(tab, "Standby at this rate") == "79.5 h"
+  tab.reload()
+  expect tab.value("Battery capacity in mAh") == "2000"
 }
