@@ -1,6 +1,9 @@
 // The bill, its hours of standby and its CSV.
 import test_tabs { css, open_tab }
-import ./helpers { all_figures, bill_lines, csv_rows, figure, open_example, open_logs, remainder }
+import ./helpers {
+  all_figures, bill_lines, csv_rows, figure, open_example, open_logs, remainder, set, usual_current,
+  usual_task,
+}
 
 with test_tabs
 
@@ -60,6 +63,17 @@ test "the download has the figures that are on the page" {
   ]
 }
 
+test "the download quotes a name with a comma, and says if a gain has no limit" {
+  tab = open_logs("0,0 / 60,36 / 70,0 / 120,0", `"sync, full",60,70,no`)
+  expect csv_rows(tab) == [
+    "payer,charge_uAh,standby_hours_gained",
+    `"sync, full",100.00,no limit`,
+    "sleeping drain,0.00,",
+    "unexplained,0.00,",
+    "measured,100.00,",
+  ]
+}
+
 test "the ranking shows the whole of a long name" {
   tab = open_logs("0,4\n20,90\n30,4\n60,4", "com.google.android.gms/.gcm.HeartbeatAlarm,20,30")
   tab.resize(1440, 1000)
@@ -87,4 +101,13 @@ test "the battery's capacity scales the hours, is kept, and can't be zero" {
   expect figure(tab, "Standby at this rate") == "79.5 h"
   tab.reload()
   expect tab.value("Battery capacity in mAh") == "2000"
+}
+
+test "the battery may have 100,000 mAh, and no more" {
+  tab = open_logs(usual_current, usual_task)
+  for typed in ["100000", "100001"] {
+    set(tab, "Battery capacity in mAh", typed)
+    expect figure(tab, "Standby at this rate") == "8,108 h"
+    expect bill_lines(tab)[0] == "mail | 40% | +16,892 h | 277.78"
+  }
 }

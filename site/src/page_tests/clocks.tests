@@ -1,6 +1,9 @@
 // A task log that's on another clock: the warning, the shift and lining it up.
 import test_tabs { BrowserTab, css, open_tab }
-import ./helpers { bill_lines, drop_logs, figure, open_logs, set }
+import ./helpers {
+  bill_lines, drop_logs, estimate, figure, open_logs, paste_logs, selection, set, usual_current,
+  usual_task,
+}
 
 with test_tabs
 
@@ -16,6 +19,18 @@ test "a log on another clock is noticed, and can be lined up" {
   expect tab.is_visible("No other shift fits the task log better.")
   set(tab, "Shift task log by, s", "0")
   expect tab.is_visible("No task used any charge here.")
+}
+
+test "the clocks are blamed only if over a quarter of the runs have no wake-up" {
+  current = "0,4 / 10,94 / 14,4 / 40,94 / 42,4 / 70,94 / 71,4 / 120,4"
+  tasks = "a,10,14,no / a,40,42,no / a,70,71,no / b,100,101,no"
+  bill: List<Text> = ["a | – | +568 h | 175.00", "133.33", "0.00", "308.33"]
+  tab = open_logs(current, tasks)
+  expect tab.is_visible("Logged runs that fall in a wake-up: 3 of 4.")
+  expect tab.count(css(".clocks")) == 0 and bill_lines(tab) == bill
+  paste_logs(tab, current, "{tasks} / b,110,111,no")
+  expect tab.has_text(css(".clocks"), "no wake-up for 2 of 5 logged runs")
+  expect bill_lines(tab) == bill
 }
 
 test "the clocks are blamed only while the settings leave a wake-up to line the log up with" {
@@ -82,8 +97,23 @@ test "a task log in another time zone can be lined up" {
   expect_lined_up(tab)
 }
 
+test "paging and a fix go by the shifted runs, on a night that passes midnight" {
+  before_midnight = "23:59:00,4 / 23:59:10,40 / 23:59:10.05,4 / 23:59:55,204 / 23:59:58,44"
+  tab = open_logs(
+    "{before_midnight} / 00:00:08,4 / 00:00:30,204 / 00:00:33,44 / 00:00:43,4 / 00:01:00,4",
+    "mail,14:59:55,14:59:58,yes / mail,15:00:30,15:00:33,yes",
+  )
+  set(tab, "Shift task log by, s", "32400")
+  set(tab, "Paging up to, ms", "50")
+  set(tab, "Keep 1 run in N, for mail", "2")
+  expect figure(tab, "Wake-ups") == "2" and tab.is_visible("1 pulse")
+  expect bill_lines(tab) == ["mail | 40% | +803 h | 555.56", "133.33", "0.50", "0.00", "689.39"]
+  expect estimate(tab) == "193 h → 324 h +131 h | That saves 278 µAh and avoids 1 wake-up."
+  expect selection(tab) == "23:59:00.000 to 00:01:00.000"
+}
+
 test "a task log in plain numbers is a day out if it's shifted by a day" {
-  tab = open_logs("0,4\n20,204\n23,44\n33,4\n120,4", "mail,20,23,yes")
+  tab = open_logs(usual_current, usual_task)
   set(tab, "Shift task log by, s", "86400")
   expect tab.texts(css(".fit")) == ["Logged runs that fall in a wake-up: 0 of 1."]
 }

@@ -1,7 +1,8 @@
 // Ticks, fewer runs, a timeout and a shorter tail, tried on the page.
 import test_tabs { BrowserTab, css, open_tab }
 import ./helpers {
-  bill_lines, estimate, open_example, open_logs, paste_logs, select, set, what_it_saves,
+  bill_lines, estimate, open_example, open_logs, paste_logs, select, set, usual_current,
+  what_it_saves,
 }
 
 with test_tabs
@@ -32,6 +33,24 @@ test "a shared wake-up is saved only once both of its tasks are removed" {
   tab.click("Put them back")
   expect estimate(tab).is_empty() and not tab.is_checked("Remove weather")
   expect tab.attribute(css("path.saved"), "d") == ""
+}
+
+test "five tasks that tie are listed by name, and save nothing until all are ticked" {
+  tasks = "e,20,23,yes / d,20,23,yes / c,20,23,yes / b,20,23,yes / a,20,23,yes"
+  tab = open_logs(usual_current, tasks)
+  expect bill_lines(tab)[..5] == [
+    "a | 40% | +0 h | 55.56",
+    "b | 40% | +0 h | 55.56",
+    "c | 40% | +0 h | 55.56",
+    "d | 40% | +0 h | 55.55",
+    "e | 40% | +0 h | 55.55",
+  ]
+  for task in ["a", "b", "c", "d"] { tab.click("Remove {task}") }
+  expect what_it_saves(tab)
+    == "Removing a, b, c and d saves 0 nAh and avoids no wake-ups. Other tasks still need 1 shared wake-up."
+  tab.click("Remove e")
+  expect estimate(tab)
+    == "324 h → 1,000 h +676 h | Removing 5 tasks saves 278 µAh and avoids 1 wake-up."
 }
 
 // From 60 s to 66 s the phone draws 584 mAs, of which mail-sync's work and tail are 560.

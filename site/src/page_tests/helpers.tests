@@ -1,6 +1,10 @@
 // What the page tests share: ways to open a night, to act on the page and to read it back.
 import test_tabs { BrowserTab, css, open_tab, wait }
 
+// The phone sleeps at 4 mA for two minutes, but for 3 s of mail's work and a tail of 10 s.
+pub const usual_current = "0,4 / 20,204 / 23,44 / 33,4 / 120,4"
+pub const usual_task = "mail,20,23,yes"
+
 // The example is two minutes of a phone that sleeps at 4 mA, in which:
 // - mail-sync works from 20 s to 23 s and weather from 22 s to 25 s, and their tail ends at 35 s
 // - mail-sync works alone from 60 s to 62 s, and its tail ends at 72 s

@@ -1,6 +1,8 @@
 // The dialog that takes the logs, and which of their columns are billed.
 import test_tabs { BrowserTab, css, open_tab, role }
-import ./helpers { bill_lines, open_example, open_logs, paste_logs, time_labels }
+import ./helpers {
+  bill_lines, open_example, open_logs, paste_logs, time_labels, usual_current, usual_task,
+}
 
 with test_tabs
 
@@ -54,9 +56,7 @@ test "the dialog says that # begins a comment" {
   expect tab.has_text(css("dialog"), "A line that begins with # is a comment.")
 }
 
-const usual_current = "0,4\n20,204\n23,44\n33,4\n120,4"
 const with_voltage = "0,3.85,4\n20,3.80,204\n23,3.83,44\n33,3.85,4\n120,3.85,4"
-const usual_task = "mail,20,23,yes"
 const usual_bill: List<Text> = ["mail | 40% | +676 h | 277.78", "133.33", "0.00", "411.11"]
 
 // The bill's lines, or else the reason for refusing the logs.
@@ -105,6 +105,20 @@ test "a task log's headings may begin with #" {
   tab = open_tab("/")
   tasks = "# task,start_ms,end_ms,radio\nmail,20000,23000,yes"
   expect outcome(tab, usual_current, tasks: tasks) == usual_bill
+}
+
+test "both logs may have headings after a #, with units and names of their own" {
+  tab = open_tab("/")
+  current = """
+    # time_ms,vbat,ibat_uA
+    0,3.85,-4000
+    20000,3.80,-204000
+    23000,3.83,-44000
+    33000,3.85,-4000
+    120000,3.85,-4000
+    """
+  expect outcome(tab, current, tasks: "# app,begin_s,dur_ms,lte / scan,20,3000,0")
+    == ["scan | – | +221 h | 166.67", "133.33", "111.11", "411.11"]
 }
 
 test "any other line that begins with # is a comment" {
