@@ -115,22 +115,22 @@ test "a fourth column isn't the radio's if its heading names something else" (ce
 }
 
 // What a heading says that its column is. One that's `unknown` may be read as anything.
-type Meaning = unknown | time | current | task | start | end | length | radio | other
+type Meant = unknown | time | current | task | start | end | length | radio | other
 
-table Heading | text: Str | meaning: Meaning {
-  letter      | "a"       | :unknown
-  word        | "value"   | :unknown
-  time        | "time"    | :time
-  elapsed     | "t_s"     | :time
-  current     | "current" | :current
-  amperes     | "I (A)"   | :current
-  voltage     | "Voltage" | :other
-  heat        | "temp_C"  | :other
+table MeterHeading | text: Str | meaning: Meant {
+  letter           | "a"       | :unknown
+  word             | "value"   | :unknown
+  time             | "time"    | :time
+  elapsed          | "t_s"     | :time
+  current          | "current" | :current
+  amperes          | "I (A)"   | :current
+  voltage          | "Voltage" | :other
+  heat             | "temp_C"  | :other
 }
 
 test "no column of a current log is read as one thing when its heading names another" {
-  var headings: List<Heading> = [each(Heading.all), each(Heading.all)]
-  if each(false, true) { headings.push(each(Heading.all)) }
+  var headings: List<MeterHeading> = [each(MeterHeading.all), each(MeterHeading.all)]
+  if each(false, true) { headings.push(each(MeterHeading.all)) }
   rows = [0, 60].map(added => List.filled_by(headings.size, i => "{i + added}").join(","))
   pasted = "{headings.map(it => it.text).join(",")}\n{rows.join("\n")}"
   log = logs.read_current(pasted) catch _ { return }
@@ -140,7 +140,7 @@ test "no column of a current log is read as one thing when its heading names ano
   expect headings[reading / unit].meaning is :current | :unknown
 }
 
-table TaskHeading | text: Str  | meaning: Meaning {
+table TaskHeading | text: Str  | meaning: Meant {
   letter          | "a"        | :unknown
   task            | "task"     | :task
   app             | "app"      | :task
@@ -178,7 +178,7 @@ test "no column of a task log is read as one thing when its heading names anothe
   expect accepted > 1000
 }
 
-fn meaning_of(cell: Str, headings: [TaskHeading]) -> Meaning { headings[cell.size - 1].meaning }
+fn meaning_of(cell: Str, headings: [TaskHeading]) -> Meant { headings[cell.size - 1].meaning }
 
 test "columns under headings that aren't recognized are still taken by their position" {
   expect reading_under([each("a", "t", "Zeit"), each("b", "ibat")]) == 1000

@@ -3,13 +3,8 @@ import ../rules/activity { Run }
 import ../rules/span { Span, day, millisecond, second }
 import ../rules/timing { Timing, on_nearest_day }
 import ../rules/trace { Current, Trace, highest_current, longest_trace }
-import ./quantities
+import ./columns
 import ./sheet { Problem, Row }
-
-const time_names: List<Text> = ["time", "timestamp"]
-const start_names: List<Text> = ["start", "begin"]
-const length_names: List<Text> = ["duration", "dur", "elapsed", "length"]
-const radio_names: List<Text> = ["radio", "network", "modem"]
 
 // `origin` is the log's own time for the first reading, and `unit` is microseconds in its unit.
 pub data CurrentLog { trace: Trace, origin: Int, unit: F64, is_clock: Bool }
@@ -28,11 +23,11 @@ fn nearest(number: F64) -> Int { number.round().to_int() else panic("a quantity 
 
 // Reads rows of a time and a current. The last row only marks the end of the one before it.
 pub fn read_current(pasted: Str) -> CurrentLog {
-  (header, rows) = split_header(pasted, 0, names_time_and_current)
+  (header, rows) = columns.split_current_log(pasted)
   if rows.size < 2 { fail Problem { message: "It needs at least two readings." } }
-  (time_column, current_column) = time_and_current_columns(header)
-  unit = sheet.time_unit(header.heading(time_column)) else F64(second)
-  current_unit = sheet.current_unit(header.heading(current_column)) else 1e3
+  (time_column, current_column) = columns.of_current_log(header)
+  unit = header.heading(time_column).time_unit() else F64(second)
+  current_unit = header.heading(current_column).current_unit() else 1e3
   is_clock = rows[0].cell(time_column, "time").has(':')
 
   var samples = List<Sample>()
@@ -49,50 +44,6 @@ pub fn read_current(pasted: Str) -> CurrentLog {
   }
 
   CurrentLog { trace, origin: samples[0].time, unit, is_clock }
-}
-
-// A column that no heading names is taken by its position, unless it's named as something else.
-// The current is only taken so from two columns, since a third may be the voltage.
-fn time_and_current_columns(header: Row) -> (Int, Int) {
-  time = time_column_in(header) else 0
-  named = current_column_in(header, time)
-  current = named else 1
-  is_wrong_time = header.width() > 1
-    and header.column_named(time_names) is none
-    and quantities.names_any(header.heading(time))
-  is_wrong_current = quantities.names_other(header.heading(current))
-    or (named is none and (header.width() > 2 or time_column_in(header.only(current)) is not none))
-  if current == time or is_wrong_time or is_wrong_current {
-    fail header.problem("name the columns, as in time_s,current_mA.")
-  }
-
-  (time, current)
-}
-
-// A unit alone may name the time, but "min" is likelier to be a minimum.
-fn time_column_in(header: Row) -> Int? {
-  header.column_named(time_names) else header.cells.find_where(
-    heading => sheet.time_unit(heading) is some(unit) and unit <= F64(second)
-  )
-}
-
-// The time's heading may be "current time".
-fn current_column_in(header: Row, time: Int) -> Int? {
-  others = Row {
-    ..header,
-    cells: List.filled_by(header.cells.size, i => if i == time { "" } else { header.cells[i] }),
-  }
-
-  others.column_named(["current"]) else others.cells.find_where(quantities.names_amperes)
-}
-
-// A unit after a number, as in "every 100 ms", doesn't name a column.
-fn names_time_and_current(comment: Row) -> Bool {
-  time = time_column_in(comment) else return false
-  has_number =
-    comment.cells[time].split(' ').list().any(word => word.bytes.first() is some('0'..='9'))
-  is_amount = has_number and comment.column_named(time_names) is none
-  not is_amount and current_column_in(comment, time) is not none
 }
 
 fn trace_of(samples: [Sample]) -> Trace {
@@ -145,111 +96,13 @@ fn out_of_range(sample: Sample, sign: Int) -> Problem {
   Problem { message: "Line {sample.line}: {reason}" }
 }
 
-// Where a task log keeps each thing. `end` holds a length if `is_length`.
-data Layout { task: Int, start: Int, end: Int, is_length: Bool, radio: Int? }
-
-// A column that no heading names is taken by its position, unless it's named as something else.
-fn layout_of(header: Row, rows: [Row]) -> Layout {
-  (end, length) = (end_column_in(header), column_for(header, length_names))
-  layout = Layout {
-    task: task_column_in(header) else by_position(header, 0),
-    start: start_column_in(header) else by_position(header, 1),
-    end: end else length else by_position(header, 2),
-    is_length: end is none and length is not none,
-    radio: column_for(header, radio_names) else unnamed_radio(header, rows),
-  }
-
-  needed = Set.of([layout.task, layout.start, layout.end])
-  if needed.size < 3 or (layout.radio is some(radio) and needed.has(radio)) {
-    fail header.problem(ask_for_task_names)
-  }
-
-  layout
-}
-
-const ask_for_task_names = "name the columns, as in task,start,end,radio."
-
-// A heading such as "finish_time" may be over the start or the end, but not over the task.
-fn by_position(header: Row, column: Int) -> Int {
-  alone = header.only(column)
-  if is_recognized(alone) or (column == 0 and alone.column_named(time_names) is not none) {
-    fail header.problem(ask_for_task_names)
-  }
-
-  column
-}
-
-fn task_column_in(header: Row) -> Int? {
-  column_called(header, "task") else header.cells.find_where(heading => is_task_heading(heading))
-}
-
-fn start_column_in(header: Row) -> Int? {
-  column_for(header, start_names)
-    else column_called(header, "from")
-    else header.cells.find_where(
-      heading => sheet.words_of(heading).has("time") and not is_time_spent(heading)
-    )
-}
-
-fn end_column_in(header: Row) -> Int? {
-  column_for(header, ["end", "stop"]) else column_called(header, "to")
-}
-
-// Under a heading that isn't recognized, the fourth column has to look like the radio's.
-fn unnamed_radio(header: Row, rows: [Row]) -> Int? {
-  if header.cells.is_empty() {
-    return if rows.any(row => row.cells.size > 3) { 3 } else { none }
-  }
-
-  alone = header.only(3)
-  is_time =
-    alone.column_named(time_names) is not none or sheet.time_unit(header.heading(3)) is not none
-  if is_time or is_recognized(alone) { return none }
-  cells = rows.map(row => row.cells.get(3) else "")
-  has_answers = cells.all(cell => answer_in(cell.lower_ascii()) is not none)
-  if has_answers and cells.any(cell => not cell.is_empty()) { 3 } else { none }
-}
-
-// Whether a heading names one of a task log's columns, or an amount that's none of them.
-fn is_recognized(header: Row) -> Bool {
-  header.column_named(start_names + length_names + radio_names) is not none
-    or (task_column_in(header) else column_called(header, "from") else end_column_in(header))
-      is not none
-    or header.cells.any(heading => is_time_spent(heading) or quantities.names_any(heading))
-}
-
-// A heading such as "cpu_time" is for how long something took, and not for when.
-fn is_time_spent(heading: Str) -> Bool {
-  words = sheet.words_of(heading)
-  words.has("time") and words.any(word => word is "cpu" | "busy" | "wait" | "total")
-}
-
-fn names_task_and_start(comment: Row) -> Bool {
-  task_column_in(comment) is some(task)
-    and start_column_in(comment) is some(start)
-    and task != start
-}
-
-// A heading that's just the first of the names wins over one that only has a name among its words.
-fn column_for(header: Row, names: [Text]) -> Int? {
-  column_called(header, names[0]) else header.column_named(names)
-}
-
-// The column whose heading is just this name, apart from "time" or a unit.
-fn column_called(header: Row, name: Str) -> Int? {
-  header.cells.find_where(heading => {
-    words = sheet.words_of(heading).filter(word => word != "time" and sheet.time_unit(word) is none)
-    words.size == 1 and words[0] == name
-  })
-}
-
 // Reads rows of a task, a start, an end and whether it used the radio. Its times are on the current
 // log's clock, and in the same unit unless their headings name another.
 pub fn read_runs(pasted: Str, log: CurrentLog) -> List<Run> {
-  (header, rows) = split_header(pasted, 1, names_task_and_start)
-  layout = layout_of(header, rows)
-  start_unit = sheet.time_unit(header.heading(layout.start)) else log.unit
-  end_unit = sheet.time_unit(header.heading(layout.end)) else start_unit
+  (header, rows) = columns.split_task_log(pasted)
+  layout = columns.of_task_log(header, rows)
+  start_unit = header.heading(layout.start).time_unit() else log.unit
+  end_unit = header.heading(layout.end).time_unit() else start_unit
 
   rows.map(row => {
     task = row.cell(layout.task, "task's name")
@@ -275,62 +128,10 @@ fn CurrentLog.end_of_run(self, from: Int, end: Int) -> Int {
   if is_next_day { end + day } else { end }
 }
 
-fn is_task_heading(heading: Str) -> Bool {
-  sheet.words_of(heading).last() is some("task" | "name" | "app" | "job" | "process")
-}
-
 // With no such column, any task may have used the radio. A blank in one means that it didn't.
 fn read_radio(row: Row, column: Int?) -> Bool {
   at = column else return true
-  answer_in((row.cells.get(at) else "").lower_ascii()) else fail row.refusal(at, "yes or no")
-}
-
-table answer_in(cell: Str) -> Bool? {
-  "yes" or "y" or "true" or "1" or "radio" => true
-  "no" or "n" or "false" or "0" or ""      => false
-  else                                     => none
-}
-
-// The header is empty if the log has none. A comment may stand in for it, if it `names_enough`.
-fn split_header(pasted: Str, time_column: Int, names_enough: fn(Row) -> Bool) -> (Row, List<Row>) {
-  var rows = sheet.rows(pasted)
-  has_header = rows.first() is some(first) and is_header(first, time_column)
-  var header = if has_header { rows.remove(0) } else { Row { line: 0, cells: [] } }
-
-  // A single heading is a title, and says nothing of the columns.
-  if header.width() <= 1 and sheet.comment_above(pasted, rows) is some(comment) {
-    if names_enough(comment) { header = comment }
-  }
-
-  if header.cells.size > 1 { check_widths(header, rows) }
-  (header, rows)
-}
-
-// A header has letters where a time would begin. A row that has numbers too is taken for one with a
-// mistake in it, unless it names a time and a current, since a meter may number its other channels.
-fn is_header(row: Row, time_column: Int) -> Bool {
-  from_time = row.cells[min(time_column, row.cells.size)..]
-  byte = from_time.first_where(cell => not cell.is_empty())?.bytes.first() else return false
-  if byte.is_digit() or byte is '-' | '+' | '.' { return false }
-  not row.cells.any(cell => sheet.is_number(cell))
-    or (row.column_named(time_names) is not none and row.column_named(["current"]) is not none)
-}
-
-// A row with a cell too many, or a heading with a space in it, would put cells under the wrong
-// headings.
-fn check_widths(header: Row, rows: [Row]) {
-  width = header.cells.size
-  for row in rows {
-    if row.cells[min(width, row.cells.size)..].any(cell => not cell.is_empty()) {
-      fail row.problem("it has more cells than headings.")
-    }
-  }
-
-  if header.separator == ' ' and not rows.is_empty() and rows.all(row => row.cells.size < width) {
-    fail header.problem(
-      "it has more headings than columns. Write each as one word, such as time_ms."
-    )
-  }
+  sheet.yes_or_no(row.cells.get(at) else "") else fail row.refusal(at, "yes or no")
 }
 
 // A time of day is taken to be on the day that's closest to `near`.

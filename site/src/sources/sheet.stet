@@ -1,6 +1,6 @@
-// Reads pasted text as rows of cells, and cells as times and other quantities.
+// Reads pasted text as rows of cells, and cells as times, other quantities, and yes or no.
 import csv
-import ../rules/span { hour, millisecond, minute, second }
+import ../rules/span { hour, minute, second }
 
 pub data Problem { message: Text }
 
@@ -116,11 +116,6 @@ pub fn Row.width(self) -> Int {
   (@cells.find_last_where(cell => not cell.is_empty()) else -1) + 1
 }
 
-// It's blank if the log has no heading for the column.
-pub fn Row.heading(self, column: Int) -> Str { @cells.get(column) else "" }
-
-pub fn Row.only(self, column: Int) -> Row { Row { ..self, cells: [@heading(column)] } }
-
 pub fn Row.problem(self, message: Str) -> Problem { Problem { message: "Line {@line}: {message}" } }
 
 pub fn Row.cell(self, column: Int, meaning: Str) -> Str {
@@ -139,63 +134,6 @@ pub fn Row.refusal(self, column: Int, meaning: Str) -> Problem {
   @problem("“{@cells[column].first_bytes(40)}” isn't {meaning}.")
 }
 
-// The words of a heading, so that "Time (ms)", "time_ms" and "timeMs" all have "ms".
-pub fn words_of(heading: Str) -> List<Text> {
-  spelled = heading.replace("µ", "u").replace("μ", "u")
-  var words: List<Text> = [""]
-  for i, byte in spelled.lower_ascii().bytes {
-    if is_hump(spelled, i) and not prefixes.has(words[words.size - 1]) { words.push("") }
-    if byte is 'a'..='z' { words[words.size - 1].push(byte) } else { words.push("") }
-  }
-
-  words.filter(word => not word.is_empty())
-}
-
-// These belong to the unit after them, as in "mSec" and "MilliAmps".
-const prefixes: List<Text> = ["m", "u", "n", "milli", "micro", "nano"]
-
-// Whether a capital after a small letter begins a word. One that's alone, as in "mA", doesn't.
-fn is_hump(heading: [u8], at: Int) -> Bool {
-  at > 0
-    and heading[at - 1] is 'a'..='z'
-    and heading[at] is 'A'..='Z'
-    and heading.get(at + 1) is some('a'..='z' | 'A'..='Z')
-}
-
-// The first column whose heading has one of these words.
-pub fn Row.column_named(self, names: [Text]) -> Int? {
-  @cells.find_where(heading => words_of(heading).any(word => names.has(word)))
-}
-
-// Microseconds in the unit that a heading names.
-pub fn time_unit(heading: Str) -> F64? {
-  words_of(heading).filter_map(word => microseconds_in(word)).last()
-}
-
-table microseconds_in(word: Str) -> F64? {
-  "ns" or "nsec" or "nanos" or "nanosecond" or "nanoseconds" => 0.001
-  "us" or "usec" or "micros" or "microsecond" or "microseconds" => 1.0
-  "ms" or "msec" or "millis" or "millisecond" or "milliseconds" => F64(millisecond)
-  "s" or "sec" or "secs" or "second" or "seconds" => F64(second)
-  "min" or "mins" or "minute" or "minutes"  => F64(minute)
-  "h" or "hr" or "hrs" or "hour" or "hours" => F64(hour)
-  else                                      => none
-}
-
-// Microamperes in the unit that a heading names. Beside a smaller unit, "A" is a channel's name.
-pub fn current_unit(heading: Str) -> F64? {
-  units = words_of(heading).filter_map(word => microamperes_in(word))
-  units.last_where(unit => unit < 1e6) else units.last()
-}
-
-table microamperes_in(word: Str) -> F64? {
-  "na" or "nanoamp" or "nanoamps" or "nanoampere" or "nanoamperes" => 0.001
-  "ua" or "microamp" or "microamps" or "microampere" or "microamperes" => 1.0
-  "ma" or "milliamp" or "milliamps" or "milliampere" or "milliamperes" => 1e3
-  "a" or "amp" or "amps" or "ampere" or "amperes" => 1e6
-  else => none
-}
-
 // Whether a cell holds a quantity or a time of day.
 pub fn is_number(cell: Str) -> Bool {
   number = cell.replace(",", ".")
@@ -210,6 +148,14 @@ pub fn quantity(cell: Str, unit: F64) -> F64? {
 
 // The same, to the nearest whole one.
 pub fn scaled(cell: Str, unit: F64) -> Int? { (try quantity(cell, unit)).round().to_int() }
+
+pub fn yes_or_no(cell: Str) -> Bool? { answer_in(cell.lower_ascii()) }
+
+table answer_in(cell: Str) -> Bool? {
+  "yes" or "y" or "true" or "1" or "radio" => true
+  "no" or "n" or "false" or "0" or ""      => false
+  else                                     => none
+}
 
 // Reads hours and minutes, with or without seconds, such as 23:41:07.250.
 pub fn clock_time(cell: Str) -> Int? {
