@@ -1,10 +1,6 @@
 import ../rules/examples { local, ms, radio }
 import ../rules/span { hour }
-
-fn refusal(current: Str, tasks: Str = "") -> Text {
-  _ = read_runs(tasks, read_current(current)) catch problem { return problem.message }
-  "accepted"
-}
+import ./writing { refusal }
 
 test "the same readings are read from each common layout" {
   layouts: List<Text> = [
@@ -116,66 +112,6 @@ test "between tabs, a blank first cell keeps its column" {
   pasted = "id\ttask\tstart\tend\tpid\n1\ta\t1\t2\t50\n\tb\t3\t4\t51"
   expect read_runs(pasted, read_current("0,4\n60,4"))
     == [radio("a", 1000, 2000), radio("b", 3000, 4000)]
-}
-
-test "between spaces, a unit in brackets belongs to the heading before it" {
-  pasted = "Time (ms)  Current (uA)  Voltage (V)\n0 4000 3.8\n1500 90000 3.8\n2000 4000 3.8"
-  expect read_current(pasted).trace == examples.trace_of([(1500, 4), (500, 90)])
-}
-
-test "a log whose cells don't line up with its headings is refused" {
-  expect refusal("time,mA\n0,4\n20,1,200\n60,4") == "Line 3: it has more cells than headings."
-  expect refusal("  time  mA\n0  0  4\n1  20  90") == "Line 2: it has more cells than headings."
-  expect refusal("Time Main Current Voltage\n0 4 3.8\n20 90 3.8")
-    == "Line 1: it has more headings than columns. Write each as one word, such as time_ms."
-}
-
-test "a mistake on the first line isn't taken for headings" {
-  expect refusal("NaN,4\n20,90\n60,4") == "Line 1: “NaN” isn't a time such as 12.5."
-  expect refusal("0,4\n60,4", tasks: "mail sync 20 23\nb 30 40")
-    == "Line 1: “sync” isn't a time such as 12.5."
-}
-
-test "headings may be blank or numbers, and a title may stand in for them" {
-  layouts: List<Text> = [
-    ",time_s,current_mA\n0,0,4\n1,1.5,90\n2,2,4",
-    "time,current,0,1\n0,4,0,0\n1.5,90,1,0\n2,4,0,0",
-    "Night 3\n0,4\n1.5,90\n2,4",
-    "time,mA\n0,4,\n1.5,90,\n2,4,",
-    "time,mA,note\n0,4\n1.5,90\n2,4",
-  ]
-  expect read_current(each(layouts)).trace == examples.trace_of([(1500, 4), (500, 90)])
-}
-
-test "a current log's headings are understood in other common spellings" {
-  layouts: List<Text> = [
-    "timeMs,currentUa\n0,4000\n1500,9000\n2000,4000",
-    "time_msec,current_microamperes\n0,4000\n1500,9000\n2000,4000",
-    "sample,millis,mA\n0,0,4\n1,1500,9\n2,2000,4",
-    "t,mA,min,max\n0,4,3,5\n1.5,9,8,10\n2,4,3,5",
-    "current_time,mA\n0,4\n1.5,9\n2,4",
-    "time,Current (mA) channel A\n0,4\n1.5,9\n2,4",
-  ]
-  expect read_current(each(layouts)).trace == examples.trace_of([(1500, 4), (500, 9)])
-}
-
-test "a task log's headings are understood in other common spellings" {
-  layouts: List<Text> = [
-    "taskName,startTime,durationMs,usesRadio\na,2,3000,no",
-    "task,start,duration,radio,timeToReply,sent_to\na,2,3,no,9,9",
-    "time_to,from_s,radio,task\n5,2,no,a",
-    "name,ts,dur,radio\na,2,3,no",
-    "task,start,elapsed,radio\na,2,3,no",
-    "host_name,task,start,end,network_bytes,radio\npixel,a,2,5,1,no",
-  ]
-  expect read_runs(each(layouts), read_current("0,4\n60,4")) == [local("a", 2000, 5000)]
-}
-
-test "a column isn't read as one thing if its heading names another" {
-  expect refusal("Time (s),{each("Power (mW)", "Voltage (V)", "mAh")}\n0,4\n60,4")
-    == "Line 1: name the columns, as in time_s,current_mA."
-  expect refusal("0,4\n60,4", tasks: each("start,end,wakelock\n2,5,a", "task,end,duration\na,5,3"))
-    == "Line 1: name the columns, as in task,start,end,radio."
 }
 
 test "a run may last over twelve hours of a log that's in times of day" {

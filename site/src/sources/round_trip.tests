@@ -1,12 +1,12 @@
 // Writes generated logs in each unit and layout, and reads them back. No claim covers reading, and
 // every figure on the page rests on it.
-import random
 import ../rules/activity { Run }
 import ../rules/examples
 import ../rules/span { Span }
 import ../rules/trace { Trace }
 import ./logs
 import ./sheet
+import ./writing { Minute, Separator, time_of_day }
 
 // `per_millisecond` and `per_milliampere` say how many of the unit make one.
 table TimeUnit | heading: Str | per_millisecond: F64 {
@@ -23,13 +23,6 @@ table CurrentUnit | heading: Str | per_milliampere: F64 {
   microamperes    | "µA"         | 1e3
   milliamperes    | "mA"         | 1.0
   amperes         | "A"          | 1e-3
-}
-
-table Separator | text: Str | decimal_mark: Str {
-  comma         | ","       | "."
-  semicolon     | ";"       | ","
-  tab           | "\t"      | "."
-  space         | " "       | "."
 }
 
 table Answer | word: Str | uses_radio: Bool {
@@ -51,10 +44,6 @@ type Job { start: i32, length: Milliseconds, answer: Answer }
 
 fn TimeUnit.write(self, milliseconds: Int) -> Text {
   (F64(milliseconds) * @per_millisecond).to_fixed(12)
-}
-
-fn Separator.row(self, cells: [Text]) -> Text {
-  "{cells.map(cell => cell.replace(".", @decimal_mark)).join(@text)}\n"
 }
 
 test "readings are read back in any unit, with any separator, origin or sign" (
@@ -115,12 +104,6 @@ test "runs are read back in any unit, with an end or a length" (
   expect logs.read_runs(pasted, log) == expected
 }
 
-type Minute = Int where 0 <= it < 24 * 60
-
-fn time_of_day(minutes: Int) -> Text {
-  "{(minutes / 60 % 24).zero_pad(2)}:{(minutes % 60).zero_pad(2)}"
-}
-
 test "a run is put in the right place in a whole day's log, whenever that begins" (
   origin: Minute,
   start: Minute,
@@ -178,55 +161,6 @@ test "a stray number among a reading's cells is refused, if there are headings" 
   expect logs.read_current(pasted) fails _
 }
 
-type Spelling = snake | camel | pascal | shouted | spaced
-
-fn Spelling.heading(self, words: Str) -> Text {
-  parts = words.split(' ').list()
-  capitalized = parts.map(part => part.first_bytes(1).upper_ascii() + part[1..])
-  match self {
-    :snake => parts.join("_")
-    :camel => parts[0] + capitalized[1..].join("")
-    :pascal => capitalized.join("")
-    :shouted => parts.join("_").upper_ascii()
-    :spaced => capitalized.join(" ")
-  }
-}
-
-// Each column is a heading and its cells. They're shuffled by the seed.
-fn Spelling.log(self, take columns: List<(Text, List<Text>)>, seed: Int) -> Text {
-  var rng = random.new(seed)
-  rng.shuffle(edit columns)
-  rows = List.filled_by(columns[0].1.size, i => columns.map(it => it.1[i]).join(","))
-  "{columns.map(it => @heading(it.0)).join(",")}\n{rows.join("\n")}"
-}
-
-test "readings are the same however their headings are spelled and ordered" (
-  spelling: Spelling,
-  seed: u8,
-) {
-  time = "{each("time", "current time", "elapsed")} {each("ms", "msec", "millis", "millisecond")}"
-  current = "{each("current", "battery")} {each("ua", "microamp", "microamperes")}"
-  pasted =
-    spelling.log([(time, ["0", "1500"]), (current, ["4000", "0"]), ("sample", ["1", "2"])], seed)
-  expect logs.read_current(pasted).trace == examples.trace_of([(1500, 4)])
-}
-
-test "a run is the same however its headings are spelled and ordered, and needs all three" (
-  spelling: Spelling,
-  seed: u8,
-) {
-  log = logs.read_current("0,4\n60,4")
-  var columns: List<(Text, List<Text>)> = [
-    (each("task", "app name"), ["1"]),
-    ("start time ms", ["1"]),
-    ("{each("duration", "dur", "elapsed")} ms", ["1"]),
-    ("uses radio", ["0"]),
-  ]
-  expect logs.read_runs(spelling.log(columns, seed), log) == [examples.local("1", 1, 2)]
-  _ = columns.remove(each(0..3))
-  expect logs.read_runs(spelling.log(columns, seed), log) fails _
-}
-
 // Times are in hours from the first reading. With no dates, a run can only be placed if it meets
 // the log on just one day. An end can be told from a mistake if it's soon, or both are in the log.
 test "a run in times of day is put on the day when it meets the log" {
@@ -268,112 +202,5 @@ test "three or more rows with one time count equally, and of two the last counts
     error = readings[i].current * 1000 * counted.size - counted.sum()
     expect readings[i].span == examples.ms(i * 1000, (i + 1) * 1000)
     expect -500 * counted.size < error <= 500 * counted.size
-  }
-}
-
-table Mark | text: Str {
-  bare     | "#"
-  spaced   | "# "
-  doubled  | "## "
-  tabbed   | "#\t"
-  indented | "  # "
-}
-
-// Neither log would be read alike by position, or in the usual units.
-const current_headings: List<Text> = ["Current (A)", "time_ms"]
-const current_rows: List<List<Text>> = [["0.004", "0"], ["0.09", "1500"], ["0", "2000"]]
-const task_headings: List<Text> = ["start_s", "duration_ms", "task"]
-const task_rows: List<List<Text>> = [["1", "500", "a"], ["1.5", "100", "b"]]
-
-fn expect_usual_logs(current: Str, tasks: Str) {
-  log = logs.read_current(current)
-  expect log.trace == examples.trace_of([(1500, 4), (500, 90)])
-  expect logs.read_runs(tasks, log)
-    == [examples.radio("a", 1000, 1500), examples.radio("b", 1500, 1600)]
-}
-
-fn Separator.rows(self, rows: [List<Text>]) -> Text { rows.map(row => @row(row)).join("") }
-
-// A program that's given its headings as one string may not separate them as it does the rows.
-test "headings mean the same after a #, whatever other comments there are" (
-  mark: Mark,
-  in_headings: Separator,
-  in_rows: Separator,
-) {
-  (before, after) = each(("", ""), ("# time,current\n\n# task,start,end\n", "\n"))
-  current =
-    "{before}{mark.text}{in_headings.row(current_headings)}{after}{in_rows.rows(current_rows)}"
-  tasks = "{before}{mark.text}{in_headings.row(task_headings)}{after}{in_rows.rows(task_rows)}"
-  expect_usual_logs(current, tasks)
-  expect_usual_logs("Night\n{current}# time,current", "{tasks}# task,start,end")
-}
-
-fn Separator.numbered(self, headings: List<Text>, rows: [List<Text>]) -> Text {
-  numbered = List.filled_by(rows.size, i => [Text("{i + 1}")] + rows[i])
-  @row(["#"] + headings) + @rows(numbered)
-}
-
-test "a # may be the heading of the rows' numbers" (separator: Separator) {
-  expect_usual_logs(
-    separator.numbered(current_headings, current_rows),
-    separator.numbered(task_headings, task_rows),
-  )
-}
-
-test "a # line changes nothing in a log that has headings of its own" (separator: Separator) {
-  expect_usual_logs(
-    "# {separator.row(["time_s", "current_uA"])}{separator.rows([current_headings] + current_rows)}",
-    "# {separator.row(["task", "start", "end"])}{separator.rows([task_headings] + task_rows)}",
-  )
-}
-
-test "a # line that doesn't have the headings of these rows changes nothing" (
-  separator: Separator,
-) {
-  rows = separator.rows([["0", "4", "3.8"], ["1.5", "90", "3.8"], ["2", "4", "3.8"]])
-  comments: List<List<Text>> = [
-    ["time_ms", "current_A"],
-    ["time_ms", "current_A", "voltage", "note"],
-    ["time_ms", "vbat", "ibat"],
-    ["t", "current_A", "voltage"],
-    ["current_time_ms", "b", "c"],
-    ["every 100 ms", "4 mA", "quiet"],
-    ["time_ms", "phone A", "quiet"],
-  ]
-  expect logs.read_current("# {separator.row(each(comments))}{rows}") == logs.read_current(rows)
-  expect logs.read_current("# time_ms,current_A,V\n# night 3\n{rows}") == logs.read_current(rows)
-
-  log = logs.read_current(rows)
-  tasks = separator.rows([["a", "1", "2", "no"], ["b", "3", "4", "yes"]])
-  task_comments: List<List<Text>> = [
-    ["task", "start_ms", "end_ms"],
-    ["task", "a_ms", "b_ms", "radio"],
-    ["who", "start_ms", "end_ms", "radio"],
-    ["sync", "1", "2", "yes"],
-  ]
-  for comment in task_comments {
-    expect logs.read_runs("# {separator.row(comment)}{tasks}", log) == logs.read_runs(tasks, log)
-  }
-}
-
-test "a sentence above rows with commas isn't headings, and nor is a line with a stray quote" {
-  rows = "0,4,3.8\n1.5,90,3.8\n2,4,3.8"
-  comment = each("time and current", "\"time_ms,current_A,voltage")
-  expect logs.read_current("# {comment}\n{rows}") == logs.read_current(rows)
-}
-
-test "a # heads one column at most, and only before a separator" {
-  rows = "0,4,3.8,20\n1,90,3.8,20\n2,4,3.8,20"
-  comment = each("#,time_ms,current_A", "# time_ms,current_A,voltage")
-  expect logs.read_current("{comment}\n{rows}") == logs.read_current(rows)
-}
-
-test "a row that's too wide for headings after a # is refused, as it is for any others" {
-  expect logs.read_current("\n# time_s,current_A\n0,0.004\n1,0,2\n2,0") fails sheet.Problem {
-    message: "Line 4: it has more cells than headings.",
-  }
-
-  expect logs.read_current("\n# time_s,current_V\n0,4\n2,0") fails sheet.Problem {
-    message: "Line 2: name the columns, as in time_s,current_mA.",
   }
 }

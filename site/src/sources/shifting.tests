@@ -2,15 +2,11 @@
 import ../rules/night { Night, Settings }
 import ../rules/span { minute }
 import ./logs
+import ./writing { Minute, time_of_day }
 
-type Minute = Int where 0 <= it < 24 * 60
 type Length = Int where 0 <= it < 12 * 60
 type Shift = Int where -3 * 24 * 60 <= it <= 3 * 24 * 60
 type Job { start: Minute, length: Length }
-
-fn time_of_day(minutes: Int) -> Text {
-  "{(minutes.floor_mod(24 * 60) / 60).zero_pad(2)}:{minutes.floor_mod(60).zero_pad(2)}"
-}
 
 // A run that's given by its duration may last for over twelve hours, or over a day.
 fn task_log(jobs: [Job], later: Int, has_durations: Bool) -> Text {
