@@ -21,7 +21,7 @@ pub live night = Frozen.of(
 
 pub live whole = @night.trace.span()
 pub live has_paging = @night.longest_pulse is not none
-pub live clock = @recording.clock
+pub live clock = @recording.clock()
 pub live palette = Palette(@night)
 
 // Choosing the story that's already open gives another night of it.

@@ -124,7 +124,7 @@ pub fn Night.new(
   }
 
   // A run in times of day isn't lost on the wrong day, if it would meet the trace on another.
-  claim timing == :plain or every run in result.activity.runs {
+  claim timing != :of_day or every run in result.activity.runs {
     run.span.overlaps(result.trace.span()) or misses_every_day(run.span, result.trace)
   }
 
@@ -197,7 +197,7 @@ spec fn is_shifted(run: Run, logged: Run, shift: Int, timing: Timing) -> Bool {
   run.task == logged.task
     and run.uses_radio == logged.uses_radio
     and run.span.to == logged.span.to + moved
-    and if timing == :plain { moved == shift } else { (moved - shift) % day == 0 }
+    and if timing == :of_day { (moved - shift) % day == 0 } else { moved == shift }
 }
 
 spec fn misses_every_day(span: Span, trace: Trace) -> Bool {

@@ -4,15 +4,11 @@ import ../rules/span { Span, day, millisecond, second }
 import ../rules/timing { Timing, on_nearest_day }
 import ../rules/trace { Current, Trace, highest_current, longest_trace }
 import ./columns
+import ./recording { Recording }
 import ./sheet { Problem, Row }
 
 // `origin` is the log's own time for the first reading, and `unit` is microseconds in its unit.
-pub data CurrentLog { trace: Trace, origin: Int, unit: F64, is_clock: Bool }
-
-// The task log is timed as the current is.
-pub fn CurrentLog.timing(self) -> Timing {
-  if @is_clock { :of_day } else { :plain }
-}
+pub data CurrentLog { trace: Trace, origin: Int, timing: Timing, unit: F64 }
 
 // A reading as it's written, before the log's origin and sign are known.
 data Sample { line: Int, time: Int, microamperes: F64 }
@@ -28,22 +24,22 @@ pub fn read_current(pasted: Str) -> CurrentLog {
   (time_column, current_column) = columns.of_current_log(header)
   unit = header.heading(time_column).time_unit() else F64(second)
   current_unit = header.heading(current_column).current_unit() else 1e3
-  is_clock = rows[0].cell(time_column, "time").has(':')
+  timing: Timing = if rows[0].cell(time_column, "time").has(':') { :of_day } else { :plain }
 
   var samples = List<Sample>()
   for row in rows {
-    time = read_time(row, time_column, unit, is_clock, samples.last()?.time else (day / 2))
+    time = read_time(row, time_column, unit, timing, samples.last()?.time else (day / 2))
     microamperes = sheet.quantity(row.number_cell(current_column, "current"), current_unit)
       else fail row.refusal(current_column, "a current")
     samples.push(Sample { line: row.line, time, microamperes })
   }
 
   trace = trace_of(samples)
-  if is_clock and trace.end > day {
+  if timing == :of_day and trace.end > day {
     fail Problem { message: "Times of day can cover 24 hours at most. Use seconds for more." }
   }
 
-  CurrentLog { trace, origin: samples[0].time, unit, is_clock }
+  CurrentLog { trace, origin: samples[0].time, timing, unit }
 }
 
 fn trace_of(samples: [Sample]) -> Trace {
@@ -96,6 +92,12 @@ fn out_of_range(sample: Sample, sign: Int) -> Problem {
   Problem { message: "Line {sample.line}: {reason}" }
 }
 
+// Reads the task log that goes with a current log, to make a whole night.
+pub fn read_recording(pasted: Str, take log: CurrentLog) -> Recording {
+  runs = read_runs(pasted, log)
+  Recording { trace: log.trace, runs, origin: log.origin, timing: log.timing }
+}
+
 // Reads rows of a task, a start, an end and whether it used the radio. Its times are on the current
 // log's clock, and in the same unit unless their headings name another.
 pub fn read_runs(pasted: Str, log: CurrentLog) -> List<Run> {
@@ -106,25 +108,26 @@ pub fn read_runs(pasted: Str, log: CurrentLog) -> List<Run> {
 
   rows.map(row => {
     task = row.cell(layout.task, "task's name")
-    from = read_time(row, layout.start, start_unit, log.is_clock, log.origin + log.trace.end / 2)
+    from = read_time(row, layout.start, start_unit, log.timing, log.origin + log.trace.end / 2)
     to = if layout.is_length {
-      from + read_time(row, layout.end, end_unit, false, 0)
+      from + read_duration(row, layout.end, end_unit)
     } else {
-      log.end_of_run(from, read_time(row, layout.end, end_unit, log.is_clock, from))
+      log.end_of_run(from, read_time(row, layout.end, end_unit, log.timing, from))
     }
 
     if to < from { fail row.problem("it ends before it starts.") }
 
     // An event that's logged with no length still has to overlap its wake-up.
     logged = Span { from, to: if to == from { from + millisecond } else { to } }
-    span = log.timing().place(logged.shifted(-log.origin), log.trace.end)
+    span = log.timing.place(logged.shifted(-log.origin), log.trace.end)
     Run { task, span, uses_radio: read_radio(row, layout.radio) }
   })
 }
 
 // A time of day that seems to be before a run's start is the next day's, if the log covers both.
 fn CurrentLog.end_of_run(self, from: Int, end: Int) -> Int {
-  is_next_day = @is_clock and end < from and @origin <= from and end + day <= @origin + @trace.end
+  is_next_day =
+    @timing == :of_day and end < from and @origin <= from and end + day <= @origin + @trace.end
   if is_next_day { end + day } else { end }
 }
 
@@ -134,13 +137,16 @@ fn read_radio(row: Row, column: Int?) -> Bool {
   sheet.yes_or_no(row.cells.get(at) else "") else fail row.refusal(at, "yes or no")
 }
 
-// A time of day is taken to be on the day that's closest to `near`.
-fn read_time(row: Row, column: Int, unit: F64, is_clock: Bool, near: Int) -> Int {
-  cell = row.number_cell(column, "time")
-  if not is_clock {
-    return sheet.scaled(cell, unit) else fail row.refusal(column, "a time such as 12.5")
-  }
-
-  time = sheet.clock_time(cell) else fail row.refusal(column, "a time of day such as 23:41:07.250")
+// A time of day is taken to be on the day that's closest to `near`. A plain time is the duration
+// since the log's own zero.
+fn read_time(row: Row, column: Int, unit: F64, timing: Timing, near: Int) -> Int {
+  if timing == :plain { return read_duration(row, column, unit) }
+  time = sheet.clock_time(row.number_cell(column, "time"))
+    else fail row.refusal(column, "a time of day such as 23:41:07.250")
   on_nearest_day(time, near)
+}
+
+fn read_duration(row: Row, column: Int, unit: F64) -> Int {
+  sheet.scaled(row.number_cell(column, "time"), unit)
+    else fail row.refusal(column, "a time such as 12.5")
 }

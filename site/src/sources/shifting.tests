@@ -29,6 +29,6 @@ test "a shifted log in times of day has the runs of one that was written that mu
   log = logs.read_current(List.filled_by(4, i => "{time_of_day(origin + i * third)},4").join("\n"))
   logged = logs.read_runs(task_log(jobs, 0, has_durations), log)
   settings = Settings { log_shift: shift * minute }
-  expect Night(log.trace, logged, settings: settings, timing: log.timing()).activity.runs
+  expect Night(log.trace, logged, settings: settings, timing: log.timing).activity.runs
     == logs.read_runs(task_log(jobs, shift, has_durations), log)
 }

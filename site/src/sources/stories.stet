@@ -82,6 +82,7 @@ pub fn generate(story: Story, seed: Int) -> Recording {
   Recording {
     trace: phone.measure(planned, night_length, seed),
     runs: planned.map(work => work.run).filter(run => run.task != unlogged),
-    clock: bedtime,
+    origin: bedtime,
+    timing: :dated,
   }
 }

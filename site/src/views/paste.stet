@@ -4,7 +4,6 @@ import uploads
 import widgets/dialog
 import ../session
 import ../sources/logs
-import ../sources/recording { Recording }
 
 const example_current: Str = embed "example_current.csv"
 const example_tasks: Str = embed "example_tasks.csv"
@@ -27,13 +26,12 @@ pub view PasteDialog(on.close) {
       return
     }
 
-    runs = logs.read_runs(@tasks_text, log) catch problem {
+    recording = logs.read_recording(@tasks_text, log) catch problem {
       @tasks_problem = problem.message
       return
     }
 
-    clock = if log.is_clock { some(log.origin) } else { none }
-    session.open(Recording { trace: log.trace, runs, clock, timing: log.timing() })
+    session.open(recording)
     on.close()
   }
 
