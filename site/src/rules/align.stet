@@ -9,17 +9,29 @@ const runs_tried = 8
 const runs_scored = 200
 const wake_ups_tried = 2000
 
-// Tries putting each of a few runs at the start of each wake-up, and keeps whichever shift suits
-// the rest best. Tasks repeat, so several may suit equally, and then the smallest wins.
+// The shift that fits the whole log best, of the one in use, the one that a search finds, and 0.
 pub fn best_shift(runs: [Run], wake_ups: [Span], in_use: Int = 0, timing: Timing = :plain) -> Int {
   // The log as a whole never fits worse for being lined up.
   spec score = total_fit(runs, result, wake_ups, timing)
   claim score >= total_fit(runs, 0, wake_ups, timing)
   claim result == in_use or score > total_fit(runs, in_use, wake_ups, timing)
 
-  // Times of day are lined up as if they had been written with the shift that's in use.
-  written = if timing == :of_day { in_use } else { 0 }
-  starts = runs.map(run => timing.wrap(run.span.from + written)).sorted()
+  // A tie goes to the earliest in the list. Times of day are lined up as if they had been written
+  // with the shift that's in use, so for them 0 is the last resort.
+  candidates = if timing == :of_day {
+    [in_use, search_from(in_use, runs, wake_ups, timing), 0]
+  } else {
+    [in_use, 0, search_from(0, runs, wake_ups, timing)]
+  }
+
+  candidates.max_by(shift => total_fit(runs, shift, wake_ups, timing)) else panic("there are three")
+}
+
+// Tries putting each of a few runs at the start of each wake-up, and keeps whichever shift suits a
+// sample of the runs best. Tasks repeat, so several may suit equally, and then the nearest to
+// `base` wins. The sample may all be from outside the trace, so this is only a proposal.
+fn search_from(base: Int, runs: [Run], wake_ups: [Span], timing: Timing) -> Int {
+  starts = runs.map(run => timing.wrap(run.span.from + base)).sorted()
   longest = wake_ups.sorted_by(span => -span.length())
 
   var shifts: List<Int> = [0]
@@ -33,17 +45,7 @@ pub fn best_shift(runs: [Run], wake_ups: [Span], in_use: Int = 0, timing: Timing
   further = shifts.min_by(
     shift => (-scored.sum(start => fit(timing.wrap(start + shift), wake_ups)), shift.abs())
   ) else 0
-
-  // The few runs that were scored may all be from outside the trace, so the whole log decides.
-  proposed = better_of(written, timing.shortest(written + further), runs, wake_ups, timing)
-  best = better_of(proposed, 0, runs, wake_ups, timing)
-  better_of(in_use, best, runs, wake_ups, timing)
-}
-
-// A tie goes to the first shift.
-fn better_of(first: Int, other: Int, runs: [Run], wake_ups: [Span], timing: Timing) -> Int {
-  is_better = total_fit(runs, other, wake_ups, timing) > total_fit(runs, first, wake_ups, timing)
-  if is_better { other } else { first }
+  timing.shortest(base + further)
 }
 
 fn total_fit(runs: [Run], shift: Int, wake_ups: [Span], timing: Timing) -> Int {

@@ -64,5 +64,13 @@ test "a shift that's in use is kept, unless another fits better" {
   expect best_shift(runs, wake_ups, in_use: -second) == -3 * second
 }
 
+// One run or the other is at the start of the wake-up, with a shift of 0 or of 10 s.
+test "a tie between 0 and the shift that's found goes to 0, except in times of day" {
+  (runs, wake_ups) =
+    ([local("a", 10_000, 11_000), local("a", 20_000, 21_000)], [ms(20_000, 21_000)])
+  expect best_shift(runs, wake_ups, in_use: 12 * second, timing: each(Timing.plain, :dated)) == 0
+  expect best_shift(runs, wake_ups, in_use: 12 * second, timing: :of_day) == 10 * second
+}
+
 expect best_shift([], [ms(0, 10)]) == 0
 expect best_shift([local("a", 0, 10)], []) == 0
