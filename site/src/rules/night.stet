@@ -1,14 +1,12 @@
 // A trace and its task log, lined up with each other.
 import ./activity { Activity, Run }
-import ./detect { Levels }
+import ./detect { usual_dip }
+import ./sleep_level { Levels }
 import ./span { Span, are_in_order, day, millisecond, second }
 import ./tail
 import ./timing { Timing }
 import ./trace { Current, Reading, Trace }
 import ./wake { Wake, pays_for }
-
-// A connected radio listens a few times a second, and may nap in between.
-pub const usual_dip = 500 * millisecond
 
 // A meter that reads once a second can miss a short radio run, and first see its tail this long
 // after it has ended.
@@ -148,7 +146,7 @@ pub fn Night.new(
   claim settings.threshold is not none or result.levels.has_margin()
 
   // No task log can make the sleeping level higher than the current alone would give.
-  claim if detect.levels(old trace) returns alone {
+  claim if sleep_level.levels(old trace) returns alone {
     if settings.sleeping is none { result.levels.sleeping <= alone.sleeping }
   }
 
@@ -158,7 +156,7 @@ pub fn Night.new(
 
   idle = activity.gaps(trace.span()).flat_map(gap => trace.readings_in(gap))
   levels = choose_levels(trace, idle, settings)
-  is_level_in_doubt = settings.sleeping is none and detect.is_level_in_doubt(trace, idle)
+  is_level_in_doubt = settings.sleeping is none and sleep_level.is_level_in_doubt(trace, idle)
   spans = detect.wake_ups(trace, levels.threshold, settings.longest_dip else usual_dip)
   usual_tail = settings.usual_tail
     else tail.usual(spans.filter_map(span => tail.measure(span, runs_of(span, spans, activity))))
@@ -208,7 +206,7 @@ spec fn misses_every_day(span: Span, trace: Trace) -> Bool {
 
 // The threshold follows the sleeping level, unless it has been set too.
 fn choose_levels(trace: Trace, idle: [Reading], settings: Settings) -> Levels {
-  levels = detect.levels(trace, idle: idle, typed: settings.sleeping)
+  levels = sleep_level.levels(trace, idle: idle, typed: settings.sleeping)
   Levels { ..levels, threshold: settings.threshold else levels.threshold }
 }
 

@@ -2,9 +2,9 @@
 import random
 import ./activity { Run }
 import ./bill
-import ./detect { Levels }
 import ./examples { local, trace_of }
 import ./night { Night, Settings }
+import ./sleep_level { Levels }
 import ./span { second }
 import ./trace { Trace }
 
@@ -76,7 +76,7 @@ test "the levels are the whole log's, unless a minute free of tasks gives lower 
     if not jobs.any(job => 0 <= at - shift - job.start < job.seconds) { free.push(current * 1000) }
   }
 
-  (of_whole, of_free) = (detect.levels(trace), cluster_levels(free))
+  (of_whole, of_free) = (sleep_level.levels(trace), cluster_levels(free))
   is_lower = free.size >= 60 and of_free.sleeping < of_whole.sleeping
   found = Night(trace, runs, settings: Settings { log_shift: shift * second }).levels
   expect found == if is_lower { of_free } else { of_whole }
@@ -104,7 +104,7 @@ test "with no noise, a typed level gets the threshold of a phone that sleeps at 
   quiet.extend(second, typed)
   held = (hold.minutes * 60_000, hold.current)
   for trace in [trace_of([held]), trace_of([(hold.minutes * 20_000, asleep), held])] {
-    expect levels_with(trace, [], Settings { sleeping: typed }) == detect.levels(quiet)
+    expect levels_with(trace, [], Settings { sleeping: typed }) == sleep_level.levels(quiet)
     expect levels_with(trace, [], Settings { sleeping: typed, threshold: 70 }).threshold == 70
   }
 }
@@ -213,7 +213,7 @@ test "a twentieth of the log at one current is the level, if the rest is half as
 // The level and threshold of a night that steps up from 4 mA, in a log of 1,000 s.
 fn levels_of_step(seconds_before: Int, after: Int) -> (Int, Int) {
   currents = List.filled(seconds_before, 4000) + List.filled(1000 - seconds_before, after)
-  found = detect.levels(trace_by_second(currents))
+  found = sleep_level.levels(trace_by_second(currents))
   (found.sleeping, found.threshold)
 }
 
@@ -248,13 +248,13 @@ test "with noise and wake-ups too, a step changes neither level nor threshold" (
   lower = noisy_sleep(asleep * 1000, noise, share * 100, seed)
   upper = noisy_sleep(asleep * 10 * step, noise, (20 - share) * 100, Int(seed) + 1)
   trace = trace_by_second(if is_step_down { upper + lower } else { lower + upper })
-  expect detect.levels(trace) == cluster_levels(lower)
+  expect sleep_level.levels(trace) == cluster_levels(lower)
 }
 
 // The meter catches the current on its way up to each paging pulse, and on its way down.
 test "the edges of wake-ups don't hide a step" {
   cycles = [4, 8, 8].flat_map(asleep => [(1248, asleep), (1, 7), (30, 40), (1, 7)].repeat(100))
-  expect detect.levels(trace_of(cycles)) == Levels { sleeping: 4000, threshold: 8000 }
+  expect sleep_level.levels(trace_of(cycles)) == Levels { sleeping: 4000, threshold: 8000 }
 }
 
 type AnyNoise = Int where 0 <= it <= 100
@@ -266,11 +266,11 @@ test "one sleeping current has its cluster's level and threshold, however noisy 
   seed: u16,
 ) {
   currents = noisy_sleep(asleep, noise, 2000, seed) + currents_above(asleep, [light_task])
-  expect detect.levels(trace_by_second(currents)) == cluster_levels(currents)
+  expect sleep_level.levels(trace_by_second(currents)) == cluster_levels(currents)
 }
 
 // The pattern comes 21 times, so it holds no current for a twentieth of the log.
 test "a current that keeps going back and forth is noise, and isn't a step" (pattern: List<u8>) {
   currents = pattern.map(it => Int(it % 12) * 1000).repeat(21)
-  expect detect.levels(trace_by_second(currents)) == cluster_levels(currents)
+  expect sleep_level.levels(trace_by_second(currents)) == cluster_levels(currents)
 }

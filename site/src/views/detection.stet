@@ -1,6 +1,7 @@
 // What was found from the trace, with fields to overrule it.
 import widgets/toasts
 import ../entries
+import ../rules/detect
 import ../rules/night { Settings }
 import ../rules/span { millisecond }
 import ../session
@@ -45,7 +46,7 @@ pub view Detection() {
       <Field
         label="Ignore dips up to, s"
         chosen={@settings.longest_dip.map(time => time / millisecond)}
-        in_use={night.usual_dip / millisecond}
+        in_use={detect.usual_dip / millisecond}
         on.choose={session.adjust(Settings { ..@settings, longest_dip: microseconds(value) })}
       />
       <ShiftField/>
