@@ -1,5 +1,6 @@
 // What's in view, and what's selected.
 import ./chart/viewport
+import ./rules/paging
 import ./rules/span { Span }
 import ./session
 
@@ -94,7 +95,7 @@ pub fn inspect(wake_up: Span) {
 // Stepping goes on from the selection if that's in view, and otherwise from the view's own edge.
 live anchor = if @selection is some(span) and span.overlaps(@resting) { @selection } else { none }
 
-live stops = session.night.real_wake_ups(session.whole)
+live stops = paging.real_wake_ups(session.night, session.whole)
 
 pub live next_wake_up = {
   earliest = @anchor.map(span => span.from + 1) else @resting.from

@@ -1,6 +1,7 @@
 // Where the charge of any span of a night went.
 import ./activity { Run }
-import ./night { Night, are_alike, is_paging }
+import ./night { Night }
+import ./paging { are_alike, is_paging, is_pulse }
 import ./span { Span }
 import ./trace { excess_is_part }
 import ./wake { Cause, Slice, Wake, pays_for }
@@ -99,7 +100,7 @@ pub fn of(night: Night, span: Span) -> Bill {
 
     awake = wake.span.within(span)
     bill.add_sleep(night.trace.charge(Span { from: billed_to, to: awake.from }))
-    if night.is_pulse(wake) {
+    if is_pulse(night, wake) {
       proof nobody_pays_for_a_pulse(wake, night, span)
       bill.add_pulse(night, awake)
     } else {

@@ -6,7 +6,7 @@ import ./span { Span, are_in_order, day, millisecond, second }
 import ./tail
 import ./timing { Timing }
 import ./trace { Current, Reading, Trace }
-import ./wake { Wake, pays_for }
+import ./wake { Wake }
 
 // A meter that reads once a second can miss a short radio run, and first see its tail this long
 // after it has ended.
@@ -48,7 +48,7 @@ pub type Night {
       any wake in @wakes { wake.span.covers(reading.span) }
     }
   }
-  claim every wake in @wakes { has_its_tail(wake, @usual_tail) }
+  claim every wake in @wakes { tail.is_chosen(wake.tail, wake.span, wake.runs, @usual_tail) }
   // No wake-up overlooks a run, or takes one that isn't its own.
   claim every wake in @wakes { has_its_runs(wake, @activity.runs, @wakes) }
 
@@ -64,47 +64,6 @@ pub spec fn belongs(run: Run, wake_up: Span, wakes: [Wake]) -> Bool {
     or (run.uses_radio and 0 <= wake_up.from - run.span.to <= second and every other in wakes {
       other.span.from < run.span.to or wake_up.from <= other.span.from
     })
-}
-
-// A wake-up's tail is the one that it shows, if that's longer than the usual one and is allowed.
-spec fn has_its_tail(wake: Wake, usual_tail: Size) -> Bool {
-  opaque
-
-  (wake.tail == usual_tail or tail.is_measured(wake.tail, wake.span, wake.runs))
-    and wake.tail >= usual_tail
-    and is_allowed(wake.tail, usual_tail)
-    and every length: Size {
-      if tail.is_measured(length, wake.span, wake.runs) and is_allowed(length, usual_tail) {
-        wake.tail >= length
-      }
-    }
-}
-
-spec fn is_allowed(length: Int, usual_tail: Size) -> Bool {
-  length <= 2 * usual_tail or length <= 20 * second
-}
-
-// Between a wake-up's first and last second, nobody is charged or credited for a moment that's
-// more than both 20 s and twice the usual tail after their work.
-pub proof fn no_tail_runs_on(night: Night, wake: Wake, time: Int) {
-  require night.wakes.has(wake) and wake.span.from + second <= time < wake.span.to - second
-
-  spec longest = max(20 * second, 2 * night.usual_tail)
-  claim every task: Text {
-    if pays_for(task, time, wake.span, wake.runs, wake.tail) is not none {
-      any run in wake.runs {
-        run.task == task and run.span.from <= time < run.span.to + longest
-      }
-    }
-  }
-
-  claim every removed: Set<Text> {
-    if wake.is_spare(time, removed) {
-      any run in wake.runs {
-        removed.has(run.task) and run.span.from <= time < run.span.to + longest
-      }
-    }
-  }
 }
 
 pub fn Night.new(
@@ -166,29 +125,6 @@ pub fn Night.new(
   Night { trace, excess, activity, levels, is_level_in_doubt, usual_tail, longest_pulse, wakes }
 }
 
-// Two nights are the same in all but what they take for paging.
-pub spec fn are_alike(one: Night, other: Night) -> Bool {
-  identical(one.trace, other.trace)
-    and identical(one.excess, other.excess)
-    and identical(one.activity, other.activity)
-    and one.levels == other.levels
-    and identical(one.wakes, other.wakes)
-}
-
-// The limit on a pulse has no say in finding the levels, the wake-ups or their tails.
-pub proof fn paging_finds_the_same(
-  trace: Trace,
-  runs: [Run],
-  settings: Settings,
-  timing: Timing,
-  limit: PulseLength?,
-) {
-  spec limited = Settings { ..settings, longest_pulse: limit }
-  claim if Night(trace, runs, settings: settings, timing: timing) returns one {
-    if Night(trace, runs, settings: limited, timing: timing) returns other { are_alike(one, other) }
-  }
-}
-
 // A run in times of day may be moved by whole days too.
 spec fn is_shifted(run: Run, logged: Run, shift: Int, timing: Timing) -> Bool {
   moved = run.span.from - logged.span.from
@@ -213,10 +149,13 @@ fn choose_levels(trace: Trace, idle: [Reading], settings: Settings) -> Levels {
 fn wakes_at(spans: [Span], activity: Activity, usual_tail: Size) -> List<Wake> {
   proved require are_in_order(spans)
   claim result.size == spans.size and every i, wake in result { wake.span == spans[i] }
-  claim every wake in result { has_its_tail(wake, usual_tail) }
+  claim every wake in result { tail.is_chosen(wake.tail, wake.span, wake.runs, usual_tail) }
   claim every wake in result { has_its_runs(wake, activity.runs, result) }
 
-  spans.map(span => wake_at(span, runs_of(span, spans, activity), usual_tail))
+  spans.map(span => {
+    runs = runs_of(span, spans, activity)
+    Wake(span, runs, tail.choose(span, runs, usual_tail))
+  })
 }
 
 // The runs that belong to one of the night's wake-ups.
@@ -238,15 +177,6 @@ fn leads_to(run: Run, wake_up: Span) -> Bool {
   run.uses_radio and wake_up.from - longest_lag <= run.span.to <= wake_up.from
 }
 
-// A tail is at least the usual one, and the end of the wake-up cuts short one that's too long.
-fn wake_at(span: Span, runs: [Run], usual_tail: Size) -> Wake {
-  claim result.span == span and result.runs == runs and has_its_tail(result, usual_tail)
-
-  shown = tail.measure(span, runs) else usual_tail
-  is_used = shown > usual_tail and tail.is_plausible(shown, usual_tail)
-  Wake(span, runs, if is_used { shown } else { usual_tail })
-}
-
 // The wake-ups that overlap a span.
 pub fn Night.wakes_in(self, span: Span) -> [Wake] {
   claim identical(result, @wakes.filter(wake => wake.span.overlaps(span)))
@@ -260,35 +190,6 @@ pub fn Night.wakes_in(self, span: Span) -> [Wake] {
   prove every wake in @wakes[first..past_last] { wake.span.overlaps(span) }
   prove identical(@wakes[..], @wakes[..first] + @wakes[first..past_last] + @wakes[past_last..])
   @wakes[first..past_last]
-}
-
-// A paging pulse is a wake-up that's no longer than the limit. But one that a run belongs to is
-// that task's to pay for, however short it is.
-pub spec fn is_paging(night: Night, wake_up: Span) -> Bool {
-  limit = night.longest_pulse else return false
-  wake_up.to - wake_up.from <= limit
-    and every run in night.activity.runs { not belongs(run, wake_up, night.wakes) }
-}
-
-pub fn Night.is_pulse(self, wake: Wake) -> Bool {
-  claim if @wakes.has(wake) { result == is_paging(self, wake.span) }
-
-  @longest_pulse is some(limit) and wake.span.length() <= limit and wake.runs.is_empty()
-}
-
-// How many paging pulses overlap a span.
-pub fn Night.pulse_count(self, span: Span) -> Int {
-  claim result == @wakes.count(wake => wake.span.overlaps(span) and is_paging(self, wake.span))
-
-  @wakes_in(span).count(wake => @is_pulse(wake))
-}
-
-// The wake-ups that overlap a span, and aren't paging pulses.
-pub fn Night.real_wake_ups(self, span: Span) -> List<Span> {
-  spec touching = @wakes.filter(wake => wake.span.overlaps(span))
-  claim result == touching.filter(wake => not is_paging(self, wake.span)).map(wake => wake.span)
-
-  @wakes_in(span).filter_map(wake => if @is_pulse(wake) { none } else { wake.span })
 }
 
 // Whether a run would belong to one of the wake-ups, if it had been logged.

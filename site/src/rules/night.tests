@@ -60,23 +60,3 @@ test "the threshold follows a sleeping level that's set by hand" {
   night = Night(trace_of([(9000, 4)]), [], settings: Settings { sleeping: 5000 })
   expect night.levels == Levels { sleeping: 5000, threshold: 10_000 }
 }
-
-test "a pulse is no longer than the limit, by its whole length and with its dips" {
-  rises = [(50, 40), (1000, 4), (51, 40), (1000, 4), (10, 40), (100, 4), (10, 40)]
-  trace = trace_of([(9000, 4)] + rises + [(9000, 4)])
-  night = Night(trace, [], settings: Settings { longest_pulse: 50 * millisecond })
-  expect night.real_wake_ups(trace.span()) == [ms(10_050, 10_101), ms(11_101, 11_221)]
-  expect night.real_wake_ups(ms(9000, 10_051)) == [ms(10_050, 10_101)]
-  spans = [trace.span(), ms(9049, 9050), ms(0, 9000), ms(9050, 10_051), ms(9010, 9010)]
-  expect spans.map(span => night.pulse_count(span)) == [1, 1, 0, 0, 0]
-  expect Night(trace, []).real_wake_ups(trace.span()).size == 3
-}
-
-// The phone wakes for 30 ms at 9 s, 11 s, 13 s and 15 s. Only a radio run leads to a later wake-up.
-test "a short wake-up that a run belongs to is a real one" {
-  trace = trace_of([(9000, 4)] + List.filled(4, 30).flat_map(awake => [(awake, 40), (1970, 4)]))
-  runs = [local("in", 9010, 9020), radio("before", 10_000, 10_100), local("quiet", 12_900, 13_000)]
-  night = Night(trace, runs, settings: Settings { longest_pulse: second })
-  expect night.real_wake_ups(trace.span()) == [ms(9000, 9030), ms(11_000, 11_030)]
-  expect night.pulse_count(trace.span()) == 2 and night.stray_run_count() == 1
-}

@@ -6,6 +6,7 @@ import ./model {
   Job, Moment, Name, PulseTicks, Stretch, Ticks, current, night_of, sleeping, tasks, tick, verdict,
   wake_ups_of,
 }
+import ./paging { pulse_count }
 import ./span { between }
 import ./trial { Trial }
 
@@ -42,7 +43,7 @@ test "bills and savings agree with a tick-by-tick model" (
   span = between(selected.from * tick, selected.to * tick)
   found = bill.of(night, span)
   expect found.sleep == sleep and charge(night, span, removed) == saved
-  expect found.paging == paging and night.pulse_count(span) == pulses.size
+  expect found.paging == paging and pulse_count(night, span) == pulses.size
   if outlook(night, span, removed, 4000).hours_gained() is some(hours) {
     expect hours >= 0.0 and (hours > 0.0) == (saved > 0)
   }

@@ -1,6 +1,8 @@
 // How long the radio stays on after its work has ended.
 import ./activity { Run }
+import ./night { Night }
 import ./span { Span, minute, second }
+import ./wake { Wake, pays_for }
 
 // The most that a phone takes to wake up, or to go back to sleep.
 pub const settling_time = 1 * second
@@ -39,12 +41,56 @@ pub spec fn is_measured(length: Int, wake_up: Span, runs: [Run]) -> Bool {
     }
 }
 
-// One that's far longer than usual is likelier to be other work than the radio.
-pub fn is_plausible(length: Size, usual_tail: Size) -> Bool {
-  length <= max(2 * usual_tail, longest_undoubted_tail)
-}
-
 // The median of the tails that could be measured.
 pub fn usual(measured: [Size]) -> Size {
   measured.sorted().get(measured.size / 2) else assumed_tail
+}
+
+// A wake-up's tail is at least the usual one, since its own end cuts short one that's too long. One
+// that shows as far longer than usual is likelier to be other work than the radio.
+pub fn choose(wake_up: Span, runs: [Run], usual_tail: Size) -> Size {
+  claim is_chosen(result, wake_up, runs, usual_tail)
+
+  shown = measure(wake_up, runs) else return usual_tail
+  is_used = usual_tail < shown <= max(2 * usual_tail, longest_undoubted_tail)
+  if is_used { shown } else { usual_tail }
+}
+
+// A wake-up's tail is the one that it shows, if that's longer than the usual one and is allowed.
+pub spec fn is_chosen(chosen: Size, wake_up: Span, runs: [Run], usual_tail: Size) -> Bool {
+  opaque
+
+  (chosen == usual_tail or is_measured(chosen, wake_up, runs))
+    and chosen >= usual_tail
+    and is_allowed(chosen, usual_tail)
+    and every length: Size {
+      if is_measured(length, wake_up, runs) and is_allowed(length, usual_tail) { chosen >= length }
+    }
+}
+
+spec fn is_allowed(length: Int, usual_tail: Size) -> Bool {
+  length <= 2 * usual_tail or length <= 20 * second
+}
+
+// Between a wake-up's first and last second, nobody is charged or credited for a moment that's
+// more than both 20 s and twice the usual tail after their work.
+pub proof fn no_tail_runs_on(night: Night, wake: Wake, time: Int) {
+  require night.wakes.has(wake) and wake.span.from + second <= time < wake.span.to - second
+
+  spec longest = max(20 * second, 2 * night.usual_tail)
+  claim every task: Text {
+    if pays_for(task, time, wake.span, wake.runs, wake.tail) is not none {
+      any run in wake.runs {
+        run.task == task and run.span.from <= time < run.span.to + longest
+      }
+    }
+  }
+
+  claim every removed: Set<Text> {
+    if wake.is_spare(time, removed) {
+      any run in wake.runs {
+        removed.has(run.task) and run.span.from <= time < run.span.to + longest
+      }
+    }
+  }
 }

@@ -5,6 +5,7 @@ import extra/data_table
 import ../figures
 import ../plan
 import ../rules/bill { Share }
+import ../rules/paging
 import ../rules/statement { Amount, Line }
 import ../session
 import ../words
@@ -134,7 +135,7 @@ view Remainder() {
 }
 
 view PagingLine() {
-  live count = session.night.pulse_count(figures.span)
+  live count = paging.pulse_count(session.night, figures.span)
 
   <div>
     <dt>

@@ -2,6 +2,7 @@
 import extra/gestures { Motion }
 import ../chart/viewport
 import ../navigation
+import ../rules/paging
 import ../rules/span { Span, between, millisecond }
 import ../session
 
@@ -97,7 +98,7 @@ fn turn_wheel(event: PointerEvent) {
 fn choose(event: PointerEvent) {
   time = time_at(event.x, event.width)
   nearby = between(time_at(event.x - reach, event.width), time_at(event.x + reach, event.width))
-  real = session.night.real_wake_ups(nearby)
+  real = paging.real_wake_ups(session.night, nearby)
   spans = if real.is_empty() { session.night.wakes_in(nearby).map(wake => wake.span) } else { real }
   match spans.min_by(span => (span.nearest(time) - time).abs()) {
     some(span) => navigation.inspect(span)

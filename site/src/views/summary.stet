@@ -2,6 +2,7 @@
 import ../figures
 import ../navigation
 import ../rules/bill { Bill }
+import ../rules/paging
 import ../rules/saving
 import ../rules/span { Span }
 import ../rules/statement { Line }
@@ -37,7 +38,7 @@ fn light_drain_finding() -> Text {
 }
 
 pub view Summary() {
-  live wakes = session.night.real_wake_ups(figures.span)
+  live wakes = paging.real_wake_ups(session.night, figures.span)
   live awake = @wakes.sum(span => span.within(figures.span).length())
   live standby = saving.standby_hours(figures.capacity, figures.charged.measured, figures.span)
 

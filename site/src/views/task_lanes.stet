@@ -2,10 +2,11 @@
 import ../chart/lanes
 import ../navigation
 import ../plan
+import ../rules/paging
 import ../session
 
 pub view TaskLanes(columns: Int) {
-  live wake_ups = session.night.real_wake_ups(navigation.shown)
+  live wake_ups = paging.real_wake_ups(session.night, navigation.shown)
 
   <div class="lanes" role="img" aria-label="When the phone was awake, and when each task ran">
     <svg class="lane awake" viewBox="0 0 {columns} 1" preserveAspectRatio="none">

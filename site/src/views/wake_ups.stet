@@ -3,6 +3,7 @@ import fields
 import extra/data_table
 import ../navigation
 import ../rules/activity { tasks_of }
+import ../rules/paging
 import ../rules/span { Span, second }
 import ../rules/wake { Wake }
 import ../session
@@ -33,8 +34,9 @@ const columns = [
 ]
 
 pub view WakeUps() {
-  live rows =
-    session.night.wakes.filter(wake => not session.night.is_pulse(wake)).map(wake => row_for(wake))
+  live rows = session.night.wakes
+    .filter(wake => not paging.is_pulse(session.night, wake))
+    .map(wake => row_for(wake))
   live table =
     data_table.table(@rows, row => "{row.start}", columns, default_sort: "-charge", is_paged: false)
 
