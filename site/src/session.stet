@@ -42,10 +42,9 @@ pub fn open(take opened: Recording) {
 pub fn adjust(chosen: Settings) { @settings = chosen }
 
 pub fn line_up() {
-  wake_ups = @night.wakes.map(wake => wake.span)
   shift = align.best_shift(
     @recording.runs,
-    wake_ups,
+    @night.wake_spans,
     in_use: @settings.log_shift,
     timing: @recording.timing,
   )

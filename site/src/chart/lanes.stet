@@ -1,6 +1,7 @@
 // The rows under the chart, which show when each task ran and how long its tails lasted.
 import ../rules/activity { Activity }
-import ../rules/night { Night, longest_lag }
+import ../rules/belonging { longest_lag }
+import ../rules/night { Night }
 import ../rules/span { Span }
 import ../rules/trial { Trial }
 import ./palette { Palette }

@@ -1,5 +1,6 @@
 // A trace and its task log, lined up with each other.
 import ./activity { Activity, Run }
+import ./belonging { are_runs_of, belongs, runs_of }
 import ./detect { usual_dip }
 import ./sleep_level { Levels }
 import ./span { Span, are_in_order, day, millisecond, second }
@@ -7,10 +8,6 @@ import ./tail
 import ./timing { Timing }
 import ./trace { Current, Reading, Trace }
 import ./wake { Wake }
-
-// A meter that reads once a second can miss a short radio run, and first see its tail this long
-// after it has ended.
-pub const longest_lag = 1 * second
 
 pub type PulseLength = Int where millisecond <= it <= second
 
@@ -27,7 +24,7 @@ pub data Settings {
 }
 
 // `excess` is the current above the sleeping level, which is all that a task can be charged for.
-// `wakes` includes the paging pulses.
+// `wakes` includes the paging pulses, and `wake_spans` has the span of each.
 pub type Night {
   pub readonly trace: Trace,
   pub readonly excess: Trace,
@@ -37,7 +34,9 @@ pub type Night {
   pub readonly usual_tail: Size,
   pub readonly longest_pulse: PulseLength?,
   pub readonly wakes: List<Wake>,
+  pub readonly wake_spans: List<Span>,
 }
+  claim @wake_spans == @wakes.map(wake => wake.span) and are_in_order(@wake_spans)
   claim @excess.is_above(@trace, @levels.sleeping)
   claim every later in 0..@wakes.size {
     every earlier in 0..later { @wakes[earlier].span.to <= @wakes[later].span.from }
@@ -50,21 +49,9 @@ pub type Night {
   }
   claim every wake in @wakes { tail.is_chosen(wake.tail, wake.span, wake.runs, @usual_tail) }
   // No wake-up overlooks a run, or takes one that isn't its own.
-  claim every wake in @wakes { has_its_runs(wake, @activity.runs, @wakes) }
-
-spec fn has_its_runs(wake: Wake, logged: [Run], wakes: [Wake]) -> Bool {
-  (every run in logged { wake.runs.has(run) == belongs(run, wake.span, wakes) })
-    and every run in wake.runs { logged.has(run) }
-}
-
-// A run belongs to each wake-up that it overlaps. If it used the radio, it also belongs to the next
-// after its end, so long as that begins within a second.
-pub spec fn belongs(run: Run, wake_up: Span, wakes: [Wake]) -> Bool {
-  run.span.overlaps(wake_up)
-    or (run.uses_radio and 0 <= wake_up.from - run.span.to <= second and every other in wakes {
-      other.span.from < run.span.to or wake_up.from <= other.span.from
-    })
-}
+  claim every wake in @wakes {
+    are_runs_of(wake.span, @wake_spans, @activity.runs, wake.runs)
+  }
 
 pub fn Night.new(
   take trace: Trace,
@@ -122,7 +109,17 @@ pub fn Night.new(
   wakes = wakes_at(spans, activity, usual_tail)
   excess = trace.above(levels.sleeping)
   longest_pulse = settings.longest_pulse
-  Night { trace, excess, activity, levels, is_level_in_doubt, usual_tail, longest_pulse, wakes }
+  Night {
+    trace,
+    excess,
+    activity,
+    levels,
+    is_level_in_doubt,
+    usual_tail,
+    longest_pulse,
+    wakes,
+    wake_spans: spans,
+  }
 }
 
 // A run in times of day may be moved by whole days too.
@@ -150,31 +147,12 @@ fn wakes_at(spans: [Span], activity: Activity, usual_tail: Size) -> List<Wake> {
   proved require are_in_order(spans)
   claim result.size == spans.size and every i, wake in result { wake.span == spans[i] }
   claim every wake in result { tail.is_chosen(wake.tail, wake.span, wake.runs, usual_tail) }
-  claim every wake in result { has_its_runs(wake, activity.runs, result) }
+  claim every wake in result { are_runs_of(wake.span, spans, activity.runs, wake.runs) }
 
   spans.map(span => {
     runs = runs_of(span, spans, activity)
     Wake(span, runs, tail.choose(span, runs, usual_tail))
   })
-}
-
-// The runs that belong to one of the night's wake-ups.
-fn runs_of(wake_up: Span, all: [Span], activity: Activity) -> List<Run> {
-  earlier = all[..all.partition_point(span => span.from < wake_up.from)]
-  nearby = activity.during(with_lead_up(wake_up))
-  nearby.filter(
-    run => run.span.overlaps(wake_up)
-      or (leads_to(run, wake_up) and (earlier.last()?.from else run.span.from) < run.span.to)
-  )
-}
-
-// Any run that belongs to a wake-up overlaps this.
-fn with_lead_up(wake_up: Span) -> Span {
-  Span { from: wake_up.from - longest_lag - 1, to: wake_up.to }
-}
-
-fn leads_to(run: Run, wake_up: Span) -> Bool {
-  run.uses_radio and wake_up.from - longest_lag <= run.span.to <= wake_up.from
 }
 
 // The wake-ups that overlap a span.
@@ -192,33 +170,11 @@ pub fn Night.wakes_in(self, span: Span) -> [Wake] {
   @wakes[first..past_last]
 }
 
-// Whether a run would belong to one of the wake-ups, if it had been logged.
-pub fn Night.would_belong(self, run: Run, wake_up: Span) -> Bool {
-  claim result == belongs(run, wake_up, @wakes)
-
-  if run.span.overlaps(wake_up) { return true }
-  if not leads_to(run, wake_up) { return false }
-  next = @wakes.get(@wakes.partition_point(wake => wake.span.from < run.span.to)) else return true
-  wake_up.from <= next.span.from
-}
-
-// The runs of another task log that would belong to one of the wake-ups.
-pub fn Night.runs_among(self, log: Activity, wake_up: Span) -> List<Run> {
-  proved require wake_up.from < wake_up.to
-  claim every run in log.runs { result.has(run) == belongs(run, wake_up, @wakes) }
-  claim every run in result { log.runs.has(run) }
-
-  log.during(with_lead_up(wake_up)).filter(run => @would_belong(run, wake_up))
-}
-
 // The runs that belong to no wake-up. Many of them suggest that the two clocks disagree.
 pub fn Night.stray_run_count(self) -> Int {
-  claim result
-    == @activity.runs.count(run => every wake in @wakes { not belongs(run, wake.span, @wakes) })
-
-  @activity.runs.count(run => {
-    next =
-      @wakes.get(@wakes.partition_point(wake => wake.span.to <= run.span.from)) else return true
-    not run.span.overlaps(next.span) and not leads_to(run, next.span)
+  claim result == @activity.runs.count(run => every wake_up in @wake_spans {
+    not belongs(run, wake_up, @wake_spans)
   })
+
+  @activity.runs.count(run => belonging.is_stray(run, @wake_spans))
 }

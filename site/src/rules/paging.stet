@@ -1,6 +1,7 @@
 // Tells the modem's paging pulses from the real wake-ups.
 import ./activity { Run }
-import ./night { Night, PulseLength, Settings, belongs }
+import ./belonging { belongs }
+import ./night { Night, PulseLength, Settings }
 import ./span { Span }
 import ./timing { Timing }
 import ./trace { Trace }
@@ -11,7 +12,7 @@ import ./wake { Wake }
 pub spec fn is_paging(night: Night, wake_up: Span) -> Bool {
   limit = night.longest_pulse else return false
   wake_up.to - wake_up.from <= limit
-    and every run in night.activity.runs { not belongs(run, wake_up, night.wakes) }
+    and every run in night.activity.runs { not belongs(run, wake_up, night.wake_spans) }
 }
 
 pub fn is_pulse(night: Night, wake: Wake) -> Bool {

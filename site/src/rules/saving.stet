@@ -1,6 +1,7 @@
 // What would be saved without some of the tasks, and what that does for standby time.
 import ./activity { Run, tasks_of }
-import ./night { Night, belongs }
+import ./belonging { belongs }
+import ./night { Night }
 import ./span { Span, are_in_order, second }
 import ./trace { all_count, excess_is_part, parts_add_up }
 import ./wake { Wake, needs }
@@ -52,7 +53,7 @@ spec fn spares_the_rest(night: Night, removed: Set<Text>, part: Span) -> Bool {
 
 spec fn spares_the_rest_of(wake: Wake, night: Night, removed: Set<Text>, part: Span) -> Bool {
   wake.span.from <= part.from and part.to <= wake.span.to and every run in night.activity.runs {
-    if belongs(run, wake.span, night.wakes) and not removed.has(run.task) {
+    if belongs(run, wake.span, night.wake_spans) and not removed.has(run.task) {
       not needs(run, part, wake.span, wake.tail)
     }
   }

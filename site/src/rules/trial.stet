@@ -1,7 +1,8 @@
 // A night with some fixes tried on it. It's worked out once, and any selection is then read off.
 import ./activity { Activity, Run }
+import ./belonging { belongs, runs_of, would_belong }
 import ./fixes { Fixes }
-import ./night { Night, belongs }
+import ./night { Night }
 import ./saving { Capacity, Outlook, standby_hours }
 import ./span { Span, are_in_order, second }
 import ./trace { all_count, excess_is_part, parts_add_up }
@@ -12,7 +13,7 @@ part proofs/trial
 // Whether the log's run at this position remains, and belongs to a wake-up once it's been stopped.
 spec fn stays_in(wake: Wake, night: Night, fixes: Fixes, at: Int) -> Bool {
   fixes.keeps(night.activity.runs, at)
-    and belongs(fixes.stopped(night.activity.runs[at]), wake.span, night.wakes)
+    and belongs(fixes.stopped(night.activity.runs[at]), wake.span, night.wake_spans)
 }
 
 spec fn keeps_a_run(wake: Wake, night: Night, fixes: Fixes) -> Bool {
@@ -21,7 +22,7 @@ spec fn keeps_a_run(wake: Wake, night: Night, fixes: Fixes) -> Bool {
 
 spec fn loses_a_run(wake: Wake, night: Night, fixes: Fixes) -> Bool {
   any at, run in night.activity.runs {
-    belongs(run, wake.span, night.wakes) and not stays_in(wake, night, fixes, at)
+    belongs(run, wake.span, night.wake_spans) and not stays_in(wake, night, fixes, at)
   }
 }
 
@@ -173,9 +174,9 @@ fn outcome_of(wake: Wake, night: Night, fixes: Fixes, log: Log) -> Outcome {
   proved require night.wakes.has(wake) and log.is_of(night.activity.runs, fixes)
   claim result.is_of(wake, night, fixes)
 
-  kept = night.runs_among(log.remaining, wake.span)
-  has_lost = not night.runs_among(log.dropped, wake.span).is_empty()
-    or wake.runs.any(run => not night.would_belong(fixes.stopped(run), wake.span))
+  kept = runs_of(wake.span, night.wake_spans, log.remaining)
+  has_lost = not runs_of(wake.span, night.wake_spans, log.dropped).is_empty()
+    or wake.runs.any(run => not would_belong(fixes.stopped(run), wake.span, night.wake_spans))
   prove has_lost == loses_a_run(wake, night, fixes)
   prove are_kept(kept, wake, night, fixes)
   proof kept_runs_decide(kept, wake, night, fixes)
