@@ -3,10 +3,11 @@ import ./activity { Run }
 import ./night { Night, PulseLength, Settings }
 import ./span { Span, between, millisecond }
 import ./trace { Trace }
+import ./wake { Wake }
 
 pub const tick = 250 * millisecond
 const settling_ticks = 4
-pub const sleeping = 4000
+const sleeping = 4000
 pub const tasks: List<Text> = ["a", "b", "c"]
 
 pub type Ticks = Int where 1 <= it <= 14
@@ -17,7 +18,7 @@ pub data Stretch { ticks: Ticks, level: Level }
 pub type Name = a | b | c
 pub data Job { name: Name, start: Moment, ticks: Ticks, uses_radio: Bool }
 
-pub table current(level: Level) -> Int {
+table current(level: Level) -> Int {
   :dim    => 3000
   :asleep => 4500
   :tail   => 40_000
@@ -55,8 +56,30 @@ pub fn wake_ups_of(job: Job, night: Night) -> List<Span> {
   if next.from - end * tick <= 1000 * millisecond { overlapped + [next] } else { overlapped }
 }
 
+// The current in each tick of the night.
+pub fn currents_of(stretches: [Stretch]) -> List<Int> {
+  stretches.flat_map(it => List.filled(it.ticks, current(it.level)))
+}
+
+pub fn jobs_in(wake: Wake, night: Night, jobs: [Job]) -> List<Job> {
+  jobs.filter(job => wake_ups_of(job, night).has(wake.span))
+}
+
+// `time` is when it begins, and `excess` is its charge above the sleeping level.
+pub data Tick { time: Int, excess: Int, payers: List<Text>, needers: List<Text> }
+
+// Each tick of a wake-up, if it had these jobs and their tails were this long.
+pub fn ticks_of(wake_up: Span, tail: Int, jobs: [Job], currents: [Int]) -> List<Tick> {
+  (first, past) = (wake_up.from / tick, wake_up.to / tick)
+  List.filled_by(past - first, i => {
+    at = first + i
+    (payers, needers) = verdict(at, first, past, tail / tick, jobs)
+    Tick { time: at * tick, excess: max(currents[at] - sleeping, 0) * tick, payers, needers }
+  })
+}
+
 // Who pays for a tick of a wake-up from `first` to `past`, and who needs it, among its jobs.
-pub fn verdict(at: Int, first: Int, past: Int, tail: Int, jobs: [Job]) -> (List<Text>, List<Text>) {
+fn verdict(at: Int, first: Int, past: Int, tail: Int, jobs: [Job]) -> (List<Text>, List<Text>) {
   ends = jobs.map(job => (job, job.start + job.ticks + (if job.uses_radio { tail } else { 0 })))
   working = jobs.filter(job => job.start <= at < job.start + job.ticks)
   holding = ends.filter(((job, end)) => job.start <= at < end).map(it => it.0)

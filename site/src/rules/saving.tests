@@ -3,8 +3,8 @@ import ./bill
 import ./examples { local, ms, trace_of }
 import ./fixes { Fixes }
 import ./model {
-  Job, Moment, Name, PulseTicks, Stretch, Ticks, current, night_of, sleeping, tasks, tick, verdict,
-  wake_ups_of,
+  Job, Moment, Name, PulseTicks, Stretch, Ticks, currents_of, jobs_in, night_of, tasks, tick,
+  ticks_of, wake_ups_of,
 }
 import ./paging { pulse_count }
 import ./span { between }
@@ -20,27 +20,32 @@ test "bills and savings agree with a tick-by-tick model" (
 ) {
   night = night_of(stretches, jobs, tail_ticks, pulse_ticks: pulse_ticks)
   removed = Set.of(dropped.map(name => Text(name.name)))
-  selected = between(ends.0, ends.1)
-  currents = stretches.flat_map(it => List.filled(it.ticks, current(it.level)))
+  span = between(ends.0 * tick, ends.1 * tick)
+  currents = currents_of(stretches)
 
   var sleep = 0, saved = 0, owed = Map<Text, Int>(), paging = 0, pulses = Set<Int>()
-  for at in selected.from..min(selected.to, currents.size) {
-    sleep += currents[at] * tick
-    wake = night.wakes.first_where(wake => wake.span.has(at * tick)) else continue
-    excess = max(currents[at] - sleeping, 0) * tick
-    sleep -= excess
-    (first, past) = (wake.span.from / tick, wake.span.to / tick)
-    its_jobs = jobs.filter(job => wake_ups_of(job, night).has(wake.span))
-    (payers, needers) = verdict(at, first, past, wake.tail / tick, its_jobs)
-    for task in payers { owed.get_or_insert(task, 0) += excess / payers.size }
-    if not payers.is_empty() and needers.all(task => removed.has(task)) { saved += excess }
-    if its_jobs.is_empty() and past - first <= (pulse_ticks else 0) {
-      paging += excess
-      pulses.add(first)
+  for at, drawn in currents {
+    if span.has(at * tick) { sleep += drawn * tick }
+  }
+
+  for wake in night.wakes {
+    its_jobs = jobs_in(wake, night, jobs)
+    is_pulse = its_jobs.is_empty() and wake.span.length() <= (pulse_ticks else 0) * tick
+    for it in ticks_of(wake.span, wake.tail, its_jobs, currents) {
+      if not span.has(it.time) { continue }
+      sleep -= it.excess
+      for task in it.payers { owed.get_or_insert(task, 0) += it.excess / it.payers.size }
+      if not it.payers.is_empty() and it.needers.all(task => removed.has(task)) {
+        saved += it.excess
+      }
+
+      if is_pulse {
+        paging += it.excess
+        pulses.add(wake.span.from)
+      }
     }
   }
 
-  span = between(selected.from * tick, selected.to * tick)
   found = bill.of(night, span)
   expect found.sleep == sleep and charge(night, span, removed) == saved
   expect found.paging == paging and pulse_count(night, span) == pulses.size
@@ -52,7 +57,7 @@ test "bills and savings agree with a tick-by-tick model" (
   for task in tasks {
     // The model divides each tick, and the bill each slice, so they drop different remainders.
     share = found.shares.get(task)?.total() else 0
-    expect 0 <= share - (owed.get(task) else 0) <= selected.length()
+    expect 0 <= share - (owed.get(task) else 0) <= span.length() / tick
     expect charge(night, span, Set.of([task])) <= share
   }
 }
@@ -139,21 +144,19 @@ test "a task's companion needs the most of the charge that it pays for" (
   ends: (Moment, Moment),
 ) {
   night = night_of(stretches, jobs, tail_ticks)
-  selected = between(ends.0, ends.1)
-  currents = stretches.flat_map(it => List.filled(it.ticks, current(it.level)))
+  span = between(ends.0 * tick, ends.1 * tick)
+  currents = currents_of(stretches)
 
   var needed = Map<Text, Int>()
-  for at in selected.from..min(selected.to, currents.size) {
-    wake = night.wakes.first_where(wake => wake.span.has(at * tick)) else continue
-    (first, past) = (wake.span.from / tick, wake.span.to / tick)
-    its_jobs = jobs.filter(job => wake_ups_of(job, night).has(wake.span))
-    (payers, needers) = verdict(at, first, past, wake.tail / tick, its_jobs)
-    if not payers.has("a") or currents[at] <= sleeping { continue }
-    for other in needers {
-      if other != "a" { needed.get_or_insert(other, 0) += currents[at] - sleeping }
+  for wake in night.wakes {
+    for it in ticks_of(wake.span, wake.tail, jobs_in(wake, night, jobs), currents) {
+      if not span.has(it.time) or not it.payers.has("a") or it.excess == 0 { continue }
+      for other in it.needers {
+        if other != "a" { needed.get_or_insert(other, 0) += it.excess }
+      }
     }
   }
 
-  named = closest_companion(night, between(selected.from * tick, selected.to * tick), "a")
+  named = closest_companion(night, span, "a")
   expect named.map(other => needed.get(other) else 0) == needed.values().max()
 }

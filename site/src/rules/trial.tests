@@ -1,7 +1,5 @@
 import ./examples { local, ms, radio, trace_of }
-import ./model {
-  Job, Moment, Name, Stretch, Ticks, current, night_of, sleeping, tick, verdict, wake_ups_of,
-}
+import ./model { Job, Moment, Name, Stretch, Ticks, currents_of, jobs_in, night_of, tick, ticks_of }
 import ./fixes { Timeout }
 import ./night { Settings }
 import ./span { between, millisecond, second }
@@ -55,25 +53,22 @@ test "any fixes agree with a tick-by-tick model" (
 ) {
   (night, fixes) = (night_of(stretches, jobs, tail_ticks), fixes_of(chosen))
   span = between(ends.0 * tick, ends.1 * tick)
-  currents = stretches.flat_map(it => List.filled(it.ticks, current(it.level)))
+  currents = currents_of(stretches)
   left = jobs_left(jobs, fixes).filter_map(job => job)
 
   var saving = 0, avoided = 0, still_needed = 0
   for wake in night.wakes.filter(wake => wake.span.overlaps(span)) {
-    (first, past) = (wake.span.from / tick, wake.span.to / tick)
-    had = jobs.filter(job => wake_ups_of(job, night).has(wake.span))
-    kept = left.filter(job => wake_ups_of(job, night).has(wake.span))
-    tail = min(wake.tail, fixes.release_after else wake.tail) / tick
+    (had, kept) = (jobs_in(wake, night, jobs), jobs_in(wake, night, left))
+    as_logged = ticks_of(wake.span, wake.tail, had, currents)
+    fixed = ticks_of(wake.span, min(wake.tail, fixes.release_after else wake.tail), kept, currents)
     var spare_ticks = 0
-    for at in first..past {
-      (payers, _) = verdict(at, first, past, wake.tail / tick, had)
-      (_, needers) = verdict(at, first, past, tail, kept)
-      if payers.is_empty() or not needers.is_empty() { continue }
+    for i, it in as_logged {
+      if it.payers.is_empty() or not fixed[i].needers.is_empty() { continue }
       spare_ticks += 1
-      if span.has(at * tick) { saving += max(currents[at] - sleeping, 0) * tick }
+      if span.has(it.time) { saving += it.excess }
     }
 
-    avoided += Int(spare_ticks == past - first)
+    avoided += Int(spare_ticks == as_logged.size)
     still_needed += Int(0 < kept.size < had.size)
   }
 
