@@ -3,6 +3,7 @@ import storage
 import ./navigation
 import ./report
 import ./rules/bill
+import ./rules/removal
 import ./rules/saving { Capacity, Outlook }
 import ./rules/statement { Statement }
 import ./session
@@ -20,7 +21,7 @@ pub live rounded = Statement(@charged)
 pub live gains = @rounded.lines.map(line => outlook_without(Set.of([line.task])).hours_gained())
 
 pub fn outlook_without(tasks: Set<Text>) -> Outlook {
-  saving.outlook(session.night, @span, tasks, @capacity)
+  removal.outlook_without(session.night, @span, tasks, @capacity)
 }
 
 pub fn set_capacity(milliampere_hours: Capacity) { @saved_capacity.set(milliampere_hours) }

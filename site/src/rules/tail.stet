@@ -87,7 +87,7 @@ pub proof fn no_tail_runs_on(night: Night, wake: Wake, time: Int) {
   }
 
   claim every removed: Set<Text> {
-    if wake.is_spare(time, removed) {
+    if wake.is_spare_without(time, removed) {
       any run in wake.runs {
         removed.has(run.task) and run.span.from <= time < run.span.to + longest
       }

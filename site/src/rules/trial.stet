@@ -1,8 +1,10 @@
 // A night with some fixes tried on it. It's worked out once, and any selection is then read off.
+// saving.stet says when to use this, and not `removal`.
 import ./activity { Activity, Run }
 import ./belonging { belongs, runs_of, would_belong }
 import ./fixes { Fixes }
 import ./night { Night }
+import ./removal
 import ./saving { Capacity, Outlook, standby_hours }
 import ./span { Span, are_in_order, second }
 import ./trace { all_count, excess_is_part, parts_add_up }
@@ -36,7 +38,7 @@ spec fn is_spare_in(wake: Wake, night: Night, fixes: Fixes, time: Int) -> Bool {
   }
 }
 
-spec fn is_spare(night: Night, fixes: Fixes, time: Int) -> Bool {
+spec fn is_spare_with_fixes(night: Night, fixes: Fixes, time: Int) -> Bool {
   any wake in night.wakes { is_spare_in(wake, night, fixes, time) }
 }
 
@@ -45,7 +47,7 @@ spec fn is_avoided(wake: Wake, night: Night, fixes: Fixes) -> Bool {
 }
 
 spec fn saved(night: Night, fixes: Fixes, span: Span) -> Int {
-  night.excess.drawn_when(span, time => is_spare(night, fixes, time))
+  night.excess.drawn_when(span, time => is_spare_with_fixes(night, fixes, time))
 }
 
 // `more` has each fix that `fewer` has, or else a tick for that fix's task.
@@ -67,7 +69,7 @@ pub proof fn more_fixes_save_no_less(night: Night, span: Span, fewer: Fixes, mor
 
   // A run that stays in a wake-up with more fixes stays with fewer too, and then needs no less.
   prove every time in span.from..span.to {
-    if is_spare(night, fewer, time) { is_spare(night, more, time) }
+    if is_spare_with_fixes(night, fewer, time) { is_spare_with_fixes(night, more, time) }
   } by {
     prove every wake in night.wakes {
       if is_spare_in(wake, night, fewer, time) { is_spare_in(wake, night, more, time) }
@@ -97,10 +99,10 @@ spec fn is_ticks_alone(fixes: Fixes) -> Bool {
 // Ticks alone save just what "Gain without" goes by, so all that's proved of that holds for them.
 pub proof fn ticks_are_removals(night: Night, span: Span, fixes: Fixes) {
   require is_ticks_alone(fixes)
-  claim saved(night, fixes, span) == saving.spare_charge(night, span, fixes.removed)
+  claim saved(night, fixes, span) == removal.spare_charge(night, span, fixes.removed)
 
   prove every time in span.from..span.to {
-    is_spare(night, fixes, time) == saving.is_spare(night, time, fixes.removed)
+    is_spare_with_fixes(night, fixes, time) == removal.is_spare_without(night, time, fixes.removed)
   }
 }
 
@@ -182,7 +184,7 @@ fn outcome_of(wake: Wake, night: Night, fixes: Fixes, log: Log) -> Outcome {
   proof kept_runs_decide(kept, wake, night, fixes)
   Outcome {
     span: wake.span,
-    freed: wake.freed_beside(kept, fixes.shortened(wake.tail)),
+    freed: wake.freed_keeping_runs(kept, fixes.shortened(wake.tail)),
     is_avoided: kept.is_empty() and wake.is_all_paid_for(),
     is_still_needed: has_lost and not kept.is_empty(),
   }
@@ -211,10 +213,10 @@ pub fn Trial.freed(self, span: Span) -> List<Span> {
   // Each such moment is in one part, and the parts have no other moments.
   claim are_in_order(result) and every part in result { span.covers(part) }
   claim every time in span.from..span.to {
-    is_spare(@night.value, @fixes, time) == any part in result { part.has(time) }
+    is_spare_with_fixes(@night.value, @fixes, time) == any part in result { part.has(time) }
   }
 
-  claim every part in result { spares_the_rest(@night.value, @fixes, part) }
+  claim every part in result { spares_remaining_runs(@night.value, @fixes, part) }
 
   var parts = List<Span>()
   for i, outcome in @outcomes {
@@ -230,7 +232,7 @@ pub fn Trial.freed(self, span: Span) -> List<Span> {
     parts.append(span.parts_of(outcome.freed))
   }
 
-  prove every part in parts { spares_the_rest(@night.value, @fixes, part) } by {
+  prove every part in parts { spares_remaining_runs(@night.value, @fixes, part) } by {
     spare_time_is_not_needed(@night.value, @fixes, part)
   }
 
@@ -238,7 +240,7 @@ pub fn Trial.freed(self, span: Span) -> List<Span> {
 }
 
 // No remaining run needs any of this part, in a wake-up that it belongs to.
-spec fn spares_the_rest(night: Night, fixes: Fixes, part: Span) -> Bool {
+spec fn spares_remaining_runs(night: Night, fixes: Fixes, part: Span) -> Bool {
   every wake in night.wakes {
     every at, run in night.activity.runs {
       if stays_in(wake, night, fixes, at) {
@@ -259,7 +261,12 @@ pub fn Trial.outlook(self, span: Span, capacity: Capacity) -> Outlook {
   claim identical(result.after, standby_hours(capacity, drawn - result.saved, span))
 
   parts = @freed(span)
-  proof parts_add_up(@night.excess, parts, span, time => is_spare(@night.value, @fixes, time))
+  proof parts_add_up(
+    @night.excess,
+    parts,
+    span,
+    time => is_spare_with_fixes(@night.value, @fixes, time),
+  )
   proof saving_is_part(@night.value, @fixes, span)
   proof excess_is_part(@night.excess, @night.trace, @night.levels.sleeping, span)
   charge = parts.sum(part => @night.excess.charge(part))

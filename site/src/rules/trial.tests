@@ -105,7 +105,7 @@ test "ticks alone save what removing their tasks does" (
   night = night_of(stretches, jobs, tail_ticks)
   chosen = ticked.map(name => Fix.remove(name))
   expect charge_saved(night, chosen)
-    == saving.charge(night, night.trace.span(), fixes_of(chosen).removed)
+    == removal.charge(night, night.trace.span(), fixes_of(chosen).removed)
 }
 
 // The run spans the wake-ups at 10 s and 30 s, and "b" is in the second too.

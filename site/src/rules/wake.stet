@@ -303,7 +303,7 @@ pub fn Wake.time_in_tail(self) -> Int {
 
 // Whether the phone could have slept through a moment without these tasks. Some task pays for it,
 // so it isn't unexplained, and no task that remains needs it.
-pub spec fn Wake.is_spare(self, time: Int, removed: Set<Text>) -> Bool {
+pub spec fn Wake.is_spare_without(self, time: Int, removed: Set<Text>) -> Bool {
   opaque
 
   @span.has(time)
@@ -314,10 +314,10 @@ pub spec fn Wake.is_spare(self, time: Int, removed: Set<Text>) -> Bool {
 }
 
 // The time that the phone could have slept through without these tasks.
-pub fn Wake.freed_by(self, removed: Set<Text>) -> List<Span> {
+pub fn Wake.freed_without_tasks(self, removed: Set<Text>) -> List<Span> {
   claim are_in_order(result)
   claim every time: Int {
-    @is_spare(time, removed) == any span in result { span.has(time) }
+    @is_spare_without(time, removed) == any span in result { span.has(time) }
   }
 
   claim every span in result { @span.from <= span.from and span.to <= @span.to }
@@ -333,7 +333,7 @@ pub fn Wake.freed_by(self, removed: Set<Text>) -> List<Span> {
 
     invariant every span in freed { span.to <= done }
     invariant every time: Int {
-      (time < done and @is_spare(time, removed)) == any span in freed { span.has(time) }
+      (time < done and @is_spare_without(time, removed)) == any span in freed { span.has(time) }
     }
 
     proof slice_is_spare(self, slice, removed)
@@ -357,7 +357,7 @@ pub spec fn Wake.is_paid_for(self, time: Int) -> Bool {
 
 // The time that the phone could have slept through if only these runs had belonged to the wake-up,
 // with tails of this length. Slices can't tell that, since they name tasks and not runs.
-pub fn Wake.freed_beside(self, kept: [Run], tail_length: Size) -> List<Span> {
+pub fn Wake.freed_keeping_runs(self, kept: [Run], tail_length: Size) -> List<Span> {
   claim are_in_order(result) and every part in result { @span.covers(part) }
   claim every time: Int {
     (any part in result { part.has(time) })

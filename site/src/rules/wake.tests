@@ -14,11 +14,12 @@ fn payments(wake: Wake) -> List<(Int, Text)> {
 }
 
 fn freed_ms(wake: Wake, removed: [Text]) -> Int {
-  wake.freed_by(Set.of(removed)).sum(span => span.length()) / millisecond
+  wake.freed_without_tasks(Set.of(removed)).sum(span => span.length()) / millisecond
 }
 
 fn is_all_freed(wake: Wake, removed: [Text]) -> Bool {
-  wake.freed_beside(wake.runs.filter(run => not removed.has(run.task)), wake.tail) == [wake.span]
+  wake.freed_keeping_runs(wake.runs.filter(run => not removed.has(run.task)), wake.tail)
+    == [wake.span]
 }
 
 test "a task alone pays for waking, its work and its tail, and frees them all" {
@@ -39,8 +40,8 @@ test "two tasks share the time that they both work, and the tail that they both 
   ]
 
   // Each frees one second, and neither frees the first second or the last.
-  expect wake.freed_by(Set.of(["a"])) == [ms(1000, 2000)]
-  expect wake.freed_by(Set.of(["b"])) == [ms(13_000, 14_000)]
+  expect wake.freed_without_tasks(Set.of(["a"])) == [ms(1000, 2000)]
+  expect wake.freed_without_tasks(Set.of(["b"])) == [ms(13_000, 14_000)]
   expect not is_all_freed(wake, ["a"])
   expect freed_ms(wake, ["a", "b"]) == 15_000 and is_all_freed(wake, ["a", "b"])
 }
@@ -70,13 +71,13 @@ test "nothing avoids a wake-up that has no tasks" {
 
 test "a run that's kept needs its work, the tail that it's left, and the first and last second" {
   wake = Wake(ms(0, 20_000), [radio("a", 0, 4000), radio("a", 6000, 10_000)], 10 * second)
-  expect wake.freed_beside([radio("a", 6000, 7000)], 2 * second)
+  expect wake.freed_keeping_runs([radio("a", 6000, 7000)], 2 * second)
     == [ms(1000, 6000), ms(9000, 19_000)]
-  expect wake.freed_beside(wake.runs, wake.tail).is_empty()
-  expect wake.freed_beside([], wake.tail) == [wake.span] and wake.is_all_paid_for()
+  expect wake.freed_keeping_runs(wake.runs, wake.tail).is_empty()
+  expect wake.freed_keeping_runs([], wake.tail) == [wake.span] and wake.is_all_paid_for()
 }
 
 test "unexplained time isn't freed, even if no run is kept" {
   wake = Wake(ms(0, 60_000), [local("a", 20_000, 21_000)], 10 * second)
-  expect wake.freed_beside([], 0) == [ms(20_000, 21_000)] and not wake.is_all_paid_for()
+  expect wake.freed_keeping_runs([], 0) == [ms(20_000, 21_000)] and not wake.is_all_paid_for()
 }

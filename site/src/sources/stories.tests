@@ -2,7 +2,7 @@
 import ../rules/activity { tasks_of }
 import ../rules/bill
 import ../rules/night { Night }
-import ../rules/saving
+import ../rules/removal
 import ../rules/trace { Trace }
 
 fn analyze(story: Story, seed: Int) -> Night {
@@ -28,7 +28,7 @@ fn expect_cautious_savings(planned: [Work], seed: Int) {
     truly_saved = measured - without.charge(whole)
 
     // The two nights have different noise, which comes to as much as a quarter of a percent.
-    expect saving.charge(night, whole, Set.of([task])) <= truly_saved + measured / 300
+    expect removal.charge(night, whole, Set.of([task])) <= truly_saved + measured / 300
   }
 }
 
@@ -74,8 +74,8 @@ test "each story has its culprit" {
 test "two apps on one alarm save little apart, and much together" {
   night = analyze(:shared_alarm, 1)
   whole = night.trace.span()
-  mail = saving.charge(night, whole, Set.of(["mail-sync"]))
-  calendar = saving.charge(night, whole, Set.of(["calendar-sync"]))
-  expect saving.charge(night, whole, Set.of(["mail-sync", "calendar-sync"]))
+  mail = removal.charge(night, whole, Set.of(["mail-sync"]))
+  calendar = removal.charge(night, whole, Set.of(["calendar-sync"]))
+  expect removal.charge(night, whole, Set.of(["mail-sync", "calendar-sync"]))
     > 10 * (mail + calendar)
 }

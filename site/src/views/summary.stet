@@ -3,6 +3,7 @@ import ../figures
 import ../navigation
 import ../rules/bill { Bill }
 import ../rules/paging
+import ../rules/removal
 import ../rules/saving
 import ../rules/span { Span }
 import ../rules/statement { Line }
@@ -103,7 +104,7 @@ view Finding() {
 view Culprit(line: Line) {
   live used = line.share.total()
   live outlook = figures.outlook_without(Set.of([line.task]))
-  live companion = saving.closest_companion(session.night, figures.span, line.task)
+  live companion = removal.closest_companion(session.night, figures.span, line.task)
 
   <p class="finding">
     <b class="task-{session.palette.hue(line.task)}">{line.task}</b>

@@ -31,8 +31,8 @@ proof fn kept_runs_decide(kept: [Run], wake: Wake, night: Night, fixes: Fixes) {
 }
 
 proof fn spare_time_is_not_needed(night: Night, fixes: Fixes, part: Span) {
-  require every time in part.from..part.to { is_spare(night, fixes, time) }
-  claim spares_the_rest(night, fixes, part)
+  require every time in part.from..part.to { is_spare_with_fixes(night, fixes, time) }
+  claim spares_remaining_runs(night, fixes, part)
 
   prove every wake in night.wakes {
     every at, run in night.activity.runs {

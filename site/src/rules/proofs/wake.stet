@@ -13,7 +13,7 @@ proof fn tiles_cover(slices: [Slice], span: Span, time: Int) {
 proof fn slice_is_spare(wake: Wake, slice: Slice, removed: Set<Text>) {
   require wake.slices.has(slice)
   claim every time in slice.span.from..slice.span.to {
-    wake.is_spare(time, removed) == slice.is_freed_by(removed)
+    wake.is_spare_without(time, removed) == slice.is_freed_by(removed)
   }
 }
 
