@@ -90,9 +90,9 @@ body { background: var(--night) }
 .awake { --paint: #8394b5 }
 .gone { --paint: var(--gone) }
 .dropped { --paint: var(--bright) }
-.stopped { --paint: #ff4d4d }
+.cut-off { --paint: #ff4d4d }
 .swatch.dropped { background: linear-gradient(var(--gone) 40%, var(--paint) 0 60%, var(--gone) 0) }
-.swatch.stopped { background: linear-gradient(var(--gone) 75%, var(--paint) 0) }
+.swatch.cut-off { background: linear-gradient(var(--gone) 75%, var(--paint) 0) }
 .lane-names li { display: block; margin: 0; padding-right: 0.6rem; overflow: hidden; color: var(--paint); font-size: 12px; line-height: 14px; text-align: right; text-overflow: ellipsis; white-space: nowrap }
 
 .cursor { position: absolute; inset-block: 0; border-left: 1px solid rgb(238 243 251 / 0.5); pointer-events: none }

@@ -8,8 +8,8 @@ import ./palette { Palette }
 import ./viewport
 
 // These are SVG paths, in a box that's one unit high. `work` leaves out what the fixes drop or
-// stop, and the tails are as they were measured.
-pub data Lane { key hue: Int, work: Text, tails: Text, dropped: Text = "", stopped: Text = "" }
+// cut off, and the tails are as they were measured.
+pub data Lane { key hue: Int, work: Text, tails: Text, dropped: Text = "", cut_off: Text = "" }
 
 // Each task with a color of its own has a lane, and the rest share one.
 pub fn of(
@@ -42,13 +42,13 @@ pub fn of(
 
   remaining = marks_by_hue(trial.log.remaining, palette, shown, columns)
   dropped = marks_by_hue(trial.log.dropped, palette, shown, columns)
-  stopped = marks_by_hue(trial.log.cut_off, palette, shown, columns)
+  cut_off = marks_by_hue(trial.log.cut_off, palette, shown, columns)
   List.filled_by(count, hue => Lane {
     hue,
     work: remaining[hue],
     tails: marks(tails[hue], shown, columns),
     dropped: dropped[hue],
-    stopped: stopped[hue],
+    cut_off: cut_off[hue],
   })
 }
 

@@ -83,7 +83,7 @@ test "the lanes show which runs are dropped or stopped, and the tails as they we
   tab.click("Remove wifi-scan")
   expect tab.is_visible("run stopped") and tab.is_visible("would be saved")
   expect seconds_marked(tab, ".lane.task-0 .work") == [20, 21]
-  expect seconds_marked(tab, ".lane.task-0 .stopped") == [21, 23]
+  expect seconds_marked(tab, ".lane.task-0 .cut-off") == [21, 23]
   expect seconds_marked(tab, ".lane.task-0 .dropped") == [60, 62]
   expect seconds_marked(tab, ".lane.task-0 .tail") == [23, 33, 62, 72]
   expect seconds_marked(tab, ".lane.task-1 .work") == [22, 25]

@@ -71,8 +71,8 @@ fn places_of(runs: [Run]) -> List<Int> {
   places
 }
 
-// A run as it would have been logged with its task's timeout.
-pub fn Fixes.stopped(self, run: Run) -> Run {
+// The part of a run that's left by its task's timeout, which is all of it if there's none.
+pub fn Fixes.until_stopped(self, run: Run) -> Run {
   claim result.task == run.task and result.uses_radio == run.uses_radio
   claim result.span.from == run.span.from
   claim result.span.to == match @stop_after.get(run.task) {

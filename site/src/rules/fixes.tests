@@ -32,7 +32,7 @@ test "a task that's removed has no runs, whatever else is set for it" {
 test "a timeout stops only the longer runs of its own task" {
   fixes = Fixes { stop_after: Map.of(["a"], task => (Text(task), Timeout(2 * second))) }
   runs = [radio("a", 500, 2501), local("a", 500, 2499), local("b", 0, 9000)]
-  expect runs.map(run => fixes.stopped(run)) == [radio("a", 500, 2500), runs[1], runs[2]]
+  expect runs.map(run => fixes.until_stopped(run)) == [radio("a", 500, 2500), runs[1], runs[2]]
 }
 
 test "releasing the radio never makes a tail longer" {

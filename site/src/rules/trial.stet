@@ -15,7 +15,7 @@ part proofs/trial
 // Whether the log's run at this position remains, and belongs to a wake-up once it's been stopped.
 spec fn stays_in(wake: Wake, night: Night, fixes: Fixes, at: Int) -> Bool {
   fixes.keeps(night.activity.runs, at)
-    and belongs(fixes.stopped(night.activity.runs[at]), wake.span, night.wake_spans)
+    and belongs(fixes.until_stopped(night.activity.runs[at]), wake.span, night.wake_spans)
 }
 
 spec fn keeps_a_run(wake: Wake, night: Night, fixes: Fixes) -> Bool {
@@ -34,7 +34,7 @@ spec fn is_spare_in(wake: Wake, night: Night, fixes: Fixes, time: Int) -> Bool {
 
   wake.is_paid_for(time) and every at, run in night.activity.runs {
     not (stays_in(wake, night, fixes, at)
-      and needs_moment(fixes.stopped(run), time, wake.span, fixes.shortened(wake.tail)))
+      and needs_moment(fixes.until_stopped(run), time, wake.span, fixes.shortened(wake.tail)))
   }
 }
 
@@ -127,13 +127,13 @@ pub data Log { remaining: Activity, dropped: Activity, cut_off: Activity }
 spec fn Log.is_of(self, runs: [Run], fixes: Fixes) -> Bool {
   (every at, run in runs {
     if fixes.keeps(runs, at) {
-      @remaining.runs.has(fixes.stopped(run))
+      @remaining.runs.has(fixes.until_stopped(run))
     } else {
       @dropped.runs.has(run)
     }
   })
     and (every left in @remaining.runs {
-      any at, run in runs { fixes.keeps(runs, at) and left == fixes.stopped(run) }
+      any at, run in runs { fixes.keeps(runs, at) and left == fixes.until_stopped(run) }
     })
     and every gone in @dropped.runs {
       any at, run in runs { not fixes.keeps(runs, at) and gone == run }
@@ -146,11 +146,15 @@ fn log_after(runs: [Run], fixes: Fixes) -> Log {
   var remaining = List<Run>(), dropped = List<Run>(), cut_off = List<Run>()
   for at, remains in fixes.which_remain(runs) {
     invariant every i, done in runs[..at] {
-      if fixes.keeps(runs, i) { remaining.has(fixes.stopped(done)) } else { dropped.has(done) }
+      if fixes.keeps(runs, i) {
+        remaining.has(fixes.until_stopped(done))
+      } else {
+        dropped.has(done)
+      }
     }
 
     invariant every left in remaining {
-      any i, done in runs { fixes.keeps(runs, i) and left == fixes.stopped(done) }
+      any i, done in runs { fixes.keeps(runs, i) and left == fixes.until_stopped(done) }
     }
 
     invariant every gone in dropped {
@@ -163,7 +167,7 @@ fn log_after(runs: [Run], fixes: Fixes) -> Log {
       continue
     }
 
-    left = fixes.stopped(run)
+    left = fixes.until_stopped(run)
     rest = Span { from: left.span.to, to: run.span.to }
     if rest.length() > 0 { cut_off.push(Run { ..run, span: rest }) }
     remaining.push(left)
@@ -178,7 +182,7 @@ fn outcome_of(wake: Wake, night: Night, fixes: Fixes, log: Log) -> Outcome {
 
   kept = runs_of(wake.span, night.wake_spans, log.remaining)
   has_lost = not runs_of(wake.span, night.wake_spans, log.dropped).is_empty()
-    or wake.runs.any(run => not would_belong(fixes.stopped(run), wake.span, night.wake_spans))
+    or wake.runs.any(run => not would_belong(fixes.until_stopped(run), wake.span, night.wake_spans))
   prove has_lost == loses_a_run(wake, night, fixes)
   prove are_kept(kept, wake, night, fixes)
   proof kept_runs_decide(kept, wake, night, fixes)
@@ -244,7 +248,12 @@ spec fn spares_remaining_runs(night: Night, fixes: Fixes, part: Span) -> Bool {
   every wake in night.wakes {
     every at, run in night.activity.runs {
       if stays_in(wake, night, fixes, at) {
-        not needs(fixes.stopped(run), part.within(wake.span), wake.span, fixes.shortened(wake.tail))
+        not needs(
+          fixes.until_stopped(run),
+          part.within(wake.span),
+          wake.span,
+          fixes.shortened(wake.tail),
+        )
       }
     }
   }
@@ -293,7 +302,7 @@ pub proof fn tail_is_not_avoided(night: Night, fixes: Fixes, at: Int, next: Int)
   require 0 <= at < night.activity.runs.size and fixes.keeps(night.activity.runs, at)
   require night.activity.runs[at].uses_radio and 0 <= next < night.wakes.size
 
-  spec end = fixes.stopped(night.activity.runs[at]).span.to
+  spec end = fixes.until_stopped(night.activity.runs[at]).span.to
 
   require 0 <= night.wakes[next].span.from - end <= second
   require every earlier in 0..next { night.wakes[earlier].span.from < end }

@@ -57,7 +57,7 @@ pub view Legend() {
         <li><i class="swatch dropped"></i>"run dropped"</li>
       }
       if not trial.log.cut_off.runs.is_empty() {
-        <li><i class="swatch stopped"></i>"run stopped"</li>
+        <li><i class="swatch cut-off"></i>"run stopped"</li>
       }
     }
     <li class="hint">"Scroll to zoom · drag to select · click a wake-up to open it"</li>

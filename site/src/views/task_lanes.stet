@@ -21,11 +21,11 @@ pub view TaskLanes(columns: Int) {
     ) {
       <svg class="lane task-{lane.hue}" viewBox="0 0 {columns} 1" preserveAspectRatio="none">
         <path class="paint tail" transform="translate(0 0.25) scale(1 0.5)" d={lane.tails}/>
-        <path class="paint gone" d={lane.dropped + lane.stopped}/>
+        <path class="paint gone" d={lane.dropped + lane.cut_off}/>
         <path class="paint work" d={lane.work}/>
         // These go on top, since from far off a column may have work that remains too.
         <path class="paint dropped" transform="translate(0 0.4) scale(1 0.2)" d={lane.dropped}/>
-        <path class="paint stopped" transform="translate(0 0.75) scale(1 0.25)" d={lane.stopped}/>
+        <path class="paint cut-off" transform="translate(0 0.75) scale(1 0.25)" d={lane.cut_off}/>
       </svg>
     }
   </div>

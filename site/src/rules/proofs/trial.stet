@@ -3,11 +3,11 @@ part of trial
 // These are just the remaining runs that belong to a wake-up.
 spec fn are_kept(kept: [Run], wake: Wake, night: Night, fixes: Fixes) -> Bool {
   (every at, run in night.activity.runs {
-    if stays_in(wake, night, fixes, at) { kept.has(fixes.stopped(run)) }
+    if stays_in(wake, night, fixes, at) { kept.has(fixes.until_stopped(run)) }
   })
     and every left in kept {
       any at, run in night.activity.runs {
-        stays_in(wake, night, fixes, at) and left == fixes.stopped(run)
+        stays_in(wake, night, fixes, at) and left == fixes.until_stopped(run)
       }
     }
 }
@@ -37,13 +37,18 @@ proof fn spare_time_is_not_needed(night: Night, fixes: Fixes, part: Span) {
   prove every wake in night.wakes {
     every at, run in night.activity.runs {
       if stays_in(wake, night, fixes, at) {
-        not needs(fixes.stopped(run), part.within(wake.span), wake.span, fixes.shortened(wake.tail))
+        not needs(
+          fixes.until_stopped(run),
+          part.within(wake.span),
+          wake.span,
+          fixes.shortened(wake.tail),
+        )
       }
     }
   } by {
     inside = part.within(wake.span)
     prove every time in inside.from..inside.to { is_spare_in(wake, night, fixes, time) }
-    needs_some_moment(fixes.stopped(run), inside, wake.span, fixes.shortened(wake.tail))
+    needs_some_moment(fixes.until_stopped(run), inside, wake.span, fixes.shortened(wake.tail))
   }
 }
 
