@@ -1,4 +1,5 @@
 // Compares bills and savings with the slow model.
+import ./activity { Run }
 import ./bill
 import ./examples { local, ms, trace_of }
 import ./fixes { Fixes }
@@ -9,7 +10,6 @@ import ./model {
 import ./paging { pulse_count }
 import ./span { between }
 import ./trial { Trial }
-import ./activity
 
 test "bills and savings agree with a tick-by-tick model" (
   stretches: List<Stretch>,
@@ -115,7 +115,7 @@ test "standby is the battery over the average current, with and without what's s
 // "a" shares its first two wake-ups with "b" and its third with "c". "d" has three others with "c".
 test "a task's companion is the one that shares the most with it in the selection" {
   groups: List<Text> = ["a b", "b a", "a c", "c d", "c d", "c d"]
-  var runs = List<activity.Run>()
+  var runs = List<Run>()
   for i, group in groups {
     for task in group.split(' ') { runs.push(local(task, i * 10_000, i * 10_000 + 1000)) }
   }

@@ -8,7 +8,7 @@ import ./removal
 import ./saving { Capacity, Outlook, standby_hours }
 import ./span { Span, are_in_order, second }
 import ./trace { all_count, excess_is_part, parts_add_up }
-import ./wake { Wake, needs, needs_moment }
+import ./wake { Wake, needs, needs_moment, needs_some_moment }
 
 part proofs/trial
 

@@ -20,7 +20,6 @@ pub type Wake {
 }
   claim @span.from < @span.to and tiles(@slices, @span)
   claim every slice in @slices { @span.from <= slice.span.from < slice.span.to <= @span.to }
-  claim every slice in @slices { is_fair(slice, @span, @runs, @tail) }
   claim every later in 0..@slices.size {
     every earlier in 0..later { @slices[earlier].span.to <= @slices[later].span.from }
   }
@@ -44,16 +43,6 @@ pub spec fn needs(run: Run, span: Span, wake_up: Span, tail_length: Int) -> Bool
 }
 
 spec fn meets(span: Span, from: Int, to: Int) -> Bool { max(span.from, from) < min(span.to, to) }
-
-spec fn is_fair(slice: Slice, wake_up: Span, runs: [Run], tail_length: Int) -> Bool {
-  (every run in runs {
-    if needs(run, slice.span, wake_up, tail_length) { slice.needed_by.has(run.task) }
-  })
-    and (every run in runs {
-      if run.span.overlaps(slice.span) { slice.payers.has(run.task) }
-    })
-    and every task, _ in slice.payers { slice.needed_by.has(task) }
-}
 
 spec fn is_exact(slice: Slice, wake_up: Span, runs: [Run], tail_length: Int) -> Bool {
   opaque
@@ -205,8 +194,7 @@ fn Scene.holding(self, span: Span) -> List<Run> {
 
 fn Scene.slice(self, span: Span) -> Slice {
   proved require @span.covers(span) and @is_uniform(span)
-  claim result.span == span and is_fair(result, @span, @activity.runs, @tail)
-  claim is_exact(result, @span, @activity.runs, @tail)
+  claim result.span == span and is_exact(result, @span, @activity.runs, @tail)
 
   holding = @holding(span)
   is_at_edge = opening(@span).overlaps(span) or closing(@span).overlaps(span)
@@ -253,14 +241,6 @@ fn all_waking(tasks: Set<Text>) -> Map<Text, Cause> {
 // Every task that's working pays. So does one whose tail is running, unless the radio is at work
 // again, since then it isn't on for nothing.
 fn payers_among(holding: [Run], span: Span) -> Map<Text, Cause> {
-  claim every run in holding {
-    if run.span.overlaps(span) { result.has(run.task) }
-  }
-
-  claim every task, _ in result {
-    any run in holding { run.task == task }
-  }
-
   claim every task: Text { result.get(task) == cause_among(holding, span, task) }
 
   is_radio_busy = holding.any(run => run.uses_radio and run.span.overlaps(span))
@@ -338,6 +318,13 @@ pub fn Wake.freed_without_tasks(self, removed: Set<Text>) -> List<Span> {
 
     proof slice_is_spare(self, slice, removed)
     if slice.is_freed_by(removed) { freed.push(slice.span) }
+  }
+
+  prove every span in freed {
+    every run in @runs { removed.has(run.task) or not needs(run, span, @span, @tail) }
+  } by {
+    prove every time in span.from..span.to { @is_spare_without(time, removed) }
+    needs_some_moment(run, span, @span, @tail)
   }
 
   freed

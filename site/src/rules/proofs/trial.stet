@@ -52,18 +52,6 @@ proof fn spare_time_is_not_needed(night: Night, fixes: Fixes, part: Span) {
   }
 }
 
-proof fn needs_some_moment(run: Run, part: Span, wake_up: Span, tail: Size) {
-  claim if needs(run, part, wake_up, tail) {
-    any time in part.from..part.to { needs_moment(run, time, wake_up, tail) }
-  }
-
-  prove if needs(run, part, wake_up, tail) {
-    needs_moment(run, part.from, wake_up, tail)
-      or needs_moment(run, part.to - 1, wake_up, tail)
-      or (part.has(run.span.from) and needs_moment(run, run.span.from, wake_up, tail))
-  }
-}
-
 proof fn saving_is_part(night: Night, fixes: Fixes, span: Span) {
   claim 0 <= saved(night, fixes, span) <= night.excess.drawn(span)
 

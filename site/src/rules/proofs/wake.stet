@@ -23,3 +23,15 @@ proof fn slice_is_paid_for(wake: Wake, slice: Slice) {
     wake.is_paid_for(time) == not slice.payers.is_empty()
   }
 }
+
+pub proof fn needs_some_moment(run: Run, part: Span, wake_up: Span, tail: Size) {
+  claim if needs(run, part, wake_up, tail) {
+    any time in part.from..part.to { needs_moment(run, time, wake_up, tail) }
+  }
+
+  prove if needs(run, part, wake_up, tail) {
+    needs_moment(run, part.from, wake_up, tail)
+      or needs_moment(run, part.to - 1, wake_up, tail)
+      or (part.has(run.span.from) and needs_moment(run, run.span.from, wake_up, tail))
+  }
+}
