@@ -29,6 +29,21 @@ test "the example's bill matches one that's worked out by hand" {
   expect tab.texts(css(".advice")) == ["Without it, standby would go from 159 h to 241 h."]
 }
 
+test "the README's two logs give the bill that it shows" {
+  tab = open_logs(
+    "time_s,current_mA / 0,4 / 20,204 / 23,44 / 33,4 / 90,94 / 94,4 / 120,4",
+    "task,start,end,radio / mail-sync,20,23,yes / wifi-scan,90,94,no",
+  )
+  expect bill_lines(tab) == [
+    "mail-sync | 40% | +311 h | 277.78",
+    "wifi-scan | – | +63.5 h | 100.00",
+    "133.33",
+    "0.00",
+    "511.11",
+  ]
+  expect figure(tab, "Standby at this rate") == "261 h"
+}
+
 test "the figures on a generated night add up to the last digit" {
   tab = open_tab("/")
   amounts = tab.texts(css(".ranking td:last-child, .remainder dd"))
